@@ -1,0 +1,105 @@
+import ./hours { Span }
+
+const settings = """
+  season 2027-10-04 to 2027-10-17  # two weeks
+  open daily 06:00-22:00
+  prime weekdays 17:00-21:00
+  dawn daily 06:00-07:30
+  under 9 daily 08:00-19:00
+  resurfacing 15 minutes
+
+  """
+
+const everything = settings + """
+  wear 2 hours
+  under 9 sat 07:00-08:00
+  compatible Figure then hockey
+
+  #The clubs
+  group Mites #2
+    activity hockey
+    ages 6-8
+    entitled 1.5 hours a week
+    session 45 minutes
+    available mon-sat
+    prefers mon 17:00-19:00
+    shares with figure  club
+  group Figure Club
+    activity figure
+    ages 12+
+    entitled 5 hours a season
+  closed 2027-10-09 to 2027-10-10 08:00-18:00 for Skate for Hope
+  closed 2027-10-17
+  """
+
+test "every kind of line is read" {
+  found = parse(each(everything, "\u{feff}" + everything.replace("\n", "\r\n")))
+  expect (found.day_count(), found.resurfacing, found.wear_limit) == (14, 15, 120)
+  expect found.open == Hours.daily(Span { start: 360, end: 1320 })
+  expect found.dawn == Hours.daily(Span { start: 360, end: 450 })
+  expect found.prime.covers(4, 1020, 1260) and not found.prime.covers(5, 1020, 1260)
+  expect found.age_rules is [rule] and rule.under == 9 and rule.allowed.covers(5, 420, 1140)
+
+  saturday = found.first_date + 5
+  expect found.closures == [
+    Closure {
+      first: saturday,
+      last: saturday + 1,
+      span: Span { start: 480, end: 1080 },
+      reason: "Skate for Hope",
+    },
+    Closure { first: found.last_date, last: found.last_date, span: whole_day, reason: none },
+  ]
+
+  [mites, figure] = found.groups else panic("there are two groups")
+  expect found.compatible == [(figure.activity, mites.activity)]
+  expect mites.activity != figure.activity
+  expect mites is Group { name: "Mites #2", youngest_age: 6, entitlement: 180, session: 45, .. }
+  expect figure is Group { youngest_age: 12, entitlement: 300, session: 60, .. }
+  expect mites.shares_with == [1] and figure.shares_with.is_empty()
+  expect mites.preferred.covers(0, 1020, 1140) and figure.preferred.is_empty()
+  expect not mites.available.covers(6, 600, 660) and figure.available.covers(6, 0, 1440)
+}
+
+// Returns what's wrong when these lines follow the six lines of settings.
+fn complaint(lines: Str) -> Text {
+  _ = parse(settings + lines) catch e { return "{e.line else 0}: {e.message}" }
+  "none"
+}
+
+test "a mistake is reported with its line" {
+  expect complaint("") == "none"
+  expect complaint("opens daily") == `7: a line can't begin with "opens"`
+  expect complaint("resurfacing 10 minutes") == `7: "resurfacing" is given twice`
+  expect complaint("wear 0 hours") == `7: expected 1 minute to 24 hours, but found "0 hours"`
+  expect complaint("ages 7") == `7: "ages" must follow a group line`
+  expect complaint("closed 2026-10-09") == "7: this closure is outside the season"
+  expect complaint("compatible a then b") == `7: no group's activity is "a"`
+  expect complaint("group") == "7: expected the group's name"
+  expect complaint("group A\u{1b}") == "7: there's a control character in this line"
+  expect complaint("group A\ngroup a") == `8: there's already a group named "a"`
+  expect complaint("group A\nactivity x\nentitled 1 hour a week") == `7: A has no "ages" line`
+
+  group = "group A\nactivity x\nages 7\n"
+  expect complaint(group + "ages 18+") == `10: "ages" is given twice`
+  expect complaint(group + "entitled 2 hours")
+    == `10: expected AMOUNT a week or AMOUNT a season, but found "2 hours"`
+  expect complaint(group + "entitled 72057594037927936 minutes a week")
+    == "7: too many hours to count"
+  expect complaint(group + "entitled 1 hour a week\nshares with B")
+    == `11: there's no group named "B"`
+}
+
+test "children's hours can't be left out" {
+  expect parse(settings.replace("under", "# under")) fails FileError {
+    line: none,
+    message: `there's no "under" line`,
+  }
+}
+
+test "a damaged file is read or refused, without a panic" (position: u16, new_byte: u8?) {
+  var input = copy everything.bytes
+  index = Int(position) % input.size
+  if new_byte is some(byte) { input[index] = byte } else { input.truncate(index) }
+  _ = parse(input.utf8_lossy()) catch e { expect not e.message.is_empty() }
+}
