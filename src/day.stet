@@ -1,0 +1,43 @@
+// What happens on the ice in one day.
+import time
+import ./hours { Length, Minute, Weekday }
+import ./rink { Closure, GroupId }
+
+// A day of the repeating week has no date, so no closure falls on it.
+pub data Day { weekday: Weekday, date: time.DayNumber? }
+
+pub type Origin =
+  | weekly
+  | replacing(time.DayNumber)  // in place of a session that was canceled on this date
+  | extra                      // for entitled time that the repeating week doesn't cover
+
+// One group's time on the ice.
+pub data Session { group: GroupId, minutes: Length, origin: Origin }
+
+// One session on the whole ice, or two that start together on half each. If `is_resurfaced`, the
+// resurfacing ends as the slot starts.
+pub data Slot { start: Minute, sessions: Sessions, is_resurfaced: Bool }
+
+pub type Sessions = List<Session> where 1 <= it.size <= 2
+
+pub fn Day.on(date: time.DayNumber) -> Day {
+  Day { weekday: time.Date.from_day_number(date).weekday() - 1, date }
+}
+
+// Returns whether the closure takes any of this day's time from `start` to `end`.
+pub fn Day.is_closed_by(self, closure: Closure, start: Int, end: Int) -> Bool {
+  @date is some(date)
+    and closure.first <= date <= closure.last
+    and start < closure.span.end
+    and closure.span.start < end
+}
+
+pub fn Slot.minutes(self) -> Length {
+  claim every session in @sessions { session.minutes <= result }
+
+  max(@sessions[0].minutes, @sessions[@sessions.size - 1].minutes)
+}
+
+pub fn Slot.end(self) -> Int { @start + @minutes() }
+
+pub fn Slot.has(self, group: GroupId) -> Bool { @sessions.any(session => session.group == group) }

@@ -1,0 +1,43 @@
+// Rinks for the other tests.
+import ./rink { Rink }
+import ./rink_file
+
+// Four weeks, from a Monday.
+pub const settings = """
+  season 2027-10-04 to 2027-10-31
+  prime weekdays 17:00-21:00
+  dawn daily 00:00-07:00
+  under 9 daily 08:00-19:00
+  under 13 daily 07:00-21:00
+  resurfacing 15 minutes
+  wear 2 hours
+
+  """
+
+// Returns the settings above and then these lines, with a line break for each semicolon.
+pub fn file_with(lines: [Text]) -> Text { settings + lines.join("\n").replace(";", "\n") }
+
+pub fn rink_with(lines: [Text]) -> Rink { rink_file.parse(file_with(lines)) }
+
+pub fn adults(name: Str, entitled: Str, more: Str = "", activity: Str = "hockey") -> Text {
+  "group {name}; activity {activity}; ages 18+; entitled {entitled}; {more}"
+}
+
+pub const mites = 0
+pub const squirts = 1
+pub const league = 2
+pub const figure = 3
+pub const public = 4
+
+// Mites and Squirts agree to share. League would share with Mites, who haven't agreed.
+pub fn mixed_rink() -> Rink {
+  rink_with([
+    "open daily 00:00-23:00; compatible figure then public; closed 2027-10-05 12:00-14:00",
+    "group Mites; activity hockey; ages 8-10; entitled 2 hours a week; session 45 minutes",
+    "shares with Squirts",
+    "group Squirts; activity hockey; ages 9-10; entitled 2 hours a week; shares with Mites",
+    adults("League", "2 hours a season", "shares with Mites; shares with League"),
+    adults("Figure", "2 hours a week", "available weekdays", "figure"),
+    adults("Public", "2 hours a week", activity: "public"),
+  ])
+}
