@@ -1,0 +1,77 @@
+// Adds a session to a day or removes one, and works out the day's resurfacing again.
+import ./day { Day, Session, Slot }
+import ./hours { Minute }
+import ./ice_rules { is_legal, keeps_rules, may_follow }
+import ./rink { GroupId, Rink }
+
+// Returns the slots with this session added, or none if the day would break a rule. If another
+// session has the same start, the two share the ice.
+pub fn with_session(
+  rink: Rink,
+  day: Day,
+  slots: [Slot],
+  start: Minute,
+  session: Session,
+) -> List<Slot>? {
+  claim if result is some(changed) { keeps_rules(rink, day, changed) }
+
+  var draft = copy slots
+  at = slots.find_where(slot => slot.start >= start) else slots.size
+  if at < slots.size and slots[at].start == start {
+    [partner] = slots[at].sessions else return none
+    draft[at].sessions = [partner, session]
+  } else {
+    draft.insert(at, Slot { start, sessions: [session], is_resurfaced: false })
+  }
+
+  with_resurfacing(rink, day, draft)
+}
+
+// Returns the slots without the group's session at `start`. Even that can break a rule, if a short
+// session was all that stood between two incompatible ones.
+pub fn without_session(
+  rink: Rink,
+  day: Day,
+  slots: [Slot],
+  start: Minute,
+  group: GroupId,
+) -> List<Slot>? {
+  claim if result is some(changed) { keeps_rules(rink, day, changed) }
+
+  var draft = copy slots
+  at = try slots.find_where(slot => slot.start == start and slot.has(group))
+  if slots[at].sessions.first_where(session => session.group != group) is some(partner) {
+    draft[at].sessions = [partner]
+  } else {
+    _ = draft.remove(at)
+  }
+
+  with_resurfacing(rink, day, draft)
+}
+
+// Resurfaces as seldom as the rules allow, by putting it off until the last gap that will do.
+fn with_resurfacing(rink: Rink, day: Day, take slots: List<Slot>) -> List<Slot>? {
+  claim if result is some(changed) { keeps_rules(rink, day, changed) }
+
+  ahead = minutes_until_gap(rink, slots)
+  var wear = 0
+  for at in 0..slots.size {
+    is_needed = at == 0
+      or wear + ahead[at] > rink.wear_limit
+      or not may_follow(rink, day, slots[at - 1], slots[at])
+    slots[at].is_resurfaced = is_needed
+    wear = slots[at].minutes() + if is_needed { 0 } else { wear }
+  }
+
+  if is_legal(rink, day, slots) { slots } else { none }
+}
+
+// Returns, for each slot, the minutes skated from its start until there's next time to resurface.
+fn minutes_until_gap(rink: Rink, slots: [Slot]) -> List<Int> {
+  var minutes = slots.map(slot => Int(slot.minutes()))
+  for at in reverse 1..slots.size {
+    if slots[at].start - slots[at - 1].end() < rink.resurfacing { minutes[at - 1] += minutes[at] }
+  }
+
+  minutes
+}
