@@ -1,0 +1,144 @@
+// Builds the repeating week. Each round of the search takes some sessions off two days and puts
+// them back where they do most good. Early rounds may keep a worse week, to get out of dead ends.
+import random
+import ./day { Day, Session, Slot }
+import ./fairness { Tally }
+import ./layout
+import ./placement { Placement, Request }
+import ./rink { Group, GroupId, Rink }
+
+// This is how hard the search tries, for each session in the week.
+pub const usual_effort = 1000
+
+// Past this many sessions the search gets no longer, as each round is slower.
+const most_sessions_counted = 100
+
+// The seed is fixed, so that a file always gives the same season.
+const seed = 1
+
+// The most points that the first round may lose. It falls to nothing by the last.
+const first_tolerance = 100.0
+
+// The slots of each weekday, from Monday.
+pub data Week { days: List<List<Slot>> } where days.size == 7
+
+type Search {
+  days: List<List<Slot>>,
+  weekdays: List<Day>,  // A very short season doesn't have all seven.
+  targets: List<Int>,   // each group's minutes in a full week
+  rng: random.Rng,
+}
+
+pub fn build(rink: Rink, effort: Size) -> Week {
+  weekdays = List.filled_by(min(rink.day_count(), 7), at => Day {
+    ..Day.on(rink.first_date + at),
+    date: none,
+  })
+
+  var search = Search {
+    days: List.filled(7, List<Slot>()),
+    weekdays,
+    targets: rink.groups.map(group => weekly_target(rink, group)),
+    rng: random.new(seed),
+  }
+
+  search.fill(rink, weekdays, lean: 0.0)
+  rounds = effort * min(search.days.sum(slots => slots.size), most_sessions_counted)
+  for round in 0..rounds {
+    search.try_change(rink, tolerance: first_tolerance * (1.0 - F64(round) / F64(rounds)).powi(2))
+  }
+
+  search.fill(rink, weekdays, lean: 0.0)
+  Week { days: search.days }
+}
+
+// Returns the group's entitlement for one week, to the nearest whole session.
+fn weekly_target(rink: Rink, group: Group) -> Int {
+  sessions = group.entitlement / group.session
+  days = rink.day_count()
+  (2 * sessions * min(days, 7) + days) / (2 * days) * group.session
+}
+
+fn Search.tallies(self, rink: Rink) -> List<Tally> {
+  var tallies = List.filled(rink.groups.size, Tally {})
+  for weekday, slots in @days { fairness.add_day(edit tallies, rink, weekday, slots) }
+  tallies
+}
+
+fn Search.score(self, rink: Rink) -> F64 {
+  var total = @days.sum(slots => fairness.day_score(rink, slots))
+  for id, tally in @tallies(rink) {
+    total += fairness.group_score(rink, rink.groups[id], tally, @targets[id])
+  }
+
+  total
+}
+
+fn Search.try_change(edit self, rink: Rink, tolerance: F64) {
+  chosen = @rng.sample(@weekdays, min(@weekdays.size, 2))
+  saved = chosen.map(day => (day.weekday, @days[day.weekday]))
+  before = @score(rink)
+  for day in chosen { @remove_some(rink, day) }
+
+  // Leaning toward one end of the day packs sessions tightly, which can make room for another.
+  lean = if @rng.chance(0.2) { 40.0 * (@rng.float() - 0.5) } else { 0.0 }
+  @fill(rink, chosen, lean)
+  if @score(rink) < before - tolerance * @rng.float() {
+    for (weekday, slots) in take saved { @days[weekday] = slots }
+  }
+}
+
+// Empties a run of slots, which is usually short.
+fn Search.remove_some(edit self, rink: Rink, day: Day) {
+  edit slots = @days[day.weekday]
+  count = @rng.between(0, if @rng.chance(0.1) { slots.size } else { min(slots.size, 3) })
+  first = @rng.between(0, slots.size - count)
+  for slot in copy slots[first..first + count] {
+    for session in slot.sessions {
+      slots = layout.without_session(rink, day, slots, slot.start, session.group) else continue
+    }
+  }
+}
+
+// Gives a session to each group that wants one, in a random order, until no more fit on these days.
+// `lean` is the points for each minute that a session starts later.
+fn Search.fill(edit self, rink: Rink, days: [Day], lean: F64) {
+  var tallies = @tallies(rink)
+  var waiting: List<GroupId> = List.filled_by(rink.groups.size, id => id)
+  while not waiting.is_empty() {
+    @rng.shuffle(edit waiting)
+    for id in replace(edit waiting, []) {
+      if tallies[id].minutes >= @targets[id] { continue }
+      group = rink.groups[id]
+      session = Session { group: id, minutes: group.session, origin: :weekly }
+      request = Request { session, tally: tallies[id], target: @targets[id] }
+      (day, found) = @best_place(rink, days, request, lean) else continue
+      tallies[id] = tallies[id].plus_session(rink, group, day.weekday, found.start)
+      @days[day.weekday] = found.slots
+      waiting.push(id)
+    }
+  }
+}
+
+fn Search.best_place(
+  edit self,
+  rink: Rink,
+  days: [Day],
+  request: Request,
+  lean: F64,
+) -> (Day, Placement)? {
+  var options = List<(Day, Placement)>()
+  for day in days {
+    // The random point breaks ties.
+    found = placement.best(
+      rink,
+      day,
+      @days[day.weekday],
+      request,
+      start => lean * F64(start) + @rng.float(),
+    )
+    options.push((day, found else continue))
+  }
+
+  options.max_by(((_, found)) => found.gain)
+}
