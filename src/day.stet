@@ -41,3 +41,11 @@ pub fn Slot.minutes(self) -> Length {
 pub fn Slot.end(self) -> Int { @start + @minutes() }
 
 pub fn Slot.has(self, group: GroupId) -> Bool { @sessions.any(session => session.group == group) }
+
+pub spec fn Slot.minutes_for(self, group: Int) -> Int {
+  @sessions.sum(session => if session.group == group { session.minutes } else { 0 })
+}
+
+pub spec fn minutes_skated(slots: [Slot], group: Int) -> Int {
+  slots.sum(slot => slot.minutes_for(group))
+}

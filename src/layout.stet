@@ -1,5 +1,5 @@
 // Adds a session to a day or removes one, and works out the day's resurfacing again.
-import ./day { Day, Session, Slot }
+import ./day { Day, Session, Slot, minutes_skated }
 import ./hours { Minute }
 import ./ice_rules { is_legal, keeps_rules, may_follow }
 import ./rink { GroupId, Rink }
@@ -14,6 +14,12 @@ pub fn with_session(
   session: Session,
 ) -> List<Slot>? {
   claim if result is some(changed) { keeps_rules(rink, day, changed) }
+  claim if result is some(changed) {
+    every id: Int {
+      minutes_skated(changed, id)
+        == minutes_skated(slots, id) + if id == session.group { session.minutes } else { 0 }
+    }
+  }
 
   var draft = copy slots
   at = slots.find_where(slot => slot.start >= start) else slots.size
@@ -37,6 +43,12 @@ pub fn without_session(
   group: GroupId,
 ) -> List<Slot>? {
   claim if result is some(changed) { keeps_rules(rink, day, changed) }
+  claim if result is some(changed) and keeps_rules(rink, day, slots) {
+    every id: Int {
+      minutes_skated(changed, id)
+        == minutes_skated(slots, id) - if id == group { rink.groups[group].session } else { 0 }
+    }
+  }
 
   var draft = copy slots
   at = try slots.find_where(slot => slot.start == start and slot.has(group))
@@ -52,6 +64,9 @@ pub fn without_session(
 // Resurfaces as seldom as the rules allow, by putting it off until the last gap that will do.
 fn with_resurfacing(rink: Rink, day: Day, take slots: List<Slot>) -> List<Slot>? {
   claim if result is some(changed) { keeps_rules(rink, day, changed) }
+  claim if result is some(changed) {
+    every id: Int { minutes_skated(changed, id) == minutes_skated(old slots, id) }
+  }
 
   ahead = minutes_until_gap(rink, slots)
   var wear = 0

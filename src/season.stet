@@ -1,0 +1,82 @@
+// The bookings for every date. Only this module can change them, so its claims hold however a
+// season is planned.
+import ./day { Day, Origin, Session, Slot, minutes_skated }
+import ./hours { Minute }
+import ./ice_rules { keeps_rules }
+import ./layout
+import ./rink { GroupId, Rink }
+
+// A position in `Season.days`: the number of days since the season's first.
+pub type DayIndex = Size
+
+pub type Season {
+  pub readonly rink: Rink,
+  pub readonly days: List<List<Slot>>,
+  allotted: List<Int>,
+}
+  claim @days.size == @rink.day_count() and @allotted.size == @rink.groups.size
+  claim every at in 0..@days.size { keeps_rules(@rink, day_at(@rink, at), @days[at]) }
+  claim every id in 0..@allotted.size { @allotted[id] == minutes_in_season(@days, id) }
+  claim every id in 0..@allotted.size { @allotted[id] <= @rink.groups[id].entitlement }
+
+// These are in minutes.
+pub data Account { entitled: Int, allotted: Int, shortfall: Int }
+
+spec fn minutes_in_season(days: [List<Slot>], id: Int) -> Int {
+  days.sum(slots => minutes_skated(slots, id))
+}
+
+pub fn day_at(rink: Rink, at: DayIndex) -> Day {
+  require at < rink.day_count()
+
+  Day.on(rink.first_date + at)
+}
+
+pub fn Season.new(rink: Rink) -> Season {
+  Season {
+    rink,
+    days: List.filled(rink.day_count(), List<Slot>()),
+    allotted: List.filled(rink.groups.size, 0),
+  }
+}
+
+pub fn Season.account(self, id: GroupId) -> Account {
+  require id < @rink.groups.size
+
+  // A group is charged for its own sessions and nothing else, and the rest is its shortfall.
+  claim result.allotted == minutes_in_season(@days, id)
+  claim result.entitled == @rink.groups[id].entitlement
+  claim result.allotted + result.shortfall == result.entitled
+  claim result.shortfall >= 0
+
+  entitled = @rink.groups[id].entitlement
+  Account { entitled, allotted: @allotted[id], shortfall: entitled - @allotted[id] }
+}
+
+pub fn Season.is_owed_a_session(self, id: GroupId) -> Bool {
+  @account(id).shortfall >= @rink.groups[id].session
+}
+
+// Returns false if the session would break a rule, or take the group past its entitlement.
+pub fn Season.book(edit self, at: DayIndex, start: Minute, id: GroupId, origin: Origin) -> Bool {
+  require at < @days.size, id < @rink.groups.size
+  claim result or identical(self, old self)
+
+  if not @is_owed_a_session(id) { return false }
+  session = Session { group: id, minutes: @rink.groups[id].session, origin }
+  @days[at] =
+    layout.with_session(@rink, day_at(@rink, at), @days[at], start, session) else return false
+  @allotted[id] += session.minutes
+  true
+}
+
+// Returns false if there's no such session, or the day would break a rule without it.
+pub fn Season.release(edit self, at: DayIndex, start: Minute, id: GroupId) -> Bool {
+  require at < @days.size, id < @rink.groups.size
+  claim result or identical(self, old self)
+
+  @days[at] =
+    layout.without_session(@rink, day_at(@rink, at), @days[at], start, id) else return false
+  @allotted[id] -= @rink.groups[id].session
+  true
+}
