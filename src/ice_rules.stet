@@ -67,6 +67,8 @@ fn is_ready(rink: Rink, day: Day, slots: [Slot], at: Size) -> Bool {
 
 // The minutes that have been skated since the last resurfacing, after the first `count` slots.
 pub spec fn wear_after(slots: [Slot], count: Int) -> Int {
+  claim result >= 0
+
   if count <= 0 or count > slots.size { return 0 }
   last = slots[count - 1]
   last.minutes() + if last.is_resurfaced { 0 } else { wear_after(slots, count - 1) }
