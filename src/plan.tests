@@ -1,0 +1,30 @@
+import ./fixtures { adults, rink_with }
+
+// The group's only hour is on Mondays, from 10:00.
+fn cancellations_for(entitled: Str, closure: Str) -> List<(DayIndex, Cause)> {
+  rink = rink_with(["open mon 10:00-11:00", closure, adults("A", entitled)])
+  plan = repeat_week(rink, week.build(rink, 0))
+  expect plan.season.account(0).allotted == 60 * (4 - plan.cancellations.size)
+  plan.cancellations.map(canceled => (canceled.session.at, canceled.cause))
+}
+
+test "a closure cancels a session that it overlaps, or leaves no time to resurface for" {
+  expect cancellations_for("1 hour a week", "closed 2027-10-11 to 2027-10-18 10:59-12:00 for Cup")
+    == [(7, :closed("Cup")), (14, :closed("Cup"))]
+  expect cancellations_for("1 hour a week", "closed 2027-10-11 08:00-09:46")
+    == [(7, :no_time_to_resurface)]
+
+  times = each("08:00-09:45", "11:00-12:00")
+  expect cancellations_for("1 hour a week", "closed 2027-10-11 {times}").is_empty()
+}
+
+test "sessions beyond the entitlement are left out evenly, counting closed ones first" {
+  expect cancellations_for("2.5 hours a season", "")
+    == [(7, :beyond_entitlement), (21, :beyond_entitlement)]
+  expect cancellations_for("3 hours a season", "closed 2027-10-04") == [(0, :closed(none))]
+}
+
+test "exactly the wanted number are kept" (wanted: u8, others: u8) {
+  total = Int(wanted) + others
+  expect List.filled_by(total, at => is_kept(at, wanted, total)).count(kept => kept) == wanted
+}
