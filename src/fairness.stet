@@ -2,6 +2,7 @@
 import ./day { Slot }
 import ./hours { Minute, Weekday }
 import ./rink { Group, GroupId, Rink }
+import ./season { Season, day_at }
 
 // Each of these weighs the square of a group's minutes over its target. So a good minute is worth
 // most to the group with the smallest part of them, and the best total has equal parts.
@@ -52,6 +53,13 @@ pub fn add_day(edit tallies: [Tally], rink: Rink, weekday: Weekday, slots: [Slot
       tallies[id] = tallies[id].plus_session(rink, rink.groups[id], weekday, slot.start)
     }
   }
+}
+
+pub fn season_tallies(season: Season) -> List<Tally> {
+  rink = season.rink
+  var tallies = List.filled(rink.groups.size, Tally {})
+  for at, slots in season.days { add_day(edit tallies, rink, day_at(rink, at).weekday, slots) }
+  tallies
 }
 
 // Scores what a group has, where `target` is the minutes that it's meant to have.

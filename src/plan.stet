@@ -14,7 +14,7 @@ pub type Cause =
   | no_time_to_resurface
   | beyond_entitlement  // Every week's session would add up to more than the group is entitled to.
 
-pub data Cancellation { session: Occurrence, cause: Cause }
+pub data Cancellation { session: Occurrence, cause: Cause, replacement: Occurrence? = none }
 
 pub data Plan { week: Week, season: Season, cancellations: List<Cancellation> }
 

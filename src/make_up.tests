@@ -1,0 +1,56 @@
+import ./fixtures { adults, rink_with }
+import ./week
+
+fn plan_for(lines: [Text]) -> Plan {
+  rink = rink_with(lines)
+  complete(rink, plan.repeat_week(rink, week.build(rink, 50)))
+}
+
+fn Plan.shortfalls(self) -> List<Int> {
+  List.filled_by(@season.rink.groups.size, id => @season.account(id).shortfall)
+}
+
+test "a canceled session is replaced on the nearest date that's as good" {
+  made = plan_for([
+    "open mon 18:00-19:00; open wed,fri 10:00-11:00; closed 2027-10-11",
+    adults("A", "1 hour a week"),
+  ])
+  expect made.cancellations.map(canceled => canceled.replacement)
+    == [Occurrence { at: 9, start: 600, group: 0 }]
+  expect made.season.days[9][0].sessions[0].origin == :replacing(made.season.rink.first_date + 7)
+  expect made.shortfalls() == [0]
+}
+
+test "a replacement is found at the far end of the season" {
+  made = plan_for([
+    "open mon 18:00-19:00; open sun 10:00-11:00",
+    "closed 2027-10-04; closed 2027-10-04 to 2027-10-30 10:00-11:00",
+    adults("A", "1 hour a week"),
+  ])
+  expect made.cancellations[0].replacement?.at == 27
+}
+
+test "young children go short, sooner than take a replacement outside their hours" {
+  made = plan_for([
+    "open mon 18:00-19:00; open daily 05:00-07:00; open daily 20:00-23:00; closed 2027-10-11",
+    "group Mites; activity hockey; ages 6-8; entitled 1 hour a week",
+  ])
+  expect made.cancellations[0].replacement is none
+  expect made.shortfalls() == [60]
+}
+
+test "the only spare hour goes to the group that has lost most of its time" {
+  made = plan_for([
+    "open mon-wed 18:00-19:00; open sun 10:00-11:00",
+    "closed 2027-10-04 to 2027-10-05; closed 2027-10-11 to 2027-10-31 10:00-11:00",
+    adults("Large", "2 hours a week"),
+    adults("Small", "1 hour a week", "available sun-mon"),
+  ])
+  expect made.shortfalls() == [60, 0]
+}
+
+test "extra sessions make up a season's entitlement, to the last whole session" {
+  made = plan_for(["open daily", adults("A", "5.5 hours a season"), adults("B", "1 hour a season")])
+  expect made.cancellations.is_empty()
+  expect made.shortfalls() == [30, 0]
+}
