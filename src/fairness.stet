@@ -45,6 +45,16 @@ pub fn Tally.plus_session(
   }
 }
 
+pub fn Tally.minus(self, other: Tally) -> Tally {
+  Tally {
+    minutes: @minutes - other.minutes,
+    prime: @prime - other.prime,
+    dawn: @dawn - other.dawn,
+    unwanted_dawn: @unwanted_dawn - other.unwanted_dawn,
+    preferred: @preferred - other.preferred,
+  }
+}
+
 // Adds a day's sessions to `tallies`, which has one for each group.
 pub fn add_day(edit tallies: [Tally], rink: Rink, weekday: Weekday, slots: [Slot]) {
   for slot in slots {

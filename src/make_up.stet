@@ -1,7 +1,8 @@
 // Finds single dates for the time that groups are still owed once the week has been repeated:
 // replacements for canceled sessions, and extra sessions for what the week doesn't cover.
-import ./day { Origin, Session }
+import ./day { Origin, Session, Slot }
 import ./fairness { Tally }
+import ./layout
 import ./placement { Request }
 import ./plan { Occurrence, Plan }
 import ./rink { GroupId, Rink }
@@ -19,12 +20,17 @@ type Search {
   unreplaced: List<Deque<Size>>,  // for each group, positions in the plan's cancellations
 }
 
-type Offer { session: Occurrence, gain: F64 }
+type Offer { session: Occurrence, gain: F64, displaced: Occurrence? = none }
 
 pub fn complete(rink: Rink, take plan: Plan) -> Plan {
   var search = Search(rink, plan)
-  search.serve_neediest(rink)
-  take search.plan
+
+  // Free ice goes first. Handing a session over can leave some more, so this repeats. It ends
+  // because each change leaves the worse off of its groups better off than the worse off was.
+  loop {
+    _ = search.serve_neediest(rink, may_displace: false)
+    if not search.serve_neediest(rink, may_displace: true) { return take search.plan }
+  }
 }
 
 fn Search.new(rink: Rink, take plan: Plan) -> Search {
@@ -44,14 +50,17 @@ fn served(season: Season, id: GroupId) -> F64 {
   F64(account.allotted) / F64(account.entitled)
 }
 
-// Gives one session at a time to whoever has the least of their entitlement.
-fn Search.serve_neediest(edit self, rink: Rink) {
+// Gives one session at a time to whoever has the least of their entitlement. Returns whether it
+// gave any.
+fn Search.serve_neediest(edit self, rink: Rink, may_displace: Bool) -> Bool {
+  var has_given = false
   var waiting: List<GroupId> = List.filled_by(rink.groups.size, id => id)
   loop {
     waiting.retain(id => @plan.season.is_owed_a_session(id))
-    neediest = waiting.find_min_by(id => served(@plan.season, id)) else return
-    if @nearest_offer(rink, waiting[neediest]) is some(offer) {
+    neediest = waiting.find_min_by(id => served(@plan.season, id)) else return has_given
+    if @nearest_offer(rink, waiting[neediest], may_displace) is some(offer) {
       @accept(rink, offer)
+      has_given = true
     } else {
       _ = waiting.remove(neediest)
     }
@@ -70,7 +79,7 @@ fn Search.next_need(self, rink: Rink, id: GroupId) -> (DayIndex, Origin) {
   (sessions * 618_034 % 1_000_000 * rink.day_count() / 1_000_000, :extra)
 }
 
-fn Search.nearest_offer(self, rink: Rink, id: GroupId) -> Offer? {
+fn Search.nearest_offer(self, rink: Rink, id: GroupId, may_displace: Bool) -> Offer? {
   (wanted, origin) = @next_need(rink, id)
   request = Request {
     session: Session { group: id, minutes: rink.groups[id].session, origin },
@@ -83,32 +92,85 @@ fn Search.nearest_offer(self, rink: Rink, id: GroupId) -> Offer? {
     var offers = List<Offer>()
     for at in max(wanted - reach, 0)..min(wanted + reach + 1, rink.day_count()) {
       cost = distance_cost * F64(request.session.minutes * (at - wanted).abs())
-      offers.append(offers_on(@plan.season, at, request, cost))
+      offers.append(offers_on(@plan.season, at, request, cost, may_displace))
     }
 
     if not offers.is_empty() or reach >= rink.day_count() {
-      return offers.max_by(offer => offer.gain)
+      return offers.max_by(offer => (offer.ease(@plan.season), offer.gain))
     }
 
     reach *= 2
   }
 }
 
-fn offers_on(season: Season, at: DayIndex, request: Request, cost: F64) -> List<Offer> {
+// Free ice is the easiest to spare, and then that of the group that's best served.
+fn Offer.ease(self, season: Season) -> F64 {
+  if @displaced is some(held) { served(season, held.group) } else { F64.infinity() }
+}
+
+// Offers the day's best free time, or failing that, each time that another group could give up.
+fn offers_on(
+  season: Season,
+  at: DayIndex,
+  request: Request,
+  cost: F64,
+  may_displace: Bool,
+) -> List<Offer> {
   rink = season.rink
   slots = season.days[at]
-  group = request.session.group
-  found = placement.best(rink, day_at(rink, at), slots, request, _ => -cost) else return []
-  [Offer { session: Occurrence { at, start: found.start, group }, gain: found.gain }]
+  if offer_among(rink, at, slots, request, cost) is some(free) { return [free] }
+  if not may_displace { return [] }
+
+  var offers = List<Offer>()
+  for slot in slots {
+    for held in slot.sessions {
+      if not should_give_way(season, held, request.session.group) { continue }
+      rest =
+        layout.without_session(rink, day_at(rink, at), slots, slot.start, held.group) else continue
+      offer = offer_among(rink, at, rest, request, cost) else continue
+      offers.push(Offer {
+        ..offer,
+        displaced: Occurrence { at, start: slot.start, group: held.group },
+      })
+    }
+  }
+
+  offers
+}
+
+fn offer_among(rink: Rink, at: DayIndex, slots: [Slot], request: Request, cost: F64) -> Offer? {
+  found = try placement.best(rink, day_at(rink, at), slots, request, _ => -cost)
+  Offer {
+    session: Occurrence { at, start: found.start, group: request.session.group },
+    gain: found.gain,
+  }
+}
+
+// Otherwise a group that missed the last place in the week would get nothing all season, and a
+// tournament would fall only on the groups that skate on its days.
+fn should_give_way(season: Season, held: Session, needy: GroupId) -> Bool {
+  account = season.account(held.group)
+  held.origin is :weekly
+    and F64(account.allotted - held.minutes) / F64(account.entitled) > served(season, needy)
 }
 
 fn Search.accept(edit self, rink: Rink, offer: Offer) {
   Occurrence { at, start, group } = offer.session
   (_, origin) = @next_need(rink, group)
+  if offer.displaced is some(held) { @hand_over(rink, held, group) }
   if not @plan.season.book(at, start, group, origin) { panic("an offer keeps the rules") }
   @tallies[group] =
     @tallies[group].plus_session(rink, rink.groups[group], day_at(rink, at).weekday, start)
   if @unreplaced[group].pop_front() is some(position) {
     @plan.cancellations[position].replacement = offer.session
   }
+}
+
+fn Search.hand_over(edit self, rink: Rink, held: Occurrence, to: GroupId) {
+  Occurrence { at, start, group } = held
+  if not @plan.season.release(at, start, group) { panic("an offer keeps the rules") }
+  lost = Tally {}.plus_session(rink, rink.groups[group], day_at(rink, at).weekday, start)
+  @tallies[group] = @tallies[group].minus(lost)
+  @unreplaced[group].push_back(@plan.cancellations.size)
+  @plan.cancel(held, :given_to(to))
 }

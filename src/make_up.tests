@@ -54,3 +54,28 @@ test "extra sessions make up a season's entitlement, to the last whole session" 
   expect made.cancellations.is_empty()
   expect made.shortfalls() == [30, 0]
 }
+
+test "two groups take turns at the only hour" {
+  made =
+    plan_for(["open mon 18:00-19:00", adults("A", "1 hour a week"), adults("B", "1 hour a week")])
+  expect made.shortfalls() == [120, 120]
+  expect made.cancellations.count(canceled => canceled.cause is :given_to(_)) == 2
+}
+
+test "in a full rink, a tournament's cost is shared" {
+  made = plan_for([
+    "open mon-tue 18:00-19:00; closed 2027-10-04; closed 2027-10-18",
+    adults("A", "1 hour a week"),
+    adults("B", "1 hour a week"),
+  ])
+  expect made.shortfalls() == [60, 60]
+}
+
+test "nobody gives up a session only to change places with the group that's short" {
+  made = plan_for([
+    "open mon-tue 18:00-19:00; closed 2027-10-04",
+    adults("A", "1 hour a week"),
+    adults("B", "1 hour a week"),
+  ])
+  expect made.cancellations.size == 1
+}

@@ -12,6 +12,7 @@ pub data Occurrence { at: DayIndex, start: Minute, group: GroupId }
 pub type Cause =
   | closed(reason: Text?)
   | no_time_to_resurface
+  | given_to(GroupId)
   | beyond_entitlement  // Every week's session would add up to more than the group is entitled to.
 
 pub data Cancellation { session: Occurrence, cause: Cause, replacement: Occurrence? = none }
