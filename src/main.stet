@@ -1,17 +1,20 @@
-// icetime FILE
+// icetime FILE [--only SECTION]
 import cli
 import io
 import system
-import ./report
+import ./make_up
+import ./plan
+import ./report { Section }
 import ./rink_file
 import ./week
 
 // Divides a season of rink time among clubs.
 data Options {
   file: cli.File,  // the rink's hours, closures and groups
+  only: Section?,  // print just this section
 }
 
-Options is cli.Cli { file as "FILE" }
+Options is cli.Cli { file as "FILE", only as "--only" }
 
 fn report_error(exit_code: u8, message: Str) -> u8 {
   io.report(exit_code, "icetime: {system.unquoted_line(message)}")
@@ -27,7 +30,10 @@ fn main() -> u8 {
     )
   }
 
-  output = report.week_text(rink, week.build(rink, week.usual_effort))
+  repeated = plan.repeat_week(rink, week.build(rink, week.usual_effort))
+  completed = make_up.complete(rink, repeated)
+  sections = Section.all.filter(section => options.only is none or options.only == section)
+  output = sections.map(section => report.section_text(completed, section)).join("\n")
   io.with_stdout(print => print(output)) catch e {
     return report_error(3, "the output is incomplete: {e}")
   }

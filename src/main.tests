@@ -5,13 +5,15 @@ import ./fixtures { adults, file_with }
 // Each group can come at just one time, so there's only one right schedule.
 fn small_file() -> Text {
   file_with([
-    "open daily",
+    "open daily; closed 2027-10-04 18:30-20:00 for Cup",
     "group Mites; activity hockey; ages 6-8; entitled 45 minutes a week; session 45 minutes",
     "available mon 17:00-17:45; shares with Squirts",
     "group Squirts; activity hockey; ages 9-10; entitled 1 hour a week",
     "available mon 17:00-18:00; prefers mon; shares with Mites",
     adults("League", "1 hour a week", "available mon 18:00-19:00"),
     adults("Figure", "1 hour a week", "available wed 06:30-07:30", "figure"),
+    "group Tots; activity hockey; ages 4; entitled 1 hour a week; available daily 19:00-21:00",
+    adults("Few", "20 minutes a season"),
   ]).replace("2027-10-31", "2027-10-10")
 }
 
@@ -42,9 +44,73 @@ const small_week = """
 
   """
 
-test "the week is printed" with scenarios {
+const small_season = """
+  SEASON
+  Mon 2027-10-04
+    16:45-17:00  ~ resurfacing
+    17:00-17:45  Mites (half ice)
+    17:00-18:00  Squirts (half ice)
+    18:30-20:00  ~ closed for Cup
+  Tue 2027-10-05
+    no sessions
+  Wed 2027-10-06
+    06:15-06:30  ~ resurfacing
+    06:30-07:30  Figure
+  Thu 2027-10-07
+    no sessions
+  Fri 2027-10-08
+    no sessions
+  Sat 2027-10-09
+    no sessions
+  Sun 2027-10-10
+    no sessions
+
+  CANCELED SESSIONS
+  Mon 2027-10-04 18:00-19:00  League  closed for Cup  not replaced
+
+  HOURS
+  Group    Entitled  Allotted  Shortfall  Half ice
+  Mites        0:45      0:45       0:00      0:45
+  Squirts      1:00      1:00       0:00      1:00
+  League       1:00      0:00       1:00      0:00
+  Figure       1:00      1:00       0:00      0:00
+  Tots         1:00      0:00       1:00      0:00
+  Few          0:20      0:00       0:20      0:00
+  League: no more free ice fits its sessions and its hours.
+  Tots: no open hours are long enough for its session, at a time when it may skate.
+  Few: the shortfall is less than one session.
+  Resurfacing takes 0:30, and compatible groups save 0:00.
+
+  SHARES
+  Group    All ice  Share  Prime  Share  Dawn  Share  Preferred
+  Mites       0:45    27%   0:45    43%  0:00     0%       0:00
+  Squirts     1:00    36%   1:00    57%  0:00     0%       1:00
+  League      0:00     0%   0:00     0%  0:00     0%       0:00
+  Figure      1:00    36%   0:00     0%  0:30   100%       0:00
+  Tots        0:00     0%   0:00     0%  0:00     0%       0:00
+  Few         0:00     0%   0:00     0%  0:00     0%       0:00
+
+  """
+
+test "the whole report is printed, or one section" with scenarios {
   with_file(small_file(), () => {
-    expect run_command("rink") == CommandResult { stdout: small_week }
+    expect run_command("rink") == CommandResult { stdout: "{small_week}\n{small_season}" }
+    expect run_command("rink --only week") == CommandResult { stdout: small_week }
+  })
+}
+
+test "replacements, extra sessions and saved resurfacing are shown" with scenarios {
+  text = file_with([
+    "open mon 18:00-19:00; open tue 10:00-12:00; closed 2027-10-04",
+    adults("A", "1 hour a week", "available mon; available tue 10:00-11:00"),
+    adults("B", "1 hour a season", "available tue 11:00-12:00"),
+  ])
+  with_file(text, () => {
+    lines = run_command("rink").stdout.lines().map(line => "{line}")
+    expect lines.has("  10:00-11:00  A (replaces Mon 2027-10-04)")
+    expect lines.has("  11:00-12:00  B (extra)")
+    expect lines.has("Mon 2027-10-04 18:00-19:00  A  closed  moved to Tue 2027-10-05 10:00-11:00")
+    expect lines.has("Resurfacing takes 1:00, and compatible groups save 0:15.")
   })
 }
 
