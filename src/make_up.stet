@@ -20,7 +20,7 @@ type Search {
   unreplaced: List<Deque<Size>>,  // for each group, positions in the plan's cancellations
 }
 
-type Offer { session: Occurrence, gain: F64, displaced: Occurrence? = none }
+type Offer { session: Occurrence, gain: F64, displaced: List<Occurrence> = [] }
 
 pub fn complete(rink: Rink, take plan: Plan) -> Plan {
   var search = Search(rink, plan)
@@ -96,19 +96,19 @@ fn Search.nearest_offer(self, rink: Rink, id: GroupId, may_displace: Bool) -> Of
     }
 
     if not offers.is_empty() or reach >= rink.day_count() {
-      return offers.max_by(offer => (offer.ease(@plan.season), offer.gain))
+      return offers.max_by(offer => offer.rank(@plan.season))
     }
 
     reach *= 2
   }
 }
 
-// Free ice is the easiest to spare, and then that of the group that's best served.
-fn Offer.ease(self, season: Season) -> F64 {
-  if @displaced is some(held) { served(season, held.group) } else { F64.infinity() }
+// The best offer displaces the fewest sessions, and then those of the groups that are best served.
+fn Offer.rank(self, season: Season) -> (Int, F64, F64) {
+  (-@displaced.size, @displaced.sum(held => served(season, held.group)), @gain)
 }
 
-// Offers the day's best free time, or failing that, each time that another group could give up.
+// Offers the day's best free time, or failing that, each time that other groups could give up.
 fn offers_on(
   season: Season,
   at: DayIndex,
@@ -121,21 +121,38 @@ fn offers_on(
   if offer_among(rink, at, slots, request, cost) is some(free) { return [free] }
   if not may_displace { return [] }
 
+  weekly = slots.flat_map(
+    slot => slot.sessions
+      .filter(session => session.origin is :weekly)
+      .map(session => Occurrence { at, start: slot.start, group: session.group })
+  )
   var offers = List<Offer>()
-  for slot in slots {
-    for held in slot.sessions {
-      if not should_give_way(season, held, request.session.group) { continue }
-      rest =
-        layout.without_session(rink, day_at(rink, at), slots, slot.start, held.group) else continue
-      offer = offer_among(rink, at, rest, request, cost) else continue
-      offers.push(Offer {
-        ..offer,
-        displaced: Occurrence { at, start: slot.start, group: held.group },
-      })
-    }
+  for first in 0..weekly.size {
+    offers.push(offer_in_place_of(season, weekly[first..], request, cost) else continue)
   }
 
   offers
+}
+
+// Clears a day's sessions from the start of `run` until there's room for the one that's requested.
+fn offer_in_place_of(season: Season, run: [Occurrence], request: Request, cost: F64) -> Offer? {
+  rink = season.rink
+  first = run[0]
+
+  // One session can't need both the first's time and any from here on.
+  too_late =
+    first.start + rink.groups[first.group].session + request.session.minutes + 2 * rink.resurfacing
+  var rest = copy season.days[first.at]
+  for last, held in run {
+    displaced = run[..last + 1]
+    if held.start >= too_late or not can_spare(season, displaced, request.session.group) { break }
+    rest = try layout.without_session(rink, day_at(rink, held.at), rest, held.start, held.group)
+    if offer_among(rink, held.at, rest, request, cost) is some(offer) {
+      return Offer { ..offer, displaced }
+    }
+  }
+
+  none
 }
 
 fn offer_among(rink: Rink, at: DayIndex, slots: [Slot], request: Request, cost: F64) -> Offer? {
@@ -146,18 +163,22 @@ fn offer_among(rink: Rink, at: DayIndex, slots: [Slot], request: Request, cost: 
   }
 }
 
-// Otherwise a group that missed the last place in the week would get nothing all season, and a
+// Groups give up sessions only if they stay better served than the needy one is now. If they never
+// did, a group that missed the last place in the week would get nothing all season, and a
 // tournament would fall only on the groups that skate on its days.
-fn should_give_way(season: Season, held: Session, needy: GroupId) -> Bool {
-  account = season.account(held.group)
-  held.origin is :weekly
-    and F64(account.allotted - held.minutes) / F64(account.entitled) > served(season, needy)
+fn can_spare(season: Season, sessions: [Occurrence], needy: GroupId) -> Bool {
+  sessions.all(held => {
+    account = season.account(held.group)
+    lost =
+      sessions.count(other => other.group == held.group) * season.rink.groups[held.group].session
+    F64(account.allotted - lost) / F64(account.entitled) > served(season, needy)
+  })
 }
 
 fn Search.accept(edit self, rink: Rink, offer: Offer) {
   Occurrence { at, start, group } = offer.session
   (_, origin) = @next_need(rink, group)
-  if offer.displaced is some(held) { @hand_over(rink, held, group) }
+  for held in offer.displaced { @hand_over(rink, held, group) }
   if not @plan.season.book(at, start, group, origin) { panic("an offer keeps the rules") }
   @tallies[group] =
     @tallies[group].plus_session(rink, rink.groups[group], day_at(rink, at).weekday, start)

@@ -79,3 +79,13 @@ test "nobody gives up a session only to change places with the group that's shor
   ])
   expect made.cancellations.size == 1
 }
+
+test "a long session takes its turn in place of two short ones" {
+  made = plan_for([
+    "open mon 18:00-20:00",
+    adults("A", "1 hour a week"),
+    adults("B", "1 hour a week"),
+    adults("Long", "2 hours a week", "session 2 hours"),
+  ])
+  expect made.shortfalls() == [120, 120, 240]
+}
