@@ -1,0 +1,39 @@
+#!/bin/sh
+# Plans a whole year for 60 groups that want twice the ice there is, and adds up what's printed.
+set -eu
+
+{
+  cat <<END
+season 2027-09-06 to 2028-09-03
+open daily 05:00-24:00
+prime daily 17:00-21:00
+dawn daily 05:00-07:00
+under 9 daily 08:00-19:00
+resurfacing 12 minutes
+wear 2 hours
+END
+  for month in 1 2 3 4 5 6 7 8; do echo "closed 2028-0$month-10 to 2028-0$month-12 09:00-20:00"; done
+  for n in $(seq 0 59); do
+    cat <<END
+group G$n
+activity a$((n % 3))
+ages $((5 + n % 14))+
+entitled $((2 + n % 5)) hours a week
+session $((45 + n % 4 * 15)) minutes
+prefers weekdays 18:00-19:00
+shares with G$((n < 10 ? n ^ 1 : 0))
+END
+  done
+} > large.rink
+
+"$PROGRAM" large.rink > out
+awk '
+  function minutes(text, parts) { split(text, parts, ":"); return parts[1] * 60 + parts[2] }
+  /^[A-Z ]+$/ { section = $1 }
+  section == "SEASON" && $2 ~ /^G/ { skated[$2] += minutes(substr($1, 7)) - minutes(substr($1, 1, 5)) }
+  section == "HOURS" && $1 ~ /^G[0-9]+$/ {
+    adds_up = minutes($3) == skated[$1] && minutes($3) + minutes($4) == minutes($2)
+    if (adds_up && minutes($3) >= 0.45 * minutes($2)) good++; else print "wrong or unfair: " $0
+  }
+  END { exit good != 60 }
+' out
