@@ -22,9 +22,14 @@ pub fn best(
 ) -> Placement? {
   session = request.session
   group = rink.groups[session.group]
-  starts = likely_starts(rink, day, slots, group)
-    .filter(start => is_free(rink, slots, start, session) and may_skate(rink, day, group, start))
+  if not has_room(rink, day, slots, session) { return none }
+  var starts = likely_starts(rink, day, slots, group)
+  starts.retain(
+    start => is_free(rink, slots, start, session) and may_skate(rink, day, group, start)
+  )
   if starts.is_empty() { return none }
+  starts.sort()
+  starts.dedup()
 
   before = group_score(rink, group, request.tally, request.target) + day_score(rink, slots)
   placements = starts.filter_map(start => {
@@ -37,11 +42,27 @@ pub fn best(
   placements.max_by(placement => placement.gain)
 }
 
+// A quick test that rules out a full day, which in a crowded rink is most of them.
+fn has_room(rink: Rink, day: Day, slots: [Slot], session: Session) -> Bool {
+  var free_from = 0
+  for slot in slots {
+    if rink.open.overlap(day.weekday, free_from, slot.start) >= session.minutes { return true }
+    if may_join(rink, slot, session) { return true }
+    free_from = slot.end()
+  }
+
+  rink.open.overlap(day.weekday, free_from, hours.minutes_per_day) >= session.minutes
+}
+
+fn may_join(rink: Rink, slot: Slot, session: Session) -> Bool {
+  slot.sessions is [partner] and may_share(rink, partner.group, session.group)
+}
+
 // A quick test that saves laying out the day for most starts. `slots` are in order.
 fn is_free(rink: Rink, slots: [Slot], start: Minute, session: Session) -> Bool {
   next = slots.get(slots.partition_point(slot => slot.end() <= start)) else return true
   if next.start != start { return start + session.minutes <= next.start }
-  next.sessions is [partner] and may_share(rink, partner.group, session.group)
+  may_join(rink, next, session)
 }
 
 // A session that fits can be slid until it touches something, so only those starts need trying.
@@ -68,8 +89,6 @@ fn likely_starts(rink: Rink, day: Day, slots: [Slot], group: Group) -> List<Minu
     starts.extend([slot.end(), slot.end() + pause])
   }
 
-  starts.sort()
-  starts.dedup()
   starts.filter_map(start => Minute.of(start))
 }
 

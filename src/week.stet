@@ -7,11 +7,11 @@ import ./layout
 import ./placement { Placement, Request }
 import ./rink { Group, GroupId, Rink }
 
-// This is how hard the search tries, for each session in the week.
+// The search's rounds for each slot in the week.
 pub const usual_effort = 1000
 
-// Past this many sessions the search gets no longer, as each round is slower.
-const most_sessions_counted = 100
+// A week with more slots than this gets fewer rounds, as each takes much longer.
+const busy_week = 100
 
 // The seed is fixed, so that a file always gives the same season.
 const seed = 1
@@ -43,13 +43,17 @@ pub fn build(rink: Rink, effort: Size) -> Week {
   }
 
   search.fill(rink, weekdays, lean: 0.0)
-  rounds = effort * min(search.days.sum(slots => slots.size), most_sessions_counted)
+  rounds = round_count(effort, search.days.sum(slots => slots.size))
   for round in 0..rounds {
     search.try_change(rink, tolerance: first_tolerance * (1.0 - F64(round) / F64(rounds)).powi(2))
   }
 
   search.fill(rink, weekdays, lean: 0.0)
   Week { days: search.days }
+}
+
+fn round_count(effort: Size, slots: Int) -> Int {
+  if slots <= busy_week { effort * slots } else { effort * busy_week.pow(3) / (slots * slots) }
 }
 
 // Returns the group's entitlement for one week, to the nearest whole session.
