@@ -4,7 +4,8 @@
 - **Does half the ice count as a full hour?** It does here, for both groups, since both agreed to it. The report shows each group's half-ice time.
 - **Who is a young child, and what are their hours?** The manager says, and the file is refused if it doesn't. A group goes by its youngest skater, so an all-ages public skate keeps children's hours.
 - **When is resurfacing required?** Before the day's first session, after a closure, between different activities unless the manager calls them compatible, and before the ice passes the manager's limit on wear. A closure's hours are taken to include making the tournament's own ice.
-- **What is fair?** Prime time, dawn and any shortfall in proportion to entitlement, as nearly as whole sessions and each group's hours allow.
+- **What is fair?** Prime time, dawn and any shortfall in proportion to entitlement, as nearly as whole sessions and each group's hours allow. The week repeats, so a group with one session a week keeps its good or bad hour all season. Should such groups rotate?
+- **May a group that's short take another's weekly session?** It may here, for single dates, if no free ice fits it and the other keeps a larger part of its entitlement than the short group had. The other then gets a replacement if one fits, which may be at dawn.
 
 ## Rules that must always hold
 1. Young children never get ice outside their allowed hours.
@@ -14,3 +15,19 @@
 5. Each group's allotted minutes plus its reported shortfall equal its entitlement, and nobody gets more than that.
 6. Nobody is sent to a rink that's closed or taken, or at a time when they said they can't come.
 7. No weekly session disappears without the report saying so.
+
+## Other rules
+- A file always gives the same season, but any edit to the hours or groups may give a different week. Closures never change the repeating week, though a new one may move other replacements.
+- The whole season is planned at once, with no regard to today's date. A replacement may come before the date that it replaces.
+- A replacement is on free ice within a week of its date if any fits, and otherwise anywhere in the season. The group with the least of its entitlement chooses first.
+- Sessions are always whole. What's left of an entitlement after the last whole session is shortfall.
+- A weekly entitlement counts a part of a week by its days, rounded down to the minute.
+- The week has each group's entitlement to the nearest session. If that's too many for the season, evenly spaced dates are canceled as "beyond its entitlement". If it's too few, extra sessions are added.
+- A session is canceled whole if a closure touches it, or leaves no time to resurface before it.
+- Groups that agree to share do so only when it gains ice or better hours. They start together, and may end apart. A replacement or an extra session may join a partner's weekly session.
+- A group's sessions go on different days where they can.
+- Dawn is no burden to a group that prefers it, and a group that prefers only hours outside prime time doesn't compete for prime time. The report counts both by the clock.
+- Resurfacing ends as its session starts, and may fall outside open hours. A single session longer than the limit on wear isn't interrupted.
+- Times are as on the wall clock, with no allowance for daylight saving. Nothing runs past midnight.
+- A closure that's wholly outside the season is refused, as it's probably a wrong year.
+- Names of groups and activities match whatever their case.
