@@ -34,6 +34,7 @@ pub fn Day.is_closed_by(self, closure: Closure, start: Int, end: Int) -> Bool {
 
 pub fn Slot.minutes(self) -> Length {
   claim every session in @sessions { session.minutes <= result }
+  claim any session in @sessions { session.minutes == result }
 
   max(@sessions[0].minutes, @sessions[@sessions.size - 1].minutes)
 }
