@@ -31,3 +31,4 @@
 - Times are as on the wall clock, with no allowance for daylight saving. Nothing runs past midnight.
 - A closure that's wholly outside the season is refused, as it's probably a wrong year.
 - Names of groups and activities match whatever their case.
+- The resurfacing time that the report calls saved is measured against resurfacing before every session.
