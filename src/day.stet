@@ -21,6 +21,10 @@ pub data Slot { start: Minute, sessions: Sessions, is_resurfaced: Bool }
 pub type Sessions = List<Session> where 1 <= it.size <= 2
 
 pub fn Day.on(date: time.DayNumber) -> Day {
+  // Day 0 is January 1, 1970, which was a Thursday.
+  claim result.weekday == (date + 3).floor_mod(7)
+  claim result.date == date
+
   Day { weekday: time.Date.from_day_number(date).weekday() - 1, date }
 }
 
