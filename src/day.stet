@@ -20,6 +20,8 @@ pub data Slot { start: Minute, sessions: Sessions, is_resurfaced: Bool }
 
 pub type Sessions = List<Session> where 1 <= it.size <= 2
 
+pub fn Day.weekly(weekday: Weekday) -> Day { Day { weekday, date: none } }
+
 pub fn Day.on(date: time.DayNumber) -> Day {
   // Day 0 is January 1, 1970, which was a Thursday.
   claim result.weekday == (date + 3).floor_mod(7)

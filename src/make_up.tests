@@ -3,7 +3,7 @@ import ./week
 
 fn plan_for(lines: [Text]) -> Plan {
   rink = rink_with(lines)
-  complete(rink, plan.repeat_week(rink, week.build(rink, 50)))
+  complete(rink, plan.repeat_week(week.build(rink, 50)))
 }
 
 fn Plan.shortfalls(self) -> List<Int> {

@@ -2,7 +2,7 @@
 import ./day { Day, Session, Slot }
 import ./fairness { Tally, day_score, group_score }
 import ./hours { Hours, Minute }
-import ./ice_rules { may_share, may_skate }
+import ./ice_rules { keeps_rules, may_share, may_skate }
 import ./layout
 import ./rink { Group, Rink }
 
@@ -20,6 +20,8 @@ pub fn best(
   request: Request,
   bias: fn(Minute) -> F64,
 ) -> Placement? {
+  claim if result is some(found) { keeps_rules(rink, day, found.slots) }
+
   session = request.session
   group = rink.groups[session.group]
   if not has_room(rink, day, slots, session) { return none }

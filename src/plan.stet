@@ -19,7 +19,8 @@ pub data Cancellation { session: Occurrence, cause: Cause, replacement: Occurren
 
 pub data Plan { week: Week, season: Season, cancellations: List<Cancellation> }
 
-pub fn repeat_week(rink: Rink, week: Week) -> Plan {
+pub fn repeat_week(week: Week) -> Plan {
+  rink = week.rink
   var plan = Plan { week, season: Season(rink), cancellations: [] }
   var possible = List<Occurrence>()
   for at in 0..rink.day_count() { possible.append(plan.cancel_for_closures(rink, at)) }

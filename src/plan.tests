@@ -3,7 +3,7 @@ import ./fixtures { adults, rink_with }
 // The group's only hour is on Mondays, from 10:00.
 fn cancellations_for(entitled: Str, closure: Str) -> List<(DayIndex, Cause)> {
   rink = rink_with(["open mon 10:00-11:00", closure, adults("A", entitled)])
-  plan = repeat_week(rink, week.build(rink, 0))
+  plan = repeat_week(week.build(rink, 0))
   expect plan.season.account(0).allotted == 60 * (4 - plan.cancellations.size)
   plan.cancellations.map(canceled => (canceled.session.at, canceled.cause))
 }

@@ -1,52 +1,66 @@
-// The harms that no season can do, stated without the helpers in ice_rules.
-import ./day { Slot }
-import ./ice_rules
+// The harms that no day on the ice can do, stated without the helpers in ice_rules.
+import ./day { Day, Slot }
+import ./hours { Weekday }
+import ./ice_rules { keeps_rules }
 import ./rink { Rink }
-import ./season { Season, day_at }
+import ./season { Season }
+import ./week { Week }
+
+// Each promise below is about a day that keeps the rules. Every date of a season is one, with the
+// weekday that the calendar gives it. Day 0 is January 1, 1970, which was a Thursday.
+pub proof fn every_date_is_covered(season: Season, at: Size) {
+  require at < season.days.size
+
+  spec date = season.rink.first_date + at
+
+  claim keeps_rules(season.rink, Day { weekday: (date + 3).floor_mod(7), date }, season.days[at])
+}
+
+// So is every day of a repeating week.
+pub proof fn every_weekday_is_covered(week: Week, weekday: Weekday) {
+  claim keeps_rules(week.rink, Day { weekday, date: none }, week.days[weekday])
+}
 
 // Every minute that a group skates is one that its youngest child is allowed, that it can come, and
 // that the rink is open and not taken.
 pub proof fn nobody_skates_out_of_hours(
-  season: Season,
-  at: Size,
+  rink: Rink,
+  day: Day,
+  slots: [Slot],
   i: Size,
   half: Size,
   minute: Int,
 ) {
-  require at < season.days.size, i < season.days[at].size, half < season.days[at][i].sessions.size
+  require keeps_rules(rink, day, slots), i < slots.size, half < slots[i].sessions.size
 
-  spec rink = season.rink
-  spec slot = season.days[at][i]
-  spec session = slot.sessions[half]
-  spec weekday = day_at(rink, at).weekday
+  spec session = slots[i].sessions[half]
 
-  require slot.start <= minute < slot.start + session.minutes
+  require slots[i].start <= minute < slots[i].start + session.minutes
 
   claim every rule in rink.age_rules {
     if rink.groups[session.group].youngest_age < rule.under {
-      rule.allowed.has_minute(weekday, minute)
+      rule.allowed.has_minute(day.weekday, minute)
     }
   }
 
-  claim rink.groups[session.group].available.has_minute(weekday, minute)
-  claim rink.open.has_minute(weekday, minute) and not is_taken(rink, at, minute)
+  claim rink.groups[session.group].available.has_minute(day.weekday, minute)
+  claim rink.open.has_minute(day.weekday, minute) and not is_taken(rink, day, minute)
 }
 
-spec fn is_taken(rink: Rink, at: Int, minute: Int) -> Bool {
-  any closure in rink.closures {
-    closure.first <= rink.first_date + at <= closure.last
-      and closure.span.start <= minute < closure.span.end
+spec fn is_taken(rink: Rink, day: Day, minute: Int) -> Bool {
+  day.date is some(date) and any closure in rink.closures {
+    closure.first <= date <= closure.last and closure.span.has(minute)
   }
 }
 
-pub proof fn sharing_is_agreed(season: Season, at: Size, i: Size, a: Size, b: Size) {
-  require at < season.days.size, i < season.days[at].size
+pub proof fn sharing_is_agreed(rink: Rink, day: Day, slots: [Slot], i: Size, a: Size, b: Size) {
+  require keeps_rules(rink, day, slots), i < slots.size
 
-  spec sessions = season.days[at][i].sessions
+  spec sessions = slots[i].sessions
 
   require a < sessions.size, b < sessions.size, a != b
 
-  claim season.rink.groups[sessions[a].group].shares_with.has(sessions[b].group)
+  claim rink.groups[sessions[a].group].shares_with.has(sessions[b].group)
 }
 
 // When a slot needs the ice, counting its resurfacing.
@@ -55,32 +69,27 @@ spec fn needed_from(rink: Rink, slot: Slot) -> Int {
 }
 
 // Everyone is off the ice before any later slot or its resurfacing begins.
-pub proof fn nothing_overlaps(season: Season, at: Size, earlier: Size, later: Size) {
-  require at < season.days.size, earlier < later < season.days[at].size
-
-  spec slots = season.days[at]
+pub proof fn nothing_overlaps(rink: Rink, day: Day, slots: [Slot], earlier: Size, later: Size) {
+  require keeps_rules(rink, day, slots), earlier < later < slots.size
 
   claim every session in slots[earlier].sessions {
-    slots[earlier].start + session.minutes <= needed_from(season.rink, slots[later])
+    slots[earlier].start + session.minutes <= needed_from(rink, slots[later])
   }
 
-  if earlier + 1 < later { nothing_overlaps(season, at, earlier, later - 1) }
+  if earlier + 1 < later { nothing_overlaps(rink, day, slots, earlier, later - 1) }
 }
 
 // Every minute of a resurfacing falls on its own day, and outside any closure.
-pub proof fn resurfacing_has_its_time(season: Season, at: Size, i: Size, minute: Int) {
-  require at < season.days.size, i < season.days[at].size
-  require needed_from(season.rink, season.days[at][i]) <= minute < season.days[at][i].start
+pub proof fn resurfacing_has_its_time(rink: Rink, day: Day, slots: [Slot], i: Size, minute: Int) {
+  require keeps_rules(rink, day, slots), i < slots.size
+  require needed_from(rink, slots[i]) <= minute < slots[i].start
 
-  claim minute >= 0 and not is_taken(season.rink, at, minute)
+  claim minute >= 0 and not is_taken(rink, day, minute)
 }
 
 // Ice that isn't resurfaced was last used by compatible groups, with no closure since.
-pub proof fn nobody_gets_unfit_ice(season: Season, at: Size, i: Size) {
-  require at < season.days.size, i < season.days[at].size, not season.days[at][i].is_resurfaced
-
-  spec rink = season.rink
-  spec slots = season.days[at]
+pub proof fn nobody_gets_unfit_ice(rink: Rink, day: Day, slots: [Slot], i: Size) {
+  require keeps_rules(rink, day, slots), i < slots.size, not slots[i].is_resurfaced
 
   claim i > 0
   claim every earlier in slots[i - 1].sessions {
@@ -90,18 +99,15 @@ pub proof fn nobody_gets_unfit_ice(season: Season, at: Size, i: Size) {
     }
   }
 
-  claim every minute in slots[i - 1].end()..slots[i].start { not is_taken(rink, at, minute) }
+  claim every minute in slots[i - 1].end()..slots[i].start { not is_taken(rink, day, minute) }
 }
 
 // Slots that follow one another on one surface stay within the limit on wear.
-pub proof fn nobody_gets_worn_ice(season: Season, at: Size, first: Size, last: Size) {
-  require at < season.days.size, first < last < season.days[at].size
-
-  spec slots = season.days[at]
-
+pub proof fn nobody_gets_worn_ice(rink: Rink, day: Day, slots: [Slot], first: Size, last: Size) {
+  require keeps_rules(rink, day, slots), first < last < slots.size
   require every i in first + 1..last + 1 { not slots[i].is_resurfaced }
 
-  claim slots[first..last + 1].sum(slot => slot.minutes()) <= season.rink.wear_limit
+  claim slots[first..last + 1].sum(slot => slot.minutes()) <= rink.wear_limit
 
   wear_counts_the_run(slots, first, last)
 }

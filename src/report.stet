@@ -20,7 +20,7 @@ pub table Section | title: Str {
 
 pub fn section_text(plan: Plan, section: Section) -> Text {
   body = match section {
-    :week => week_text(plan.season.rink, plan.week)
+    :week => week_text(plan.week)
     :season => season_text(plan.season)
     :canceled => canceled_text(plan.season.rink, plan.cancellations)
     :hours => hours_text(plan.season)
@@ -30,10 +30,10 @@ pub fn section_text(plan: Plan, section: Section) -> Text {
   "{section.title}\n{body}"
 }
 
-fn week_text(rink: Rink, week: Week) -> Text {
+fn week_text(week: Week) -> Text {
   var text = ""
   for weekday, slots in week.days {
-    text += "{weekday_names[weekday]}\n" + day_text(rink, Day { weekday, date: none }, slots)
+    text += "{weekday_names[weekday]}\n" + day_text(week.rink, Day.weekly(weekday), slots)
   }
 
   text
@@ -145,7 +145,7 @@ fn shortfall_reason(season: Season, id: GroupId) -> Text {
 fn has_any_hours(rink: Rink, group: Group) -> Bool {
   for weekday in 0..7 {
     for start in 0..minutes_per_day {
-      if may_skate(rink, Day { weekday, date: none }, group, start) { return true }
+      if may_skate(rink, Day.weekly(weekday), group, start) { return true }
     }
   }
 

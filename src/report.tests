@@ -190,7 +190,7 @@ fn audit_cancellations(
 test "the printed report keeps every rule" (town: Town) {
   set_time_limit(120s)
   rink = rink_file.parse(town.file())
-  made = make_up.complete(rink, plan.repeat_week(rink, week.build(rink, 2)))
+  made = make_up.complete(rink, plan.repeat_week(week.build(rink, 2)))
   dates = lines_by_day(section_text(made, :season))
   expect dates.size == 16
   for date, lines in dates { town.audit_day(number_in(date[12..]), lines) }

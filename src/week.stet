@@ -3,6 +3,8 @@
 import random
 import ./day { Day, Session, Slot }
 import ./fairness { Tally }
+import ./hours { Weekday }
+import ./ice_rules { keeps_rules }
 import ./layout
 import ./placement { Placement, Request }
 import ./rink { Group, GroupId, Rink }
@@ -20,21 +22,23 @@ const seed = 1
 const first_tolerance = 100.0
 
 // The slots of each weekday, from Monday.
-pub data Week { days: List<List<Slot>> } where days.size == 7
+pub type Week { pub readonly rink: Rink, pub readonly days: List<List<Slot>> }
+  claim is_legal_week(@rink, @days)
+
+spec fn is_legal_week(rink: Rink, days: [List<Slot>]) -> Bool {
+  days.size == 7
+    and every weekday: Weekday { keeps_rules(rink, Day.weekly(weekday), days[weekday]) }
+}
 
 type Search {
   days: List<List<Slot>>,
-  weekdays: List<Day>,  // A very short season doesn't have all seven.
-  targets: List<Int>,   // each group's minutes in a full week
+  weekdays: List<Weekday>,  // A very short season doesn't have all seven.
+  targets: List<Int>,       // each group's minutes in a full week
   rng: random.Rng,
 }
 
 pub fn build(rink: Rink, effort: Size) -> Week {
-  weekdays = List.filled_by(min(rink.day_count(), 7), at => Day {
-    ..Day.on(rink.first_date + at),
-    date: none,
-  })
-
+  weekdays = List.filled_by(min(rink.day_count(), 7), at => Day.on(rink.first_date + at).weekday)
   var search = Search {
     days: List.filled(7, List<Slot>()),
     weekdays,
@@ -49,7 +53,7 @@ pub fn build(rink: Rink, effort: Size) -> Week {
   }
 
   search.fill(rink, weekdays, lean: 0.0)
-  Week { days: search.days }
+  Week { rink, days: search.days }
 }
 
 fn round_count(effort: Size, slots: Int) -> Int {
@@ -79,10 +83,12 @@ fn Search.score(self, rink: Rink) -> F64 {
 }
 
 fn Search.try_change(edit self, rink: Rink, tolerance: F64) {
+  claim if is_legal_week(rink, old @days) { is_legal_week(rink, @days) }
+
   chosen = @rng.sample(@weekdays, min(@weekdays.size, 2))
-  saved = chosen.map(day => (day.weekday, @days[day.weekday]))
+  saved = chosen.map(weekday => (weekday, @days[weekday]))
   before = @score(rink)
-  for day in chosen { @remove_some(rink, day) }
+  for weekday in chosen { @remove_some(rink, weekday) }
 
   // Leaning toward one end of the day packs sessions tightly, which can make room for another.
   lean = if @rng.chance(0.2) { 40.0 * (@rng.float() - 0.5) } else { 0.0 }
@@ -93,8 +99,11 @@ fn Search.try_change(edit self, rink: Rink, tolerance: F64) {
 }
 
 // Empties a run of slots, which is usually short.
-fn Search.remove_some(edit self, rink: Rink, day: Day) {
-  edit slots = @days[day.weekday]
+fn Search.remove_some(edit self, rink: Rink, weekday: Weekday) {
+  claim if is_legal_week(rink, old @days) { is_legal_week(rink, @days) }
+
+  day = Day.weekly(weekday)
+  edit slots = @days[weekday]
   count = @rng.between(0, if @rng.chance(0.1) { slots.size } else { min(slots.size, 3) })
   first = @rng.between(0, slots.size - count)
   for slot in copy slots[first..first + count] {
@@ -106,7 +115,9 @@ fn Search.remove_some(edit self, rink: Rink, day: Day) {
 
 // Gives a session to each group that wants one, in a random order, until no more fit on these days.
 // `lean` is the points for each minute that a session starts later.
-fn Search.fill(edit self, rink: Rink, days: [Day], lean: F64) {
+fn Search.fill(edit self, rink: Rink, weekdays: [Weekday], lean: F64) {
+  claim if is_legal_week(rink, old @days) { is_legal_week(rink, @days) }
+
   var tallies = @tallies(rink)
   var waiting: List<GroupId> = List.filled_by(rink.groups.size, id => id)
   while not waiting.is_empty() {
@@ -116,9 +127,9 @@ fn Search.fill(edit self, rink: Rink, days: [Day], lean: F64) {
       group = rink.groups[id]
       session = Session { group: id, minutes: group.session, origin: :weekly }
       request = Request { session, tally: tallies[id], target: @targets[id] }
-      (day, found) = @best_place(rink, days, request, lean) else continue
-      tallies[id] = tallies[id].plus_session(rink, group, day.weekday, found.start)
-      @days[day.weekday] = found.slots
+      (weekday, found) = @best_place(rink, weekdays, request, lean) else continue
+      tallies[id] = tallies[id].plus_session(rink, group, weekday, found.start)
+      @days[weekday] = found.slots
       waiting.push(id)
     }
   }
@@ -127,21 +138,23 @@ fn Search.fill(edit self, rink: Rink, days: [Day], lean: F64) {
 fn Search.best_place(
   edit self,
   rink: Rink,
-  days: [Day],
+  weekdays: [Weekday],
   request: Request,
   lean: F64,
-) -> (Day, Placement)? {
-  var options = List<(Day, Placement)>()
-  for day in days {
+) -> (Weekday, Placement)? {
+  claim if result is some((weekday, found)) { keeps_rules(rink, Day.weekly(weekday), found.slots) }
+
+  var options = List<(Weekday, Placement)>()
+  for weekday in weekdays {
     // The random point breaks ties.
     found = placement.best(
       rink,
-      day,
-      @days[day.weekday],
+      Day.weekly(weekday),
+      @days[weekday],
       request,
       start => lean * F64(start) + @rng.float(),
     )
-    options.push((day, found else continue))
+    options.push((weekday, found else continue))
   }
 
   options.max_by(((_, found)) => found.gain)
