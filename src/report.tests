@@ -2,67 +2,7 @@
 // the text and the generated values, and calls none of the program's rules.
 import ./make_up
 import ./rink_file
-
-type Choice = Int where 0 <= it < 4
-
-// Club n is named Gn. It agrees to share with each club whose bit is set in `partners`.
-type Club {
-  age: Choice,
-  activity: Choice,
-  length: Choice,
-  entitled: u8,
-  partners: u8,
-  is_late: Bool,
-}
-
-type Event { day: Choice, from: u8, length: u8 }
-type Town { clubs: [Club; 4], events: List<Event>, opens: Choice, resurfacing: Choice }
-
-fn Club.youngest(self) -> Int { [8, 9, 12, 13][@age] }
-fn Club.minutes(self) -> Int { [60, 45, 130, 15][@length] }
-fn Club.entitlement(self) -> Int { 5 * Int(@entitled) }
-fn Event.date(self) -> Int { [4, 5, 11, 17][@day] }
-fn Event.start(self) -> Int { 300 + 4 * Int(@from) }
-fn Event.end(self) -> Int { min(@start() + 3 * Int(@length) + 1, 1440) }
-fn Town.open(self) -> (Int, Int) { [(1020, 1140), (960, 1320), (330, 600), (300, 1380)][@opens] }
-fn Town.pause(self) -> Int { [15, 10, 12, 20][@resurfacing] }
-
-fn Town.file(self) -> Text {
-  var text = """
-    season 2027-10-04 to 2027-10-19
-    open sun-tue {span_text(@open().0, @open().1)}
-    prime daily 17:00-20:00
-    dawn daily 05:00-07:00
-    under 9 daily 08:00-19:00
-    under 13 daily 07:00-21:00
-    resurfacing {@pause()} minutes
-    wear 2 hours
-    compatible a{@clubs[0].activity} then a{@clubs[1].activity}
-
-    """
-  for event in @events {
-    text += "closed 2027-10-{event.date().zero_pad(2)} {span_text(event.start(), event.end())}\n"
-  }
-
-  for id, club in @clubs {
-    text += "group G{id}\nactivity a{club.activity}\nages {club.youngest()}+\n"
-    text += "entitled {club.entitlement()} minutes a season\nsession {club.minutes()} minutes\n"
-    text += "prefers daily 18:00-22:00\n"
-    if club.is_late { text += "available daily 17:30-24:00\n" }
-    for other in 0..4 {
-      if @agrees(id, other) { text += "shares with G{other}\n" }
-    }
-  }
-
-  text
-}
-
-fn Town.agrees(self, id: Int, other: Int) -> Bool { (@clubs[id].partners >> other) % 2 == 1 }
-
-fn Town.can_follow(self, earlier: Int, later: Int) -> Bool {
-  pair = (@clubs[earlier].activity, @clubs[later].activity)
-  pair.0 == pair.1 or pair == (@clubs[0].activity, @clubs[1].activity)
-}
+import ./towns { Event, Town, Window, is_within }
 
 // A printed session, or a resurfacing if there's no club.
 type Line { start: Int, end: Int, club: Int?, text: Text }
@@ -89,18 +29,9 @@ fn lines_by_day(section: Str) -> Map<Text, List<Line>> {
   days
 }
 
-fn Town.audit_skater(self, id: Int, minute: Int) {
-  club = @clubs[id]
-  expect @open().0 <= minute < @open().1
-  if club.youngest() < 9 { expect 8 * 60 <= minute < 19 * 60 }
-  if club.youngest() < 13 { expect 7 * 60 <= minute < 21 * 60 }
-  if club.is_late { expect minute >= 17 * 60 + 30 }
-}
-
-// Watches the ice for a day of October, a minute at a time.
-fn Town.audit_day(self, date: Int, lines: [Line]) {
+// Watches the ice for a day, a minute at a time.
+fn Town.audit_day(self, weekday: Int, events: [Event], lines: [Line]) {
   if lines.is_empty() { return }
-  expect date % 7 is 3 | 4 | 5
   for line in lines {
     expect line.end - line.start
       == if line.club is some(id) { @clubs[id].minutes() } else { @pause() }
@@ -110,7 +41,7 @@ fn Town.audit_day(self, date: Int, lines: [Line]) {
   for minute in 0..1440 {
     on_ice = lines.filter(line => line.start <= minute < line.end)
     skaters = on_ice.filter_map(line => line.club)
-    if @events.any(event => event.date() == date and event.start() <= minute < event.end()) {
+    if events.any(event => event.start() <= minute < event.end()) {
       expect on_ice.is_empty()
       is_spoiled = true
     } else if skaters.size < on_ice.size {
@@ -122,7 +53,7 @@ fn Town.audit_day(self, date: Int, lines: [Line]) {
       wear += 1
       expect not is_spoiled
       expect wear <= 120 or wear == minute - first.start + 1
-      for id in skaters { @audit_skater(id, minute) }
+      expect skaters.all(id => @allows(id, weekday, minute))
       expect skaters.size == 1 or (skaters is [a, b] and a != b and @agrees(a, b) and @agrees(b, a))
       if first.start == minute {
         expect last_skaters.all(earlier => skaters.all(later => @can_follow(earlier, later)))
@@ -132,22 +63,31 @@ fn Town.audit_day(self, date: Int, lines: [Line]) {
   }
 }
 
-fn minutes_within(lines: [Line], from: Int, to: Int) -> Int {
-  lines.sum(line => max(min(line.end, to) - max(line.start, from), 0))
+// Counts the minutes that a club skates in these hours.
+fn Town.skated(self, dates: [List<Line>], id: Int, windows: [Window]) -> Int {
+  var total = 0
+  for day, lines in dates {
+    for line in lines.filter(line => line.club == id) {
+      for minute in line.start..line.end {
+        if is_within(windows, @weekday(day), minute) { total += 1 }
+      }
+    }
+  }
+
+  total
 }
 
-fn Town.audit_tables(self, lines: [Line], accounts: Str, shares: Str) {
-  for id, club in @clubs {
-    own = lines.filter(line => line.club == id)
+fn Town.audit_tables(self, dates: [List<Line>], accounts: Str, shares: Str) {
+  for id in 0..4 {
     account = accounts.lines()[id + 2].words().list()
-    expect minutes_in(account[1]) == club.entitlement()
-    expect minutes_in(account[2]) == minutes_within(own, 0, 1440)
-    expect minutes_in(account[2]) + minutes_in(account[3]) == club.entitlement()
+    expect minutes_in(account[1]) == @entitlement(id)
+    expect minutes_in(account[2]) == @skated(dates, id, towns.any_time)
+    expect minutes_in(account[2]) + minutes_in(account[3]) == @entitlement(id)
     expect minutes_in(account[3]) >= 0
 
     share = shares.lines()[id + 2].words().list()
-    expect minutes_in(share[3]) == minutes_within(own, 17 * 60, 20 * 60)
-    expect minutes_in(share[5]) == minutes_within(own, 5 * 60, 7 * 60)
+    expect minutes_in(share[3]) == @skated(dates, id, towns.prime)
+    expect minutes_in(share[5]) == @skated(dates, id, towns.dawn)
   }
 }
 
@@ -192,18 +132,19 @@ test "the printed report keeps every rule" (town: Town) {
   rink = rink_file.parse(town.file())
   made = make_up.complete(rink, plan.repeat_week(week.build(rink, 2)))
   dates = lines_by_day(section_text(made, :season))
-  expect dates.size == 16
-  for date, lines in dates { town.audit_day(number_in(date[12..]), lines) }
-  town.audit_tables(
-    dates.values().flat_map(lines => lines),
-    section_text(made, :hours),
-    section_text(made, :shares),
-  )
+  expect dates.keys() == List.filled_by(town.day_count(), day => town.heading(day))
+  for day, lines in dates.values() {
+    town.audit_day(town.weekday(day), town.events_on(day), lines)
+  }
+
+  town.audit_tables(dates.values(), section_text(made, :hours), section_text(made, :shares))
   audit_cancellations(lines_by_day(section_text(made, :week)), dates, section_text(made, :canceled))
 
-  // Nobody goes short while there's free ice that would do, here on the second Monday.
+  // Nobody goes short while there's free ice that would do.
   var tried = copy made.season
   for id in 0..4 {
-    for start in town.open().0..town.open().1 { expect not tried.book(7, start, id, :extra) }
+    for day in 0..town.day_count() {
+      for start in 0..1440 { expect not tried.book(day, start, id, :extra) }
+    }
   }
 }
