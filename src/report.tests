@@ -2,10 +2,37 @@
 // the text and the generated values, and calls none of the program's rules.
 import ./make_up
 import ./rink_file
-import ./towns { Event, Town, Window, is_within }
+import ./towns { Event, Town, Window, is_within, times }
 
-// A printed session, or a resurfacing if there's no club.
-type Line { start: Int, end: Int, club: Int?, text: Text }
+// A printed session, or a resurfacing if there's no club. `notes` is what follows the club's name.
+type Line { start: Int, end: Int, club: Int?, notes: Text }
+
+type PrintedDay { heading: Text, lines: List<Line> = [], closures: List<Text> = [] }
+
+type Audit {
+  town: Town,
+  week: List<PrintedDay>,
+  dates: List<PrintedDay>,
+  canceled: Text,
+  hours: Text,
+  shares: Text,
+}
+
+fn plan_for(town: Town) -> Plan {
+  rink = rink_file.parse(town.file())
+  make_up.complete(rink, plan.repeat_week(week.build(rink, 2)))
+}
+
+fn Audit.new(town: Town, made: Plan) -> Audit {
+  Audit {
+    town,
+    week: read_days(section_text(made, :week)),
+    dates: read_days(section_text(made, :season)),
+    canceled: section_text(made, :canceled),
+    hours: section_text(made, :hours),
+    shares: section_text(made, :shares),
+  }
+}
 
 fn number_in(text: Str) -> Int { text.to_int() else panic("not a number") }
 
@@ -13,24 +40,46 @@ fn minutes_in(text: Str) -> Int {
   number_in(text[..text.size - 3]) * 60 + number_in(text[text.size - 2..])
 }
 
-fn lines_by_day(section: Str) -> Map<Text, List<Line>> {
-  var days = Map<Text, List<Line>>(), heading = ""
+fn read_days(section: Str) -> List<PrintedDay> {
+  var days = List<PrintedDay>()
   for text in section.lines()[1..] {
     if not text.starts_with(" ") {
-      heading = text
-      days[heading] = []
-    } else if not text.contains("closed") and not text.contains("no sessions") {
+      days.push(PrintedDay { heading: text })
+    } else if text.contains("~ closed") {
+      days[days.size - 1].closures.push(text.trim())
+    } else if text != "  no sessions" {
       club: Int? = if text.ends_with("resurfacing") { none } else { number_in(text[16..17]) }
-      line = Line { start: minutes_in(text[2..7]), end: minutes_in(text[8..13]), club, text }
-      days.get_or_insert(heading, []).push(line)
+      (start, end) = (minutes_in(text[2..7]), minutes_in(text[8..13]))
+      days[days.size - 1].lines.push(Line { start, end, club, notes: text[17..] })
     }
   }
 
   days
 }
 
+fn Line.is_weekly(self) -> Bool { @club is not none and @notes is "" | " (half ice)" }
+
+fn Audit.check_week(self) {
+  expect @week.map(printed => printed.heading).join(" ")
+    == "Monday Tuesday Wednesday Thursday Friday Saturday Sunday"
+  for weekday, printed in @week { @town.audit_day(weekday, [], printed) }
+  expect @week == read_days(section_text(plan_for(Town { ..@town, events: [] }), :week))
+}
+
+fn Audit.check_dates(self) {
+  expect @dates.size == @town.day_count()
+  for day, printed in @dates {
+    expect printed.heading == @town.heading(day)
+    @town.audit_day(@town.weekday(day), @town.events_on(day), printed)
+  }
+}
+
 // Watches the ice for a day, a minute at a time.
-fn Town.audit_day(self, weekday: Int, events: [Event], lines: [Line]) {
+fn Town.audit_day(self, weekday: Int, events: [Event], printed: PrintedDay) {
+  expect printed.closures.sorted()
+    == events.map(event => "{times(event.start(), event.end())}  ~ closed{event.reason()}").sorted()
+
+  lines = printed.lines
   if lines.is_empty() { return }
   for line in lines {
     expect line.end - line.start
@@ -64,12 +113,12 @@ fn Town.audit_day(self, weekday: Int, events: [Event], lines: [Line]) {
 }
 
 // Counts the minutes that a club skates in these hours.
-fn Town.skated(self, dates: [List<Line>], id: Int, windows: [Window]) -> Int {
+fn Audit.skated(self, id: Int, windows: [Window]) -> Int {
   var total = 0
-  for day, lines in dates {
-    for line in lines.filter(line => line.club == id) {
+  for day, printed in @dates {
+    for line in printed.lines.filter(line => line.club == id) {
       for minute in line.start..line.end {
-        if is_within(windows, @weekday(day), minute) { total += 1 }
+        if is_within(windows, @town.weekday(day), minute) { total += 1 }
       }
     }
   }
@@ -77,68 +126,57 @@ fn Town.skated(self, dates: [List<Line>], id: Int, windows: [Window]) -> Int {
   total
 }
 
-fn Town.audit_tables(self, dates: [List<Line>], accounts: Str, shares: Str) {
+fn Audit.check_tables(self) {
   for id in 0..4 {
-    account = accounts.lines()[id + 2].words().list()
-    expect minutes_in(account[1]) == @entitlement(id)
-    expect minutes_in(account[2]) == @skated(dates, id, towns.any_time)
-    expect minutes_in(account[2]) + minutes_in(account[3]) == @entitlement(id)
+    account = @hours.lines()[id + 2].words().list()
+    expect minutes_in(account[1]) == @town.entitlement(id)
+    expect minutes_in(account[2]) == @skated(id, towns.any_time)
+    expect minutes_in(account[2]) + minutes_in(account[3]) == @town.entitlement(id)
     expect minutes_in(account[3]) >= 0
 
-    share = shares.lines()[id + 2].words().list()
-    expect minutes_in(share[3]) == @skated(dates, id, towns.prime)
-    expect minutes_in(share[5]) == @skated(dates, id, towns.dawn)
+    share = @shares.lines()[id + 2].words().list()
+    expect minutes_in(share[3]) == @skated(id, towns.prime)
+    expect minutes_in(share[5]) == @skated(id, towns.dawn)
   }
 }
 
 // Each weekly session takes place or is listed as canceled, and each move that's listed is real.
-fn audit_cancellations(
-  weekdays: Map<Text, List<Line>>,
-  dates: Map<Text, List<Line>>,
-  canceled: Str,
-) {
-  rows = canceled.lines()
+fn Audit.check_cancellations(self) {
+  rows = @canceled.lines()
   var moves = 0
-  for date, lines in dates {
-    for weekday, usual in weekdays {
-      for line in usual {
-        if not weekday.starts_with(date[..3]) or line.club is none { continue }
-        session = line.text[2..17]
-        held = lines.count(
-          other => other.text[2..17] == session
-            and not other.text.contains("(extra")
-            and not other.text.contains("(replaces")
-        )
-        expect held + rows.count(row => row.starts_with("{date} {session}")) == 1
-      }
+  for day, printed in @dates {
+    date = printed.heading
+    for line in @week[@town.weekday(day)].lines {
+      session = "{times(line.start, line.end)}  G{line.club else continue}"
+      held = printed.lines.count(
+        other => other.is_weekly() and (other.start, other.club) == (line.start, line.club)
+      )
+      expect held + rows.count(row => row.starts_with("{date} {session}")) == 1
     }
 
-    for line in lines {
-      (_, some(original)) = line.text.cut_text("(replaces ") else continue
+    for line in printed.lines {
+      (_, some(original)) = line.notes.cut_text("(replaces ") else continue
+      id = line.club else continue
       moves += 1
       expect rows.any(
         row => row.starts_with(original[..14])
-          and row.contains(line.text[15..17])
-          and row.ends_with("moved to {date} {line.text[2..13]}")
+          and row.contains("G{id}")
+          and row.ends_with("moved to {date} {times(line.start, line.end)}")
       )
     }
   }
 
-  expect moves == canceled.count("moved to")
+  expect moves == @canceled.count("moved to")
 }
 
 test "the printed report keeps every rule" (town: Town) {
   set_time_limit(120s)
-  rink = rink_file.parse(town.file())
-  made = make_up.complete(rink, plan.repeat_week(week.build(rink, 2)))
-  dates = lines_by_day(section_text(made, :season))
-  expect dates.keys() == List.filled_by(town.day_count(), day => town.heading(day))
-  for day, lines in dates.values() {
-    town.audit_day(town.weekday(day), town.events_on(day), lines)
-  }
-
-  town.audit_tables(dates.values(), section_text(made, :hours), section_text(made, :shares))
-  audit_cancellations(lines_by_day(section_text(made, :week)), dates, section_text(made, :canceled))
+  made = plan_for(town)
+  audit = Audit(town, made)
+  audit.check_week()
+  audit.check_dates()
+  audit.check_tables()
+  audit.check_cancellations()
 
   // Nobody goes short while there's free ice that would do.
   var tried = copy made.season
