@@ -40,6 +40,8 @@ fn minutes_in(text: Str) -> Int {
   number_in(text[..text.size - 3]) * 60 + number_in(text[text.size - 2..])
 }
 
+fn amount(minutes: Int) -> Text { "{minutes / 60}:{(minutes % 60).zero_pad(2)}" }
+
 fn read_days(section: Str) -> List<PrintedDay> {
   var days = List<PrintedDay>()
   for text in section.lines()[1..] {
@@ -57,7 +59,10 @@ fn read_days(section: Str) -> List<PrintedDay> {
   days
 }
 
+fn Line.is_half_ice(self) -> Bool { @notes.starts_with(" (half ice)") }
 fn Line.is_weekly(self) -> Bool { @club is not none and @notes is "" | " (half ice)" }
+
+fn PrintedDay.sessions(self) -> List<Line> { @lines.filter(line => line.club is not none) }
 
 fn Audit.check_week(self) {
   expect @week.map(printed => printed.heading).join(" ")
@@ -84,6 +89,7 @@ fn Town.audit_day(self, weekday: Int, events: [Event], printed: PrintedDay) {
   for line in lines {
     expect line.end - line.start
       == if line.club is some(id) { @clubs[id].minutes() } else { @pause() }
+    expect line.is_half_ice() == lines.any(other => other.start == line.start and other != line)
   }
 
   var is_spoiled = true, wear = 0, last_skaters = List<Int>()
@@ -126,17 +132,54 @@ fn Audit.skated(self, id: Int, windows: [Window]) -> Int {
   total
 }
 
-fn Audit.check_tables(self) {
+fn Audit.check_hours(self) {
+  lines = @dates.flat_map(printed => printed.lines)
+  var notes = List<Text>()
   for id in 0..4 {
-    account = @hours.lines()[id + 2].words().list()
-    expect minutes_in(account[1]) == @town.entitlement(id)
-    expect minutes_in(account[2]) == @skated(id, towns.any_time)
-    expect minutes_in(account[2]) + minutes_in(account[3]) == @town.entitlement(id)
-    expect minutes_in(account[3]) >= 0
+    (entitled, allotted) = (@town.entitlement(id), @skated(id, towns.any_time))
+    shared = lines
+      .filter(line => line.club == id and line.is_half_ice())
+      .sum(line => line.end - line.start)
+    expect allotted <= entitled
+    expect @hours.lines()[id + 2].words().list().join(" ")
+      == "G{id} " + [entitled, allotted, entitled - allotted, shared].map(amount).join(" ")
+    if allotted < entitled {
+      notes.push("G{id}: {@town.why_short(id, entitled - allotted)}.")
+    }
+  }
 
-    share = @shares.lines()[id + 2].words().list()
-    expect minutes_in(share[3]) == @skated(id, towns.prime)
-    expect minutes_in(share[5]) == @skated(id, towns.dawn)
+  // Two groups that share the ice would need only one resurfacing.
+  starts = @dates.sum(printed => Set.of(printed.sessions().map(line => line.start)).size)
+  spent = lines.count(line => line.club is none) * @town.pause()
+  saved = starts * @town.pause() - spent
+  notes.push("Resurfacing takes {amount(spent)}, and compatible groups save {amount(saved)}.")
+  expect @hours.lines()[6..].join("\n") == notes.join("\n")
+}
+
+fn Town.why_short(self, id: Int, shortfall: Int) -> Text {
+  if shortfall < @clubs[id].minutes() { return "the shortfall is less than one session" }
+  for weekday in 0..7 {
+    if not @starts(id, weekday).is_empty() {
+      return "no more free ice fits its sessions and its hours"
+    }
+  }
+
+  "no open hours are long enough for its session, at a time when it may skate"
+}
+
+fn Audit.check_shares(self) {
+  var rows = List.filled_by(4, id => "G{id}")
+  for windows in [towns.any_time, towns.prime, towns.dawn] {
+    skated = List.filled_by(4, id => @skated(id, windows))
+    for id, own in skated {
+      percent = (F64(100 * own) / F64(skated.sum())).round()
+      rows[id] += if skated.sum() == 0 { " 0:00 -" } else { " {amount(own)} {percent}%" }
+    }
+  }
+
+  for id, club in @town.clubs {
+    expect @shares.lines()[id + 2].words().list().join(" ")
+      == "{rows[id]} {amount(@skated(id, club.preferred()))}"
   }
 }
 
@@ -175,7 +218,8 @@ test "the printed report keeps every rule" (town: Town) {
   audit = Audit(town, made)
   audit.check_week()
   audit.check_dates()
-  audit.check_tables()
+  audit.check_hours()
+  audit.check_shares()
   audit.check_cancellations()
 
   // Nobody goes short while there's free ice that would do.

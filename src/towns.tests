@@ -147,6 +147,17 @@ pub fn Town.allows(self, id: Int, weekday: Int, minute: Int) -> Bool {
       .all(((age, hours)) => club.youngest() >= age or is_within(hours, weekday, minute))
 }
 
+// Returns each minute at which the club could start a session, if it had the rink to itself.
+pub fn Town.starts(self, id: Int, weekday: Int) -> List<Int> {
+  var starts = List<Int>(), allowed_ahead = 0
+  for minute in reverse 0..1440 {
+    allowed_ahead = if @allows(id, weekday, minute) { allowed_ahead + 1 } else { 0 }
+    if allowed_ahead >= @clubs[id].minutes() { starts.push(minute) }
+  }
+
+  starts
+}
+
 pub fn Town.agrees(self, id: Int, other: Int) -> Bool { (@clubs[id].partners >> other) % 2 == 1 }
 
 fn Town.compatible(self) -> List<(Choice, Choice)> {
