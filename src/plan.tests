@@ -24,6 +24,20 @@ test "sessions beyond the entitlement are left out evenly, counting closed ones 
   expect cancellations_for("3 hours a season", "closed 2027-10-04") == [(0, :closed(none))]
 }
 
+test "a session is canceled when the short one that let it skip resurfacing is left out" {
+  rink = rink_with([
+    "open mon; compatible a then b; compatible b then c",
+    adults("A", "1 hour a week", "available mon 10:00-11:00", "a"),
+    adults("B", "30 minutes a season", "session 10 minutes; available mon 11:00-11:10", "b"),
+    adults("C", "30 minutes a week", "session 30 minutes; available mon 11:10-11:40", "c"),
+  ])
+  plan = repeat_week(week.build(rink, 50))
+  expect plan.cancellations.map(canceled => (canceled.session, canceled.cause)) == [
+    (Occurrence { at: 7, start: 660, group: 1 }, :beyond_entitlement),
+    (Occurrence { at: 7, start: 670, group: 2 }, :no_time_to_resurface),
+  ]
+}
+
 test "exactly the wanted number are kept" (wanted: u8, others: u8) {
   total = Int(wanted) + others
   expect List.filled_by(total, at => is_kept(at, wanted, total)).count(kept => kept) == wanted

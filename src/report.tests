@@ -9,11 +9,17 @@ type Line { start: Int, end: Int, club: Int?, notes: Text }
 
 type PrintedDay { heading: Text, lines: List<Line> = [], closures: List<Text> = [] }
 
+// A club's time on a date, which is counted from the season's first.
+type Booking { day: Int, start: Int, end: Int, club: Int }
+
+// A row of the list of cancellations.
+type Row { session: Booking, cause: Text, moved_to: Booking? }
+
 type Audit {
   town: Town,
   week: List<PrintedDay>,
   dates: List<PrintedDay>,
-  canceled: Text,
+  canceled: List<Row>,
   hours: Text,
   shares: Text,
 }
@@ -24,11 +30,12 @@ fn plan_for(town: Town) -> Plan {
 }
 
 fn Audit.new(town: Town, made: Plan) -> Audit {
+  dates = read_days(section_text(made, :season))
   Audit {
     town,
     week: read_days(section_text(made, :week)),
-    dates: read_days(section_text(made, :season)),
-    canceled: section_text(made, :canceled),
+    canceled: read_rows(section_text(made, :canceled), dates),
+    dates,
     hours: section_text(made, :hours),
     shares: section_text(made, :shares),
   }
@@ -57,6 +64,32 @@ fn read_days(section: Str) -> List<PrintedDay> {
   }
 
   days
+}
+
+// Reads "Mon 2027-10-04 18:00-19:00".
+fn read_booking(text: Str, club: Int, dates: [PrintedDay]) -> Booking {
+  day = dates.find_where(printed => printed.heading == text[..14]) else panic("not in the season")
+  Booking { day, start: minutes_in(text[15..20]), end: minutes_in(text[21..]), club }
+}
+
+fn read_rows(section: Str, dates: [PrintedDay]) -> List<Row> {
+  if section.lines() is [_, "none"] { return [] }
+  section.lines()[1..].map(text => {
+    cells = text.split_text("  ").filter(cell => not cell.is_blank()).map(cell => cell.trim())
+    [when, name, cause, outcome] = cells else panic("a row has four cells")
+    club = number_in(name[1..])
+    moved_to: Booking? = if outcome == "not replaced" {
+      none
+    } else {
+      read_booking(outcome.trim_prefix("moved to "), club, dates)
+    }
+
+    Row { session: read_booking(when, club, dates), cause, moved_to }
+  })
+}
+
+fn Line.is_for(self, booking: Booking) -> Bool {
+  @club == booking.club and (@start, @end) == (booking.start, booking.end)
 }
 
 fn Line.is_half_ice(self) -> Bool { @notes.starts_with(" (half ice)") }
@@ -109,9 +142,9 @@ fn Town.audit_day(self, weekday: Int, events: [Event], printed: PrintedDay) {
       expect not is_spoiled
       expect wear <= 120 or wear == minute - first.start + 1
       expect skaters.all(id => @allows(id, weekday, minute))
-      expect skaters.size == 1 or (skaters is [a, b] and a != b and @agrees(a, b) and @agrees(b, a))
+      expect @may_share(skaters)
       if first.start == minute {
-        expect last_skaters.all(earlier => skaters.all(later => @can_follow(earlier, later)))
+        expect @can_all_follow(last_skaters, skaters)
         last_skaters = skaters
       }
     }
@@ -183,37 +216,78 @@ fn Audit.check_shares(self) {
   }
 }
 
-// Each weekly session takes place or is listed as canceled, and each move that's listed is real.
-fn Audit.check_cancellations(self) {
-  rows = @canceled.lines()
-  var moves = 0
-  for day, printed in @dates {
-    date = printed.heading
-    for line in @week[@town.weekday(day)].lines {
-      session = "{times(line.start, line.end)}  G{line.club else continue}"
-      held = printed.lines.count(
-        other => other.is_weekly() and (other.start, other.club) == (line.start, line.club)
-      )
-      expect held + rows.count(row => row.starts_with("{date} {session}")) == 1
-    }
-
-    for line in printed.lines {
-      (_, some(original)) = line.notes.cut_text("(replaces ") else continue
-      id = line.club else continue
-      moves += 1
-      expect rows.any(
-        row => row.starts_with(original[..14])
-          and row.contains("G{id}")
-          and row.ends_with("moved to {date} {times(line.start, line.end)}")
-      )
-    }
-  }
-
-  expect moves == @canceled.count("moved to")
+// Returns the sessions that the repeating week puts on a date.
+fn Audit.usual(self, day: Int) -> List<Booking> {
+  @week[@town.weekday(day)].lines.filter_map(line => Booking {
+    day,
+    start: line.start,
+    end: line.end,
+    club: try line.club,
+  })
 }
 
-test "the printed report keeps every rule" (town: Town) {
-  set_time_limit(120s)
+// Each weekly session either takes place or is listed as canceled, and there are no others.
+fn Audit.check_cancellations(self) {
+  for day, printed in @dates {
+    held = printed.lines.filter(line => line.is_weekly())
+    rows = @canceled.filter(row => row.session.day == day)
+    expect held.size + rows.size == @usual(day).size
+    for session in @usual(day) {
+      expect held.count(line => line.is_for(session)) + rows.count(row => row.session == session)
+        == 1
+    }
+  }
+}
+
+// The moves that are listed are just the replacements that the season shows.
+fn Audit.check_moves(self) {
+  for row in @canceled {
+    moved = row.moved_to else continue
+    note = "(replaces {@dates[row.session.day].heading})"
+    expect @dates[moved.day].lines.any(line => line.is_for(moved) and line.notes.ends_with(note))
+    expect @canceled.count(other => other.moved_to == moved) == 1
+  }
+
+  expect @canceled.count(row => row.moved_to is not none)
+    == @dates.sum(printed => printed.lines.count(line => line.notes.contains("(replaces ")))
+}
+
+// Returns whether an event takes a session's time, or the time to resurface for it.
+fn Town.is_lost_to_event(self, session: Booking) -> Bool {
+  @events_on(session.day).any(event => event.overlaps(session.start - @pause(), session.end))
+}
+
+fn Audit.check_cause(self, row: Row) {
+  Booking { day, start, end, club } = row.session
+  events = @town.events_on(day).filter(event => event.overlaps(start, end))
+  if not events.is_empty() {
+    expect events.any(event => row.cause == "closed{event.reason()}")
+  } else if @town.is_lost_to_event(row.session) {
+    expect row.cause == "no time to resurface"
+  } else if row.cause == "no time to resurface" {
+    // A very short session has gone from between this one and one that it can't follow.
+    expect @usual(day).any(
+      earlier => start - @town.pause() < earlier.end <= start
+        and not @town.can_follow(earlier.club, club)
+    )
+  } else if row.cause.strip_prefix("given to G") is some(taker) {
+    expect number_in(taker) != club
+    expect @dates[day].lines.any(line => line.club == number_in(taker) and not line.is_weekly())
+  } else {
+    expect row.cause == "beyond its entitlement" and row.moved_to is none
+    possible = List
+      .filled_by(@dates.size, each => @usual(each))
+      .sum(
+        sessions => sessions.count(
+          session => session.club == club and not @town.is_lost_to_event(session)
+        )
+      )
+    left_out = @canceled.count(other => other.session.club == club and other.cause == row.cause)
+    expect possible - left_out == @town.entitlement(club) / (end - start)
+  }
+}
+
+fn audit_town(town: Town) {
   made = plan_for(town)
   audit = Audit(town, made)
   audit.check_week()
@@ -221,6 +295,8 @@ test "the printed report keeps every rule" (town: Town) {
   audit.check_hours()
   audit.check_shares()
   audit.check_cancellations()
+  audit.check_moves()
+  for row in audit.canceled { audit.check_cause(row) }
 
   // Nobody goes short while there's free ice that would do.
   var tried = copy made.season
@@ -229,4 +305,14 @@ test "the printed report keeps every rule" (town: Town) {
       for start in 0..1440 { expect not tried.book(day, start, id, :extra) }
     }
   }
+}
+
+test "the printed report keeps every rule" (town: Town) {
+  set_time_limit(120s)
+  audit_town(town)
+}
+
+test "so does the report for a busy town" (seed: u32) {
+  set_time_limit(120s)
+  audit_town(towns.busy_town(seed))
 }

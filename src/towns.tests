@@ -1,5 +1,7 @@
 // Generated towns for the audit in report.tests. A town writes its own file, and says what that
 // file allows without calling the program.
+import arrays
+import random
 import time
 
 pub type Choice = Int where 0 <= it < 4
@@ -86,6 +88,8 @@ pub fn Event.end(self) -> Int {
   if @is_all_day() { 1440 } else { min(@start() + 3 * Int(@length) + 1, 1440) }
 }
 
+pub fn Event.overlaps(self, start: Int, end: Int) -> Bool { start < @end() and @start() < end }
+
 pub fn Event.reason(self) -> Text {
   if @kind == 0 { "" } else { " for Cup {@day}" }
 }
@@ -158,7 +162,11 @@ pub fn Town.starts(self, id: Int, weekday: Int) -> List<Int> {
   starts
 }
 
-pub fn Town.agrees(self, id: Int, other: Int) -> Bool { (@clubs[id].partners >> other) % 2 == 1 }
+fn Town.agrees(self, id: Int, other: Int) -> Bool { (@clubs[id].partners >> other) % 2 == 1 }
+
+pub fn Town.may_share(self, clubs: [Int]) -> Bool {
+  clubs.size == 1 or (clubs is [a, b] and a != b and @agrees(a, b) and @agrees(b, a))
+}
 
 fn Town.compatible(self) -> List<(Choice, Choice)> {
   List.filled_by(
@@ -170,6 +178,10 @@ fn Town.compatible(self) -> List<(Choice, Choice)> {
 pub fn Town.can_follow(self, earlier: Int, later: Int) -> Bool {
   pair = (@clubs[earlier].activity, @clubs[later].activity)
   pair.0 == pair.1 or @compatible().has(pair)
+}
+
+pub fn Town.can_all_follow(self, earlier: [Int], later: [Int]) -> Bool {
+  earlier.all(first => later.all(second => @can_follow(first, second)))
 }
 
 pub fn times(start: Int, end: Int) -> Text {
@@ -216,4 +228,37 @@ pub fn Town.file(self) -> Text {
   }
 
   text
+}
+
+// Generated values lean toward small numbers, and so toward idle rinks. This draws a town evenly,
+// so that its clubs usually compete for the ice.
+pub fn busy_town(seed: u32) -> Town {
+  var rng = random.new(seed)
+  Town {
+    clubs: arrays.map([0; 4], _ => Club {
+      age: rng.below(4),
+      activity: rng.below(4),
+      length: rng.below(4),
+      entitled: u8(rng.below(256)),
+      is_weekly: rng.chance(0.5),
+      partners: u8(rng.below(16)),
+      comes: rng.below(4),
+      prefers: rng.below(4),
+    }),
+    events: List.filled_by(rng.below(5), _ => Event {
+      day: u8(rng.below(256)),
+      dates: rng.below(4),
+      from: u8(rng.below(256)),
+      length: u8(rng.below(256)),
+      kind: rng.below(4),
+    }),
+    monday: rng.below(4),
+    first_weekday: rng.below(7),
+    length: rng.below(7),
+    opens: rng.below(4),
+    open_days: rng.below(4),
+    children: rng.below(4),
+    resurfacing: rng.below(4),
+    has_second_pair: rng.chance(0.5),
+  }
 }
