@@ -20,6 +20,7 @@
 - A file always gives the same season, but any edit to the hours or groups may give a different week. Closures never change the repeating week, though a new one may move other replacements.
 - The whole season is planned at once, with no regard to today's date. A replacement may come before the date that it replaces.
 - A replacement is on free ice within a week of its date if any fits, and otherwise anywhere in the season. The group with the least of its entitlement chooses first.
+- A group gives up a session only if it's in the way of the one that takes its place.
 - Sessions are always whole. What's left of an entitlement after the last whole session is shortfall.
 - A weekly entitlement counts a part of a week by its days, rounded down to the minute.
 - The week has each group's entitlement to the nearest session. If that's too many for the season, evenly spaced dates are canceled as "beyond its entitlement". If it's too few, extra sessions are added.

@@ -178,18 +178,25 @@ fn can_spare(season: Season, sessions: [Occurrence], needy: GroupId) -> Bool {
 fn Search.accept(edit self, rink: Rink, offer: Offer) {
   Occurrence { at, start, group } = offer.session
   (_, origin) = @next_need(rink, group)
-  for held in offer.displaced { @hand_over(rink, held, group) }
+  for held in offer.displaced {
+    if not @plan.season.release(at, held.start, held.group) { panic("an offer keeps the rules") }
+  }
+
   if not @plan.season.book(at, start, group, origin) { panic("an offer keeps the rules") }
   @tallies[group] =
     @tallies[group].plus_session(rink, rink.groups[group], day_at(rink, at).weekday, start)
   if @unreplaced[group].pop_front() is some(position) {
     @plan.cancellations[position].replacement = offer.session
   }
+
+  // An offer clears a whole run of sessions, and some of them may not have been in the way.
+  for held in offer.displaced {
+    if not @plan.season.book(at, held.start, held.group, :weekly) { @hand_over(rink, held, group) }
+  }
 }
 
 fn Search.hand_over(edit self, rink: Rink, held: Occurrence, to: GroupId) {
   Occurrence { at, start, group } = held
-  if not @plan.season.release(at, start, group) { panic("an offer keeps the rules") }
   lost = Tally {}.plus_session(rink, rink.groups[group], day_at(rink, at).weekday, start)
   @tallies[group] = @tallies[group].minus(lost)
   @unreplaced[group].push_back(@plan.cancellations.size)

@@ -89,3 +89,15 @@ test "a long session takes its turn in place of two short ones" {
   ])
   expect made.shortfalls() == [120, 120, 240]
 }
+
+test "a session that isn't in the way isn't given up" {
+  partner = each(0, 1)
+  made = plan_for([
+    "open mon 18:00-20:00",
+    adults("G0", "1 hour a week", "available mon 18:00-19:00; shares with G1; shares with Long"),
+    adults("G1", "1 hour a week", "available mon 18:00-19:00; shares with G0; shares with Long"),
+    adults("G2", "1 hour a week", "available mon 19:00-20:00"),
+    adults("Long", "2 hours a season", "session 2 hours; shares with G{partner}"),
+  ])
+  expect made.cancellations.map(canceled => canceled.session.group) == [1 - partner, 2]
+}
