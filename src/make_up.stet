@@ -58,7 +58,8 @@ fn Search.serve_neediest(edit self, rink: Rink, may_displace: Bool) -> Bool {
   loop {
     waiting.retain(id => @plan.season.is_owed_a_session(id))
     neediest = waiting.find_min_by(id => served(@plan.season, id)) else return has_given
-    if @nearest_offer(rink, waiting[neediest], may_displace) is some(offer) {
+    id = waiting[neediest]
+    if @nearest_offer(rink, id, may_displace and not @has_free_ice(rink, id)) is some(offer) {
       @accept(rink, offer)
       has_given = true
     } else {
@@ -79,14 +80,26 @@ fn Search.next_need(self, rink: Rink, id: GroupId) -> (DayIndex, Origin) {
   (sessions * 618_034 % 1_000_000 * rink.day_count() / 1_000_000, :extra)
 }
 
-fn Search.nearest_offer(self, rink: Rink, id: GroupId, may_displace: Bool) -> Offer? {
-  (wanted, origin) = @next_need(rink, id)
-  request = Request {
+fn Search.request(self, rink: Rink, id: GroupId, origin: Origin) -> Request {
+  Request {
     session: Session { group: id, minutes: rink.groups[id].session, origin },
     tally: @tallies[id],
     target: rink.groups[id].entitlement,
   }
+}
 
+fn Search.has_free_ice(self, rink: Rink, id: GroupId) -> Bool {
+  request = @request(rink, id, :extra)
+  for at, slots in @plan.season.days {
+    if offer_among(rink, at, slots, request, cost: 0.0) is not none { return true }
+  }
+
+  false
+}
+
+fn Search.nearest_offer(self, rink: Rink, id: GroupId, may_displace: Bool) -> Offer? {
+  (wanted, origin) = @next_need(rink, id)
+  request = @request(rink, id, origin)
   var reach = first_reach
   loop {
     var offers = List<Offer>()
@@ -136,6 +149,7 @@ fn offers_on(
 
 // Clears a day's sessions from the start of `run` until there's room for the one that's requested.
 fn offer_in_place_of(season: Season, run: [Occurrence], request: Request, cost: F64) -> Offer? {
+  if not can_spare(season, run[..1], request.session.group) { return none }  // This saves a copy.
   rink = season.rink
   first = run[0]
 

@@ -101,3 +101,24 @@ test "a session that isn't in the way isn't given up" {
   ])
   expect made.cancellations.map(canceled => canceled.session.group) == [1 - partner, 2]
 }
+
+// Late takes Monday from A on the first date, which leaves that date's first hour free.
+fn plan_with_freed_hour(lines: [Text]) -> Plan {
+  plan_for(
+    [
+      "open mon 16:45-20:00; open tue 18:00-19:00",
+      adults("A", "3 hours a week", "session 3 hours"),
+      adults("Late", "2 hours a season", "session 2 hours; available mon 18:00-20:00"),
+    ] + lines
+  )
+}
+
+test "ice that a hand-over frees is used before anyone else gives up a session" {
+  made = plan_with_freed_hour([
+    "open wed 18:00-19:00; closed 2027-10-20; closed 2027-10-27",
+    adults("B", "1 hour a week", "available tue"),
+    adults("Short", "1 hour a week"),
+  ])
+  expect made.shortfalls() == [180, 0, 0, 60]
+  expect not made.cancellations.any(canceled => canceled.cause == :given_to(3))
+}

@@ -48,8 +48,9 @@ pub fn best(
 fn has_room(rink: Rink, day: Day, slots: [Slot], session: Session) -> Bool {
   var free_from = 0
   for slot in slots {
-    if rink.open.overlap(day.weekday, free_from, slot.start) >= session.minutes { return true }
-    if may_join(rink, slot, session) { return true }
+    is_long_gap = slot.start - free_from >= session.minutes
+      and rink.open.overlap(day.weekday, free_from, slot.start) >= session.minutes
+    if is_long_gap or may_join(rink, slot, session) { return true }
     free_from = slot.end()
   }
 
@@ -57,7 +58,7 @@ fn has_room(rink: Rink, day: Day, slots: [Slot], session: Session) -> Bool {
 }
 
 fn may_join(rink: Rink, slot: Slot, session: Session) -> Bool {
-  slot.sessions is [partner] and may_share(rink, partner.group, session.group)
+  slot.sessions is [partner] and may_share(rink, session.group, partner.group)
 }
 
 // A quick test that saves laying out the day for most starts. `slots` are in order.
