@@ -6,6 +6,7 @@
 - **When is resurfacing required?** Before the day's first session, after a closure, between different activities unless the manager calls them compatible, and before the ice passes the manager's limit on wear. A closure's hours are taken to include making the tournament's own ice.
 - **What is fair?** Prime time, dawn and any shortfall in proportion to entitlement, as nearly as whole sessions and each group's hours allow. The week repeats, so a group with one session a week keeps its good or bad hour all season. Should such groups rotate?
 - **May a group that's short take another's weekly session?** It may here, for single dates, if no free ice fits it and the other keeps a larger part of its entitlement than the short group had. The other then gets a replacement if one fits, which may be at dawn.
+- **Should a hand-over be undone if other ice comes free later in the planning?** It isn't here. So, rarely, a replacement that another group made way for stays more than a week from its date, although nearer ice ends up free.
 
 ## Rules that must always hold
 1. Young children never get ice outside their allowed hours.
@@ -19,8 +20,8 @@
 ## Other rules
 - A file always gives the same season, but any edit to the hours or groups may give a different week. Closures never change the repeating week, though a new one may move other replacements.
 - The whole season is planned at once, with no regard to today's date. A replacement may come before the date that it replaces.
-- A replacement is on free ice within a week of its date if any fits, and otherwise anywhere in the season. The group with the least of its entitlement chooses first.
-- A group gives up a session only if it's in the way of the one that takes its place.
+- A replacement is on free ice within a week of its date if any fits, and otherwise anywhere in the season. The group with the least of its entitlement chooses first. If nearer ice comes free later in the planning, a distant replacement moves there, unless another session would then have been given up for nothing, or the next session would be left with no time to resurface.
+- A group gives up a session only if it's in the way of the one that takes its place. A cancellation keeps the reason that it had when it was made, so if a second hand-over makes room again, a session may be listed as moved to its own time.
 - Sessions are always whole. What's left of an entitlement after the last whole session is shortfall.
 - A weekly entitlement counts a part of a week by its days, rounded down to the minute.
 - The week has each group's entitlement to the nearest session. If that's too many for the season, evenly spaced dates are canceled as "beyond its entitlement". If it's too few, extra sessions are added.

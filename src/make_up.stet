@@ -25,11 +25,13 @@ type Offer { session: Occurrence, gain: F64, displaced: List<Occurrence> = [] }
 pub fn complete(rink: Rink, take plan: Plan) -> Plan {
   var search = Search(rink, plan)
 
-  // Free ice goes first. Handing a session over can leave some more, so this repeats. It ends
-  // because each change leaves the worse off of its groups better off than the worse off was.
+  // Free ice goes first. Handing a session over or moving one can leave some more, so this repeats.
+  // It ends because each session that's given leaves the worse off of its groups better off than
+  // the worse off was, and a replacement moves at most once.
   loop {
     _ = search.serve_neediest(rink, may_displace: false)
-    if not search.serve_neediest(rink, may_displace: true) { return take search.plan }
+    has_changed = search.serve_neediest(rink, may_displace: true) or search.bring_nearer(rink)
+    if not has_changed { return take search.plan }
   }
 }
 
@@ -102,18 +104,27 @@ fn Search.nearest_offer(self, rink: Rink, id: GroupId, may_displace: Bool) -> Of
   request = @request(rink, id, origin)
   var reach = first_reach
   loop {
-    var offers = List<Offer>()
-    for at in max(wanted - reach, 0)..min(wanted + reach + 1, rink.day_count()) {
-      cost = distance_cost * F64(request.session.minutes * (at - wanted).abs())
-      offers.append(offers_on(@plan.season, at, request, cost, may_displace))
-    }
-
-    if not offers.is_empty() or reach >= rink.day_count() {
-      return offers.max_by(offer => offer.rank(@plan.season))
-    }
-
+    offer = best_offer(@plan.season, request, wanted, reach, may_displace)
+    if offer is not none or reach >= rink.day_count() { return offer }
     reach *= 2
   }
+}
+
+// Looks at the dates up to `reach` days either side of the wanted one.
+fn best_offer(
+  season: Season,
+  request: Request,
+  wanted: DayIndex,
+  reach: Int,
+  may_displace: Bool,
+) -> Offer? {
+  var offers = List<Offer>()
+  for at in max(wanted - reach, 0)..min(wanted + reach + 1, season.days.size) {
+    cost = distance_cost * F64(request.session.minutes * (at - wanted).abs())
+    offers.append(offers_on(season, at, request, cost, may_displace))
+  }
+
+  offers.max_by(offer => offer.rank(season))
 }
 
 // The best offer displaces the fewest sessions, and then those of the groups that are best served.
@@ -197,8 +208,7 @@ fn Search.accept(edit self, rink: Rink, offer: Offer) {
   }
 
   if not @plan.season.book(at, start, group, origin) { panic("an offer keeps the rules") }
-  @tallies[group] =
-    @tallies[group].plus_session(rink, rink.groups[group], day_at(rink, at).weekday, start)
+  @tally_gained(rink, offer.session)
   if @unreplaced[group].pop_front() is some(position) {
     @plan.cancellations[position].replacement = offer.session
   }
@@ -210,9 +220,70 @@ fn Search.accept(edit self, rink: Rink, offer: Offer) {
 }
 
 fn Search.hand_over(edit self, rink: Rink, held: Occurrence, to: GroupId) {
-  Occurrence { at, start, group } = held
+  @tally_lost(rink, held)
+  @unreplaced[held.group].push_back(@plan.cancellations.size)
+  @plan.cancel(held, :given_to(to))
+}
+
+// Moves distant replacements to ice that has since come free near their dates. Returns whether it
+// moved any.
+fn Search.bring_nearer(edit self, rink: Rink) -> Bool {
+  var has_moved = false
+  for position in 0..@plan.cancellations.size {
+    Occurrence { at: wanted, group, .. } = @plan.cancellations[position].session
+    far = @plan.cancellations[position].replacement else continue
+    if (far.at - wanted).abs() <= first_reach { continue }
+    origin = Origin.replacing(rink.first_date + wanted)
+    request = @request(rink, group, origin)
+    offer =
+      best_offer(@plan.season, request, wanted, first_reach, may_displace: false) else continue
+    if is_behind_a_hand_over(@plan, far) { continue }
+    if not @plan.season.release(far.at, far.start, group) { continue }
+    near = offer.session
+    if not @plan.season.book(near.at, near.start, group, origin) {
+      panic("an offer keeps the rules")
+    }
+
+    @plan.cancellations[position].replacement = near
+    @tally_lost(rink, far)
+    @tally_gained(rink, near)
+    has_moved = true
+  }
+
+  has_moved
+}
+
+// Returns whether a session would have been given up for nothing, if this one left its date.
+fn is_behind_a_hand_over(plan: Plan, leaving: Occurrence) -> Bool {
+  Occurrence { at, start, group } = leaving
+  rink = plan.season.rink
+  day = day_at(rink, at)
+  rest = layout.without_session(rink, day, plan.season.days[at], start, group) else return false
+  for canceled in plan.cancellations {
+    given = canceled.session
+    if given.at == at and canceled.cause is :given_to(taker) {
+      session = Session {
+        group: given.group,
+        minutes: rink.groups[given.group].session,
+        origin: :weekly,
+      }
+
+      would_fit = layout.with_session(rink, day, rest, given.start, session) is not none
+      if taker == group or would_fit { return true }
+    }
+  }
+
+  false
+}
+
+fn Search.tally_gained(edit self, rink: Rink, session: Occurrence) {
+  Occurrence { at, start, group } = session
+  @tallies[group] =
+    @tallies[group].plus_session(rink, rink.groups[group], day_at(rink, at).weekday, start)
+}
+
+fn Search.tally_lost(edit self, rink: Rink, session: Occurrence) {
+  Occurrence { at, start, group } = session
   lost = Tally {}.plus_session(rink, rink.groups[group], day_at(rink, at).weekday, start)
   @tallies[group] = @tallies[group].minus(lost)
-  @unreplaced[group].push_back(@plan.cancellations.size)
-  @plan.cancel(held, :given_to(to))
 }

@@ -122,3 +122,12 @@ test "ice that a hand-over frees is used before anyone else gives up a session" 
   expect made.shortfalls() == [180, 0, 0, 60]
   expect not made.cancellations.any(canceled => canceled.cause == :given_to(3))
 }
+
+test "a distant replacement moves to ice that a hand-over frees within a week of its date" {
+  made = plan_with_freed_hour([
+    "open sun 10:00-11:00; closed 2027-10-05; closed 2027-10-04 to 2027-10-30 10:00-11:00",
+    adults("B", "1 hour a week"),
+  ])
+  expect made.cancellations[0].replacement == Occurrence { at: 0, start: 1005, group: 2 }
+  expect made.season.days[27].is_empty()
+}

@@ -29,7 +29,8 @@ fn plan_for(town: Town) -> Plan {
   make_up.complete(rink, plan.repeat_week(week.build(rink, 2)))
 }
 
-fn Audit.new(town: Town, made: Plan) -> Audit {
+fn Audit.new(town: Town) -> Audit {
+  made = plan_for(town)
   dates = read_days(section_text(made, :season))
   Audit {
     town,
@@ -87,6 +88,8 @@ fn read_rows(section: Str, dates: [PrintedDay]) -> List<Row> {
     Row { session: read_booking(when, club, dates), cause, moved_to }
   })
 }
+
+fn Booking.line(self) -> Line { Line { start: @start, end: @end, club: @club, notes: "" } }
 
 fn Line.is_for(self, booking: Booking) -> Bool {
   @club == booking.club and (@start, @end) == (booking.start, booking.end)
@@ -271,8 +274,7 @@ fn Audit.check_cause(self, row: Row) {
         and not @town.can_follow(earlier.club, club)
     )
   } else if row.cause.strip_prefix("given to G") is some(taker) {
-    expect number_in(taker) != club
-    expect @dates[day].lines.any(line => line.club == number_in(taker) and not line.is_weekly())
+    @check_given(row, number_in(taker))
   } else {
     expect row.cause == "beyond its entitlement" and row.moved_to is none
     possible = List
@@ -287,9 +289,105 @@ fn Audit.check_cause(self, row: Row) {
   }
 }
 
+fn Audit.given_on(self, day: Int) -> List<Row> {
+  @canceled.filter(row => row.session.day == day and row.cause.starts_with("given"))
+}
+
+fn Audit.check_given(self, row: Row, taker: Int) {
+  Booking { day, club, .. } = row.session
+  sessions = @dates[day].sessions().filter(line => not line.is_for(row.session))
+  taken = sessions.count(line => line.club == taker and not line.is_weekly())
+  expect taker != club and taken > 0
+
+  // The session is in the way, unless a second hand-over on that date has made room for it again.
+  if taken == 1 and @given_on(day).all(other => other.cause == row.cause) {
+    expect not @town.has_room(@town.events_on(day), sessions, row.session.line())
+  }
+}
+
+// Returns whether a club could join the day's sessions.
+fn Town.has_room(self, events: [Event], sessions: [Line], added: Line) -> Bool {
+  if events.any(event => event.overlaps(added.start, added.end)) { return false }
+  if sessions.any(
+    line => line.start != added.start and line.start < added.end and added.start < line.end
+  ) {
+    return false
+  }
+
+  joined = sessions + [added]
+  @may_share(joined.filter(line => line.start == added.start).filter_map(line => line.club))
+    and @can_resurface(events, joined)
+}
+
+// Returns whether these sessions would all have fit ice, if it were resurfaced at every chance.
+fn Town.can_resurface(self, events: [Event], sessions: [Line]) -> Bool {
+  var free_from = 0, wear = 0, last_skaters = List<Int>()
+  for slot in sessions.sorted_by(line => line.start).chunks_by(line => line.start) {
+    (start, end) = (slot[0].start, max(slot[0].end, slot[slot.size - 1].end))
+    skaters = slot.filter_map(line => line.club)
+    if events.any(event => event.overlaps(start - @pause(), start)) { return false }
+    if start - @pause() >= free_from {
+      wear = 0
+    } else if last_skaters.is_empty()
+        or wear + end - start > 120
+        or not @can_all_follow(last_skaters, skaters) {
+      return false
+    }
+
+    wear += end - start
+    free_from = end
+    last_skaters = skaters
+  }
+
+  true
+}
+
+// Returns the days on which there's free ice for one more of the club's sessions.
+fn Audit.free_days(self, club: Int) -> List<Int> {
+  starts = List.filled_by(7, weekday => @town.starts(club, weekday))
+  var days = List<Int>()
+  for day, printed in @dates {
+    (events, sessions) = (@town.events_on(day), printed.sessions())
+    is_free = starts[@town.weekday(day)].any(start => {
+      added = Line { start, end: start + @town.clubs[club].minutes(), club, notes: "" }
+      @town.has_room(events, sessions, added)
+    })
+
+    if is_free { days.push(day) }
+  }
+
+  days
+}
+
+// Nobody goes short while there's free ice that would do, or is moved by more than a week while
+// there's some nearer.
+fn Audit.check_free_ice(self) {
+  for id, club in @town.clubs {
+    free = @free_days(id)
+    if @town.entitlement(id) - @skated(id, towns.any_time) >= club.minutes() { expect free == [] }
+    for row in @canceled.filter(row => row.session.club == id) {
+      moved = row.moved_to else continue
+      if (moved.day - row.session.day).abs() > 7 and not @has_to_stay(moved) {
+        expect free.all(day => (day - row.session.day).abs() > 7)
+      }
+    }
+  }
+}
+
+// Returns whether the next session can't do without this one, or another would have been given up
+// for nothing.
+fn Audit.has_to_stay(self, session: Booking) -> Bool {
+  events = @town.events_on(session.day)
+  others = @dates[session.day].sessions().filter(line => not line.is_for(session))
+  not @town.can_resurface(events, others)
+    or @given_on(session.day).any(
+      row => row.cause == "given to G{session.club}"
+        or @town.has_room(events, others, row.session.line())
+    )
+}
+
 fn audit_town(town: Town) {
-  made = plan_for(town)
-  audit = Audit(town, made)
+  audit = Audit(town)
   audit.check_week()
   audit.check_dates()
   audit.check_hours()
@@ -297,14 +395,7 @@ fn audit_town(town: Town) {
   audit.check_cancellations()
   audit.check_moves()
   for row in audit.canceled { audit.check_cause(row) }
-
-  // Nobody goes short while there's free ice that would do.
-  var tried = copy made.season
-  for id in 0..4 {
-    for day in 0..town.day_count() {
-      for start in 0..1440 { expect not tried.book(day, start, id, :extra) }
-    }
-  }
+  audit.check_free_ice()
 }
 
 test "the printed report keeps every rule" (town: Town) {
@@ -315,4 +406,10 @@ test "the printed report keeps every rule" (town: Town) {
 test "so does the report for a busy town" (seed: u32) {
   set_time_limit(120s)
   audit_town(towns.busy_town(seed))
+}
+
+// In these, a hand-over cleared a session that wasn't in its way, freed ice near the date of a
+// distant replacement, or fell on the date that such a replacement would leave.
+test "so do the reports for towns that once failed" {
+  audit_town(towns.busy_town(each(614, 1121, 4344, 27221)))
 }
