@@ -1,7 +1,7 @@
 // What happens on the ice in one day.
 import time
 import ./hours { Length, Minute, Weekday }
-import ./rink { Closure, GroupId }
+import ./rink { Closure, GroupId, Rink }
 
 // A day of the repeating week has no date, so no closure falls on it.
 pub data Day { weekday: Weekday, date: time.DayNumber? }
@@ -38,6 +38,10 @@ pub fn Day.is_closed_by(self, closure: Closure, start: Int, end: Int) -> Bool {
     and closure.span.start < end
 }
 
+pub fn Session.new(rink: Rink, group: GroupId, origin: Origin) -> Session {
+  Session { group, minutes: rink.groups[group].session, origin }
+}
+
 pub fn Slot.minutes(self) -> Length {
   claim every session in @sessions { session.minutes <= result }
   claim any session in @sessions { session.minutes == result }
@@ -55,4 +59,13 @@ pub spec fn Slot.minutes_for(self, group: Int) -> Int {
 
 pub spec fn minutes_skated(slots: [Slot], group: Int) -> Int {
   slots.sum(slot => slot.minutes_for(group))
+}
+
+// How many of a day's sessions have this start, group and origin.
+pub spec fn times_held(slots: [Slot], start: Int, group: Int, origin: Origin) -> Int {
+  slots.sum(
+    slot => slot.sessions.count(
+      session => slot.start == start and session.group == group and session.origin == origin
+    )
+  )
 }

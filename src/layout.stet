@@ -1,8 +1,17 @@
 // Adds a session to a day or removes one, and works out the day's resurfacing again.
-import ./day { Day, Session, Slot, minutes_skated }
+import ./day { Day, Origin, Session, Slot, minutes_skated, times_held }
 import ./hours { Minute }
 import ./ice_rules { is_legal, keeps_rules, may_follow }
 import ./rink { GroupId, Rink }
+
+// Returns whether `more` has just the sessions of `fewer`, and this one.
+pub spec fn differ_by(more: [Slot], fewer: [Slot], start: Int, session: Session) -> Bool {
+  every time: Minute, group: GroupId, origin: Origin {
+    times_held(more, time, group, origin)
+      == times_held(fewer, time, group, origin)
+        + Int(time == start and group == session.group and origin == session.origin)
+  }
+}
 
 // Returns the slots with this session added, or none if the day would break a rule. If another
 // session has the same start, the two share the ice.
@@ -14,6 +23,7 @@ pub fn with_session(
   session: Session,
 ) -> List<Slot>? {
   claim if result is some(changed) { keeps_rules(rink, day, changed) }
+  claim if result is some(changed) { differ_by(changed, slots, start, session) }
   claim if result is some(changed) {
     every id: Int {
       minutes_skated(changed, id)
@@ -33,27 +43,28 @@ pub fn with_session(
   with_resurfacing(rink, day, draft)
 }
 
-// Returns the slots without the group's session at `start`. Even that can break a rule, if a short
+// Returns the slots without this session at `start`. Even that can break a rule, if a short
 // session was all that stood between two incompatible ones.
 pub fn without_session(
   rink: Rink,
   day: Day,
   slots: [Slot],
   start: Minute,
-  group: GroupId,
+  session: Session,
 ) -> List<Slot>? {
   claim if result is some(changed) { keeps_rules(rink, day, changed) }
-  claim if result is some(changed) and keeps_rules(rink, day, slots) {
+  claim if result is some(changed) { differ_by(slots, changed, start, session) }
+  claim if result is some(changed) {
     every id: Int {
       minutes_skated(changed, id)
-        == minutes_skated(slots, id) - if id == group { rink.groups[group].session } else { 0 }
+        == minutes_skated(slots, id) - if id == session.group { session.minutes } else { 0 }
     }
   }
 
   var draft = copy slots
-  at = try slots.find_where(slot => slot.start == start and slot.has(group))
-  if slots[at].sessions.first_where(session => session.group != group) is some(partner) {
-    draft[at].sessions = [partner]
+  at = try slots.find_where(slot => slot.start == start and slot.sessions.has(session))
+  if slots[at].sessions is [first, second] {
+    draft[at].sessions = [if first == session { second } else { first }]
   } else {
     _ = draft.remove(at)
   }
@@ -66,6 +77,12 @@ fn with_resurfacing(rink: Rink, day: Day, take slots: List<Slot>) -> List<Slot>?
   claim if result is some(changed) { keeps_rules(rink, day, changed) }
   claim if result is some(changed) {
     every id: Int { minutes_skated(changed, id) == minutes_skated(old slots, id) }
+  }
+
+  claim if result is some(changed) {
+    every time: Minute, group: GroupId, origin: Origin {
+      times_held(changed, time, group, origin) == times_held(old slots, time, group, origin)
+    }
   }
 
   ahead = minutes_until_gap(rink, slots)

@@ -36,8 +36,9 @@ test "two groups share a slot, and one stays when the other leaves" {
   expect booked(rink, [(600, mites), (600, squirts), (600, mites)]) is none
   shared = booked(rink, [(600, mites), (600, squirts)]) else panic("they agree")
   expect shared is [slot] and slot.end() == 660
-  expect without_session(rink, monday, shared, 600, squirts) == booked(rink, [(600, mites)])
-  expect without_session(rink, monday, shared, 600, league) is none
+  expect without_session(rink, monday, shared, 600, session_of(rink, squirts))
+    == booked(rink, [(600, mites)])
+  expect without_session(rink, monday, shared, 600, session_of(rink, league)) is none
 }
 
 test "a session can't leave if that needs resurfacing for which there's no time" {
@@ -48,7 +49,7 @@ test "a session can't leave if that needs resurfacing for which there's no time"
     adults("C", "1 hour a week", "session 10 minutes", "c"),
   ])
   slots = booked(rink, [(600, 0), (660, 1), (670, 2)]) else panic("each may follow the last")
-  expect without_session(rink, monday, slots, 660, 1) is none
+  expect without_session(rink, monday, slots, 660, session_of(rink, 1)) is none
 }
 
 // Tries every way of resurfacing the day.

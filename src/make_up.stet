@@ -4,9 +4,9 @@ import ./day { Origin, Session, Slot }
 import ./fairness { Tally }
 import ./layout
 import ./placement { Request }
-import ./plan { Occurrence, Plan }
+import ./plan { Plan }
 import ./rink { GroupId, Rink }
-import ./season { DayIndex, Season, day_at }
+import ./season { DayIndex, Occurrence, Season, day_at }
 
 // The search looks this many days either side of the wanted date, and further only if it has to.
 const first_reach = 7
@@ -84,7 +84,7 @@ fn Search.next_need(self, rink: Rink, id: GroupId) -> (DayIndex, Origin) {
 
 fn Search.request(self, rink: Rink, id: GroupId, origin: Origin) -> Request {
   Request {
-    session: Session { group: id, minutes: rink.groups[id].session, origin },
+    session: Session(rink, id, origin),
     tally: @tallies[id],
     target: rink.groups[id].entitlement,
   }
@@ -171,7 +171,8 @@ fn offer_in_place_of(season: Season, run: [Occurrence], request: Request, cost: 
   for last, held in run {
     displaced = run[..last + 1]
     if held.start >= too_late or not can_spare(season, displaced, request.session.group) { break }
-    rest = try layout.without_session(rink, day_at(rink, held.at), rest, held.start, held.group)
+    session = Session(rink, held.group, :weekly)
+    rest = try layout.without_session(rink, day_at(rink, held.at), rest, held.start, session)
     if offer_among(rink, held.at, rest, request, cost) is some(offer) {
       return Offer { ..offer, displaced }
     }
@@ -204,7 +205,9 @@ fn Search.accept(edit self, rink: Rink, offer: Offer) {
   Occurrence { at, start, group } = offer.session
   (_, origin) = @next_need(rink, group)
   for held in offer.displaced {
-    if not @plan.season.release(at, held.start, held.group) { panic("an offer keeps the rules") }
+    if not @plan.season.release(at, held.start, held.group, :weekly) {
+      panic("an offer keeps the rules")
+    }
   }
 
   if not @plan.season.book(at, start, group, origin) { panic("an offer keeps the rules") }
@@ -237,8 +240,8 @@ fn Search.bring_nearer(edit self, rink: Rink) -> Bool {
     request = @request(rink, group, origin)
     offer =
       best_offer(@plan.season, request, wanted, first_reach, may_displace: false) else continue
-    if is_behind_a_hand_over(@plan, far) { continue }
-    if not @plan.season.release(far.at, far.start, group) { continue }
+    if is_behind_a_hand_over(@plan, far, origin) { continue }
+    if not @plan.season.release(far.at, far.start, group, origin) { continue }
     near = offer.session
     if not @plan.season.book(near.at, near.start, group, origin) {
       panic("an offer keeps the rules")
@@ -254,20 +257,21 @@ fn Search.bring_nearer(edit self, rink: Rink) -> Bool {
 }
 
 // Returns whether a session would have been given up for nothing, if this one left its date.
-fn is_behind_a_hand_over(plan: Plan, leaving: Occurrence) -> Bool {
+fn is_behind_a_hand_over(plan: Plan, leaving: Occurrence, origin: Origin) -> Bool {
   Occurrence { at, start, group } = leaving
   rink = plan.season.rink
   day = day_at(rink, at)
-  rest = layout.without_session(rink, day, plan.season.days[at], start, group) else return false
+  rest = layout.without_session(
+    rink,
+    day,
+    plan.season.days[at],
+    start,
+    Session(rink, group, origin),
+  ) else return false
   for canceled in plan.cancellations {
     given = canceled.session
     if given.at == at and canceled.cause is :given_to(taker) {
-      session = Session {
-        group: given.group,
-        minutes: rink.groups[given.group].session,
-        origin: :weekly,
-      }
-
+      session = Session(rink, given.group, :weekly)
       would_fit = layout.with_session(rink, day, rest, given.start, session) is not none
       if taker == group or would_fit { return true }
     }

@@ -1,13 +1,9 @@
 // Repeats the week over the season, and records each weekly session that doesn't take place.
 import ./day { Slot }
-import ./hours { Minute }
 import ./layout
 import ./rink { GroupId, Rink }
-import ./season { DayIndex, Season, day_at }
+import ./season { DayIndex, Occurrence, Season, day_at }
 import ./week { Week }
-
-// A group's session on one date.
-pub data Occurrence { at: DayIndex, start: Minute, group: GroupId }
 
 pub type Cause =
   | closed(reason: Text?)

@@ -5,9 +5,9 @@ import ./fairness { Tally }
 import ./hours { minutes_per_day, weekday_names }
 import ./ice_rules { may_skate }
 import ./notation { amount_text, date_text, span_text }
-import ./plan { Cancellation, Occurrence, Plan }
+import ./plan { Cancellation, Plan }
 import ./rink { Group, GroupId, Rink }
-import ./season { Season, day_at }
+import ./season { Occurrence, Season, day_at }
 import ./week { Week }
 
 pub table Section | title: Str {

@@ -1,6 +1,6 @@
 // The bookings for every date. Only this module can change them, so its claims hold however a
 // season is planned.
-import ./day { Day, Origin, Session, Slot, minutes_skated }
+import ./day { Day, Origin, Session, Slot, minutes_skated, times_held }
 import ./hours { Minute }
 import ./ice_rules { keeps_rules }
 import ./layout
@@ -8,6 +8,9 @@ import ./rink { GroupId, Rink }
 
 // A position in `Season.days`: the number of days since the season's first.
 pub type DayIndex = Size
+
+// A group's session on one date.
+pub data Occurrence { at: DayIndex, start: Minute, group: GroupId }
 
 pub type Season {
   pub readonly rink: Rink,
@@ -53,6 +56,11 @@ pub fn Season.account(self, id: GroupId) -> Account {
   Account { entitled, allotted: @allotted[id], shortfall: entitled - @allotted[id] }
 }
 
+pub spec fn Season.times_booked(self, session: Occurrence, origin: Origin) -> Int {
+  if session.at >= @days.size { return 0 }
+  times_held(@days[session.at], session.start, session.group, origin)
+}
+
 pub fn Season.is_owed_a_session(self, id: GroupId) -> Bool {
   @account(id).shortfall >= @rink.groups[id].session
 }
@@ -61,9 +69,15 @@ pub fn Season.is_owed_a_session(self, id: GroupId) -> Bool {
 pub fn Season.book(edit self, at: DayIndex, start: Minute, id: GroupId, origin: Origin) -> Bool {
   require at < @days.size, id < @rink.groups.size
   claim result or identical(self, old self)
+  claim identical(@rink, old @rink)
+  claim every other: Occurrence, kind: Origin {
+    @times_booked(other, kind)
+      == (old self).times_booked(other, kind)
+        + Int(result and other == Occurrence { at, start, group: id } and kind == origin)
+  }
 
   if not @is_owed_a_session(id) { return false }
-  session = Session { group: id, minutes: @rink.groups[id].session, origin }
+  session = Session(@rink, id, origin)
   @days[at] =
     layout.with_session(@rink, day_at(@rink, at), @days[at], start, session) else return false
   @allotted[id] += session.minutes
@@ -71,12 +85,19 @@ pub fn Season.book(edit self, at: DayIndex, start: Minute, id: GroupId, origin: 
 }
 
 // Returns false if there's no such session, or the day would break a rule without it.
-pub fn Season.release(edit self, at: DayIndex, start: Minute, id: GroupId) -> Bool {
+pub fn Season.release(edit self, at: DayIndex, start: Minute, id: GroupId, origin: Origin) -> Bool {
   require at < @days.size, id < @rink.groups.size
   claim result or identical(self, old self)
+  claim identical(@rink, old @rink)
+  claim every other: Occurrence, kind: Origin {
+    @times_booked(other, kind)
+      == (old self).times_booked(other, kind)
+        - Int(result and other == Occurrence { at, start, group: id } and kind == origin)
+  }
 
+  session = Session(@rink, id, origin)
   @days[at] =
-    layout.without_session(@rink, day_at(@rink, at), @days[at], start, id) else return false
-  @allotted[id] -= @rink.groups[id].session
+    layout.without_session(@rink, day_at(@rink, at), @days[at], start, session) else return false
+  @allotted[id] -= session.minutes
   true
 }

@@ -6,8 +6,9 @@ test "a group can book up to its entitlement, and again after giving a session b
   expect season.account(league) == Account { entitled: 120, allotted: 60, shortfall: 60 }
   expect season.book(27, 600, league, :weekly)
   expect not season.book(7, 600, league, :weekly)
-  expect not season.release(7, 600, league)
-  expect season.release(0, 600, league)
+  expect not season.release(7, 600, league, :weekly)
+  expect not season.release(0, 600, league, :extra)
+  expect season.release(0, 600, league, :weekly)
   expect season.book(7, 600, league, :weekly)
   expect season.account(league) == Account { entitled: 120, allotted: 120, shortfall: 0 }
 }

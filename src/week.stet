@@ -108,7 +108,7 @@ fn Search.remove_some(edit self, rink: Rink, weekday: Weekday) {
   first = @rng.between(0, slots.size - count)
   for slot in copy slots[first..first + count] {
     for session in slot.sessions {
-      slots = layout.without_session(rink, day, slots, slot.start, session.group) else continue
+      slots = layout.without_session(rink, day, slots, slot.start, session) else continue
     }
   }
 }
