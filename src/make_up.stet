@@ -201,31 +201,28 @@ fn can_spare(season: Season, sessions: [Occurrence], needy: GroupId) -> Bool {
   })
 }
 
+fn insist(is_done: Bool) {
+  if not is_done { panic("an offer keeps the rules") }
+}
+
 fn Search.accept(edit self, rink: Rink, offer: Offer) {
   Occurrence { at, start, group } = offer.session
-  (_, origin) = @next_need(rink, group)
-  for held in offer.displaced {
-    if not @plan.season.release(at, held.start, held.group, :weekly) {
-      panic("an offer keeps the rules")
-    }
-  }
+  var position = @plan.cancellations.size
+  for held in offer.displaced { insist(@plan.hand_over(held, group)) }
+  insist(match @unreplaced[group].pop_front() {
+    some(lost) => @plan.add_replacement(lost, at, start)
+    none => @plan.add_extra(offer.session)
+  })
 
-  if not @plan.season.book(at, start, group, origin) { panic("an offer keeps the rules") }
   @tally_gained(rink, offer.session)
-  if @unreplaced[group].pop_front() is some(position) {
-    @plan.cancellations[position].replacement = offer.session
-  }
 
   // An offer clears a whole run of sessions, and some of them may not have been in the way.
   for held in offer.displaced {
-    if not @plan.season.book(at, held.start, held.group, :weekly) { @hand_over(rink, held, group) }
+    if @plan.reinstate(position) { continue }
+    @tally_lost(rink, held)
+    @unreplaced[held.group].push_back(position)
+    position += 1
   }
-}
-
-fn Search.hand_over(edit self, rink: Rink, held: Occurrence, to: GroupId) {
-  @tally_lost(rink, held)
-  @unreplaced[held.group].push_back(@plan.cancellations.size)
-  @plan.cancel(held, :given_to(to))
 }
 
 // Moves distant replacements to ice that has since come free near their dates. Returns whether it
@@ -241,15 +238,10 @@ fn Search.bring_nearer(edit self, rink: Rink) -> Bool {
     offer =
       best_offer(@plan.season, request, wanted, first_reach, may_displace: false) else continue
     if is_behind_a_hand_over(@plan, far, origin) { continue }
-    if not @plan.season.release(far.at, far.start, group, origin) { continue }
-    near = offer.session
-    if not @plan.season.book(near.at, near.start, group, origin) {
-      panic("an offer keeps the rules")
-    }
-
-    @plan.cancellations[position].replacement = near
+    if not @plan.remove_replacement(position) { continue }
+    insist(@plan.add_replacement(position, offer.session.at, offer.session.start))
     @tally_lost(rink, far)
-    @tally_gained(rink, near)
+    @tally_gained(rink, offer.session)
     has_moved = true
   }
 

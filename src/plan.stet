@@ -1,5 +1,7 @@
 // Repeats the week over the season, and records each weekly session that doesn't take place.
-import ./day { Slot }
+import time
+import ./day { Origin, Slot }
+import ./hours { Minute }
 import ./layout
 import ./rink { GroupId, Rink }
 import ./season { DayIndex, Occurrence, Season, day_at }
@@ -13,27 +15,121 @@ pub type Cause =
 
 pub data Cancellation { session: Occurrence, cause: Cause, replacement: Occurrence? = none }
 
-pub data Plan { week: Week, season: Season, cancellations: List<Cancellation> }
+// Only this module can change a plan, so its claims hold however replacements are found.
+pub type Plan {
+  pub readonly week: Week,
+  pub readonly season: Season,
+  pub readonly cancellations: List<Cancellation>,
+}
+  claim identical(@season.rink, @week.rink)
+
+  // On every date, each session of the repeating week takes place or is listed, and never both.
+  claim every session: Occurrence {
+    @season.times_booked(session, :weekly) + times_listed(@cancellations, session)
+      == times_planned(@week, session)
+  }
+
+  // Each move that's listed is booked, and each replacement that's booked is listed.
+  claim every session: Occurrence, date: time.DayNumber {
+    @season.times_booked(session, :replacing(date))
+      == times_moved(@cancellations, date - @week.rink.first_date, session)
+  }
+
+  claim every canceled in @cancellations {
+    if canceled.replacement is some(moved) { moved.group == canceled.session.group }
+  }
+
+  claim every canceled in @cancellations { blames_a_real_closure(@week.rink, canceled) }
+
+spec fn times_planned(week: Week, session: Occurrence) -> Int {
+  if session.at >= week.rink.day_count() { return 0 }
+  weekday = (week.rink.first_date + session.at + 3).floor_mod(7)
+  week.days[weekday].sum(slot => times_in(slot, session))
+}
+
+spec fn times_in(slot: Slot, session: Occurrence) -> Int {
+  slot.sessions.count(each => slot.start == session.start and each.group == session.group)
+}
+
+spec fn times_listed(cancellations: [Cancellation], session: Occurrence) -> Int {
+  cancellations.count(canceled => canceled.session == session)
+}
+
+spec fn times_moved(cancellations: [Cancellation], from: Int, to: Occurrence) -> Int {
+  cancellations.count(canceled => canceled.session.at == from and canceled.replacement == to)
+}
+
+spec fn blames_a_real_closure(rink: Rink, canceled: Cancellation) -> Bool {
+  Occurrence { at, start, group } = canceled.session
+  :closed(reason) = canceled.cause else return true
+  group < rink.groups.size and any closure in rink.closures {
+    closure.reason == reason
+      and closure.first <= rink.first_date + at <= closure.last
+      and start < closure.span.end
+      and closure.span.start < start + rink.groups[group].session
+  }
+}
+
+// This is what's known of the cancellations while the week is being repeated.
+spec fn are_new(rink: Rink, cancellations: [Cancellation]) -> Bool {
+  every canceled in cancellations {
+    canceled.replacement is none and blames_a_real_closure(rink, canceled)
+  }
+}
 
 pub fn repeat_week(week: Week) -> Plan {
+  claim identical(result.week, week)
+
+  var possible = List<Occurrence>(), cancellations = List<Cancellation>()
+  for at in 0..week.rink.day_count() {
+    invariant are_new(week.rink, cancellations)
+    invariant every session: Occurrence {
+      possible.count_of(session) + times_listed(cancellations, session)
+        == if session.at < at { times_planned(week, session) } else { 0 }
+    }
+
+    (kept, closed) = split_by_closures(week, at)
+    possible.append(kept)
+    cancellations.append(closed)
+  }
+
+  (season, left_out) = book_entitled(week.rink, possible)
+  Plan { week, season, cancellations: cancellations + left_out }
+}
+
+// Returns the date's weekly sessions that can still take place, and those that can't.
+fn split_by_closures(week: Week, at: DayIndex) -> (List<Occurrence>, List<Cancellation>) {
+  require at < week.rink.day_count()
+  claim are_new(week.rink, result.1)
+  claim every each: Occurrence {
+    result.0.count_of(each) + times_listed(result.1, each)
+      == if each.at == at { times_planned(week, each) } else { 0 }
+  }
+
   rink = week.rink
-  var plan = Plan { week, season: Season(rink), cancellations: [] }
-  var possible = List<Occurrence>()
-  for at in 0..rink.day_count() { possible.append(plan.cancel_for_closures(rink, at)) }
-  plan.book_entitled(rink, possible)
-  plan
-}
-
-pub fn Plan.cancel(edit self, session: Occurrence, cause: Cause) {
-  @cancellations.push(Cancellation { session, cause })
-}
-
-// Returns the date's weekly sessions that can still take place.
-fn Plan.cancel_for_closures(edit self, rink: Rink, at: DayIndex) -> List<Occurrence> {
   day = day_at(rink, at)
-  var slots = List<Slot>(), possible = List<Occurrence>()
-  for slot in copy @week.days[day.weekday] {
-    for session in slot.sessions {
+  usual = week.days[day.weekday]
+  var slots = List<Slot>(), possible = List<Occurrence>(), canceled = List<Cancellation>()
+  for i, slot in usual {
+    invariant are_new(rink, canceled)
+    invariant every each: Occurrence {
+      possible.count_of(each) + times_listed(canceled, each)
+        == if each.at == at { usual[..i].sum(done => times_in(done, each)) } else { 0 }
+    }
+
+    for half, session in slot.sessions {
+      invariant are_new(rink, canceled)
+      invariant every each: Occurrence {
+        possible.count_of(each) + times_listed(canceled, each)
+          == if each.at == at {
+            usual[..i].sum(done => times_in(done, each)) + slot.sessions[..half].count(
+              done => slot.start == each.start and done.group == each.group
+            )
+          } else {
+            0
+          }
+      }
+
       occurrence = Occurrence { at, start: slot.start, group: session.group }
       if layout.with_session(rink, day, slots, slot.start, session) is some(changed) {
         slots = changed
@@ -43,36 +139,102 @@ fn Plan.cancel_for_closures(edit self, rink: Rink, at: DayIndex) -> List<Occurre
 
       end = slot.start + session.minutes
       closure = rink.closures.first_where(each => day.is_closed_by(each, slot.start, end))
-      @cancel(
-        occurrence,
-        if closure is some(found) { :closed(found.reason) } else { :no_time_to_resurface },
-      )
+      cause: Cause = if closure is some(found) {
+        :closed(found.reason)
+      } else {
+        :no_time_to_resurface
+      }
+
+      canceled.push(Cancellation { session: occurrence, cause })
     }
   }
 
-  possible
+  (possible, canceled)
 }
 
-// Books as many of each group's sessions as it's entitled to, spread evenly over the season.
-fn Plan.book_entitled(edit self, rink: Rink, possible: [Occurrence]) {
+// Books as many of each group's sessions as it's entitled to, spread evenly over the season, and
+// cancels the rest.
+fn book_entitled(rink: Rink, possible: [Occurrence]) -> (Season, List<Cancellation>) {
+  claim identical(result.0.rink, rink) and are_new(rink, result.1)
+  claim every each: Occurrence, origin: Origin {
+    result.0.times_booked(each, origin)
+      == if origin is :weekly { possible.count_of(each) - times_listed(result.1, each) } else { 0 }
+  }
+
   var totals = List.filled(rink.groups.size, 0), passed = List.filled(rink.groups.size, 0)
   for session in possible { totals[session.group] += 1 }
 
-  for session in possible {
+  var season = Season(rink), canceled = List<Cancellation>()
+  for i, session in possible {
+    invariant identical(season.rink, rink) and are_new(rink, canceled)
+    invariant every each: Occurrence, origin: Origin {
+      season.times_booked(each, origin)
+        == if origin is :weekly {
+          possible[..i].count_of(each) - times_listed(canceled, each)
+        } else {
+          0
+        }
+    }
+
     id = session.group
     entitled = rink.groups[id].entitlement / rink.groups[id].session
     if not is_kept(passed[id], min(entitled, totals[id]), totals[id]) {
-      @cancel(session, :beyond_entitlement)
-    } else if not @season.book(session.at, session.start, id, :weekly) {
+      canceled.push(Cancellation { session, cause: :beyond_entitlement })
+    } else if not season.book(session.at, session.start, id, :weekly) {
       // It fitted only after a session that has just been left out.
-      @cancel(session, :no_time_to_resurface)
+      canceled.push(Cancellation { session, cause: :no_time_to_resurface })
     }
 
     passed[id] += 1
   }
+
+  (season, canceled)
 }
 
 // Picks `wanted` of `total` positions at even intervals, beginning with the first.
 fn is_kept(position: Int, wanted: Int, total: Int) -> Bool {
   i128(position) * wanted % total < wanted
+}
+
+// This and the methods below return false if the season refuses the change. A `position` is one in
+// `cancellations`.
+pub fn Plan.add_extra(edit self, session: Occurrence) -> Bool {
+  @season.book(session.at, session.start, session.group, :extra)
+}
+
+pub fn Plan.add_replacement(edit self, position: Size, at: DayIndex, start: Minute) -> Bool {
+  require position < @cancellations.size, @cancellations[position].replacement is none
+
+  lost = @cancellations[position].session
+  origin = Origin.replacing(@season.rink.first_date + lost.at)
+  if not @season.book(at, start, lost.group, origin) { return false }
+  @cancellations[position].replacement = Occurrence { at, start, group: lost.group }
+  true
+}
+
+pub fn Plan.remove_replacement(edit self, position: Size) -> Bool {
+  require position < @cancellations.size
+
+  moved = @cancellations[position].replacement else return false
+  origin = Origin.replacing(@season.rink.first_date + @cancellations[position].session.at)
+  if not @season.release(moved.at, moved.start, moved.group, origin) { return false }
+  @cancellations[position].replacement = none
+  true
+}
+
+// The cancellation goes last in the list.
+pub fn Plan.hand_over(edit self, session: Occurrence, to: GroupId) -> Bool {
+  if not @season.release(session.at, session.start, session.group, :weekly) { return false }
+  @cancellations.push(Cancellation { session, cause: :given_to(to) })
+  true
+}
+
+// Lets a canceled session take place after all. Later cancellations move up by one position.
+pub fn Plan.reinstate(edit self, position: Size) -> Bool {
+  require position < @cancellations.size, @cancellations[position].replacement is none
+
+  session = @cancellations[position].session
+  if not @season.book(session.at, session.start, session.group, :weekly) { return false }
+  _ = @cancellations.remove(position)
+  true
 }

@@ -38,6 +38,8 @@ type Search {
 }
 
 pub fn build(rink: Rink, effort: Size) -> Week {
+  claim identical(result.rink, rink)
+
   weekdays = List.filled_by(min(rink.day_count(), 7), at => Day.on(rink.first_date + at).weekday)
   var search = Search {
     days: List.filled(7, List<Slot>()),
