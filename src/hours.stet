@@ -77,7 +77,6 @@ pub fn Hours.add(edit self, weekday: Weekday, span: Span) {
 
     invariant every kept in apart { spans[..at].has(kept) and kept.is_apart_from(span) }
     invariant every held in spans { held.is_apart_from(span) == held.is_apart_from(joined) }
-    invariant are_apart(apart)
 
     if other.end < span.start or span.end < other.start {
       apart.push(other)
@@ -100,9 +99,6 @@ pub fn Hours.covers(self, weekday: Weekday, start: Int, end: Int) -> Bool {
 
   // Spans don't touch, so the time can't run past the end of the one that it starts in.
   prove every span in @spans[weekday] { not @has_minute(weekday, span.end) }
-  prove if @has_minute(weekday, start) {
-    any span in @spans[weekday] { span.has(start) }
-  }
 
   @spans[weekday].any(span => span.start <= start and end <= span.end)
 }

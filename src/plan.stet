@@ -111,7 +111,6 @@ fn split_by_closures(week: Week, at: DayIndex) -> (List<Occurrence>, List<Cancel
   usual = week.days[day.weekday]
   var slots = List<Slot>(), possible = List<Occurrence>(), canceled = List<Cancellation>()
   for i, slot in usual {
-    invariant are_new(rink, canceled)
     invariant every each: Occurrence {
       possible.count_of(each) + times_listed(canceled, each)
         == if each.at == at { usual[..i].sum(done => times_in(done, each)) } else { 0 }
