@@ -1,4 +1,6 @@
 import ./fixtures { adults, rink_with }
+import ./rink_file
+import ./towns
 import ./week
 
 fn plan_for(lines: [Text]) -> Plan {
@@ -130,4 +132,27 @@ test "a distant replacement moves to ice that a hand-over frees within a week of
   ])
   expect made.cancellations[0].replacement == Occurrence { at: 0, start: 1005, group: 2 }
   expect made.season.days[27].is_empty()
+}
+
+test "a distant replacement stays on the ice that was given up for it" {
+  rink = rink_with([
+    "open mon 18:00-20:00; open tue 18:00-19:00; open wed 10:00-11:00; closed 2027-10-05",
+    adults("A", "2 hours a week", "session 2 hours"),
+    adults("B", "1 hour a week"),
+    adults("C", "1 hour a season"),
+  ])
+  var made = plan.repeat_week(week.build(rink, 50))
+  expect made.hand_over(Occurrence { at: 21, start: 1080, group: 0 }, to: 1)
+  expect made.add_replacement(0, at: 21, start: 1080)
+  expect made.add_extra(Occurrence { at: 21, start: 1140, group: 2 })
+  expect complete(rink, made).cancellations[0].replacement?.at == 21
+}
+
+test "the search's running tallies are those of its season" (seed: u32) {
+  set_time_limit(120s)
+  rink = rink_file.parse(towns.busy_town(seed).file())
+  var search = Search(rink, plan.repeat_week(week.build(rink, 2)))
+  for may_displace in [false, true] { _ = search.serve_neediest(rink, may_displace) }
+  _ = search.bring_nearer(rink)
+  expect search.tallies == fairness.season_tallies(search.plan.season)
 }

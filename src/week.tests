@@ -67,3 +67,14 @@ test "a season's entitlement is rounded to whole weekly sessions" {
   rink = rink_with(["open daily", adults("A", "5 hours a season"), adults("B", "6 hours a season")])
   expect rink.groups.map(group => weekly_target(rink, group)) == [60, 120]
 }
+
+test "a group's sessions go on different days, even if one day would suit it better" {
+  rink = rink_with(["open mon-wed 10:00-14:00", adults("A", "3 hours a week", "prefers mon")])
+  expect build(rink, 100).days.map(slot => slot.size) == [1, 1, 1, 0, 0, 0, 0]
+}
+
+test "a season of less than a week has its whole entitlement, on just its own weekdays" {
+  long = rink_with(["open daily", adults("A", "4 hours a season")])
+  rink = Rink { ..long, first_date: long.first_date + 2, last_date: long.first_date + 3 }
+  expect build(rink, 100).days.map(slot => slot.size) == [0, 0, 2, 2, 0, 0, 0]
+}
