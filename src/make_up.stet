@@ -23,6 +23,8 @@ type Search {
 type Offer { session: Occurrence, gain: F64, displaced: List<Occurrence> = [] }
 
 pub fn complete(rink: Rink, take plan: Plan) -> Plan {
+  claim identical(result.week, (old plan).week)
+
   var search = Search(rink, plan)
 
   // Free ice goes first. Handing a session over or moving one can leave some more, so this repeats.
@@ -253,13 +255,8 @@ fn is_behind_a_hand_over(plan: Plan, leaving: Occurrence, origin: Origin) -> Boo
   Occurrence { at, start, group } = leaving
   rink = plan.season.rink
   day = day_at(rink, at)
-  rest = layout.without_session(
-    rink,
-    day,
-    plan.season.days[at],
-    start,
-    Session(rink, group, origin),
-  ) else return false
+  left = Session(rink, group, origin)
+  rest = layout.without_session(rink, day, plan.season.days[at], start, left) else return false
   for canceled in plan.cancellations {
     given = canceled.session
     if given.at == at and canceled.cause is :given_to(taker) {
