@@ -50,20 +50,45 @@ Days are `mon` to `sun`, ranges such as `tue-thu`, `weekdays`, `weekends` or `da
 they mean all day.
 
 ## What's proved, and what's tested
-These are proved of the season's bookings, for any rink. The search only proposes: each booking is
-checked as it's made, and one that would break a rule is turned down.
+The proofs hold for any rink. They begin after the file has been read, and end before the report is
+printed.
+
+**Proved of the repeating week, and of every date of the season** (src/promises.stet). The search only
+proposes: each booking is checked as it's made, and one that would break a rule is turned down.
 - Every minute that a group skates is within the hours allowed for its youngest child, while the
-  group is available, and while the rink is open and has no closure.
+  group is available, and while the rink is open and has no closure. Each date goes by its true
+  weekday. The repeating week has no closures.
 - Two groups share only if each has named the other. No other sessions overlap.
 - The ice is resurfaced before a day's first session, after a closure, between incompatible groups,
   and before sessions in a row pass the limit on wear. Each resurfacing has its full time, clear of
   every session and closure.
+
+**Also proved** (src/hours.stet, src/season.stet and src/plan.stet):
+- A set of hours, such as a child's, holds just the minutes that were added to it, on just those
+  weekdays. Getting them from the file's lines is only tested.
 - A group's allotted minutes are those of its own sessions, so they include no resurfacing. Those
   plus its shortfall equal its entitlement, and the shortfall is never negative.
+- On each date, each session of the repeating week is either booked or on the list of cancellations,
+  and nothing else is on that list.
+- The moves on that list are just the replacements that are booked, each for the group and the date
+  that lost a session.
+- If a cancellation blames a closure, that closure overlaps the session. The other reasons are only
+  tested.
 
-The rest is only tested: reading the file, finding a date's weekday, printing the report, counting
-prime and dawn time, listing every cancellation, resurfacing no more than a day's order requires, and
-that the search finds ice and shares it fairly. It may miss the fairest or fullest schedule. One test
-audits the printed report for generated towns, a minute at a time.
+**Only tested:**
+- reading the file, and printing the report with its dates, shares and totals
+- that closures leave the repeating week alone
+- that the ice is resurfaced no more than a day's order requires
+- that nobody is short while free ice would do, that free ice is used before another group's session,
+  and that a replacement is within a week of its date when one fits there (NOTES.md has two exceptions)
+- that the search ends, finds ice and shares it fairly. An empty season would satisfy the proofs, and
+  the search may miss the fairest or fullest schedule.
+
+src/report.tests audits the printed report for generated towns of four clubs, with seasons of up to six
+weeks. It follows the week and each date a minute at a time, works out every figure again, and checks
+each cancellation's reason.
+
+**Checked as it runs:** if a replacement or a hand-over that the search has settled on is turned down,
+the command stops without printing a schedule.
 
 The example takes about a second, and a whole year for 60 groups about ten.
