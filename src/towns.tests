@@ -1,6 +1,5 @@
 // Generated towns for the audit in report.tests. A town writes its own file, and says what that
 // file allows without calling the program.
-import arrays
 import random
 import time
 
@@ -235,16 +234,7 @@ pub fn Town.file(self) -> Text {
 pub fn busy_town(seed: u32) -> Town {
   var rng = random.new(seed)
   Town {
-    clubs: arrays.map([0; 4], _ => Club {
-      age: rng.below(4),
-      activity: rng.below(4),
-      length: rng.below(4),
-      entitled: u8(rng.below(256)),
-      is_weekly: rng.chance(0.5),
-      partners: u8(rng.below(16)),
-      comes: rng.below(4),
-      prefers: rng.below(4),
-    }),
+    clubs: [any_club(edit rng), any_club(edit rng), any_club(edit rng), any_club(edit rng)],
     events: List.filled_by(rng.below(5), _ => Event {
       day: u8(rng.below(256)),
       dates: rng.below(4),
@@ -260,5 +250,18 @@ pub fn busy_town(seed: u32) -> Town {
     children: rng.below(4),
     resurfacing: rng.below(4),
     has_second_pair: rng.chance(0.5),
+  }
+}
+
+fn any_club(edit rng: random.Rng) -> Club {
+  Club {
+    age: rng.below(4),
+    activity: rng.below(4),
+    length: rng.below(4),
+    entitled: u8(rng.below(256)),
+    is_weekly: rng.chance(0.5),
+    partners: u8(rng.below(16)),
+    comes: rng.below(4),
+    prefers: rng.below(4),
   }
 }
