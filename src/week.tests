@@ -37,6 +37,15 @@ test "dawn goes to a group that asks for it" {
   expect tallies.map(tally => tally.dawn) == [0, 120]
 }
 
+test "it does so even if its sessions run on past the hours that it asks for" {
+  tallies = tallies_for([
+    "open mon-tue 06:00-07:30; open wed-thu 10:00-11:30",
+    adults("Owls", "3 hours a week", "session 90 minutes"),
+    adults("Larks", "3 hours a week", "session 90 minutes; prefers daily 05:00-07:00"),
+  ])
+  expect tallies.map(tally => tally.dawn) == [0, 120]
+}
+
 test "compatible groups are put together, when that's the only way that all fit" {
   tallies = tallies_for([
     "open mon 16:10-20:25",
