@@ -35,12 +35,14 @@ pub fn Tally.plus_session(
 ) -> Tally {
   end = start + group.session
   dawn = rink.dawn.overlap(weekday, start, end)
+  wanted_dawn = rink.dawn.spans[weekday].sum(
+    span => group.preferred.overlap(weekday, max(start, span.start), min(end, span.end))
+  )
   Tally {
     minutes: @minutes + group.session,
     prime: @prime + rink.prime.overlap(weekday, start, end),
     dawn: @dawn + dawn,
-    unwanted_dawn: @unwanted_dawn
-      + if group.preferred.covers(weekday, start, end) { 0 } else { dawn },
+    unwanted_dawn: @unwanted_dawn + dawn - wanted_dawn,
     preferred: @preferred + group.preferred.overlap(weekday, start, end),
   }
 }
