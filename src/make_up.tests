@@ -1,4 +1,4 @@
-import ./fixtures { adults, rink_with }
+import ./fixtures { adults, file_with, rink_with }
 import ./rink_file
 import ./towns
 import ./week
@@ -90,6 +90,21 @@ test "a long session takes its turn in place of two short ones" {
     adults("Long", "2 hours a week", "session 2 hours"),
   ])
   expect made.shortfalls() == [120, 120, 240]
+}
+
+// Plans 24 weeks, and returns what each group has.
+fn tallies_in_long_season(lines: [Text]) -> List<Tally> {
+  rink = rink_file.parse(file_with(lines).replace("2027-10-31", "2028-03-19"))
+  fairness.season_tallies(complete(rink, plan.repeat_week(week.build(rink, 2))).season)
+}
+
+test "a group that's given another's sessions takes its part of the dawn too" {
+  tallies = tallies_in_long_season([
+    "open mon-thu 06:00-07:00; open mon-thu 18:00-19:00",
+    adults("Large", "8 hours a week"),
+    adults("Small", "10 hours a season"),
+  ])
+  expect tallies[1] is Tally { minutes: 600, prime: 300, dawn: 300, .. }
 }
 
 test "a session that isn't in the way isn't given up" {
