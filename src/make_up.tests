@@ -1,4 +1,5 @@
 import ./fixtures { adults, file_with, rink_with }
+import ./hours { weekday_names }
 import ./rink_file
 import ./towns
 import ./week
@@ -105,6 +106,31 @@ test "a group that's given another's sessions takes its part of the dawn too" {
     adults("Small", "10 hours a season"),
   ])
   expect tallies[1] is Tally { minutes: 600, prime: 300, dawn: 300, .. }
+}
+
+type DayCount = Int where 1 <= it <= 7
+
+// In 24 weeks, this is too few sessions for a place in the repeating week.
+type FewHours = Int where 2 <= it <= 11
+
+test "hand-overs share prime time and dawn in proportion, to within a session" (
+  prime_days: DayCount,
+  dawn_days: DayCount,
+  first: FewHours,
+  second: FewHours,
+) {
+  set_time_limit(120s)
+  tallies = tallies_in_long_season([
+    "open mon-{weekday_names[prime_days - 1]} 18:00-19:00",
+    "open mon-{weekday_names[dawn_days - 1]} 06:00-07:00",
+    adults("Large", "{prime_days + dawn_days} hours a week"),
+    adults("First", "{first} hours a season"),
+    adults("Second", "{second} hours a season"),
+  ])
+  for tally in tallies[1..] {
+    expect tally.minutes > 0 and tally.prime + tally.dawn == tally.minutes
+    expect (tally.prime - tally.minutes * prime_days / (prime_days + dawn_days)).abs() <= 60
+  }
 }
 
 test "a session that isn't in the way isn't given up" {
