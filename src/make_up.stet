@@ -1,7 +1,7 @@
 // Finds single dates for the time that groups are still owed once the week has been repeated:
 // replacements for canceled sessions, and extra sessions for what the week doesn't cover.
 import ./day { Origin, Session, Slot }
-import ./fairness { Tally }
+import ./fairness { Tally, group_score }
 import ./layout
 import ./placement { Request }
 import ./plan { Plan }
@@ -106,32 +106,45 @@ fn Search.nearest_offer(self, rink: Rink, id: GroupId, may_displace: Bool) -> Of
   request = @request(rink, id, origin)
   var reach = first_reach
   loop {
-    offer = best_offer(@plan.season, request, wanted, reach, may_displace)
+    offer = @best_offer(request, wanted, reach, may_displace)
     if offer is not none or reach >= rink.day_count() { return offer }
     reach *= 2
   }
 }
 
 // Looks at the dates up to `reach` days either side of the wanted one.
-fn best_offer(
-  season: Season,
+fn Search.best_offer(
+  self,
   request: Request,
   wanted: DayIndex,
   reach: Int,
   may_displace: Bool,
 ) -> Offer? {
+  season = @plan.season
   var offers = List<Offer>()
   for at in max(wanted - reach, 0)..min(wanted + reach + 1, season.days.size) {
     cost = distance_cost * F64(request.session.minutes * (at - wanted).abs())
     offers.append(offers_on(season, at, request, cost, may_displace))
   }
 
-  offers.max_by(offer => offer.rank(season))
+  offers.max_by(offer => @rank(offer))
 }
 
 // The best offer displaces the fewest sessions, and then those of the groups that are best served.
-fn Offer.rank(self, season: Season) -> (Int, F64, F64) {
-  (-@displaced.size, @displaced.sum(held => served(season, held.group)), @gain)
+fn Search.rank(self, offer: Offer) -> (Int, F64, F64) {
+  (
+    -offer.displaced.size,
+    offer.displaced.sum(held => served(@plan.season, held.group)),
+    offer.gain - offer.displaced.sum(held => @worth(held)),
+  )
+}
+
+// Returns the points that a group would lose with this session.
+fn Search.worth(self, held: Occurrence) -> F64 {
+  rink = @plan.season.rink
+  (group, tally) = (rink.groups[held.group], @tallies[held.group])
+  group_score(rink, group, tally, group.entitlement)
+    - group_score(rink, group, tally.minus(tally_of(rink, held)), group.entitlement)
 }
 
 // Offers the day's best free time, or failing that, each time that other groups could give up.
@@ -237,8 +250,7 @@ fn Search.bring_nearer(edit self, rink: Rink) -> Bool {
     if (far.at - wanted).abs() <= first_reach { continue }
     origin = Origin.replacing(rink.first_date + wanted)
     request = @request(rink, group, origin)
-    offer =
-      best_offer(@plan.season, request, wanted, first_reach, may_displace: false) else continue
+    offer = @best_offer(request, wanted, first_reach, may_displace: false) else continue
     if is_behind_a_hand_over(@plan, far, origin) { continue }
     if not @plan.remove_replacement(position) { continue }
     insist(@plan.add_replacement(position, offer.session.at, offer.session.start))
@@ -276,7 +288,10 @@ fn Search.tally_gained(edit self, rink: Rink, session: Occurrence) {
 }
 
 fn Search.tally_lost(edit self, rink: Rink, session: Occurrence) {
+  @tallies[session.group] = @tallies[session.group].minus(tally_of(rink, session))
+}
+
+fn tally_of(rink: Rink, session: Occurrence) -> Tally {
   Occurrence { at, start, group } = session
-  lost = Tally {}.plus_session(rink, rink.groups[group], day_at(rink, at).weekday, start)
-  @tallies[group] = @tallies[group].minus(lost)
+  Tally {}.plus_session(rink, rink.groups[group], day_at(rink, at).weekday, start)
 }

@@ -121,7 +121,7 @@ test "hand-overs share prime time and dawn in proportion, to within a session" (
 ) {
   set_time_limit(120s)
   tallies = tallies_in_long_season([
-    "open mon-{weekday_names[prime_days - 1]} 18:00-19:00",
+    "open mon-{weekday_names[prime_days - 1]} 18:00-19:00; prime weekends 18:00-19:00",
     "open mon-{weekday_names[dawn_days - 1]} 06:00-07:00",
     adults("Large", "{prime_days + dawn_days} hours a week"),
     adults("First", "{first} hours a season"),
