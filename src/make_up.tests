@@ -145,6 +145,20 @@ test "a session that isn't in the way isn't given up" {
   expect made.cancellations.map(canceled => canceled.session.group) == [1 - partner, 2]
 }
 
+test "a session isn't listed as canceled if its group skates then after all" {
+  made = plan_for([
+    "open mon 18:00-19:30; closed 2027-10-11 19:00-19:30",
+    adults("A", "3 hours a season", "available mon 18:00-19:00"),
+    adults("Long", "90 minutes a season", "session 90 minutes"),
+  ])
+
+  // A's second Monday is beyond its entitlement, until it gives its first to Long.
+  expect made.cancellations.map(canceled => (canceled.session.at, canceled.cause))
+    == [(0, :given_to(1))]
+  expect made.season.days[7][0].sessions[0] is Session { group: 0, origin: :weekly, .. }
+  expect made.shortfalls() == [0, 0]
+}
+
 // Late takes Monday from A on the first date, which leaves that date's first hour free.
 fn plan_with_freed_hour(lines: [Text]) -> Plan {
   plan_for(
