@@ -229,12 +229,17 @@ fn Audit.usual(self, day: Int) -> List<Booking> {
   })
 }
 
-// Each weekly session either takes place or is listed as canceled, and there are no others.
+// Each weekly session either takes place or is listed as canceled, and there are no others. A club
+// that stays home for those that are listed misses none of its ice.
 fn Audit.check_cancellations(self) {
   for day, printed in @dates {
     held = printed.lines.filter(line => line.is_weekly())
     rows = @canceled.filter(row => row.session.day == day)
     expect held.size + rows.size == @usual(day).size
+    for row in rows {
+      expect not printed.lines.any(line => line.is_for(row.session))
+    }
+
     for session in @usual(day) {
       expect held.count(line => line.is_for(session)) + rows.count(row => row.session == session)
         == 1
@@ -295,7 +300,7 @@ fn Audit.given_on(self, day: Int) -> List<Row> {
 
 fn Audit.check_given(self, row: Row, taker: Int) {
   Booking { day, club, .. } = row.session
-  sessions = @dates[day].sessions().filter(line => not line.is_for(row.session))
+  sessions = @dates[day].sessions()
   taken = sessions.count(line => line.club == taker and not line.is_weekly())
   expect taker != club and taken > 0
 
