@@ -15,13 +15,14 @@
 4. Resurfacing is never charged as skating time.
 5. Each group's allotted minutes plus its reported shortfall equal its entitlement, and nobody gets more than that.
 6. Nobody is sent to a rink that's closed or taken, or at a time when they said they can't come.
-7. No weekly session disappears without the report saying so.
+7. No weekly session disappears without the report saying so, and no group is booked at a time that's listed as canceled for it.
 
 ## Other rules
 - A file always gives the same season, but any edit to the hours or groups may give a different week. Closures never change the repeating week, though a new one may move other replacements.
 - The whole season is planned at once, with no regard to today's date. A replacement may come before the date that it replaces.
 - A replacement is on free ice within a week of its date if any fits, and otherwise anywhere in the season. The group with the least of its entitlement chooses first. If nearer ice comes free later in the planning, a distant replacement moves there, unless another session would then have been given up for nothing, or the next session would be left with no time to resurface.
-- A group gives up a session only if it's in the way of the one that takes its place. A cancellation keeps the reason that it had when it was made, so if a second hand-over makes room again, a session may be listed as moved to its own time.
+- A group gives up a session only if it's in the way of the one that takes its place. A cancellation keeps the reason that it had when it was made, so a group that has since given up sessions can be short although one is listed as beyond its entitlement.
+- If a group is given the very time that it had lost, that session isn't canceled after all. A session that it made up for is then listed as not replaced, although the group has the time.
 - Sessions are always whole. What's left of an entitlement after the last whole session is shortfall.
 - A weekly entitlement counts a part of a week by its days, rounded down to the minute.
 - The week has each group's entitlement to the nearest session. If that's too many for the season, evenly spaced dates are canceled as "beyond its entitlement". If it's too few, extra sessions are added.

@@ -72,6 +72,44 @@ pub fn without_session(
   with_resurfacing(rink, day, draft)
 }
 
+// Returns the slots with another origin for this session at `start`, or none if it isn't there.
+pub fn with_origin(
+  rink: Rink,
+  day: Day,
+  slots: [Slot],
+  start: Minute,
+  session: Session,
+  origin: Origin,
+) -> List<Slot>? {
+  claim if result is some(changed) { keeps_rules(rink, day, changed) }
+  claim if result is some(changed) {
+    every time: Minute, group: GroupId, kind: Origin {
+      times_held(changed, time, group, kind)
+        == times_held(slots, time, group, kind)
+          + if time == start and group == session.group {
+            Int(kind == origin) - Int(kind == session.origin)
+          } else {
+            0
+          }
+    }
+  }
+
+  claim if result is some(changed) {
+    every id: Int { minutes_skated(changed, id) == minutes_skated(slots, id) }
+  }
+
+  var draft = copy slots
+  at = try slots.find_where(slot => slot.start == start and slot.sessions.has(session))
+  marked = Session { ..session, origin }
+  if slots[at].sessions is [first, second] {
+    draft[at].sessions = if first == session { [marked, second] } else { [first, marked] }
+  } else {
+    draft[at].sessions = [marked]
+  }
+
+  with_resurfacing(rink, day, draft)
+}
+
 // Resurfaces as seldom as the rules allow, by putting it off until the last gap that will do.
 fn with_resurfacing(rink: Rink, day: Day, take slots: List<Slot>) -> List<Slot>? {
   claim if result is some(changed) { keeps_rules(rink, day, changed) }

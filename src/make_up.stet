@@ -4,7 +4,7 @@ import ./day { Origin, Session, Slot }
 import ./fairness { Tally, group_score }
 import ./layout
 import ./placement { Request }
-import ./plan { Plan }
+import ./plan { Cancellation, Plan }
 import ./rink { GroupId, Rink }
 import ./season { DayIndex, Occurrence, Season, day_at }
 
@@ -14,38 +14,30 @@ const first_reach = 7
 // The points lost for each minute of a session, for each day that it's from the wanted date.
 const distance_cost = 0.25
 
-type Search {
-  plan: Plan,
-  tallies: List<Tally>,
-  unreplaced: List<Deque<Size>>,  // for each group, positions in the plan's cancellations
-}
+type Search { plan: Plan, tallies: List<Tally> }
 
 type Offer { session: Occurrence, gain: F64, displaced: List<Occurrence> = [] }
 
 pub fn complete(rink: Rink, take plan: Plan) -> Plan {
   claim identical(result.week, (old plan).week)
 
-  var search = Search(rink, plan)
+  var search = Search(plan)
 
   // Free ice goes first. Handing a session over or moving one can leave some more, so this repeats.
   // It ends because each session that's given leaves the worse off of its groups better off than
-  // the worse off was, and a replacement moves at most once.
+  // the worse off was. In between, there are only so many cancellations to withdraw, and distant
+  // replacements to move.
   loop {
     _ = search.serve_neediest(rink, may_displace: false)
-    has_changed = search.serve_neediest(rink, may_displace: true) or search.bring_nearer(rink)
+    has_changed = search.serve_neediest(rink, may_displace: true)
+      or search.withdraw_cancellations()
+      or search.bring_nearer(rink)
     if not has_changed { return take search.plan }
   }
 }
 
-fn Search.new(rink: Rink, take plan: Plan) -> Search {
-  var unreplaced = List.filled(rink.groups.size, Deque<Size>())
-  for position, canceled in plan.cancellations {
-    if canceled.cause is not :beyond_entitlement {
-      unreplaced[canceled.session.group].push_back(position)
-    }
-  }
-
-  Search { tallies: fairness.season_tallies(plan.season), plan, unreplaced }
+fn Search.new(take plan: Plan) -> Search {
+  Search { tallies: fairness.season_tallies(plan.season), plan }
 }
 
 // Returns the part of its entitlement that a group has.
@@ -72,9 +64,18 @@ fn Search.serve_neediest(edit self, rink: Rink, may_displace: Bool) -> Bool {
   }
 }
 
+// Returns a position in the plan's cancellations.
+fn Search.first_unreplaced(self, id: GroupId) -> Size? {
+  @plan.cancellations.find_where(
+    canceled => canceled.session.group == id
+      and canceled.replacement is none
+      and canceled.cause is not :beyond_entitlement
+  )
+}
+
 // Returns the date on which the group would like its next session, and what that session is for.
 fn Search.next_need(self, rink: Rink, id: GroupId) -> (DayIndex, Origin) {
-  if @unreplaced[id].first() is some(position) {
+  if @first_unreplaced(id) is some(position) {
     at = @plan.cancellations[position].session.at
     return (at, :replacing(rink.first_date + at))
   }
@@ -224,7 +225,7 @@ fn Search.accept(edit self, rink: Rink, offer: Offer) {
   Occurrence { at, start, group } = offer.session
   var position = @plan.cancellations.size
   for held in offer.displaced { insist(@plan.hand_over(held, group)) }
-  insist(match @unreplaced[group].pop_front() {
+  insist(match @first_unreplaced(group) {
     some(lost) => @plan.add_replacement(lost, at, start)
     none => @plan.add_extra(offer.session)
   })
@@ -235,9 +236,31 @@ fn Search.accept(edit self, rink: Rink, offer: Offer) {
   for held in offer.displaced {
     if @plan.reinstate(position) { continue }
     @tally_lost(rink, held)
-    @unreplaced[held.group].push_back(position)
     position += 1
   }
+}
+
+// A group can be given the very time that it had lost, and then that session isn't canceled after
+// all. Returns whether there were any.
+fn Search.withdraw_cancellations(edit self) -> Bool {
+  count = @plan.cancellations.size
+  for position in reverse 0..count {
+    Cancellation { session, replacement, .. } = @plan.cancellations[position]
+    if not @plan.season.has(session) { continue }
+    if replacement is not none { insist(@plan.count_as_extra(position)) }
+
+    // If that time made up for another cancellation, this one's replacement does so instead.
+    if @plan.find_replaced_by(session) is some(other) {
+      insist(@plan.count_as_extra(other))
+      if replacement is some(spare) {
+        insist(@plan.count_as_replacement(other, spare.at, spare.start))
+      }
+    }
+
+    insist(@plan.count_as_weekly(position))
+  }
+
+  @plan.cancellations.size < count
 }
 
 // Moves distant replacements to ice that has since come free near their dates. Returns whether it

@@ -206,7 +206,7 @@ test "a distant replacement stays on the ice that was given up for it" {
 test "the search's running tallies are those of its season" (seed: u32) {
   set_time_limit(120s)
   rink = rink_file.parse(towns.busy_town(seed).file())
-  var search = Search(rink, plan.repeat_week(week.build(rink, 2)))
+  var search = Search(plan.repeat_week(week.build(rink, 2)))
   for may_displace in [false, true] { _ = search.serve_neediest(rink, may_displace) }
   _ = search.bring_nearer(rink)
   expect search.tallies == fairness.season_tallies(search.plan.season)

@@ -237,3 +237,41 @@ pub fn Plan.reinstate(edit self, position: Size) -> Bool {
   _ = @cancellations.remove(position)
   true
 }
+
+// This and the two below only change what a booked session is for. Here, a replacement becomes an
+// extra session.
+pub fn Plan.count_as_extra(edit self, position: Size) -> Bool {
+  require position < @cancellations.size
+
+  moved = @cancellations[position].replacement else return false
+  origin = Origin.replacing(@season.rink.first_date + @cancellations[position].session.at)
+  if not @season.change_origin(moved, origin, :extra) { return false }
+  @cancellations[position].replacement = none
+  true
+}
+
+pub fn Plan.count_as_replacement(edit self, position: Size, at: DayIndex, start: Minute) -> Bool {
+  require position < @cancellations.size, @cancellations[position].replacement is none
+
+  lost = @cancellations[position].session
+  extra = Occurrence { at, start, group: lost.group }
+  origin = Origin.replacing(@season.rink.first_date + lost.at)
+  if not @season.change_origin(extra, :extra, origin) { return false }
+  @cancellations[position].replacement = extra
+  true
+}
+
+// An extra session at the canceled one's own time becomes that session. Later cancellations move up
+// by one position.
+pub fn Plan.count_as_weekly(edit self, position: Size) -> Bool {
+  require position < @cancellations.size, @cancellations[position].replacement is none
+
+  if not @season.change_origin(@cancellations[position].session, :extra, :weekly) { return false }
+  _ = @cancellations.remove(position)
+  true
+}
+
+// Returns the position of the cancellation that this session makes up for.
+pub fn Plan.find_replaced_by(self, session: Occurrence) -> Size? {
+  @cancellations.find_where(canceled => canceled.replacement == session)
+}

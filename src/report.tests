@@ -290,7 +290,14 @@ fn Audit.check_cause(self, row: Row) {
         )
       )
     left_out = @canceled.count(other => other.session.club == club and other.cause == row.cause)
-    expect possible - left_out == @town.entitlement(club) / (end - start)
+
+    // One more may be kept for each that the club has lost since.
+    lost = @canceled.count(
+      other => other.session.club == club
+        and other.cause != row.cause
+        and not @town.is_lost_to_event(other.session)
+    )
+    expect 0 <= possible - left_out - @town.entitlement(club) / (end - start) <= lost
   }
 }
 

@@ -61,6 +61,10 @@ pub spec fn Season.times_booked(self, session: Occurrence, origin: Origin) -> In
   times_held(@days[session.at], session.start, session.group, origin)
 }
 
+pub fn Season.has(self, session: Occurrence) -> Bool {
+  @days[session.at].any(slot => slot.start == session.start and slot.has(session.group))
+}
+
 pub fn Season.is_owed_a_session(self, id: GroupId) -> Bool {
   @account(id).shortfall >= @rink.groups[id].session
 }
@@ -99,5 +103,23 @@ pub fn Season.release(edit self, at: DayIndex, start: Minute, id: GroupId, origi
   @days[at] =
     layout.without_session(@rink, day_at(@rink, at), @days[at], start, session) else return false
   @allotted[id] -= session.minutes
+  true
+}
+
+// Changes what a session is for, without moving it. Returns false if there's no such session.
+pub fn Season.change_origin(edit self, held: Occurrence, from: Origin, to: Origin) -> Bool {
+  require held.at < @days.size, held.group < @rink.groups.size
+  claim result or identical(self, old self)
+  claim identical(@rink, old @rink)
+  claim every other: Occurrence, kind: Origin {
+    @times_booked(other, kind)
+      == (old self).times_booked(other, kind)
+        + if result and other == held { Int(kind == to) - Int(kind == from) } else { 0 }
+  }
+
+  Occurrence { at, start, group } = held
+  session = Session(@rink, group, from)
+  @days[at] =
+    layout.with_origin(@rink, day_at(@rink, at), @days[at], start, session, to) else return false
   true
 }
