@@ -108,6 +108,19 @@ test "a group that's given another's sessions takes its part of the dawn too" {
   expect tallies[1] is Tally { minutes: 600, prime: 300, dawn: 300, .. }
 }
 
+test "a long session takes its turn even where others have extra sessions" {
+  tallies = tallies_in_long_season([
+    "open mon 18:00-20:00",
+    adults("Weekly", "1 hour a week"),
+    adults("First", "11 hours a season"),
+    adults("Second", "11 hours a season"),
+    adults("Long", "22 hours a season", "session 2 hours"),
+  ])
+
+  // There's ice for 48 of the 68 hours, which is 15.5 of Long's 22.
+  expect tallies[3].minutes / 60 is 14 | 16
+}
+
 type DayCount = Int where 1 <= it <= 7
 
 // In 24 weeks, this is too few sessions for a place in the repeating week.
