@@ -398,6 +398,47 @@ fn Audit.has_to_stay(self, session: Booking) -> Bool {
     )
 }
 
+// Nobody goes short while others could make room for it, and still have more of their entitlements.
+fn Audit.check_shortfalls(self) {
+  skated = List.filled_by(4, id => @skated(id, towns.any_time))
+  for id, club in @town.clubs {
+    if @town.entitlement(id) - skated[id] < club.minutes() { continue }
+    starts = List.filled_by(7, weekday => @town.starts(id, weekday))
+    for day, printed in @dates {
+      (events, sessions) = (@town.events_on(day), printed.sessions())
+      for given in runs_of(sessions) {
+        if not given.all(line => @can_spare(day, line, given, id, skated)) { continue }
+        rest = sessions.filter(line => not given.has(line))
+        if not @town.can_resurface(events, rest) { continue }
+        for start in starts[@town.weekday(day)] {
+          added = Line { start, end: start + club.minutes(), club: id, notes: "" }
+          expect not @town.has_room(events, rest, added)
+        }
+      }
+    }
+  }
+}
+
+// Returns each session by itself, and all those from one start to another.
+fn runs_of(sessions: [Line]) -> List<List<Line>> {
+  var runs = sessions.map(line => List.filled(1, line))
+  for first in sessions {
+    for last in sessions.filter(line => line.start >= first.start) {
+      runs.push_unique(sessions.filter(line => first.start <= line.start <= last.start))
+    }
+  }
+
+  runs
+}
+
+// A session that another was given up for isn't given up in its turn.
+fn Audit.can_spare(self, day: Int, line: Line, given: [Line], needy: Int, skated: [Int]) -> Bool {
+  id = line.club else panic("it's a session")
+  left = skated[id] - given.count(other => other.club == id) * (line.end - line.start)
+  left * @town.entitlement(needy) > skated[needy] * @town.entitlement(id)
+    and (line.is_weekly() or not @given_on(day).any(row => row.cause == "given to G{id}"))
+}
+
 fn audit_town(town: Town) {
   audit = Audit(town)
   audit.check_week()
@@ -408,6 +449,7 @@ fn audit_town(town: Town) {
   audit.check_moves()
   for row in audit.canceled { audit.check_cause(row) }
   audit.check_free_ice()
+  audit.check_shortfalls()
 }
 
 test "the printed report keeps every rule" (town: Town) {
