@@ -21,6 +21,8 @@
 - A file always gives the same season, but any edit to the hours or groups may give a different week. Closures never change the repeating week, though a new one may move other replacements.
 - The whole season is planned at once, with no regard to today's date. A replacement may come before the date that it replaces.
 - A replacement is on free ice within a week of its date if any fits, and otherwise anywhere in the season. The group with the least of its entitlement chooses first. If nearer ice comes free later in the planning, a distant replacement moves there, unless another session would then have been given up for nothing, or the next session would be left with no time to resurface.
+- A short group can take another's replacement or extra session on the same terms as a weekly one, unless the other was given a weekly session on that date. Only weekly sessions are listed as canceled.
+- Among sessions that could be handed over, the choice weighs what the giver loses in prime time and preferred hours, and is spared in dawn, against what the taker gains.
 - A group gives up a session only if it's in the way of the one that takes its place. A cancellation keeps the reason that it had when it was made, so a group that has since given up sessions can be short although one is listed as beyond its entitlement.
 - If a group is given the very time that it had lost, that session isn't canceled after all. A session that it made up for is then listed as not replaced, although the group has the time.
 - Sessions are always whole. What's left of an entitlement after the last whole session is shortfall.

@@ -18,6 +18,9 @@ type Search { plan: Plan, tallies: List<Tally> }
 
 type Offer { session: Occurrence, gain: F64, displaced: List<Occurrence> = [] }
 
+// A session's origin, where a replacement has a position in the plan's cancellations.
+type Purpose = weekly | replacing(Size) | extra
+
 pub fn complete(rink: Rink, take plan: Plan) -> Plan {
   claim identical(result.week, (old plan).week)
 
@@ -121,11 +124,10 @@ fn Search.best_offer(
   reach: Int,
   may_displace: Bool,
 ) -> Offer? {
-  season = @plan.season
   var offers = List<Offer>()
-  for at in max(wanted - reach, 0)..min(wanted + reach + 1, season.days.size) {
+  for at in max(wanted - reach, 0)..min(wanted + reach + 1, @plan.season.days.size) {
     cost = distance_cost * F64(request.session.minutes * (at - wanted).abs())
-    offers.append(offers_on(season, at, request, cost, may_displace))
+    offers.append(offers_on(@plan, at, request, cost, may_displace))
   }
 
   offers.max_by(offer => @rank(offer))
@@ -150,25 +152,27 @@ fn Search.worth(self, held: Occurrence) -> F64 {
 
 // Offers the day's best free time, or failing that, each time that other groups could give up.
 fn offers_on(
-  season: Season,
+  plan: Plan,
   at: DayIndex,
   request: Request,
   cost: F64,
   may_displace: Bool,
 ) -> List<Offer> {
-  rink = season.rink
+  season = plan.season
   slots = season.days[at]
-  if offer_among(rink, at, slots, request, cost) is some(free) { return [free] }
+  if offer_among(season.rink, at, slots, request, cost) is some(free) { return [free] }
   if not may_displace { return [] }
 
-  weekly = slots.flat_map(
+  // A session that another was given up for stays, so that the list of cancellations stays true.
+  takers = plan.takers_on(at)
+  held = slots.flat_map(
     slot => slot.sessions
-      .filter(session => session.origin is :weekly)
+      .filter(session => session.origin is :weekly or not takers.has(session.group))
       .map(session => Occurrence { at, start: slot.start, group: session.group })
   )
   var offers = List<Offer>()
-  for first in 0..weekly.size {
-    offers.push(offer_in_place_of(season, weekly[first..], request, cost) else continue)
+  for first in 0..held.size {
+    offers.push(offer_in_place_of(season, held[first..], request, cost) else continue)
   }
 
   offers
@@ -187,7 +191,7 @@ fn offer_in_place_of(season: Season, run: [Occurrence], request: Request, cost: 
   for last, held in run {
     displaced = run[..last + 1]
     if held.start >= too_late or not can_spare(season, displaced, request.session.group) { break }
-    session = Session(rink, held.group, :weekly)
+    session = Session(rink, held.group, season.origin_of(held) else panic("it's booked"))
     rest = try layout.without_session(rink, day_at(rink, held.at), rest, held.start, session)
     if offer_among(rink, held.at, rest, request, cost) is some(offer) {
       return Offer { ..offer, displaced }
@@ -222,21 +226,45 @@ fn insist(is_done: Bool) {
 }
 
 fn Search.accept(edit self, rink: Rink, offer: Offer) {
-  Occurrence { at, start, group } = offer.session
-  var position = @plan.cancellations.size
-  for held in offer.displaced { insist(@plan.hand_over(held, group)) }
-  insist(match @first_unreplaced(group) {
-    some(lost) => @plan.add_replacement(lost, at, start)
-    none => @plan.add_extra(offer.session)
-  })
+  taker = offer.session.group
+  var cleared = List<(Occurrence, Purpose)>()
+  for held in offer.displaced {
+    purpose = @purpose_of(held)
+    insist(@clear(held, purpose, taker))
+    cleared.push((held, purpose))
+  }
 
+  need: Purpose = if @first_unreplaced(taker) is some(lost) { :replacing(lost) } else { :extra }
+  insist(@book(offer.session, need))
   @tally_gained(rink, offer.session)
 
   // An offer clears a whole run of sessions, and some of them may not have been in the way.
-  for held in offer.displaced {
-    if @plan.reinstate(position) { continue }
-    @tally_lost(rink, held)
-    position += 1
+  for (held, purpose) in cleared {
+    if not @book(held, purpose) { @tally_lost(rink, held) }
+  }
+}
+
+fn Search.purpose_of(self, held: Occurrence) -> Purpose {
+  if @plan.season.origin_of(held) is some(:weekly) { return :weekly }
+  if @plan.find_replaced_by(held) is some(lost) { :replacing(lost) } else { :extra }
+}
+
+fn Search.clear(edit self, held: Occurrence, purpose: Purpose, taker: GroupId) -> Bool {
+  match purpose {
+    :weekly => @plan.hand_over(held, taker)
+    :replacing(lost) => @plan.remove_replacement(lost)
+    :extra => @plan.remove_extra(held)
+  }
+}
+
+fn Search.book(edit self, session: Occurrence, purpose: Purpose) -> Bool {
+  match purpose {
+    :weekly => {
+      position = @plan.cancellations.find_last_where(canceled => canceled.session == session)
+      @plan.reinstate(position else panic("it was handed over"))
+    }
+    :replacing(lost) => @plan.add_replacement(lost, session.at, session.start)
+    :extra => @plan.add_extra(session)
   }
 }
 
@@ -246,7 +274,7 @@ fn Search.withdraw_cancellations(edit self) -> Bool {
   count = @plan.cancellations.size
   for position in reverse 0..count {
     Cancellation { session, replacement, .. } = @plan.cancellations[position]
-    if not @plan.season.has(session) { continue }
+    if @plan.season.origin_of(session) is none { continue }
     if replacement is not none { insist(@plan.count_as_extra(position)) }
 
     // If that time made up for another cancellation, this one's replacement does so instead.

@@ -201,6 +201,10 @@ pub fn Plan.add_extra(edit self, session: Occurrence) -> Bool {
   @season.book(session.at, session.start, session.group, :extra)
 }
 
+pub fn Plan.remove_extra(edit self, session: Occurrence) -> Bool {
+  @season.release(session.at, session.start, session.group, :extra)
+}
+
 pub fn Plan.add_replacement(edit self, position: Size, at: DayIndex, start: Minute) -> Bool {
   require position < @cancellations.size, @cancellations[position].replacement is none
 
@@ -274,4 +278,14 @@ pub fn Plan.count_as_weekly(edit self, position: Size) -> Bool {
 // Returns the position of the cancellation that this session makes up for.
 pub fn Plan.find_replaced_by(self, session: Occurrence) -> Size? {
   @cancellations.find_where(canceled => canceled.replacement == session)
+}
+
+// Returns the groups that sessions were given to on this date.
+pub fn Plan.takers_on(self, at: DayIndex) -> List<GroupId> {
+  var takers = List<GroupId>()
+  for canceled in @cancellations {
+    if canceled.session.at == at and canceled.cause is :given_to(taker) { takers.push(taker) }
+  }
+
+  takers
 }

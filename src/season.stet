@@ -61,8 +61,10 @@ pub spec fn Season.times_booked(self, session: Occurrence, origin: Origin) -> In
   times_held(@days[session.at], session.start, session.group, origin)
 }
 
-pub fn Season.has(self, session: Occurrence) -> Bool {
-  @days[session.at].any(slot => slot.start == session.start and slot.has(session.group))
+// Returns none if the session isn't booked.
+pub fn Season.origin_of(self, held: Occurrence) -> Origin? {
+  slot = try @days[held.at].first_where(each => each.start == held.start)
+  slot.sessions.first_where(session => session.group == held.group)?.origin
 }
 
 pub fn Season.is_owed_a_session(self, id: GroupId) -> Bool {
