@@ -309,12 +309,14 @@ fn Audit.check_given(self, row: Row, taker: Int) {
   Booking { day, club, .. } = row.session
   sessions = @dates[day].sessions()
   taken = sessions.count(line => line.club == taker and not line.is_weekly())
-  expect taker != club and taken > 0
+  is_in_the_way = not @town.has_room(@town.events_on(day), sessions, row.session.line())
+
+  // If the taker was given its own weekly time, its session isn't marked.
+  expect taker != club and sessions.any(line => line.club == taker)
+  expect taken > 0 or is_in_the_way
 
   // The session is in the way, unless a second hand-over on that date has made room for it again.
-  if taken == 1 and @given_on(day).all(other => other.cause == row.cause) {
-    expect not @town.has_room(@town.events_on(day), sessions, row.session.line())
-  }
+  if taken == 1 and @given_on(day).all(other => other.cause == row.cause) { expect is_in_the_way }
 }
 
 // Returns whether a club could join the day's sessions.
@@ -463,7 +465,8 @@ test "so does the report for a busy town" (seed: u32) {
 }
 
 // In these, a hand-over cleared a session that wasn't in its way, freed ice near the date of a
-// distant replacement, or fell on the date that such a replacement would leave.
+// distant replacement, fell on the date that such a replacement would leave, or gave a club back
+// its own weekly time.
 test "so do the reports for towns that once failed" {
-  audit_town(towns.busy_town(each(614, 1121, 4344, 27221)))
+  audit_town(towns.busy_town(each(614, 1121, 4344, 5046, 27221)))
 }
