@@ -216,6 +216,13 @@ test "a distant replacement stays on the ice that was given up for it" {
   expect complete(rink, made).cancellations[0].replacement?.at == 21
 }
 
+test "a session goes back to its own time, if a second hand-over makes room for it" {
+  rink = rink_file.parse(towns.busy_town(15590).file())
+  made = complete(rink, plan.repeat_week(week.build(rink, 2)))
+  expect made.week.days[0][0] is Slot { start: 975, .. }
+  expect made.season.origin_of(Occurrence { at: 6, start: 975, group: 2 }) == :weekly
+}
+
 test "the search's running tallies are those of its season" (seed: u32) {
   set_time_limit(120s)
   rink = rink_file.parse(towns.busy_town(seed).file())
