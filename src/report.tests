@@ -388,16 +388,31 @@ fn Audit.check_free_ice(self) {
   }
 }
 
-// Returns whether the next session can't do without this one, or another would have been given up
-// for nothing.
+// No session is moved while its own time is free.
+fn Audit.check_moves_are_needed(self) {
+  for row in @canceled {
+    moved = row.moved_to else continue
+    expect @is_pinned(moved) or not @has_room_without(moved, row.session)
+  }
+}
+
+fn Audit.has_room_without(self, leaving: Booking, added: Booking) -> Bool {
+  @town.has_room(@town.events_on(added.day), @sessions_without(added.day, leaving), added.line())
+}
+
+fn Audit.sessions_without(self, day: Int, leaving: Booking) -> List<Line> {
+  @dates[day].sessions().filter(line => day != leaving.day or not line.is_for(leaving))
+}
+
+// Returns whether the next session can't do without this one, or another was given up for its club.
+fn Audit.is_pinned(self, session: Booking) -> Bool {
+  not @town.can_resurface(@town.events_on(session.day), @sessions_without(session.day, session))
+    or @given_on(session.day).any(row => row.cause == "given to G{session.club}")
+}
+
+// A distant replacement also stays if another session would have been given up for nothing.
 fn Audit.has_to_stay(self, session: Booking) -> Bool {
-  events = @town.events_on(session.day)
-  others = @dates[session.day].sessions().filter(line => not line.is_for(session))
-  not @town.can_resurface(events, others)
-    or @given_on(session.day).any(
-      row => row.cause == "given to G{session.club}"
-        or @town.has_room(events, others, row.session.line())
-    )
+  @is_pinned(session) or @given_on(session.day).any(row => @has_room_without(session, row.session))
 }
 
 // Nobody goes short while others could make room for it, and still have more of their entitlements.
@@ -451,6 +466,7 @@ fn audit_town(town: Town) {
   audit.check_moves()
   for row in audit.canceled { audit.check_cause(row) }
   audit.check_free_ice()
+  audit.check_moves_are_needed()
   audit.check_shortfalls()
 }
 
@@ -465,8 +481,8 @@ test "so does the report for a busy town" (seed: u32) {
 }
 
 // In these, a hand-over cleared a session that wasn't in its way, freed ice near the date of a
-// distant replacement, fell on the date that such a replacement would leave, or gave a club back
-// its own weekly time.
+// distant replacement, fell on the date that such a replacement would leave, gave a club back its
+// own weekly time, or made room for a session that had been moved.
 test "so do the reports for towns that once failed" {
-  audit_town(towns.busy_town(each(614, 1121, 4344, 5046, 27221)))
+  audit_town(towns.busy_town(each(614, 1121, 4344, 5046, 15590, 27221)))
 }
