@@ -24,6 +24,7 @@
 - A short group can take another's replacement or extra session on the same terms as a weekly one, unless the other was given a weekly session on that date. Only weekly sessions are listed as canceled.
 - Among sessions that could be handed over, the choice weighs what the giver loses in prime time and preferred hours, and is spared in dawn, against what the taker gains.
 - A group gives up a session only if it's in the way of the one that takes its place. A cancellation keeps the reason that it had when it was made, so a group that has since given up sessions can be short although one is listed as beyond its entitlement.
+- A moved session goes back to its own time if that comes free, unless its group was given another's session on the date it moved to, or the next session there would be left with no time to resurface.
 - If a group is given the very time that it had lost, that session isn't canceled after all. A session that it made up for is then listed as not replaced, although the group has the time.
 - Sessions are always whole. What's left of an entitlement after the last whole session is shortfall.
 - A weekly entitlement counts a part of a week by its days, rounded down to the minute.

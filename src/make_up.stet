@@ -34,6 +34,7 @@ pub fn complete(rink: Rink, take plan: Plan) -> Plan {
     _ = search.serve_neediest(rink, may_displace: false)
     has_changed = search.serve_neediest(rink, may_displace: true)
       or search.withdraw_cancellations()
+      or search.move_back(rink)
       or search.bring_nearer(rink)
     if not has_changed { return take search.plan }
   }
@@ -286,6 +287,26 @@ fn Search.withdraw_cancellations(edit self) -> Bool {
     }
 
     insist(@plan.count_as_weekly(position))
+  }
+
+  @plan.cancellations.size < count
+}
+
+// Lets moved sessions take place at their own times, where a later hand-over has made room. Returns
+// whether there were any.
+fn Search.move_back(edit self, rink: Rink) -> Bool {
+  count = @plan.cancellations.size
+  for position in reverse 0..count {
+    Cancellation { session, replacement, .. } = @plan.cancellations[position]
+    moved = replacement else continue
+    if @plan.takers_on(moved.at).has(moved.group) { continue }
+    if not @plan.remove_replacement(position) { continue }
+    if @plan.reinstate(position) {
+      @tally_lost(rink, moved)
+      @tally_gained(rink, session)
+    } else {
+      insist(@plan.add_replacement(position, moved.at, moved.start))
+    }
   }
 
   @plan.cancellations.size < count

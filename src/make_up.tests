@@ -228,6 +228,8 @@ test "the search's running tallies are those of its season" (seed: u32) {
   rink = rink_file.parse(towns.busy_town(seed).file())
   var search = Search(plan.repeat_week(week.build(rink, 2)))
   for may_displace in [false, true] { _ = search.serve_neediest(rink, may_displace) }
+  _ = search.withdraw_cancellations()
+  _ = search.move_back(rink)
   _ = search.bring_nearer(rink)
   expect search.tallies == fairness.season_tallies(search.plan.season)
 }
