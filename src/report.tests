@@ -482,7 +482,8 @@ test "so does the report for a busy town" (seed: u32) {
 
 // In these, a hand-over cleared a session that wasn't in its way, freed ice near the date of a
 // distant replacement, fell on the date that such a replacement would leave, gave a club back its
-// own weekly time, or made room for a session that had been moved.
+// own weekly time, made room for a session that had been moved, or had to clear a session that
+// couldn't leave by itself.
 test "so do the reports for towns that once failed" {
-  audit_town(towns.busy_town(each(614, 1121, 4344, 5046, 15590, 27221)))
+  audit_town(towns.busy_town(each(614, 1121, 4344, 5046, 15590, 27221, 38429)))
 }
