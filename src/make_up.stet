@@ -188,12 +188,21 @@ fn offer_in_place_of(season: Season, run: [Occurrence], request: Request, cost: 
   // One session can't need both the first's time and any from here on.
   too_late =
     first.start + rink.groups[first.group].session + request.session.minutes + 2 * rink.resurfacing
-  var rest = copy season.days[first.at]
+  day = day_at(rink, first.at)
+  var rest = copy season.days[first.at], displaced = List<Occurrence>()
   for last, held in run {
-    displaced = run[..last + 1]
-    if held.start >= too_late or not can_spare(season, displaced, request.session.group) { break }
-    session = Session(rink, held.group, season.origin_of(held) else panic("it's booked"))
-    rest = try layout.without_session(rink, day_at(rink, held.at), rest, held.start, session)
+    if held.start >= too_late or not can_spare(season, run[..last + 1], request.session.group) {
+      break
+    }
+
+    // A very short session that keeps two others apart may be able to leave once the later one has.
+    for leaving in reverse run[..last + 1] {
+      if displaced.has(leaving) { continue }
+      session = Session(rink, leaving.group, season.origin_of(leaving) else panic("it's booked"))
+      rest = layout.without_session(rink, day, rest, leaving.start, session) else continue
+      displaced.push(leaving)
+    }
+
     if offer_among(rink, held.at, rest, request, cost) is some(offer) {
       return Offer { ..offer, displaced }
     }
@@ -240,7 +249,7 @@ fn Search.accept(edit self, rink: Rink, offer: Offer) {
   @tally_gained(rink, offer.session)
 
   // An offer clears a whole run of sessions, and some of them may not have been in the way.
-  for (held, purpose) in cleared {
+  for (held, purpose) in cleared.sorted_by(((each, _)) => each.start) {
     if not @book(held, purpose) { @tally_lost(rink, held) }
   }
 }
