@@ -58,7 +58,9 @@ proposes: each booking is checked as it's made, and one that would break a rule 
 - Every minute that a group skates is within the hours allowed for its youngest child, while the
   group is available, and while the rink is open and has no closure. Each date goes by its true
   weekday. The repeating week has no closures.
-- Two groups share only if each has named the other. No other sessions overlap.
+- Two groups share only if each has named the other. No other sessions overlap, and no group is on
+  both halves at once.
+- Every session is just as long as its group's sessions are meant to be.
 - The ice is resurfaced before a day's first session, after a closure, between incompatible groups,
   and before sessions in a row pass the limit on wear. Each resurfacing has its full time, clear of
   every session and closure.

@@ -61,6 +61,16 @@ pub proof fn sharing_is_agreed(rink: Rink, day: Day, slots: [Slot], i: Size, a: 
   require a < sessions.size, b < sessions.size, a != b
 
   claim rink.groups[sessions[a].group].shares_with.has(sessions[b].group)
+
+  // A group that names itself isn't booked, and charged, for both halves.
+  claim sessions[a].group != sessions[b].group
+}
+
+// A group is charged a session's minutes, so those can't be padded with resurfacing or cut for it.
+pub proof fn sessions_are_whole(rink: Rink, day: Day, slots: [Slot], i: Size) {
+  require keeps_rules(rink, day, slots), i < slots.size
+
+  claim every session in slots[i].sessions { session.minutes == rink.groups[session.group].session }
 }
 
 // When a slot needs the ice, counting its resurfacing.
