@@ -3,8 +3,9 @@
 ## Open questions
 - **Does half the ice count as a full hour?** It does here, for both groups, since both agreed to it. The report shows each group's half-ice time.
 - **Who is a young child, and what are their hours?** The manager says, and the file is refused if it doesn't. A group goes by its youngest skater, so an all-ages public skate keeps children's hours.
-- **When is resurfacing required?** Before the day's first session, after a closure, between different activities unless the manager calls them compatible, and before the ice passes the manager's limit on wear. A closure's hours are taken to include making the tournament's own ice.
+- **When is resurfacing required?** Before the day's first session, after a closure, between different activities unless the manager calls them compatible, and before the ice passes the manager's limit on wear. A closure's hours are taken to include making the tournament's own ice. Hours that are merely not open don't spoil the ice, so an afternoon group may follow a morning one without resurfacing. Is that right, or do others use the ice in between?
 - **What is fair?** Prime time, dawn and any shortfall in proportion to entitlement, as nearly as whole sessions and each group's hours allow. The week repeats, so a group with one session a week keeps its good or bad hour all season. Should such groups rotate?
+- **Should a group with no place in the week get its part of prime time?** One with less than half a session a week has only extra sessions, and takes free ice before anyone else's. So if only dawn is free, all its hours are at dawn. The alternative is to trade single dates with weekly groups, whose weeks would then repeat less exactly.
 - **May a group that's short take another's weekly session?** It may here, for single dates, if no free ice fits it and the other keeps a larger part of its entitlement than the short group had. The other then gets a replacement if one fits, which may be at dawn.
 - **Should a hand-over be undone if other ice comes free later in the planning?** It isn't here. So, rarely, a replacement that another group made way for stays more than a week from its date, although nearer ice ends up free.
 
@@ -32,7 +33,7 @@
 - A session is canceled whole if a closure touches it, or leaves no time to resurface before it.
 - Groups that agree to share do so only when it gains ice or better hours. They start together, and may end apart. A replacement or an extra session may join a partner's weekly session.
 - A group's sessions go on different days where they can.
-- Dawn is no burden to a group that prefers it, and a group that prefers only hours outside prime time doesn't compete for prime time. The report counts both by the clock.
+- A minute of dawn is no burden to a group that prefers that minute, and a group that prefers only hours outside prime time doesn't compete for prime time. The report counts both by the clock.
 - Resurfacing ends as its session starts, and may fall outside open hours. A single session longer than the limit on wear isn't interrupted.
 - Times are as on the wall clock, with no allowance for daylight saving. Nothing runs past midnight.
 - A closure that's wholly outside the season is refused, as it's probably a wrong year.

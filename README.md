@@ -17,7 +17,7 @@ sessions that closures cancel.
 | `shares` | each group's share of all the ice, prime time and dawn time that was given out, and its time in hours that it prefers |
 
 The exit code is 0 even if a group is short, 1 for a mistake in the file, 2 for a wrong option or a
-file that can't be read, and 3 if output was lost.
+file that can't be read, 3 if output was lost, and 141 if its reader went away, as `head` does.
 
 ## The file
 [example.rink](example.rink) is a whole one. A `#` begins a comment if it starts a line or stands
@@ -83,6 +83,9 @@ proposes: each booking is checked as it's made, and one that would break a rule 
 - that the ice is resurfaced no more than a day's order requires
 - that nobody is short while free ice would do, that free ice is used before another group's session,
   and that a replacement is within a week of its date when one fits there (NOTES.md has two exceptions)
+- that no group is booked at a time that's listed as canceled for it, since the proof above counts only
+  weekly sessions, and that no session is moved while its own time is free (NOTES.md has two exceptions)
+- that nobody is short while better served groups could make room, on the terms in NOTES.md
 - that the search ends, finds ice and shares it fairly. An empty season would satisfy the proofs, and
   the search may miss the fairest or fullest schedule.
 
@@ -93,4 +96,4 @@ each cancellation's reason.
 **Checked as it runs:** if a replacement or a hand-over that the search has settled on is turned down,
 the command stops without printing a schedule.
 
-The example takes about a second, and a whole year for 60 groups about ten.
+The example takes about a second, and a whole year for 60 groups under ten.

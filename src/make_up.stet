@@ -135,6 +135,7 @@ fn Search.best_offer(
 }
 
 // The best offer displaces the fewest sessions, and then those of the groups that are best served.
+// Then it gains the most, less what those groups lose.
 fn Search.rank(self, offer: Offer) -> (Int, F64, F64) {
   (
     -offer.displaced.size,
@@ -164,7 +165,7 @@ fn offers_on(
   if offer_among(season.rink, at, slots, request, cost) is some(free) { return [free] }
   if not may_displace { return [] }
 
-  // A session that another was given up for stays, so that the list of cancellations stays true.
+  // A replacement or an extra stays if a session was given up for it, as that would be for nothing.
   takers = plan.takers_on(at)
   held = slots.flat_map(
     slot => slot.sessions
