@@ -114,6 +114,53 @@ test "replacements, extra sessions and saved resurfacing are shown" with scenari
   })
 }
 
+// The rest of the file follows these five lines.
+fn town_file(season: Str, lines: [Text]) -> Text {
+  start = """
+    season {season}
+    prime weekdays 17:00-20:30
+    dawn daily 05:30-07:00
+    under 9 daily 08:00-19:00
+    resurfacing 15 minutes
+
+    """
+  start + lines.join("\n").replace(";", "\n")
+}
+
+const long_season = "2027-10-04 to 2028-03-19"
+const mites = "group Mites; activity hockey; ages 6-8; entitled 1 hour a week"
+
+fn expect_section(file: Str, section: Str, expected: Str) {
+  with_file(file, () => {
+    expect run_command("rink --only {section}") == CommandResult { stdout: "{expected}\n" }
+  })
+}
+
+fn sled_and(other: Str) -> Text {
+  open = "open mon-wed 06:00-07:00; open mon 18:00-19:00"
+  town_file(long_season, [open, other, adults("Sled", "10 hours a season")])
+}
+
+test "a group with no place in the week gets its part of prime time" with scenarios {
+  shares = """
+    SHARES
+    Group   All ice  Share  Prime  Share   Dawn  Share  Preferred
+    League    48:00    83%  20:00    83%  28:00    82%       0:00
+    Sled      10:00    17%   4:00    17%   6:00    18%       0:00
+    """
+  expect_section(sled_and(adults("League", "2 hours a week")), "shares", shares)
+}
+
+test "it gets none from children who couldn't skate at another time" with scenarios {
+  shares = """
+    SHARES
+    Group  All ice  Share  Prime  Share   Dawn  Share  Preferred
+    Mites    24:00    71%  24:00   100%   0:00     0%       0:00
+    Sled     10:00    29%   0:00     0%  10:00   100%       0:00
+    """
+  expect_section(sled_and(mites), "shares", shares)
+}
+
 test "each failure has its exit code" with scenarios {
   with_file("\nresurfacing soon", () => {
     expect run_command("rink") == CommandResult {
