@@ -146,6 +146,34 @@ test "hand-overs share prime time and dawn in proportion, to within a session" (
   }
 }
 
+// Returns a group's part of some minutes, to the nearest hour.
+fn part_of(minutes: Int, own: Tally, all: [Tally]) -> Int {
+  total = all.sum(tally => tally.minutes)
+  (minutes * own.minutes + 30 * total) / (60 * total) * 60
+}
+
+test "small groups get their parts of prime time and dawn, where only dawn is free" (
+  prime_days: DayCount,
+  late_days: DayCount,
+  first: FewHours,
+  second: FewHours,
+) {
+  set_time_limit(120s)
+  tallies = tallies_in_long_season([
+    "open mon-{weekday_names[prime_days - 1]} 18:00-19:00; prime weekends 18:00-19:00",
+    "open mon-{weekday_names[late_days - 1]} 22:00-23:00; open daily 05:00-07:00",
+    adults("Large", "{prime_days + late_days + 7} hours a week"),
+    adults("First", "{first} hours a season"),
+    adults("Second", "{second} hours a season"),
+  ])
+  expect tallies.map(tally => tally.minutes / 60)
+    == [24 * (prime_days + late_days + 7), first, second]
+  for tally in tallies[1..] {
+    expect tally.prime == part_of(tallies.sum(each => each.prime), tally, tallies)
+    expect tally.dawn <= part_of(tallies.sum(each => each.dawn), tally, tallies)
+  }
+}
+
 test "a session that isn't in the way isn't given up" {
   partner = each(0, 1)
   made = plan_for([

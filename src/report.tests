@@ -456,6 +456,92 @@ fn Audit.can_spare(self, day: Int, line: Line, given: [Line], needy: Int, skated
     and (line.is_weekly() or not @given_on(day).any(row => row.cause == "given to G{id}"))
 }
 
+// A session's minutes of each kind. Dawn that its club prefers isn't counted as dawn.
+type Kinds { prime: Int = 0, dawn: Int = 0, preferred: Int = 0 }
+
+fn Town.kinds_in(self, session: Booking) -> Kinds {
+  weekday = @weekday(session.day)
+  var kinds = Kinds {}
+  for minute in session.start..session.end {
+    is_preferred = is_within(@clubs[session.club].preferred(), weekday, minute)
+    kinds.prime += Int(is_within(towns.prime, weekday, minute))
+    kinds.dawn += Int(is_within(towns.dawn, weekday, minute) and not is_preferred)
+    kinds.preferred += Int(is_preferred)
+  }
+
+  kinds
+}
+
+// Returns a club's part of all that was skated in these hours, to the nearest session.
+fn Audit.part_of(self, id: Int, windows: [Window]) -> Int {
+  total = List.filled_by(4, each => @skated(each, windows)).sum()
+  entitled = List.filled_by(4, each => @town.entitlement(each))
+  minutes = @town.clubs[id].minutes()
+  (2 * total * entitled[id] + entitled.sum() * minutes) / (2 * entitled.sum() * minutes) * minutes
+}
+
+fn Audit.bookings(self, is_listed: fn(Line) -> Bool) -> List<Booking> {
+  var bookings = List<Booking>()
+  for day, printed in @dates {
+    for line in printed.lines.filter(is_listed) {
+      bookings.push(Booking {
+        day,
+        start: line.start,
+        end: line.end,
+        club: line.club else continue,
+      })
+    }
+  }
+
+  bookings
+}
+
+fn Audit.has_weekly_place(self, id: Int) -> Bool {
+  @week.any(printed => printed.lines.any(line => line.club == id))
+}
+
+fn Town.in_place_of(self, held: Booking, club: Int) -> Booking {
+  Booking { ..held, end: held.start + @clubs[club].minutes(), club }
+}
+
+// Returns whether a club could start when another's session does, if that one left.
+fn Audit.could_replace(self, held: Booking, club: Int) -> Bool {
+  added = @town.in_place_of(held, club)
+  @town.starts(club, @town.weekday(held.day)).has(held.start)
+    and @given_on(held.day).is_empty()
+    and not @is_pinned(held)
+    and not @canceled.any(row => row.session == added)
+    and @has_room_without(held, added)
+}
+
+// No club without a place in the week has too little prime time or too much dawn, while it could
+// mend that by changing places with a weekly session that's within a week of its own.
+fn Audit.check_parts(self) {
+  weekly = @bookings(line => line.is_weekly())
+  for id, club in @town.clubs {
+    own = @bookings(line => line.club == id)
+    if @has_weekly_place(id) or own.is_empty() { continue }
+    prime_due = if club.wants_prime() { @part_of(id, towns.prime) } else { 0 }
+    prime_lacked = prime_due - @skated(id, towns.prime)
+    has_too_much_dawn = own.sum(session => @town.kinds_in(session).dawn) > @part_of(id, towns.dawn)
+    for session in own {
+      had = @town.kinds_in(session)
+      for other in weekly.filter(each => 1 <= (each.day - session.day).abs() <= 7) {
+        has = @town.kinds_in(@town.in_place_of(other, id))
+        is_better = if has.prime == had.prime {
+          has_too_much_dawn and has.dawn < had.dawn
+        } else {
+          0 < has.prime - had.prime <= prime_lacked and has.dawn <= had.dawn
+        }
+
+        if is_better and has.preferred >= had.preferred {
+          expect not (@could_replace(other, id) and @could_replace(session, other.club))
+        }
+      }
+    }
+  }
+}
+
 fn audit_town(town: Town) {
   audit = Audit(town)
   audit.check_week()
@@ -468,6 +554,7 @@ fn audit_town(town: Town) {
   audit.check_free_ice()
   audit.check_moves_are_needed()
   audit.check_shortfalls()
+  audit.check_parts()
 }
 
 test "the printed report keeps every rule" (town: Town) {
@@ -478,6 +565,11 @@ test "the printed report keeps every rule" (town: Town) {
 test "so does the report for a busy town" (seed: u32) {
   set_time_limit(120s)
   audit_town(towns.busy_town(seed))
+}
+
+test "so does the report for a town with small clubs" (seed: u32) {
+  set_time_limit(120s)
+  audit_town(towns.town_with_small_clubs(seed))
 }
 
 // In these, a hand-over cleared a session that wasn't in its way, freed ice near the date of a

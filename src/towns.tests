@@ -77,6 +77,8 @@ pub fn Club.preferred(self) -> List<Window> {
   }
 }
 
+pub fn Club.wants_prime(self) -> Bool { @prefers != 2 }
+
 fn Event.is_all_day(self) -> Bool { @kind == 3 }
 
 pub fn Event.start(self) -> Int {
@@ -251,6 +253,20 @@ pub fn busy_town(seed: u32) -> Town {
     resurfacing: rng.below(4),
     has_second_pair: rng.chance(0.5),
   }
+}
+
+// Here two weekly clubs want most of the good hours, and two have too little time for a place in
+// the week.
+pub fn town_with_small_clubs(seed: u32) -> Town {
+  var town = Town { ..busy_town(seed), length: 6 }
+  town.opens = if town.opens < 2 { 1 } else { 3 }
+  town.open_days = if town.open_days < 3 { 1 } else { 3 }
+  for id, edit club in town.clubs {
+    club.is_weekly = id < 2
+    club.entitled = if club.is_weekly { club.entitled | 128 } else { u8(2 * club.minutes() / 5) }
+  }
+
+  town
 }
 
 fn any_club(edit rng: random.Rng) -> Club {
