@@ -5,7 +5,6 @@
 - **Who is a young child, and what are their hours?** The manager says, and the file is refused if it doesn't. A group goes by its youngest skater, so an all-ages public skate keeps children's hours.
 - **When is resurfacing required?** Before the day's first session, after a closure, between different activities unless the manager calls them compatible, and before the ice passes the manager's limit on wear. A closure's hours are taken to include making the tournament's own ice. Hours that are merely not open don't spoil the ice, so an afternoon group may follow a morning one without resurfacing. Is that right, or do others use the ice in between?
 - **What is fair?** Prime time, dawn and any shortfall in proportion to entitlement, as nearly as whole sessions and each group's hours allow. The week repeats, so a group with one session a week keeps its good or bad hour all season. Should such groups rotate?
-- **Should a group with no place in the week get its part of prime time?** One with less than half a session a week has only extra sessions, and takes free ice before anyone else's. So if only dawn is free, all its hours are at dawn. The alternative is to trade single dates with weekly groups, whose weeks would then repeat less exactly.
 - **May a group that's short take another's weekly session?** It may here, for single dates, if no free ice fits it and the other keeps a larger part of its entitlement than the short group had. The other then gets a replacement if one fits, which may be at dawn.
 - **Should a hand-over be undone if other ice comes free later in the planning?** It isn't here. So, rarely, a replacement that another group made way for stays more than a week from its date, although nearer ice ends up free.
 
@@ -17,6 +16,7 @@
 5. Each group's allotted minutes plus its reported shortfall equal its entitlement, and nobody gets more than that.
 6. Nobody is sent to a rink that's closed or taken, or at a time when they said they can't come.
 7. No weekly session disappears without the report saying so, and no group is booked at a time that's listed as canceled for it.
+8. A trade for better hours costs no group any of its allotted minutes.
 
 ## Other rules
 - A file always gives the same season, but any edit to the hours or groups may give a different week. Closures never change the repeating week, though a new one may move other replacements.
@@ -27,6 +27,11 @@
 - A group gives up a session only if it's in the way of the one that takes its place. A cancellation keeps the reason that it had when it was made, so a group that has since given up sessions can be short although one is listed as beyond its entitlement.
 - A moved session goes back to its own time if that comes free, unless its group was given another's session on the date it moved to, or the next session there would be left with no time to resurface.
 - If a group is given the very time that it had lost, that session isn't canceled after all. A session that it made up for is then listed as not replaced, although the group has the time.
+- A group with no place in the week trades single dates until it has its part of prime time, and no more than its part of dawn. Its part is all the time of that kind that's given out, times its entitlement over everyone's, to the nearest session. It makes no trade only for hours that it prefers.
+- Each session that's given in a trade moves to free ice within a week of the date that it's for, which may be the ice that the small group leaves. If there's none, there's no trade. Replacements and extra sessions can be given too.
+- Trades are spread over the season, and go to the groups that lose least by them. One that has given before is less likely to be asked again. One small group takes from another only if it gains more than the other loses.
+- A small group goes past its part of prime time only if no other hours get it down to its part of dawn, and only while the giver is left with less dawn for its entitlement.
+- Trades come after all hand-overs. Ice that a trade frees can go to a group that's short, but no further hand-over is made.
 - Sessions are always whole. What's left of an entitlement after the last whole session is shortfall.
 - A weekly entitlement counts a part of a week by its days, rounded down to the minute.
 - The week has each group's entitlement to the nearest session. If that's too many for the season, evenly spaced dates are canceled as "beyond its entitlement". If it's too few, extra sessions are added.

@@ -2,7 +2,8 @@
 
 Divides a season of rink time among clubs. It builds a repeating week that shares prime time and dawn
 fairly, puts in resurfacing only where the order of groups requires it, and finds replacements for
-sessions that closures cancel.
+sessions that closures cancel. A group with too few hours for a place in the week trades single dates
+with the others, to get its part of the good hours.
 
     stet build                            # writes tmp/main
     tmp/main example.rink                 # prints the whole report
@@ -85,7 +86,10 @@ proposes: each booking is checked as it's made, and one that would break a rule 
   and that a replacement is within a week of its date when one fits there (NOTES.md has two exceptions)
 - that no group is booked at a time that's listed as canceled for it, since the proof above counts only
   weekly sessions, and that no session is moved while its own time is free (NOTES.md has two exceptions)
-- that nobody is short while better served groups could make room, on the terms in NOTES.md
+- that, before any trades, nobody is short while better served groups could make room, on the terms in
+  NOTES.md
+- that a group with no place in the week gets its part of prime time and dawn, and that a trade costs
+  no minutes and moves its giver by a week at most
 - that the search ends, finds ice and shares it fairly. An empty season would satisfy the proofs, and
   the search may miss the fairest or fullest schedule.
 
@@ -93,7 +97,7 @@ src/report.tests audits the printed report for generated towns of four clubs, wi
 weeks. It follows the week and each date a minute at a time, works out every figure again, and checks
 each cancellation's reason.
 
-**Checked as it runs:** if a replacement or a hand-over that the search has settled on is turned down,
+**Checked as it runs:** if a replacement, a hand-over or a trade that the search has settled on is turned down,
 the command stops without printing a schedule.
 
 The example takes about a second, and a whole year for 60 groups under ten.

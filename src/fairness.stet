@@ -17,6 +17,9 @@ const same_day_cost = 30.0
 const half_ice_cost = 1.0
 const resurfacing_cost = 1.0
 
+// A smaller difference between two scores may be only an error of rounding.
+pub const least_gain = 1e-4
+
 // The minutes that a group has, and how many of them are of each kind.
 pub data Tally {
   minutes: Int = 0,
@@ -78,13 +81,16 @@ pub fn season_tallies(season: Season) -> List<Tally> {
 pub fn group_score(rink: Rink, group: Group, tally: Tally, target: Int) -> F64 {
   if target == 0 { return 0.0 }
 
-  // A group that only asks for quiet hours isn't pushed into prime time.
-  wants_prime = group.preferred.is_empty() or group.preferred.intersects(rink.prime)
   ice_value * F64(tally.minutes)
     + ice_weight * benefit(tally.minutes, target)
-    + (if wants_prime { prime_weight * benefit(tally.prime, target) } else { 0.0 })
+    + (if wants_prime(rink, group) { prime_weight * benefit(tally.prime, target) } else { 0.0 })
     + preference_weight * benefit(tally.preferred, target)
     - dawn_weight * burden(tally.unwanted_dawn, target)
+}
+
+// A group that only asks for quiet hours isn't pushed into prime time.
+pub fn wants_prime(rink: Rink, group: Group) -> Bool {
+  group.preferred.is_empty() or group.preferred.intersects(rink.prime)
 }
 
 fn burden(minutes: Int, target: Int) -> F64 { F64(minutes) * F64(minutes) / F64(target) }

@@ -1,11 +1,13 @@
 // Finds single dates for the time that groups are still owed once the week has been repeated:
 // replacements for canceled sessions, and extra sessions for what the week doesn't cover.
+part trades
+
 import ./day { Origin, Session, Slot }
 import ./fairness { Tally, group_score }
 import ./layout
-import ./placement { Request }
+import ./placement { Placement, Request }
 import ./plan { Cancellation, Plan }
-import ./rink { GroupId, Rink }
+import ./rink { Group, GroupId, Rink }
 import ./season { DayIndex, Occurrence, Season, day_at }
 
 // The search looks this many days either side of the wanted date, and further only if it has to.
@@ -32,16 +34,18 @@ pub fn complete(rink: Rink, take plan: Plan) -> Plan {
   // replacements to move.
   loop {
     _ = search.serve_neediest(rink, may_displace: false)
-    has_changed = search.serve_neediest(rink, may_displace: true)
-      or search.withdraw_cancellations()
-      or search.move_back(rink)
-      or search.bring_nearer(rink)
+    has_changed = search.serve_neediest(rink, may_displace: true) or search.tidy(rink)
     if not has_changed { return take search.plan }
   }
 }
 
 fn Search.new(take plan: Plan) -> Search {
   Search { tallies: fairness.season_tallies(plan.season), plan }
+}
+
+// Returns whether it changed anything.
+fn Search.tidy(edit self, rink: Rink) -> Bool {
+  @withdraw_cancellations() or @move_back(rink) or @bring_nearer(rink)
 }
 
 // Returns the part of its entitlement that a group has.
@@ -84,9 +88,12 @@ fn Search.next_need(self, rink: Rink, id: GroupId) -> (DayIndex, Origin) {
     return (at, :replacing(rink.first_date + at))
   }
 
-  // Multiples of the golden ratio stay evenly spread, however many sessions turn out to fit.
-  sessions = @tallies[id].minutes / rink.groups[id].session
-  (sessions * 618_034 % 1_000_000 * rink.day_count() / 1_000_000, :extra)
+  (spread_date(rink, @tallies[id].minutes / rink.groups[id].session), :extra)
+}
+
+// Multiples of the golden ratio stay evenly spread, however many turns there come to be.
+fn spread_date(rink: Rink, turn: Int) -> DayIndex {
+  turn * 618_034 % 1_000_000 * rink.day_count() / 1_000_000
 }
 
 fn Search.request(self, rink: Rink, id: GroupId, origin: Origin) -> Request {
@@ -185,10 +192,7 @@ fn offer_in_place_of(season: Season, run: [Occurrence], request: Request, cost: 
   if not can_spare(season, run[..1], request.session.group) { return none }  // This saves a copy.
   rink = season.rink
   first = run[0]
-
-  // One session can't need both the first's time and any from here on.
-  too_late =
-    first.start + rink.groups[first.group].session + request.session.minutes + 2 * rink.resurfacing
+  too_late = out_of_reach(rink, first, request.session.group)
   day = day_at(rink, first.at)
   var rest = copy season.days[first.at], displaced = List<Occurrence>()
   for last, held in run {
@@ -210,6 +214,11 @@ fn offer_in_place_of(season: Season, run: [Occurrence], request: Request, cost: 
   }
 
   none
+}
+
+// One of this group's sessions can't need both the first's time and any from this minute on.
+fn out_of_reach(rink: Rink, first: Occurrence, id: GroupId) -> Int {
+  first.start + rink.groups[first.group].session + rink.groups[id].session + 2 * rink.resurfacing
 }
 
 fn offer_among(rink: Rink, at: DayIndex, slots: [Slot], request: Request, cost: F64) -> Offer? {

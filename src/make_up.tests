@@ -93,10 +93,14 @@ test "a long session takes its turn in place of two short ones" {
   expect made.shortfalls() == [120, 120, 240]
 }
 
-// Plans 24 weeks, and returns what each group has.
-fn tallies_in_long_season(lines: [Text]) -> List<Tally> {
+// Plans 24 weeks.
+fn long_season(lines: [Text]) -> Plan {
   rink = rink_file.parse(file_with(lines).replace("2027-10-31", "2028-03-19"))
-  fairness.season_tallies(complete(rink, plan.repeat_week(week.build(rink, 2))).season)
+  trade_for_better_hours(rink, complete(rink, plan.repeat_week(week.build(rink, 2))))
+}
+
+fn tallies_in_long_season(lines: [Text]) -> List<Tally> {
+  fairness.season_tallies(long_season(lines).season)
 }
 
 test "a group that's given another's sessions takes its part of the dawn too" {
@@ -172,6 +176,89 @@ test "small groups get their parts of prime time and dawn, where only dawn is fr
     expect tally.prime == part_of(tallies.sum(each => each.prime), tally, tallies)
     expect tally.dawn <= part_of(tallies.sum(each => each.dawn), tally, tallies)
   }
+}
+
+const one_good_hour = "open mon-wed 06:00-07:00; open mon 18:00-19:00"
+
+fn sled(more: Str = "") -> Text { adults("Sled", "10 hours a season", more) }
+
+fn Plan.prime_and_dawn(self, id: GroupId) -> (Int, Int) {
+  tally = fairness.season_tallies(@season)[id]
+  (tally.prime / 60, tally.dawn / 60)
+}
+
+test "trades are spread over the season, and each giver is moved by a week at most" {
+  made = long_season([one_good_hour, adults("League", "2 hours a week"), sled()])
+  expect made.cancellations.size == 4
+  for canceled in made.cancellations {
+    expect canceled.cause == :given_to(1)
+    expect canceled.replacement is some(moved) and (moved.at - canceled.session.at).abs() <= 7
+  }
+
+  expect Set.of(made.cancellations.map(canceled => canceled.session.at / 56)).size == 3
+}
+
+fn givers(made: Plan) -> List<GroupId> {
+  made.cancellations.map(canceled => canceled.session.group).sorted()
+}
+
+test "trades are spread over the groups that can best spare the hours" {
+  open = "open mon-sat 06:00-07:00; open mon-tue 18:00-19:00"
+  equals = [adults("A", "2 hours a week"), adults("B", "2 hours a week")]
+  expect givers(long_season([open, equals[0], equals[1], sled()])) is [0, 0, _, 1, 1]
+
+  // All of Lucky's ice is in prime time, and a quarter of Large's.
+  lucky = adults("Lucky", "1 hour a week")
+  expect givers(long_season([open, adults("Large", "4 hours a week"), lucky, sled()]))
+    == [1, 1, 1, 1]
+}
+
+test "a small group's preferences count" {
+  league = adults("League", "2 hours a week")
+  lark = long_season([one_good_hour, league, sled("prefers daily 06:00-07:00")])
+  expect lark.cancellations.is_empty()
+
+  late = "open mon-wed 06:00-07:00; open mon 18:00-19:00; open tue 22:00-23:00"
+  expect long_season([late, league, sled("prefers daily 22:00-23:00")]).prime_and_dawn(1) == (0, 2)
+
+  two_evenings = "open mon-wed 06:00-07:00; open mon-tue 18:00-19:00"
+  (day, name) = each((0, "mon"), (1, "tue"))
+  picky = long_season([two_evenings, league, sled("prefers {name} 18:00-19:00")])
+  expect picky.cancellations.count(canceled => canceled.session.at % 7 == day) >= 6
+}
+
+test "a small group passes its part of prime time only to leave dawn that others have less of" {
+  late = "open mon-wed 06:00-07:00; open mon 18:00-19:00; open tue 22:00-23:00"
+  league = adults("League", "2 hours a week")
+  expect long_season([late, league, sled()]).prime_and_dawn(1) == (4, 2)
+  expect long_season([late, league, sled("available daily 05:00-20:00")]).prime_and_dawn(1)
+    == (8, 2)
+
+  // A group that can never come makes Sled's parts 2 hours of prime time and 3 of dawn.
+  absent = adults("Absent", "58 hours a season", "available sun")
+  expect long_season([one_good_hour, league, sled(), absent]).prime_and_dawn(1) == (4, 6)
+}
+
+test "a giver may move to free ice that the small group can't use, far from that group's dates" {
+  made = long_season([
+    "open mon 18:00-19:00; open daily 10:00-11:00; open wed 22:00-23:00",
+    "closed 2027-10-14 to 2028-03-19 10:00-11:00; closed 2027-10-04 to 2027-11-30 18:00-23:00",
+    adults("League", "15 hours a season", "available daily 18:00-23:00"),
+    sled("available daily 05:00-20:00"),
+  ])
+  expect made.prime_and_dawn(1) == (6, 0)
+  expect made.shortfalls() == [0, 0]
+}
+
+test "a long session is traded for two short ones, which both move" {
+  made = long_season([
+    "open mon 18:00-20:00; open tue-thu 05:00-07:00",
+    adults("A", "1 hour a week"),
+    adults("B", "1 hour a week"),
+    adults("Long", "12 hours a season", "session 2 hours"),
+  ])
+  expect made.prime_and_dawn(2) == (10, 2)
+  expect made.shortfalls() == [0, 0, 0]
 }
 
 test "a session that isn't in the way isn't given up" {

@@ -24,13 +24,12 @@ type Audit {
   shares: Text,
 }
 
-fn plan_for(town: Town) -> Plan {
+fn plan_before_trades(town: Town) -> Plan {
   rink = rink_file.parse(town.file())
   make_up.complete(rink, plan.repeat_week(week.build(rink, 2)))
 }
 
-fn Audit.new(town: Town) -> Audit {
-  made = plan_for(town)
+fn Audit.new(town: Town, made: Plan) -> Audit {
   dates = read_days(section_text(made, :season))
   Audit {
     town,
@@ -104,7 +103,7 @@ fn Audit.check_week(self) {
   expect @week.map(printed => printed.heading).join(" ")
     == "Monday Tuesday Wednesday Thursday Friday Saturday Sunday"
   for weekday, printed in @week { @town.audit_day(weekday, [], printed) }
-  expect @week == read_days(section_text(plan_for(Town { ..@town, events: [] }), :week))
+  expect @week == read_days(section_text(plan_before_trades(Town { ..@town, events: [] }), :week))
 }
 
 fn Audit.check_dates(self) {
@@ -542,8 +541,26 @@ fn Audit.check_parts(self) {
   }
 }
 
+// Trades cost no club any of its time, and each session that's given in one moves by a week at
+// most.
+fn Audit.check_trades(self, before: Audit) {
+  for id in 0..4 {
+    expect @skated(id, towns.any_time) >= before.skated(id, towns.any_time)
+  }
+
+  for row in @canceled {
+    if before.canceled.any(other => other.session == row.session) { continue }
+    taker = row.cause.strip_prefix("given to G") else panic("only a trade cancels more")
+    expect not @has_weekly_place(number_in(taker))
+    expect row.moved_to is some(moved) and (moved.day - row.session.day).abs() <= 7
+  }
+}
+
 fn audit_town(town: Town) {
-  audit = Audit(town)
+  untraded = plan_before_trades(town)
+  before = Audit(town, untraded)
+  before.check_shortfalls()
+  audit = Audit(town, make_up.trade_for_better_hours(untraded.season.rink, untraded))
   audit.check_week()
   audit.check_dates()
   audit.check_hours()
@@ -553,7 +570,7 @@ fn audit_town(town: Town) {
   for row in audit.canceled { audit.check_cause(row) }
   audit.check_free_ice()
   audit.check_moves_are_needed()
-  audit.check_shortfalls()
+  audit.check_trades(before)
   audit.check_parts()
 }
 
@@ -570,6 +587,12 @@ test "so does the report for a busy town" (seed: u32) {
 test "so does the report for a town with small clubs" (seed: u32) {
   set_time_limit(120s)
   audit_town(towns.town_with_small_clubs(seed))
+}
+
+// In these, a part of just over half a session was rounded down, or a trade left room for a session
+// that stayed given up.
+test "so do the reports for towns with small clubs that once failed" {
+  audit_town(towns.town_with_small_clubs(each(6998, 40949)))
 }
 
 // In these, a hand-over cleared a session that wasn't in its way, freed ice near the date of a

@@ -30,6 +30,10 @@ spec fn is_legal_week(rink: Rink, days: [List<Slot>]) -> Bool {
     and every weekday: Weekday { keeps_rules(rink, Day.weekly(weekday), days[weekday]) }
 }
 
+pub fn Week.has_place_for(self, id: GroupId) -> Bool {
+  @days.any(slots => slots.any(slot => slot.has(id)))
+}
+
 type Search {
   days: List<List<Slot>>,
   weekdays: List<Weekday>,  // A very short season doesn't have all seven.

@@ -1,0 +1,346 @@
+// A group with no place in the week has only extra sessions, on whatever ice was left. It trades
+// single dates with other groups until it has its part of prime time, and no more than its part of
+// dawn.
+part of make_up
+
+// The points for each minute of progress, which outweigh all else about a start.
+const progress_value = 1e6
+
+// The most points lost for each minute that's taken from a group that has given some already.
+const asking_again_cost = 3.0
+
+// What a small group is due, in minutes. If `may_exceed`, it can go past `most_prime` to leave
+// dawn.
+type Due { prime: Int, most_prime: Int, dawn: Int, may_exceed: Bool = false }
+
+type Move { from: Occurrence, to: Occurrence }
+
+// A small group's move, and then those of the sessions that make way for it. `days` has the dates
+// that it changes, and `tallies` is what each group would have.
+type Trade { moves: List<Move> = [], days: Map<DayIndex, List<Slot>> = Map(), tallies: List<Tally> }
+
+pub fn trade_for_better_hours(rink: Rink, take plan: Plan) -> Plan {
+  claim identical(result.week, (old plan).week)
+
+  var search = Search(plan)
+
+  // A trade can leave free ice, which is used as any is. But no hand-over follows, since then the
+  // trade would have cost its giver a session. This ends because each trade raises the small
+  // groups' total score.
+  while search.serve_small_groups(rink) {
+    while search.serve_neediest(rink, may_displace: false) or search.tidy(rink) {}
+  }
+
+  take search.plan
+}
+
+// Makes one trade at a time for whoever is furthest from its due. Returns whether it made any.
+fn Search.serve_small_groups(edit self, rink: Rink) -> Bool {
+  var has_traded = false
+  var waiting: List<GroupId> = List.filled_by(rink.groups.size, id => id)
+  waiting.retain(id => not @plan.week.has_place_for(id) and @tallies[id].minutes > 0)
+  loop {
+    neediest = waiting.find_max_by(
+      id => F64(@due(rink, id).missed_by(@tallies[id])) / F64(rink.groups[id].entitlement)
+    ) else return has_traded
+
+    if @find_trade(rink, waiting[neediest]) is some(trade) {
+      @accept_trade(rink, trade.moves)
+      has_traded = true
+    } else {
+      _ = waiting.remove(neediest)
+    }
+  }
+}
+
+// Returns the group's part of the prime time and dawn that are given out, to the nearest session.
+fn Search.due(self, rink: Rink, id: GroupId) -> Due {
+  group = rink.groups[id]
+  prime = if fairness.wants_prime(rink, group) { @tallies.sum(tally => tally.prime) } else { 0 }
+  most_prime = half_a_session_over_part(rink, group, prime)
+  most_dawn = half_a_session_over_part(rink, group, @tallies.sum(tally => tally.dawn))
+  Due {
+    prime: most_prime / group.session * group.session,
+    most_prime,
+    dawn: most_dawn / group.session * group.session,
+  }
+}
+
+fn half_a_session_over_part(rink: Rink, group: Group, minutes: Int) -> Int {
+  entitled = rink.groups.sum(each => i128(each.entitlement))
+  Int((2 * i128(minutes) * group.entitlement + entitled * group.session) / (2 * entitled))
+}
+
+fn Due.missed_by(self, tally: Tally) -> Int {
+  max(@prime - tally.prime, 0) + max(tally.unwanted_dawn - @dawn, 0)
+}
+
+fn Due.is_exceeded(self, before: Tally, after: Tally) -> Bool {
+  after.prime > max(@most_prime, before.prime)
+}
+
+// Returns how many minutes nearer to its due a change brings the group.
+fn Due.progress(self, before: Tally, after: Tally) -> Int {
+  if @is_exceeded(before, after) and not @may_exceed { return 0 }
+  @missed_by(before) - @missed_by(after)
+}
+
+fn Search.find_trade(self, rink: Rink, id: GroupId) -> Trade? {
+  due = @due(rink, id)
+  if @nearest_trade(rink, id, due) is some(trade) { return trade }
+  if @tallies[id].unwanted_dawn <= due.dawn { return none }
+  @nearest_trade(rink, id, Due { ..due, may_exceed: true })
+}
+
+fn Search.nearest_trade(self, rink: Rink, id: GroupId, due: Due) -> Trade? {
+  var sessions = @sessions_to_leave(rink, id, due), reach = first_reach
+  loop {
+    for leaving in sessions {
+      if @best_trade(rink, leaving, reach, due) is some(trade) { return trade }
+    }
+
+    if reach >= rink.day_count() { return none }
+    reach *= 2
+
+    // No giver from further off can use the ice that's left, so one session of each kind will do.
+    sessions.dedup_by(session => tally_of(rink, session))
+  }
+}
+
+// Returns the group's sessions that it would gain by leaving, with those that it should leave first
+// at the front. It keeps the dawn that's its part, and the hours that it prefers, if it can.
+fn Search.sessions_to_leave(self, rink: Rink, id: GroupId, due: Due) -> List<Occurrence> {
+  (group, tally) = (rink.groups[id], @tallies[id])
+  taken = @plan.cancellations.count(canceled => canceled.cause == :given_to(id))
+
+  // Each group starts at another turn, so that they don't all trade in the same weeks.
+  wanted = spread_date(rink, id * (tally.minutes / group.session) + taken)
+  var ranked = List<((Int, Int, Int, Int, Int), Occurrence)>()
+  for at, slots in @plan.season.days {
+    for slot in slots {
+      if not slot.has(id) or @plan.takers_on(at).has(id) { continue }
+      session = Occurrence { at, start: slot.start, group: id }
+      own = tally_of(rink, session)
+      rest = tally.minus(own)
+      missed = due.missed_by(Tally { ..rest, prime: rest.prime + group.session })
+      if missed < due.missed_by(tally) {
+        rank = (missed, own.unwanted_dawn, own.prime, own.preferred, (at - wanted).abs())
+        ranked.push((rank, session))
+      }
+    }
+  }
+
+  ranked.sorted_by(((rank, _)) => rank).map(((_, session)) => session)
+}
+
+// Looks at the dates up to `reach` days either side of the session that the group would leave.
+fn Search.best_trade(self, rink: Rink, leaving: Occurrence, reach: Int, due: Due) -> Trade? {
+  var start = Trade { tallies: @tallies }
+  if not start.lift(@plan.season, leaving) { return none }
+  var trades = List<Trade>()
+  for at in max(leaving.at - reach, 0)..min(leaving.at + reach + 1, rink.day_count()) {
+    // A session stays if another was given up for it, as that would be for nothing.
+    takers = @plan.takers_on(at)
+    held = sessions_in(at, start.slots_on(@plan.season, at))
+      .filter(session => session.group != leaving.group and not takers.has(session.group))
+    for first in 0..=held.size {
+      trades.push(@trade_in_place_of(rink, start, leaving, at, held[first..], due) else continue)
+    }
+  }
+
+  trades.max_by(trade => @rank_trade(rink, trade, due))
+}
+
+fn sessions_in(at: DayIndex, slots: [Slot]) -> List<Occurrence> {
+  slots.flat_map(slot => slot.sessions.map(session => Occurrence {
+    at,
+    start: slot.start,
+    group: session.group,
+  }))
+}
+
+// Clears a day's sessions from the start of `run` until there's a better time for the small group,
+// and finds other times for them. An empty run offers the day's free ice.
+fn Search.trade_in_place_of(
+  self,
+  rink: Rink,
+  start: Trade,
+  leaving: Occurrence,
+  at: DayIndex,
+  run: [Occurrence],
+  due: Due,
+) -> Trade? {
+  var trade = copy start, count = 0
+  loop {
+    if count < run.size {
+      if not trade.lift(@plan.season, run[count]) { return none }
+      count += 1
+    }
+
+    if @better_time(rink, trade, leaving.group, at, due) is some(found) {
+      trade.land(rink, leaving, at, found)
+      break
+    }
+
+    if count == run.size or run[count].start >= out_of_reach(rink, run[0], leaving.group) {
+      return none
+    }
+  }
+
+  // Each session that's cleared has to be in the way, and those given up before have to stay so.
+  if run[..count].any(held => trade.has_room_for(rink, held)) { return none }
+  for held in run[..count] {
+    (date, found) = try @other_time(rink, trade, held)
+    trade.land(rink, held, date, found)
+  }
+
+  is_wasteful = @plan.cancellations.any(
+    canceled => canceled.cause is :given_to(_) and trade.has_room_for(rink, canceled.session)
+  )
+  if @is_fair(rink, trade, due) and not is_wasteful { trade } else { none }
+}
+
+// Returns the day's time that brings the small group nearest to its due, if any brings it nearer.
+fn Search.better_time(
+  self,
+  rink: Rink,
+  trade: Trade,
+  id: GroupId,
+  at: DayIndex,
+  due: Due,
+) -> Placement? {
+  (day, request) = (day_at(rink, at), trade.request(rink, id))
+  found = try placement.best(rink, day, trade.slots_on(@plan.season, at), request, start => {
+    tally = request.tally.plus_session(rink, rink.groups[id], day.weekday, start)
+    progress_value * F64(due.progress(@tallies[id], tally))
+  })
+
+  tally = request.tally.plus_session(rink, rink.groups[id], day.weekday, found.start)
+  if due.progress(@tallies[id], tally) > 0 { found } else { none }
+}
+
+// Returns the best free time for a session that makes way, within a week of the date it's for.
+fn Search.other_time(self, rink: Rink, trade: Trade, held: Occurrence) -> (DayIndex, Placement)? {
+  wanted = if @purpose_of(held) is :replacing(lost) {
+    @plan.cancellations[lost].session.at
+  } else {
+    held.at
+  }
+
+  request = trade.request(rink, held.group)
+  var options = List<(DayIndex, Placement)>()
+  for at in max(wanted - first_reach, 0)..min(wanted + first_reach + 1, rink.day_count()) {
+    cost = distance_cost * F64(request.session.minutes * (at - wanted).abs())
+    slots = trade.slots_on(@plan.season, at)
+    found = placement.best(rink, day_at(rink, at), slots, request, _ => -cost) else continue
+    moved = Occurrence { at, start: found.start, group: held.group }
+    if not @plan.cancellations.any(canceled => canceled.session == moved) {
+      options.push((at, found))
+    }
+  }
+
+  options.max_by(((_, found)) => found.gain)
+}
+
+// The small groups have to gain as a whole, so one takes from another only if it needs the hours
+// more. And it goes past its part of prime time only if no giver ends up with more dawn than it
+// had.
+fn Search.is_fair(self, rink: Rink, trade: Trade, due: Due) -> Bool {
+  id = trade.moves[0].from.group
+  groups = trade.groups()
+  gain = groups
+    .filter(each => not @plan.week.has_place_for(each))
+    .sum(each => @gain_from(rink, trade, each))
+  gain > fairness.least_gain
+    and (not due.is_exceeded(@tallies[id], trade.tallies[id])
+      or groups.all(each => dawn_rate(rink, trade.tallies, each) < dawn_rate(rink, @tallies, id)))
+}
+
+fn dawn_rate(rink: Rink, tallies: [Tally], id: GroupId) -> F64 {
+  F64(tallies[id].unwanted_dawn) / F64(rink.groups[id].entitlement)
+}
+
+fn Search.gain_from(self, rink: Rink, trade: Trade, id: GroupId) -> F64 {
+  group = rink.groups[id]
+  group_score(rink, group, trade.tallies[id], group.entitlement)
+    - group_score(rink, group, @tallies[id], group.entitlement)
+}
+
+// The best trade makes the most progress with the fewest moves, on a date when the small group has
+// no other session. Then it gains the most, less what the givers lose.
+fn Search.rank_trade(self, rink: Rink, trade: Trade, due: Due) -> (Int, Int, Int, F64, Int) {
+  Occurrence { at, group, .. } = trade.moves[0].to
+  (
+    due.progress(@tallies[group], trade.tallies[group]),
+    -trade.moves.size,
+    -trade.days[at].count(slot => slot.has(group)),
+    trade.groups().sum(id => @gain_from(rink, trade, id))
+      - trade.moves[1..].sum(move => @cost_of_asking(rink, move.from.group)),
+    -trade.moves.sum(move => (move.to.at - move.from.at).abs()),
+  )
+}
+
+// This spreads the trades among groups that can spare the hours about as well. It levels off, so
+// that one with far more than its part still gives most.
+fn Search.cost_of_asking(self, rink: Rink, id: GroupId) -> F64 {
+  given =
+    F64(@plan.cancellations.count(each => each.session.group == id and each.cause is :given_to(_)))
+  asking_again_cost * F64(rink.groups[id].session) * given / (given + 1.0)
+}
+
+fn Trade.groups(self) -> List<GroupId> { Set.of(@moves.map(move => move.from.group)).keys() }
+
+fn Trade.slots_on(self, season: Season, at: DayIndex) -> [Slot] {
+  if @days.get(at) is some(changed) { changed } else { season.days[at] }
+}
+
+// Returns false for a date that the trade leaves alone.
+fn Trade.has_room_for(self, rink: Rink, added: Occurrence) -> Bool {
+  slots = @days.get(added.at) else return false
+  session = Session(rink, added.group, :weekly)
+  layout.with_session(rink, day_at(rink, added.at), slots, added.start, session) is not none
+}
+
+fn Trade.request(self, rink: Rink, id: GroupId) -> Request {
+  Request {
+    session: Session(rink, id, :extra),
+    tally: @tallies[id],
+    target: rink.groups[id].entitlement,
+  }
+}
+
+// Takes a session off its date. Returns false if the day would break a rule without it.
+fn Trade.lift(edit self, season: Season, held: Occurrence) -> Bool {
+  rink = season.rink
+  session = Session(rink, held.group, season.origin_of(held) else panic("it's booked"))
+  slots = @slots_on(season, held.at)
+  rest = layout.without_session(rink, day_at(rink, held.at), slots, held.start, session)
+    else return false
+  @days[held.at] = rest
+  @tallies[held.group] = @tallies[held.group].minus(tally_of(rink, held))
+  true
+}
+
+// Puts a session that has been lifted at its new time.
+fn Trade.land(edit self, rink: Rink, from: Occurrence, at: DayIndex, found: Placement) {
+  id = from.group
+  @moves.push(Move { from, to: Occurrence { at, start: found.start, group: id } })
+  @days[at] = found.slots
+  @tallies[id] =
+    @tallies[id].plus_session(rink, rink.groups[id], day_at(rink, at).weekday, found.start)
+}
+
+fn Search.accept_trade(edit self, rink: Rink, moves: [Move]) {
+  var needs = List<Purpose>()
+  for move in moves {
+    purpose = @purpose_of(move.from)
+    insist(@clear(move.from, purpose, moves[0].from.group))
+    needs.push(if purpose is :weekly { :replacing(@plan.cancellations.size - 1) } else { purpose })
+    @tally_lost(rink, move.from)
+  }
+
+  for i, move in moves {
+    insist(@book(move.to, needs[i]))
+    @tally_gained(rink, move.to)
+  }
+}
