@@ -261,6 +261,30 @@ test "a long session is traded for two short ones, which both move" {
   expect made.shortfalls() == [0, 0, 0]
 }
 
+test "a small group can trade away a session that it was handed" {
+  made = long_season([
+    "open mon 18:00-19:00; open tue 06:00-07:00; closed 2027-10-04 to 2027-11-30 18:00-19:00",
+    adults("Owls", "1 hour a week"),
+    adults("Larks", "1 hour a week", "available tue"),
+    adults("Sled", "5 hours a season"),
+  ])
+
+  // The closure leaves Owls short, so it's Larks who make room for Sled.
+  expect made.prime_and_dawn(2) == (2, 2)
+  expect made.shortfalls() == [420, 360, 60]
+}
+
+test "a giver can go back to a time that was beyond its entitlement" {
+  made = long_season([
+    "open mon 18:00-19:00; open tue 06:00-07:00",
+    adults("League", "44 hours a season"),
+    adults("Sled", "4 hours a season"),
+  ])
+  expect made.prime_and_dawn(1) == (2, 2)
+  expect made.cancellations.map(canceled => canceled.cause) == List.filled(4, :beyond_entitlement)
+  expect made.shortfalls() == [0, 0]
+}
+
 test "a session that isn't in the way isn't given up" {
   partner = each(0, 1)
   made = plan_for([
