@@ -29,8 +29,10 @@
 - If a group is given the very time that it had lost, that session isn't canceled after all. A session that it made up for is then listed as not replaced, although the group has the time.
 - A group with no place in the week trades single dates until it has its part of prime time, and no more than its part of dawn. Its part is all the time of that kind that's given out, times its entitlement over everyone's, to the nearest session. It makes no trade only for hours that it prefers.
 - Each session that's given in a trade moves to free ice within a week of the date that it's for, which may be the ice that the small group leaves. If there's none, there's no trade. Replacements and extra sessions can be given too.
+- A small group can trade away a session that it was handed, if it's its only one that day and the giver takes that very time. The earlier row then names the giver as its taker.
+- A giver can go back to a time that it had handed to the small group, or left out as beyond its entitlement. That time is then no longer listed, and the session that it gives is listed in its place, with the same reason and the same replacement, if any.
 - Trades are spread over the season, and go to the groups that lose least by them. One that has given before is less likely to be asked again. One small group takes from another only if it gains more than the other loses.
-- A small group goes past its part of prime time only if no other hours get it down to its part of dawn, and only while the giver is left with less dawn for its entitlement.
+- A small group goes past its part of prime time only if no other hours get it down to its part of dawn, and only while the giver is left with a smaller part of its ice at dawn.
 - Trades come after all hand-overs. Ice that a trade frees can go to a group that's short, but no further hand-over is made.
 - Sessions are always whole. What's left of an entitlement after the last whole session is shortfall.
 - A weekly entitlement counts a part of a week by its days, rounded down to the minute.

@@ -15,6 +15,11 @@ pub type Cause =
 
 pub data Cancellation { session: Occurrence, cause: Cause, replacement: Occurrence? = none }
 
+// Returns whether it was given to this session's group, on this session's date.
+pub fn Cancellation.is_given_for(self, taken: Occurrence) -> Bool {
+  @session.at == taken.at and @cause == :given_to(taken.group)
+}
+
 // Only this module can change a plan, so its claims hold however replacements are found.
 pub type Plan {
   pub readonly week: Week,
@@ -230,6 +235,12 @@ pub fn Plan.hand_over(edit self, session: Occurrence, to: GroupId) -> Bool {
   if not @season.release(session.at, session.start, session.group, :weekly) { return false }
   @cancellations.push(Cancellation { session, cause: :given_to(to) })
   true
+}
+
+pub fn Plan.change_cause(edit self, position: Size, cause: Cause) {
+  require position < @cancellations.size, cause is not :closed(_)
+
+  @cancellations[position].cause = cause
 }
 
 // Lets a canceled session take place after all. Later cancellations move up by one position.

@@ -503,13 +503,21 @@ fn Town.in_place_of(self, held: Booking, club: Int) -> Booking {
   Booking { ..held, end: held.start + @clubs[club].minutes(), club }
 }
 
-// Returns whether a club could start when another's session does, if that one left.
+// Returns whether a club could start when another's session does, if that one left. Any session
+// that was given up on that date has to be a third club's, which would still have no room.
 fn Audit.could_replace(self, held: Booking, club: Int) -> Bool {
   added = @town.in_place_of(held, club)
+  rest = @sessions_without(held.day, held)
   @town.starts(club, @town.weekday(held.day)).has(held.start)
-    and @given_on(held.day).is_empty()
-    and not @is_pinned(held)
-    and not @canceled.any(row => row.session == added)
+    and @given_on(held.day).all(
+      row => row.session.club != club
+        and row.session.start == held.start
+        and not @town.may_share([row.session.club, club])
+        and not @has_weekly_place(held.club)
+        and not rest.any(line => line.club == held.club)
+    )
+    and @town.can_resurface(@town.events_on(held.day), rest)
+    and not @canceled.any(row => row.session == added and row.cause != "beyond its entitlement")
     and @has_room_without(held, added)
 }
 
@@ -541,19 +549,36 @@ fn Audit.check_parts(self) {
   }
 }
 
-// Trades cost no club any of its time, and each session that's given in one moves by a week at
-// most.
+// Counts the club's canceled sessions that aren't replaced within a week.
+fn Audit.unsettled(self, id: Int) -> Int {
+  @canceled.count(
+    row => row.session.club == id
+      and not (row.moved_to is some(moved) and (moved.day - row.session.day).abs() <= 7)
+  )
+}
+
+fn Audit.is_canceled(self, session: Booking) -> Bool {
+  @canceled.any(row => row.session == session)
+}
+
+// Trades cost no club any of its time. Each session that's given in one moves by a week at most, or
+// its club gets back a time that it had lost.
 fn Audit.check_trades(self, before: Audit) {
   for id in 0..4 {
     expect @skated(id, towns.any_time) >= before.skated(id, towns.any_time)
+    expect @unsettled(id) <= before.unsettled(id)
   }
 
-  for row in @canceled {
-    if before.canceled.any(other => other.session == row.session) { continue }
-    taker = row.cause.strip_prefix("given to G") else panic("only a trade cancels more")
-    expect not @has_weekly_place(number_in(taker))
-    expect row.moved_to is some(moved) and (moved.day - row.session.day).abs() <= 7
+  for row in @canceled.filter(row => not before.is_canceled(row.session)) {
+    expect row.cause.starts_with("given to") or row.cause == "beyond its entitlement"
+    expect if row.moved_to is some(moved) {
+      (moved.day - row.session.day).abs() <= 7
+    } else {
+      before.canceled.any(lost => lost.session.club == row.session.club and not @canceled.has(lost))
+    }
   }
+
+  if List.filled_by(4, id => id).all(id => @has_weekly_place(id)) { expect @dates == before.dates }
 }
 
 fn audit_town(town: Town) {
@@ -589,10 +614,10 @@ test "so does the report for a town with small clubs" (seed: u32) {
   audit_town(towns.town_with_small_clubs(seed))
 }
 
-// In these, a part of just over half a session was rounded down, or a trade left room for a session
-// that stayed given up.
+// In these, a part of just over half a session was rounded down, a trade left room for a session
+// that stayed given up, or a giver went back to a time and then gave that too.
 test "so do the reports for towns with small clubs that once failed" {
-  audit_town(towns.town_with_small_clubs(each(6998, 40949)))
+  audit_town(towns.town_with_small_clubs(each(6998, 40949, 31687)))
 }
 
 // In these, a hand-over cleared a session that wasn't in its way, freed ice near the date of a

@@ -103,6 +103,7 @@ fn Search.nearest_trade(self, rink: Rink, id: GroupId, due: Due) -> Trade? {
     reach *= 2
 
     // No giver from further off can use the ice that's left, so one session of each kind will do.
+    sessions.retain(session => not @plan.takers_on(session.at).has(id))
     sessions.dedup_by(session => tally_of(rink, session))
   }
 }
@@ -118,7 +119,10 @@ fn Search.sessions_to_leave(self, rink: Rink, id: GroupId, due: Due) -> List<Occ
   var ranked = List<((Int, Int, Int, Int, Int), Occurrence)>()
   for at, slots in @plan.season.days {
     for slot in slots {
-      if not slot.has(id) or @plan.takers_on(at).has(id) { continue }
+      if not slot.has(id) { continue }
+
+      // With two sessions on a date, there's no telling which of them another was given up for.
+      if slots.count(each => each.has(id)) > 1 and @plan.takers_on(at).has(id) { continue }
       session = Occurrence { at, start: slot.start, group: id }
       own = tally_of(rink, session)
       rest = tally.minus(own)
@@ -189,8 +193,13 @@ fn Search.trade_in_place_of(
 
   // Each session that's cleared has to be in the way, and those given up before have to stay so.
   if run[..count].any(held => trade.has_room_for(rink, held)) { return none }
-  for held in run[..count] {
-    (date, found) = try @other_time(rink, trade, held)
+
+  // If sessions were given up for the one that's left, the first giver has to take its place.
+  was_handed = @plan.takers_on(leaving.at).has(leaving.group)
+  if was_handed and count == 0 { return none }
+  for i, held in run[..count] {
+    (date, found) =
+      try @other_time(rink, trade, held, if was_handed and i == 0 { leaving } else { none })
     trade.land(rink, held, date, found)
   }
 
@@ -219,8 +228,15 @@ fn Search.better_time(
   if due.progress(@tallies[id], tally) > 0 { found } else { none }
 }
 
-// Returns the best free time for a session that makes way, within a week of the date it's for.
-fn Search.other_time(self, rink: Rink, trade: Trade, held: Occurrence) -> (DayIndex, Placement)? {
+// Returns the best free time for a session that makes way, within a week of the date it's for. If
+// there's a `place`, no other time will do.
+fn Search.other_time(
+  self,
+  rink: Rink,
+  trade: Trade,
+  held: Occurrence,
+  place: Occurrence?,
+) -> (DayIndex, Placement)? {
   wanted = if @purpose_of(held) is :replacing(lost) {
     @plan.cancellations[lost].session.at
   } else {
@@ -230,16 +246,34 @@ fn Search.other_time(self, rink: Rink, trade: Trade, held: Occurrence) -> (DayIn
   request = trade.request(rink, held.group)
   var options = List<(DayIndex, Placement)>()
   for at in max(wanted - first_reach, 0)..min(wanted + first_reach + 1, rink.day_count()) {
-    cost = distance_cost * F64(request.session.minutes * (at - wanted).abs())
-    slots = trade.slots_on(@plan.season, at)
-    found = placement.best(rink, day_at(rink, at), slots, request, _ => -cost) else continue
-    moved = Occurrence { at, start: found.start, group: held.group }
-    if not @plan.cancellations.any(canceled => canceled.session == moved) {
-      options.push((at, found))
+    (day, slots) = (day_at(rink, at), trade.slots_on(@plan.season, at))
+    found = if place is some(left) {
+      if at != left.at { continue }
+      changed = try layout.with_session(rink, day, slots, left.start, request.session)
+      Placement { start: left.start, slots: changed, gain: 0.0 }
+    } else {
+      cost = distance_cost * F64(request.session.minutes * (at - wanted).abs())
+      placement.best(rink, day, slots, request, _ => -cost) else continue
     }
+
+    to = Occurrence { at, start: found.start, group: held.group }
+    if @can_be_listed(Move { from: held, to }, trade.moves[0].from) { options.push((at, found)) }
   }
 
   options.max_by(((_, found)) => found.gain)
+}
+
+// A weekly session can go back to a time that its group had lost, and then takes that one's place
+// among the cancellations. Returns whether the list would still be true after the move.
+fn Search.can_be_listed(self, move: Move, leaving: Occurrence) -> Bool {
+  @plan.cancellations.all(canceled => {
+    is_for_leaving = canceled.is_given_for(leaving) and canceled.session.group == move.to.group
+    if canceled.session != move.to { return not is_for_leaving }
+    is_near = canceled.replacement.map(moved => (moved.at - move.from.at).abs() <= first_reach)
+    (is_for_leaving or canceled.cause is :beyond_entitlement)
+      and @purpose_of(move.from) is :weekly
+      and (is_near else true)
+  })
 }
 
 // The small groups have to gain as a whole, so one takes from another only if it needs the hours
@@ -253,12 +287,10 @@ fn Search.is_fair(self, rink: Rink, trade: Trade, due: Due) -> Bool {
     .sum(each => @gain_from(rink, trade, each))
   gain > fairness.least_gain
     and (not due.is_exceeded(@tallies[id], trade.tallies[id])
-      or groups.all(each => dawn_rate(rink, trade.tallies, each) < dawn_rate(rink, @tallies, id)))
+      or groups.all(each => dawn_rate(trade.tallies[each]) < dawn_rate(@tallies[id])))
 }
 
-fn dawn_rate(rink: Rink, tallies: [Tally], id: GroupId) -> F64 {
-  F64(tallies[id].unwanted_dawn) / F64(rink.groups[id].entitlement)
-}
+fn dawn_rate(tally: Tally) -> F64 { F64(tally.unwanted_dawn) / F64(tally.minutes) }
 
 fn Search.gain_from(self, rink: Rink, trade: Trade, id: GroupId) -> F64 {
   group = rink.groups[id]
@@ -331,10 +363,17 @@ fn Trade.land(edit self, rink: Rink, from: Occurrence, at: DayIndex, found: Plac
 }
 
 fn Search.accept_trade(edit self, rink: Rink, moves: [Move]) {
+  leaving = moves[0].from
+  for position in 0..@plan.cancellations.size {
+    if @plan.cancellations[position].is_given_for(leaving) {
+      @plan.change_cause(position, :given_to(moves[1].to.group))
+    }
+  }
+
   var needs = List<Purpose>()
   for move in moves {
     purpose = @purpose_of(move.from)
-    insist(@clear(move.from, purpose, moves[0].from.group))
+    insist(@clear(move.from, purpose, leaving.group))
     needs.push(if purpose is :weekly { :replacing(@plan.cancellations.size - 1) } else { purpose })
     @tally_lost(rink, move.from)
   }
@@ -342,5 +381,14 @@ fn Search.accept_trade(edit self, rink: Rink, moves: [Move]) {
   for i, move in moves {
     insist(@book(move.to, needs[i]))
     @tally_gained(rink, move.to)
+
+    // A giver that goes back to a date beyond its entitlement has only left out another instead.
+    was_left_out =
+      @plan.cancellations.has(Cancellation { session: move.to, cause: :beyond_entitlement })
+    if was_left_out and needs[i] is :replacing(lost) {
+      @plan.change_cause(lost, :beyond_entitlement)
+    }
   }
+
+  _ = @withdraw_cancellations()
 }
