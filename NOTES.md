@@ -1,12 +1,7 @@
 # Notes
 
 ## Open questions
-- **Does half the ice count as a full hour?** It does here, for both groups, since both agreed to it. The report shows each group's half-ice time.
-- **Who is a young child, and what are their hours?** The manager says, and the file is refused if it doesn't. A group goes by its youngest skater, so an all-ages public skate keeps children's hours.
-- **When is resurfacing required?** Before the day's first session, after a closure, between different activities unless the manager calls them compatible, and before the ice passes the manager's limit on wear. A closure's hours are taken to include making the tournament's own ice. Hours that are merely not open don't spoil the ice, so an afternoon group may follow a morning one without resurfacing. Is that right, or do others use the ice in between?
-- **What is fair?** Prime time, dawn and any shortfall in proportion to entitlement, as nearly as whole sessions and each group's hours allow. The week repeats, so a group with one session a week keeps its good or bad hour all season. Should such groups rotate?
-- **May a group that's short take another's weekly session?** It may here, for single dates, if no free ice fits it and the other keeps a larger part of its entitlement than the short group had. The other then gets a replacement if one fits, which may be at dawn.
-- **Should a hand-over be undone if other ice comes free later in the planning?** It isn't here. So, rarely, a replacement that another group made way for stays more than a week from its date, although nearer ice ends up free.
+- **Which comes first, if a small group can get down to its part of dawn only by passing its part of prime time?** Dawn does here, so long as the giver is left with a smaller part of its ice at dawn. If nobody else skates at dawn, all of the small group's ice may then be in prime time.
 
 ## Rules that must always hold
 1. Young children never get ice outside their allowed hours.
@@ -15,11 +10,21 @@
 4. Resurfacing is never charged as skating time.
 5. Each group's allotted minutes plus its reported shortfall equal its entitlement, and nobody gets more than that.
 6. Nobody is sent to a rink that's closed or taken, or at a time when they said they can't come.
-7. No weekly session disappears without the report saying so, and no group is booked at a time that's listed as canceled for it.
+7. Each session of a term's week takes place on each of its dates in that term, or is listed as canceled, and no group is booked at a time that's listed as canceled for it.
 8. A trade for better hours costs no group any of its allotted minutes.
+9. Every rule that holds of the repeating week holds of each term's week. Without `rotate`, the season is one term.
 
 ## Other rules
-- A file always gives the same season, but any edit to the hours or groups may give a different week. Closures never change the repeating week, though a new one may move other replacements.
+- Half the ice counts in full, for both groups.
+- A group goes by its youngest skater, so an all-ages public skate keeps children's hours. A file that gives no children's hours is refused.
+- A closure's hours include making the tournament's own ice. Nobody uses the ice while it's merely not open, so that calls for no resurfacing.
+- Each `compatible` pair is judged by itself: only the session just before counts.
+- Fair means prime time, dawn and any shortfall in proportion to entitlement, as nearly as whole sessions and each group's hours allow. Without `rotate`, a group with one session a week keeps its good or bad hour all season.
+- With `rotate`, the season is cut into terms from its first date, and the last may be shorter. Together their weeks share prime time and dawn over the whole season, and a term's week differs from the one before only to make that fairer.
+- A new time in a new term isn't a cancellation. Entitlements cover the whole season, and a replacement may fall in another term.
+- A short group that no free ice fits may take another's weekly session for a single date, if the other keeps a larger part of its entitlement than the short group had. The other then gets a replacement if one fits, which may be at dawn.
+- A hand-over isn't undone if other ice comes free later in the planning.
+- A file always gives the same season, but any edit to the hours or groups may give a different week. Closures never change any term's week, though a new one may move other replacements.
 - The whole season is planned at once, with no regard to today's date. A replacement may come before the date that it replaces.
 - A replacement is on free ice within a week of its date if any fits, and otherwise anywhere in the season. The group with the least of its entitlement chooses first. If nearer ice comes free later in the planning, a distant replacement moves there, unless another session would then have been given up for nothing, or the next session would be left with no time to resurface.
 - A short group can take another's replacement or extra session on the same terms as a weekly one, unless the other was given a weekly session on that date. Only weekly sessions are listed as canceled.
@@ -27,7 +32,7 @@
 - A group gives up a session only if it's in the way of the one that takes its place. A cancellation keeps the reason that it had when it was made, so a group that has since given up sessions can be short although one is listed as beyond its entitlement.
 - A moved session goes back to its own time if that comes free, unless its group was given another's session on the date it moved to, or the next session there would be left with no time to resurface.
 - If a group is given the very time that it had lost, that session isn't canceled after all. A session that it made up for is then listed as not replaced, although the group has the time.
-- A group with no place in the week trades single dates until it has its part of prime time, and no more than its part of dawn. Its part is all the time of that kind that's given out, times its entitlement over everyone's, to the nearest session. It makes no trade only for hours that it prefers.
+- A group with no place in any term's week trades single dates until it has its part of prime time, and no more than its part of dawn. Its part is all the time of that kind that's given out, times its entitlement over everyone's, to the nearest session. It makes no trade only for hours that it prefers.
 - Each session that's given in a trade moves to free ice within a week of the date that it's for, which may be the ice that the small group leaves. If there's none, there's no trade. Replacements and extra sessions can be given too.
 - A small group can trade away a session that it was handed, if it's its only one that day and the giver takes that very time. The earlier row then names the giver as its taker.
 - A giver can go back to a time that it had handed to the small group, or left out as beyond its entitlement. That time is then no longer listed, and the session that it gives is listed in its place, with the same reason and the same replacement, if any.
