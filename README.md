@@ -11,7 +11,7 @@ with the others, to get its part of the good hours.
 
 | Section | What it shows |
 |-|-|
-| `week` | the repeating week |
+| `week` | the repeating week, or each term's week after a line with the term's dates |
 | `season` | every date, with its closures, replacements and extra sessions |
 | `canceled` | each weekly session that doesn't take place, why, and where it moved |
 | `hours` | each group's entitled time, allotted time and shortfall, as hours:minutes |
@@ -34,6 +34,7 @@ between spaces. Lines marked * are required, and those marked + may be repeated.
 | `resurfacing 15 minutes` | * | how long resurfacing takes |
 | `wear 2.5 hours` | | the most that sessions in a row may skate on one surface |
 | `compatible figure then public` | + | the second activity can follow the first without resurfacing. Each can follow itself |
+| `rotate every 8 weeks` | | cuts the season into terms of that many weeks, each with its own repeating week |
 | `closed 2027-11-26 to 2027-11-28 08:00-18:00 for Cup` | + | a closure, at those times on each date. Only the first date is needed |
 
 | A line for a group | | Meaning |

@@ -30,7 +30,7 @@ fn main() -> u8 {
     )
   }
 
-  repeated = plan.repeat_week(week.build(rink, week.usual_effort))
+  repeated = plan.repeat_weeks(week.build(rink, week.usual_effort))
   completed = make_up.trade_for_better_hours(rink, make_up.complete(rink, repeated))
   sections = Section.all.filter(section => options.only is none or options.only == section)
   output = sections.map(section => report.section_text(completed, section)).join("\n")

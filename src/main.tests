@@ -128,6 +128,7 @@ fn town_file(season: Str, lines: [Text]) -> Text {
 }
 
 const long_season = "2027-10-04 to 2028-03-19"
+const three_mondays = "open mon 06:00-07:00; open mon 18:00-19:00; open mon 21:30-22:30"
 const mites = "group Mites; activity hockey; ages 6-8; entitled 1 hour a week"
 
 fn expect_section(file: Str, section: Str, expected: Str) {
@@ -159,6 +160,135 @@ test "it gets none from children who couldn't skate at another time" with scenar
     Sled     10:00    29%   0:00     0%  10:00   100%       0:00
     """
   expect_section(sled_and(mites), "shares", shares)
+}
+
+const two_terms = """
+  REPEATING WEEK
+  Term 1: Wed 2027-10-06 to Tue 2027-10-19
+  Monday
+    17:45-18:00  ~ resurfacing
+    18:00-19:00  Bears
+  Tuesday
+    no sessions
+  Wednesday
+    no sessions
+  Thursday
+    no sessions
+  Friday
+    no sessions
+  Saturday
+    no sessions
+  Sunday
+    no sessions
+  Term 2: Wed 2027-10-20 to Tue 2027-10-26
+  Monday
+    17:45-18:00  ~ resurfacing
+    18:00-19:00  Bears
+  Tuesday
+    no sessions
+  Wednesday
+    no sessions
+  Thursday
+    no sessions
+  Friday
+    no sessions
+  Saturday
+    no sessions
+  Sunday
+    no sessions
+
+  SEASON
+  Wed 2027-10-06
+    no sessions
+  Thu 2027-10-07
+    no sessions
+  Fri 2027-10-08
+    no sessions
+  Sat 2027-10-09
+    no sessions
+  Sun 2027-10-10
+    no sessions
+  Mon 2027-10-11
+    17:45-18:00  ~ resurfacing
+    18:00-19:00  Bears
+  Tue 2027-10-12
+    no sessions
+  Wed 2027-10-13
+    no sessions
+  Thu 2027-10-14
+    00:00-24:00  ~ closed for Cup
+  Fri 2027-10-15
+    00:00-24:00  ~ closed for Cup
+  Sat 2027-10-16
+    00:00-24:00  ~ closed for Cup
+  Sun 2027-10-17
+    00:00-24:00  ~ closed for Cup
+  Mon 2027-10-18
+    00:00-24:00  ~ closed for Cup
+  Tue 2027-10-19
+    no sessions
+  Wed 2027-10-20
+    no sessions
+  Thu 2027-10-21
+    05:45-06:00  ~ resurfacing
+    06:00-07:00  Bears (replaces Mon 2027-10-18)
+  Fri 2027-10-22
+    no sessions
+  Sat 2027-10-23
+    no sessions
+  Sun 2027-10-24
+    no sessions
+  Mon 2027-10-25
+    17:45-18:00  ~ resurfacing
+    18:00-19:00  Bears
+  Tue 2027-10-26
+    no sessions
+
+  CANCELED SESSIONS
+  Mon 2027-10-18 18:00-19:00  Bears  closed for Cup  moved to Thu 2027-10-21 06:00-07:00
+
+  HOURS
+  Group  Entitled  Allotted  Shortfall  Half ice
+  Bears      3:00      3:00       0:00      0:00
+  Resurfacing takes 0:45, and compatible groups save 0:00.
+
+  SHARES
+  Group  All ice  Share  Prime  Share  Dawn  Share  Preferred
+  Bears     3:00   100%   2:00   100%  1:00   100%       0:00
+
+  """
+
+test "each term's week is printed, and a replacement may fall in another term" with scenarios {
+  file = town_file("2027-10-06 to 2027-10-26", [
+    "open mon 18:00-19:00; open thu 06:00-07:00; rotate every 2 weeks",
+    "closed 2027-10-14 to 2027-10-18 for Cup",
+    adults("Bears", "1 hour a week"),
+  ])
+  with_file(file, () => {
+    expect run_command("rink") == CommandResult { stdout: two_terms }
+  })
+}
+
+test "a single term has its line too" with scenarios {
+  heading = "WEEK\nTerm 1: Mon 2027-10-04 to Sun 2027-10-10\n"
+  with_file(small_file() + "\nrotate every {each(1, 2, 72057594037927936)} weeks", () => {
+    expect run_command("rink")
+      == CommandResult { stdout: "{small_week.replace("WEEK\n", heading)}\n{small_season}" }
+  })
+}
+
+test "a wrong rotation is reported with its line" with scenarios {
+  (rotation, line) =
+    each(("rotate every 0 weeks", 9), ("rotate every 4 weeks; rotate every 8 weeks", 10))
+  with_file(
+    town_file(long_season, [three_mondays, rotation, adults("Bears", "1 hour a week")]),
+    () => {
+      result = run_command("rink")
+      expect result.exit_code == 1
+        and result.stdout == ""
+        and result.stderr.contains("line {line}:")
+    },
+  )
 }
 
 test "each failure has its exit code" with scenarios {

@@ -24,7 +24,7 @@ type Offer { session: Occurrence, gain: F64, displaced: List<Occurrence> = [] }
 type Purpose = weekly | replacing(Size) | extra
 
 pub fn complete(rink: Rink, take plan: Plan) -> Plan {
-  claim identical(result.week, (old plan).week)
+  claim identical(result.weeks, (old plan).weeks)
 
   var search = Search(plan)
 

@@ -6,7 +6,7 @@ import ./week
 
 fn plan_for(lines: [Text]) -> Plan {
   rink = rink_with(lines)
-  complete(rink, plan.repeat_week(week.build(rink, 50)))
+  complete(rink, plan.repeat_weeks(week.build(rink, 50)))
 }
 
 fn Plan.shortfalls(self) -> List<Int> {
@@ -96,7 +96,7 @@ test "a long session takes its turn in place of two short ones" {
 // Plans 24 weeks.
 fn long_season(lines: [Text]) -> Plan {
   rink = rink_file.parse(file_with(lines).replace("2027-10-31", "2028-03-19"))
-  trade_for_better_hours(rink, complete(rink, plan.repeat_week(week.build(rink, 2))))
+  trade_for_better_hours(rink, complete(rink, plan.repeat_weeks(week.build(rink, 2))))
 }
 
 fn tallies_in_long_season(lines: [Text]) -> List<Tally> {
@@ -348,7 +348,7 @@ test "a distant replacement stays on the ice that was given up for it" {
     adults("B", "1 hour a week"),
     adults("C", "1 hour a season"),
   ])
-  var made = plan.repeat_week(week.build(rink, 50))
+  var made = plan.repeat_weeks(week.build(rink, 50))
   expect made.hand_over(Occurrence { at: 21, start: 1080, group: 0 }, to: 1)
   expect made.add_replacement(0, at: 21, start: 1080)
   expect made.add_extra(Occurrence { at: 21, start: 1140, group: 2 })
@@ -357,15 +357,15 @@ test "a distant replacement stays on the ice that was given up for it" {
 
 test "a session goes back to its own time, if a second hand-over makes room for it" {
   rink = rink_file.parse(towns.busy_town(15590).file())
-  made = complete(rink, plan.repeat_week(week.build(rink, 2)))
-  expect made.week.days[0][0] is Slot { start: 975, .. }
+  made = complete(rink, plan.repeat_weeks(week.build(rink, 2)))
+  expect made.weeks.by_term[0][0][0] is Slot { start: 975, .. }
   expect made.season.origin_of(Occurrence { at: 6, start: 975, group: 2 }) == :weekly
 }
 
 test "the search's running tallies are those of its season" (seed: u32) {
   set_time_limit(120s)
   rink = rink_file.parse(towns.busy_town(seed).file())
-  var search = Search(plan.repeat_week(week.build(rink, 2)))
+  var search = Search(plan.repeat_weeks(week.build(rink, 2)))
   for may_displace in [false, true] { _ = search.serve_neediest(rink, may_displace) }
   _ = search.withdraw_cancellations()
   _ = search.move_back(rink)

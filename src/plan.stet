@@ -1,11 +1,11 @@
-// Repeats the week over the season, and records each weekly session that doesn't take place.
+// Repeats each term's week over that term, and records each weekly session that doesn't take place.
 import time
 import ./day { Origin, Slot }
 import ./hours { Minute }
 import ./layout
 import ./rink { GroupId, Rink }
 import ./season { DayIndex, Occurrence, Season, day_at }
-import ./week { Week }
+import ./week { Weeks }
 
 pub type Cause =
   | closed(reason: Text?)
@@ -22,34 +22,35 @@ pub fn Cancellation.is_given_for(self, taken: Occurrence) -> Bool {
 
 // Only this module can change a plan, so its claims hold however replacements are found.
 pub type Plan {
-  pub readonly week: Week,
+  pub readonly weeks: Weeks,
   pub readonly season: Season,
   pub readonly cancellations: List<Cancellation>,
 }
-  claim identical(@season.rink, @week.rink)
+  claim identical(@season.rink, @weeks.rink)
 
-  // On every date, each session of the repeating week takes place or is listed, and never both.
+  // On every date, each session of its term's week takes place or is listed, and never both.
   claim every session: Occurrence {
     @season.times_booked(session, :weekly) + times_listed(@cancellations, session)
-      == times_planned(@week, session)
+      == times_planned(@weeks, session)
   }
 
   // Each move that's listed is booked, and each replacement that's booked is listed.
   claim every session: Occurrence, date: time.DayNumber {
     @season.times_booked(session, :replacing(date))
-      == times_moved(@cancellations, date - @week.rink.first_date, session)
+      == times_moved(@cancellations, date - @weeks.rink.first_date, session)
   }
 
   claim every canceled in @cancellations {
     if canceled.replacement is some(moved) { moved.group == canceled.session.group }
   }
 
-  claim every canceled in @cancellations { blames_a_real_closure(@week.rink, canceled) }
+  claim every canceled in @cancellations { blames_a_real_closure(@weeks.rink, canceled) }
 
-spec fn times_planned(week: Week, session: Occurrence) -> Int {
-  if session.at >= week.rink.day_count() { return 0 }
-  weekday = (week.rink.first_date + session.at + 3).floor_mod(7)
-  week.days[weekday].sum(slot => times_in(slot, session))
+spec fn times_planned(weeks: Weeks, session: Occurrence) -> Int {
+  if session.at >= weeks.rink.day_count() { return 0 }
+  weekday = (weeks.rink.first_date + session.at + 3).floor_mod(7)
+  term = if weeks.rink.rotation is some(count) { session.at / (7 * count) } else { 0 }
+  weeks.by_term[term][weekday].sum(slot => times_in(slot, session))
 }
 
 spec fn times_in(slot: Slot, session: Occurrence) -> Int {
@@ -82,38 +83,38 @@ spec fn are_new(rink: Rink, cancellations: [Cancellation]) -> Bool {
   }
 }
 
-pub fn repeat_week(week: Week) -> Plan {
-  claim identical(result.week, week)
+pub fn repeat_weeks(weeks: Weeks) -> Plan {
+  claim identical(result.weeks, weeks)
 
   var possible = List<Occurrence>(), cancellations = List<Cancellation>()
-  for at in 0..week.rink.day_count() {
-    invariant are_new(week.rink, cancellations)
+  for at in 0..weeks.rink.day_count() {
+    invariant are_new(weeks.rink, cancellations)
     invariant every session: Occurrence {
       possible.count_of(session) + times_listed(cancellations, session)
-        == if session.at < at { times_planned(week, session) } else { 0 }
+        == if session.at < at { times_planned(weeks, session) } else { 0 }
     }
 
-    (kept, closed) = split_by_closures(week, at)
+    (kept, closed) = split_by_closures(weeks, at)
     possible.append(kept)
     cancellations.append(closed)
   }
 
-  (season, left_out) = book_entitled(week.rink, possible)
-  Plan { week, season, cancellations: cancellations + left_out }
+  (season, left_out) = book_entitled(weeks.rink, possible)
+  Plan { weeks, season, cancellations: cancellations + left_out }
 }
 
 // Returns the date's weekly sessions that can still take place, and those that can't.
-fn split_by_closures(week: Week, at: DayIndex) -> (List<Occurrence>, List<Cancellation>) {
-  require at < week.rink.day_count()
-  claim are_new(week.rink, result.1)
+fn split_by_closures(weeks: Weeks, at: DayIndex) -> (List<Occurrence>, List<Cancellation>) {
+  require at < weeks.rink.day_count()
+  claim are_new(weeks.rink, result.1)
   claim every each: Occurrence {
     result.0.count_of(each) + times_listed(result.1, each)
-      == if each.at == at { times_planned(week, each) } else { 0 }
+      == if each.at == at { times_planned(weeks, each) } else { 0 }
   }
 
-  rink = week.rink
+  rink = weeks.rink
   day = day_at(rink, at)
-  usual = week.days[day.weekday]
+  usual = weeks.by_term[rink.term_of(at)][day.weekday]
   var slots = List<Slot>(), possible = List<Occurrence>(), canceled = List<Cancellation>()
   for i, slot in usual {
     invariant every each: Occurrence {

@@ -3,7 +3,7 @@ import ./fixtures { adults, rink_with }
 // The group's only hour is on Mondays, from 10:00.
 fn cancellations_for(entitled: Str, closure: Str) -> List<(DayIndex, Cause)> {
   rink = rink_with(["open mon 10:00-11:00", closure, adults("A", entitled)])
-  plan = repeat_week(week.build(rink, 0))
+  plan = repeat_weeks(week.build(rink, 0))
   expect plan.season.account(0).allotted == 60 * (4 - plan.cancellations.size)
   plan.cancellations.map(canceled => (canceled.session.at, canceled.cause))
 }
@@ -31,7 +31,7 @@ test "a session is canceled when the short one that let it skip resurfacing is l
     adults("B", "30 minutes a season", "session 10 minutes; available mon 11:00-11:10", "b"),
     adults("C", "30 minutes a week", "session 30 minutes; available mon 11:10-11:40", "c"),
   ])
-  plan = repeat_week(week.build(rink, 50))
+  plan = repeat_weeks(week.build(rink, 50))
   expect plan.cancellations.map(canceled => (canceled.session, canceled.cause)) == [
     (Occurrence { at: 7, start: 660, group: 1 }, :beyond_entitlement),
     (Occurrence { at: 7, start: 670, group: 2 }, :no_time_to_resurface),

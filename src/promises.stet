@@ -4,7 +4,7 @@ import ./hours { Weekday }
 import ./ice_rules { keeps_rules }
 import ./rink { Rink }
 import ./season { Season }
-import ./week { Week }
+import ./week { Weeks }
 
 // Each promise below is about a day that keeps the rules. Every date of a season is one, with the
 // weekday that the calendar gives it. Day 0 is January 1, 1970, which was a Thursday.
@@ -16,9 +16,10 @@ pub proof fn every_date_is_covered(season: Season, at: Size) {
   claim keeps_rules(season.rink, Day { weekday: (date + 3).floor_mod(7), date }, season.days[at])
 }
 
-// So is every day of a repeating week.
-pub proof fn every_weekday_is_covered(week: Week, weekday: Weekday) {
-  claim keeps_rules(week.rink, Day { weekday, date: none }, week.days[weekday])
+// So is every day of every term's week.
+pub proof fn every_weekday_is_covered(weeks: Weeks, term: Size, weekday: Weekday) {
+  require term < weeks.by_term.size
+  claim keeps_rules(weeks.rink, Day { weekday, date: none }, weeks.by_term[term][weekday])
 }
 
 // Every minute that a group skates is one that its youngest child is allowed, that it can come, and

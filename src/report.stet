@@ -8,7 +8,7 @@ import ./notation { amount_text, date_text, span_text }
 import ./plan { Cancellation, Plan }
 import ./rink { Group, GroupId, Rink }
 import ./season { Occurrence, Season, day_at }
-import ./week { Week }
+import ./week { Weeks }
 
 pub table Section | title: Str {
   week            | "REPEATING WEEK"
@@ -20,7 +20,7 @@ pub table Section | title: Str {
 
 pub fn section_text(plan: Plan, section: Section) -> Text {
   body = match section {
-    :week => week_text(plan.week)
+    :week => weeks_text(plan.weeks)
     :season => season_text(plan.season)
     :canceled => canceled_text(plan.season.rink, plan.cancellations)
     :hours => hours_text(plan.season)
@@ -30,10 +30,18 @@ pub fn section_text(plan: Plan, section: Section) -> Text {
   "{section.title}\n{body}"
 }
 
-fn week_text(week: Week) -> Text {
+fn weeks_text(weeks: Weeks) -> Text {
+  rink = weeks.rink
   var text = ""
-  for weekday, slots in week.days {
-    text += "{weekday_names[weekday]}\n" + day_text(week.rink, Day.weekly(weekday), slots)
+  for term, days in weeks.by_term {
+    if rink.rotation is not none {
+      (first, last) = rink.dates_of(term)
+      text += "Term {term + 1}: {date_text(first)} to {date_text(last)}\n"
+    }
+
+    for weekday, slots in days {
+      text += "{weekday_names[weekday]}\n" + day_text(rink, Day.weekly(weekday), slots)
+    }
   }
 
   text

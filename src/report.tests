@@ -17,7 +17,8 @@ type Row { session: Booking, cause: Text, moved_to: Booking? }
 
 type Audit {
   town: Town,
-  week: List<PrintedDay>,
+  week: List<PrintedDay>,  // seven days for each term
+  week_section: Text,
   dates: List<PrintedDay>,
   canceled: List<Row>,
   hours: Text,
@@ -26,14 +27,15 @@ type Audit {
 
 fn plan_before_trades(town: Town) -> Plan {
   rink = rink_file.parse(town.file())
-  make_up.complete(rink, plan.repeat_week(week.build(rink, 2)))
+  make_up.complete(rink, plan.repeat_weeks(week.build(rink, 2)))
 }
 
 fn Audit.new(town: Town, made: Plan) -> Audit {
   dates = read_days(section_text(made, :season))
   Audit {
     town,
-    week: read_days(section_text(made, :week)),
+    week: read_days(section_text(made, :week)).filter(day => not day.heading.starts_with("Term")),
+    week_section: section_text(made, :week),
     canceled: read_rows(section_text(made, :canceled), dates),
     dates,
     hours: section_text(made, :hours),
@@ -100,10 +102,12 @@ fn Line.is_weekly(self) -> Bool { @club is not none and @notes is "" | " (half i
 fn PrintedDay.sessions(self) -> List<Line> { @lines.filter(line => line.club is not none) }
 
 fn Audit.check_week(self) {
-  expect @week.map(printed => printed.heading).join(" ")
-    == "Monday Tuesday Wednesday Thursday Friday Saturday Sunday"
-  for weekday, printed in @week { @town.audit_day(weekday, [], printed) }
-  expect @week == read_days(section_text(plan_before_trades(Town { ..@town, events: [] }), :week))
+  days = "Monday Tuesday Wednesday Thursday Friday Saturday Sunday"
+  terms = @town.term_headings().map(heading => "{heading} {days}")
+  expect read_days(@week_section).map(printed => printed.heading).join(" ")
+    == if terms.is_empty() { days } else { terms.join(" ") }
+  for at, printed in @week { @town.audit_day(at % 7, [], printed) }
+  expect @week_section == section_text(plan_before_trades(Town { ..@town, events: [] }), :week)
 }
 
 fn Audit.check_dates(self) {
@@ -220,7 +224,7 @@ fn Audit.check_shares(self) {
 
 // Returns the sessions that the repeating week puts on a date.
 fn Audit.usual(self, day: Int) -> List<Booking> {
-  @week[@town.weekday(day)].lines.filter_map(line => Booking {
+  @week[7 * @town.term(day) + @town.weekday(day)].lines.filter_map(line => Booking {
     day,
     start: line.start,
     end: line.end,
@@ -607,6 +611,12 @@ test "the printed report keeps every rule" (town: Town) {
 test "so does the report for a busy town" (seed: u32) {
   set_time_limit(120s)
   audit_town(towns.busy_town(seed))
+}
+
+test "so does the report for a town that rotates" (seed: u32, has_small_clubs: Bool) {
+  set_time_limit(120s)
+  town = if has_small_clubs { towns.town_with_small_clubs(seed) } else { towns.busy_town(seed) }
+  audit_town(town.rotating(seed))
 }
 
 test "so does the report for a town with small clubs" (seed: u32) {

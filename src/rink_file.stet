@@ -3,7 +3,7 @@ import time
 import unicode
 import ./hours { Hours, Length, minutes_per_day, whole_day }
 import ./notation { Mistake, expected, first_word, read_dates, read_hours, read_minutes }
-import ./rink { ActivityId, AgeRule, Closure, Group, GroupId, Rink }
+import ./rink { ActivityId, AgeRule, Closure, Group, GroupId, Rink, WeekCount }
 
 // `line` is none if the problem is with the file as a whole.
 pub data FileError { line: Int?, message: Text }
@@ -12,7 +12,7 @@ const required_for_rink: List<Text> = ["season", "open", "prime", "dawn", "under
 const required_for_group: List<Text> = ["activity", "ages", "entitled"]
 
 const given_once: List<Text> = [
-  "season", "resurfacing", "wear", "activity", "ages", "entitled", "session",
+  "season", "resurfacing", "wear", "rotate", "activity", "ages", "entitled", "session",
 ]
 
 // A name that can't be looked up until the whole file has been read.
@@ -37,6 +37,7 @@ type Draft {
   seen: Set<Text> = Set(),
   first_date: time.DayNumber = 0,
   last_date: time.DayNumber = 0,
+  rotation: WeekCount? = none,
   open: Hours = Hours(),
   prime: Hours = Hours(),
   dawn: Hours = Hours(),
@@ -105,6 +106,7 @@ fn Draft.read_setting(edit self, line: Int, keyword: Str, rest: Str) {
       @first_date = first
       @last_date = last
     }
+    "rotate" => @rotation = read_rotation(rest)
     "open" => read_hours(rest, edit @open)
     "prime" => read_hours(rest, edit @prime)
     "dawn" => read_hours(rest, edit @dawn)
@@ -164,6 +166,13 @@ fn read_length(text: Str) -> Length {
   Length.of(read_minutes(text)) else fail expected("1 minute to 24 hours", text)
 }
 
+// Reads "every 8 weeks".
+fn read_rotation(text: Str) -> WeekCount {
+  mistake = expected("a whole number of weeks from 1 up, such as every 8 weeks", text)
+  ["every", count, "week" | "weeks"] = text.words().list() else fail mistake
+  WeekCount.of(count.parse_digits(10) else fail mistake) else fail mistake
+}
+
 // Reads "DATE [to DATE] [TIMES] [for REASON]".
 fn read_closure(text: Str) -> Closure {
   (first, last, rest) = read_dates(text)
@@ -187,6 +196,7 @@ fn Draft.finish(self) -> Rink {
   Rink {
     first_date: @first_date,
     last_date: @last_date,
+    rotation: @rotation,
     open: @open,
     prime: @prime,
     dawn: @dawn,

@@ -12,6 +12,7 @@ const settings = """
 
 const everything = settings + """
   wear 2 hours
+  rotate every 8 weeks
   under 9 sat 07:00-08:00
   compatible Figure then hockey
 
@@ -35,6 +36,7 @@ const everything = settings + """
 test "every kind of line is read" {
   found = parse(each(everything, "\u{feff}" + everything.replace("\n", "\r\n")))
   expect (found.day_count(), found.resurfacing, found.wear_limit) == (14, 15, 120)
+  expect found.rotation == 8
   expect found.open == Hours.daily(Span { start: 360, end: 1320 })
   expect found.dawn == Hours.daily(Span { start: 360, end: 450 })
   expect found.prime.covers(4, 1020, 1260) and not found.prime.covers(5, 1020, 1260)
@@ -88,6 +90,25 @@ test "a mistake is reported with its line" {
     == "7: too many hours to count"
   expect complaint(group + "entitled 1 hour a week\nshares with B")
     == `11: there's no group named "B"`
+}
+
+test "a rotation is given once, in whole weeks from 1 up" {
+  expect complaint("rotate every {each("1 week", "1 weeks", "2 week", "72057594037927936 weeks")}")
+    == "none"
+  expect complaint("rotate every 4 weeks\nrotate every 8 weeks") == `8: "rotate" is given twice`
+
+  wrong = each(
+    "every 0 weeks",
+    "every -1 weeks",
+    "every 1.5 weeks",
+    "every week",
+    "every 8",
+    "8 weeks",
+    "every 8 days",
+    "every 8 weeks or so",
+  )
+  expect complaint("rotate {wrong}")
+    == "7: expected a whole number of weeks from 1 up, such as every 8 weeks, but found \"{wrong}\""
 }
 
 test "children's hours can't be left out" {

@@ -31,6 +31,7 @@ pub data Town {
   children: Choice,
   resurfacing: Choice,
   has_second_pair: Bool,
+  rotates_every: WideChoice = 0,  // weeks, or 0 if it doesn't rotate
 }
 
 // The same minutes on each weekday from `first` to `last`, which may run past Sunday.
@@ -107,6 +108,21 @@ fn Town.date(self, day: Int) -> time.Date {
 // Here and below, `day` counts from the season's first.
 pub fn Town.weekday(self, day: Int) -> Int { (@first_weekday + day) % 7 }
 pub fn Town.heading(self, day: Int) -> Text { "{day_names[@weekday(day)]} {@date(day)}" }
+
+pub fn Town.term(self, day: Int) -> Int {
+  if @rotates_every == 0 { 0 } else { day / 7 / @rotates_every }
+}
+
+// A town that doesn't rotate has none.
+pub fn Town.term_headings(self) -> List<Text> {
+  if @rotates_every == 0 { return [] }
+  List
+    .filled_by(@day_count(), day => day)
+    .chunks_by(day => @term(day))
+    .map(
+      days => "Term {@term(days[0]) + 1}: {@heading(days[0])} to {@heading(days[days.size - 1])}"
+    )
+}
 
 // Returns an event's first day and its last. Either may be outside the season.
 fn Town.days_of(self, event: Event) -> (Int, Int) {
@@ -203,6 +219,7 @@ pub fn Town.file(self) -> Text {
   var text = "season {@date(0)} to {@date(@day_count() - 1)}\n"
   text += lines_for("open", @open()) + lines_for("prime", prime) + lines_for("dawn", dawn)
   text += "resurfacing {@pause()} minutes\nwear 2 hours\n"
+  if @rotates_every > 0 { text += "rotate every {@rotates_every} weeks\n" }
   for (age, hours) in @age_rules() { text += lines_for("under {age}", hours) }
   for (earlier, later) in @compatible() { text += "compatible a{earlier} then a{later}\n" }
   for event in @events {
@@ -267,6 +284,11 @@ pub fn town_with_small_clubs(seed: u32) -> Town {
   }
 
   town
+}
+
+// It has several terms, and the last is often shorter.
+pub fn Town.rotating(self, seed: u32) -> Town {
+  Town { ..self, length: [0, 1, 5, 6][seed % 4], rotates_every: [1, 1, 2][seed % 3] }
 }
 
 fn any_club(edit rng: random.Rng) -> Club {

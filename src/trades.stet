@@ -20,7 +20,7 @@ type Move { from: Occurrence, to: Occurrence }
 type Trade { moves: List<Move> = [], days: Map<DayIndex, List<Slot>> = Map(), tallies: List<Tally> }
 
 pub fn trade_for_better_hours(rink: Rink, take plan: Plan) -> Plan {
-  claim identical(result.week, (old plan).week)
+  claim identical(result.weeks, (old plan).weeks)
 
   var search = Search(plan)
 
@@ -38,7 +38,7 @@ pub fn trade_for_better_hours(rink: Rink, take plan: Plan) -> Plan {
 fn Search.serve_small_groups(edit self, rink: Rink) -> Bool {
   var has_traded = false
   var waiting: List<GroupId> = List.filled_by(rink.groups.size, id => id)
-  waiting.retain(id => not @plan.week.has_place_for(id) and @tallies[id].minutes > 0)
+  waiting.retain(id => not @plan.weeks.has_place_for(id) and @tallies[id].minutes > 0)
   loop {
     neediest = waiting.find_max_by(
       id => F64(@due(rink, id).missed_by(@tallies[id])) / F64(rink.groups[id].entitlement)
@@ -283,7 +283,7 @@ fn Search.is_fair(self, rink: Rink, trade: Trade, due: Due) -> Bool {
   id = trade.moves[0].from.group
   groups = trade.groups()
   gain = groups
-    .filter(each => not @plan.week.has_place_for(each))
+    .filter(each => not @plan.weeks.has_place_for(each))
     .sum(each => @gain_from(rink, trade, each))
   gain > fairness.least_gain
     and (not due.is_exceeded(@tallies[id], trade.tallies[id])

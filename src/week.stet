@@ -22,26 +22,30 @@ const seed = 1
 const first_tolerance = 100.0
 
 // The slots of each weekday, from Monday.
-pub type Week { pub readonly rink: Rink, pub readonly days: List<List<Slot>> }
-  claim is_legal_week(@rink, @days)
+pub type Week = List<List<Slot>>
+
+// A season that doesn't rotate has one term.
+pub type Weeks { pub readonly rink: Rink, pub readonly by_term: List<Week> }
+  claim @by_term.size == @rink.term_count()
+  claim every days in @by_term { is_legal_week(@rink, days) }
 
 spec fn is_legal_week(rink: Rink, days: [List<Slot>]) -> Bool {
   days.size == 7
     and every weekday: Weekday { keeps_rules(rink, Day.weekly(weekday), days[weekday]) }
 }
 
-pub fn Week.has_place_for(self, id: GroupId) -> Bool {
-  @days.any(slots => slots.any(slot => slot.has(id)))
+pub fn Weeks.has_place_for(self, id: GroupId) -> Bool {
+  @by_term.any(days => days.any(slots => slots.any(slot => slot.has(id))))
 }
 
 type Search {
-  days: List<List<Slot>>,
+  days: Week,
   weekdays: List<Weekday>,  // A very short season doesn't have all seven.
   targets: List<Int>,       // each group's minutes in a full week
   rng: random.Rng,
 }
 
-pub fn build(rink: Rink, effort: Size) -> Week {
+pub fn build(rink: Rink, effort: Size) -> Weeks {
   claim identical(result.rink, rink)
 
   weekdays = List.filled_by(min(rink.day_count(), 7), at => Day.on(rink.first_date + at).weekday)
@@ -59,7 +63,7 @@ pub fn build(rink: Rink, effort: Size) -> Week {
   }
 
   search.fill(rink, weekdays, lean: 0.0)
-  Week { rink, days: search.days }
+  Weeks { rink, by_term: List.filled(rink.term_count(), search.days) }
 }
 
 fn round_count(effort: Size, slots: Int) -> Int {

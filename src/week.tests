@@ -3,7 +3,7 @@ import ./fixtures { adults, rink_with }
 fn tallies_for(lines: [Text]) -> List<Tally> {
   rink = rink_with(lines)
   var tallies = List.filled(rink.groups.size, Tally {})
-  for weekday, slots in build(rink, 100).days {
+  for weekday, slots in build(rink, 100).by_term[0] {
     fairness.add_day(edit tallies, rink, weekday, slots)
   }
 
@@ -63,7 +63,7 @@ fn sessions_per_slot(open: Str, answer: Str) -> List<Size> {
     adults("A", "1 hour a week", "shares with B"),
     adults("B", "1 hour a week", answer),
   ])
-  build(rink, 100).days[0].map(slot => slot.sessions.size)
+  build(rink, 100).by_term[0][0].map(slot => slot.sessions.size)
 }
 
 test "groups share when both agree and it gains them something" {
@@ -79,11 +79,11 @@ test "a season's entitlement is rounded to whole weekly sessions" {
 
 test "a group's sessions go on different days, even if one day would suit it better" {
   rink = rink_with(["open mon-wed 10:00-14:00", adults("A", "3 hours a week", "prefers mon")])
-  expect build(rink, 100).days.map(slot => slot.size) == [1, 1, 1, 0, 0, 0, 0]
+  expect build(rink, 100).by_term[0].map(slot => slot.size) == [1, 1, 1, 0, 0, 0, 0]
 }
 
 test "a season of less than a week has its whole entitlement, on just its own weekdays" {
   long = rink_with(["open daily", adults("A", "4 hours a season")])
   rink = Rink { ..long, first_date: long.first_date + 2, last_date: long.first_date + 3 }
-  expect build(rink, 100).days.map(slot => slot.size) == [0, 0, 2, 2, 0, 0, 0]
+  expect build(rink, 100).by_term[0].map(slot => slot.size) == [0, 0, 2, 2, 0, 0, 0]
 }
