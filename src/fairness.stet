@@ -50,15 +50,17 @@ pub fn Tally.plus_session(
   }
 }
 
-pub fn Tally.minus(self, other: Tally) -> Tally {
+pub fn Tally.plus(self, other: Tally, times: Int) -> Tally {
   Tally {
-    minutes: @minutes - other.minutes,
-    prime: @prime - other.prime,
-    dawn: @dawn - other.dawn,
-    unwanted_dawn: @unwanted_dawn - other.unwanted_dawn,
-    preferred: @preferred - other.preferred,
+    minutes: @minutes + times * other.minutes,
+    prime: @prime + times * other.prime,
+    dawn: @dawn + times * other.dawn,
+    unwanted_dawn: @unwanted_dawn + times * other.unwanted_dawn,
+    preferred: @preferred + times * other.preferred,
   }
 }
+
+pub fn Tally.minus(self, other: Tally) -> Tally { @plus(other, -1) }
 
 // Adds a day's sessions to `tallies`, which has one for each group.
 pub fn add_day(edit tallies: [Tally], rink: Rink, weekday: Weekday, slots: [Slot]) {
@@ -81,11 +83,14 @@ pub fn season_tallies(season: Season) -> List<Tally> {
 pub fn group_score(rink: Rink, group: Group, tally: Tally, target: Int) -> F64 {
   if target == 0 { return 0.0 }
 
-  ice_value * F64(tally.minutes)
-    + ice_weight * benefit(tally.minutes, target)
+  ice_score(tally.minutes, target)
     + (if wants_prime(rink, group) { prime_weight * benefit(tally.prime, target) } else { 0.0 })
     + preference_weight * benefit(tally.preferred, target)
     - dawn_weight * burden(tally.unwanted_dawn, target)
+}
+
+pub fn ice_score(minutes: Int, target: Int) -> F64 {
+  ice_value * F64(minutes) + ice_weight * benefit(minutes, target)
 }
 
 // A group that only asks for quiet hours isn't pushed into prime time.
@@ -97,6 +102,51 @@ fn burden(minutes: Int, target: Int) -> F64 { F64(minutes) * F64(minutes) / F64(
 
 // This is the burden of missing all of the target, less the burden of what's still missing.
 fn benefit(minutes: Int, target: Int) -> F64 { 2.0 * F64(minutes) - burden(minutes, target) }
+
+// A group that shares in the season's weeks. `entitled` is its minutes in whole sessions.
+pub data Stake { id: GroupId, entitled: Int, wants_prime: Bool }
+
+pub fn Stake.new(rink: Rink, id: GroupId) -> Stake {
+  group = rink.groups[id]
+  entitled = group.entitlement / group.session * group.session
+  Stake { id, entitled, wants_prime: wants_prime(rink, group) }
+}
+
+// Returns whether the first tally has more ice, more prime time that's wanted, or less dawn.
+pub fn Stake.is_better(self, tally: Tally, other: Tally) -> Bool {
+  tally.minutes > other.minutes
+    or (@wants_prime and tally.prime > other.prime)
+    or tally.unwanted_dawn < other.unwanted_dawn
+}
+
+// Returns how far a season's prime time and dawn are from being in proportion to entitlement.
+// Unlike `group_score`, it doesn't favor a group for fitting more minutes into a good hour.
+pub fn imbalance(stakes: [Stake], tallies: [Tally]) -> F64 {
+  var prime = Spread {}, dawn = Spread {}
+  for stake in stakes {
+    tally = tallies[stake.id]
+
+    // Sessions beyond the entitlement will be left out evenly.
+    part = 1.0 / F64(max(tally.minutes, stake.entitled))
+    if stake.wants_prime { prime.add(F64(tally.prime) * part, F64(stake.entitled)) }
+    dawn.add(F64(tally.unwanted_dawn) * part, F64(stake.entitled))
+  }
+
+  prime_weight * prime.squared_distances() + dawn_weight * dawn.squared_distances()
+}
+
+// Adds up values, each with a weight, to find how far they are from their mean.
+type Spread { weight: F64 = 0.0, sum: F64 = 0.0, squares: F64 = 0.0 }
+
+fn Spread.add(edit self, value: F64, weight: F64) {
+  @weight += weight
+  @sum += weight * value
+  @squares += weight * value * value
+}
+
+fn Spread.squared_distances(self) -> F64 {
+  if @weight == 0.0 { 0.0 } else { @squares - @sum * @sum / @weight }
+}
 
 // Scores how a day is arranged, whatever its hours. It's never above zero.
 pub fn day_score(rink: Rink, slots: [Slot]) -> F64 {

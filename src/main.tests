@@ -277,6 +277,49 @@ test "a single term has its line too" with scenarios {
   })
 }
 
+test "twelve teams that rotate get eight hours each of prime time and dawn" with scenarios {
+  set_time_limit(120s)
+  wish = "prefers weekdays 18:00-19:00"
+  teams = List.filled_by(
+    12,
+    n => "group Team {n + 1}; activity hockey; ages 14+; entitled 1 hour a week; {wish}",
+  )
+  open = "open mon-thu 06:00-07:00; open mon-thu 18:00-19:00; open mon-thu 21:30-22:30"
+  file = town_file(long_season, [open, "rotate every {each(1, 4, 8)} weeks", teams.join(";")])
+  rows = List.filled_by(
+    12,
+    n => "Team {n + 1}".pad_end(9) + "  24:00     8%   8:00     8%  8:00     8%       8:00",
+  )
+  heading = "SHARES\nGroup    All ice  Share  Prime  Share  Dawn  Share  Preferred\n"
+  expect_section(file, "shares", heading + rows.join("\n"))
+}
+
+test "young children keep to their hours while the others rotate" with scenarios {
+  file = town_file("2027-10-04 to 2027-11-28", [
+    "{three_mondays}; rotate every 2 weeks; {mites}",
+    adults("Bears", "1 hour a week"),
+    adults("Owls", "1 hour a week"),
+  ])
+  shares = """
+    SHARES
+    Group  All ice  Share  Prime  Share  Dawn  Share  Preferred
+    Mites     8:00    33%   8:00   100%  0:00     0%       0:00
+    Bears     8:00    33%   0:00     0%  4:00    50%       0:00
+    Owls      8:00    33%   0:00     0%  4:00    50%       0:00
+    """
+  expect_section(file, "shares", shares)
+}
+
+test "a new time in a new term isn't a cancellation" with scenarios {
+  file = town_file("2027-10-04 to 2027-10-24", [
+    "{three_mondays}; rotate every 1 week",
+    adults("Bears", "1 hour a week"),
+    adults("Owls", "1 hour a week"),
+    adults("Foxes", "1 hour a week"),
+  ])
+  expect_section(file, "canceled", "CANCELED SESSIONS\nnone")
+}
+
 test "a wrong rotation is reported with its line" with scenarios {
   (rotation, line) =
     each(("rotate every 0 weeks", 9), ("rotate every 4 weeks; rotate every 8 weeks", 10))

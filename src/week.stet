@@ -1,9 +1,11 @@
 // Builds the repeating week. Each round of the search takes some sessions off two days and puts
 // them back where they do most good. Early rounds may keep a worse week, to get out of dead ends.
+part rotation
+
 import random
 import ./day { Day, Session, Slot }
-import ./fairness { Tally }
-import ./hours { Weekday }
+import ./fairness { Stake, Tally, ice_score, imbalance, least_gain }
+import ./hours { Minute, Weekday }
 import ./ice_rules { keeps_rules }
 import ./layout
 import ./placement { Placement, Request }
@@ -63,7 +65,7 @@ pub fn build(rink: Rink, effort: Size) -> Weeks {
   }
 
   search.fill(rink, weekdays, lean: 0.0)
-  Weeks { rink, by_term: List.filled(rink.term_count(), search.days) }
+  Weeks { rink, by_term: rotate(rink, search) }
 }
 
 fn round_count(effort: Size, slots: Int) -> Int {

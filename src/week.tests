@@ -1,4 +1,7 @@
-import ./fixtures { adults, rink_with }
+import ./fixtures { adults, file_with, rink_with }
+import ./make_up
+import ./plan
+import ./rink_file
 
 fn tallies_for(lines: [Text]) -> List<Tally> {
   rink = rink_with(lines)
@@ -86,4 +89,76 @@ test "a season of less than a week has its whole entitlement, on just its own we
   long = rink_with(["open daily", adults("A", "4 hours a season")])
   rink = Rink { ..long, first_date: long.first_date + 2, last_date: long.first_date + 3 }
   expect build(rink, 100).by_term[0].map(slot => slot.size) == [0, 0, 2, 2, 0, 0, 0]
+}
+
+// Builds the weeks for a season of 24.
+fn rotating(every_weeks: Int, lines: [Text]) -> Weeks {
+  file = file_with(lines).replace("2027-10-31", "2028-03-19")
+  build(rink_file.parse("rotate every {every_weeks} weeks\n{file}"), 200)
+}
+
+fn Weeks.season_tallies(self) -> List<Tally> {
+  fairness.season_tallies(make_up.complete(@rink, plan.repeat_weeks(self)).season)
+}
+
+// Returns each group's hours of prime time and of dawn in the whole season.
+fn Weeks.prime_and_dawn(self) -> List<(Int, Int)> {
+  @season_tallies().map(tally => (tally.prime / 60, tally.dawn / 60))
+}
+
+test "terms share prime time and dawn in proportion to entitlement" {
+  weeks = rotating(each(1, 2, 6), [
+    "open mon 18:00-19:00; open tue 06:00-07:00; open wed-thu 10:00-11:00",
+    adults("Large", "3 hours a week"),
+    adults("Small", "1 hour a week", "prefers mon 18:00-19:00"),
+  ])
+  expect weeks.prime_and_dawn() == [(18, 18), (6, 6)]
+}
+
+test "they do so for groups whose sessions differ in length" {
+  weeks = rotating(1, [
+    "open mon 18:00-19:30; open tue 10:00-11:30",
+    adults("Long", "90 minutes a week", "session 90 minutes"),
+    adults("Short", "1 hour a week"),
+  ])
+  expect weeks.prime_and_dawn() == [(18, 0), (12, 0)]
+}
+
+test "a short last term counts for less" {
+  weeks = rotating(10, [
+    "open mon 18:00-19:00; open tue 10:00-11:00; open wed 10:00-11:00",
+    adults("A", "1 hour a week"),
+    adults("B", "1 hour a week"),
+    adults("C", "1 hour a week"),
+  ])
+  expect weeks.prime_and_dawn().sorted() == [(4, 0), (10, 0), (10, 0)]
+}
+
+test "a group's extra sessions count toward its part" {
+  weeks = rotating(1, [
+    "open mon 18:00-19:00; open tue-wed 06:00-07:00",
+    adults("More", "34 hours a season"),
+    adults("Less", "1 hour a week"),
+  ])
+  expect weeks.prime_and_dawn() == [(14, 20), (10, 14)]
+}
+
+test "a group that asks for dawn keeps it" {
+  weeks = rotating(4, [
+    "open mon 18:00-19:00; open tue 06:00-07:00; open wed 10:00-11:00",
+    adults("Larks", "1 hour a week", "prefers daily 06:00-07:00"),
+    adults("A", "1 hour a week"),
+    adults("B", "1 hour a week"),
+  ])
+  expect weeks.prime_and_dawn() == [(0, 24), (12, 0), (12, 0)]
+}
+
+test "no group gets two sessions on one day for the sake of rotating" {
+  weeks = rotating(4, [
+    "open mon 18:00-19:00; open mon 06:00-07:00; open tue 10:00-11:00",
+    adults("Twice", "2 hours a week"),
+    adults("Once", "1 hour a week"),
+  ])
+  expect weeks.by_term.all(days => days[1][0].has(0))
+  expect weeks.prime_and_dawn() == [(12, 12), (12, 12)]
 }

@@ -1,0 +1,244 @@
+// Varies the week from term to term. Every term begins with the week that a season of one term
+// would have, and a change is kept only if it makes the whole season fairer.
+part of week
+
+// A session of a term's week.
+type Spot { weekday: Weekday, start: Minute, group: GroupId }
+
+// `dates` has how many of each weekday there are in the term. `weekly` has each group's tally for
+// one week, and `total` for the whole term.
+type Term { days: Week, dates: List<Int>, weekly: List<Tally>, total: List<Tally> }
+
+// `search` is where changes are tried, and `tallies` are for the season. `ice` has each group's
+// weekly minutes times the days that it has them, so that no weekday gains by coming once more.
+type Rotation {
+  search: Search,
+  terms: List<Term>,
+  tallies: List<Tally>,
+  ice: List<Int>,
+  stakes: List<Stake>,
+}
+
+// The taker's group would like the giver's time. `gain` supposes that they just change places.
+type Exchange { taker: Spot, giver: Spot, gain: F64 }
+
+fn rotate(rink: Rink, take search: Search) -> List<Week> {
+  if rink.term_count() == 1 { return [search.days] }
+  var rotation = Rotation(rink, search)
+  rotation.exchange_all(rink)
+  rotation.terms.map(term => term.days)
+}
+
+fn Term.new(rink: Rink, take days: Week, dates: [Int]) -> Term {
+  var weekly = List.filled(rink.groups.size, Tally {}), total = copy weekly
+  for spot in spots_in(days) {
+    own = spot.tally(rink)
+    weekly[spot.group] = weekly[spot.group].plus(own, 1)
+    total[spot.group] = total[spot.group].plus(own, dates[spot.weekday])
+  }
+
+  Term { days, dates, weekly, total }
+}
+
+fn spots_in(days: Week) -> List<Spot> {
+  var spots = List<Spot>()
+  for weekday, slots in days {
+    for slot in slots {
+      for session in slot.sessions {
+        spots.push(Spot { weekday, start: slot.start, group: session.group })
+      }
+    }
+  }
+
+  spots
+}
+
+fn Spot.tally(self, rink: Rink) -> Tally {
+  Tally {}.plus_session(rink, rink.groups[@group], @weekday, @start)
+}
+
+fn Rotation.new(rink: Rink, take search: Search) -> Rotation {
+  terms = List.filled_by(rink.term_count(), term => {
+    (first, last) = rink.dates_of(term)
+    var dates = List.filled(7, 0)
+    for date in first..=last { dates[Day.on(date).weekday] += 1 }
+    Term(rink, search.days, dates)
+  })
+
+  weekly = terms[0].weekly
+  var tallies = List.filled(rink.groups.size, Tally {}), stakes = List<Stake>()
+  for id, group in rink.groups {
+    for term in terms { tallies[id] = tallies[id].plus(term.total[id], 1) }
+    if search.targets[id] == 0 { continue }
+    stakes.push(Stake(rink, id))
+
+    // Time that the weeks don't cover will be in extra sessions, on the best ice that's left.
+    extras = max(group.entitlement - tallies[id].minutes, 0) / group.session
+    request = Request {
+      session: Session(rink, id, :extra),
+      tally: weekly[id],
+      target: group.entitlement,
+    }
+
+    (weekday, found) = search.best_place(rink, copy search.weekdays, request, 0.0) else continue
+    tallies[id] =
+      tallies[id].plus(Spot { weekday, start: found.start, group: id }.tally(rink), extras)
+  }
+
+  ice = weekly.map(tally => tally.minutes * rink.day_count())
+  Rotation { search, terms, tallies, ice, stakes }
+}
+
+// Starts a change to this term's week. The last term may be too short to have every weekday.
+fn Rotation.begin(edit self, at: Size) {
+  @search.days = @terms[at].days
+  @search.weekdays = List.filled_by(7, weekday => weekday)
+  @search.weekdays.retain(weekday => @terms[at].dates[weekday] > 0)
+}
+
+// Returns the term as the change would leave it, unless more sessions would fall on a day that
+// their group already skates.
+fn Rotation.draft(self, rink: Rink, at: Size) -> Term? {
+  next = Term(rink, @search.days, @terms[at].dates)
+  if next.repeats() <= @terms[at].repeats() { next } else { none }
+}
+
+fn Rotation.adopt(edit self, at: Size, take next: Term) {
+  @tallies = @tallies_with(at, next)
+  for id in 0..@ice.size { @ice[id] = @ice_with(at, next, id) }
+  @terms[at] = next
+}
+
+fn Rotation.tallies_with(self, at: Size, next: Term) -> List<Tally> {
+  List.filled_by(
+    @tallies.size,
+    id => @tallies[id].minus(@terms[at].total[id]).plus(next.total[id], 1),
+  )
+}
+
+fn Rotation.ice_with(self, at: Size, next: Term, id: GroupId) -> Int {
+  @ice[id] + (next.weekly[id].minutes - @terms[at].weekly[id].minutes) * next.dates.sum()
+}
+
+// Returns the points by which the season would be fairer with this in place of a term. Preferred
+// hours and resurfacing don't count, so they can't keep the shares from coming out even.
+fn Rotation.gain(self, rink: Rink, at: Size, next: Term) -> F64 {
+  var gain = imbalance(@stakes, @tallies) - imbalance(@stakes, @tallies_with(at, next))
+  for id, group in rink.groups {
+    (before, after) = (@ice[id], @ice_with(at, next, id))
+    if before == after { continue }
+    target = max(7 * group.entitlement, @search.targets[id] * rink.day_count())
+    gain += (ice_score(after, target) - ice_score(before, target)) / 7.0
+  }
+
+  gain
+}
+
+// Counts the sessions that aren't their group's first of the day.
+fn Term.repeats(self) -> Int {
+  spots = spots_in(@days)
+  spots.size - Set.of(spots.map(spot => (spot.weekday, spot.group))).size
+}
+
+// Returns whether any group has more ice, more prime time or less dawn in this week than the other.
+fn Term.helps_anyone(self, other: Term, stakes: [Stake]) -> Bool {
+  stakes.any(stake => stake.is_better(@weekly[stake.id], other.weekly[stake.id]))
+}
+
+// Goes round the terms until no exchange is left that makes the season fairer.
+fn Rotation.exchange_all(edit self, rink: Rink) {
+  var has_changed = true
+  while has_changed {
+    has_changed = false
+    for at in 0..@terms.size {
+      if @exchange_in(rink, at, @exchanges(rink, at, _ => true)) { has_changed = true }
+    }
+  }
+}
+
+// Returns the term's exchanges that involve a chosen group, with the best first.
+fn Rotation.exchanges(
+  self,
+  rink: Rink,
+  at: Size,
+  is_chosen: fn(GroupId) -> Bool,
+) -> List<Exchange> {
+  dates = @terms[at].dates
+  spots = spots_in(@terms[at].days).filter(spot => dates[spot.weekday] > 0)
+  held = spots.map(spot => spot.tally(rink))
+  before = imbalance(@stakes, @tallies)
+  var exchanges = List<Exchange>(), tallies = copy @tallies
+  for i, taker in spots {
+    for j, giver in spots {
+      (a, b) = (taker.group, giver.group)
+      is_better = held[j].prime > 0 or held[i].unwanted_dawn > 0
+      if a == b or not is_better or not (is_chosen(a) or is_chosen(b)) { continue }
+      taken = Spot { ..giver, group: a }.tally(rink)
+      if taken.prime <= held[i].prime and taken.unwanted_dawn >= held[i].unwanted_dawn { continue }
+      left = Spot { ..taker, group: b }.tally(rink)
+      tallies[a] =
+        @tallies[a].plus(held[i], -dates[taker.weekday]).plus(taken, dates[giver.weekday])
+      tallies[b] = @tallies[b].plus(held[j], -dates[giver.weekday]).plus(left, dates[taker.weekday])
+      gain = before - imbalance(@stakes, tallies)
+      if gain > -least_gain { exchanges.push(Exchange { taker, giver, gain }) }
+      tallies[a] = @tallies[a]
+      tallies[b] = @tallies[b]
+    }
+  }
+
+  exchanges.sort_by(exchange => -exchange.gain)
+  exchanges
+}
+
+// Makes the best exchange that's possible, and others about as good between other groups. Lesser
+// ones wait, as they would move groups that already have their part. Returns whether it made any.
+fn Rotation.exchange_in(edit self, rink: Rink, at: Size, exchanges: [Exchange]) -> Bool {
+  var moved = Set<GroupId>(), worthwhile = least_gain
+  for exchange in exchanges {
+    if exchange.gain < worthwhile { break }
+    if moved.has(exchange.taker.group) or moved.has(exchange.giver.group) { continue }
+    next = @exchanged(rink, at, exchange) else continue
+    if @gain(rink, at, next) < least_gain { continue }
+    @adopt(at, next)
+    moved.extend([exchange.taker.group, exchange.giver.group])
+    worthwhile = max(worthwhile, exchange.gain / 2.0)
+  }
+
+  not moved.is_empty()
+}
+
+// The taker gets the best time on the giver's day, and then the giver the best that's left.
+fn Rotation.exchanged(edit self, rink: Rink, at: Size, exchange: Exchange) -> Term? {
+  Exchange { taker, giver, .. } = exchange
+  @begin(at)
+  weekly = @terms[at].weekly
+  is_done = @search.remove(rink, taker)
+    and @search.remove(rink, giver)
+    and @search.place(rink, [giver.weekday], taker, weekly[taker.group])
+    and @search.place(rink, copy @search.weekdays, giver, weekly[giver.group])
+  if not is_done { return none }
+  next = try @draft(rink, at)
+  if next.helps_anyone(@terms[at], @stakes) { next } else { none }
+}
+
+// Returns false if the day would break a rule without the session.
+fn Search.remove(edit self, rink: Rink, spot: Spot) -> Bool {
+  session = Session(rink, spot.group, :weekly)
+  day = Day.weekly(spot.weekday)
+  @days[spot.weekday] =
+    layout.without_session(rink, day, @days[spot.weekday], spot.start, session) else return false
+  true
+}
+
+// Finds a new time for a session that has been removed. `tally` is what its group had before that.
+fn Search.place(edit self, rink: Rink, weekdays: [Weekday], spot: Spot, tally: Tally) -> Bool {
+  request = Request {
+    session: Session(rink, spot.group, :weekly),
+    tally: tally.minus(spot.tally(rink)),
+    target: @targets[spot.group],
+  }
+
+  (weekday, found) = @best_place(rink, weekdays, request, 0.0) else return false
+  @days[weekday] = found.slots
+  true
+}
