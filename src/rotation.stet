@@ -153,7 +153,37 @@ fn Rotation.exchange_all(edit self, rink: Rink) {
     for at in 0..@terms.size {
       if @exchange_in(rink, at, @exchanges(rink, at, _ => true)) { has_changed = true }
     }
+
+    has_changed = has_changed or @exchange_twice(rink)
   }
+}
+
+// A group with too much and one with too little may have no term in which to change places. Then a
+// third can carry the difference: it takes it in one exchange, which gains nothing, and passes it
+// on in another. Returns whether it found such a pair.
+fn Rotation.exchange_twice(edit self, rink: Rink) -> Bool {
+  var tried = Set<(GroupId, GroupId, Int, Int)>()
+  for at in 0..@terms.size {
+    saved = @terms[at]
+    for first in @exchanges(rink, at, _ => true) {
+      if first.gain >= least_gain { continue }
+      next = @exchanged(rink, at, first) else continue
+      (a, b) = (first.taker.group, first.giver.group)
+      change = next.total[a].minus(saved.total[a])
+      if @gain(rink, at, next) < -least_gain / 2.0 { continue }
+      if not tried.add((a, b, change.prime, change.unwanted_dawn)) { continue }
+      @adopt(at, next)
+      for other in 0..@terms.size {
+        if @exchange_in(rink, other, @exchanges(rink, other, id => id == a or id == b)) {
+          return true
+        }
+      }
+
+      @adopt(at, saved)
+    }
+  }
+
+  false
 }
 
 // Returns the term's exchanges that involve a chosen group, with the best first.

@@ -1,4 +1,5 @@
 import ./fixtures { adults, file_with, rink_with }
+import ./hours { weekday_names }
 import ./make_up
 import ./plan
 import ./rink_file
@@ -161,4 +162,41 @@ test "no group gets two sessions on one day for the sake of rotating" {
   ])
   expect weeks.by_term.all(days => days[1][0].has(0))
   expect weeks.prime_and_dawn() == [(12, 12), (12, 12)]
+}
+
+// Returns lines for this many teams of an hour a week, with just enough ice of each kind.
+fn equal_teams(prime: Int, dawn: Int, plain: Int) -> List<Text> {
+  var lines: List<Text> = ["open sun 12:00-12:30"]  // A file needs some hours, even with no teams.
+  for (count, times) in [(prime, "18:00-19:00"), (dawn, "06:00-07:00"), (plain, "10:00-11:00")] {
+    for weekday in 0..count {
+      lines.push("open {weekday_names[weekday]} {times}")
+      lines.push(adults("Team {lines.size}", "1 hour a week"))
+    }
+  }
+
+  lines
+}
+
+fn expect_even_shares(every_weeks: Int, teams: [Text]) {
+  shares = rotating(every_weeks, teams).prime_and_dawn()
+  for one in shares {
+    expect shares.all(other => one.0 - other.0 <= every_weeks and one.1 - other.1 <= every_weeks)
+  }
+}
+
+type Few = Int where 0 <= it <= 5
+
+test "equal teams get the same prime time and dawn, to within one term" (
+  prime: Few,
+  dawn: Few,
+  plain: Few,
+  length: Few,
+) {
+  set_time_limit(120s)
+  expect_even_shares([2, 3, 4, 6, 8, 12][length], equal_teams(prime, dawn, plain))
+}
+
+test "they do so where a third team has to carry the difference" {
+  (every_weeks, prime, dawn, plain) = each((2, 2, 3, 1), (2, 3, 3, 1), (3, 4, 4, 3))
+  expect_even_shares(every_weeks, equal_teams(prime, dawn, plain))
 }
