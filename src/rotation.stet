@@ -2,6 +2,9 @@
 // would have, and a change is kept only if it makes the whole season fairer.
 part of week
 
+// More terms than this get no more rounds in all, since any of them can even out the season.
+const many_terms = 24
+
 // A session of a term's week.
 type Spot { weekday: Weekday, start: Minute, group: GroupId }
 
@@ -22,9 +25,17 @@ type Rotation {
 // The taker's group would like the giver's time. `gain` supposes that they just change places.
 type Exchange { taker: Spot, giver: Spot, gain: F64 }
 
-fn rotate(rink: Rink, take search: Search) -> List<Week> {
+fn rotate(rink: Rink, take search: Search, effort: Size) -> List<Week> {
   if rink.term_count() == 1 { return [search.days] }
   var rotation = Rotation(rink, search)
+  rotation.exchange_all(rink)
+
+  // Exchanges do most of the work, so this needs fewer rounds than building the week did.
+  rounds = round_count(effort, search.days.sum(slots => slots.size)) / 4
+  for round in 0..max(rounds, effort * min(rink.term_count(), many_terms)) {
+    rotation.try_change(rink, round % rink.term_count())
+  }
+
   rotation.exchange_all(rink)
   rotation.terms.map(term => term.days)
 }
@@ -249,6 +260,22 @@ fn Rotation.exchanged(edit self, rink: Rink, at: Size, exchange: Exchange) -> Te
   if not is_done { return none }
   next = try @draft(rink, at)
   if next.helps_anyone(@terms[at], @stakes) { next } else { none }
+}
+
+// Refills parts of two days at random. That finds what no exchange does, such as a long session in
+// place of two short ones, or a turn for a group that had no place.
+fn Rotation.try_change(edit self, rink: Rink, at: Size) {
+  @begin(at)
+  spots = spots_in(@search.days).filter(spot => @search.weekdays.has(spot.weekday))
+  for spot in @search.rng.sample(spots, min(spots.size, 2)) {
+    @search.remove_some(rink, spot.weekday)
+  }
+
+  @search.fill(rink, copy @search.weekdays, lean: 0.0)
+  next = @draft(rink, at) else return
+  if next.helps_anyone(@terms[at], @stakes) and @gain(rink, at, next) >= least_gain {
+    @adopt(at, next)
+  }
 }
 
 // Returns false if the day would break a rule without the session.

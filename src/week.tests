@@ -200,3 +200,19 @@ test "they do so where a third team has to carry the difference" {
   (every_weeks, prime, dawn, plain) = each((2, 2, 3, 1), (2, 3, 3, 1), (3, 4, 4, 3))
   expect_even_shares(every_weeks, equal_teams(prime, dawn, plain))
 }
+
+test "a long session takes its turn in prime time in place of two short ones" {
+  weeks = rotating(6, [
+    "open mon 18:00-20:00; open tue 10:00-12:00",
+    adults("Long", "2 hours a week", "session 2 hours"),
+    adults("A", "1 hour a week"),
+    adults("B", "1 hour a week"),
+  ])
+  expect weeks.prime_and_dawn() == [(24, 0), (12, 0), (12, 0)]
+}
+
+test "groups take turns to have a place, when there are too few" {
+  weeks = rotating(each(1, 4, 8), equal_teams(1, 1, 0) + [adults("Third", "1 hour a week")])
+  expect weeks.prime_and_dawn() == [(8, 8), (8, 8), (8, 8)]
+  expect make_up.complete(weeks.rink, plan.repeat_weeks(weeks)).cancellations.is_empty()
+}
