@@ -81,7 +81,9 @@ proposes: each booking is checked as it's made, and one that would break a rule 
 
 **Only tested:**
 - reading the file, and printing the report with its dates, shares and totals
-- that closures leave the repeating week alone
+- that closures leave each term's week alone
+- that the terms together share prime time and dawn evenly, and that a week differs from the one before
+  only to make them more even
 - that the ice is resurfaced no more than a day's order requires
 - that nobody is short while free ice would do, that free ice is used before another group's session,
   and that a replacement is within a week of its date when one fits there (NOTES.md has two exceptions)

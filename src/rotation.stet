@@ -22,11 +22,13 @@ type Rotation {
   stakes: List<Stake>,
 }
 
-// The taker's group would like the giver's time. `gain` supposes that they just change places.
-type Exchange { taker: Spot, giver: Spot, gain: F64 }
+// The taker's group would like the giver's time. `gain` supposes that they just change places, and
+// so does `preferred`, the minutes of preferred hours that they gain.
+type Exchange { taker: Spot, giver: Spot, gain: F64, preferred: Int }
 
 fn rotate(rink: Rink, take search: Search, effort: Size) -> List<Week> {
   if rink.term_count() == 1 { return [search.days] }
+  usual = search.days
   var rotation = Rotation(rink, search)
   rotation.exchange_all(rink)
 
@@ -37,6 +39,8 @@ fn rotate(rink: Rink, take search: Search, effort: Size) -> List<Week> {
   }
 
   rotation.exchange_all(rink)
+  rotation.put_like_terms_together(usual)
+  while rotation.undo_needless_changes(rink, usual) {}
   rotation.terms.map(term => term.days)
 }
 
@@ -221,13 +225,14 @@ fn Rotation.exchanges(
         @tallies[a].plus(held[i], -dates[taker.weekday]).plus(taken, dates[giver.weekday])
       tallies[b] = @tallies[b].plus(held[j], -dates[giver.weekday]).plus(left, dates[taker.weekday])
       gain = before - imbalance(@stakes, tallies)
-      if gain > -least_gain { exchanges.push(Exchange { taker, giver, gain }) }
+      preferred = taken.preferred + left.preferred - held[i].preferred - held[j].preferred
+      if gain > -least_gain { exchanges.push(Exchange { taker, giver, gain, preferred }) }
       tallies[a] = @tallies[a]
       tallies[b] = @tallies[b]
     }
   }
 
-  exchanges.sort_by(exchange => -exchange.gain)
+  exchanges.sort_by(exchange => (-(exchange.gain / least_gain).round(), -exchange.preferred))
   exchanges
 }
 
@@ -276,6 +281,103 @@ fn Rotation.try_change(edit self, rink: Rink, at: Size) {
   if next.helps_anyone(@terms[at], @stakes) and @gain(rink, at, next) >= least_gain {
     @adopt(at, next)
   }
+}
+
+// Terms of the same length can come in any order, so each is the one most like the one before.
+fn Rotation.put_like_terms_together(edit self, usual: Week) {
+  for at in 0..@terms.size {
+    previous = Set.of(spots_in(if at == 0 { usual } else { @terms[at - 1].days }))
+    nearest = @terms[at..].find_min_by(
+      term => (
+        term.dates != @terms[at].dates,
+        spots_in(term.days).count(spot => not previous.has(spot)),
+      )
+    )
+
+    @terms.swap(at, at + (nearest else panic("it has this term at least")))
+  }
+}
+
+// Gives groups back their times from the term before, wherever the season is no less fair for it.
+// The first term goes back toward the usual week. Returns whether it changed anything.
+fn Rotation.undo_needless_changes(edit self, rink: Rink, usual: Week) -> Bool {
+  var has_changed = false
+  for at in 0..@terms.size {
+    previous = if at == 0 { usual } else { @terms[at - 1].days }
+    if @terms[at].days == previous { continue }
+    @search.days = previous
+    if @keep_if_as_fair(rink, at) { has_changed = true }
+    for id in 0..rink.groups.size {
+      if @give_back(rink, at, previous, id) { has_changed = true }
+    }
+  }
+
+  has_changed
+}
+
+fn Rotation.keep_if_as_fair(edit self, rink: Rink, at: Size) -> Bool {
+  next = @draft(rink, at) else return false
+  if @gain(rink, at, next) <= -least_gain { return false }
+  @adopt(at, next)
+  true
+}
+
+// Tries to give a group all of its previous times, or else any one of them.
+fn Rotation.give_back(edit self, rink: Rink, at: Size, previous: Week, id: GroupId) -> Bool {
+  had = spots_in(previous).filter(spot => spot.group == id)
+  has = spots_in(@terms[at].days).filter(spot => spot.group == id)
+  (lost, gained) = (had.filter(spot => not has.has(spot)), has.filter(spot => not had.has(spot)))
+  if lost.is_empty() { return false }
+  if @try_returning(rink, at, previous, gained, lost) { return true }
+  for leaving in gained {
+    for returning in lost {
+      if @try_returning(rink, at, previous, [leaving], [returning]) { return true }
+    }
+  }
+
+  false
+}
+
+// Sessions that are new this term make way, and go to the best time that's left.
+fn Rotation.try_returning(
+  edit self,
+  rink: Rink,
+  at: Size,
+  previous: Week,
+  leaving: [Spot],
+  returning: [Spot],
+) -> Bool {
+  @begin(at)
+  for spot in leaving {
+    if not @search.remove(rink, spot) { return false }
+  }
+
+  kept = spots_in(previous)
+  var displaced = List<Spot>()
+  for spot in returning {
+    while not @search.add(rink, spot) {
+      nearest = spots_in(@search.days)
+          .filter(other => other.weekday == spot.weekday and not kept.has(other))
+          .min_by(other => (other.start - spot.start).abs())
+        else return false
+      if not @search.remove(rink, nearest) { return false }
+      displaced.push(nearest)
+    }
+  }
+
+  for spot in displaced {
+    _ = @search.place(rink, copy @search.weekdays, spot, @terms[at].weekly[spot.group])
+  }
+
+  @keep_if_as_fair(rink, at)
+}
+
+fn Search.add(edit self, rink: Rink, spot: Spot) -> Bool {
+  session = Session(rink, spot.group, :weekly)
+  day = Day.weekly(spot.weekday)
+  @days[spot.weekday] =
+    layout.with_session(rink, day, @days[spot.weekday], spot.start, session) else return false
+  true
 }
 
 // Returns false if the day would break a rule without the session.

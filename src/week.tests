@@ -216,3 +216,59 @@ test "groups take turns to have a place, when there are too few" {
   expect weeks.prime_and_dawn() == [(8, 8), (8, 8), (8, 8)]
   expect make_up.complete(weeks.rink, plan.repeat_weeks(weeks)).cancellations.is_empty()
 }
+
+test "a season that's fair already has the same week in every term as it has without rotating" {
+  lines = [
+    "open mon-tue 18:00-19:00; open wed-thu 06:00-07:00",
+    adults("A", "2 hours a week"),
+    adults("B", "2 hours a week", "prefers mon"),
+  ]
+  week = rotating(24, lines).by_term[0]
+  expect rotating(each(1, 5), lines).by_term.all(days => days == week)
+}
+
+test "two teams that take turns change places just once" {
+  expect rotating(each(1, 2, 4), equal_teams(1, 1, 0)).by_term.chunks_by(days => copy days).size
+    == 2
+}
+
+fn spots_of(days: Week, id: GroupId) -> List<Spot> {
+  spots_in(days).filter(spot => spot.group == id)
+}
+
+test "a club that has its part keeps its times while the teams rotate" {
+  club = [
+    "open fri 18:00-19:00; open sat 06:00-07:00; open sun 10:00-11:00",
+    adults("Club", "3 hours a week", "prefers fri 18:00-19:00; prefers sun"),
+  ]
+  weeks = rotating(each(2, 4, 8), club + equal_teams(2, 2, 2))
+  expect weeks.by_term.all(days => spots_of(days, 0) == spots_of(weeks.by_term[0], 0))
+}
+
+test "a team moves only to an hour of another kind" (
+  prime: Few,
+  dawn: Few,
+  plain: Few,
+  length: Few,
+) {
+  set_time_limit(120s)
+  weeks = rotating([2, 3, 4, 5, 8, 10][length], equal_teams(prime, dawn, plain))
+  for term in 1..weeks.by_term.size {
+    for before in spots_in(weeks.by_term[term - 1]) {
+      expect spots_of(weeks.by_term[term], before.group) is [after]
+        and (after == before or after.start != before.start)
+    }
+  }
+}
+
+test "teams that move into prime time get the evenings that they prefer" {
+  (first, second) = each(("mon", "tue"), ("tue", "mon"))
+  weeks = rotating(12, [
+    "open mon-tue 18:00-19:00; open wed-thu 10:00-11:00",
+    adults("A", "1 hour a week", "prefers {first}"),
+    adults("B", "1 hour a week", "prefers {second}"),
+    adults("C", "1 hour a week", "prefers {second}"),
+    adults("D", "1 hour a week", "prefers {first}"),
+  ])
+  expect weeks.season_tallies().all(tally => (tally.prime, tally.preferred) == (720, 720))
+}
