@@ -5,6 +5,10 @@ part of week
 // More terms than this get no more rounds in all, since any of them can even out the season.
 const many_terms = 24
 
+// In a week of more sessions than this, there are too many pairs of exchanges to try those whose
+// first is a loss.
+const small_week = 30
+
 // A session of a term's week.
 type Spot { weekday: Weekday, start: Minute, group: GroupId }
 
@@ -166,32 +170,31 @@ fn Rotation.exchange_all(edit self, rink: Rink) {
   while has_changed {
     has_changed = false
     for at in 0..@terms.size {
-      if @exchange_in(rink, at, @exchanges(rink, at, _ => true)) { has_changed = true }
+      if @exchange_in(rink, at, least_gain, _ => true) { has_changed = true }
     }
 
     has_changed = has_changed or @exchange_twice(rink)
   }
 }
 
-// A group with too much and one with too little may have no term in which to change places. Then a
-// third can carry the difference: it takes it in one exchange, which gains nothing, and passes it
-// on in another. Returns whether it found such a pair.
+// Two exchanges can gain where neither does alone. A third group may have to carry a difference
+// from one that has too much to one that has too little, or a long term may be traded for a short
+// one. Returns whether it found such a pair.
 fn Rotation.exchange_twice(edit self, rink: Rink) -> Bool {
   var tried = Set<(GroupId, GroupId, Int, Int)>()
   for at in 0..@terms.size {
     saved = @terms[at]
-    for first in @exchanges(rink, at, _ => true) {
+    least = if spots_in(saved.days).size <= small_week { -F64.infinity() } else { -least_gain }
+    for first in @exchanges(rink, at, least, _ => true) {
       if first.gain >= least_gain { continue }
       next = @exchanged(rink, at, first) else continue
       (a, b) = (first.taker.group, first.giver.group)
       change = next.total[a].minus(saved.total[a])
-      if @gain(rink, at, next) < -least_gain / 2.0 { continue }
       if not tried.add((a, b, change.prime, change.unwanted_dawn)) { continue }
+      needed = least_gain + max(-@gain(rink, at, next), 0.0)
       @adopt(at, next)
       for other in 0..@terms.size {
-        if @exchange_in(rink, other, @exchanges(rink, other, id => id == a or id == b)) {
-          return true
-        }
+        if @exchange_in(rink, other, needed, id => id == a or id == b) { return true }
       }
 
       @adopt(at, saved)
@@ -201,11 +204,12 @@ fn Rotation.exchange_twice(edit self, rink: Rink) -> Bool {
   false
 }
 
-// Returns the term's exchanges that involve a chosen group, with the best first.
+// Returns the term's exchanges that involve a chosen group and gain `least` or more, best first.
 fn Rotation.exchanges(
   self,
   rink: Rink,
   at: Size,
+  least: F64,
   is_chosen: fn(GroupId) -> Bool,
 ) -> List<Exchange> {
   dates = @terms[at].dates
@@ -226,7 +230,7 @@ fn Rotation.exchanges(
       tallies[b] = @tallies[b].plus(held[j], -dates[giver.weekday]).plus(left, dates[taker.weekday])
       gain = before - imbalance(@stakes, tallies)
       preferred = taken.preferred + left.preferred - held[i].preferred - held[j].preferred
-      if gain > -least_gain { exchanges.push(Exchange { taker, giver, gain, preferred }) }
+      if gain >= least { exchanges.push(Exchange { taker, giver, gain, preferred }) }
       tallies[a] = @tallies[a]
       tallies[b] = @tallies[b]
     }
@@ -238,13 +242,19 @@ fn Rotation.exchanges(
 
 // Makes the best exchange that's possible, and others about as good between other groups. Lesser
 // ones wait, as they would move groups that already have their part. Returns whether it made any.
-fn Rotation.exchange_in(edit self, rink: Rink, at: Size, exchanges: [Exchange]) -> Bool {
-  var moved = Set<GroupId>(), worthwhile = least_gain
-  for exchange in exchanges {
+fn Rotation.exchange_in(
+  edit self,
+  rink: Rink,
+  at: Size,
+  least: F64,
+  is_chosen: fn(GroupId) -> Bool,
+) -> Bool {
+  var moved = Set<GroupId>(), worthwhile = least
+  for exchange in @exchanges(rink, at, least, is_chosen) {
     if exchange.gain < worthwhile { break }
     if moved.has(exchange.taker.group) or moved.has(exchange.giver.group) { continue }
     next = @exchanged(rink, at, exchange) else continue
-    if @gain(rink, at, next) < least_gain { continue }
+    if @gain(rink, at, next) < least { continue }
     @adopt(at, next)
     moved.extend([exchange.taker.group, exchange.giver.group])
     worthwhile = max(worthwhile, exchange.gain / 2.0)
@@ -267,12 +277,12 @@ fn Rotation.exchanged(edit self, rink: Rink, at: Size, exchange: Exchange) -> Te
   if next.helps_anyone(@terms[at], @stakes) { next } else { none }
 }
 
-// Refills parts of two days at random. That finds what no exchange does, such as a long session in
-// place of two short ones, or a turn for a group that had no place.
+// Refills parts of a few days at random. That finds what no exchange does, such as a long session
+// in place of two short ones, or a turn for a group that had no place.
 fn Rotation.try_change(edit self, rink: Rink, at: Size) {
   @begin(at)
   spots = spots_in(@search.days).filter(spot => @search.weekdays.has(spot.weekday))
-  for spot in @search.rng.sample(spots, min(spots.size, 2)) {
+  for spot in @search.rng.sample(spots, min(spots.size, @search.rng.between(2, 4))) {
     @search.remove_some(rink, spot.weekday)
   }
 

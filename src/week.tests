@@ -272,3 +272,22 @@ test "teams that move into prime time get the evenings that they prefer" {
   ])
   expect weeks.season_tallies().all(tally => (tally.prime, tally.preferred) == (720, 720))
 }
+
+test "a long term is traded for a short one, where that comes out more even" {
+  weeks = rotating(16, [
+    "open mon 18:00-19:00; open tue-wed 06:00-07:00; open thu 10:00-11:00",
+    adults("Large", "3 hours a week"),
+    adults("Small", "1 hour a week", "available mon-wed"),
+  ])
+  expect weeks.prime_and_dawn() == [(16, 32), (8, 16)]
+}
+
+test "three groups move round, where no two of them can change places" {
+  weeks = rotating(12, [
+    "open mon 18:00-19:00; open tue 06:00-07:00; open wed 10:00-11:00",
+    adults("A", "1 hour a week", "available mon-tue"),
+    adults("B", "1 hour a week", "available tue-wed"),
+    adults("C", "1 hour a week", "available wed; available mon"),
+  ])
+  expect weeks.prime_and_dawn() == [(12, 12), (0, 12), (12, 0)]
+}
