@@ -14,7 +14,13 @@ type Spot { weekday: Weekday, start: Minute, group: GroupId }
 
 // `dates` has how many of each weekday there are in the term. `weekly` has each group's tally for
 // one week, and `total` for the whole term.
-type Term { days: Week, dates: List<Int>, weekly: List<Tally>, total: List<Tally> }
+type Term {
+  days: Week,
+  dates: List<Int>,
+  weekly: List<Tally>,
+  total: List<Tally>,
+  impossible: Set<(Spot, Spot)> = Set(),  // exchanges that needn't be tried again
+}
 
 // `search` is where changes are tried, and `tallies` are for the season. `ice` has each group's
 // weekly minutes times the days that it has them, so that no weekday gains by coming once more.
@@ -253,7 +259,13 @@ fn Rotation.exchange_in(
   for exchange in @exchanges(rink, at, least, is_chosen) {
     if exchange.gain < worthwhile { break }
     if moved.has(exchange.taker.group) or moved.has(exchange.giver.group) { continue }
-    next = @exchanged(rink, at, exchange) else continue
+    pair = (exchange.taker, exchange.giver)
+    if @terms[at].impossible.has(pair) { continue }
+    next = @exchanged(rink, at, exchange) else {
+      @terms[at].impossible.add(pair)
+      continue
+    }
+
     if @gain(rink, at, next) < least { continue }
     @adopt(at, next)
     moved.extend([exchange.taker.group, exchange.giver.group])
@@ -263,16 +275,27 @@ fn Rotation.exchange_in(
   not moved.is_empty()
 }
 
-// The taker gets the best time on the giver's day, and then the giver the best that's left.
+// The taker gets the best time on the giver's day, and then the giver the best that's left. Any
+// group that shares the ice with either has to find a time too.
 fn Rotation.exchanged(edit self, rink: Rink, at: Size, exchange: Exchange) -> Term? {
   Exchange { taker, giver, .. } = exchange
+  var moving: List<Spot> = [taker, giver]
+  for spot in [taker, giver] {
+    // It may have moved with a partner since the exchanges were listed.
+    slot = try @terms[at].days[spot.weekday].first_where(each => each.start == spot.start)
+    for session in slot.sessions { moving.push_unique(Spot { ..spot, group: session.group }) }
+  }
+
   @begin(at)
-  weekly = @terms[at].weekly
-  is_done = @search.remove(rink, taker)
-    and @search.remove(rink, giver)
-    and @search.place(rink, [giver.weekday], taker, weekly[taker.group])
-    and @search.place(rink, copy @search.weekdays, giver, weekly[giver.group])
-  if not is_done { return none }
+  for spot in moving {
+    if not @search.remove(rink, spot) { return none }
+  }
+
+  for spot in moving {
+    weekdays: List<Weekday> = if spot == taker { [giver.weekday] } else { @search.weekdays }
+    if not @search.place(rink, weekdays, spot, @terms[at].weekly[spot.group]) { return none }
+  }
+
   next = try @draft(rink, at)
   if next.helps_anyone(@terms[at], @stakes) { next } else { none }
 }

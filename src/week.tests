@@ -291,3 +291,9 @@ test "three groups move round, where no two of them can change places" {
   ])
   expect weeks.prime_and_dawn() == [(12, 12), (0, 12), (12, 0)]
 }
+
+test "groups that share the ice rotate together" {
+  lines = equal_teams(1, 1, 1)
+    + ["shares with Partner", adults("Partner", "1 hour a week", "shares with Team 6")]
+  expect rotating(each(4, 8), lines).prime_and_dawn() == List.filled(4, (8, 8))
+}
