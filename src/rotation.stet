@@ -25,36 +25,46 @@ type Term {
 // `search` is where changes are tried, and `tallies` are for the season. `ice` has each group's
 // weekly minutes times the days that it has them, so that no weekday gains by coming once more.
 type Rotation {
+  rink: Rink,
   search: Search,
   terms: List<Term>,
   tallies: List<Tally>,
   ice: List<Int>,
   stakes: List<Stake>,
 }
+  claim @terms.size == @rink.term_count()
+  claim is_legal_week(@rink, @search.days)
+  claim every term in @terms { is_legal_week(@rink, term.days) }
+  claim every method { identical(@rink, old @rink) }
 
 // The taker's group would like the giver's time. `gain` supposes that they just change places, and
 // so does `preferred`, the minutes of preferred hours that they gain.
 type Exchange { taker: Spot, giver: Spot, gain: F64, preferred: Int }
 
-fn rotate(rink: Rink, take search: Search, effort: Size) -> List<Week> {
-  if rink.term_count() == 1 { return [search.days] }
+fn rotate(rink: Rink, take search: Search, effort: Size) -> Weeks {
+  proved require is_legal_week(rink, search.days)
+  claim identical(result.rink, rink)
+
+  if rink.term_count() == 1 { return Weeks { rink, by_term: [search.days] } }
   usual = search.days
   var rotation = Rotation(rink, search)
-  rotation.exchange_all(rink)
+  rotation.exchange_all()
 
   // Exchanges do most of the work, so this needs fewer rounds than building the week did.
   rounds = round_count(effort, search.days.sum(slots => slots.size)) / 4
   for round in 0..max(rounds, effort * min(rink.term_count(), many_terms)) {
-    rotation.try_change(rink, round % rink.term_count())
+    rotation.try_change(round % rink.term_count())
   }
 
-  rotation.exchange_all(rink)
+  rotation.exchange_all()
   rotation.put_like_terms_together(usual)
-  while rotation.undo_needless_changes(rink, usual) {}
-  rotation.terms.map(term => term.days)
+  while rotation.undo_needless_changes(usual) {}
+  Weeks { rink, by_term: rotation.terms.map(term => term.days) }
 }
 
 fn Term.new(rink: Rink, take days: Week, dates: [Int]) -> Term {
+  claim identical(result.days, old days)
+
   var weekly = List.filled(rink.groups.size, Tally {}), total = copy weekly
   for spot in spots_in(days) {
     own = spot.tally(rink)
@@ -83,6 +93,9 @@ fn Spot.tally(self, rink: Rink) -> Tally {
 }
 
 fn Rotation.new(rink: Rink, take search: Search) -> Rotation {
+  proved require is_legal_week(rink, search.days)
+  claim identical(result.rink, rink)
+
   terms = List.filled_by(rink.term_count(), term => {
     (first, last) = rink.dates_of(term)
     var dates = List.filled(7, 0)
@@ -111,7 +124,7 @@ fn Rotation.new(rink: Rink, take search: Search) -> Rotation {
   }
 
   ice = weekly.map(tally => tally.minutes * rink.day_count())
-  Rotation { search, terms, tallies, ice, stakes }
+  Rotation { rink, search, terms, tallies, ice, stakes }
 }
 
 // Starts a change to this term's week. The last term may be too short to have every weekday.
@@ -123,12 +136,16 @@ fn Rotation.begin(edit self, at: Size) {
 
 // Returns the term as the change would leave it, unless more sessions would fall on a day that
 // their group already skates.
-fn Rotation.draft(self, rink: Rink, at: Size) -> Term? {
-  next = Term(rink, @search.days, @terms[at].dates)
+fn Rotation.draft(self, at: Size) -> Term? {
+  claim if result is some(drafted) { is_legal_week(@rink, drafted.days) }
+
+  next = Term(@rink, @search.days, @terms[at].dates)
   if next.repeats() <= @terms[at].repeats() { next } else { none }
 }
 
 fn Rotation.adopt(edit self, at: Size, take next: Term) {
+  proved require is_legal_week(@rink, next.days)
+
   @tallies = @tallies_with(at, next)
   for id in 0..@ice.size { @ice[id] = @ice_with(at, next, id) }
   @terms[at] = next
@@ -147,12 +164,12 @@ fn Rotation.ice_with(self, at: Size, next: Term, id: GroupId) -> Int {
 
 // Returns the points by which the season would be fairer with this in place of a term. Preferred
 // hours and resurfacing don't count, so they can't keep the shares from coming out even.
-fn Rotation.gain(self, rink: Rink, at: Size, next: Term) -> F64 {
+fn Rotation.gain(self, at: Size, next: Term) -> F64 {
   var gain = imbalance(@stakes, @tallies) - imbalance(@stakes, @tallies_with(at, next))
-  for id, group in rink.groups {
+  for id, group in @rink.groups {
     (before, after) = (@ice[id], @ice_with(at, next, id))
     if before == after { continue }
-    target = max(7 * group.entitlement, @search.targets[id] * rink.day_count())
+    target = max(7 * group.entitlement, @search.targets[id] * @rink.day_count())
     gain += (ice_score(after, target) - ice_score(before, target)) / 7.0
   }
 
@@ -171,36 +188,36 @@ fn Term.helps_anyone(self, other: Term, stakes: [Stake]) -> Bool {
 }
 
 // Goes round the terms until no exchange is left that makes the season fairer.
-fn Rotation.exchange_all(edit self, rink: Rink) {
+fn Rotation.exchange_all(edit self) {
   var has_changed = true
   while has_changed {
     has_changed = false
     for at in 0..@terms.size {
-      if @exchange_in(rink, at, least_gain, _ => true) { has_changed = true }
+      if @exchange_in(at, least_gain, _ => true) { has_changed = true }
     }
 
-    has_changed = has_changed or @exchange_twice(rink)
+    has_changed = has_changed or @exchange_twice()
   }
 }
 
 // Two exchanges can gain where neither does alone. A third group may have to carry a difference
 // from one that has too much to one that has too little, or a long term may be traded for a short
 // one. Returns whether it found such a pair.
-fn Rotation.exchange_twice(edit self, rink: Rink) -> Bool {
+fn Rotation.exchange_twice(edit self) -> Bool {
   var tried = Set<(GroupId, GroupId, Int, Int)>()
   for at in 0..@terms.size {
     saved = @terms[at]
     least = if spots_in(saved.days).size <= small_week { -F64.infinity() } else { -least_gain }
-    for first in @exchanges(rink, at, least, _ => true) {
+    for first in @exchanges(at, least, _ => true) {
       if first.gain >= least_gain { continue }
-      next = @exchanged(rink, at, first) else continue
+      next = @exchanged(at, first) else continue
       (a, b) = (first.taker.group, first.giver.group)
       change = next.total[a].minus(saved.total[a])
       if not tried.add((a, b, change.prime, change.unwanted_dawn)) { continue }
-      needed = least_gain + max(-@gain(rink, at, next), 0.0)
+      needed = least_gain + max(-@gain(at, next), 0.0)
       @adopt(at, next)
       for other in 0..@terms.size {
-        if @exchange_in(rink, other, needed, id => id == a or id == b) { return true }
+        if @exchange_in(other, needed, id => id == a or id == b) { return true }
       }
 
       @adopt(at, saved)
@@ -213,14 +230,13 @@ fn Rotation.exchange_twice(edit self, rink: Rink) -> Bool {
 // Returns the term's exchanges that involve a chosen group and gain `least` or more, best first.
 fn Rotation.exchanges(
   self,
-  rink: Rink,
   at: Size,
   least: F64,
   is_chosen: fn(GroupId) -> Bool,
 ) -> List<Exchange> {
   dates = @terms[at].dates
   spots = spots_in(@terms[at].days).filter(spot => dates[spot.weekday] > 0)
-  held = spots.map(spot => spot.tally(rink))
+  held = spots.map(spot => spot.tally(@rink))
   before = imbalance(@stakes, @tallies)
   var exchanges = List<Exchange>(), tallies = copy @tallies
   for i, taker in spots {
@@ -228,9 +244,9 @@ fn Rotation.exchanges(
       (a, b) = (taker.group, giver.group)
       is_better = held[j].prime > 0 or held[i].unwanted_dawn > 0
       if a == b or not is_better or not (is_chosen(a) or is_chosen(b)) { continue }
-      taken = Spot { ..giver, group: a }.tally(rink)
+      taken = Spot { ..giver, group: a }.tally(@rink)
       if taken.prime <= held[i].prime and taken.unwanted_dawn >= held[i].unwanted_dawn { continue }
-      left = Spot { ..taker, group: b }.tally(rink)
+      left = Spot { ..taker, group: b }.tally(@rink)
       tallies[a] =
         @tallies[a].plus(held[i], -dates[taker.weekday]).plus(taken, dates[giver.weekday])
       tallies[b] = @tallies[b].plus(held[j], -dates[giver.weekday]).plus(left, dates[taker.weekday])
@@ -248,25 +264,19 @@ fn Rotation.exchanges(
 
 // Makes the best exchange that's possible, and others about as good between other groups. Lesser
 // ones wait, as they would move groups that already have their part. Returns whether it made any.
-fn Rotation.exchange_in(
-  edit self,
-  rink: Rink,
-  at: Size,
-  least: F64,
-  is_chosen: fn(GroupId) -> Bool,
-) -> Bool {
+fn Rotation.exchange_in(edit self, at: Size, least: F64, is_chosen: fn(GroupId) -> Bool) -> Bool {
   var moved = Set<GroupId>(), worthwhile = least
-  for exchange in @exchanges(rink, at, least, is_chosen) {
+  for exchange in @exchanges(at, least, is_chosen) {
     if exchange.gain < worthwhile { break }
     if moved.has(exchange.taker.group) or moved.has(exchange.giver.group) { continue }
     pair = (exchange.taker, exchange.giver)
     if @terms[at].impossible.has(pair) { continue }
-    next = @exchanged(rink, at, exchange) else {
+    next = @exchanged(at, exchange) else {
       @terms[at].impossible.add(pair)
       continue
     }
 
-    if @gain(rink, at, next) < least { continue }
+    if @gain(at, next) < least { continue }
     @adopt(at, next)
     moved.extend([exchange.taker.group, exchange.giver.group])
     worthwhile = max(worthwhile, exchange.gain / 2.0)
@@ -277,7 +287,9 @@ fn Rotation.exchange_in(
 
 // The taker gets the best time on the giver's day, and then the giver the best that's left. Any
 // group that shares the ice with either has to find a time too.
-fn Rotation.exchanged(edit self, rink: Rink, at: Size, exchange: Exchange) -> Term? {
+fn Rotation.exchanged(edit self, at: Size, exchange: Exchange) -> Term? {
+  claim if result is some(changed) { is_legal_week(@rink, changed.days) }
+
   Exchange { taker, giver, .. } = exchange
   var moving: List<Spot> = [taker, giver]
   for spot in [taker, giver] {
@@ -288,32 +300,30 @@ fn Rotation.exchanged(edit self, rink: Rink, at: Size, exchange: Exchange) -> Te
 
   @begin(at)
   for spot in moving {
-    if not @search.remove(rink, spot) { return none }
+    if not @search.remove(@rink, spot) { return none }
   }
 
   for spot in moving {
     weekdays: List<Weekday> = if spot == taker { [giver.weekday] } else { @search.weekdays }
-    if not @search.place(rink, weekdays, spot, @terms[at].weekly[spot.group]) { return none }
+    if not @search.place(@rink, weekdays, spot, @terms[at].weekly[spot.group]) { return none }
   }
 
-  next = try @draft(rink, at)
+  next = try @draft(at)
   if next.helps_anyone(@terms[at], @stakes) { next } else { none }
 }
 
 // Refills parts of a few days at random. That finds what no exchange does, such as a long session
 // in place of two short ones, or a turn for a group that had no place.
-fn Rotation.try_change(edit self, rink: Rink, at: Size) {
+fn Rotation.try_change(edit self, at: Size) {
   @begin(at)
   spots = spots_in(@search.days).filter(spot => @search.weekdays.has(spot.weekday))
   for spot in @search.rng.sample(spots, min(spots.size, @search.rng.between(2, 4))) {
-    @search.remove_some(rink, spot.weekday)
+    @search.remove_some(@rink, spot.weekday)
   }
 
-  @search.fill(rink, copy @search.weekdays, lean: 0.0)
-  next = @draft(rink, at) else return
-  if next.helps_anyone(@terms[at], @stakes) and @gain(rink, at, next) >= least_gain {
-    @adopt(at, next)
-  }
+  @search.fill(@rink, copy @search.weekdays, lean: 0.0)
+  next = @draft(at) else return
+  if next.helps_anyone(@terms[at], @stakes) and @gain(at, next) >= least_gain { @adopt(at, next) }
 }
 
 // Terms of the same length can come in any order, so each is the one most like the one before.
@@ -333,38 +343,40 @@ fn Rotation.put_like_terms_together(edit self, usual: Week) {
 
 // Gives groups back their times from the term before, wherever the season is no less fair for it.
 // The first term goes back toward the usual week. Returns whether it changed anything.
-fn Rotation.undo_needless_changes(edit self, rink: Rink, usual: Week) -> Bool {
+fn Rotation.undo_needless_changes(edit self, usual: Week) -> Bool {
+  proved require is_legal_week(@rink, usual)
+
   var has_changed = false
   for at in 0..@terms.size {
     previous = if at == 0 { usual } else { @terms[at - 1].days }
     if @terms[at].days == previous { continue }
     @search.days = previous
-    if @keep_if_as_fair(rink, at) { has_changed = true }
-    for id in 0..rink.groups.size {
-      if @give_back(rink, at, previous, id) { has_changed = true }
+    if @keep_if_as_fair(at) { has_changed = true }
+    for id in 0..@rink.groups.size {
+      if @give_back(at, previous, id) { has_changed = true }
     }
   }
 
   has_changed
 }
 
-fn Rotation.keep_if_as_fair(edit self, rink: Rink, at: Size) -> Bool {
-  next = @draft(rink, at) else return false
-  if @gain(rink, at, next) <= -least_gain { return false }
+fn Rotation.keep_if_as_fair(edit self, at: Size) -> Bool {
+  next = @draft(at) else return false
+  if @gain(at, next) <= -least_gain { return false }
   @adopt(at, next)
   true
 }
 
 // Tries to give a group all of its previous times, or else any one of them.
-fn Rotation.give_back(edit self, rink: Rink, at: Size, previous: Week, id: GroupId) -> Bool {
+fn Rotation.give_back(edit self, at: Size, previous: Week, id: GroupId) -> Bool {
   had = spots_in(previous).filter(spot => spot.group == id)
   has = spots_in(@terms[at].days).filter(spot => spot.group == id)
   (lost, gained) = (had.filter(spot => not has.has(spot)), has.filter(spot => not had.has(spot)))
   if lost.is_empty() { return false }
-  if @try_returning(rink, at, previous, gained, lost) { return true }
+  if @try_returning(at, previous, gained, lost) { return true }
   for leaving in gained {
     for returning in lost {
-      if @try_returning(rink, at, previous, [leaving], [returning]) { return true }
+      if @try_returning(at, previous, [leaving], [returning]) { return true }
     }
   }
 
@@ -374,7 +386,6 @@ fn Rotation.give_back(edit self, rink: Rink, at: Size, previous: Week, id: Group
 // Sessions that are new this term make way, and go to the best time that's left.
 fn Rotation.try_returning(
   edit self,
-  rink: Rink,
   at: Size,
   previous: Week,
   leaving: [Spot],
@@ -382,30 +393,32 @@ fn Rotation.try_returning(
 ) -> Bool {
   @begin(at)
   for spot in leaving {
-    if not @search.remove(rink, spot) { return false }
+    if not @search.remove(@rink, spot) { return false }
   }
 
   kept = spots_in(previous)
   var displaced = List<Spot>()
   for spot in returning {
-    while not @search.add(rink, spot) {
+    while not @search.add(@rink, spot) {
       nearest = spots_in(@search.days)
           .filter(other => other.weekday == spot.weekday and not kept.has(other))
           .min_by(other => (other.start - spot.start).abs())
         else return false
-      if not @search.remove(rink, nearest) { return false }
+      if not @search.remove(@rink, nearest) { return false }
       displaced.push(nearest)
     }
   }
 
   for spot in displaced {
-    _ = @search.place(rink, copy @search.weekdays, spot, @terms[at].weekly[spot.group])
+    _ = @search.place(@rink, copy @search.weekdays, spot, @terms[at].weekly[spot.group])
   }
 
-  @keep_if_as_fair(rink, at)
+  @keep_if_as_fair(at)
 }
 
 fn Search.add(edit self, rink: Rink, spot: Spot) -> Bool {
+  claim if is_legal_week(rink, old @days) { is_legal_week(rink, @days) }
+
   session = Session(rink, spot.group, :weekly)
   day = Day.weekly(spot.weekday)
   @days[spot.weekday] =
@@ -415,6 +428,8 @@ fn Search.add(edit self, rink: Rink, spot: Spot) -> Bool {
 
 // Returns false if the day would break a rule without the session.
 fn Search.remove(edit self, rink: Rink, spot: Spot) -> Bool {
+  claim if is_legal_week(rink, old @days) { is_legal_week(rink, @days) }
+
   session = Session(rink, spot.group, :weekly)
   day = Day.weekly(spot.weekday)
   @days[spot.weekday] =
@@ -424,6 +439,8 @@ fn Search.remove(edit self, rink: Rink, spot: Spot) -> Bool {
 
 // Finds a new time for a session that has been removed. `tally` is what its group had before that.
 fn Search.place(edit self, rink: Rink, weekdays: [Weekday], spot: Spot, tally: Tally) -> Bool {
+  claim if is_legal_week(rink, old @days) { is_legal_week(rink, @days) }
+
   request = Request {
     session: Session(rink, spot.group, :weekly),
     tally: tally.minus(spot.tally(rink)),

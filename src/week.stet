@@ -65,7 +65,7 @@ pub fn build(rink: Rink, effort: Size) -> Weeks {
   }
 
   search.fill(rink, weekdays, lean: 0.0)
-  Weeks { rink, by_term: rotate(rink, search, effort) }
+  rotate(rink, search, effort)
 }
 
 fn round_count(effort: Size, slots: Int) -> Int {
