@@ -3,7 +3,8 @@
 Divides a season of rink time among clubs. It builds a repeating week that shares prime time and dawn
 fairly, puts in resurfacing only where the order of groups requires it, and finds replacements for
 sessions that closures cancel. A group with too few hours for a place in the week trades single dates
-with the others, to get its part of the good hours.
+with the others, to get its part of the good hours. With `rotate`, each term has its own week, so that
+groups take turns at them.
 
     stet build                            # writes tmp/main
     tmp/main example.rink                 # prints the whole report
@@ -55,11 +56,11 @@ they mean all day.
 The proofs hold for any rink. They begin after the file has been read, and end before the report is
 printed.
 
-**Proved of the repeating week, and of every date of the season** (src/promises.stet). The search only
+**Proved of each term's repeating week, and of every date of the season** (src/promises.stet). The search only
 proposes: each booking is checked as it's made, and one that would break a rule is turned down.
 - Every minute that a group skates is within the hours allowed for its youngest child, while the
   group is available, and while the rink is open and has no closure. Each date goes by its true
-  weekday. The repeating week has no closures.
+  weekday. A repeating week has no closures.
 - Two groups share only if each has named the other. No other sessions overlap, and no group is on
   both halves at once.
 - Every session is just as long as its group's sessions are meant to be.
@@ -67,17 +68,18 @@ proposes: each booking is checked as it's made, and one that would break a rule 
   and before sessions in a row pass the limit on wear. Each resurfacing has its full time, clear of
   every session and closure.
 
-**Also proved** (src/hours.stet, src/season.stet and src/plan.stet):
+**Also proved** (src/hours.stet, src/season.stet, src/plan.stet and src/trades.stet):
 - A set of hours, such as a child's, holds just the minutes that were added to it, on just those
   weekdays. Getting them from the file's lines is only tested.
 - A group's allotted minutes are those of its own sessions, so they include no resurfacing. Those
   plus its shortfall equal its entitlement, and the shortfall is never negative.
-- On each date, each session of the repeating week is either booked or on the list of cancellations,
-  and nothing else is on that list.
+- On each date, each session of its own term's week is either booked or on the list of
+  cancellations, and nothing else is on that list.
 - The moves on that list are just the replacements that are booked, each for the group and the date
   that lost a session.
 - If a cancellation blames a closure, that closure overlaps the session. The other reasons are only
   tested.
+- After the trades for better hours, every group has at least the minutes that it had before them.
 
 **Only tested:**
 - reading the file, and printing the report with its dates, shares and totals
@@ -91,8 +93,8 @@ proposes: each booking is checked as it's made, and one that would break a rule 
   weekly sessions, and that no session is moved while its own time is free (NOTES.md has two exceptions)
 - that, before any trades, nobody is short while better served groups could make room, on the terms in
   NOTES.md
-- that a group with no place in the week gets its part of prime time and dawn, and that a trade costs
-  no minutes and moves its giver by a week at most
+- that a group with no place in the week gets its part of prime time and dawn, and that a trade moves
+  its giver by a week at most
 - that the search ends, finds ice and shares it fairly. An empty season would satisfy the proofs, and
   the search may miss the fairest or fullest schedule.
 
@@ -103,4 +105,5 @@ each cancellation's reason.
 **Checked as it runs:** if a replacement, a hand-over or a trade that the search has settled on is turned down,
 the command stops without printing a schedule.
 
-The example takes about a second, and a whole year for 60 groups under ten.
+The example takes about a second, and a whole year for 60 groups under ten. Rotating every 4 weeks, that
+year takes about ten seconds, and rotating every week about 25.

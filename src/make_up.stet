@@ -8,7 +8,7 @@ import ./layout
 import ./placement { Placement, Request }
 import ./plan { Cancellation, Plan }
 import ./rink { Group, GroupId, Rink }
-import ./season { DayIndex, Occurrence, Season, day_at }
+import ./season { DayIndex, Occurrence, Season, day_at, keeps_minutes, minutes_in }
 
 // The search looks this many days either side of the wanted date, and further only if it has to.
 const first_reach = 7
@@ -57,6 +57,8 @@ fn served(season: Season, id: GroupId) -> F64 {
 // Gives one session at a time to whoever has the least of their entitlement. Returns whether it
 // gave any.
 fn Search.serve_neediest(edit self, rink: Rink, may_displace: Bool) -> Bool {
+  claim may_displace or keeps_minutes((old @plan).season, @plan.season)
+
   var has_given = false
   var waiting: List<GroupId> = List.filled_by(rink.groups.size, id => id)
   loop {
@@ -114,6 +116,8 @@ fn Search.has_free_ice(self, rink: Rink, id: GroupId) -> Bool {
 }
 
 fn Search.nearest_offer(self, rink: Rink, id: GroupId, may_displace: Bool) -> Offer? {
+  claim if result is some(found) { may_displace or found.displaced.is_empty() }
+
   (wanted, origin) = @next_need(rink, id)
   request = @request(rink, id, origin)
   var reach = first_reach
@@ -132,6 +136,8 @@ fn Search.best_offer(
   reach: Int,
   may_displace: Bool,
 ) -> Offer? {
+  claim if result is some(found) { may_displace or found.displaced.is_empty() }
+
   var offers = List<Offer>()
   for at in max(wanted - reach, 0)..min(wanted + reach + 1, @plan.season.days.size) {
     cost = distance_cost * F64(request.session.minutes * (at - wanted).abs())
@@ -167,6 +173,8 @@ fn offers_on(
   cost: F64,
   may_displace: Bool,
 ) -> List<Offer> {
+  claim every found in result { may_displace or found.displaced.is_empty() }
+
   season = plan.season
   slots = season.days[at]
   if offer_among(season.rink, at, slots, request, cost) is some(free) { return [free] }
@@ -246,6 +254,8 @@ fn insist(is_done: Bool) {
 }
 
 fn Search.accept(edit self, rink: Rink, offer: Offer) {
+  claim if offer.displaced.is_empty() { keeps_minutes((old @plan).season, @plan.season) }
+
   taker = offer.session.group
   var cleared = List<(Occurrence, Purpose)>()
   for held in offer.displaced {
@@ -278,6 +288,19 @@ fn Search.clear(edit self, held: Occurrence, purpose: Purpose, taker: GroupId) -
 }
 
 fn Search.book(edit self, session: Occurrence, purpose: Purpose) -> Bool {
+  require if purpose is :replacing(lost) {
+    @plan.cancellations[lost].session.group == session.group
+  } else {
+    true
+  }
+
+  claim identical(@plan.weeks, (old @plan).weeks)
+  claim every id: Int {
+    @plan.season.minutes_of(id)
+      == (old @plan).season.minutes_of(id)
+        + if result { minutes_in(@plan.season.rink, session.group, id) } else { 0 }
+  }
+
   match purpose {
     :weekly => {
       position = @plan.cancellations.find_last_where(canceled => canceled.session == session)
@@ -291,6 +314,8 @@ fn Search.book(edit self, session: Occurrence, purpose: Purpose) -> Bool {
 // A group can be given the very time that it had lost, and then that session isn't canceled after
 // all. Returns whether there were any.
 fn Search.withdraw_cancellations(edit self) -> Bool {
+  claim keeps_minutes((old @plan).season, @plan.season)
+
   count = @plan.cancellations.size
   for position in reverse 0..count {
     Cancellation { session, replacement, .. } = @plan.cancellations[position]
@@ -314,6 +339,8 @@ fn Search.withdraw_cancellations(edit self) -> Bool {
 // Lets moved sessions take place at their own times, where a later hand-over has made room. Returns
 // whether there were any.
 fn Search.move_back(edit self, rink: Rink) -> Bool {
+  claim keeps_minutes((old @plan).season, @plan.season)
+
   count = @plan.cancellations.size
   for position in reverse 0..count {
     Cancellation { session, replacement, .. } = @plan.cancellations[position]
@@ -334,6 +361,8 @@ fn Search.move_back(edit self, rink: Rink) -> Bool {
 // Moves distant replacements to ice that has since come free near their dates. Returns whether it
 // moved any.
 fn Search.bring_nearer(edit self, rink: Rink) -> Bool {
+  claim keeps_minutes((old @plan).season, @plan.season)
+
   var has_moved = false
   for position in 0..@plan.cancellations.size {
     Occurrence { at: wanted, group, .. } = @plan.cancellations[position].session

@@ -61,6 +61,17 @@ pub spec fn Season.times_booked(self, session: Occurrence, origin: Origin) -> In
   times_held(@days[session.at], session.start, session.group, origin)
 }
 
+pub spec fn Season.minutes_of(self, id: Int) -> Int { minutes_in_season(@days, id) }
+
+// The minutes that `id` gets from one of this group's sessions.
+pub spec fn minutes_in(rink: Rink, group: Int, id: Int) -> Int {
+  if id == group and 0 <= id < rink.groups.size { rink.groups[id].session } else { 0 }
+}
+
+pub spec fn keeps_minutes(before: Season, after: Season) -> Bool {
+  every id: Int { after.minutes_of(id) >= before.minutes_of(id) }
+}
+
 // Returns none if the session isn't booked.
 pub fn Season.origin_of(self, held: Occurrence) -> Origin? {
   slot = try @days[held.at].first_where(each => each.start == held.start)
@@ -82,6 +93,11 @@ pub fn Season.book(edit self, at: DayIndex, start: Minute, id: GroupId, origin: 
         + Int(result and other == Occurrence { at, start, group: id } and kind == origin)
   }
 
+  claim every each: Int {
+    @minutes_of(each)
+      == (old self).minutes_of(each) + if result { minutes_in(@rink, id, each) } else { 0 }
+  }
+
   if not @is_owed_a_session(id) { return false }
   session = Session(@rink, id, origin)
   @days[at] =
@@ -101,6 +117,11 @@ pub fn Season.release(edit self, at: DayIndex, start: Minute, id: GroupId, origi
         - Int(result and other == Occurrence { at, start, group: id } and kind == origin)
   }
 
+  claim every each: Int {
+    @minutes_of(each)
+      == (old self).minutes_of(each) - if result { minutes_in(@rink, id, each) } else { 0 }
+  }
+
   session = Session(@rink, id, origin)
   @days[at] =
     layout.without_session(@rink, day_at(@rink, at), @days[at], start, session) else return false
@@ -118,6 +139,8 @@ pub fn Season.change_origin(edit self, held: Occurrence, from: Origin, to: Origi
       == (old self).times_booked(other, kind)
         + if result and other == held { Int(kind == to) - Int(kind == from) } else { 0 }
   }
+
+  claim every each: Int { @minutes_of(each) == (old self).minutes_of(each) }
 
   Occurrence { at, start, group } = held
   session = Session(@rink, group, from)

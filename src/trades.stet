@@ -13,7 +13,7 @@ const asking_again_cost = 3.0
 // dawn.
 type Due { prime: Int, most_prime: Int, dawn: Int, may_exceed: Bool = false }
 
-type Move { from: Occurrence, to: Occurrence }
+type Move { from: Occurrence, to: Occurrence } where from.group == to.group
 
 // A small group's move, and then those of the sessions that make way for it. `days` has the dates
 // that it changes, and `tallies` is what each group would have.
@@ -21,6 +21,9 @@ type Trade { moves: List<Move> = [], days: Map<DayIndex, List<Slot>> = Map(), ta
 
 pub fn trade_for_better_hours(rink: Rink, take plan: Plan) -> Plan {
   claim identical(result.weeks, (old plan).weeks)
+
+  // Trading costs no group any of its minutes.
+  claim keeps_minutes((old plan).season, result.season)
 
   var search = Search(plan)
 
@@ -36,6 +39,8 @@ pub fn trade_for_better_hours(rink: Rink, take plan: Plan) -> Plan {
 
 // Makes one trade at a time for whoever is furthest from its due. Returns whether it made any.
 fn Search.serve_small_groups(edit self, rink: Rink) -> Bool {
+  claim keeps_minutes((old @plan).season, @plan.season)
+
   var has_traded = false
   var waiting: List<GroupId> = List.filled_by(rink.groups.size, id => id)
   waiting.retain(id => not @plan.weeks.has_place_for(id) and @tallies[id].minutes > 0)
@@ -362,7 +367,13 @@ fn Trade.land(edit self, rink: Rink, from: Occurrence, at: DayIndex, found: Plac
     @tallies[id].plus_session(rink, rink.groups[id], day_at(rink, at).weekday, found.start)
 }
 
+spec fn minutes_moved(rink: Rink, moves: [Move], id: Int) -> Int {
+  moves.sum(move => minutes_in(rink, move.from.group, id))
+}
+
 fn Search.accept_trade(edit self, rink: Rink, moves: [Move]) {
+  claim keeps_minutes((old @plan).season, @plan.season)
+
   leaving = moves[0].from
   for position in 0..@plan.cancellations.size {
     if @plan.cancellations[position].is_given_for(leaving) {
@@ -371,7 +382,12 @@ fn Search.accept_trade(edit self, rink: Rink, moves: [Move]) {
   }
 
   var needs = List<Purpose>()
-  for move in moves {
+  for i, move in moves {
+    invariant every id: Int {
+      @plan.season.minutes_of(id)
+        == (old @plan).season.minutes_of(id) - minutes_moved(@plan.season.rink, moves[..i], id)
+    }
+
     purpose = @purpose_of(move.from)
     insist(@clear(move.from, purpose, leaving.group))
     needs.push(if purpose is :weekly { :replacing(@plan.cancellations.size - 1) } else { purpose })
@@ -379,6 +395,13 @@ fn Search.accept_trade(edit self, rink: Rink, moves: [Move]) {
   }
 
   for i, move in moves {
+    invariant every id: Int {
+      @plan.season.minutes_of(id)
+        == (old @plan).season.minutes_of(id)
+          - minutes_moved(@plan.season.rink, moves, id)
+          + minutes_moved(@plan.season.rink, moves[..i], id)
+    }
+
     insist(@book(move.to, needs[i]))
     @tally_gained(rink, move.to)
 
