@@ -297,3 +297,24 @@ test "groups that share the ice rotate together" {
     + ["shares with Partner", adults("Partner", "1 hour a week", "shares with Team 6")]
   expect rotating(each(4, 8), lines).prime_and_dawn() == List.filled(4, (8, 8))
 }
+
+type Some = Int where 1 <= it <= 3
+
+test "no term leaves good ice empty, or adds dawn, to make the shares look even" (
+  prime: Some,
+  first: Some,
+  second: Some,
+  length: Few,
+) {
+  set_time_limit(120s)
+  weeks = rotating([2, 3, 4, 5, 8, 10][length], [
+    "open mon-{weekday_names[prime - 1]} 18:00-19:00; open thu 10:00-11:00; open fri-sun 06:00-07:00",
+    adults("First", "{first} hours a week"),
+    adults("Second", "{second} hours a week"),
+  ])
+  for days in weeks.by_term {
+    starts = spots_in(days).map(spot => spot.start)
+    expect starts.count(start => start == 1080) == min(first + second, prime)
+    expect starts.count(start => start == 360) == (first + second - prime - 1).clamp(0, 3)
+  }
+}
