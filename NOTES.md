@@ -22,7 +22,7 @@
 - Fair means prime time, dawn and any shortfall in proportion to entitlement, as nearly as whole sessions and each group's hours allow. Without `rotate`, a group with one session a week keeps its good or bad hour all season.
 - With `rotate`, the season is cut into terms from its first date, and the last may be shorter. Together their weeks share prime time and dawn over the whole season, and a term's week differs from the one before only to make that fairer.
 - The terms start from the week that the file would give without `rotate`, and a single term keeps it. Terms that are alike come together, so a team may keep its hour for several terms in a row, however short they are.
-- Between terms, even shares come before preferred hours and saved resurfacing, but not before keeping a group's sessions on different days. If the week has too few places, groups take turns to have one.
+- Between terms, even shares come before preferred hours and saved resurfacing, but not before keeping a group's sessions on different days. No session is left at a worse hour, with a better one free, to make the shares look even. If the week has too few places, groups take turns to have one.
 - A group's extra sessions count toward its part, as if on the best ice that the week leaves. Closures don't, so they can leave the season's shares a little uneven.
 - A new time in a new term isn't a cancellation. Entitlements cover the whole season, and a replacement may fall in another term.
 - A short group that no free ice fits may take another's weekly session for a single date, if the other keeps a larger part of its entitlement than the short group had. The other then gets a replacement if one fits, which may be at dawn.

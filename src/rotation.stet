@@ -19,6 +19,7 @@ type Term {
   dates: List<Int>,
   weekly: List<Tally>,
   total: List<Tally>,
+  misplaced: Int = 0,                     // It's counted only when the term is about to be kept.
   impossible: Set<(Spot, Spot)> = Set(),  // exchanges that needn't be tried again
 }
 
@@ -96,11 +97,12 @@ fn Rotation.new(rink: Rink, take search: Search) -> Rotation {
   proved require is_legal_week(rink, search.days)
   claim identical(result.rink, rink)
 
+  misplaced = search.misplaced(rink)
   terms = List.filled_by(rink.term_count(), term => {
     (first, last) = rink.dates_of(term)
     var dates = List.filled(7, 0)
     for date in first..=last { dates[Day.on(date).weekday] += 1 }
-    Term(rink, search.days, dates)
+    Term { ..Term(rink, copy search.days, dates), misplaced }
   })
 
   weekly = terms[0].weekly
@@ -141,6 +143,40 @@ fn Rotation.draft(self, at: Size) -> Term? {
 
   next = Term(@rink, @search.days, @terms[at].dates)
   if next.repeats() <= @terms[at].repeats() { next } else { none }
+}
+
+// Keeps the change that has just been drafted, if it gains `least` or more. Shares also get more
+// even when good ice is left empty, so no more sessions may be misplaced than were.
+fn Rotation.keep(edit self, at: Size, take next: Term, least: F64) -> Bool {
+  proved require is_legal_week(@rink, next.days)
+
+  if @gain(at, next) < least { return false }
+  misplaced = @search.misplaced(@rink)
+  if misplaced > @terms[at].misplaced { return false }
+  @adopt(at, Term { ..next, misplaced })
+  true
+}
+
+// Counts the sessions that could have more prime time or less dawn on free ice, and lose neither.
+fn Search.misplaced(self, rink: Rink) -> Int {
+  var count = 0
+  for id, spots in spots_in(@days).group_by(spot => spot.group) {
+    stake = Stake(rink, id)
+    request = Request { session: Session(rink, id, :weekly), tally: Tally {}, target: @targets[id] }
+    free = @weekdays.filter_map(weekday => {
+      found = try placement.best(rink, Day.weekly(weekday), @days[weekday], request, _ => 0.0)
+      Spot { weekday, start: found.start, group: id }
+    })
+
+    count += spots.count(spot => free.any(other => {
+      (has, could_have) = (spot.tally(rink), other.tally(rink))
+      stake.is_better(could_have, has)
+        and not stake.is_better(has, could_have)
+        and not spots.any(rest => rest != spot and rest.weekday == other.weekday)
+    }))
+  }
+
+  count
 }
 
 fn Rotation.adopt(edit self, at: Size, take next: Term) {
@@ -215,7 +251,7 @@ fn Rotation.exchange_twice(edit self) -> Bool {
       change = next.total[a].minus(saved.total[a])
       if not tried.add((a, b, change.prime, change.unwanted_dawn)) { continue }
       needed = least_gain + max(-@gain(at, next), 0.0)
-      @adopt(at, next)
+      if not @keep(at, next, -F64.infinity()) { continue }
       for other in 0..@terms.size {
         if @exchange_in(other, needed, id => id == a or id == b) { return true }
       }
@@ -276,8 +312,7 @@ fn Rotation.exchange_in(edit self, at: Size, least: F64, is_chosen: fn(GroupId) 
       continue
     }
 
-    if @gain(at, next) < least { continue }
-    @adopt(at, next)
+    if not @keep(at, next, least) { continue }
     moved.extend([exchange.taker.group, exchange.giver.group])
     worthwhile = max(worthwhile, exchange.gain / 2.0)
   }
@@ -323,7 +358,7 @@ fn Rotation.try_change(edit self, at: Size) {
 
   @search.fill(@rink, copy @search.weekdays, lean: 0.0)
   next = @draft(at) else return
-  if next.helps_anyone(@terms[at], @stakes) and @gain(at, next) >= least_gain { @adopt(at, next) }
+  if next.helps_anyone(@terms[at], @stakes) { _ = @keep(at, next, least_gain) }
 }
 
 // Terms of the same length can come in any order, so each is the one most like the one before.
@@ -350,6 +385,7 @@ fn Rotation.undo_needless_changes(edit self, usual: Week) -> Bool {
   for at in 0..@terms.size {
     previous = if at == 0 { usual } else { @terms[at - 1].days }
     if @terms[at].days == previous { continue }
+    @begin(at)
     @search.days = previous
     if @keep_if_as_fair(at) { has_changed = true }
     for id in 0..@rink.groups.size {
@@ -362,9 +398,7 @@ fn Rotation.undo_needless_changes(edit self, usual: Week) -> Bool {
 
 fn Rotation.keep_if_as_fair(edit self, at: Size) -> Bool {
   next = @draft(at) else return false
-  if @gain(at, next) <= -least_gain { return false }
-  @adopt(at, next)
-  true
+  @keep(at, next, -least_gain)
 }
 
 // Tries to give a group all of its previous times, or else any one of them.
