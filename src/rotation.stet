@@ -201,15 +201,17 @@ fn Rotation.ice_with(self, at: Size, next: Term, id: GroupId) -> Int {
 // Returns the points by which the season would be fairer with this in place of a term. Preferred
 // hours and resurfacing don't count, so they can't keep the shares from coming out even.
 fn Rotation.gain(self, at: Size, next: Term) -> F64 {
-  var gain = imbalance(@stakes, @tallies) - imbalance(@stakes, @tallies_with(at, next))
+  var ice = 0.0
   for id, group in @rink.groups {
     (before, after) = (@ice[id], @ice_with(at, next, id))
     if before == after { continue }
     target = max(7 * group.entitlement, @search.targets[id] * @rink.day_count())
-    gain += (ice_score(after, target) - ice_score(before, target)) / 7.0
+    ice += (ice_score(after, target) - ice_score(before, target)) / 7.0
   }
 
-  gain
+  // No gain in prime time or dawn makes up for a session that's lost.
+  if ice < -least_gain { return -F64.infinity() }
+  ice + imbalance(@stakes, @tallies) - imbalance(@stakes, @tallies_with(at, next))
 }
 
 // Counts the sessions that aren't their group's first of the day.

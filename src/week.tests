@@ -3,6 +3,7 @@ import ./hours { weekday_names }
 import ./make_up
 import ./plan
 import ./rink_file
+import ./towns
 
 fn tallies_for(lines: [Text]) -> List<Tally> {
   rink = rink_with(lines)
@@ -317,4 +318,20 @@ test "no term leaves good ice empty, or adds dawn, to make the shares look even"
     expect starts.count(start => start == 1080) == min(first + second, prime)
     expect starts.count(start => start == 360) == (first + second - prime - 1).clamp(0, 3)
   }
+}
+
+test "if the usual week has all that each group wants, so does every term's" (seed: u32) {
+  set_time_limit(120s)
+  expect_full_terms(seed)
+}
+
+fn expect_full_terms(seed: u32) {
+  rink = rink_file.parse(towns.busy_town(seed).rotating(seed).file())
+  targets = rink.groups.map(group => weekly_target(rink, group))
+  if minutes_in(rink, build(Rink { ..rink, rotation: none }, 5).by_term[0]) != targets { return }
+  for days in build(rink, 5).by_term { expect minutes_in(rink, days) == targets }
+}
+
+fn minutes_in(rink: Rink, days: Week) -> List<Int> {
+  List.filled_by(rink.groups.size, id => spots_of(days, id).size * rink.groups[id].session)
 }
