@@ -201,17 +201,18 @@ fn Rotation.ice_with(self, at: Size, next: Term, id: GroupId) -> Int {
 // Returns the points by which the season would be fairer with this in place of a term. Preferred
 // hours and resurfacing don't count, so they can't keep the shares from coming out even.
 fn Rotation.gain(self, at: Size, next: Term) -> F64 {
-  var ice = 0.0
+  var gain = imbalance(@stakes, @tallies) - imbalance(@stakes, @tallies_with(at, next))
+  var is_ice_lost = false, is_ice_gained = false
   for id, group in @rink.groups {
     (before, after) = (@ice[id], @ice_with(at, next, id))
     if before == after { continue }
     target = max(7 * group.entitlement, @search.targets[id] * @rink.day_count())
-    ice += (ice_score(after, target) - ice_score(before, target)) / 7.0
+    if after < before { is_ice_lost = true } else { is_ice_gained = true }
+    gain += (ice_score(after, target) - ice_score(before, target)) / 7.0
   }
 
-  // No gain in prime time or dawn makes up for a session that's lost.
-  if ice < -least_gain { return -F64.infinity() }
-  ice + imbalance(@stakes, @tallies) - imbalance(@stakes, @tallies_with(at, next))
+  // No gain in prime time or dawn makes up for a session that goes to nobody.
+  if is_ice_lost and not is_ice_gained { -F64.infinity() } else { gain }
 }
 
 // Counts the sessions that aren't their group's first of the day.
