@@ -24,6 +24,7 @@
 - The terms start from the week that the file would give without `rotate`, and a single term keeps it. Terms that are alike come together, so a team may keep its hour for several terms in a row, however short they are.
 - Between terms, even shares come before preferred hours and saved resurfacing, but not before keeping a group's sessions on different days. No session is left at a worse hour, with a better one free, to make the shares look even. If the week has too few places, groups take turns to have one.
 - A group's extra sessions count toward its part, as if on the best ice that the week leaves. Closures don't, so they can leave the season's shares a little uneven.
+- A `rotate` line needs its number, even for one week. Like any number in the file, it's refused above 2^56.
 - A new time in a new term isn't a cancellation. Entitlements cover the whole season, and a replacement may fall in another term.
 - A short group that no free ice fits may take another's weekly session for a single date, if the other keeps a larger part of its entitlement than the short group had. The other then gets a replacement if one fits, which may be at dawn.
 - A hand-over isn't undone if other ice comes free later in the planning.
@@ -35,7 +36,7 @@
 - A group gives up a session only if it's in the way of the one that takes its place. A cancellation keeps the reason that it had when it was made, so a group that has since given up sessions can be short although one is listed as beyond its entitlement.
 - A moved session goes back to its own time if that comes free, unless its group was given another's session on the date it moved to, or the next session there would be left with no time to resurface.
 - If a group is given the very time that it had lost, that session isn't canceled after all. A session that it made up for is then listed as not replaced, although the group has the time.
-- A group with no place in any term's week trades single dates until it has its part of prime time, and no more than its part of dawn. Its part is all the time of that kind that's given out, times its entitlement over everyone's, to the nearest session. It makes no trade only for hours that it prefers.
+- A group with no place in any term's week trades single dates until it has its part of prime time, and no more than its part of dawn. Its part is all the time of that kind that's given out, times its entitlement over everyone's, to the nearest session. It makes no trade only for hours that it prefers, and keeps any more prime time that free ice or a hand-over gave it.
 - Each session that's given in a trade moves to free ice within a week of the date that it's for, which may be the ice that the small group leaves. If there's none, there's no trade. Replacements and extra sessions can be given too.
 - A small group can trade away a session that it was handed, if it's its only one that day and the giver takes that very time. The earlier row then names the giver as its taker.
 - A giver can go back to a time that it had handed to the small group, or left out as beyond its entitlement. That time is then no longer listed, and the session that it gives is listed in its place, with the same reason and the same replacement, if any.

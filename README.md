@@ -56,8 +56,9 @@ they mean all day.
 The proofs hold for any rink. They begin after the file has been read, and end before the report is
 printed.
 
-**Proved of each term's repeating week, and of every date of the season** (src/promises.stet). The search only
-proposes: each booking is checked as it's made, and one that would break a rule is turned down.
+**Proved of each term's repeating week, and of every date of the season** (src/promises.stet). The
+search only proposes: each booking is checked as it's made, and one that would break a rule is turned
+down.
 - Every minute that a group skates is within the hours allowed for its youngest child, while the
   group is available, and while the rink is open and has no closure. Each date goes by its true
   weekday. A repeating week has no closures.
@@ -85,7 +86,8 @@ proposes: each booking is checked as it's made, and one that would break a rule 
 - reading the file, and printing the report with its dates, shares and totals
 - that closures leave each term's week alone
 - that the terms together share prime time and dawn evenly, and that a week differs from the one before
-  only to make them more even
+  only to make them more even. The search can miss the most even shares, mostly where groups' hours
+  differ or the last term is short
 - that the ice is resurfaced no more than a day's order requires
 - that nobody is short while free ice would do, that free ice is used before another group's session,
   and that a replacement is within a week of its date when one fits there (NOTES.md has two exceptions)
@@ -102,8 +104,8 @@ src/report.tests audits the printed report for generated towns of four clubs, wi
 weeks. It follows the week and each date a minute at a time, works out every figure again, and checks
 each cancellation's reason.
 
-**Checked as it runs:** if a replacement, a hand-over or a trade that the search has settled on is turned down,
-the command stops without printing a schedule.
+**Checked as it runs:** if a replacement, a hand-over or a trade that the search has settled on is
+turned down, the command stops without printing a schedule.
 
 The example takes about a second, and a whole year for 60 groups under ten. Rotating every 4 weeks, that
 year takes about ten seconds, and rotating every week about 25.
