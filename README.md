@@ -108,4 +108,4 @@ each cancellation's reason.
 turned down, the command stops without printing a schedule.
 
 The example takes about a second, and a whole year for 60 groups under ten. Rotating every 4 weeks, that
-year takes about ten seconds, and rotating every week about 25.
+year takes 10 to 15 seconds, and rotating every week about 30.
