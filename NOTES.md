@@ -1,7 +1,7 @@
 # Notes
 
 ## Open questions
-- **Which comes first, if a small group can get down to its part of dawn only by passing its part of prime time?** Dawn does here, so long as the giver is left with a smaller part of its ice at dawn. If nobody else skates at dawn, all of the small group's ice may then be in prime time.
+- **Should a revision of a revision change nothing, if the file is the same but `--from` is earlier?** Here a short group gets any free ice between the two dates. A report gives neither its `--from` nor the open hours, so that ice can't be told from hours that were newly opened.
 
 ## Rules that must always hold
 1. Young children never get ice outside their allowed hours.
@@ -13,6 +13,10 @@
 7. Each session of a term's week takes place on each of its dates in that term, or is listed as canceled, and no group is booked at a time that's listed as canceled for it.
 8. A trade for better hours costs no group any of its allotted minutes.
 9. Every rule that holds of the repeating week holds of each term's week. Without `rotate`, the season is one term.
+10. A revision gives out no ice before `--from`. It takes away a published session only for a closure, for lack of time to resurface, or as one of the last of a group that's over its entitlement.
+11. With an unchanged file, a revision changes nothing, unless `--from` is earlier than it was for the report that's revised.
+12. The published sessions, less those listed as lost, plus those listed as gained, are exactly the revised season's.
+13. Every rule above that holds of a season holds of a revised one, whatever the report says.
 
 ## Other rules
 - Half the ice counts in full, for both groups.
@@ -29,7 +33,7 @@
 - A short group that no free ice fits may take another's weekly session for a single date, if the other keeps a larger part of its entitlement than the short group had. The other then gets a replacement if one fits, which may be at dawn.
 - A hand-over isn't undone if other ice comes free later in the planning.
 - A file always gives the same season, but any edit to the hours or groups may give a different week. Closures never change any term's week, though a new one may move other replacements.
-- The whole season is planned at once, with no regard to today's date. A replacement may come before the date that it replaces.
+- Without `--revise`, the whole season is planned at once, with no regard to today's date. A replacement may come before the date that it replaces.
 - A replacement is on free ice within a week of its date if any fits, and otherwise anywhere in the season. The group with the least of its entitlement chooses first. If nearer ice comes free later in the planning, a distant replacement moves there, unless another session would then have been given up for nothing, or the next session would be left with no time to resurface.
 - A short group can take another's replacement or extra session on the same terms as a weekly one, unless the other was given a weekly session on that date. Only weekly sessions are listed as canceled.
 - Among sessions that could be handed over, the choice weighs what the giver loses in prime time and preferred hours, and is spared in dawn, against what the taker gains.
@@ -41,7 +45,7 @@
 - A small group can trade away a session that it was handed, if it's its only one that day and the giver takes that very time. The earlier row then names the giver as its taker.
 - A giver can go back to a time that it had handed to the small group, or left out as beyond its entitlement. That time is then no longer listed, and the session that it gives is listed in its place, with the same reason and the same replacement, if any.
 - Trades are spread over the season, and go to the groups that lose least by them. One that has given before is less likely to be asked again. One small group takes from another only if it gains more than the other loses.
-- A small group goes past its part of prime time only if no other hours get it down to its part of dawn, and only while the giver is left with a smaller part of its ice at dawn.
+- A small group goes past its part of prime time only if no other hours get it down to its part of dawn, and only while the giver is left with a smaller part of its ice at dawn. If nobody else skates at dawn, all of its ice may then be in prime time.
 - Trades come after all hand-overs. Ice that a trade frees can go to a group that's short, but no further hand-over is made.
 - Sessions are always whole. What's left of an entitlement after the last whole session is shortfall.
 - A weekly entitlement counts a part of a week by its days, rounded down to the minute.
@@ -55,3 +59,16 @@
 - A closure that's wholly outside the season is refused, as it's probably a wrong year.
 - Names of groups and activities match whatever their case.
 - The resurfacing time that the report calls saved is measured against resurfacing before every session.
+
+## Other rules for a revision
+- Each term's week stays as published, so a new group or a larger entitlement gets only single dates. Nothing is handed over, traded, moved back or brought nearer.
+- Closures cancel sessions first, even before `--from`. Then a group that's over its entitlement loses its last sessions. If one of those was all that let the next group skip resurfacing, that group's session is canceled too.
+- Canceled sessions with no replacement take place after all, earliest first and whatever their reasons, before anyone gets other free ice.
+- A group's new ice makes up first for a replacement that it has just lost, and then for its earliest cancellation that has none. Its extra sessions are spread over the dates from `--from` on.
+- New ice may join a partner's published session, which then has half the ice. That isn't listed as a change.
+- A short group can be given the own time of a session that was moved. That row then goes, and its published replacement stays, as an extra session or for another row.
+- A replacement or an extra session that's lost has no row of its own among the cancellations.
+- A row keeps the closure that it names while that one touches it. One that reads "closure lifted" names a closure again if one comes to touch it. Other reasons stay even when they're out of date.
+- A report's resurfacing, closures, hours and shares are worked out again from the file, so its own figures aren't checked. A longer resurfacing is accepted if every published session has time for it, even after a closure that was published and still stands.
+- A session that the file forbids is refused even if it's before `--from`, or would have been canceled anyway.
+- A report may have Windows line ends, a byte-order mark or blank lines at its end. One that's cut between two lines of its changes, or just before them, can pass as whole, since nothing is taken from that section.
