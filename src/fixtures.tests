@@ -1,6 +1,10 @@
 // Rinks for the other tests.
+import ./make_up
+import ./plan { Plan }
+import ./report { Section }
 import ./rink { Rink }
 import ./rink_file
+import ./week
 
 // Four weeks, from a Monday.
 pub const settings = """
@@ -41,3 +45,11 @@ pub fn mixed_rink() -> Rink {
     adults("Public", "2 hours a week", activity: "public"),
   ])
 }
+
+// Plans a season as the command does, but with little effort.
+pub fn quick_plan(rink: Rink) -> Plan {
+  repeated = plan.repeat_weeks(week.build(rink, 2))
+  make_up.trade_for_better_hours(rink, make_up.complete(rink, repeated))
+}
+
+pub fn whole_report(made: Plan) -> Text { report.sections_text(made, Section.all) }

@@ -33,7 +33,7 @@ fn main() -> u8 {
   repeated = plan.repeat_weeks(week.build(rink, week.usual_effort))
   completed = make_up.trade_for_better_hours(rink, make_up.complete(rink, repeated))
   sections = Section.all.filter(section => options.only is none or options.only == section)
-  output = sections.map(section => report.section_text(completed, section)).join("\n")
+  output = report.sections_text(completed, sections)
   io.with_stdout(print => print(output)) catch e {
     return report_error(3, "the output is incomplete: {e}")
   }

@@ -8,7 +8,7 @@ import ./layout
 import ./placement { Placement, Request }
 import ./plan { Cancellation, Plan }
 import ./rink { Group, GroupId, Rink }
-import ./season { DayIndex, Occurrence, Season, day_at, keeps_minutes, minutes_in }
+import ./season { DayIndex, Occurrence, Season, day_at, keeps_minutes, minutes_in, sessions_in }
 
 // The search looks this many days either side of the wanted date, and further only if it has to.
 const first_reach = 7

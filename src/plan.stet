@@ -4,7 +4,7 @@ import ./day { Origin, Slot }
 import ./hours { Minute }
 import ./layout
 import ./rink { GroupId, Rink }
-import ./season { DayIndex, Occurrence, Season, day_at }
+import ./season { DayIndex, Occurrence, Season, day_at, sessions_in }
 import ./week { Weeks }
 
 pub type Cause =
@@ -199,6 +199,13 @@ fn book_entitled(rink: Rink, possible: [Occurrence]) -> (Season, List<Cancellati
 // Picks `wanted` of `total` positions at even intervals, beginning with the first.
 fn is_kept(position: Int, wanted: Int, total: Int) -> Bool {
   i128(position) * wanted % total < wanted
+}
+
+// Returns the sessions that a date has in its term's week.
+pub fn weekly_sessions(weeks: Weeks, at: DayIndex) -> List<Occurrence> {
+  require at < weeks.rink.day_count()
+
+  sessions_in(at, weeks.by_term[weeks.rink.term_of(at)][day_at(weeks.rink, at).weekday])
 }
 
 // This and the methods below return false if the season refuses the change. A `position` is one in

@@ -18,7 +18,11 @@ pub table Section | title: Str {
   shares          | "SHARES"
 }
 
-pub fn section_text(plan: Plan, section: Section) -> Text {
+pub fn sections_text(plan: Plan, sections: [Section]) -> Text {
+  sections.map(section => section_text(plan, section)).join("\n")
+}
+
+fn section_text(plan: Plan, section: Section) -> Text {
   body = match section {
     :week => weeks_text(plan.weeks)
     :season => season_text(plan.season)
@@ -34,17 +38,18 @@ fn weeks_text(weeks: Weeks) -> Text {
   rink = weeks.rink
   var text = ""
   for term, days in weeks.by_term {
-    if rink.rotation is not none {
-      (first, last) = rink.dates_of(term)
-      text += "Term {term + 1}: {date_text(first)} to {date_text(last)}\n"
-    }
-
+    if rink.rotation is not none { text += "{term_heading(rink, term)}\n" }
     for weekday, slots in days {
       text += "{weekday_names[weekday]}\n" + day_text(rink, Day.weekly(weekday), slots)
     }
   }
 
   text
+}
+
+pub fn term_heading(rink: Rink, term: Size) -> Text {
+  (first, last) = rink.dates_of(term)
+  "Term {term + 1}: {date_text(first)} to {date_text(last)}"
 }
 
 fn season_text(season: Season) -> Text {

@@ -1,5 +1,6 @@
 // The bookings for every date. Only this module can change them, so its claims hold however a
 // season is planned.
+import time
 import ./day { Day, Origin, Session, Slot, minutes_skated, times_held }
 import ./hours { Minute }
 import ./ice_rules { keeps_rules }
@@ -33,6 +34,19 @@ pub fn day_at(rink: Rink, at: DayIndex) -> Day {
   require at < rink.day_count()
 
   Day.on(rink.first_date + at)
+}
+
+// Returns none if the date is outside the season.
+pub fn index_of(rink: Rink, date: time.DayNumber) -> DayIndex? {
+  if rink.first_date <= date <= rink.last_date { date - rink.first_date } else { none }
+}
+
+pub fn sessions_in(at: DayIndex, slots: [Slot]) -> List<Occurrence> {
+  slots.flat_map(slot => slot.sessions.map(session => Occurrence {
+    at,
+    start: slot.start,
+    group: session.group,
+  }))
 }
 
 pub fn Season.new(rink: Rink) -> Season {

@@ -160,14 +160,6 @@ fn Search.best_trade(self, rink: Rink, leaving: Occurrence, reach: Int, due: Due
   trades.max_by(trade => @rank_trade(rink, trade, due))
 }
 
-fn sessions_in(at: DayIndex, slots: [Slot]) -> List<Occurrence> {
-  slots.flat_map(slot => slot.sessions.map(session => Occurrence {
-    at,
-    start: slot.start,
-    group: session.group,
-  }))
-}
-
 // Clears a day's sessions from the start of `run` until there's a better time for the small group,
 // and finds other times for them. An empty run offers the day's free ice.
 fn Search.trade_in_place_of(

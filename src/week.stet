@@ -36,6 +36,17 @@ spec fn is_legal_week(rink: Rink, days: [List<Slot>]) -> Bool {
     and every weekday: Weekday { keeps_rules(rink, Day.weekly(weekday), days[weekday]) }
 }
 
+// Returns weeks with no sessions.
+pub fn Weeks.new(rink: Rink) -> Weeks {
+  Weeks { rink, by_term: List.filled(rink.term_count(), List.filled(7, List<Slot>())) }
+}
+
+pub fn Weeks.set_day(edit self, term: Size, weekday: Weekday, take slots: List<Slot>) {
+  proved require keeps_rules(@rink, Day.weekly(weekday), slots)
+
+  @by_term[term][weekday] = slots
+}
+
 pub fn Weeks.has_place_for(self, id: GroupId) -> Bool {
   @by_term.any(days => days.any(slots => slots.any(slot => slot.has(id))))
 }
