@@ -18,6 +18,12 @@ pub table Section | title: Str {
   shares          | "SHARES"
 }
 
+pub const hours_columns: List<Text> = ["Group", "Entitled", "Allotted", "Shortfall", "Half ice"]
+
+pub const shares_columns: List<Text> = [
+  "Group", "All ice", "Share", "Prime", "Share", "Dawn", "Share", "Preferred",
+]
+
 pub fn sections_text(plan: Plan, sections: [Section]) -> Text {
   sections.map(section => section_text(plan, section)).join("\n")
 }
@@ -133,7 +139,7 @@ fn occurrence_text(rink: Rink, session: Occurrence) -> Text {
 }
 
 fn hours_text(season: Season) -> Text {
-  var rows: List<List<Text>> = [["Group", "Entitled", "Allotted", "Shortfall", "Half ice"]]
+  var rows: List<List<Text>> = [hours_columns]
   var notes = ""
   for id, group in season.rink.groups {
     account = season.account(id)
@@ -177,9 +183,7 @@ fn count_slots(season: Season, is_counted: fn(Slot) -> Bool) -> Int {
 
 fn shares_text(season: Season) -> Text {
   tallies = fairness.season_tallies(season)
-  var rows: List<List<Text>> = [
-    ["Group", "All ice", "Share", "Prime", "Share", "Dawn", "Share", "Preferred"],
-  ]
+  var rows: List<List<Text>> = [shares_columns]
   for id, group in season.rink.groups {
     rows.push(
       [group.name]

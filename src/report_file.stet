@@ -1,4 +1,6 @@
 // Reads a report that was printed earlier, and checks it against itself and the manager's file.
+part report_ending
+
 import time
 import unicode
 import ./day { Day, Origin, Session, Slot }
@@ -39,6 +41,8 @@ pub fn parse(rink: Rink, text: Str) -> Published {
   dates = reader.read_dates()
   rows = reader.read_rows(weeks)
   sessions = reader.match_dates(weeks, dates, rows)
+  reader.read_shares(reader.read_hours(sessions))
+  reader.read_end()
   Published { weeks, sessions, cancellations: rows.map((_, row) => row.canceled) }
 }
 

@@ -143,3 +143,28 @@ test "the weeks, dates and cancellations have to agree" {
   expect with_report_edit("to Tue 2027-10-05", "to Tue 2027-10-19")
     == "61: expected a date in the season, but found \"Tue 2027-10-19\""
 }
+
+test "a report that's cut short anywhere is refused" {
+  text = report_for(small_file())
+  for size in 0..text.size - 1 { expect refusal(small_file(), text[..size]) != "accepted" }
+  expect refusal(small_file(), text.cut_text("SHARES").0)
+    == "70: the report ends too soon, so it isn't whole"
+}
+
+test "so is one that lacks any line that can't be worked out from the file" {
+  text = report_for(small_file())
+  lines = text.lines()
+  for at, line in lines {
+    if line.is_empty() or line.contains("~") { continue }
+    expect refusal(small_file(), (lines[..at] + lines[at + 1..]).join("\n")) != "accepted"
+  }
+}
+
+test "the totals have to be for the file's groups, and to end the report" {
+  text = report_for(small_file())
+  expect with_file_edit("group Idle", "group Busy") == "68: the file has no group named \"Idle\""
+  expect refusal(small_file(), text.lines().filter(line => not line.starts_with("C ")).join("\n"))
+    == "68: expected a row for C, but found \"{text.lines()[68]}\""
+  expect refusal(small_file(), text + text)
+    == "77: expected the end of the report, but found \"REPEATING WEEK\""
+}
