@@ -1,20 +1,29 @@
-// icetime FILE [--only SECTION]
+// icetime FILE [--revise REPORT --from DATE] [--only SECTION]
 import cli
 import io
 import system
+import time
 import ./make_up
 import ./plan
 import ./report { Section }
+import ./report_file
+import ./revision
+import ./rink { Rink }
 import ./rink_file
+import ./season
 import ./week
 
 // Divides a season of rink time among clubs.
 data Options {
-  file: cli.File,  // the rink's hours, closures and groups
-  only: Section?,  // print just this section
-}
+  file: cli.File,     // the rink's hours, closures and groups
+  revise: cli.File?,  // revise this whole report, which was printed earlier
+  from: time.Date?,   // the first date on which a revision may give out ice
+  only: Section?,     // print just this section
+} where (revise is none) == (from is none), "--revise and --from go together"
 
-Options is cli.Cli { file as "FILE", only as "--only" }
+Options is cli.Cli {
+  file as "FILE", revise as "--revise REPORT", from as "--from DATE", only as "--only"
+}
 
 fn report_error(exit_code: u8, message: Str) -> u8 {
   io.report(exit_code, "icetime: {system.unquoted_line(message)}")
@@ -30,11 +39,35 @@ fn main() -> u8 {
     )
   }
 
+  sections = Section.all.filter(section => options.only is none or options.only == section)
+  if options.revise is some(sent) and options.from is some(date) {
+    return print_revision(rink, sent.path(), date, sections)
+  }
+
   repeated = plan.repeat_weeks(week.build(rink, week.usual_effort))
   completed = make_up.trade_for_better_hours(rink, make_up.complete(rink, repeated))
-  sections = Section.all.filter(section => options.only is none or options.only == section)
-  output = report.sections_text(completed, sections)
-  io.with_stdout(print => print(output)) catch e {
+  print_report(report.sections_text(completed, sections))
+}
+
+// This and the next return the exit code.
+fn print_revision(rink: Rink, sent: Path, date: time.Date, sections: [Section]) -> u8 {
+  from = season.index_of(rink, date.day_number())
+    else return report_error(2, "--from {date} isn't in the season")
+  text = io.read_text(sent) catch e { return report_error(2, "{e}") }
+  published = report_file.parse(rink, text) catch e {
+    return report_error(1, "the report's line {e.line}: {e.message}")
+  }
+
+  revised = revision.revise(published, from) catch e {
+    name = rink.groups[e.group].name
+    return report_error(1, "the sessions of {name} before {date} exceed its entitlement")
+  }
+
+  print_report(report.sections_text(revised, sections))
+}
+
+fn print_report(text: Str) -> u8 {
+  io.with_stdout(print => print(text)) catch e {
     return report_error(3, "the output is incomplete: {e}")
   }
 

@@ -1,5 +1,5 @@
 // These tests run the real main on a simulated machine.
-import server/scenarios { CommandResult, run_command, start_command }
+import server/scenarios { CommandResult, run_command, start_command, write_file }
 import ./fixtures { adults, file_with }
 
 // Each group can come at just one time, so there's only one right schedule.
@@ -354,5 +354,74 @@ test "a reader that goes away ends the tool with 141" with scenarios {
     process = start_command("rink")
     process.close_output()
     expect process.wait_for_exit(1m) == 141
+  })
+}
+
+// The Mites skate on Mondays and the League on Tuesdays. Thursday is too late for the Mites.
+fn two_clubs(more: Str = "") -> Text {
+  town_file("2027-10-04 to 2027-10-24", [
+    "open mon,tue 18:00-19:00; open thu 21:00-22:00",
+    "{mites}; prefers mon",
+    adults("League", "3 hours a season", "prefers tue"),
+    more,
+  ])
+}
+
+// Saves the report for this file as "sent".
+fn publish(file: Str) {
+  write_file("rink", file)
+  write_file("sent", run_command("rink").stdout)
+}
+
+fn run_revision(file: Str, from: Str, more: Str = "") -> CommandResult {
+  write_file("rink", file)
+  run_command("rink --revise sent --from {from} {more}")
+}
+
+fn refused(exit_code: u8, message: Str) -> CommandResult {
+  CommandResult { exit_code, stderr: "icetime: {message}\n" }
+}
+
+test "a revision with an unchanged file changes nothing" with scenarios {
+  file = town_file("2027-10-04 to 2027-10-17", [
+    "open mon 18:00-19:00; open tue,thu 06:00-07:00; rotate every 1 week; closed 2027-10-12",
+    adults("Team 1", "1 hour a week"),
+    adults("Team 2", "1 hour a week"),
+  ])
+  with_file(file, () => {
+    publish(file)
+    expect run_revision(file, "2027-10-04") == CommandResult { stdout: run_command("rink").stdout }
+  })
+}
+
+test "a revision is refused if the file rules out what was published" with scenarios {
+  with_file("", () => {
+    publish(two_clubs())
+    expect run_revision(two_clubs().replace("3 hours", "1 hour"), "2027-10-13")
+      == refused(1, "the sessions of League before 2027-10-13 exceed its entitlement")
+    expect run_revision(two_clubs().replace("08:00-19:00", "08:00-18:30"), "2027-10-11") == refused(
+      1,
+      "the report's line 4: the file forbids this session of Mites, "
+        + "as it's outside the hours when that group may skate",
+    )
+  })
+}
+
+test "wrong options for a revision exit with 2" with scenarios {
+  with_file("", () => {
+    publish(two_clubs())
+    for options in [
+      "--revise sent",
+      "--from 2027-10-04",
+      "--revise missing --from 2027-10-04",
+      "--revise sent --from soon",
+      "--revise sent --from 2027-10-03",
+      "--revise sent --from 2027-10-25",
+    ] {
+      result = run_command("rink {options}")
+      expect result.exit_code == 2 and result.stdout == "" and result.stderr != ""
+    }
+
+    expect run_revision(two_clubs(), "2027-10-24").exit_code == 0
   })
 }

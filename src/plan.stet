@@ -3,12 +3,13 @@ import time
 import ./day { Origin, Slot }
 import ./hours { Minute }
 import ./layout
-import ./rink { GroupId, Rink }
+import ./rink { Closure, GroupId, Rink }
 import ./season { DayIndex, Occurrence, Season, day_at, sessions_in }
 import ./week { Weeks }
 
 pub type Cause =
   | closed(reason: Text?)
+  | closure_lifted  // It was published as closed, and no closure touches it now.
   | no_time_to_resurface
   | given_to(GroupId)
   | beyond_entitlement  // Every week's session would add up to more than the group is entitled to.
@@ -142,19 +143,22 @@ fn split_by_closures(weeks: Weeks, at: DayIndex) -> (List<Occurrence>, List<Canc
         continue
       }
 
-      end = slot.start + session.minutes
-      closure = rink.closures.first_where(each => day.is_closed_by(each, slot.start, end))
-      cause: Cause = if closure is some(found) {
-        :closed(found.reason)
-      } else {
-        :no_time_to_resurface
-      }
-
+      cause = closure_touching(rink, occurrence) else :no_time_to_resurface
       canceled.push(Cancellation { session: occurrence, cause })
     }
   }
 
   (possible, canceled)
+}
+
+// Blames the first closure that takes any of the session's time.
+pub fn closure_touching(rink: Rink, session: Occurrence) -> Cause? {
+  :closed((try rink.closures.first_where(closure => touches(rink, closure, session))).reason)
+}
+
+fn touches(rink: Rink, closure: Closure, session: Occurrence) -> Bool {
+  end = session.start + rink.groups[session.group].session
+  day_at(rink, session.at).is_closed_by(closure, session.start, end)
 }
 
 // Books as many of each group's sessions as it's entitled to, spread evenly over the season, and
@@ -206,6 +210,57 @@ pub fn weekly_sessions(weeks: Weeks, at: DayIndex) -> List<Occurrence> {
   require at < weeks.rink.day_count()
 
   sessions_in(at, weeks.by_term[weeks.rink.term_of(at)][day_at(weeks.rink, at).weekday])
+}
+
+// Makes a plan around a season of extra sessions, without moving any. Those at their weekly times
+// become weekly. `known` says why each other weekly session is canceled, and which extra session
+// replaces it, if that one is still booked.
+pub fn around(weeks: Weeks, take season: Season, known: [Cancellation]) -> Plan {
+  var positions = Map<Occurrence, Size>()
+  for position, canceled in known { positions[canceled.session] = position }
+
+  var missing = mark_weekly(edit season, weeks)
+  missing.sort_by(session => (session.at, session.start, position_in(positions, session)))
+  cancellations = missing.map(session => Cancellation {
+    session,
+    cause: current_cause(weeks.rink, session, known[position_in(positions, session)].cause),
+  })
+
+  var plan = Plan { weeks, season, cancellations }
+  for position, session in missing {
+    moved = known[position_in(positions, session)].replacement else continue
+    _ = plan.count_as_replacement(position, moved.at, moved.start)
+  }
+
+  plan
+}
+
+fn position_in(positions: Map<Occurrence, Size>, session: Occurrence) -> Size {
+  positions.get(session) else panic("a weekly session is booked or known to be canceled")
+}
+
+// Counts each extra session at a weekly time as weekly. Returns the weekly times that have none.
+fn mark_weekly(edit season: Season, weeks: Weeks) -> List<Occurrence> {
+  var missing = List<Occurrence>()
+  for at in 0..weeks.rink.day_count() {
+    for session in weekly_sessions(weeks, at) {
+      if not season.change_origin(session, :extra, :weekly) { missing.push(session) }
+    }
+  }
+
+  missing
+}
+
+// A cause stays as it was, unless it's about a closure that no longer touches the session.
+fn current_cause(rink: Rink, session: Occurrence, cause: Cause) -> Cause {
+  match cause {
+    :closed(reason)
+      if rink.closures.any(
+        closure => closure.reason == reason and touches(rink, closure, session)
+      ) => cause
+    :closed(_) | :closure_lifted => closure_touching(rink, session) else :closure_lifted
+    :no_time_to_resurface | :given_to(_) | :beyond_entitlement => cause
+  }
 }
 
 // This and the methods below return false if the season refuses the change. A `position` is one in

@@ -115,6 +115,7 @@ fn canceled_text(rink: Rink, cancellations: [Cancellation]) -> Text {
 fn canceled_row(rink: Rink, canceled: Cancellation) -> List<Text> {
   cause: Text = match canceled.cause {
     :closed(reason) => closed_text(reason)
+    :closure_lifted => "closure lifted"
     :no_time_to_resurface => "no time to resurface"
     :given_to(id) => "given to {rink.groups[id].name}"
     :beyond_entitlement => "beyond its entitlement"

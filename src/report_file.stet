@@ -250,6 +250,7 @@ fn Reader.occurrence_in(self, text: Str, id: GroupId) -> Occurrence {
 fn Reader.cause_in(self, text: Str) -> Cause {
   if text.strip_prefix("given to ") is some(name) { return :given_to(@group_named(name, @line)) }
   match text {
+    "closure lifted" => :closure_lifted
     "no time to resurface" => :no_time_to_resurface
     "beyond its entitlement" => :beyond_entitlement
     else => closure_in(text) else fail @expected("a reason for canceling", text)

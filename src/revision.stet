@@ -1,0 +1,47 @@
+// Fits a published season to the file as it is now, and changes no more than it has to.
+import ./day { Session }
+import ./layout
+import ./plan { Cancellation, Cause, Plan }
+import ./report_file { Published }
+import ./rink { GroupId, Rink }
+import ./season { DayIndex, Occurrence, Season, day_at }
+
+// The group's remaining sessions before the first date that may change exceed its entitlement.
+pub data AlreadyOver { group: GroupId }
+
+// `from` is the first date on which ice may still be given out.
+pub fn revise(published: Published, from: DayIndex) -> Plan {
+  rink = published.weeks.rink
+  (kept, lost) = keep_sessions(rink, published.sessions, from)
+  plan.around(published.weeks, kept, published.cancellations + lost)
+}
+
+// Books the published sessions as extra ones, and returns those that are lost too. They come in
+// order, so a group that's over its entitlement loses its last.
+fn keep_sessions(
+  rink: Rink,
+  sessions: [Occurrence],
+  from: DayIndex,
+) -> (Season, List<Cancellation>) {
+  var kept = Season(rink), lost = List<Cancellation>()
+  for session in sessions {
+    if kept.book(session.at, session.start, session.group, :extra) { continue }
+    cause = why_lost(kept, session)
+    if cause is :beyond_entitlement and session.at < from {
+      fail AlreadyOver { group: session.group }
+    }
+
+    lost.push(Cancellation { session, cause })
+  }
+
+  (kept, lost)
+}
+
+fn why_lost(kept: Season, session: Occurrence) -> Cause {
+  Occurrence { at, start, group } = session
+  rink = kept.rink
+  if plan.closure_touching(rink, session) is some(closed) { return closed }
+  added = Session(rink, group, :extra)
+  fits = layout.with_session(rink, day_at(rink, at), kept.days[at], start, added) is not none
+  if fits { :beyond_entitlement } else { :no_time_to_resurface }
+}

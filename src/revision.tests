@@ -1,0 +1,87 @@
+import ./fixtures { adults, quick_plan, rink_with, whole_report }
+import ./report
+
+// The season is four weeks from Monday 4 October, and `from` is a day of that month.
+fn revised(sent: Str, lines: [Text], from: Int) -> Plan {
+  revise(report_file.parse(rink_with(lines), sent), from - 4)
+}
+
+fn sent_for(lines: [Text]) -> Text { whole_report(quick_plan(rink_with(lines))) }
+
+// Returns the printed cancellations, without their year, month or padding.
+fn rows(made: Plan) -> List<Text> {
+  text = report.sections_text(made, [:canceled]).replace("2027-10-", "")
+  text.lines()[1..].map(line => line.words().list().join(" "))
+}
+
+// The group's weekly hour is on Mondays.
+fn mondays(entitled: Str, more: Str = "") -> List<Text> {
+  ["open mon 18:00-19:00", more, adults("A", "{entitled} hours a season")]
+}
+
+test "a new closure cancels what it touches or leaves no time for, even before --from" {
+  closures = "closed 2027-10-04 18:59-20:00 for Cup; closed 2027-10-11 12:00-17:46"
+  apart = "closed 2027-10-18 12:00-17:45; closed 2027-10-18 19:00-20:00"
+  expect rows(revised(sent_for(mondays("4")), mondays("4", "{closures}; {apart}"), 31)) == [
+    "Mon 04 18:00-19:00 A closed for Cup not replaced",
+    "Mon 11 18:00-19:00 A no time to resurface not replaced",
+  ]
+}
+
+test "a group that's over its entitlement loses its last sessions, after any closures" {
+  sent = sent_for(mondays("4"))
+  expect rows(revised(sent, mondays("2.5"), 18)) == [
+    "Mon 18 18:00-19:00 A beyond its entitlement not replaced",
+    "Mon 25 18:00-19:00 A beyond its entitlement not replaced",
+  ]
+  expect revised(sent, mondays("2.5"), 19) fails AlreadyOver { group: 0 }
+  expect rows(revised(sent, mondays("2.5", "closed 2027-10-04"), 19)) == [
+    "Mon 04 18:00-19:00 A closed not replaced",
+    "Mon 25 18:00-19:00 A beyond its entitlement not replaced",
+  ]
+}
+
+test "its last session may be a replacement" {
+  more = "open tue 10:00-11:00; closed 2027-10-25"
+  expect rows(revised(sent_for(mondays("4", more)), mondays("3", more), 4))
+    == ["Mon 25 18:00-19:00 A closed not replaced"]
+}
+
+// C needs no resurfacing only while B comes between it and A.
+fn bridged(entitled: Str) -> List<Text> {
+  [
+    "open mon; compatible a then b; compatible b then c",
+    adults("A", "1 hour a week", "available mon 10:00-11:00", "a"),
+    adults("B", entitled, "session 10 minutes; available mon 11:00-11:10", "b"),
+    adults("C", "30 minutes a week", "session 30 minutes; available mon 11:10-11:40", "c"),
+  ]
+}
+
+test "a session is canceled with the short one that let it skip resurfacing" {
+  expect rows(revised(sent_for(bridged("40 minutes a season")), bridged("30 minutes a season"), 4))
+    == [
+      "Mon 25 11:00-11:10 B beyond its entitlement not replaced",
+      "Mon 25 11:10-11:40 C no time to resurface not replaced",
+    ]
+}
+
+test "a row that blames a closure names one that touches it now" {
+  var sent = sent_for(mondays("4", "closed 2027-10-04 for Cup"))
+  for (closures, reason) in [
+    ("closed 2027-10-04 for Flood; closed 2027-10-04 for Cup", "closed for Cup"),
+    ("closed 2027-10-04 08:00-18:00 for Cup; closed 2027-10-04 for Flood", "closed for Flood"),
+    ("closed 2027-10-04 08:00-18:00 for Flood", "closure lifted"),
+    ("", "closure lifted"),
+    ("closed 2027-10-04", "closed"),
+  ] {
+    made = revised(sent, mondays("4", closures), 5)
+    expect rows(made) == ["Mon 04 18:00-19:00 A {reason} not replaced"]
+    sent = whole_report(made)
+  }
+}
+
+test "any other row keeps its reason" {
+  sent = sent_for(mondays("4", "closed 2027-10-04 08:00-18:00"))
+  expect rows(revised(sent, mondays("4", each("", "closed 2027-10-04")), 5))
+    == ["Mon 04 18:00-19:00 A no time to resurface not replaced"]
+}
