@@ -425,3 +425,84 @@ test "wrong options for a revision exit with 2" with scenarios {
     expect run_revision(two_clubs(), "2027-10-24").exit_code == 0
   })
 }
+
+const repairs = "closed 2027-10-11 to 2027-10-12 for Repairs"
+
+// Leaves the revision for the repairs as "sent".
+fn publish_repairs() {
+  publish(two_clubs())
+  write_file("sent", run_revision(two_clubs(repairs), "2027-10-08").stdout)
+}
+
+fn expect_revised(file: Str, from: Str, section: Str, expected: Str) {
+  expect run_revision(file, from, "--only {section}") == CommandResult { stdout: "{expected}\n" }
+}
+
+test "a revision replaces what it can, and counts the whole season" with scenarios {
+  ending = """
+    CANCELED SESSIONS
+    Mon 2027-10-11 18:00-19:00  Mites   closed for Repairs  not replaced
+    Tue 2027-10-12 18:00-19:00  League  closed for Repairs  moved to Thu 2027-10-14 21:00-22:00
+
+    HOURS
+    Group   Entitled  Allotted  Shortfall  Half ice
+    Mites       3:00      2:00       1:00      0:00
+    League      3:00      3:00       0:00      0:00
+    Mites: no more free ice fits its sessions and its hours.
+    Resurfacing takes 1:15, and compatible groups save 0:00.
+
+    SHARES
+    Group   All ice  Share  Prime  Share  Dawn  Share  Preferred
+    Mites      2:00    40%   2:00    50%  0:00      -       2:00
+    League     3:00    60%   2:00    50%  0:00      -       2:00
+
+    """
+  changed_dates = """
+    Mon 2027-10-11
+      00:00-24:00  ~ closed for Repairs
+    Tue 2027-10-12
+      00:00-24:00  ~ closed for Repairs
+    Wed 2027-10-13
+      no sessions
+    Thu 2027-10-14
+      20:45-21:00  ~ resurfacing
+      21:00-22:00  League (replaces Tue 2027-10-12)
+
+    """
+  with_file(two_clubs(), () => {
+    sent = run_command("rink").stdout
+    write_file("sent", sent)
+    before = sent.cut_text("Mon 2027-10-11").0
+    after = sent.cut_text("CANCELED").0[sent.cut_text("Fri 2027-10-15").0.size..]
+    expect run_revision(two_clubs(repairs), "2027-10-08")
+      == CommandResult { stdout: before + changed_dates + after + ending }
+  })
+}
+
+test "a breakdown that's entered afterwards is made up on or after --from" with scenarios {
+  canceled = """
+    CANCELED SESSIONS
+    Tue 2027-10-12 18:00-19:00  League  closed for Breakdown  moved to Thu 2027-10-21 21:00-22:00
+    """
+  with_file("", () => {
+    publish(two_clubs())
+    expect_revised(two_clubs("closed 2027-10-12 for Breakdown"), "2027-10-15", "canceled", canceled)
+  })
+}
+
+test "a revision can be revised, for a new closure or a lifted one" with scenarios {
+  moved_again = """
+    CANCELED SESSIONS
+    Mon 2027-10-11 18:00-19:00  Mites   closed for Repairs  not replaced
+    Tue 2027-10-12 18:00-19:00  League  closed for Repairs  moved to Thu 2027-10-21 21:00-22:00
+    """
+  lifted = """
+    CANCELED SESSIONS
+    Tue 2027-10-12 18:00-19:00  League  closure lifted  moved to Thu 2027-10-14 21:00-22:00
+    """
+  with_file("", () => {
+    publish_repairs()
+    expect_revised(two_clubs("{repairs}; closed 2027-10-14"), "2027-10-13", "canceled", moved_again)
+    expect_revised(two_clubs(), "2027-10-11", "canceled", lifted)
+  })
+}

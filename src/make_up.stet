@@ -16,7 +16,12 @@ const first_reach = 7
 // The points lost for each minute of a session, for each day that it's from the wanted date.
 const distance_cost = 0.25
 
-type Search { plan: Plan, tallies: List<Tally> }
+type Search {
+  plan: Plan,
+  tallies: List<Tally>,
+  from: DayIndex = 0,               // the first date that's offered
+  urgent: Set<Occurrence> = Set(),  // canceled sessions to replace before their groups' others
+}
 
 type Offer { session: Occurrence, gain: F64, displaced: List<Occurrence> = [] }
 
@@ -37,6 +42,35 @@ pub fn complete(rink: Rink, take plan: Plan) -> Plan {
     has_changed = search.serve_neediest(rink, may_displace: true) or search.tidy(rink)
     if not has_changed { return take search.plan }
   }
+}
+
+// Gives short groups the ice that's free on or after `from`, and moves no session. Canceled ones
+// take place after all where they can, and then those in `urgent` are the first to be replaced.
+pub fn top_up(rink: Rink, take plan: Plan, from: DayIndex, take urgent: Set<Occurrence>) -> Plan {
+  var search = Search { ..Search(plan), from, urgent }
+
+  // This repeats because a very short session can let the next one do without resurfacing.
+  while search.reinstate_unreplaced(rink)
+    or search.serve_neediest(rink, may_displace: false)
+    or search.withdraw_cancellations() {}
+
+  take search.plan
+}
+
+// Returns whether there were any whose own time was free, and whose group was owed a session.
+fn Search.reinstate_unreplaced(edit self, rink: Rink) -> Bool {
+  count = @plan.cancellations.size
+  var position = 0
+  while position < @plan.cancellations.size {
+    Cancellation { session, replacement, .. } = @plan.cancellations[position]
+    if replacement is none and session.at >= @from and @plan.reinstate(position) {
+      @tally_gained(rink, session)
+    } else {
+      position += 1
+    }
+  }
+
+  @plan.cancellations.size < count
 }
 
 fn Search.new(take plan: Plan) -> Search {
@@ -76,11 +110,15 @@ fn Search.serve_neediest(edit self, rink: Rink, may_displace: Bool) -> Bool {
 
 // Returns a position in the plan's cancellations.
 fn Search.first_unreplaced(self, id: GroupId) -> Size? {
-  @plan.cancellations.find_where(
-    canceled => canceled.session.group == id
-      and canceled.replacement is none
-      and canceled.cause is not :beyond_entitlement
-  )
+  rows = @plan.cancellations
+  rows.find_where(canceled => awaits_replacement(canceled, id) and @urgent.has(canceled.session))
+    else rows.find_where(canceled => awaits_replacement(canceled, id))
+}
+
+fn awaits_replacement(canceled: Cancellation, id: GroupId) -> Bool {
+  canceled.session.group == id
+    and canceled.replacement is none
+    and canceled.cause is not :beyond_entitlement
 }
 
 // Returns the date on which the group would like its next session, and what that session is for.
@@ -90,12 +128,12 @@ fn Search.next_need(self, rink: Rink, id: GroupId) -> (DayIndex, Origin) {
     return (at, :replacing(rink.first_date + at))
   }
 
-  (spread_date(rink, @tallies[id].minutes / rink.groups[id].session), :extra)
+  (@spread_date(rink, @tallies[id].minutes / rink.groups[id].session), :extra)
 }
 
 // Multiples of the golden ratio stay evenly spread, however many turns there come to be.
-fn spread_date(rink: Rink, turn: Int) -> DayIndex {
-  turn * 618_034 % 1_000_000 * rink.day_count() / 1_000_000
+fn Search.spread_date(self, rink: Rink, turn: Int) -> DayIndex {
+  @from + turn * 618_034 % 1_000_000 * (rink.day_count() - @from) / 1_000_000
 }
 
 fn Search.request(self, rink: Rink, id: GroupId, origin: Origin) -> Request {
@@ -139,7 +177,7 @@ fn Search.best_offer(
   claim if result is some(found) { may_displace or found.displaced.is_empty() }
 
   var offers = List<Offer>()
-  for at in max(wanted - reach, 0)..min(wanted + reach + 1, @plan.season.days.size) {
+  for at in max(wanted - reach, @from)..min(wanted + reach + 1, @plan.season.days.size) {
     cost = distance_cost * F64(request.session.minutes * (at - wanted).abs())
     offers.append(offers_on(@plan, at, request, cost, may_displace))
   }

@@ -1,6 +1,7 @@
 // Fits a published season to the file as it is now, and changes no more than it has to.
 import ./day { Session }
 import ./layout
+import ./make_up
 import ./plan { Cancellation, Cause, Plan }
 import ./report_file { Published }
 import ./rink { GroupId, Rink }
@@ -13,7 +14,11 @@ pub data AlreadyOver { group: GroupId }
 pub fn revise(published: Published, from: DayIndex) -> Plan {
   rink = published.weeks.rink
   (kept, lost) = keep_sessions(rink, published.sessions, from)
-  plan.around(published.weeks, kept, published.cancellations + lost)
+  standing = plan.around(published.weeks, kept, published.cancellations + lost)
+  unsettled = published.cancellations
+    .filter(row => row.replacement is some(moved) and standing.season.origin_of(moved) is none)
+    .map(row => row.session)
+  make_up.top_up(rink, standing, from, urgent: Set.of(unsettled))
 }
 
 // Books the published sessions as extra ones, and returns those that are lost too. They come in

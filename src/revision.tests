@@ -85,3 +85,70 @@ test "any other row keeps its reason" {
   expect rows(revised(sent, mondays("4", each("", "closed 2027-10-04")), 5))
     == ["Mon 04 18:00-19:00 A no time to resurface not replaced"]
 }
+
+// Returns the days of October on which the group skates.
+fn days_of(made: Plan, id: GroupId) -> List<Int> {
+  List
+    .filled_by(28, at => at + 4)
+    .filter(day => made.season.days[day - 4].any(slot => slot.has(id)))
+}
+
+test "a canceled session takes place after all, if it's owed and on or after --from" {
+  sent = sent_for(mondays("2"))
+  expect days_of(revised(sent, mondays("2.9"), 4), 0) == [4, 18]
+  expect days_of(revised(sent, mondays("3"), 11), 0) == [4, 11, 18]
+  expect days_of(revised(sent, mondays("3"), 12), 0) == [4, 18, 25]
+  expect rows(revised(sent, mondays("2", "closed 2027-10-18; open tue"), 12)) == [
+    "Mon 11 18:00-19:00 A beyond its entitlement not replaced",
+    "Mon 18 18:00-19:00 A closed not replaced",
+  ]
+}
+
+test "that comes before a needier group's claim to the ice" {
+  sent = sent_for(mondays("4", "closed 2027-10-18"))
+  made = revised(sent, [adults("New", "1 hour a week")] + mondays("4"), 4)
+  expect days_of(made, 0) == [] and days_of(made, 1) == [4, 11, 18, 25]
+}
+
+test "a session comes back with the short one that lets it skip resurfacing" {
+  sent = sent_for(bridged("30 minutes a season"))
+  expect rows(revised(sent, bridged("40 minutes a season"), 4)) == ["none"]
+}
+
+test "a published replacement stays, though its own time or nearer ice comes free" {
+  far = "open sun 10:00-11:00; closed 2027-10-04; closed 2027-10-04 to 2027-10-30 10:00-11:00"
+  expect rows(revised(sent_for(mondays("4", far)), mondays("4", "open daily"), 4))
+    == ["Mon 04 18:00-19:00 A closure lifted moved to Sun 31 10:00-11:00"]
+}
+
+const one_tuesday = "open tue 10:00-11:00; closed 2027-10-04 to 2027-10-25 10:00-11:00"
+
+test "a short group that's given a moved session's own time keeps the replacement too" {
+  sent = sent_for(mondays("4", "{one_tuesday}; closed 2027-10-25"))
+  made = revised(sent, mondays("5", one_tuesday), 4)
+  expect rows(made) == ["none"] and days_of(made, 0) == [4, 11, 18, 25, 26]
+  expect rows(revised(sent, mondays("4", "{one_tuesday}; closed 2027-10-18"), 4))
+    == ["Mon 18 18:00-19:00 A closed moved to Tue 26 10:00-11:00"]
+}
+
+test "the new ice for a lost replacement goes to its own row, and not an earlier one" {
+  closed = "{one_tuesday}; closed 2027-10-25"
+  first = revised(sent_for(mondays("4", closed)), mondays("4", "{closed}; closed 2027-10-04"), 5)
+  more = "{closed}; closed 2027-10-04; closed 2027-10-26; open wed 10:00-11:00"
+  expect rows(revised(whole_report(first), mondays("4", more), 5)) == [
+    "Mon 04 18:00-19:00 A closed not replaced",
+    "Mon 25 18:00-19:00 A closed moved to Wed 27 10:00-11:00",
+  ]
+}
+
+test "new groups share the free ice from --from on, and nobody hands any over" {
+  newcomers = [adults("B", "1 hour a week"), adults("C", "1 hour a week")]
+  made = revised(sent_for(mondays("4")), mondays("4", "open tue 06:00-07:00") + newcomers, 19)
+  expect List.filled_by(3, id => days_of(made, id)) == [[4, 11, 18, 25], [19], [26]]
+}
+
+test "extra sessions are spread over the rest of the season" {
+  lines =
+    mondays("4", "open daily 10:00-11:00") + [adults("B", "4 hours a season", activity: "figure")]
+  expect days_of(revised(sent_for(mondays("4")), lines, 18), 1) == [18, 21, 26, 29]
+}

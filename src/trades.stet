@@ -120,7 +120,7 @@ fn Search.sessions_to_leave(self, rink: Rink, id: GroupId, due: Due) -> List<Occ
   taken = @plan.cancellations.count(canceled => canceled.cause == :given_to(id))
 
   // Each group starts at another turn, so that they don't all trade in the same weeks.
-  wanted = spread_date(rink, id * (tally.minutes / group.session) + taken)
+  wanted = @spread_date(rink, id * (tally.minutes / group.session) + taken)
   var ranked = List<((Int, Int, Int, Int, Int), Occurrence)>()
   for at, slots in @plan.season.days {
     for slot in slots {
