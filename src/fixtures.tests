@@ -1,7 +1,7 @@
 // Rinks for the other tests.
 import ./make_up
 import ./plan { Plan }
-import ./report { Section }
+import ./report
 import ./rink { Rink }
 import ./rink_file
 import ./week
@@ -52,4 +52,4 @@ pub fn quick_plan(rink: Rink) -> Plan {
   make_up.trade_for_better_hours(rink, make_up.complete(rink, repeated))
 }
 
-pub fn whole_report(made: Plan) -> Text { report.sections_text(made, Section.all) }
+pub fn whole_report(made: Plan) -> Text { report.sections_text(made, report.usual_sections) }

@@ -3,6 +3,7 @@ import cli
 import io
 import system
 import time
+import ./changes
 import ./make_up
 import ./plan
 import ./report { Section }
@@ -19,10 +20,16 @@ data Options {
   revise: cli.File?,  // revise this whole report, which was printed earlier
   from: time.Date?,   // the first date on which a revision may give out ice
   only: Section?,     // print just this section
-} where (revise is none) == (from is none), "--revise and --from go together"
+}
+  where (revise is none) == (from is none), "--revise and --from go together",
+    revise is not none or only != :changes, "--only changes needs --revise"
 
 Options is cli.Cli {
   file as "FILE", revise as "--revise REPORT", from as "--from DATE", only as "--only"
+}
+
+fn Options.chosen_from(self, sections: [Section]) -> List<Section> {
+  sections.filter(section => @only is none or @only == section)
 }
 
 fn report_error(exit_code: u8, message: Str) -> u8 {
@@ -39,14 +46,13 @@ fn main() -> u8 {
     )
   }
 
-  sections = Section.all.filter(section => options.only is none or options.only == section)
   if options.revise is some(sent) and options.from is some(date) {
-    return print_revision(rink, sent.path(), date, sections)
+    return print_revision(rink, sent.path(), date, options.chosen_from(Section.all))
   }
 
   repeated = plan.repeat_weeks(week.build(rink, week.usual_effort))
   completed = make_up.trade_for_better_hours(rink, make_up.complete(rink, repeated))
-  print_report(report.sections_text(completed, sections))
+  print_report(report.sections_text(completed, options.chosen_from(report.usual_sections)))
 }
 
 // This and the next return the exit code.
@@ -63,7 +69,8 @@ fn print_revision(rink: Rink, sent: Path, date: time.Date, sections: [Section]) 
     return report_error(1, "the sessions of {name} before {date} exceed its entitlement")
   }
 
-  print_report(report.sections_text(revised, sections))
+  changed = changes.between(published.sessions, revised.season)
+  print_report(report.sections_text(revised, sections, changed))
 }
 
 fn print_report(text: Str) -> u8 {

@@ -390,7 +390,8 @@ test "a revision with an unchanged file changes nothing" with scenarios {
   ])
   with_file(file, () => {
     publish(file)
-    expect run_revision(file, "2027-10-04") == CommandResult { stdout: run_command("rink").stdout }
+    expect run_revision(file, "2027-10-04")
+      == CommandResult { stdout: run_command("rink").stdout + "\nCHANGES\nnone\n" }
   })
 }
 
@@ -411,6 +412,7 @@ test "wrong options for a revision exit with 2" with scenarios {
   with_file("", () => {
     publish(two_clubs())
     for options in [
+      "--only changes",
       "--revise sent",
       "--from 2027-10-04",
       "--revise missing --from 2027-10-04",
@@ -455,6 +457,13 @@ test "a revision replaces what it can, and counts the whole season" with scenari
     Group   All ice  Share  Prime  Share  Dawn  Share  Preferred
     Mites      2:00    40%   2:00    50%  0:00      -       2:00
     League     3:00    60%   2:00    50%  0:00      -       2:00
+
+    CHANGES
+    Mites
+      lost    Mon 2027-10-11 18:00-19:00
+    League
+      lost    Tue 2027-10-12 18:00-19:00
+      gained  Thu 2027-10-14 21:00-22:00
 
     """
   changed_dates = """
@@ -504,5 +513,33 @@ test "a revision can be revised, for a new closure or a lifted one" with scenari
     publish_repairs()
     expect_revised(two_clubs("{repairs}; closed 2027-10-14"), "2027-10-13", "canceled", moved_again)
     expect_revised(two_clubs(), "2027-10-11", "canceled", lifted)
+  })
+}
+
+test "ice that one group is no longer entitled to can go to a new one" with scenarios {
+  listed = """
+    CHANGES
+    League
+      lost    Tue 2027-10-19 18:00-19:00
+    Tots
+      gained  Tue 2027-10-19 18:00-19:00
+    """
+  file = two_clubs("group Tots; activity figure; ages 4-6; entitled 1 hour a season")
+  with_file("", () => {
+    publish(two_clubs())
+    expect_revised(file.replace("3 hours", "2 hours"), "2027-10-11", "changes", listed)
+  })
+}
+
+test "a group's changes are in order of date, whether lost or gained" with scenarios {
+  listed = """
+    CHANGES
+    League
+      gained  Thu 2027-10-14 21:00-22:00
+      lost    Tue 2027-10-19 18:00-19:00
+    """
+  with_file("", () => {
+    publish(two_clubs())
+    expect_revised(two_clubs("closed 2027-10-19 to 2027-10-24"), "2027-10-11", "changes", listed)
   })
 }

@@ -1,5 +1,6 @@
 // The text that the command prints.
 import unicode
+import ./changes { Changes }
 import ./day { Day, Session, Slot }
 import ./fairness { Tally }
 import ./hours { minutes_per_day, weekday_names }
@@ -16,6 +17,7 @@ pub table Section | title: Str {
   canceled        | "CANCELED SESSIONS"
   hours           | "HOURS"
   shares          | "SHARES"
+  changes         | "CHANGES"
 }
 
 pub const hours_columns: List<Text> = ["Group", "Entitled", "Allotted", "Shortfall", "Half ice"]
@@ -24,17 +26,21 @@ pub const shares_columns: List<Text> = [
   "Group", "All ice", "Share", "Prime", "Share", "Dawn", "Share", "Preferred",
 ]
 
-pub fn sections_text(plan: Plan, sections: [Section]) -> Text {
-  sections.map(section => section_text(plan, section)).join("\n")
+// Only a revision has the section on changes.
+pub const usual_sections: List<Section> = [:week, :season, :canceled, :hours, :shares]
+
+pub fn sections_text(plan: Plan, sections: [Section], changed: Changes = Changes {}) -> Text {
+  sections.map(section => section_text(plan, section, changed)).join("\n")
 }
 
-fn section_text(plan: Plan, section: Section) -> Text {
+fn section_text(plan: Plan, section: Section, changed: Changes = Changes {}) -> Text {
   body = match section {
     :week => weeks_text(plan.weeks)
     :season => season_text(plan.season)
     :canceled => canceled_text(plan.season.rink, plan.cancellations)
     :hours => hours_text(plan.season)
     :shares => shares_text(plan.season)
+    :changes => changes_text(plan.season.rink, changed)
   }
 
   "{section.title}\n{body}"
@@ -210,4 +216,19 @@ fn table_text(rows: [List<Text>]) -> Text {
     rows,
     [unicode.Align.left] + List.filled(rows[0].size - 1, unicode.Align.right),
   )
+}
+
+fn changes_text(rink: Rink, changed: Changes) -> Text {
+  var lines = changed.lost.map(session => (session, "lost  "))
+    + changed.gained.map(session => (session, "gained"))
+  if lines.is_empty() { return "none\n" }
+  lines.sort_by(((session, _)) => (session.group, session.at, session.start))
+
+  var text = ""
+  for own in lines.chunks_by(((session, _)) => session.group) {
+    text += "{rink.groups[own[0].0.group].name}\n"
+    for (session, what) in own { text += "  {what}  {occurrence_text(rink, session)}\n" }
+  }
+
+  text
 }

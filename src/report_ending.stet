@@ -55,6 +55,23 @@ fn is_amount(text: Str) -> Bool { text.cut(':') is (_, some(minutes)) and minute
 fn Reader.read_end(edit self) {
   while @line < @lines.size {
     text = @next()
-    if not text.is_empty() { fail @expected("the end of the report", text) }
+    if text == Section.changes.title {
+      @read_changes()
+    } else if not text.is_empty() {
+      fail @expected("the end of the report", text)
+    }
+  }
+}
+
+fn Reader.read_changes(edit self) {
+  var name = @next()
+  if name == "none" and @peek().is_empty() { return }
+  loop {
+    _ = @group_named(name, @line)
+    text = @next()
+    ["lost" | "gained", when] = cells_of(text) else fail @expected("a lost or gained session", text)
+    _ = @time_in(when)
+    if @peek().is_empty() { return }
+    if not @peek().starts_with(" ") { name = @next() }
   }
 }

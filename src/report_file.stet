@@ -237,14 +237,18 @@ fn Reader.cancellation_in(self, text: Str) -> Cancellation {
   Cancellation { ..canceled, replacement: @occurrence_in(moved, id) }
 }
 
-// Reads "Mon 2027-10-04 18:00-19:00".
 fn Reader.occurrence_in(self, text: Str, id: GroupId) -> Occurrence {
+  (at, span) = @time_in(text)
+  @check_length(span, id, @line)
+  Occurrence { at, start: span.start, group: id }
+}
+
+// Reads "Mon 2027-10-04 18:00-19:00".
+fn Reader.time_in(self, text: Str) -> (DayIndex, Span) {
   (heading, times) = text.cut_last(' ')
   date = date_in(heading) else fail @expected("a date such as Mon 2027-10-04", heading)
   at = season.index_of(@rink, date) else fail @expected("a date in the season", heading)
-  span = @span_in(times else "")
-  @check_length(span, id, @line)
-  Occurrence { at, start: span.start, group: id }
+  (at, @span_in(times else ""))
 }
 
 fn Reader.cause_in(self, text: Str) -> Cause {

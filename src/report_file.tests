@@ -168,3 +168,15 @@ test "the totals have to be for the file's groups, and to end the report" {
   expect refusal(small_file(), text + text)
     == "77: expected the end of the report, but found \"REPEATING WEEK\""
 }
+
+test "a revision's changes have to be whole, and to name the file's groups" {
+  text = report_for(small_file()) + "\nCHANGES\n"
+  lost = "  lost    Mon 2027-10-04 19:15-20:15\n"
+  for whole in ["none\n", "A\n{lost}C\n{lost}  gained  Tue 2027-10-05 10:00-11:00\n"] {
+    expect refusal(small_file(), text + whole) == "accepted"
+  }
+
+  for damaged in ["", "C\n", "A\n{lost}C\n", "C\n{lost[..30]}", "D\n{lost}", "none\n{text}"] {
+    expect refusal(small_file(), text + damaged) != "accepted"
+  }
+}

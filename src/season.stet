@@ -86,6 +86,12 @@ pub spec fn keeps_minutes(before: Season, after: Season) -> Bool {
   every id: Int { after.minutes_of(id) >= before.minutes_of(id) }
 }
 
+pub fn Season.sessions(self) -> List<Occurrence> {
+  var sessions = List<Occurrence>()
+  for at, slots in @days { sessions.append(sessions_in(at, slots)) }
+  sessions
+}
+
 // Returns none if the session isn't booked.
 pub fn Season.origin_of(self, held: Occurrence) -> Origin? {
   slot = try @days[held.at].first_where(each => each.start == held.start)
