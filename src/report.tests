@@ -1,6 +1,9 @@
 // Audits the printed report for generated towns, as a club's secretary would. The audit reads only
 // the text and the generated values, and calls none of the program's rules.
+import random
 import ./make_up
+import ./report_file
+import ./revision { AlreadyOver }
 import ./rink_file
 import ./towns { Event, Town, Window, is_within, times }
 
@@ -636,4 +639,151 @@ test "so do the reports for towns with small clubs that once failed" {
 // couldn't leave by itself.
 test "so do the reports for towns that once failed" {
   audit_town(towns.busy_town(each(614, 1121, 4344, 5046, 15590, 27221, 38429)))
+}
+
+fn Audit.sessions(self) -> List<Booking> { @bookings(_ => true) }
+
+// Drops each session that an event touches, or that's left with no time to resurface.
+fn Town.still_possible(self, sessions: [Booking]) -> List<Booking> {
+  var kept = List<Booking>()
+  for session in sessions {
+    earlier = kept.filter(each => each.day == session.day).map(each => each.line())
+    if @has_room(@events_on(session.day), earlier, session.line()) { kept.push(session) }
+  }
+
+  kept
+}
+
+// Returns the published sessions that stay, and those that are beyond their clubs' entitlements.
+fn Town.split_published(self, published: [Booking]) -> (List<Booking>, List<Booking>) {
+  var kept = @still_possible(published), beyond = List<Booking>(), at = 0
+  while at < kept.size {
+    id = kept[at].club
+    if kept[..at + 1].count(each => each.club == id) * @clubs[id].minutes() > @entitlement(id) {
+      beyond.push(kept.remove(at))
+      kept = @still_possible(kept)
+    } else {
+      at += 1
+    }
+  }
+
+  (kept, beyond)
+}
+
+// What should stay does, and any other ice is on or after `from`.
+fn Audit.check_kept(self, kept: [Booking], from: Int) {
+  sessions = @sessions()
+  expect kept.all(session => sessions.has(session))
+  expect sessions.all(session => session.day >= from or kept.has(session))
+}
+
+fn Audit.check_revised_row(self, row: Row, sent: Audit, kept: [Booking], beyond: [Booking]) {
+  Booking { day, start, end, .. } = row.session
+  closures = @town.events_on(day)
+    .filter(event => event.overlaps(start, end))
+    .map(event => "closed{event.reason()}")
+  earlier = sent.canceled.first_where(each => each.session == row.session) else {
+    other = if beyond.has(row.session) { "beyond its entitlement" } else { "no time to resurface" }
+    expect if closures.is_empty() { row.cause == other } else { closures.has(row.cause) }
+    return
+  }
+
+  if earlier.cause.starts_with("clos") and not closures.has(earlier.cause) {
+    expect if closures.is_empty() { row.cause == "closure lifted" } else { closures.has(row.cause) }
+  } else {
+    expect row.cause == earlier.cause
+  }
+
+  if earlier.moved_to is some(moved) and kept.has(moved) { expect row.moved_to == moved }
+}
+
+fn Audit.changes_since(self, sent: Audit) -> Text {
+  (before, after) = (sent.sessions(), @sessions())
+  var text = ""
+  for id in 0..4 {
+    own = (before + after).filter(each => each.club == id and before.has(each) != after.has(each))
+    if not own.is_empty() { text += "G{id}\n" }
+    for session in own.sorted_by(each => (each.day, each.start)) {
+      what = if before.has(session) { "lost  " } else { "gained" }
+      text += "  {what}  {@town.heading(session.day)} {times(session.start, session.end)}\n"
+    }
+  }
+
+  if text.is_empty() { "none\n" } else { text }
+}
+
+// Returns the revised plan and its whole report.
+fn revise_report(town: Town, text: Str, from: Int) -> (Plan, Text) {
+  published = report_file.parse(rink_file.parse(town.file()), text)
+  made = revision.revise(published, from)
+  (made, sections_text(made, Section.all, changes.between(published.sessions, made.season)))
+}
+
+fn expect_no_change(town: Town, text: Str, from: Int) {
+  expect revise_report(town, text, from).1 == text.cut_text("\nCHANGES").0 + "\nCHANGES\nnone\n"
+}
+
+// Publishes the town's season, and then edits the file and revises the last report three times.
+fn audit_revisions(first: Town, seed: u32) {
+  var town = copy first, rng = random.new(seed)
+  untraded = plan_before_trades(town)
+  original = make_up.trade_for_better_hours(untraded.season.rink, untraded)
+  var sent = Audit(town, original), text = sections_text(original, usual_sections)
+  expect_no_change(town, text, 0)
+  for _ in 0..3 {
+    town = town.edited(edit rng)
+    from = rng.below(town.day_count())
+    (kept, beyond) = town.split_published(sent.sessions())
+    if beyond.first() is some(session) and session.day < from {
+      group = session.club
+      expect (revise_report(town, text, from).1 catch AlreadyOver(e) { "{e.group}" }) == "{group}"
+      continue
+    }
+
+    (made, printed) = revise_report(town, text, from)
+    audit = Audit(town, made)
+    expect audit.week_section == sent.week_section
+    audit.check_dates()
+    audit.check_hours()
+    audit.check_shares()
+    audit.check_cancellations()
+    audit.check_moves()
+    audit.check_kept(kept, from)
+    audit.check_made_up(kept, from)
+    for row in audit.canceled { audit.check_revised_row(row, sent, kept, beyond) }
+    expect printed.cut_text("\nCHANGES\n").1 == audit.changes_since(sent)
+    expect_no_change(town, printed, from)
+    sent = audit
+    text = printed
+  }
+}
+
+// Nobody goes short while there's free ice on or after `from`, or is newly moved by more than a
+// week while there's some nearer.
+fn Audit.check_made_up(self, kept: [Booking], from: Int) {
+  for id, club in @town.clubs {
+    free = @free_days(id).filter(day => day >= from)
+    if @town.entitlement(id) - @skated(id, towns.any_time) >= club.minutes() { expect free == [] }
+    for row in @canceled.filter(row => row.session.club == id) {
+      moved = row.moved_to else continue
+      if (moved.day - row.session.day).abs() > 7 and not kept.has(moved) {
+        expect free.all(day => (day - row.session.day).abs() > 7)
+      }
+    }
+  }
+}
+
+fn town_to_revise(seed: u32) -> Town {
+  town = if seed % 5 < 2 { towns.town_with_small_clubs(seed) } else { towns.busy_town(seed) }
+  if seed % 7 < 2 { town.rotating(seed) } else { town }
+}
+
+test "a revised report keeps every rule, and what was published" (town: Town, seed: u32) {
+  set_time_limit(120s)
+  audit_revisions(town, seed)
+}
+
+test "so does a busy town's" (seed: u32) {
+  set_time_limit(120s)
+  audit_revisions(town_to_revise(seed), seed)
 }

@@ -291,6 +291,19 @@ pub fn Town.rotating(self, seed: u32) -> Town {
   Town { ..self, length: [0, 1, 5, 6][seed % 4], rotates_every: [1, 1, 2][seed % 3] }
 }
 
+// Adds and lifts events, changes entitlements and opens more hours, as a manager might.
+pub fn Town.edited(self, edit rng: random.Rng) -> Town {
+  other = busy_town(u32(rng.below(1 << 32)))
+  var town = copy self
+  town.events = (other.events + @events).filter(_ => rng.chance(0.6))
+  if rng.chance(0.2) { town.opens = 3 }
+  for id, edit club in town.clubs {
+    if rng.chance(0.3) { club.entitled = other.clubs[id].entitled }
+  }
+
+  town
+}
+
 fn any_club(edit rng: random.Rng) -> Club {
   Club {
     age: rng.below(4),
