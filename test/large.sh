@@ -1,6 +1,6 @@
 #!/bin/sh
 # Plans a whole year for 60 groups that want twice the ice there is, and adds up what's printed.
-# Then it does so again, rotating every 4 weeks.
+# Then it does so again, rotating every 4 weeks, and revises that year.
 set -eu
 
 {
@@ -28,7 +28,7 @@ END
 } > large.rink
 
 check() {
-  "$PROGRAM" "$1" > out
+  "$PROGRAM" "$@" > out
   awk '
     function minutes(text, parts) { split(text, parts, ":"); return parts[1] * 60 + parts[2] }
     /^[A-Z ]+$/ { section = $1 }
@@ -49,3 +49,18 @@ test "$(grep -c '^Term ' out)" = 13
 
 # Without rotating, a quarter of the groups have no prime time, and some have little else.
 tail -n 60 out | awk '$4 + 0 == 0 || $4 + 0 > 0.4 * $2 { print "unfair: " $0; bad = 1 } END { exit bad }'
+
+mv out sent
+check rotating.rink --revise sent --from 2027-09-06
+{ cat sent; printf '\nCHANGES\nnone\n'; } | cmp - out
+
+# A breakdown in October is made up for in the spring, where the closures have been lifted.
+{ grep -v '^closed' rotating.rink; echo "closed 2027-10-01 to 2027-10-21"; } > edited.rink
+started=$(date +%s)
+check edited.rink --revise sent --from 2028-03-01
+test $(($(date +%s) - started)) -lt 10
+awk '
+  $1 == "lost" { lost++; if ($3 < "2027-10-01" || $3 > "2027-10-21") bad = 1 }
+  $1 == "gained" { gained++; if ($3 < "2028-03-01") bad = 1 }
+  END { exit bad || !lost || !gained }
+' out
