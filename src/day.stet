@@ -69,3 +69,8 @@ pub spec fn times_held(slots: [Slot], start: Int, group: Int, origin: Origin) ->
     )
   )
 }
+
+// The same, whatever their origins.
+pub spec fn times_skated(slots: [Slot], start: Int, group: Int) -> Int {
+  slots.sum(slot => slot.sessions.count(session => slot.start == start and session.group == group))
+}

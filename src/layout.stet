@@ -1,5 +1,5 @@
 // Adds a session to a day or removes one, and works out the day's resurfacing again.
-import ./day { Day, Origin, Session, Slot, minutes_skated, times_held }
+import ./day { Day, Origin, Session, Slot, minutes_skated, times_held, times_skated }
 import ./hours { Minute }
 import ./ice_rules { is_legal, keeps_rules, may_follow }
 import ./rink { GroupId, Rink }
@@ -10,6 +10,16 @@ pub spec fn differ_by(more: [Slot], fewer: [Slot], start: Int, session: Session)
     times_held(more, time, group, origin)
       == times_held(fewer, time, group, origin)
         + Int(time == start and group == session.group and origin == session.origin)
+  }
+    and every time: Minute, group: GroupId {
+      times_skated(more, time, group)
+        == times_skated(fewer, time, group) + Int(time == start and group == session.group)
+    }
+}
+
+spec fn have_same_times(a: [Slot], b: [Slot]) -> Bool {
+  every time: Minute, group: GroupId {
+    times_skated(a, time, group) == times_skated(b, time, group)
   }
 }
 
@@ -82,6 +92,7 @@ pub fn with_origin(
   origin: Origin,
 ) -> List<Slot>? {
   claim if result is some(changed) { keeps_rules(rink, day, changed) }
+  claim if result is some(changed) { have_same_times(changed, slots) }
   claim if result is some(changed) {
     every time: Minute, group: GroupId, kind: Origin {
       times_held(changed, time, group, kind)
@@ -113,6 +124,7 @@ pub fn with_origin(
 // Resurfaces as seldom as the rules allow, by putting it off until the last gap that will do.
 fn with_resurfacing(rink: Rink, day: Day, take slots: List<Slot>) -> List<Slot>? {
   claim if result is some(changed) { keeps_rules(rink, day, changed) }
+  claim if result is some(changed) { have_same_times(changed, old slots) }
   claim if result is some(changed) {
     every id: Int { minutes_skated(changed, id) == minutes_skated(old slots, id) }
   }

@@ -8,7 +8,9 @@ import ./layout
 import ./placement { Placement, Request }
 import ./plan { Cancellation, Plan }
 import ./rink { Group, GroupId, Rink }
-import ./season { DayIndex, Occurrence, Season, day_at, keeps_minutes, minutes_in, sessions_in }
+import ./season {
+  DayIndex, Occurrence, Season, day_at, keeps_minutes, minutes_in, only_adds_from, sessions_in,
+}
 
 // The search looks this many days either side of the wanted date, and further only if it has to.
 const first_reach = 7
@@ -47,6 +49,9 @@ pub fn complete(rink: Rink, take plan: Plan) -> Plan {
 // Gives short groups the ice that's free on or after `from`, and moves no session. Canceled ones
 // take place after all where they can, and then those in `urgent` are the first to be replaced.
 pub fn top_up(rink: Rink, take plan: Plan, from: DayIndex, take urgent: Set<Occurrence>) -> Plan {
+  claim identical(result.weeks, (old plan).weeks)
+  claim only_adds_from((old plan).season, result.season, from)
+
   var search = Search { ..Search(plan), from, urgent }
 
   // This repeats because a very short session can let the next one do without resurfacing.
@@ -59,6 +64,8 @@ pub fn top_up(rink: Rink, take plan: Plan, from: DayIndex, take urgent: Set<Occu
 
 // Returns whether there were any whose own time was free, and whose group was owed a session.
 fn Search.reinstate_unreplaced(edit self, rink: Rink) -> Bool {
+  claim only_adds_from((old @plan).season, @plan.season, @from)
+
   count = @plan.cancellations.size
   var position = 0
   while position < @plan.cancellations.size {
@@ -92,6 +99,7 @@ fn served(season: Season, id: GroupId) -> F64 {
 // gave any.
 fn Search.serve_neediest(edit self, rink: Rink, may_displace: Bool) -> Bool {
   claim may_displace or keeps_minutes((old @plan).season, @plan.season)
+  claim may_displace or only_adds_from((old @plan).season, @plan.season, @from)
 
   var has_given = false
   var waiting: List<GroupId> = List.filled_by(rink.groups.size, id => id)
@@ -155,6 +163,7 @@ fn Search.has_free_ice(self, rink: Rink, id: GroupId) -> Bool {
 
 fn Search.nearest_offer(self, rink: Rink, id: GroupId, may_displace: Bool) -> Offer? {
   claim if result is some(found) { may_displace or found.displaced.is_empty() }
+  claim if result is some(found) { may_displace or found.session.at >= @from }
 
   (wanted, origin) = @next_need(rink, id)
   request = @request(rink, id, origin)
@@ -175,6 +184,7 @@ fn Search.best_offer(
   may_displace: Bool,
 ) -> Offer? {
   claim if result is some(found) { may_displace or found.displaced.is_empty() }
+  claim if result is some(found) { may_displace or found.session.at >= @from }
 
   var offers = List<Offer>()
   for at in max(wanted - reach, @from)..min(wanted + reach + 1, @plan.season.days.size) {
@@ -212,6 +222,7 @@ fn offers_on(
   may_displace: Bool,
 ) -> List<Offer> {
   claim every found in result { may_displace or found.displaced.is_empty() }
+  claim every found in result { may_displace or found.session.at == at }
 
   season = plan.season
   slots = season.days[at]
@@ -293,6 +304,9 @@ fn insist(is_done: Bool) {
 
 fn Search.accept(edit self, rink: Rink, offer: Offer) {
   claim if offer.displaced.is_empty() { keeps_minutes((old @plan).season, @plan.season) }
+  claim if offer.displaced.is_empty() {
+    only_adds_from((old @plan).season, @plan.season, offer.session.at)
+  }
 
   taker = offer.session.group
   var cleared = List<(Occurrence, Purpose)>()
@@ -333,6 +347,7 @@ fn Search.book(edit self, session: Occurrence, purpose: Purpose) -> Bool {
   }
 
   claim identical(@plan.weeks, (old @plan).weeks)
+  claim only_adds_from((old @plan).season, @plan.season, session.at)
   claim every id: Int {
     @plan.season.minutes_of(id)
       == (old @plan).season.minutes_of(id)
@@ -353,6 +368,7 @@ fn Search.book(edit self, session: Occurrence, purpose: Purpose) -> Bool {
 // all. Returns whether there were any.
 fn Search.withdraw_cancellations(edit self) -> Bool {
   claim keeps_minutes((old @plan).season, @plan.season)
+  claim only_adds_from((old @plan).season, @plan.season, @from)
 
   count = @plan.cancellations.size
   for position in reverse 0..count {

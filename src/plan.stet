@@ -4,7 +4,7 @@ import ./day { Origin, Slot }
 import ./hours { Minute }
 import ./layout
 import ./rink { Closure, GroupId, Rink }
-import ./season { DayIndex, Occurrence, Season, day_at, sessions_in }
+import ./season { DayIndex, Occurrence, Season, day_at, have_same_sessions, sessions_in }
 import ./week { Weeks }
 
 pub type Cause =
@@ -208,6 +208,9 @@ fn is_kept(position: Int, wanted: Int, total: Int) -> Bool {
 // Returns the sessions that a date has in its term's week.
 pub fn weekly_sessions(weeks: Weeks, at: DayIndex) -> List<Occurrence> {
   require at < weeks.rink.day_count()
+  claim every each: Occurrence {
+    result.count_of(each) == if each.at == at { times_planned(weeks, each) } else { 0 }
+  }
 
   sessions_in(at, weeks.by_term[weeks.rink.term_of(at)][day_at(weeks.rink, at).weekday])
 }
@@ -216,10 +219,14 @@ pub fn weekly_sessions(weeks: Weeks, at: DayIndex) -> List<Occurrence> {
 // become weekly. `known` says why each other weekly session is canceled, and which extra session
 // replaces it, if that one is still booked.
 pub fn around(weeks: Weeks, take season: Season, known: [Cancellation]) -> Plan {
+  proved require identical(season.rink, weeks.rink) and season.has_only_extras()
+  claim identical(result.weeks, weeks)
+  claim have_same_sessions(result.season, old season)
+
   var positions = Map<Occurrence, Size>()
   for position, canceled in known { positions[canceled.session] = position }
 
-  var missing = mark_weekly(edit season, weeks)
+  var missing = mark_weekly(edit season, all_weekly_sessions(weeks))
   missing.sort_by(session => (session.at, session.start, position_in(positions, session)))
   cancellations = missing.map(session => Cancellation {
     session,
@@ -239,13 +246,47 @@ fn position_in(positions: Map<Occurrence, Size>, session: Occurrence) -> Size {
   positions.get(session) else panic("a weekly session is booked or known to be canceled")
 }
 
-// Counts each extra session at a weekly time as weekly. Returns the weekly times that have none.
-fn mark_weekly(edit season: Season, weeks: Weeks) -> List<Occurrence> {
-  var missing = List<Occurrence>()
+fn all_weekly_sessions(weeks: Weeks) -> List<Occurrence> {
+  claim every each: Occurrence { result.count_of(each) == times_planned(weeks, each) }
+
+  var sessions = List<Occurrence>()
   for at in 0..weeks.rink.day_count() {
-    for session in weekly_sessions(weeks, at) {
-      if not season.change_origin(session, :extra, :weekly) { missing.push(session) }
+    invariant every each: Occurrence {
+      sessions.count_of(each) == if each.at < at { times_planned(weeks, each) } else { 0 }
     }
+
+    sessions.append(weekly_sessions(weeks, at))
+  }
+
+  sessions
+}
+
+// Each planned session has become weekly or is missing, and the replacements are as they were.
+spec fn are_marked(
+  before: Season,
+  after: Season,
+  planned: [Occurrence],
+  missing: [Occurrence],
+) -> Bool {
+  every each: Occurrence, origin: Origin {
+    origin is :extra
+      or after.times_booked(each, origin) - before.times_booked(each, origin)
+        == if origin is :weekly { planned.count_of(each) - missing.count_of(each) } else { 0 }
+  }
+}
+
+// Counts each extra session at a weekly time as weekly. Returns the weekly times that have none.
+fn mark_weekly(edit season: Season, planned: [Occurrence]) -> List<Occurrence> {
+  claim identical(season.rink, (old season).rink)
+  claim have_same_sessions(season, old season)
+  claim are_marked(old season, season, planned, result)
+
+  var missing = List<Occurrence>()
+  for i, session in planned {
+    invariant have_same_sessions(season, old season)
+    invariant are_marked(old season, season, planned[..i], missing)
+
+    if not season.change_origin(session, :extra, :weekly) { missing.push(session) }
   }
 
   missing

@@ -12,6 +12,15 @@ pub data AlreadyOver { group: GroupId }
 
 // `from` is the first date on which ice may still be given out.
 pub fn revise(published: Published, from: DayIndex) -> Plan {
+  claim if succeeds { identical(result.weeks, published.weeks) }
+
+  // No ice is given out before `from`.
+  claim if succeeds {
+    every each: Occurrence {
+      if result.season.has(each) and each.at < from { published.sessions.has(each) }
+    }
+  }
+
   rink = published.weeks.rink
   (kept, lost) = keep_sessions(rink, published.sessions, from)
   standing = plan.around(published.weeks, kept, published.cancellations + lost)
@@ -28,8 +37,14 @@ fn keep_sessions(
   sessions: [Occurrence],
   from: DayIndex,
 ) -> (Season, List<Cancellation>) {
+  claim if succeeds {
+    identical(result.0.rink, rink) and are_extras_among(result.0, sessions)
+  }
+
   var kept = Season(rink), lost = List<Cancellation>()
   for session in sessions {
+    invariant identical(kept.rink, rink) and are_extras_among(kept, sessions)
+
     if kept.book(session.at, session.start, session.group, :extra) { continue }
     cause = why_lost(kept, session)
     if cause is :beyond_entitlement and session.at < from {
@@ -40,6 +55,12 @@ fn keep_sessions(
   }
 
   (kept, lost)
+}
+
+spec fn are_extras_among(kept: Season, sessions: [Occurrence]) -> Bool {
+  kept.has_only_extras() and every each: Occurrence {
+    if kept.has(each) { sessions.has(each) }
+  }
 }
 
 fn why_lost(kept: Season, session: Occurrence) -> Cause {

@@ -1,7 +1,7 @@
 // The bookings for every date. Only this module can change them, so its claims hold however a
 // season is planned.
 import time
-import ./day { Day, Origin, Session, Slot, minutes_skated, times_held }
+import ./day { Day, Origin, Session, Slot, minutes_skated, times_held, times_skated }
 import ./hours { Minute }
 import ./ice_rules { keeps_rules }
 import ./layout
@@ -42,6 +42,11 @@ pub fn index_of(rink: Rink, date: time.DayNumber) -> DayIndex? {
 }
 
 pub fn sessions_in(at: DayIndex, slots: [Slot]) -> List<Occurrence> {
+  claim every each: Occurrence {
+    result.count_of(each)
+      == if each.at == at { times_skated(slots, each.start, each.group) } else { 0 }
+  }
+
   slots.flat_map(slot => slot.sessions.map(session => Occurrence {
     at,
     start: slot.start,
@@ -86,9 +91,44 @@ pub spec fn keeps_minutes(before: Season, after: Season) -> Bool {
   every id: Int { after.minutes_of(id) >= before.minutes_of(id) }
 }
 
+// How many times the session is booked, whatever it's for.
+pub spec fn Season.count_of(self, session: Occurrence) -> Int {
+  if session.at >= @days.size { return 0 }
+  times_skated(@days[session.at], session.start, session.group)
+}
+
+pub spec fn Season.has(self, session: Occurrence) -> Bool { @count_of(session) > 0 }
+
+pub spec fn have_same_sessions(a: Season, b: Season) -> Bool {
+  every session: Occurrence { a.count_of(session) == b.count_of(session) }
+}
+
+pub spec fn Season.has_only_extras(self) -> Bool {
+  every session: Occurrence, origin: Origin {
+    origin is :extra or @times_booked(session, origin) == 0
+  }
+}
+
+// No session has gone, and none has been added before `from`.
+pub spec fn only_adds_from(before: Season, after: Season, from: Int) -> Bool {
+  every session: Occurrence {
+    added = after.count_of(session) - before.count_of(session)
+    if session.at < from { added == 0 } else { added >= 0 }
+  }
+}
+
 pub fn Season.sessions(self) -> List<Occurrence> {
+  claim every each: Occurrence { result.has(each) == @has(each) }
+
   var sessions = List<Occurrence>()
-  for at, slots in @days { sessions.append(sessions_in(at, slots)) }
+  for at, slots in @days {
+    invariant every each: Occurrence {
+      sessions.count_of(each) == if each.at < at { @count_of(each) } else { 0 }
+    }
+
+    sessions.append(sessions_in(at, slots))
+  }
+
   sessions
 }
 
@@ -111,6 +151,11 @@ pub fn Season.book(edit self, at: DayIndex, start: Minute, id: GroupId, origin: 
     @times_booked(other, kind)
       == (old self).times_booked(other, kind)
         + Int(result and other == Occurrence { at, start, group: id } and kind == origin)
+  }
+
+  claim every other: Occurrence {
+    @count_of(other)
+      == (old self).count_of(other) + Int(result and other == Occurrence { at, start, group: id })
   }
 
   claim every each: Int {
@@ -137,6 +182,11 @@ pub fn Season.release(edit self, at: DayIndex, start: Minute, id: GroupId, origi
         - Int(result and other == Occurrence { at, start, group: id } and kind == origin)
   }
 
+  claim every other: Occurrence {
+    @count_of(other)
+      == (old self).count_of(other) - Int(result and other == Occurrence { at, start, group: id })
+  }
+
   claim every each: Int {
     @minutes_of(each)
       == (old self).minutes_of(each) - if result { minutes_in(@rink, id, each) } else { 0 }
@@ -161,6 +211,7 @@ pub fn Season.change_origin(edit self, held: Occurrence, from: Origin, to: Origi
   }
 
   claim every each: Int { @minutes_of(each) == (old self).minutes_of(each) }
+  claim have_same_sessions(self, old self)
 
   Occurrence { at, start, group } = held
   session = Session(@rink, group, from)
