@@ -787,3 +787,42 @@ test "so does a busy town's" (seed: u32) {
   set_time_limit(120s)
   audit_revisions(town_to_revise(seed), seed)
 }
+
+// Drops, repeats or moves a line about the ice, or gives it to another club.
+fn tampered(text: Str, edit rng: random.Rng) -> Text {
+  var lines = text.lines().map(line => "{line}")
+  timed = List.filled_by(lines.size, at => at).filter(at => lines[at].contains(":"))
+  (at, to) = (timed[rng.below(timed.size)], timed[rng.below(timed.size)])
+  match rng.below(4) {
+    0 => _ = lines.remove(at)
+    1 => lines.insert(to, lines[at])
+    2 => lines.swap(at, to)
+    else => lines[at] = lines[at].replace("G{rng.below(4)}", "G{rng.below(4)}")
+  }
+
+  lines.join("\n")
+}
+
+test "a report that has been tampered with is refused, or revised by the rules" (seed: u32) {
+  set_time_limit(120s)
+  town = town_to_revise(seed)
+  sent = sections_text(plan_before_trades(town), usual_sections)
+  var rng = random.new(seed)
+  for _ in 0..5 {
+    (made, printed) = revise_report(
+      town,
+      tampered(sent, edit rng),
+      0,
+    ) catch report_file.ReportError(_) {
+      continue
+    }
+
+    audit = Audit(town, made)
+    for at, day in audit.week { town.audit_day(at % 7, [], day) }
+    audit.check_dates()
+    audit.check_hours()
+    audit.check_cancellations()
+    audit.check_moves()
+    expect_no_change(town, printed, 0)
+  }
+}
