@@ -4,7 +4,7 @@ Divides a season of rink time among clubs. It builds a repeating week that share
 fairly, puts in resurfacing only where the order of groups requires it, and finds replacements for
 sessions that closures cancel. A group with too few hours for a place in the week trades single dates
 with the others, to get its part of the good hours. With `rotate`, each term has its own week, so that
-groups take turns at them.
+groups take turns at them. With `--revise`, a published season is changed only where it has to be.
 
     stet build                            # writes tmp/main
     tmp/main example.rink                 # prints the whole report
@@ -17,9 +17,11 @@ groups take turns at them.
 | `canceled` | each weekly session that doesn't take place, why, and where it moved |
 | `hours` | each group's entitled time, allotted time and shortfall, as hours:minutes |
 | `shares` | each group's share of all the ice, prime time and dawn time that was given out, and its time in hours that it prefers |
+| `changes` | in a revision only, the dated sessions that each group has lost and gained |
 
-The exit code is 0 even if a group is short, 1 for a mistake in the file, 2 for a wrong option or a
-file that can't be read, 3 if output was lost, and 141 if its reader went away, as `head` does.
+The exit code is 0 even if a group is short, 1 for a mistake in the file or a revision that's refused, 2
+for a wrong option or a file that can't be read, 3 if output was lost, and 141 if its reader went away,
+as `head` does.
 
 ## The file
 [example.rink](example.rink) is a whole one. A `#` begins a comment if it starts a line or stands
@@ -52,9 +54,30 @@ between spaces. Lines marked * are required, and those marked + may be repeated.
 Days are `mon` to `sun`, ranges such as `tue-thu`, `weekdays`, `weekends` or `daily`. With no times,
 they mean all day.
 
+## Revising a published season
+Keep the whole report that you send out. After you add or lift closures, change entitlements, open more
+hours or add groups, revise it, and keep the revision for next time.
+
+    tmp/main example.rink > sent.txt
+    tmp/main example.rink --revise sent.txt --from 2028-01-17 > revised.txt
+
+`--from` is the first date on which ice may still be given out, and has to be in the season. Each term's
+week stays, and so does each dated session, unless a closure touches it, it's left with no time to
+resurface, or it's among the last of a group that's over its entitlement. Groups that are short get
+their canceled sessions back where they can, and then other free ice. Nobody hands over or trades a
+session, so in a full rink a group stays short. NOTES.md has the details.
+
+**A revision can't move a session that the file now forbids.** If you change hours, a session's length,
+sharing, resurfacing or anything else so that a published session isn't allowed, even a past one, the
+revision is refused with that session's line in the report. Undo the edit, or plan the season afresh.
+
+It's also refused if the report isn't whole or disagrees with itself, if its season or terms aren't the
+file's, if it names a group that the file lacks, or if a group's remaining sessions before `--from`
+exceed its entitlement.
+
 ## What's proved, and what's tested
-The proofs hold for any rink. They begin after the file has been read, and end before the report is
-printed.
+The proofs hold for any rink, and for a revised season as for a new one. They begin after the file and
+any published report have been read, and end before the report is printed.
 
 **Proved of each term's repeating week, and of every date of the season** (src/promises.stet). The
 search only proposes: each booking is checked as it's made, and one that would break a rule is turned
@@ -82,8 +105,18 @@ down.
   tested.
 - After the trades for better hours, every group has at least the minutes that it had before them.
 
+**Proved of a revision** (src/revision.stet, src/make_up.stet and src/changes.stet):
+- Each term's week is the published one, and every session before `--from` is a published one.
+- Making up for lost time takes no session away. Which published sessions are lost in the first place
+  is only tested.
+- The changes are just the sessions that are in only one of the two seasons. So the published sessions,
+  less those lost, plus those gained, are the new season's.
+
 **Only tested:**
-- reading the file, and printing the report with its dates, shares and totals
+- reading the file or a published report, and printing the report with its dates, shares and totals
+- that a revision takes away only what it has to, keeps the old rows' reasons, leaves nobody short while
+  there's free ice from `--from` on, and changes nothing if the file hasn't changed (NOTES.md has one
+  exception). What's said below of moves, hand-overs, trades and fair shares is about a new season
 - that closures leave each term's week alone
 - that the terms together share prime time and dawn evenly, and that a week differs from the one before
   only to make them more even. The search can miss the most even shares, mostly where groups' hours
@@ -102,10 +135,12 @@ down.
 
 src/report.tests audits the printed report for generated towns of four clubs, with seasons of up to six
 weeks. It follows the week and each date a minute at a time, works out every figure again, and checks
-each cancellation's reason.
+each cancellation's reason. It does the same for revisions after random edits to the file, and also
+tries reports that have been tampered with.
 
 **Checked as it runs:** if a replacement, a hand-over or a trade that the search has settled on is
 turned down, the command stops without printing a schedule.
 
 The example takes about a second, and a whole year for 60 groups under ten. Rotating every 4 weeks, that
-year takes 10 to 15 seconds, and rotating every week about 30.
+year takes 10 to 15 seconds, and rotating every week about 30. Revising it takes under a second, or a
+few seconds if most of the year's ice is given out anew.
