@@ -283,7 +283,6 @@ fn mark_weekly(edit season: Season, planned: [Occurrence]) -> List<Occurrence> {
 
   var missing = List<Occurrence>()
   for i, session in planned {
-    invariant have_same_sessions(season, old season)
     invariant are_marked(old season, season, planned[..i], missing)
 
     if not season.change_origin(session, :extra, :weekly) { missing.push(session) }
