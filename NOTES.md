@@ -1,7 +1,7 @@
 # Notes
 
 ## Open questions
-- **Should a revision of a revision change nothing, if the file is the same but `--from` is earlier?** Here a short group gets any free ice between the two dates. A report gives neither its `--from` nor the open hours, so that ice can't be told from hours that were newly opened.
+- **Should a revision accept a game that was played before `--from`, but never published?** Here it's refused with its line, since a revision gives out no ice before that date (rule 10). An earlier `--from` lets it in.
 
 ## Rules that must always hold
 1. Young children never get ice outside their allowed hours.
@@ -13,10 +13,12 @@
 7. Each session of a term's week takes place on each of its dates in that term, or is listed as canceled, and no group is booked at a time that's listed as canceled for it.
 8. A trade for better hours costs no group any of its allotted minutes.
 9. Every rule that holds of the repeating week holds of each term's week. Without `rotate`, the season is one term.
-10. A revision gives out no ice before `--from`. It takes away a published session only for a closure, for lack of time to resurface, or as one of the last of a group that's over its entitlement.
-11. With an unchanged file, a revision changes nothing, unless `--from` is earlier than it was for the report that's revised.
+10. A revision gives out no ice before `--from`. It takes away a published session only for a closure, for a game, for lack of time to resurface, or as one of the last of a group that's over its entitlement.
+11. With an unchanged file, a revision changes nothing, unless `--from` is earlier than it was for the report that's revised. A short group may then get free ice between the two dates.
 12. The published sessions, less those listed as lost, plus those listed as gained, are exactly the revised season's.
 13. Every rule above that holds of a season holds of a revised one, whatever the report says.
+14. In any season that's printed, each of the file's games is at its date and time, with the ice to itself.
+15. Games never change a term's week. Where neither the file nor a revised report has one, the rules for games change no answer.
 
 ## Other rules
 - Half the ice counts in full, for both groups.
@@ -60,9 +62,19 @@
 - Names of groups and activities match whatever their case.
 - The resurfacing time that the report calls saved is measured against resurfacing before every session.
 
+## Other rules for games
+- A game is refused if it's outside its children's hours or its group's available hours, or has no time for its resurfacing. Two games need that time without counting on a session between them.
+- Games use up the entitlement first, so they can put weekly sessions beyond it. If a group's games alone exceed it, the first line that does so is refused.
+- A session is in a game's way if it overlaps the game, or if the two leave no time for a resurfacing that's required, even for wear. That goes for the group's own sessions too. Where wear is the trouble, the last session before the game goes, or the first after it that would get worn ice.
+- A session that a closure cancels anyway keeps that reason, though a game is in its way too.
+- A game is never listed as a replacement, so a group whose game fills its entitlement can have a session that's "not replaced".
+
 ## Other rules for a revision
 - Each term's week stays as published, so a new group or a larger entitlement gets only single dates. Nothing is handed over, traded, moved back or brought nearer.
-- Closures cancel sessions first, even before `--from`. Then a group that's over its entitlement loses its last sessions. If one of those was all that let the next group skip resurfacing, that group's session is canceled too.
+- Closures cancel sessions first, even before `--from`, and games next. Then a group that's over its entitlement loses its last sessions that aren't games. If one of those was all that let the next group skip resurfacing, that group's session is canceled too, or if it's a game, the session before.
+- A game before `--from` is refused unless its group was published at that time on the whole ice. So is a game that the group's sessions before `--from` leave no entitlement for.
+- A published session that becomes a game, or stops being one, isn't listed as a change. If it was a replacement, its row is treated as having lost it.
+- Changing a game's line is removing one game and adding another, so the old time stays as an ordinary session.
 - Canceled sessions with no replacement take place after all, earliest first and whatever their reasons, before anyone gets other free ice.
 - A group's new ice makes up first for a replacement that it has just lost, and then for its earliest cancellation that has none. Its extra sessions are spread over the dates from `--from` on.
 - New ice may join a partner's published session, which then has half the ice. That isn't listed as a change.
