@@ -10,6 +10,7 @@ pub type Origin =
   | weekly
   | replacing(time.DayNumber)  // in place of a session that was canceled on this date
   | extra                      // for entitled time that the repeating week doesn't cover
+  | game                       // at a date and time that the file sets
 
 // One group's time on the ice.
 pub data Session { group: GroupId, minutes: Length, origin: Origin }

@@ -48,7 +48,11 @@ fn is_legal_session(rink: Rink, day: Day, start: Minute, session: Session) -> Bo
 
 fn is_legal_alone(rink: Rink, day: Day, slot: Slot) -> Bool {
   slot.sessions.all(session => is_legal_session(rink, day, slot.start, session))
-    and (slot.sessions.size == 1 or may_share(rink, slot.sessions[0].group, slot.sessions[1].group))
+    and (slot.sessions.size == 1 or may_pair(rink, slot.sessions[0], slot.sessions[1]))
+}
+
+fn may_pair(rink: Rink, a: Session, b: Session) -> Bool {
+  may_share(rink, a.group, b.group) and a.origin is not :game and b.origin is not :game
 }
 
 // Returns whether the ice is free for a slot and fit for it, leaving wear aside.

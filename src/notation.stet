@@ -97,6 +97,13 @@ fn read_date(text: Str) -> time.DayNumber {
   date.day_number()
 }
 
+// Reads "2027-10-12 18:00".
+pub fn read_date_and_time(text: Str) -> (time.DayNumber, Minute) {
+  (date, clock) = first_word(text)
+  start = time_of_day(clock) else fail expected("a date and time such as 2027-10-12 18:00", text)
+  (read_date(date), start)
+}
+
 // Reads "2027-11-26" or "2027-11-26 to 2027-11-28" from the start of the text. Returns the first
 // date, the last, and the text that follows.
 pub fn read_dates(text: Str) -> (time.DayNumber, time.DayNumber, Str) {

@@ -107,6 +107,7 @@ fn session_text(rink: Rink, slot: Slot, session: Session) -> Text {
     :weekly => text
     :replacing(date) => "{text} (replaces {date_text(date)})"
     :extra => "{text} (extra)"
+    :game => "{text} (game)"
   }
 }
 

@@ -287,7 +287,7 @@ fn Reader.match_dates(
           line,
           message: "no session of {date_text(date)} is listed as moved here",
         }
-        :extra => {}
+        :extra | :game => {}
       }
 
       sessions.push(session)

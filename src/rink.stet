@@ -1,6 +1,7 @@
 // Everything that the manager enters.
 import time
 import ./hours { Hours, Length, Span }
+import ./season { Occurrence }
 
 // A position in `Rink.groups`.
 pub type GroupId = Size
@@ -40,6 +41,7 @@ pub data Rink {
   compatible: List<(ActivityId, ActivityId)>,  // The second can use the ice that the first leaves.
   closures: List<Closure>,
   groups: List<Group>,
+  games: Map<Occurrence, Int>,  // each game, with its line in the file
 } where first_date <= last_date
 
 pub fn Rink.day_count(self) -> Size { @last_date - @first_date + 1 }

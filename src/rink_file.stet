@@ -1,9 +1,13 @@
 // Reads the manager's file. README.md describes its lines.
+part game_lines
+
 import time
 import unicode
-import ./hours { Hours, Length, minutes_per_day, whole_day }
+import ./hours { Hours, Length, Minute, minutes_per_day, whole_day }
+import ./ice_rules { is_closed, may_skate }
 import ./notation { Mistake, expected, first_word, read_dates, read_hours, read_minutes }
 import ./rink { ActivityId, AgeRule, Closure, Group, GroupId, Rink, WeekCount }
+import ./season { Occurrence, Season, day_at }
 
 // `line` is none if the problem is with the file as a whole.
 pub data FileError { line: Int?, message: Text }
@@ -31,6 +35,7 @@ type GroupDraft {
   available: Hours = Hours(),
   preferred: Hours = Hours(),
   shares_with: List<Mention> = [],
+  games_by_line: Map<Int, (time.DayNumber, Minute)> = Map(),
 }
 
 type Draft {
@@ -58,7 +63,10 @@ pub fn parse(text: Str) -> Rink {
     }
   }
 
-  draft.finish()
+  var rink = draft.finish()
+  for id, group in draft.groups { add_games(edit rink, id, group) }
+  check_games_together(rink)
+  rink
 }
 
 // Drops any comment, and leaves one space between words. The # in "Squirts #2" isn't a comment.
@@ -78,7 +86,7 @@ fn Draft.read_line(edit self, line: Int, text: Str) {
   match keyword {
     "" => {}
     "group" => @start_group(line, rest)
-    "activity" | "ages" | "entitled" | "session" | "available" | "prefers" | "shares" => {
+    "activity" | "ages" | "entitled" | "session" | "available" | "prefers" | "shares" | "game" => {
       if @groups.is_empty() {
         fail Mistake { message: "\"{keyword}\" must follow a group line" }
       }
@@ -158,6 +166,7 @@ fn GroupDraft.read_setting(edit self, line: Int, keyword: Str, rest: Str) {
       name = rest.strip_prefix("with ") else fail expected("with GROUP", rest)
       @shares_with.push(Mention { line, name })
     }
+    "game" => @games_by_line[line] = notation.read_date_and_time(rest)
     else => panic("read_line passes on only a group's keywords")
   }
 }
@@ -206,6 +215,7 @@ fn Draft.finish(self) -> Rink {
     groups: @groups.map(group => @finish_group(group)),
     compatible: @compatible.map(((earlier, later)) => (@activity_id(earlier), @activity_id(later))),
     closures: @closures_by_line.values(),
+    games: Map(),
   }
 }
 

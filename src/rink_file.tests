@@ -25,6 +25,7 @@ const everything = settings + """
     available mon-sat
     prefers mon 17:00-19:00
     shares with figure  club
+    game 2027-10-12 18:15
   group Figure Club
     activity figure
     ages 12+
@@ -58,6 +59,7 @@ test "every kind of line is read" {
   expect mites.activity != figure.activity
   expect mites is Group { name: "Mites #2", youngest_age: 6, entitlement: 180, session: 45, .. }
   expect figure is Group { youngest_age: 12, entitlement: 300, session: 60, .. }
+  expect found.games == Map.of_pairs([(Occurrence { at: 8, start: 1095, group: 0 }, 21)])
   expect mites.shares_with == [1] and figure.shares_with.is_empty()
   expect mites.preferred.covers(0, 1020, 1140) and figure.preferred.is_empty()
   expect not mites.available.covers(6, 600, 660) and figure.available.covers(6, 0, 1440)
@@ -109,6 +111,67 @@ test "a rotation is given once, in whole weeks from 1 up" {
   )
   expect complaint("rotate {wrong}")
     == "7: expected a whole number of weeks from 1 up, such as every 8 weeks, but found \"{wrong}\""
+}
+
+// A's lines are from line 12 on. B, whose own lines take five, agrees to share with it.
+fn game_complaint(for_a: Str, for_b: Str = "") -> Text {
+  a = "group A; activity x; ages 7; entitled 3 hours a season; shares with B"
+  b = "group B; activity y; ages 18+; entitled 3 hours a season; shares with A"
+  complaint("{a}; {for_a}; {b}; {for_b}".replace(";", "\n"))
+}
+
+test "a game's line has a date and a time, and follows a group's" {
+  wrong = each(
+    "2027-10-12",
+    "18:00",
+    "2027-10-12 6pm",
+    "2027-10-12 18:60",
+    "2027-10-12 18:00-19:00",
+    "2027-10-12 18:00 away",
+  )
+  expect game_complaint("game {wrong}")
+    == "12: expected a date and time such as 2027-10-12 18:00, but found \"{wrong}\""
+  expect game_complaint("game 2027-10-32 18:00")
+    == `12: expected a date such as 2027-10-04, but found "2027-10-32"`
+  expect complaint("game 2027-10-12 18:00") == `7: "game" must follow a group line`
+}
+
+test "a game that can't be held is refused" {
+  expect game_complaint("game 2027-10-04 08:00; game 2027-10-17 18:00") == "none"
+  for (lines, message) in [
+    ("2027-10-03 18:00", "this game is outside the season"),
+    ("2027-10-18 18:00", "this game is outside the season"),
+    ("2027-10-12 21:01", "this game is outside the open hours"),
+    ("2027-10-12 24:00; open daily", "this game is outside the open hours"),
+    ("2027-10-12 18:01", "this game is outside the hours allowed for the children in A"),
+    ("2027-10-12 18:00; available mon", "this game is outside the hours when A is available"),
+    ("2027-10-12 18:00; closed 2027-10-12 18:59-20:00", "the rink is closed during this game"),
+    (
+      "2027-10-12 18:00; closed 2027-10-12 17:00-17:46",
+      "there's no time to resurface before this game",
+    ),
+    ("2027-10-12 00:14; open tue; under 9 tue", "there's no time to resurface before this game"),
+  ] {
+    expect game_complaint("game {lines}") == "12: {message}"
+  }
+
+  expect game_complaint("game 2027-10-12 12:00; game 2027-10-05 12:00; session 91 minutes")
+    == "13: this game takes A past its entitlement"
+}
+
+test "of two games that clash, the later line is refused" {
+  noon = "game 2027-10-12 12:00"
+  expect game_complaint("{noon}; {noon}") == "13: this game overlaps the game at line 12"
+  expect game_complaint(noon, "game 2027-10-12 {each("11:01", "12:00", "12:59")}")
+    == "18: this game overlaps the game at line 12"
+  expect game_complaint(noon, "game 2027-10-12 {each("10:46", "13:00")}")
+    == "18: there's no time to resurface between this game and the game at line 12"
+  expect game_complaint(noon, "game 2027-10-12 10:45; game 2027-10-12 13:15") == "none"
+
+  three = "{noon}; game 2027-10-12 13:00; game 2027-10-12 14:00"
+  expect game_complaint(three) == "none"
+  expect game_complaint("{three}; wear 2 hours")
+    == "14: there's no time to resurface between this game and the game at line 13"
 }
 
 test "children's hours can't be left out" {

@@ -25,3 +25,10 @@ test "a closure takes only its own date" {
   expect not season.book(1, 720, league, :weekly)
   expect season.book(8, 720, league, :weekly)
 }
+
+test "a game shares the ice with nobody" {
+  (first, second) = each((Origin.game, Origin.weekly), (Origin.extra, Origin.game))
+  var season = Season(mixed_rink())
+  expect season.book(0, 600, mites, first)
+  expect not season.book(0, 600, squirts, second)
+}
