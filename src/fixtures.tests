@@ -53,3 +53,9 @@ pub fn quick_plan(rink: Rink) -> Plan {
 }
 
 pub fn whole_report(made: Plan) -> Text { report.sections_text(made, report.usual_sections) }
+
+// Returns the printed cancellations, without their year, month or padding.
+pub fn rows(made: Plan) -> List<Text> {
+  text = report.sections_text(made, [:canceled]).replace("2027-10-", "")
+  text.lines()[1..].map(line => line.words().list().join(" "))
+}

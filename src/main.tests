@@ -543,3 +543,141 @@ test "a group's changes are in order of date, whether lost or gained" with scena
     expect_revised(two_clubs("closed 2027-10-19 to 2027-10-24"), "2027-10-11", "changes", listed)
   })
 }
+
+// The same two clubs, where each one's lines begin with its entitlement.
+fn clubs_with(for_mites: Str, for_league: Str = "3 hours a season", more: Str = "") -> Text {
+  town_file("2027-10-04 to 2027-10-24", [
+    "open mon,tue 18:00-19:00; open thu 21:00-22:00",
+    "group Mites; activity hockey; ages 6-8; prefers mon; entitled {for_mites}",
+    "group League; activity hockey; ages 18+; prefers tue; entitled {for_league}",
+    more,
+  ])
+}
+
+const mites_game = "4 hours a season; game 2027-10-12 18:00"
+const oldtimers = "group Oldtimers; activity hockey; ages 50+; entitled 1 hour a season"
+
+const game_season = """
+  SEASON
+  Mon 2027-10-04
+    17:45-18:00  ~ resurfacing
+    18:00-19:00  Mites
+  Tue 2027-10-05
+    17:45-18:00  ~ resurfacing
+    18:00-19:00  League
+  Wed 2027-10-06
+    no sessions
+  Thu 2027-10-07
+    no sessions
+  Fri 2027-10-08
+    no sessions
+  Sat 2027-10-09
+    no sessions
+  Sun 2027-10-10
+    no sessions
+  Mon 2027-10-11
+    17:45-18:00  ~ resurfacing
+    18:00-19:00  Mites
+  Tue 2027-10-12
+    17:45-18:00  ~ resurfacing
+    18:00-19:00  Mites (game)
+  Wed 2027-10-13
+    no sessions
+  Thu 2027-10-14
+    20:45-21:00  ~ resurfacing
+    21:00-22:00  League (replaces Tue 2027-10-12)
+  Fri 2027-10-15
+    no sessions
+  Sat 2027-10-16
+    no sessions
+  Sun 2027-10-17
+    no sessions
+  Mon 2027-10-18
+    17:45-18:00  ~ resurfacing
+    18:00-19:00  Mites
+  Tue 2027-10-19
+    17:45-18:00  ~ resurfacing
+    18:00-19:00  League
+  Wed 2027-10-20
+    no sessions
+  Thu 2027-10-21
+    no sessions
+  Fri 2027-10-22
+    no sessions
+  Sat 2027-10-23
+    no sessions
+  Sun 2027-10-24
+    no sessions
+
+  """
+
+const game_ending = """
+  CANCELED SESSIONS
+  Tue 2027-10-12 18:00-19:00  League  game for Mites  moved to Thu 2027-10-14 21:00-22:00
+
+  HOURS
+  Group   Entitled  Allotted  Shortfall  Half ice
+  Mites       4:00      4:00       0:00      0:00
+  League      3:00      3:00       0:00      0:00
+  Resurfacing takes 1:45, and compatible groups save 0:00.
+
+  SHARES
+  Group   All ice  Share  Prime  Share  Dawn  Share  Preferred
+  Mites      4:00    57%   4:00    67%  0:00      -       3:00
+  League     3:00    43%   2:00    33%  0:00      -       2:00
+
+  """
+
+test "a game leaves the week alone, and the session in its way is made up" with scenarios {
+  with_file(clubs_with("4 hours a season"), () => {
+    usual = run_command("rink --only week").stdout
+    write_file("rink", clubs_with(mites_game))
+    expect run_command("rink") == CommandResult { stdout: "{usual}\n{game_season}\n{game_ending}" }
+  })
+}
+
+// Returns the season that the two clubs have with no games.
+fn usual_season() -> Text {
+  write_file("usual", two_clubs())
+  run_command("usual --only season").stdout
+}
+
+test "a small group's game isn't traded for a better hour" with scenarios {
+  with_file(two_clubs("{oldtimers}; game 2027-10-21 21:00"), () => {
+    game = "10-21\n  20:45-21:00  ~ resurfacing\n  21:00-22:00  Oldtimers (game)"
+    expect run_command("rink --only season")
+      == CommandResult { stdout: usual_season().replace("10-21\n  no sessions", game) }
+  })
+}
+
+test "a group's own weekly session can be its game" with scenarios {
+  with_file(two_clubs("game 2027-10-12 18:00; game 2027-10-05 18:00"), () => {
+    var expected = usual_season()
+    for date in ["10-05", "10-12"] {
+      weekly = "{date}\n  17:45-18:00  ~ resurfacing\n  18:00-19:00  League"
+      expected = expected.replace(weekly, "{weekly} (game)")
+    }
+
+    expect run_command("rink --only season") == CommandResult { stdout: expected }
+  })
+}
+
+test "a game takes its partner's half of the ice" with scenarios {
+  file = town_file("2027-10-04 to 2027-10-24", [
+    "open mon 18:00-19:00",
+    "{mites}; prefers mon; shares with Squirts; game 2027-10-11 18:00",
+    "group Squirts; activity hockey; ages 9-10; entitled 3 hours a season; shares with Mites",
+  ])
+  row = "Mon 2027-10-11 18:00-19:00  Squirts  game for Mites  not replaced"
+  expect_section(file, "canceled", "CANCELED SESSIONS\n{row}")
+}
+
+test "a game that can't be held is a mistake in the file" with scenarios {
+  (more, message) = each(
+    ("closed 2027-10-14 for Repairs", "line 18: the rink is closed during this game"),
+    ("{oldtimers}; game 2027-10-14 21:00", "line 23: this game overlaps the game at line 18"),
+  )
+  with_file(clubs_with("3 hours a season", "4 hours a season; game 2027-10-14 21:00", more), () => {
+    expect run_command("rink") == refused(1, message)
+  })
+}

@@ -4,6 +4,7 @@ part trades
 
 import ./day { Origin, Session, Slot }
 import ./fairness { Tally, group_score }
+import ./games { without_games }
 import ./layout
 import ./placement { Placement, Request }
 import ./plan { Cancellation, Plan }
@@ -233,6 +234,7 @@ fn offers_on(
   takers = plan.takers_on(at)
   held = slots.flat_map(
     slot => slot.sessions
+      .filter(session => session.origin is not :game)
       .filter(session => session.origin is :weekly or not takers.has(session.group))
       .map(session => Occurrence { at, start: slot.start, group: session.group })
   )

@@ -1,6 +1,7 @@
 // Repeats each term's week over that term, and records each weekly session that doesn't take place.
 import time
 import ./day { Origin, Slot }
+import ./games { with_games, without_games }
 import ./hours { Minute }
 import ./layout
 import ./rink { Closure, GroupId, Rink }
@@ -12,6 +13,7 @@ pub type Cause =
   | closure_lifted  // It was published as closed, and no closure touches it now.
   | no_time_to_resurface
   | given_to(GroupId)
+  | game_for(GroupId)
   | beyond_entitlement  // Every week's session would add up to more than the group is entitled to.
 
 pub data Cancellation { session: Occurrence, cause: Cause, replacement: Occurrence? = none }
@@ -100,8 +102,34 @@ pub fn repeat_weeks(weeks: Weeks) -> Plan {
     cancellations.append(closed)
   }
 
-  (season, left_out) = book_entitled(weeks.rink, possible)
-  Plan { weeks, season, cancellations: cancellations + left_out }
+  (clear, displaced) = split_by_games(weeks.rink, possible)
+  (season, left_out) = book_entitled(weeks.rink, clear)
+  Plan { weeks, season, cancellations: cancellations + displaced + left_out }
+}
+
+// Returns the games and the sessions that aren't in their way, in order, and cancels the rest.
+pub fn split_by_games(
+  rink: Rink,
+  sessions: [Occurrence],
+) -> (List<Occurrence>, List<Cancellation>) {
+  hosts = games.displaced(rink, sessions)
+  others = without_games(rink, sessions)
+  var clear = List<Occurrence>(), canceled = List<Cancellation>()
+  for session in others {
+    if hosts.get(session) is some(host) {
+      canceled.push(Cancellation { session, cause: :game_for(host) })
+    } else {
+      clear.push(session)
+    }
+  }
+
+  (with_games(rink, clear), canceled)
+}
+
+// A session can still be in a game's way, if a very short one between them has been left out.
+pub fn book_game(edit season: Season, game: Occurrence, origin: Origin) -> List<Cancellation> {
+  games.hold(edit season, game, origin)
+    .map(session => Cancellation { session, cause: :game_for(game.group) })
 }
 
 // Returns the date's weekly sessions that can still take place, and those that can't.
@@ -161,8 +189,8 @@ fn touches(rink: Rink, closure: Closure, session: Occurrence) -> Bool {
   day_at(rink, session.at).is_closed_by(closure, session.start, end)
 }
 
-// Books as many of each group's sessions as it's entitled to, spread evenly over the season, and
-// cancels the rest.
+// Books each group's games, and as many of its other sessions as it's entitled to, spread evenly
+// over the season. Cancels the rest.
 fn book_entitled(rink: Rink, possible: [Occurrence]) -> (Season, List<Cancellation>) {
   claim identical(result.0.rink, rink) and are_new(rink, result.1)
   claim every each: Occurrence, origin: Origin {
@@ -171,7 +199,10 @@ fn book_entitled(rink: Rink, possible: [Occurrence]) -> (Season, List<Cancellati
   }
 
   var totals = List.filled(rink.groups.size, 0), passed = List.filled(rink.groups.size, 0)
-  for session in possible { totals[session.group] += 1 }
+  for session in without_games(rink, possible) { totals[session.group] += 1 }
+
+  var entitled = rink.groups.map(group => Int(group.entitlement / group.session))
+  for game, _ in rink.games { entitled[game.group] -= 1 }
 
   var season = Season(rink), canceled = List<Cancellation>()
   for i, session in possible {
@@ -185,9 +216,13 @@ fn book_entitled(rink: Rink, possible: [Occurrence]) -> (Season, List<Cancellati
         }
     }
 
+    if rink.games.has(session) {
+      canceled.append(book_game(edit season, session, :weekly))
+      continue
+    }
+
     id = session.group
-    entitled = rink.groups[id].entitlement / rink.groups[id].session
-    if not is_kept(passed[id], min(entitled, totals[id]), totals[id]) {
+    if not is_kept(passed[id], min(entitled[id], totals[id]), totals[id]) {
       canceled.push(Cancellation { session, cause: :beyond_entitlement })
     } else if not season.book(session.at, session.start, id, :weekly) {
       // It fitted only after a session that has just been left out.
@@ -299,7 +334,7 @@ fn current_cause(rink: Rink, session: Occurrence, cause: Cause) -> Cause {
         closure => closure.reason == reason and touches(rink, closure, session)
       ) => cause
     :closed(_) | :closure_lifted => closure_touching(rink, session) else :closure_lifted
-    :no_time_to_resurface | :given_to(_) | :beyond_entitlement => cause
+    :no_time_to_resurface | :given_to(_) | :game_for(_) | :beyond_entitlement => cause
   }
 }
 

@@ -125,6 +125,7 @@ fn canceled_row(rink: Rink, canceled: Cancellation) -> List<Text> {
     :closure_lifted => "closure lifted"
     :no_time_to_resurface => "no time to resurface"
     :given_to(id) => "given to {rink.groups[id].name}"
+    :game_for(id) => "game for {rink.groups[id].name}"
     :beyond_entitlement => "beyond its entitlement"
   }
 

@@ -1,5 +1,4 @@
-import ./fixtures { adults, quick_plan, rink_with, whole_report }
-import ./report
+import ./fixtures { adults, quick_plan, rink_with, rows, whole_report }
 
 // The season is four weeks from Monday 4 October, and `from` is a day of that month.
 fn revised(sent: Str, lines: [Text], from: Int) -> Plan {
@@ -7,12 +6,6 @@ fn revised(sent: Str, lines: [Text], from: Int) -> Plan {
 }
 
 fn sent_for(lines: [Text]) -> Text { whole_report(quick_plan(rink_with(lines))) }
-
-// Returns the printed cancellations, without their year, month or padding.
-fn rows(made: Plan) -> List<Text> {
-  text = report.sections_text(made, [:canceled]).replace("2027-10-", "")
-  text.lines()[1..].map(line => line.words().list().join(" "))
-}
 
 // The group's weekly hour is on Mondays.
 fn mondays(entitled: Str, more: Str = "") -> List<Text> {

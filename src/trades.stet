@@ -129,6 +129,7 @@ fn Search.sessions_to_leave(self, rink: Rink, id: GroupId, due: Due) -> List<Occ
       // With two sessions on a date, there's no telling which of them another was given up for.
       if slots.count(each => each.has(id)) > 1 and @plan.takers_on(at).has(id) { continue }
       session = Occurrence { at, start: slot.start, group: id }
+      if rink.games.has(session) { continue }
       own = tally_of(rink, session)
       rest = tally.minus(own)
       missed = due.missed_by(Tally { ..rest, prime: rest.prime + group.session })
@@ -150,7 +151,7 @@ fn Search.best_trade(self, rink: Rink, leaving: Occurrence, reach: Int, due: Due
   for at in max(leaving.at - reach, 0)..min(leaving.at + reach + 1, rink.day_count()) {
     // A session stays if another was given up for it, as that would be for nothing.
     takers = @plan.takers_on(at)
-    held = sessions_in(at, start.slots_on(@plan.season, at))
+    held = without_games(rink, sessions_in(at, start.slots_on(@plan.season, at)))
       .filter(session => session.group != leaving.group and not takers.has(session.group))
     for first in 0..=held.size {
       trades.push(@trade_in_place_of(rink, start, leaving, at, held[first..], due) else continue)

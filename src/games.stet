@@ -1,0 +1,89 @@
+// Makes way for the file's games. A date is booked in order of time, with its games among the other
+// sessions, since a very short one may be all that lets a game follow the one before.
+import ./day { Origin, Session }
+import ./hours { minutes_per_day }
+import ./layout
+import ./rink { GroupId, Rink }
+import ./season { DayIndex, Occurrence, Season, day_at, sessions_in }
+
+// A session that starts when one of its group's games does is that game.
+pub fn without_games(rink: Rink, sessions: [Occurrence]) -> List<Occurrence> {
+  sessions.filter(session => not rink.games.has(session))
+}
+
+// Returns these sessions and every game, in order of time. A game goes first at its start.
+pub fn with_games(rink: Rink, sessions: [Occurrence]) -> List<Occurrence> {
+  (rink.games.keys() + without_games(rink, sessions)).sorted_by(each => (each.at, each.start))
+}
+
+// Returns each of these sessions that's in a game's way, with the group whose game it is. Those
+// that a closure rules out are left to it.
+pub fn displaced(rink: Rink, sessions: [Occurrence]) -> Map<Occurrence, GroupId> {
+  dates = Set.of(rink.games.map((game, _) => game.at))
+  var trial = Season(with_ample_entitlements(rink)), hosts = Map<Occurrence, GroupId>()
+  var last_host: GroupId? = none
+  for session in with_games(
+    rink,
+    sessions.filter(each => dates.has(each.at) and fits_alone(rink, each)),
+  ) {
+    if rink.games.has(session) {
+      for cleared in hold(edit trial, session, :extra) { hosts[cleared] = session.group }
+      last_host = session.group
+    } else if not trial.book(session.at, session.start, session.group, :extra) {
+      hosts[session] = last_host else panic("the sessions fit together if there's no game")
+    }
+  }
+
+  // One half of the ice may have been cleared only to get at the other.
+  for session in sessions {
+    if hosts.has(session) and trial.book(session.at, session.start, session.group, :extra) {
+      _ = hosts.swap_remove(session)
+    }
+  }
+
+  hosts
+}
+
+fn with_ample_entitlements(take rink: Rink) -> Rink {
+  whole_season = rink.day_count() * minutes_per_day
+  for edit group in rink.groups { group.entitlement = whole_season }
+  rink
+}
+
+fn fits_alone(rink: Rink, session: Occurrence) -> Bool {
+  added = Session(rink, session.group, :extra)
+  layout.with_session(rink, day_at(rink, session.at), [], session.start, added) is not none
+}
+
+// Books a game, after clearing its date's other sessions from the last until it fits. Returns the
+// ones that were cleared, which had been booked with this origin.
+pub fn hold(edit season: Season, game: Occurrence, origin: Origin) -> List<Occurrence> {
+  var waiting: List<Occurrence> = [game], cleared = List<Occurrence>()
+  while waiting.pop() is some(next) {
+    if season.book(next.at, next.start, next.group, :game) { continue }
+    waiting.push(next)
+
+    // Only a day's last session is sure to be free to leave, so earlier games step aside for now.
+    loop {
+      last = last_to_end(season, game.at) else panic("the file's games fit by themselves")
+      is_game = season.rink.games.has(last)
+      if not season.release(last.at, last.start, last.group, if is_game { :game } else { origin }) {
+        panic("a day's last session can leave")
+      }
+
+      if not is_game {
+        cleared.push(last)
+        break
+      }
+
+      waiting.push(last)
+    }
+  }
+
+  cleared
+}
+
+fn last_to_end(season: Season, at: DayIndex) -> Occurrence? {
+  sessions_in(at, season.days[at])
+    .max_by(each => each.start + season.rink.groups[each.group].session)
+}

@@ -1,0 +1,98 @@
+import ./fixtures { adults, quick_plan, rink_with, rows }
+import ./plan
+import ./week
+
+// The cancellations before any are made up, in a rink that's open on Mondays.
+fn rows_for(lines: [Text]) -> List<Text> {
+  made = plan.repeat_weeks(week.build(rink_with(["open mon"] + lines), 50))
+  rows(made).map(row => "{row.trim_suffix(" not replaced")}")
+}
+
+// A group whose only hour is on Mondays.
+fn weekly(name: Str, hour: Int, more: Str = "", activity: Str = "hockey") -> Text {
+  adults(name, "1 hour a week", "available mon {hour}:00-{hour + 1}:00; {more}", activity)
+}
+
+// A group whose only ice is a game on Monday the 11th.
+fn host(name: Str, start: Str) -> Text {
+  adults(name, "1 hour a season", "game 2027-10-11 {start}")
+}
+
+test "a session is in the way if it leaves no time to resurface, before the game or after" {
+  figure = weekly("F", 12, activity: "figure")
+  for start in ["10:46", "11:30", "12:00", "12:59", "13:14"] {
+    expect rows_for([figure, host("H", start)]) == ["Mon 11 12:00-13:00 F game for H"]
+  }
+
+  expect rows_for([figure, host("H", "10:45"), host("J", "13:15")]) == ["none"]
+  expect rows_for([weekly("A", 12), host("H", each("11:00", "13:00"))]) == ["none"]
+}
+
+test "so is one that would wear the ice out" {
+  pair = [weekly("A", 12), weekly("B", 13)].join(";")
+  expect rows_for([pair, host("H", "14:00")]) == ["Mon 11 13:00-14:00 B game for H"]
+  expect rows_for([pair, host("H", "11:00")]) == ["Mon 11 13:00-14:00 B game for H"]
+  expect rows_for([weekly("A", 12), host("H", "13:00"), host("J", "14:00")])
+    == ["Mon 11 12:00-13:00 A game for J"]
+}
+
+test "of two that share the ice before a game, only one may be in its way" {
+  (a, f) = (weekly("A", 12, "shares with F"), weekly("F", 12, "shares with A", "figure"))
+  rink = rink_with(["open mon", a, f, host("H", "13:00")])
+  sessions = each([0, 1], [1, 0]).map(group => Occurrence { at: 7, start: 720, group })
+  expect displaced(rink, sessions).keys() == [Occurrence { at: 7, start: 720, group: 1 }]
+}
+
+test "a group's own session is in the way if it starts at another time" {
+  expect rows_for([adults("A", "1 hour a week", "prefers mon 18:00-19:00; game 2027-10-25 18:30")])
+    == ["Mon 25 18:00-19:00 A game for A"]
+}
+
+test "a closure's reason comes before a game's" {
+  groups = [weekly("A", 12), host("H", "12:30")].join(";")
+  expect rows_for(["closed 2027-10-11 08:00-12:01", groups]) == ["Mon 11 12:00-13:00 A closed"]
+  expect rows_for(["closed 2027-10-11 08:00-12:00", groups])
+    == ["Mon 11 12:00-13:00 A no time to resurface"]
+}
+
+test "games use up the entitlement first, and sessions in their way don't count toward it" {
+  three = adults("A", "3 hours a season", "available mon 12:00-13:00")
+  expect rows_for([three]) == ["Mon 11 12:00-13:00 A beyond its entitlement"]
+  expect rows_for([three, "game 2027-10-11 12:00"])
+    == ["Mon 18 12:00-13:00 A beyond its entitlement"]
+  expect rows_for([three, adults("H", "1 hour a season", "game 2027-10-25 12:00")])
+    == ["Mon 25 12:00-13:00 A game for H"]
+}
+
+test "a session stays before a game for as long as a very short one comes between them" {
+  (entitled, expected) = each(
+    ("40", "none"),
+    ("30", "Mon 11 10:00-11:00 A game for C, Mon 11 11:00-11:10 B beyond its entitlement"),
+  )
+  expect rows_for([
+    "compatible a then b; compatible b then c",
+    weekly("A", 10, activity: "a"),
+    adults(
+      "B",
+      "{entitled} minutes a season",
+      "session 10 minutes; available mon 11:00-11:10",
+      "b",
+    ),
+    adults("C", "30 minutes a week", "session 30 minutes; available mon 11:10-11:40", "c"),
+    "game 2027-10-11 11:10",
+  ]).join(", ") == expected
+}
+
+test "a game is neither handed over nor given in a trade" {
+  dates = ["04", "11", "18", "25"].map(day => "game 2027-10-{day} 18:00").join(";")
+  made = quick_plan(rink_with([
+    "open mon 18:00-19:00",
+    each("", "open tue 06:00-07:00"),
+    adults("A", "1 hour a week", dates),
+    adults("Small", "1 hour a season"),
+  ]))
+  expect rows(made) == ["none"]
+  for at in [0, 7, 14, 21] {
+    expect made.season.origin_of(Occurrence { at, start: 1080, group: 0 }) == :game
+  }
+}
