@@ -8,9 +8,9 @@ import ./make_up
 import ./plan
 import ./report { Section }
 import ./report_file
-import ./revision
+import ./revision { AlreadyOver }
 import ./rink { Rink }
-import ./rink_file
+import ./rink_file { FileError }
 import ./season
 import ./week
 
@@ -36,15 +36,17 @@ fn report_error(exit_code: u8, message: Str) -> u8 {
   io.report(exit_code, "icetime: {system.unquoted_line(message)}")
 }
 
+fn report_mistake(error: FileError) -> u8 {
+  report_error(
+    1,
+    if error.line is some(line) { "line {line}: {error.message}" } else { error.message },
+  )
+}
+
 fn main() -> u8 {
   options = cli.read<Options>("icetime") catch e { return cli.report(e) }
   text = io.read_text(options.file.path()) catch e { return report_error(2, "{e}") }
-  rink = rink_file.parse(text) catch e {
-    return report_error(
-      1,
-      if e.line is some(line) { "line {line}: {e.message}" } else { e.message },
-    )
-  }
+  rink = rink_file.parse(text) catch e { return report_mistake(e) }
 
   if options.revise is some(sent) and options.from is some(date) {
     return print_revision(rink, sent.path(), date, options.chosen_from(Section.all))
@@ -65,8 +67,13 @@ fn print_revision(rink: Rink, sent: Path, date: time.Date, sections: [Section]) 
   }
 
   revised = revision.revise(published, from) catch e {
-    name = rink.groups[e.group].name
-    return report_error(1, "the sessions of {name} before {date} exceed its entitlement")
+    return match e {
+      FileError(mistake) => report_mistake(mistake)
+      AlreadyOver(over) => {
+        name = rink.groups[over.group].name
+        report_error(1, "the sessions of {name} before {date} exceed its entitlement")
+      }
+    }
   }
 
   changed = changes.between(published.sessions, revised.season)

@@ -681,3 +681,30 @@ test "a game that can't be held is a mistake in the file" with scenarios {
     expect run_command("rink") == refused(1, message)
   })
 }
+
+test "a new game displaces a published session" with scenarios {
+  listed = """
+    CHANGES
+    Mites
+      gained  Tue 2027-10-12 18:00-19:00
+    League
+      lost    Tue 2027-10-12 18:00-19:00
+      gained  Thu 2027-10-14 21:00-22:00
+    """
+  with_file("", () => {
+    publish(two_clubs())
+    expect_revised(clubs_with(mites_game), each("2027-10-08", "2027-10-12"), "changes", listed)
+    expect run_revision(clubs_with(mites_game), "2027-10-13") == refused(
+      1,
+      "line 13: this game is before --from, and the report doesn't give its group the whole ice then",
+    )
+  })
+}
+
+test "a published game stays when its line is removed" with scenarios {
+  with_file("", () => {
+    publish(clubs_with(mites_game))
+    expect run_revision(clubs_with("4 hours a season"), "2027-10-08", "--only season")
+      == CommandResult { stdout: game_season.replace("(game)", "(extra)") }
+  })
+}

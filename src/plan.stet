@@ -250,9 +250,9 @@ pub fn weekly_sessions(weeks: Weeks, at: DayIndex) -> List<Occurrence> {
   sessions_in(at, weeks.by_term[weeks.rink.term_of(at)][day_at(weeks.rink, at).weekday])
 }
 
-// Makes a plan around a season of extra sessions, without moving any. Those at their weekly times
-// become weekly. `known` says why each other weekly session is canceled, and which extra session
-// replaces it, if that one is still booked.
+// Makes a plan around a season of games and extra sessions, without moving any. Extras at their
+// weekly times become weekly. `known` says why each other weekly session is canceled, and which
+// extra session replaces it, if that one is still booked.
 pub fn around(weeks: Weeks, take season: Season, known: [Cancellation]) -> Plan {
   proved require identical(season.rink, weeks.rink) and season.has_only_extras()
   claim identical(result.weeks, weeks)
@@ -261,7 +261,7 @@ pub fn around(weeks: Weeks, take season: Season, known: [Cancellation]) -> Plan 
   var positions = Map<Occurrence, Size>()
   for position, canceled in known { positions[canceled.session] = position }
 
-  var missing = mark_weekly(edit season, all_weekly_sessions(weeks))
+  var missing = mark_weekly(edit season, without_games(weeks.rink, all_weekly_sessions(weeks)))
   missing.sort_by(session => (session.at, session.start, position_in(positions, session)))
   cancellations = missing.map(session => Cancellation {
     session,

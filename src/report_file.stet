@@ -253,6 +253,7 @@ fn Reader.time_in(self, text: Str) -> (DayIndex, Span) {
 
 fn Reader.cause_in(self, text: Str) -> Cause {
   if text.strip_prefix("given to ") is some(name) { return :given_to(@group_named(name, @line)) }
+  if text.strip_prefix("game for ") is some(name) { return :game_for(@group_named(name, @line)) }
   match text {
     "closure lifted" => :closure_lifted
     "no time to resurface" => :no_time_to_resurface
@@ -287,7 +288,8 @@ fn Reader.match_dates(
           line,
           message: "no session of {date_text(date)} is listed as moved here",
         }
-        :extra | :game => {}
+        :extra => {}
+        :game => due.retain(weekly => weekly != session)
       }
 
       sessions.push(session)
@@ -345,6 +347,7 @@ fn Reader.session_in(
 // Returns a label without the note on what its session is for, and what that note says.
 fn split_origin(label: Str) -> (Str, Origin) {
   if label.strip_suffix(" (extra)") is some(rest) { return (rest, :extra) }
+  if label.strip_suffix(" (game)") is some(rest) { return (rest, :game) }
   (rest, some(note)) = label.cut_last('(') else return (label, :weekly)
   heading = note.strip_prefix("replaces ")?.strip_suffix(")") else return (label, :weekly)
   (rest.trim_end(), :replacing(date_in(heading) else return (label, :weekly)))

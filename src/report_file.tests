@@ -64,6 +64,7 @@ test "so does one that has been through a mail program" {
 test "so does one whose names look like the report's own words" {
   name = each(
     "A (extra)",
+    "A (game)",
     "A (half ice)",
     "A (replaces Mon 2027-10-04)",
     "~ Stars",
@@ -78,7 +79,9 @@ test "so does one whose names look like the report's own words" {
   file = file_with([
     "open mon 18:00-19:00; closed 2027-10-04 for moved to (extra)",
     adults(name, "1 hour a week", "shares with A"),
+    each("", "game 2027-10-11 18:00"),
     adults("A", each("1 hour a week", "1 hour a season"), each("", "shares with {name}")),
+    each("", "game 2027-10-18 18:00"),
   ])
   expect_read_back(file, text => text)
 }
@@ -120,6 +123,7 @@ test "the season, the terms and the groups have to be the file's" {
   expect with_file_edit("wear", "rotate every 2 weeks\nwear") == "accepted"
   expect with_file_edit("group C", "group D") == "7: the file has no group named \"C\""
   expect with_file_edit("group C", "group c") == "accepted"
+  expect with_report_edit("closed for Cup", "game for D") == "61: the file has no group named \"D\""
   expect with_report_edit("closed for Cup", "given to D") == "61: the file has no group named \"D\""
 }
 

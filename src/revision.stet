@@ -5,10 +5,14 @@ import ./make_up
 import ./plan { Cancellation, Cause, Plan }
 import ./report_file { Published }
 import ./rink { GroupId, Rink }
+import ./rink_file { FileError }
 import ./season { DayIndex, Occurrence, Season, day_at }
 
 // The group's remaining sessions before the first date that may change exceed its entitlement.
 pub data AlreadyOver { group: GroupId }
+
+// They leave too little of it for the group's games.
+data NoTimeForGame { group: GroupId }
 
 // `from` is the first date on which ice may still be given out.
 pub fn revise(published: Published, from: DayIndex) -> Plan {
@@ -22,16 +26,48 @@ pub fn revise(published: Published, from: DayIndex) -> Plan {
   }
 
   rink = published.weeks.rink
-  (kept, lost) = keep_sessions(rink, published.sessions, from)
-  standing = plan.around(published.weeks, kept, published.cancellations + lost)
+  check_past_games(rink, published.sessions, from)
+  (clear, displaced) = plan.split_by_games(rink, published.sessions)
+  (kept, lost) = keep_sessions(rink, clear, from) catch NoTimeForGame(e) {
+    fail no_time_for_game(rink, published.sessions, from, e.group)
+  }
+
+  standing = plan.around(published.weeks, kept, published.cancellations + displaced + lost)
   unsettled = published.cancellations
-    .filter(row => row.replacement is some(moved) and standing.season.origin_of(moved) is none)
+    .filter(
+      row => row.replacement is some(moved)
+        and standing.season.origin_of(moved) is none | some(:game)
+    )
     .map(row => row.session)
   make_up.top_up(rink, standing, from, urgent: Set.of(unsettled))
 }
 
-// Books the published sessions as extra ones, and returns those that are lost too. They come in
-// order, so a group that's over its entitlement loses its last.
+// A game before `from` can only be ice that its group already had to itself.
+fn check_past_games(rink: Rink, published: [Occurrence], from: DayIndex) {
+  for game, line in rink.games {
+    if game.at >= from { continue }
+    skaters = published.count(session => session.at == game.at and session.start == game.start)
+    if not published.has(game) or skaters > 1 {
+      message =
+        "this game is before --from, and the report doesn't give its group the whole ice then"
+      fail FileError { line, message }
+    }
+  }
+}
+
+// Blames the last line among the group's games to come, and a new game if there's one.
+fn no_time_for_game(rink: Rink, published: [Occurrence], from: DayIndex, id: GroupId) -> FileError {
+  blamed = rink.games.keys()
+    .filter(game => game.group == id and game.at >= from)
+    .max_by(game => (not published.has(game), rink.games[game]))
+  FileError {
+    line: rink.games[blamed else panic("there was no time for one of them")],
+    message: "this game takes {rink.groups[id].name} past its entitlement, with its sessions before --from",
+  }
+}
+
+// Books the games, and the published sessions as extra ones, and returns those that are lost too.
+// They come in order, so a group that's over its entitlement loses its last that aren't games.
 fn keep_sessions(
   rink: Rink,
   sessions: [Occurrence],
@@ -41,16 +77,31 @@ fn keep_sessions(
     identical(result.0.rink, rink) and are_extras_among(result.0, sessions)
   }
 
+  var games_left = List.filled(rink.groups.size, 0)
+  for game, _ in rink.games { games_left[game.group] += 1 }
+
   var kept = Season(rink), lost = List<Cancellation>()
   for session in sessions {
     invariant identical(kept.rink, rink) and are_extras_among(kept, sessions)
 
-    if kept.book(session.at, session.start, session.group, :extra) { continue }
-    cause = why_lost(kept, session)
-    if cause is :beyond_entitlement and session.at < from {
-      fail AlreadyOver { group: session.group }
+    id = session.group
+    if rink.games.has(session) {
+      if not kept.is_owed_a_session(id) {
+        if session.at < from { fail AlreadyOver { group: id } }
+        fail NoTimeForGame { group: id }
+      }
+
+      lost.append(plan.book_game(edit kept, session, :extra))
+      games_left[id] -= 1
+      continue
     }
 
+    // A session before `from` has been skated, so it can't be given up for a later game.
+    reserved = if session.at < from { 0 } else { games_left[id] }
+    is_owed = kept.account(id).shortfall / rink.groups[id].session > reserved
+    if is_owed and kept.book(session.at, session.start, id, :extra) { continue }
+    cause = why_lost(kept, session)
+    if cause is :beyond_entitlement and session.at < from { fail AlreadyOver { group: id } }
     lost.push(Cancellation { session, cause })
   }
 

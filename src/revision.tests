@@ -145,3 +145,62 @@ test "extra sessions are spread over the rest of the season" {
     mondays("4", "open daily 10:00-11:00") + [adults("B", "4 hours a season", activity: "figure")]
   expect days_of(revised(sent_for(mondays("4")), lines, 18), 1) == [18, 21, 26, 29]
 }
+
+// The group can also have games on Tuesdays at 10:00. Their lines are from 15 on.
+fn with_games(entitled: Str, games: [Str], more: Str = "") -> List<Text> {
+  mondays(entitled, "open tue 10:00-11:00") + games.map(game => "game 2027-10-{game}") + [more]
+}
+
+test "a group that a new game puts over its entitlement loses its last other session" {
+  sent = sent_for(mondays("4"))
+  expect days_of(revised(sent, with_games("4", ["12 10:00"]), 12), 0) == [4, 11, 12, 18]
+  expect days_of(revised(sent, with_games("4", ["26 10:00"]), 25), 0) == [4, 11, 18, 26]
+  expect rows(revised(sent, with_games("4", ["25 18:00", "26 10:00"]), 18))
+    == ["Mon 18 18:00-19:00 A beyond its entitlement not replaced"]
+}
+
+test "the game is refused if that session is before --from" {
+  message = "this game takes A past its entitlement, with its sessions before --from"
+  sent = sent_for(mondays("4"))
+  (games, from) = each((["26 10:00", "04 18:00"], 26), (["19 10:00", "25 18:00"], 19))
+  expect revised(sent, with_games("4", games), from) fails FileError { line: 15, message }
+  expect revised(sent, with_games("2", ["18 18:00"]), 19) fails AlreadyOver { group: 0 }
+}
+
+test "a session before --from can be called a game only if it had the whole ice" {
+  expect rows(revised(sent_for(mondays("4")), with_games("4", ["04 18:00"]), 31)) == ["none"]
+
+  partner = ["shares with B", adults("B", "1 hour a week", "shares with A")].join(";")
+  expect revised(
+    sent_for(mondays("4") + [partner]),
+    with_games("4", ["04 18:00"], partner),
+    5,
+  ) fails FileError { line: 15, .. }
+}
+
+test "a game at a weekly time is a weekly session again without its line" {
+  sent = sent_for(mondays("4") + ["game 2027-10-11 18:00"])
+  expect whole_report(revised(sent, mondays("4"), each(4, 31))) == sent_for(mondays("4"))
+}
+
+test "a game can be at a replacement's time, or at the time that it replaced" {
+  closed = "closed 2027-10-25"
+  sent = sent_for(mondays("4", "{one_tuesday}; {closed}"))
+  expect rows(revised(sent, with_games("4", ["26 10:00"], closed), 4))
+    == ["Mon 25 18:00-19:00 A closed not replaced"]
+  expect rows(revised(sent, with_games("5", ["26 10:00"], closed), 4))
+    == ["Mon 25 18:00-19:00 A closed moved to Tue 19 10:00-11:00"]
+
+  made = revised(sent, with_games("4", ["25 18:00"]), 4)
+  expect rows(made) == ["none"] and days_of(made, 0) == [4, 11, 18, 25]
+}
+
+test "the session before a game goes only with the short one that kept them apart" {
+  game = "game 2027-10-25 11:10"
+  sent = sent_for(bridged("40 minutes a season"))
+  expect rows(revised(sent, bridged("40 minutes a season") + [game], 31)) == ["none"]
+  expect rows(revised(sent, bridged("30 minutes a season") + [game], 4)) == [
+    "Mon 25 10:00-11:00 A game for C not replaced",
+    "Mon 25 11:00-11:10 B beyond its entitlement not replaced",
+  ]
+}
