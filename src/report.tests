@@ -4,8 +4,8 @@ import random
 import ./make_up
 import ./report_file
 import ./revision { AlreadyOver }
-import ./rink_file
-import ./towns { Event, Town, Window, is_within, times }
+import ./rink_file { FileError }
+import ./towns { Event, Game, Town, Window, is_within, times }
 
 // A printed session, or a resurfacing if there's no club. `notes` is what follows the club's name.
 type Line { start: Int, end: Int, club: Int?, notes: Text }
@@ -100,6 +100,7 @@ fn Line.is_for(self, booking: Booking) -> Bool {
 }
 
 fn Line.is_half_ice(self) -> Bool { @notes.starts_with(" (half ice)") }
+fn Line.is_game(self) -> Bool { @notes.ends_with(" (game)") }
 fn Line.is_weekly(self) -> Bool { @club is not none and @notes is "" | " (half ice)" }
 
 fn PrintedDay.sessions(self) -> List<Line> { @lines.filter(line => line.club is not none) }
@@ -110,7 +111,8 @@ fn Audit.check_week(self) {
   expect read_days(@week_section).map(printed => printed.heading).join(" ")
     == if terms.is_empty() { days } else { terms.join(" ") }
   for at, printed in @week { @town.audit_day(at % 7, [], printed) }
-  expect @week_section == section_text(plan_before_trades(Town { ..@town, events: [] }), :week)
+  expect @week_section
+    == section_text(plan_before_trades(Town { ..@town, events: [], games: [] }), :week)
 }
 
 fn Audit.check_dates(self) {
@@ -119,6 +121,75 @@ fn Audit.check_dates(self) {
     expect printed.heading == @town.heading(day)
     @town.audit_day(@town.weekday(day), @town.events_on(day), printed)
   }
+
+  expect Set.of(@bookings(line => line.is_game())) == Set.of(@town.game_bookings())
+  expect @bookings(line => line.is_game() and line.is_half_ice()) == []
+}
+
+fn Town.game_bookings(self) -> List<Booking> {
+  @games.map(game => Booking {
+    day: game.day,
+    start: game.start,
+    end: game.start + @clubs[game.club].minutes(),
+    club: game.club,
+  })
+}
+
+// Returns the lines of those that are on this date, with the games marked.
+fn Town.lines_on(self, day: Int, sessions: [Booking]) -> List<Line> {
+  games = @game_bookings()
+  sessions
+    .filter(each => each.day == day)
+    .map(each => Line { ..each.line(), notes: if games.has(each) { " (game)" } else { "" } })
+}
+
+fn Town.can_hold_games(self) -> Bool {
+  games = @game_bookings().sorted_by(game => game.start)
+  for i, game in games {
+    can_hold = game.day < @day_count()
+      and @starts(game.club, @weekday(game.day)).has(game.start)
+      and @fits_among(games[..i], game)
+      and games.count(each => each.club == game.club) * (game.end - game.start)
+        <= @entitlement(game.club)
+    if not can_hold { return false }
+  }
+
+  true
+}
+
+// Enters these games one at a time, as its only ones. Each that can't be held has to be refused
+// with a game's line, and is taken out again.
+fn Town.with_games(self, games: [Game]) -> Town {
+  var town = Town { ..self, games: [] }
+  for game in games {
+    town.games.push(game)
+    if town.can_hold_games() { continue }
+    file = town.file()
+    expect rink_file.parse(file) fails FileError { line: some(_), .. }
+    _ = rink_file.parse(file) catch e {
+      expect file.lines()[(e.line else 1) - 1].starts_with("game")
+    }
+
+    _ = town.games.pop()
+  }
+
+  town
+}
+
+// Draws games that are on top of the season's sessions, or close to them.
+fn Audit.draw_games(self, from: Int, edit rng: random.Rng) -> List<Game> {
+  sessions = @sessions().filter(session => session.day >= from)
+  var games = List<Game>()
+  for _ in 0..rng.below(12) {
+    near = rng.choice(sessions) else break
+    club = if rng.chance(0.3) { near.club } else { rng.below(4) }
+    before = near.start - @town.clubs[club].minutes()
+    start = [near.start, near.start, near.end, before][rng.below(4)]
+      + if rng.chance(0.3) { rng.between(-25, 25) } else { 0 }
+    games.push(Game { day: u8(near.day), start: towns.Start.of(start) else continue, club })
+  }
+
+  games
 }
 
 // Watches the ice for a day, a minute at a time.
@@ -239,7 +310,9 @@ fn Audit.usual(self, day: Int) -> List<Booking> {
 // that stays home for those that are listed misses none of its ice.
 fn Audit.check_cancellations(self) {
   for day, printed in @dates {
-    held = printed.lines.filter(line => line.is_weekly())
+    held = printed.lines.filter(
+      line => line.is_weekly() or (line.is_game() and @usual(day).any(each => line.is_for(each)))
+    )
     rows = @canceled.filter(row => row.session.day == day)
     expect held.size + rows.size == @usual(day).size
     for row in rows {
@@ -278,6 +351,11 @@ fn Audit.check_cause(self, row: Row) {
     expect events.any(event => row.cause == "closed{event.reason()}")
   } else if @town.is_lost_to_event(row.session) {
     expect row.cause == "no time to resurface"
+  } else if row.cause.strip_prefix("game for G") is some(host) {
+    @check_displaced(row.session, number_in(host))
+  } else if @town.game_bookings()
+      .any(game => game.day == day and game.start < end and start < game.end) {
+    expect row.cause.starts_with("game for")
   } else if row.cause == "no time to resurface" {
     // A very short session has gone from between this one and one that it can't follow.
     expect @usual(day).any(
@@ -288,23 +366,45 @@ fn Audit.check_cause(self, row: Row) {
     @check_given(row, number_in(taker))
   } else {
     expect row.cause == "beyond its entitlement" and row.moved_to is none
+    games = @town.game_bookings().filter(game => game.club == club)
     possible = List
-      .filled_by(@dates.size, each => @usual(each))
-      .sum(
-        sessions => sessions.count(
-          session => session.club == club and not @town.is_lost_to_event(session)
+        .filled_by(@dates.size, each => @usual(each))
+        .sum(
+          sessions => sessions.count(
+            session => session.club == club
+              and not @is_ruled_out(session)
+              and not games.has(session)
+          )
         )
-      )
+      + games.size
     left_out = @canceled.count(other => other.session.club == club and other.cause == row.cause)
 
     // One more may be kept for each that the club has lost since.
     lost = @canceled.count(
       other => other.session.club == club
         and other.cause != row.cause
-        and not @town.is_lost_to_event(other.session)
+        and not @is_ruled_out(other.session)
     )
     expect 0 <= possible - left_out - @town.entitlement(club) / (end - start) <= lost
   }
+}
+
+fn Audit.is_ruled_out(self, session: Booking) -> Bool {
+  @town.is_lost_to_event(session)
+    or @canceled.any(row => row.session == session and row.cause.starts_with("game for"))
+}
+
+// The session doesn't fit with the date's games, or with those and the week's remaining sessions.
+fn Audit.check_displaced(self, session: Booking, host: Int) {
+  games = @town.game_bookings().filter(game => game.day == session.day)
+  rest = @usual(session.day).filter(each => not @is_ruled_out(each) and not games.has(each))
+  expect games.any(game => game.club == host)
+  expect not (@town.fits_among(games, session) and @town.fits_among(games + rest, session))
+}
+
+fn Town.fits_among(self, others: [Booking], session: Booking) -> Bool {
+  day = session.day
+  @has_room(@events_on(day), @lines_on(day, others), @lines_on(day, [session])[0])
 }
 
 fn Audit.given_on(self, day: Int) -> List<Row> {
@@ -314,7 +414,7 @@ fn Audit.given_on(self, day: Int) -> List<Row> {
 fn Audit.check_given(self, row: Row, taker: Int) {
   Booking { day, club, .. } = row.session
   sessions = @dates[day].sessions()
-  taken = sessions.count(line => line.club == taker and not line.is_weekly())
+  taken = sessions.count(line => line.club == taker and not line.is_weekly() and not line.is_game())
   is_in_the_way = not @town.has_room(@town.events_on(day), sessions, row.session.line())
 
   // If the taker was given its own weekly time, its session isn't marked.
@@ -335,7 +435,9 @@ fn Town.has_room(self, events: [Event], sessions: [Line], added: Line) -> Bool {
   }
 
   joined = sessions + [added]
-  @may_share(joined.filter(line => line.start == added.start).filter_map(line => line.club))
+  together = joined.filter(line => line.start == added.start)
+  @may_share(together.filter_map(line => line.club))
+    and (together.size == 1 or not together.any(line => line.is_game()))
     and @can_resurface(events, joined)
 }
 
@@ -459,6 +561,7 @@ fn Audit.can_spare(self, day: Int, line: Line, given: [Line], needy: Int, skated
   id = line.club else panic("it's a session")
   left = skated[id] - given.count(other => other.club == id) * (line.end - line.start)
   left * @town.entitlement(needy) > skated[needy] * @town.entitlement(id)
+    and not line.is_game()
     and (line.is_weekly() or not @given_on(day).any(row => row.cause == "given to G{id}"))
 }
 
@@ -538,7 +641,7 @@ fn Audit.check_parts(self) {
     prime_due = if club.wants_prime() { @part_of(id, towns.prime) } else { 0 }
     prime_lacked = prime_due - @skated(id, towns.prime)
     has_too_much_dawn = own.sum(session => @town.kinds_in(session).dawn) > @part_of(id, towns.dawn)
-    for session in own {
+    for session in own.filter(each => not @town.game_bookings().has(each)) {
       had = @town.kinds_in(session)
       for other in weekly.filter(each => 1 <= (each.day - session.day).abs() <= 7) {
         has = @town.kinds_in(@town.in_place_of(other, id))
@@ -608,7 +711,7 @@ fn audit_town(town: Town) {
 
 test "the printed report keeps every rule" (town: Town) {
   set_time_limit(120s)
-  audit_town(town)
+  audit_town(town.with_games(town.games))
 }
 
 test "so does the report for a busy town" (seed: u32) {
@@ -625,6 +728,17 @@ test "so does the report for a town that rotates" (seed: u32, has_small_clubs: B
 test "so does the report for a town with small clubs" (seed: u32) {
   set_time_limit(120s)
   audit_town(towns.town_with_small_clubs(seed))
+}
+
+fn town_with_games(seed: u32) -> Town {
+  town = any_town(seed)
+  var rng = random.new(seed)
+  town.with_games(Audit(town, plan_before_trades(town)).draw_games(0, edit rng))
+}
+
+test "so does the report for a town with games" (seed: u32) {
+  set_time_limit(120s)
+  audit_town(town_with_games(seed))
 }
 
 // In these, a part of just over half a session was rounded down, a trade left room for a session
@@ -773,19 +887,19 @@ fn Audit.check_made_up(self, kept: [Booking], from: Int) {
   }
 }
 
-fn town_to_revise(seed: u32) -> Town {
+fn any_town(seed: u32) -> Town {
   town = if seed % 5 < 2 { towns.town_with_small_clubs(seed) } else { towns.busy_town(seed) }
   if seed % 7 < 2 { town.rotating(seed) } else { town }
 }
 
 test "a revised report keeps every rule, and what was published" (town: Town, seed: u32) {
   set_time_limit(120s)
-  audit_revisions(town, seed)
+  audit_revisions(Town { ..town, games: [] }, seed)
 }
 
 test "so does a busy town's" (seed: u32) {
   set_time_limit(120s)
-  audit_revisions(town_to_revise(seed), seed)
+  audit_revisions(any_town(seed), seed)
 }
 
 // Drops, repeats or moves a line about the ice, or gives it to another club.
@@ -805,7 +919,7 @@ fn tampered(text: Str, edit rng: random.Rng) -> Text {
 
 test "a report that has been tampered with is refused, or revised by the rules" (seed: u32) {
   set_time_limit(120s)
-  town = town_to_revise(seed)
+  town = any_town(seed)
   sent = sections_text(plan_before_trades(town), usual_sections)
   var rng = random.new(seed)
   for _ in 0..5 {

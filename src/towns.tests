@@ -20,6 +20,9 @@ pub data Club {
 
 pub data Event { day: u8, dates: Choice, from: u8, length: u8, kind: Choice }
 
+pub type Start = Int where 0 <= it < 1440
+pub data Game { day: u8, start: Start, club: Choice }
+
 pub data Town {
   clubs: [Club; 4],
   events: List<Event>,
@@ -32,6 +35,7 @@ pub data Town {
   resurfacing: Choice,
   has_second_pair: Bool,
   rotates_every: WideChoice = 0,  // weeks, or 0 if it doesn't rotate
+  games: List<Game> = [],
 }
 
 // The same minutes on each weekday from `first` to `last`, which may run past Sunday.
@@ -243,6 +247,10 @@ pub fn Town.file(self) -> Text {
     for other in 0..4 {
       if @agrees(id, other) { text += "shares with G{other}\n" }
     }
+
+    for game in @games.filter(game => game.club == id) {
+      text += "game {@date(game.day)} {times(game.start, game.start)[..5]}\n"
+    }
   }
 
   text
@@ -291,7 +299,8 @@ pub fn Town.rotating(self, seed: u32) -> Town {
   Town { ..self, length: [0, 1, 5, 6][seed % 4], rotates_every: [1, 1, 2][seed % 3] }
 }
 
-// Adds and lifts events, changes entitlements and opens more hours, as a manager might.
+// Adds and lifts events, changes entitlements, opens more hours and drops games, as a manager
+// might.
 pub fn Town.edited(self, edit rng: random.Rng) -> Town {
   other = busy_town(u32(rng.below(1 << 32)))
   var town = copy self
@@ -301,6 +310,7 @@ pub fn Town.edited(self, edit rng: random.Rng) -> Town {
     if rng.chance(0.3) { club.entitled = other.clubs[id].entitled }
   }
 
+  town.games.retain(_ => rng.chance(0.7))
   town
 }
 
