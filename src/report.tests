@@ -757,31 +757,58 @@ test "so do the reports for towns that once failed" {
 
 fn Audit.sessions(self) -> List<Booking> { @bookings(_ => true) }
 
-// Drops each session that an event touches, or that's left with no time to resurface.
+// Adds the games, and drops each session that an event touches, that's left with no time to
+// resurface, or that's in a game's way.
 fn Town.still_possible(self, sessions: [Booking]) -> List<Booking> {
+  games = @game_bookings()
+  wanted =
+    (games + sessions.filter(each => not games.has(each))).sorted_by(each => (each.day, each.start))
   var kept = List<Booking>()
-  for session in sessions {
-    earlier = kept.filter(each => each.day == session.day).map(each => each.line())
-    if @has_room(@events_on(session.day), earlier, session.line()) { kept.push(session) }
+  for session in wanted {
+    while games.has(session) and not @fits_among(kept, session) {
+      last = kept.find_max_by(each => (not games.has(each), each.day, each.end))
+      _ = kept.remove(last else panic("the games fit by themselves"))
+    }
+
+    if @fits_among(kept, session) { kept.push(session) }
   }
 
-  kept
+  for session in wanted {
+    if not kept.has(session) and @fits_among(kept, session) { kept.push(session) }
+  }
+
+  wanted.filter(session => kept.has(session))
 }
 
-// Returns the published sessions that stay, and those that are beyond their clubs' entitlements.
+// Returns the published sessions that stay, with the games, and those that are beyond their clubs'
+// entitlements.
 fn Town.split_published(self, published: [Booking]) -> (List<Booking>, List<Booking>) {
+  games = @game_bookings()
   var kept = @still_possible(published), beyond = List<Booking>(), at = 0
   while at < kept.size {
     id = kept[at].club
-    if kept[..at + 1].count(each => each.club == id) * @clubs[id].minutes() > @entitlement(id) {
+    count = Set.of(kept[..at + 1] + games).count(each => each.club == id)
+    if count * @clubs[id].minutes() > @entitlement(id) {
       beyond.push(kept.remove(at))
       kept = @still_possible(kept)
+      at = 0
     } else {
       at += 1
     }
   }
 
   (kept, beyond)
+}
+
+// Returns the first club whose sessions before `from` go past its entitlement.
+fn Town.already_over(self, published: [Booking], from: Int) -> Int? {
+  var minutes = [0; 4]
+  for session in @still_possible(published).filter(each => each.day < from) {
+    minutes[session.club] += session.end - session.start
+    if minutes[session.club] > @entitlement(session.club) { return session.club }
+  }
+
+  none
 }
 
 // What should stay does, and any other ice is on or after `from`.
@@ -797,8 +824,13 @@ fn Audit.check_revised_row(self, row: Row, sent: Audit, kept: [Booking], beyond:
     .filter(event => event.overlaps(start, end))
     .map(event => "closed{event.reason()}")
   earlier = sent.canceled.first_where(each => each.session == row.session) else {
-    other = if beyond.has(row.session) { "beyond its entitlement" } else { "no time to resurface" }
-    expect if closures.is_empty() { row.cause == other } else { closures.has(row.cause) }
+    causes = if closures.is_empty() {
+      @town.other_causes(row.session, sent.sessions(), kept, beyond)
+    } else {
+      closures
+    }
+
+    expect causes.has(row.cause)
     return
   }
 
@@ -808,7 +840,27 @@ fn Audit.check_revised_row(self, row: Row, sent: Audit, kept: [Booking], beyond:
     expect row.cause == earlier.cause
   }
 
-  if earlier.moved_to is some(moved) and kept.has(moved) { expect row.moved_to == moved }
+  // A replacement that stays is still this row's, unless it has become a game.
+  if earlier.moved_to is some(moved) and kept.has(moved) {
+    expect (row.moved_to == moved) != @town.game_bookings().has(moved)
+  }
+}
+
+// Returns the reasons that may be given for losing a published session that no event touches.
+fn Town.other_causes(
+  self,
+  session: Booking,
+  published: [Booking],
+  kept: [Booking],
+  beyond: [Booking],
+) -> List<Text> {
+  if beyond.has(session) { return ["beyond its entitlement"] }
+  hosts = @game_bookings().filter(game => game.day == session.day).map(game => game.club)
+  is_displaced = not hosts.is_empty()
+    and not @is_lost_to_event(session)
+    and (not @still_possible(published).has(session)
+      or @fits_among(kept.filter(each => each.start < session.start), session))
+  if is_displaced { hosts.map(host => "game for G{host}") } else { ["no time to resurface"] }
 }
 
 fn Audit.changes_since(self, sent: Audit) -> Text {
@@ -833,11 +885,24 @@ fn revise_report(town: Town, text: Str, from: Int) -> (Plan, Text) {
   (made, sections_text(made, Section.all, changes.between(published.sessions, made.season)))
 }
 
+fn refusal(town: Town, text: Str, from: Int) -> Text {
+  _ = revise_report(town, text, from) catch e {
+    return match e {
+      AlreadyOver(over) => "G{over.group} is over"
+      FileError(mistake) => mistake.message
+      report_file.ReportError(mistake) => mistake.message
+    }
+  }
+
+  "accepted"
+}
+
 fn expect_no_change(town: Town, text: Str, from: Int) {
   expect revise_report(town, text, from).1 == text.cut_text("\nCHANGES").0 + "\nCHANGES\nnone\n"
 }
 
 // Publishes the town's season, and then edits the file and revises the last report three times.
+// A town that starts with games gets new ones too.
 fn audit_revisions(first: Town, seed: u32) {
   var town = copy first, rng = random.new(seed)
   untraded = plan_before_trades(town)
@@ -847,10 +912,30 @@ fn audit_revisions(first: Town, seed: u32) {
   for _ in 0..3 {
     town = town.edited(edit rng)
     from = rng.below(town.day_count())
+    new_games = if first.games.is_empty() {
+      List<Game>()
+    } else {
+      sent.draw_games(from - 1, edit rng)
+    }
+
+    town = town.with_games(town.games + new_games)
+    alone = sent.bookings(line => not line.is_half_ice())
+    if town.game_bookings().any(game => game.day < from and not alone.has(game)) {
+      expect refusal(town, text, from).starts_with("this game is before --from")
+      continue
+    }
+
     (kept, beyond) = town.split_published(sent.sessions())
     if beyond.first() is some(session) and session.day < from {
-      group = session.club
-      expect (revise_report(town, text, from).1 catch AlreadyOver(e) { "{e.group}" }) == "{group}"
+      if town.already_over(sent.sessions(), from) is some(club) {
+        expect refusal(town, text, from) == "G{club} is over"
+      } else {
+        message = refusal(town, text, from)
+        expect beyond.any(
+          each => each.day < from and message.starts_with("this game takes G{each.club} past")
+        )
+      }
+
       continue
     }
 
@@ -894,12 +979,17 @@ fn any_town(seed: u32) -> Town {
 
 test "a revised report keeps every rule, and what was published" (town: Town, seed: u32) {
   set_time_limit(120s)
-  audit_revisions(Town { ..town, games: [] }, seed)
+  audit_revisions(town.with_games(town.games), seed)
 }
 
 test "so does a busy town's" (seed: u32) {
   set_time_limit(120s)
   audit_revisions(any_town(seed), seed)
+}
+
+test "so does that of a town whose games come and go" (seed: u32) {
+  set_time_limit(120s)
+  audit_revisions(town_with_games(seed), seed)
 }
 
 // Drops, repeats or moves a line about the ice, or gives it to another club.
@@ -917,9 +1007,12 @@ fn tampered(text: Str, edit rng: random.Rng) -> Text {
   lines.join("\n")
 }
 
-test "a report that has been tampered with is refused, or revised by the rules" (seed: u32) {
+test "a report that has been tampered with is refused, or revised by the rules" (
+  seed: u32,
+  has_games: Bool,
+) {
   set_time_limit(120s)
-  town = any_town(seed)
+  town = if has_games { town_with_games(seed) } else { any_town(seed) }
   sent = sections_text(plan_before_trades(town), usual_sections)
   var rng = random.new(seed)
   for _ in 0..5 {
