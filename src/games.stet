@@ -8,11 +8,19 @@ import ./season { DayIndex, Occurrence, Season, day_at, sessions_in }
 
 // A session that starts when one of its group's games does is that game.
 pub fn without_games(rink: Rink, sessions: [Occurrence]) -> List<Occurrence> {
+  claim every each: Occurrence {
+    result.count_of(each) == if rink.games.has(each) { 0 } else { sessions.count_of(each) }
+  }
+
   sessions.filter(session => not rink.games.has(session))
 }
 
 // Returns these sessions and every game, in order of time. A game goes first at its start.
 pub fn with_games(rink: Rink, sessions: [Occurrence]) -> List<Occurrence> {
+  claim every each: Occurrence {
+    result.count_of(each) == if rink.games.has(each) { 1 } else { sessions.count_of(each) }
+  }
+
   (rink.games.keys() + without_games(rink, sessions)).sorted_by(each => (each.at, each.start))
 }
 
@@ -58,26 +66,44 @@ fn fits_alone(rink: Rink, session: Occurrence) -> Bool {
 // Books a game, after clearing its date's other sessions from the last until it fits. Returns the
 // ones that were cleared, which had been booked with this origin.
 pub fn hold(edit season: Season, game: Occurrence, origin: Origin) -> List<Occurrence> {
-  var waiting: List<Occurrence> = [game], cleared = List<Occurrence>()
-  while waiting.pop() is some(next) {
-    if season.book(next.at, next.start, next.group, :game) { continue }
-    waiting.push(next)
+  claim identical(season.rink, (old season).rink)
+  claim every each: Occurrence {
+    season.count_of(each) <= (old season).count_of(each) + Int(each == game)
+  }
 
-    // Only a day's last session is sure to be free to leave, so earlier games step aside for now.
-    loop {
-      last = last_to_end(season, game.at) else panic("the file's games fit by themselves")
-      is_game = season.rink.games.has(last)
-      if not season.release(last.at, last.start, last.group, if is_game { :game } else { origin }) {
-        panic("a day's last session can leave")
-      }
+  claim every each: Occurrence, kind: Origin {
+    season.times_booked(each, kind) - (old season).times_booked(each, kind)
+      == Int(kind is :game and each == game)
+        - if kind == origin { result.count_of(each) } else { 0 }
+  }
 
-      if not is_game {
-        cleared.push(last)
-        break
-      }
-
-      waiting.push(last)
+  var waiting: List<Occurrence> = [game], cleared = List<Occurrence>(), was_game = false
+  while waiting.last() is some(next) {
+    invariant every each: Occurrence {
+      season.count_of(each) + waiting.count_of(each)
+        <= (old season).count_of(each) + Int(each == game)
     }
+
+    invariant every each: Occurrence, kind: Origin {
+      season.times_booked(each, kind) - (old season).times_booked(each, kind)
+        == (if kind is :game { Int(each == game) - waiting.count_of(each) } else { 0 })
+          - if kind == origin { cleared.count_of(each) } else { 0 }
+    }
+
+    if not was_game and season.book(next.at, next.start, next.group, :game) {
+      _ = waiting.pop()
+      continue
+    }
+
+    // Only a day's last session is sure to be free to leave, so an earlier game steps aside until
+    // a session before it has gone.
+    last = last_to_end(season, game.at) else panic("the file's games fit by themselves")
+    was_game = season.rink.games.has(last)
+    if not season.release(last.at, last.start, last.group, if was_game { :game } else { origin }) {
+      panic("a day's last session can leave")
+    }
+
+    if was_game { waiting.push(last) } else { cleared.push(last) }
   }
 
   cleared

@@ -31,10 +31,13 @@ pub type Plan {
 }
   claim identical(@season.rink, @weeks.rink)
 
-  // On every date, each session of its term's week takes place or is listed, and never both.
+  claim @season.holds_the_games()
+
+  // On every date, each session of its term's week is a game, takes place as usual or is listed,
+  // and only one of those.
   claim every session: Occurrence {
     @season.times_booked(session, :weekly) + times_listed(@cancellations, session)
-      == times_planned(@weeks, session)
+      == if @weeks.rink.games.has(session) { 0 } else { times_planned(@weeks, session) }
   }
 
   // Each move that's listed is booked, and each replacement that's booked is listed.
@@ -102,9 +105,19 @@ pub fn repeat_weeks(weeks: Weeks) -> Plan {
     cancellations.append(closed)
   }
 
+  if cancellations.any(canceled => weeks.rink.games.has(canceled.session)) {
+    panic("the file has no game that a closure rules out")
+  }
+
   (clear, displaced) = split_by_games(weeks.rink, possible)
   (season, left_out) = book_entitled(weeks.rink, clear)
   Plan { weeks, season, cancellations: cancellations + displaced + left_out }
+}
+
+pub spec fn has_each_game(rink: Rink, sessions: [Occurrence]) -> Bool {
+  every each: Occurrence {
+    if rink.games.has(each) { sessions.count_of(each) == 1 }
+  }
 }
 
 // Returns the games and the sessions that aren't in their way, in order, and cancels the rest.
@@ -112,10 +125,21 @@ pub fn split_by_games(
   rink: Rink,
   sessions: [Occurrence],
 ) -> (List<Occurrence>, List<Cancellation>) {
+  claim are_new(rink, result.1) and has_each_game(rink, result.0)
+  claim every each: Occurrence {
+    result.0.count_of(each) + times_listed(result.1, each)
+      == if rink.games.has(each) { 1 } else { sessions.count_of(each) }
+  }
+
   hosts = games.displaced(rink, sessions)
   others = without_games(rink, sessions)
   var clear = List<Occurrence>(), canceled = List<Cancellation>()
-  for session in others {
+  for i, session in others {
+    invariant are_new(rink, canceled)
+    invariant every each: Occurrence {
+      clear.count_of(each) + times_listed(canceled, each) == others[..i].count_of(each)
+    }
+
     if hosts.get(session) is some(host) {
       canceled.push(Cancellation { session, cause: :game_for(host) })
     } else {
@@ -128,6 +152,17 @@ pub fn split_by_games(
 
 // A session can still be in a game's way, if a very short one between them has been left out.
 pub fn book_game(edit season: Season, game: Occurrence, origin: Origin) -> List<Cancellation> {
+  claim identical(season.rink, (old season).rink) and are_new(season.rink, result)
+  claim every each: Occurrence {
+    season.count_of(each) <= (old season).count_of(each) + Int(each == game)
+  }
+
+  claim every each: Occurrence, kind: Origin {
+    season.times_booked(each, kind) - (old season).times_booked(each, kind)
+      == Int(kind is :game and each == game)
+        - if kind == origin { times_listed(result, each) } else { 0 }
+  }
+
   games.hold(edit season, game, origin)
     .map(session => Cancellation { session, cause: :game_for(game.group) })
 }
@@ -189,14 +224,27 @@ fn touches(rink: Rink, closure: Closure, session: Occurrence) -> Bool {
   day_at(rink, session.at).is_closed_by(closure, session.start, end)
 }
 
+// The games among the sessions are booked, the rest are weekly or listed, and that's all there is.
+spec fn are_booked_or_listed(
+  sessions: [Occurrence],
+  season: Season,
+  canceled: [Cancellation],
+) -> Bool {
+  every each: Occurrence, origin: Origin {
+    as_game = if season.rink.games.has(each) { sessions.count_of(each) } else { 0 }
+    season.times_booked(each, origin) == match origin {
+      :game => as_game
+      :weekly => sessions.count_of(each) - as_game - times_listed(canceled, each)
+      else => 0
+    }
+  }
+}
+
 // Books each group's games, and as many of its other sessions as it's entitled to, spread evenly
 // over the season. Cancels the rest.
 fn book_entitled(rink: Rink, possible: [Occurrence]) -> (Season, List<Cancellation>) {
   claim identical(result.0.rink, rink) and are_new(rink, result.1)
-  claim every each: Occurrence, origin: Origin {
-    result.0.times_booked(each, origin)
-      == if origin is :weekly { possible.count_of(each) - times_listed(result.1, each) } else { 0 }
-  }
+  claim are_booked_or_listed(possible, result.0, result.1)
 
   var totals = List.filled(rink.groups.size, 0), passed = List.filled(rink.groups.size, 0)
   for session in without_games(rink, possible) { totals[session.group] += 1 }
@@ -207,14 +255,7 @@ fn book_entitled(rink: Rink, possible: [Occurrence]) -> (Season, List<Cancellati
   var season = Season(rink), canceled = List<Cancellation>()
   for i, session in possible {
     invariant identical(season.rink, rink) and are_new(rink, canceled)
-    invariant every each: Occurrence, origin: Origin {
-      season.times_booked(each, origin)
-        == if origin is :weekly {
-          possible[..i].count_of(each) - times_listed(canceled, each)
-        } else {
-          0
-        }
-    }
+    invariant are_booked_or_listed(possible[..i], season, canceled)
 
     if rink.games.has(session) {
       canceled.append(book_game(edit season, session, :weekly))
@@ -254,7 +295,8 @@ pub fn weekly_sessions(weeks: Weeks, at: DayIndex) -> List<Occurrence> {
 // weekly times become weekly. `known` says why each other weekly session is canceled, and which
 // extra session replaces it, if that one is still booked.
 pub fn around(weeks: Weeks, take season: Season, known: [Cancellation]) -> Plan {
-  proved require identical(season.rink, weeks.rink) and season.has_only_extras()
+  proved require identical(season.rink, weeks.rink)
+  proved require season.has_only_extras_and_games() and season.holds_the_games()
   claim identical(result.weeks, weeks)
   claim have_same_sessions(result.season, old season)
 
@@ -267,6 +309,9 @@ pub fn around(weeks: Weeks, take season: Season, known: [Cancellation]) -> Plan 
     session,
     cause: current_cause(weeks.rink, session, known[position_in(positions, session)].cause),
   })
+
+  // Without this step, the proof needs a long search.
+  prove every each: Occurrence { times_listed(cancellations, each) == missing.count_of(each) }
 
   var plan = Plan { weeks, season, cancellations }
   for position, session in missing {

@@ -2,8 +2,9 @@
 import ./day { Day, Slot }
 import ./hours { Weekday }
 import ./ice_rules { keeps_rules }
+import ./plan { Plan }
 import ./rink { Rink }
-import ./season { Season }
+import ./season { Occurrence, Season }
 import ./week { Weeks }
 
 // Each promise below is about a day that keeps the rules. Every date of a season is one, with the
@@ -88,6 +89,22 @@ pub proof fn nothing_overlaps(rink: Rink, day: Day, slots: [Slot], earlier: Size
   }
 
   if earlier + 1 < later { nothing_overlaps(rink, day, slots, earlier, later - 1) }
+}
+
+// In any plan, each of the file's games is at its date and time, whole, and on the whole ice. By
+// the promise above, no other slot overlaps it.
+pub proof fn every_game_is_held(plan: Plan, game: Occurrence) {
+  require plan.season.rink.games.has(game)
+
+  claim game.at < plan.season.days.size and any slot in plan.season.days[game.at] {
+    slot.start == game.start
+      and slot.sessions is [only]
+      and only.origin is :game
+      and only.group == game.group
+      and only.minutes == plan.season.rink.groups[game.group].session
+  }
+
+  prove plan.season.times_booked(game, :game) == 1
 }
 
 // Every minute of a resurfacing falls on its own day, and outside any closure.

@@ -44,6 +44,10 @@ pub fn revise(published: Published, from: DayIndex) -> Plan {
 
 // A game before `from` can only be ice that its group already had to itself.
 fn check_past_games(rink: Rink, published: [Occurrence], from: DayIndex) {
+  claim if succeeds {
+    every game, _ in rink.games { game.at >= from or published.has(game) }
+  }
+
   for game, line in rink.games {
     if game.at >= from { continue }
     skaters = published.count(session => session.at == game.at and session.start == game.start)
@@ -73,16 +77,23 @@ fn keep_sessions(
   sessions: [Occurrence],
   from: DayIndex,
 ) -> (Season, List<Cancellation>) {
+  proved require plan.has_each_game(rink, sessions)
   claim if succeeds {
-    identical(result.0.rink, rink) and are_extras_among(result.0, sessions)
+    identical(result.0.rink, rink)
+      and is_kept_from(result.0, sessions)
+      and result.0.holds_the_games()
   }
 
   var games_left = List.filled(rink.groups.size, 0)
   for game, _ in rink.games { games_left[game.group] += 1 }
 
   var kept = Season(rink), lost = List<Cancellation>()
-  for session in sessions {
-    invariant identical(kept.rink, rink) and are_extras_among(kept, sessions)
+  for i, session in sessions {
+    invariant identical(kept.rink, rink) and is_kept_from(kept, sessions)
+    invariant every each: Occurrence {
+      kept.times_booked(each, :game)
+        == if rink.games.has(each) { sessions[..i].count_of(each) } else { 0 }
+    }
 
     id = session.group
     if rink.games.has(session) {
@@ -108,8 +119,8 @@ fn keep_sessions(
   (kept, lost)
 }
 
-spec fn are_extras_among(kept: Season, sessions: [Occurrence]) -> Bool {
-  kept.has_only_extras() and every each: Occurrence {
+spec fn is_kept_from(kept: Season, sessions: [Occurrence]) -> Bool {
+  kept.has_only_extras_and_games() and every each: Occurrence {
     if kept.has(each) { sessions.has(each) }
   }
 }

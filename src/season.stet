@@ -103,9 +103,16 @@ pub spec fn have_same_sessions(a: Season, b: Season) -> Bool {
   every session: Occurrence { a.count_of(session) == b.count_of(session) }
 }
 
-pub spec fn Season.has_only_extras(self) -> Bool {
+pub spec fn Season.has_only_extras_and_games(self) -> Bool {
   every session: Occurrence, origin: Origin {
-    origin is :extra or @times_booked(session, origin) == 0
+    origin is :extra | :game or @times_booked(session, origin) == 0
+  }
+}
+
+// Each of the file's games is booked as a game, and nothing else is.
+pub spec fn Season.holds_the_games(self) -> Bool {
+  every session: Occurrence {
+    @times_booked(session, :game) == Int(@rink.games.has(session))
   }
 }
 
