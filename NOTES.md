@@ -48,6 +48,7 @@
 - A giver can go back to a time that it had handed to the small group, or left out as beyond its entitlement. That time is then no longer listed, and the session that it gives is listed in its place, with the same reason and the same replacement, if any.
 - Trades are spread over the season, and go to the groups that lose least by them. One that has given before is less likely to be asked again. One small group takes from another only if it gains more than the other loses.
 - A small group goes past its part of prime time only if no other hours get it down to its part of dawn, and only while the giver is left with a smaller part of its ice at dawn. If nobody else skates at dawn, all of its ice may then be in prime time.
+- A small group can miss a trade with a group that it has agreed to share with, when it could join that session but half the ice isn't worth the move.
 - Trades come after all hand-overs. Ice that a trade frees can go to a group that's short, but no further hand-over is made.
 - Sessions are always whole. What's left of an entitlement after the last whole session is shortfall.
 - A weekly entitlement counts a part of a week by its days, rounded down to the minute.

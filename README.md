@@ -4,7 +4,8 @@ Divides a season of rink time among clubs. It builds a repeating week that share
 fairly, puts in resurfacing only where the order of groups requires it, and finds replacements for
 sessions that closures cancel. A group with too few hours for a place in the week trades single dates
 with the others, to get its part of the good hours. With `rotate`, each term has its own week, so that
-groups take turns at them. With `--revise`, a published season is changed only where it has to be.
+groups take turns at them. Home games go where the league has put them. With `--revise`, a published
+season is changed only where it has to be.
 
     stet build                            # writes tmp/main
     tmp/main example.rink                 # prints the whole report
@@ -13,7 +14,7 @@ groups take turns at them. With `--revise`, a published season is changed only w
 | Section | What it shows |
 |-|-|
 | `week` | the repeating week, or each term's week after a line with the term's dates |
-| `season` | every date, with its closures, replacements and extra sessions |
+| `season` | every date, with its closures, games, replacements and extra sessions |
 | `canceled` | each weekly session that doesn't take place, why, and where it moved |
 | `hours` | each group's entitled time, allotted time and shortfall, as hours:minutes |
 | `shares` | each group's share of all the ice, prime time and dawn time that was given out, and its time in hours that it prefers |
@@ -50,22 +51,35 @@ between spaces. Lines marked * are required, and those marked + may be repeated.
 | `prefers mon,wed 17:00-19:00` | + | the hours that it would like |
 | `available weekends` | + | the only hours when it can come |
 | `shares with Squirts` | + | agrees to half ice with that group, which has to agree too |
+| `game 2027-10-12 18:00` | + | a home game: one session of its usual length, starting then, on the whole ice |
 
 Days are `mon` to `sun`, ranges such as `tue-thu`, `weekdays`, `weekends` or `daily`. With no times,
 they mean all day.
 
+## Home games
+A game reads `Mites (game)` in `season`, and is never moved, handed over or traded. It leaves each term's
+week alone. If its group's weekly session starts just then, that session is the game. Any other session
+that overlaps it, or leaves no time to resurface, is canceled as `game for Mites` and made up as usual.
+
+**A game comes out of its group's entitlement.** To give it on top of the usual sessions, raise `entitled`.
+
+A game is a mistake in the file if it's outside the season, the open hours or its group's own hours, in
+a closure or on top of another game, if there's no time to resurface for it, or if its group's games add
+up to more than the entitlement.
+
 ## Revising a published season
 Keep the whole report that you send out. After you add or lift closures, change entitlements, open more
-hours or add groups, revise it, and keep the revision for next time.
+hours or add groups or games, revise it, and keep the revision for next time.
 
     tmp/main example.rink > sent.txt
     tmp/main example.rink --revise sent.txt --from 2028-01-17 > revised.txt
 
 `--from` is the first date on which ice may still be given out, and has to be in the season. Each term's
-week stays, and so does each dated session, unless a closure touches it, it's left with no time to
-resurface, or it's among the last of a group that's over its entitlement. Groups that are short get
-their canceled sessions back where they can, and then other free ice. Nobody hands over or trades a
-session, so in a full rink a group stays short. NOTES.md has the details.
+week stays, and so does each dated session, unless a closure touches it, it's in a game's way, it's left
+with no time to resurface, or it's among the last of a group that's over its entitlement. Groups that are
+short get their canceled sessions back where they can, and then other free ice. Nobody hands over or
+trades a session, so in a full rink a group stays short. A published game whose line you've removed stays,
+as a weekly or extra session. NOTES.md has the details.
 
 **A revision can't move a session that the file now forbids.** If you change hours, a session's length,
 sharing, resurfacing or anything else so that a published session isn't allowed, even a past one, the
@@ -73,7 +87,8 @@ revision is refused with that session's line in the report. Undo the edit, or pl
 
 It's also refused if the report isn't whole or disagrees with itself, if its season or terms aren't the
 file's, if it names a group that the file lacks, or if a group's remaining sessions before `--from`
-exceed its entitlement.
+exceed its entitlement. A game is refused, with its line, if those sessions leave no entitlement for it,
+or if it's before `--from` and the report doesn't give its group the whole ice then.
 
 ## What's proved, and what's tested
 The proofs hold for any rink, and for a revised season as for a new one. They begin after the file and
@@ -97,8 +112,10 @@ down.
   weekdays. Getting them from the file's lines is only tested.
 - A group's allotted minutes are those of its own sessions, so they include no resurfacing. Those
   plus its shortfall equal its entitlement, and the shortfall is never negative.
-- On each date, each session of its own term's week is either booked or on the list of
-  cancellations, and nothing else is on that list.
+- Each of the file's games is at its date and time, with the ice to itself, and nothing else is marked
+  as a game. That's checked as each game is booked, and it's proved that nothing afterwards undoes it.
+- On each date, each session of its own term's week is either booked, perhaps as a game, or on the list
+  of cancellations, and nothing else is on that list.
 - The moves on that list are just the replacements that are booked, each for the group and the date
   that lost a session.
 - If a cancellation blames a closure, that closure overlaps the session. The other reasons are only
@@ -117,7 +134,8 @@ down.
 - that a revision takes away only what it has to, keeps the old rows' reasons, leaves nobody short while
   there's free ice from `--from` on, and changes nothing if the file hasn't changed (NOTES.md has one
   exception). What's said below of moves, hand-overs, trades and fair shares is about a new season
-- that closures leave each term's week alone
+- that closures and games leave each term's week alone
+- that a game is refused only if it can't be held, and displaces only sessions that are in its way
 - that the terms together share prime time and dawn evenly, and that a week differs from the one before
   only to make them more even. The search can miss the most even shares, mostly where groups' hours
   differ or the last term is short
@@ -129,7 +147,7 @@ down.
 - that, before any trades, nobody is short while better served groups could make room, on the terms in
   NOTES.md
 - that a group with no place in the week gets its part of prime time and dawn, and that a trade moves
-  its giver by a week at most
+  its giver by a week at most (NOTES.md has a trade that's missed)
 - that the search ends, finds ice and shares it fairly. An empty season would satisfy the proofs, and
   the search may miss the fairest or fullest schedule.
 
@@ -138,8 +156,8 @@ weeks. It follows the week and each date a minute at a time, works out every fig
 each cancellation's reason. It does the same for revisions after random edits to the file, and also
 tries reports that have been tampered with.
 
-**Checked as it runs:** if a replacement, a hand-over or a trade that the search has settled on is
-turned down, the command stops without printing a schedule.
+**Checked as it runs:** if a game that the file was accepted with is turned down, or a replacement, a
+hand-over or a trade that the search has settled on, the command stops without printing a schedule.
 
 The example takes about a second, and a whole year for 60 groups under ten. Rotating every 4 weeks, that
 year takes 10 to 15 seconds, and rotating every week about 30. Revising it takes under a second, or a
