@@ -92,7 +92,8 @@ or if it's before `--from` and the report doesn't give its group the whole ice t
 
 ## What's proved, and what's tested
 The proofs hold for any rink, and for a revised season as for a new one. They begin after the file and
-any published report have been read, and end before the report is printed.
+any published report have been read, and end before the report is printed. They don't say that the
+schedule is fair or full.
 
 **Proved of each term's repeating week, and of every date of the season** (src/promises.stet). The
 search only proposes: each booking is checked as it's made, and one that would break a rule is turned
@@ -114,22 +115,23 @@ down.
   plus its shortfall equal its entitlement, and the shortfall is never negative.
 - Each of the file's games is at its date and time, with the ice to itself, and nothing else is marked
   as a game. That's checked as each game is booked, and it's proved that nothing afterwards undoes it.
-- On each date, each session of its own term's week is either booked, perhaps as a game, or on the list
-  of cancellations, and nothing else is on that list.
-- The moves on that list are just the replacements that are booked, each for the group and the date
-  that lost a session.
+- On each of its dates, a weekly session either takes place, perhaps as a game, or is listed as
+  canceled. Nothing else is on that list.
+- Each move on that list is booked as a replacement, for the right group and date, and each replacement
+  is on the list.
 - If a cancellation blames a closure, that closure overlaps the session. The other reasons are only
   tested.
 - After the trades for better hours, every group has at least the minutes that it had before them.
 
-**Proved of a revision** (src/revision.stet, src/make_up.stet and src/changes.stet):
+**Proved of a revision** (src/revision.stet, src/make_up.stet and src/changes.stet). Here a session
+is only its group, date and time, so one that goes from the whole ice to half counts as unchanged.
 - Each term's week is the published one, and every session before `--from` is a published one.
 - Making up for lost time takes no session away. Which published sessions are lost in the first place
   is only tested.
-- The changes are just the sessions that are in only one of the two seasons. So the published sessions,
-  less those lost, plus those gained, are the new season's.
+- `changes` lists every session that was lost or gained, and nothing else.
 
-**Only tested:**
+**Only tested.** [REVIEWS.md](REVIEWS.md) has cases where some of these fail: games can make shares unfair,
+take a session that isn't in their way, or be blamed for another game's cancellation.
 - reading the file or a published report, and printing the report with its dates, shares and totals
 - that a revision takes away only what it has to, keeps the old rows' reasons, leaves nobody short while
   there's free ice from `--from` on, and changes nothing if the file hasn't changed (NOTES.md has one
@@ -148,8 +150,7 @@ down.
   NOTES.md
 - that a group with no place in the week gets its part of prime time and dawn, and that a trade moves
   its giver by a week at most (NOTES.md has a trade that's missed)
-- that the search ends, finds ice and shares it fairly. An empty season would satisfy the proofs, and
-  the search may miss the fairest or fullest schedule.
+- that the search ends, finds ice and shares it fairly. It may miss the fairest or fullest schedule.
 
 src/report.tests audits the printed report for generated towns of four clubs, with seasons of up to six
 weeks. It follows the week and each date a minute at a time, works out every figure again, and checks
@@ -161,4 +162,5 @@ hand-over or a trade that the search has settled on, the command stops without p
 
 The example takes about a second, and a whole year for 60 groups under ten. Rotating every 4 weeks, that
 year takes 10 to 15 seconds, and rotating every week about 30. Revising it takes under a second, or a
-few seconds if most of the year's ice is given out anew.
+few seconds if most of the year's ice is given out anew. But a full rink with dozens of small groups on
+half-hour sessions can take minutes (REVIEWS.md).
