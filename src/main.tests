@@ -708,3 +708,38 @@ test "a published game stays when its line is removed" with scenarios {
       == CommandResult { stdout: game_season.replace("(game)", "(extra)") }
   })
 }
+
+const three_weeks = "2027-10-04 to 2027-10-24"
+
+// Here prime time is 17:00-21:00 on every day, and dawn begins at 05:00.
+fn evening_town(season: Str, lines: [Text]) -> Text {
+  town_file(season, lines)
+    .replace("prime weekdays 17:00-20:30", "prime daily 17:00-21:00")
+    .replace("dawn daily 05:30", "dawn daily 05:00")
+}
+
+fn weekends_with(closure: Str) -> Text {
+  evening_town(three_weeks, ["open fri-sun 18:00-19:00", closure, adults("A", "3 hours a week")])
+}
+
+test "dates or times in a closure's name are a mistake" with scenarios {
+  (name, found) = each(("Winter Cup to", "2027-10-10"), ("Trials", "16:00-19:00"))
+  with_file(weekends_with("closed 2027-10-08 for {name} {found}"), () => {
+    expect run_command("rink")
+      == refused(1, "line 7: dates and times go before \"for\", but \"{found}\" is after it")
+  })
+}
+
+test "a report that was published with that mistake can be revised" with scenarios {
+  listed = """
+    CHANGES
+    A
+      lost    Sat 2027-10-09 18:00-19:00
+      lost    Sun 2027-10-10 18:00-19:00
+    """
+  with_file(weekends_with("closed 2027-10-08 for Winter Cup"), () => {
+    write_file("sent", run_command("rink").stdout.replace("Cup", "Cup to 2027-10-10"))
+    corrected = weekends_with("closed 2027-10-08 to 2027-10-10 for Winter Cup 2027")
+    expect_revised(corrected, "2027-10-05", "changes", listed)
+  })
+}
