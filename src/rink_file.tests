@@ -94,6 +94,29 @@ test "a mistake is reported with its line" {
     == `11: there's no group named "B"`
 }
 
+test "a closure's parts, in any order, close all that they name or are refused" (
+  span: Span,
+  more_days: u8,
+) {
+  last = time.Date.from_day_number(parse(settings).first_date + more_days)
+  times = notation.span_text(span.start, span.end).trim_prefix("0").replace("-", each("-", " - "))
+  var parts: List<Text> = ["to {last}", times]
+  parts.swap(0, each(0, 1))
+  parts.insert(each(0..3), "for Cup")
+  line = "closed 2027-10-04 {parts.join(" ")}{each("", ", finals", ".")}"
+  found = parse(settings + line) catch e {
+    expect e.line == 7 and parts != ["to {last}", times, "for Cup"]
+    return
+  }
+
+  expect found.closures is [closure] and (closure.last, closure.span) == (last.day_number(), span)
+}
+
+test "a closure's name may have other numbers" {
+  name = each("Winter Cup 2027", "2027-28 Finals", "3-on-3", "Ages 10-12", "Gala at 18:00", "A - B")
+  expect parse(settings + "closed 2027-10-08 for {name}").closures[0].reason == name
+}
+
 test "a rotation is given once, in whole weeks from 1 up" {
   expect complaint("rotate every {each("1 week", "1 weeks", "2 week", "72057594037927936 weeks")}")
     == "none"
