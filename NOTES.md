@@ -60,6 +60,7 @@
 - Resurfacing ends as its session starts, and may fall outside open hours. A single session longer than the limit on wear isn't interrupted.
 - Times are as on the wall clock, with no allowance for daylight saving. Nothing runs past midnight.
 - A closure that's wholly outside the season is refused, as it's probably a wrong year.
+- A date or a range of times in a closure's name is refused even if it's impossible, or has brackets or other punctuation around it. A single time is allowed. The names in a published report aren't checked.
 - Names of groups and activities match whatever their case.
 - The resurfacing time that the report calls saved is measured against resurfacing before every session.
 

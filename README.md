@@ -39,7 +39,7 @@ between spaces. Lines marked * are required, and those marked + may be repeated.
 | `wear 2.5 hours` | | the most that sessions in a row may skate on one surface |
 | `compatible figure then public` | + | the second activity can follow the first without resurfacing. Each can follow itself |
 | `rotate every 8 weeks` | | cuts the season into terms of that many weeks, each with its own repeating week |
-| `closed 2027-11-26 to 2027-11-28 08:00-18:00 for Cup` | + | a closure, at those times on each date. Only the first date is needed |
+| `closed 2027-11-26 to 2027-11-28 08:00-18:00 for Cup` | + | a closure, at those times on each date. Only the first date is needed. The name comes last, and a date or a range of times in it is a mistake |
 
 | A line for a group | | Meaning |
 |-|-|-|

@@ -115,6 +115,33 @@ pub fn read_dates(text: Str) -> (time.DayNumber, time.DayNumber, Str) {
   (first, last, after)
 }
 
+const punctuation = ascii_set(` ,.;:!?-()[]"'`)
+
+// Returns the first word that's written like a date or a span, even an impossible one. As in
+// `read_span`, a span may have spaces around its dash, and so be up to three words.
+pub fn find_date_or_span(text: Str) -> Text? {
+  words = text.words().list()
+  for first in 0..words.size {
+    for count in 1..=3 {
+      phrase = words[first..].first_items(count).join(" ")
+      bare = phrase.trim_chars(punctuation)
+      if looks_like_date_or_span(bare) { return bare }
+    }
+  }
+
+  none
+}
+
+fn looks_like_date_or_span(text: Str) -> Bool {
+  var shape = ""
+  for c in text.chars {
+    shape.push_char(if c.is_digit() { '0' } else { c })
+  }
+
+  (from, to) = shape.cut('-')
+  shape == "0000-00-00" or [from, to else ""].all(clock => clock.trim() is "0:00" | "00:00")
+}
+
 fn youngest_age(text: Str) -> Size? {
   if text == "all" { return 0 }
   if text.strip_suffix("+") is some(from) { return number(from) }

@@ -186,6 +186,10 @@ fn read_rotation(text: Str) -> WeekCount {
 fn read_closure(text: Str) -> Closure {
   (first, last, rest) = read_dates(text)
   (times, reason) = rest.cut_text("for ")
+  if notation.find_date_or_span(reason else "") is some(found) {
+    fail Mistake { message: "dates and times go before \"for\", but \"{found}\" is after it" }
+  }
+
   span = if times.is_empty() { whole_day } else { notation.read_span(times.trim()) }
   Closure { first, last, span, reason }
 }

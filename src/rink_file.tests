@@ -112,6 +112,12 @@ test "a closure's parts, in any order, close all that they name or are refused" 
   expect found.closures is [closure] and (closure.last, closure.span) == (last.day_number(), span)
 }
 
+test "a date or a span in a closure's name is refused, even in brackets or with a slip in it" {
+  word = each("2027-10-10", "2027-10-32", "9:00-12:00", "19:00-16:00", "16:00 -25:00")
+  expect complaint("closed 2027-10-08 for {each("{word}", "Cup ({word})", "Cup - {word}: finals")}")
+    == "7: dates and times go before \"for\", but \"{word}\" is after it"
+}
+
 test "a closure's name may have other numbers" {
   name = each("Winter Cup 2027", "2027-28 Finals", "3-on-3", "Ages 10-12", "Gala at 18:00", "A - B")
   expect parse(settings + "closed 2027-10-08 for {name}").closures[0].reason == name
