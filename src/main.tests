@@ -743,3 +743,37 @@ test "a report that was published with that mistake can be revised" with scenari
     expect_revised(corrected, "2027-10-05", "changes", listed)
   })
 }
+
+test "teams with a game every week leave out their dawns, and keep their evenings" with scenarios {
+  dates = ["09", "16", "23"].map(day => "game 2027-10-{day} TIME").join(";")
+  file = evening_town(three_weeks, [
+    "open mon,thu 06:00-07:00; open tue,wed 18:00-19:00; open sat 13:00-15:00",
+    adults("A", "2 hours a week", "available mon,wed,sat; {dates.replace("TIME", "13:00")}"),
+    adults("B", "2 hours a week", "available tue,thu,sat; {dates.replace("TIME", "14:00")}"),
+    adults("C", "2 hours a week", "available sat"),
+  ])
+  shares = """
+    SHARES
+    Group  All ice  Share  Prime  Share  Dawn  Share  Preferred
+    A         6:00    50%   3:00    50%  0:00      -       0:00
+    B         6:00    50%   3:00    50%  0:00      -       0:00
+    C         0:00     0%   0:00     0%  0:00      -       0:00
+    """
+  expect_section(file, "shares", shares)
+}
+
+test "so do teams with a session and a half a week" with scenarios {
+  file = evening_town(long_season, [
+    "open mon,thu 06:00-07:00; open tue,wed 18:00-19:00",
+    each("", "rotate every 4 weeks"),
+    adults("A", "1.5 hours a week"),
+    adults("B", "1.5 hours a week"),
+  ])
+  shares = """
+    SHARES
+    Group  All ice  Share  Prime  Share   Dawn  Share  Preferred
+    A        36:00    50%  24:00    50%  12:00    50%       0:00
+    B        36:00    50%  24:00    50%  12:00    50%       0:00
+    """
+  expect_section(file, "shares", shares)
+}
