@@ -24,6 +24,28 @@ test "sessions beyond the entitlement are left out evenly, counting closed ones 
   expect cancellations_for("3 hours a season", "closed 2027-10-04") == [(0, :closed(none))]
 }
 
+type Hour = dawn | midday | evening
+
+test "a group leaves out each week's worst sessions, and about as many each week" (
+  kinds: [Hour; 5],
+  surplus: u8,
+) {
+  times = ["06:00-07:00", "12:00-13:00", "18:00-19:00"]
+  open = List.filled_by(5, day => "open {hours.weekday_names[day]} {times[Int(kinds[day])]}")
+  full = week.build(rink_with(open + [adults("A", "5 hours a week")]), 0)
+  var weeks = Weeks(rink_with(open + [adults("A", "{20 - surplus % 21} hours a season")]))
+  for weekday, slots in full.by_term[0] { weeks.set_day(0, weekday, slots) }
+
+  dates = repeat_weeks(weeks).cancellations.map(canceled => canceled.session.at)
+  expect dates.size == surplus % 21
+  worst_first = kinds.map(kind => Int(kind)).sorted()
+  for number in 0..4 {
+    lost = dates.filter(at => at / 7 == number).map(at => Int(kinds[at % 7]))
+    expect (4 * lost.size - dates.size).abs() < 4
+    expect lost.sorted() == worst_first[..lost.size]
+  }
+}
+
 test "a session is canceled when the short one that let it skip resurfacing is left out" {
   rink = rink_with([
     "open mon; compatible a then b; compatible b then c",

@@ -28,9 +28,13 @@ type Audit {
   shares: Text,
 }
 
+fn plan_before_making_up(town: Town) -> Plan {
+  plan.repeat_weeks(week.build(rink_file.parse(town.file()), 2))
+}
+
 fn plan_before_trades(town: Town) -> Plan {
-  rink = rink_file.parse(town.file())
-  make_up.complete(rink, plan.repeat_weeks(week.build(rink, 2)))
+  repeated = plan_before_making_up(town)
+  make_up.complete(repeated.season.rink, repeated)
 }
 
 fn Audit.new(town: Town, made: Plan) -> Audit {
@@ -691,8 +695,29 @@ fn Audit.check_trades(self, before: Audit) {
   if List.filled_by(4, id => id).all(id => @has_weekly_place(id)) { expect @dates == before.dates }
 }
 
+// No club leaves out a session while it keeps a worse one in the same week.
+fn Audit.check_left_out(self) {
+  weekly = @bookings(line => line.is_weekly())
+  for row in @canceled.filter(row => row.cause == "beyond its entitlement") {
+    Booking { day, club, .. } = row.session
+    lost = @town.kinds_in(row.session)
+    for other in weekly.filter(each => each.club == club and each.day / 7 == day / 7) {
+      kept = @town.kinds_in(other)
+      if kept.dawn != lost.dawn {
+        expect kept.dawn < lost.dawn
+      } else if kept.prime != lost.prime and @town.clubs[club].wants_prime() {
+        expect kept.prime > lost.prime
+      } else {
+        expect kept.preferred >= lost.preferred
+      }
+    }
+  }
+}
+
 fn audit_town(town: Town) {
-  untraded = plan_before_trades(town)
+  repeated = plan_before_making_up(town)
+  Audit(town, repeated).check_left_out()
+  untraded = make_up.complete(repeated.season.rink, repeated)
   before = Audit(town, untraded)
   before.check_shortfalls()
   audit = Audit(town, make_up.trade_for_better_hours(untraded.season.rink, untraded))
