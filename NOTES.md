@@ -52,7 +52,8 @@
 - Trades come after all hand-overs. Ice that a trade frees can go to a group that's short, but no further hand-over is made.
 - Sessions are always whole. What's left of an entitlement after the last whole session is shortfall.
 - A weekly entitlement counts a part of a week by its days, rounded down to the minute.
-- The week has each group's entitlement to the nearest session. If that's too many for the season, evenly spaced dates are canceled as "beyond its entitlement". If it's too few, extra sessions are added.
+- The week has each group's entitlement to the nearest session. If that's too many for the season, some are canceled as "beyond its entitlement". If it's too few, extra sessions are added.
+- Those left out are spread evenly over the weeks, which count from the season's first date. Within a week the one with most dawn goes first, then the one with least prime time, then the least preferred. So a week that has only an evening left can lose it, and a trade can later put an evening on the list.
 - A session is canceled whole if a closure touches it, or leaves no time to resurface before it.
 - Groups that agree to share do so only when it gains ice or better hours. They start together, and may end apart. A replacement or an extra session may join a partner's weekly session.
 - A group's sessions go on different days where they can.

@@ -2,7 +2,7 @@
 import ./day { Slot }
 import ./hours { Minute, Weekday }
 import ./rink { Group, GroupId, Rink }
-import ./season { Season, day_at }
+import ./season { Occurrence, Season, day_at }
 
 // Each of these weighs the square of a group's minutes over its target. So a good minute is worth
 // most to the group with the smallest part of them, and the best total has equal parts.
@@ -62,6 +62,11 @@ pub fn Tally.plus(self, other: Tally, times: Int) -> Tally {
 
 pub fn Tally.minus(self, other: Tally) -> Tally { @plus(other, -1) }
 
+pub fn tally_of(rink: Rink, session: Occurrence) -> Tally {
+  Occurrence { at, start, group } = session
+  Tally {}.plus_session(rink, rink.groups[group], day_at(rink, at).weekday, start)
+}
+
 // Adds a day's sessions to `tallies`, which has one for each group.
 pub fn add_day(edit tallies: [Tally], rink: Rink, weekday: Weekday, slots: [Slot]) {
   for slot in slots {
@@ -117,6 +122,13 @@ pub fn Stake.is_better(self, tally: Tally, other: Tally) -> Bool {
   tally.minutes > other.minutes
     or (@wants_prime and tally.prime > other.prime)
     or tally.unwanted_dawn < other.unwanted_dawn
+}
+
+// Puts a group's sessions in order, from its worst to its best.
+pub type Worth = (Int, Int, Int)
+
+pub fn Stake.worth(self, session: Tally) -> Worth {
+  (-session.unwanted_dawn, if @wants_prime { session.prime } else { 0 }, session.preferred)
 }
 
 // Returns how far a season's prime time and dawn are from being in proportion to entitlement.

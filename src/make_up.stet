@@ -3,7 +3,7 @@
 part trades
 
 import ./day { Origin, Session, Slot }
-import ./fairness { Tally, group_score }
+import ./fairness { Tally, group_score, tally_of }
 import ./games { without_games }
 import ./layout
 import ./placement { Placement, Request }
@@ -465,9 +465,4 @@ fn Search.tally_gained(edit self, rink: Rink, session: Occurrence) {
 
 fn Search.tally_lost(edit self, rink: Rink, session: Occurrence) {
   @tallies[session.group] = @tallies[session.group].minus(tally_of(rink, session))
-}
-
-fn tally_of(rink: Rink, session: Occurrence) -> Tally {
-  Occurrence { at, start, group } = session
-  Tally {}.plus_session(rink, rink.groups[group], day_at(rink, at).weekday, start)
 }

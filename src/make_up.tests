@@ -356,10 +356,10 @@ test "a distant replacement stays on the ice that was given up for it" {
 }
 
 test "a session goes back to its own time, if a second hand-over makes room for it" {
-  rink = rink_file.parse(towns.busy_town(15590).file())
+  rink = rink_file.parse(towns.busy_town(57531).file())
   made = complete(rink, plan.repeat_weeks(week.build(rink, 2)))
-  expect made.weeks.by_term[0][0][0] is Slot { start: 975, .. }
-  expect made.season.origin_of(Occurrence { at: 6, start: 975, group: 2 }) == :weekly
+  expect made.weeks.by_term[0][0].any(slot => slot.start == 1005 and slot.has(2))
+  expect made.season.origin_of(Occurrence { at: 4, start: 1005, group: 2 }) == :weekly
 }
 
 test "the search's running tallies are those of its season" (seed: u32) {

@@ -6,6 +6,7 @@ import ./hours { Minute }
 import ./layout
 import ./rink { Closure, GroupId, Rink }
 import ./season { DayIndex, Occurrence, Season, day_at, have_same_sessions, sessions_in }
+import ./surplus
 import ./week { Weeks }
 
 pub type Cause =
@@ -240,18 +241,13 @@ spec fn are_booked_or_listed(
   }
 }
 
-// Books each group's games, and as many of its other sessions as it's entitled to, spread evenly
-// over the season. Cancels the rest.
+// Books each group's games, and as many of its other sessions as it's entitled to. Cancels the
+// rest.
 fn book_entitled(rink: Rink, possible: [Occurrence]) -> (Season, List<Cancellation>) {
   claim identical(result.0.rink, rink) and are_new(rink, result.1)
   claim are_booked_or_listed(possible, result.0, result.1)
 
-  var totals = List.filled(rink.groups.size, 0), passed = List.filled(rink.groups.size, 0)
-  for session in without_games(rink, possible) { totals[session.group] += 1 }
-
-  var entitled = rink.groups.map(group => Int(group.entitlement / group.session))
-  for game, _ in rink.games { entitled[game.group] -= 1 }
-
+  left_out = surplus.left_out(rink, possible)
   var season = Season(rink), canceled = List<Cancellation>()
   for i, session in possible {
     invariant identical(season.rink, rink) and are_new(rink, canceled)
@@ -262,23 +258,15 @@ fn book_entitled(rink: Rink, possible: [Occurrence]) -> (Season, List<Cancellati
       continue
     }
 
-    id = session.group
-    if not is_kept(passed[id], min(entitled[id], totals[id]), totals[id]) {
+    if left_out.has(session) {
       canceled.push(Cancellation { session, cause: :beyond_entitlement })
-    } else if not season.book(session.at, session.start, id, :weekly) {
+    } else if not season.book(session.at, session.start, session.group, :weekly) {
       // It fitted only after a session that has just been left out.
       canceled.push(Cancellation { session, cause: :no_time_to_resurface })
     }
-
-    passed[id] += 1
   }
 
   (season, canceled)
-}
-
-// Picks `wanted` of `total` positions at even intervals, beginning with the first.
-fn is_kept(position: Int, wanted: Int, total: Int) -> Bool {
-  i128(position) * wanted % total < wanted
 }
 
 // Returns the sessions that a date has in its term's week.

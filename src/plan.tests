@@ -46,6 +46,17 @@ test "a group leaves out each week's worst sessions, and about as many each week
   }
 }
 
+test "dawn that a group prefers isn't its worst, and prime time that it doesn't want can be" {
+  (prefers, expected) =
+    each(("", 0), ("prefers daily 06:00-07:00", 1), ("prefers wed 12:00-13:00", 0))
+  rink = rink_with([
+    "open mon 06:00-07:00; open tue 18:00-19:00",
+    adults("A", "1.5 hours a week", prefers),
+  ])
+  expect repeat_weeks(week.build(rink, 0)).cancellations.map(canceled => canceled.session.at)
+    == [expected, 14 + expected]
+}
+
 test "a session is canceled when the short one that let it skip resurfacing is left out" {
   rink = rink_with([
     "open mon; compatible a then b; compatible b then c",
@@ -58,9 +69,4 @@ test "a session is canceled when the short one that let it skip resurfacing is l
     (Occurrence { at: 7, start: 660, group: 1 }, :beyond_entitlement),
     (Occurrence { at: 7, start: 670, group: 2 }, :no_time_to_resurface),
   ]
-}
-
-test "exactly the wanted number are kept" (wanted: u8, others: u8) {
-  total = Int(wanted) + others
-  expect List.filled_by(total, at => is_kept(at, wanted, total)).count(kept => kept) == wanted
 }

@@ -777,7 +777,7 @@ test "so do the reports for towns with small clubs that once failed" {
 // own weekly time, made room for a session that had been moved, or had to clear a session that
 // couldn't leave by itself.
 test "so do the reports for towns that once failed" {
-  audit_town(towns.busy_town(each(614, 1121, 4344, 5046, 15590, 27221, 38429)))
+  audit_town(towns.busy_town(each(614, 1121, 4344, 5046, 15590, 27221, 38429, 57531)))
 }
 
 fn Audit.sessions(self) -> List<Booking> { @bookings(_ => true) }
