@@ -64,6 +64,12 @@ test "games use up the entitlement first, and sessions in their way don't count 
     == ["Mon 25 12:00-13:00 A game for H"]
 }
 
+test "a session isn't in the way if it fits once those beyond an entitlement are left out" {
+  three = adults("A", "3 hours a season", "available mon 12:00-13:00")
+  expect rows_for([three, weekly("B", 13), host("H", each("11:00", "14:00"))])
+    == ["Mon 11 12:00-13:00 A beyond its entitlement"]
+}
+
 test "a session stays before a game for as long as a very short one comes between them" {
   (entitled, expected) = each(
     ("40", "none"),

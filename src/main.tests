@@ -777,3 +777,27 @@ test "so do teams with a session and a half a week" with scenarios {
     """
   expect_section(file, "shares", shares)
 }
+
+// On the last Monday, A skates at 17:00, and then B or C.
+fn worn_mondays(for_c: Str, for_a: Str) -> Text {
+  evening_town(three_weeks, [
+    "open mon 17:00-20:00; wear 2 hours; closed 2027-10-04 to 2027-10-11 18:00-20:00",
+    adults("C", for_c, "available mon 18:00-19:00"),
+    adults("B", "1 hour a season", "available mon 18:00-19:00"),
+    adults("A", "1 hour a week", "prefers mon 17:00-18:00; {for_a}"),
+  ])
+}
+
+test "a published session stays if it fits beside a game, once another has gone" with scenarios {
+  listed = """
+    CHANGES
+    A
+      lost    Mon 2027-10-18 17:00-18:00
+      gained  Mon 2027-10-18 19:00-20:00
+    """
+  with_file("", () => {
+    publish(worn_mondays("0 hours a season", ""))
+    edited = worn_mondays("1 hour a season", "game 2027-10-18 19:00")
+    expect_revised(edited, "2027-10-05", "changes", listed)
+  })
+}
