@@ -714,9 +714,19 @@ fn Audit.check_left_out(self) {
   }
 }
 
+// No session is lost to a game while it would fit among those that take place.
+fn Audit.check_lost_to_games(self) {
+  sessions = @sessions()
+  for row in @canceled.filter(row => row.cause.starts_with("game for")) {
+    expect not @town.fits_among(sessions, row.session)
+  }
+}
+
 fn audit_town(town: Town) {
   repeated = plan_before_making_up(town)
-  Audit(town, repeated).check_left_out()
+  first = Audit(town, repeated)
+  first.check_left_out()
+  first.check_lost_to_games()
   untraded = make_up.complete(repeated.season.rink, repeated)
   before = Audit(town, untraded)
   before.check_shortfalls()
@@ -755,15 +765,21 @@ test "so does the report for a town with small clubs" (seed: u32) {
   audit_town(towns.town_with_small_clubs(seed))
 }
 
-fn town_with_games(seed: u32) -> Town {
-  town = any_town(seed)
+fn town_with_games(seed: u32) -> Town { any_town(seed).with_drawn_games(seed) }
+
+fn Town.with_drawn_games(self, seed: u32) -> Town {
   var rng = random.new(seed)
-  town.with_games(Audit(town, plan_before_trades(town)).draw_games(0, edit rng))
+  @with_games(Audit(self, plan_before_trades(self)).draw_games(0, edit rng))
 }
 
 test "so does the report for a town with games" (seed: u32) {
   set_time_limit(120s)
   audit_town(town_with_games(seed))
+}
+
+test "so does the report for a town with games on worn ice" (seed: u32) {
+  set_time_limit(120s)
+  audit_town(towns.town_with_worn_ice(seed).with_drawn_games(seed))
 }
 
 // In these, a part of just over half a session was rounded down, a trade left room for a session
@@ -841,6 +857,18 @@ fn Audit.check_kept(self, kept: [Booking], from: Int) {
   sessions = @sessions()
   expect kept.all(session => sessions.has(session))
   expect sessions.all(session => session.day >= from or kept.has(session))
+}
+
+// A published session that would fit among those that stay is lost only as one of the last of a
+// club that has its whole entitlement.
+fn Audit.check_lost(self, published: [Booking]) {
+  games = @town.game_bookings()
+  stayed = @sessions().filter(session => published.has(session) or games.has(session))
+  for lost in published.filter(each => not stayed.has(each) and @town.fits_among(stayed, each)) {
+    own = stayed.filter(each => each.club == lost.club)
+    expect (own.size + 1) * (lost.end - lost.start) > @town.entitlement(lost.club)
+    expect own.all(each => games.has(each) or (each.day, each.start) < (lost.day, lost.start))
+  }
 }
 
 fn Audit.check_revised_row(self, row: Row, sent: Audit, kept: [Booking], beyond: [Booking]) {
@@ -973,6 +1001,7 @@ fn audit_revisions(first: Town, seed: u32) {
     audit.check_cancellations()
     audit.check_moves()
     audit.check_kept(kept, from)
+    audit.check_lost(sent.sessions())
     audit.check_made_up(kept, from)
     for row in audit.canceled { audit.check_revised_row(row, sent, kept, beyond) }
     expect printed.cut_text("\nCHANGES\n").1 == audit.changes_since(sent)
@@ -1015,6 +1044,24 @@ test "so does a busy town's" (seed: u32) {
 test "so does that of a town whose games come and go" (seed: u32) {
   set_time_limit(120s)
   audit_revisions(town_with_games(seed), seed)
+}
+
+test "so does that of a town with games on worn ice" (seed: u32) {
+  set_time_limit(120s)
+  audit_revisions(towns.town_with_worn_ice(seed).with_drawn_games(seed), seed)
+}
+
+test "new games take only the published sessions that they have to" (seed: u32) {
+  set_time_limit(120s)
+  town = towns.town_with_worn_ice(seed)
+  original = plan_before_trades(town)
+  (sent, text) = (Audit(town, original), sections_text(original, usual_sections))
+  var rng = random.new(seed)
+  for _ in 0..5 {
+    // The last week is where a club that's over its entitlement loses sessions too.
+    edited = town.with_games(sent.draw_games(town.day_count() - 7, edit rng))
+    Audit(edited, revise_report(edited, text, 0).0).check_lost(sent.sessions())
+  }
 }
 
 // Drops, repeats or moves a line about the ice, or gives it to another club.

@@ -294,6 +294,18 @@ pub fn town_with_small_clubs(seed: u32) -> Town {
   town
 }
 
+// Here clubs of one activity skate back to back, so that wear decides what fits beside a game, and
+// most have more weekly sessions than they're entitled to.
+pub fn town_with_worn_ice(seed: u32) -> Town {
+  var town = Town { ..busy_town(seed), length: 5, opens: 1, open_days: 1 }
+  for edit club in town.clubs {
+    club = Club { ..club, age: 3, activity: 0, comes: 0, length: club.length % 2, is_weekly: true }
+    club.entitled = 30 + club.entitled % 60
+  }
+
+  town
+}
+
 // It has several terms, and the last is often shorter.
 pub fn Town.rotating(self, seed: u32) -> Town {
   Town { ..self, length: [0, 1, 5, 6][seed % 4], rotates_every: [1, 1, 2][seed % 3] }
