@@ -1,7 +1,7 @@
 # Notes
 
 ## Open questions
-- **Should a revision accept a game that was played before `--from`, but never published?** Here it's refused with its line, since a revision gives out no ice before that date (rule 10). An earlier `--from` lets it in.
+None.
 
 ## Rules that must always hold
 1. Young children never get ice outside their allowed hours.
@@ -19,6 +19,7 @@
 13. Every rule above that holds of a season holds of a revised one, whatever the report says.
 14. In any season that's printed, each of the file's games is at its date and time, with the ice to itself.
 15. Games never change a term's week. Where neither the file nor a revised report has one, the rules for games change no answer.
+16. A session is lost to a game only if it can't be held beside that game, among the sessions that stay. Those beyond an entitlement don't count.
 
 ## Other rules
 - Half the ice counts in full, for both groups.
@@ -69,6 +70,7 @@
 - A game is refused if it's outside its children's hours or its group's available hours, or has no time for its resurfacing. Two games need that time without counting on a session between them.
 - Games use up the entitlement first, so they can put weekly sessions beyond it. If a group's games alone exceed it, the first line that does so is refused.
 - A session is in a game's way if it overlaps the game, or if the two leave no time for a resurfacing that's required, even for wear. That goes for the group's own sessions too. Where wear is the trouble, the last session before the game goes, or the first after it that would get worn ice.
+- A session that fits beside a game once others are left out counts toward its entitlement like any other, and so may be beyond it. No session is left out just to make that room.
 - A session that a closure cancels anyway keeps that reason, though a game is in its way too.
 - A game is never listed as a replacement, so a group whose game fills its entitlement can have a session that's "not replaced".
 

@@ -43,13 +43,27 @@ pub fn displaced(rink: Rink, sessions: [Occurrence]) -> Map<Occurrence, GroupId>
   }
 
   // One half of the ice may have been cleared only to get at the other.
-  for session in sessions {
-    if hosts.has(session) and trial.book(session.at, session.start, session.group, :extra) {
-      _ = hosts.swap_remove(session)
-    }
+  _ = spare_what_fits(edit hosts, trial, sessions)
+  hosts
+}
+
+// Takes each session that the season has room for out of `hosts`, in the order of `sessions` and
+// whatever its group is owed. Returns whether there were any.
+pub fn spare_what_fits(
+  edit hosts: Map<Occurrence, GroupId>,
+  season: Season,
+  sessions: [Occurrence],
+) -> Bool {
+  (rink, count) = (season.rink, hosts.size)
+  var days = copy season.days
+  for session in sessions.filter(each => hosts.has(each)) {
+    Occurrence { at, start, group } = session
+    added = Session(rink, group, :extra)
+    days[at] = layout.with_session(rink, day_at(rink, at), days[at], start, added) else continue
+    _ = hosts.swap_remove(session)
   }
 
-  hosts
+  hosts.size < count
 }
 
 fn with_ample_entitlements(take rink: Rink) -> Rink {
@@ -68,7 +82,7 @@ fn fits_alone(rink: Rink, session: Occurrence) -> Bool {
 pub fn hold(edit season: Season, game: Occurrence, origin: Origin) -> List<Occurrence> {
   claim identical(season.rink, (old season).rink)
   claim every each: Occurrence {
-    season.count_of(each) <= (old season).count_of(each) + Int(each == game)
+    season.count_of(each) + result.count_of(each) <= (old season).count_of(each) + Int(each == game)
   }
 
   claim every each: Occurrence, kind: Origin {
@@ -80,7 +94,7 @@ pub fn hold(edit season: Season, game: Occurrence, origin: Origin) -> List<Occur
   var waiting: List<Occurrence> = [game], cleared = List<Occurrence>(), was_game = false
   while waiting.last() is some(next) {
     invariant every each: Occurrence {
-      season.count_of(each) + waiting.count_of(each)
+      season.count_of(each) + waiting.count_of(each) + cleared.count_of(each)
         <= (old season).count_of(each) + Int(each == game)
     }
 

@@ -70,6 +70,18 @@ test "a session isn't in the way if it fits once those beyond an entitlement are
     == ["Mon 11 12:00-13:00 A beyond its entitlement"]
 }
 
+test "a group that gets its sessions back leaves out any surplus evenly" {
+  games = ["04", "11", "18", "25"].map(day => "game 2027-10-{day} 14:00").join(";")
+  expect rows_for([
+    adults("A", "1 hour a week", "prefers mon 12:00-13:00; {games}"),
+    adults("B", "2 hours a season", "available mon 13:00-14:00"),
+  ]).filter(row => row.contains(" B "))
+    == [
+      "Mon 11 13:00-14:00 B beyond its entitlement",
+      "Mon 25 13:00-14:00 B beyond its entitlement",
+    ]
+}
+
 test "a session stays before a game for as long as a very short one comes between them" {
   (entitled, expected) = each(
     ("40", "none"),
@@ -87,6 +99,18 @@ test "a session stays before a game for as long as a very short one comes betwee
     adults("C", "30 minutes a week", "session 30 minutes; available mon 11:10-11:40", "c"),
     "game 2027-10-11 11:10",
   ]).join(", ") == expected
+}
+
+test "without the short one, a half of the ice that the game can follow still stays" {
+  (first, second) = each(("a", "c"), ("c", "a"))
+  expect rows_for([
+    "compatible a then b; compatible c then b; compatible b then c",
+    weekly(first, 10, "shares with {second}", first),
+    weekly(second, 10, "shares with {first}", second),
+    adults("B", "30 minutes a season", "session 10 minutes; available mon 11:00-11:10", "b"),
+    adults("H", "30 minutes a week", "session 30 minutes; available mon 11:10-11:40", "c"),
+    "game 2027-10-11 11:10",
+  ]) == ["Mon 11 10:00-11:00 a game for H", "Mon 11 11:00-11:10 B beyond its entitlement"]
 }
 
 test "a game is neither handed over nor given in a trade" {

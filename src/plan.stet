@@ -110,9 +110,17 @@ pub fn repeat_weeks(weeks: Weeks) -> Plan {
     panic("the file has no game that a closure rules out")
   }
 
-  (clear, displaced) = split_by_games(weeks.rink, possible)
-  (season, left_out) = book_entitled(weeks.rink, clear)
-  Plan { weeks, season, cancellations: cancellations + displaced + left_out }
+  // Leaving a session out can make room beside a game for another, whose group may then have too
+  // many. This ends because `hosts` only shrinks.
+  var hosts = games.displaced(weeks.rink, possible), left_out = Set<Occurrence>()
+  loop {
+    (clear, displaced) = split_by_games(weeks.rink, possible, hosts)
+    surplus.leave_out(weeks.rink, clear, edit left_out)
+    (season, unbooked) = book_entitled(weeks.rink, clear, left_out)
+    if not games.spare_what_fits(edit hosts, season, possible) {
+      return Plan { weeks, season, cancellations: cancellations + displaced + unbooked }
+    }
+  }
 }
 
 pub spec fn has_each_game(rink: Rink, sessions: [Occurrence]) -> Bool {
@@ -122,9 +130,11 @@ pub spec fn has_each_game(rink: Rink, sessions: [Occurrence]) -> Bool {
 }
 
 // Returns the games and the sessions that aren't in their way, in order, and cancels the rest.
+// `hosts` has those that are, each with the group whose game it is.
 pub fn split_by_games(
   rink: Rink,
   sessions: [Occurrence],
+  hosts: Map<Occurrence, GroupId>,
 ) -> (List<Occurrence>, List<Cancellation>) {
   claim are_new(rink, result.1) and has_each_game(rink, result.0)
   claim every each: Occurrence {
@@ -132,7 +142,6 @@ pub fn split_by_games(
       == if rink.games.has(each) { 1 } else { sessions.count_of(each) }
   }
 
-  hosts = games.displaced(rink, sessions)
   others = without_games(rink, sessions)
   var clear = List<Occurrence>(), canceled = List<Cancellation>()
   for i, session in others {
@@ -164,8 +173,31 @@ pub fn book_game(edit season: Season, game: Occurrence, origin: Origin) -> List<
         - if kind == origin { times_listed(result, each) } else { 0 }
   }
 
-  games.hold(edit season, game, origin)
-    .map(session => Cancellation { session, cause: :game_for(game.group) })
+  // One half of the ice may have been cleared only to get at the other.
+  cleared = games.hold(edit season, game, origin).reversed()
+  spec held = season
+  var canceled = List<Cancellation>()
+  for i, session in cleared {
+    invariant identical(season.rink, held.rink) and are_new(season.rink, canceled)
+    invariant every each: Occurrence {
+      season.count_of(each) <= held.count_of(each) + cleared[..i].count_of(each)
+    }
+
+    invariant every each: Occurrence, kind: Origin {
+      season.times_booked(each, kind) - held.times_booked(each, kind)
+        == if kind == origin {
+          cleared[..i].count_of(each) - times_listed(canceled, each)
+        } else {
+          0
+        }
+    }
+
+    if not season.book(session.at, session.start, session.group, origin) {
+      canceled.push(Cancellation { session, cause: :game_for(game.group) })
+    }
+  }
+
+  canceled
 }
 
 // Returns the date's weekly sessions that can still take place, and those that can't.
@@ -241,13 +273,15 @@ spec fn are_booked_or_listed(
   }
 }
 
-// Books each group's games, and as many of its other sessions as it's entitled to. Cancels the
-// rest.
-fn book_entitled(rink: Rink, possible: [Occurrence]) -> (Season, List<Cancellation>) {
+// Books the games, and the other sessions that aren't left out. Cancels the rest.
+fn book_entitled(
+  rink: Rink,
+  possible: [Occurrence],
+  left_out: Set<Occurrence>,
+) -> (Season, List<Cancellation>) {
   claim identical(result.0.rink, rink) and are_new(rink, result.1)
   claim are_booked_or_listed(possible, result.0, result.1)
 
-  left_out = surplus.left_out(rink, possible)
   var season = Season(rink), canceled = List<Cancellation>()
   for i, session in possible {
     invariant identical(season.rink, rink) and are_new(rink, canceled)

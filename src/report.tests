@@ -782,6 +782,10 @@ test "so does the report for a town with games on worn ice" (seed: u32) {
   audit_town(towns.town_with_worn_ice(seed).with_drawn_games(seed))
 }
 
+test "so does one where a session that fits after all is worse than one that was left out" {
+  audit_town(towns.town_with_worn_ice(158).with_drawn_games(158))
+}
+
 // In these, a part of just over half a session was rounded down, a trade left room for a session
 // that stayed given up, or a giver went back to a time and then gave that too.
 test "so do the reports for towns with small clubs that once failed" {
@@ -835,6 +839,14 @@ fn Town.split_published(self, published: [Booking]) -> (List<Booking>, List<Book
       at = 0
     } else {
       at += 1
+    }
+
+    // A session that was in a game's way stays after all, if it fits without those.
+    if at < kept.size { continue }
+    for session in published.filter(each => not kept.has(each) and not beyond.has(each)) {
+      if not @fits_among(kept, session) { continue }
+      kept = (kept + [session]).sorted_by(each => (each.day, each.start))
+      at = 0
     }
   }
 

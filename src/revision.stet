@@ -1,5 +1,6 @@
 // Fits a published season to the file as it is now, and changes no more than it has to.
 import ./day { Session }
+import ./games
 import ./layout
 import ./make_up
 import ./plan { Cancellation, Cause, Plan }
@@ -27,12 +28,11 @@ pub fn revise(published: Published, from: DayIndex) -> Plan {
 
   rink = published.weeks.rink
   check_past_games(rink, published.sessions, from)
-  (clear, displaced) = plan.split_by_games(rink, published.sessions)
-  (kept, lost) = keep_sessions(rink, clear, from) catch NoTimeForGame(e) {
+  (kept, lost) = keep_beside_games(rink, published.sessions, from) catch NoTimeForGame(e) {
     fail no_time_for_game(rink, published.sessions, from, e.group)
   }
 
-  standing = plan.around(published.weeks, kept, published.cancellations + displaced + lost)
+  standing = plan.around(published.weeks, kept, published.cancellations + lost)
   unsettled = published.cancellations
     .filter(
       row => row.replacement is some(moved)
@@ -67,6 +67,35 @@ fn no_time_for_game(rink: Rink, published: [Occurrence], from: DayIndex, id: Gro
   FileError {
     line: rink.games[blamed else panic("there was no time for one of them")],
     message: "this game takes {rink.groups[id].name} past its entitlement, with its sessions before --from",
+  }
+}
+
+// Returns the games with the published sessions that stay, and those that are lost. Losing one can
+// make room beside a game for another, whose group may then be over its entitlement.
+fn keep_beside_games(
+  rink: Rink,
+  published: [Occurrence],
+  from: DayIndex,
+) -> (Season, List<Cancellation>) {
+  claim if succeeds {
+    identical(result.0.rink, rink)
+      and result.0.has_only_extras_and_games()
+      and result.0.holds_the_games()
+      and every each: Occurrence {
+        if result.0.has(each) { published.has(each) or rink.games.has(each) }
+      }
+  }
+
+  var hosts = games.displaced(rink, published), rows = Map<Occurrence, Cancellation>()
+  loop {
+    (clear, displaced) = plan.split_by_games(rink, published, hosts)
+    (kept, lost) = keep_sessions(rink, clear, from)
+
+    // A session keeps its first reason, though another may since have been given its room.
+    for row in lost { _ = rows.get_or_insert(row.session, row) }
+    if not games.spare_what_fits(edit hosts, kept, published) {
+      return (kept, displaced + rows.values())
+    }
   }
 }
 

@@ -204,3 +204,24 @@ test "the session before a game goes only with the short one that kept them apar
     "Mon 25 11:00-11:10 B beyond its entitlement not replaced",
   ]
 }
+
+// A, B and C skate on Mondays at 12:00, 13:00 and 15:00, and B on Tuesdays too.
+fn in_a_row(others: Str, more: Str = "") -> List<Text> {
+  [
+    "open mon 12:00-16:00; open tue 13:00-14:00",
+    adults("A", others, "available mon 12:00-13:00"),
+    adults("C", others, "available mon 15:00-16:00"),
+    adults("B", "8 hours a season", "available daily 13:00-14:00"),
+    more,
+  ]
+}
+
+test "a session that fits beside a game after all comes before its group's later ones" {
+  host = adults("H", "1 hour a season", "game 2027-10-25 14:00")
+  lines = in_a_row("3 hours a season", host).map(line => line.replace("8 hours", "7 hours"))
+  expect rows(revised(sent_for(in_a_row("4 hours a season")), lines, 4)) == [
+    "Mon 25 12:00-13:00 A beyond its entitlement not replaced",
+    "Mon 25 15:00-16:00 C beyond its entitlement not replaced",
+    "Tue 26 13:00-14:00 B beyond its entitlement not replaced",
+  ]
+}
