@@ -801,3 +801,36 @@ test "a published session stays if it fits beside a game, once another has gone"
     expect_revised(edited, "2027-10-05", "changes", listed)
   })
 }
+
+// K can't come in prime time, so the shares can't be even.
+fn teams_and_weekenders(rink: Str, teams: [Str]) -> Text {
+  lines = teams.map(name => adults(name, "2 hours a week"))
+  weekenders = adults("K", "4 hours a week", "available weekends")
+  evening_town(long_season, ["{rink}; open weekends 08:00-10:00"] + lines + [weekenders])
+}
+
+test "rotating teams share all of the prime time" with scenarios {
+  shares = """
+    SHARES
+    Group  All ice  Share  Prime  Share  Dawn  Share  Preferred
+    A        48:00    25%  36:00    50%  0:00      -       0:00
+    B        48:00    25%  36:00    50%  0:00      -       0:00
+    K        96:00    50%   0:00     0%  0:00      -       0:00
+    """
+  rink = "rotate every 12 weeks; open mon 18:00-23:00"
+  expect_section(teams_and_weekenders(rink, ["A", "B"]), "shares", shares)
+}
+
+test "they aren't sent to dawn to make the shares look even" with scenarios {
+  shares = """
+    SHARES
+    Group  All ice  Share  Prime  Share  Dawn  Share  Preferred
+    A        48:00    17%  36:00    25%  0:00      -       0:00
+    B        48:00    17%  36:00    25%  0:00      -       0:00
+    C        48:00    17%  36:00    25%  0:00      -       0:00
+    D        48:00    17%  36:00    25%  0:00      -       0:00
+    K        96:00    33%   0:00     0%  0:00      -       0:00
+    """
+  rink = "rotate every 4 weeks; open mon,wed 16:00-20:00; open weekdays 06:00-07:00"
+  expect_section(teams_and_weekenders(rink, ["A", "B", "C", "D"]), "shares", shares)
+}
