@@ -722,6 +722,45 @@ fn Audit.check_lost_to_games(self) {
   }
 }
 
+// Returns the sessions of a term's week that could have more prime time or less dawn on free ice,
+// with neither worse, and without another session on a day that their club already skates.
+fn Audit.misplaced(self, term: Int) -> List<Booking> {
+  dates = List.filled_by(@dates.size, day => day).filter(day => @town.term(day) == term)
+  days = dates.first_items(7)
+  sessions = days.flat_map(day => @usual(day))
+  sessions.filter(held => {
+    (club, had) = (held.club, @town.kinds_in(held))
+    rest = sessions.filter(each => each != held)
+    busy_days = rest.filter(each => each.club == club).map(each => each.day)
+    left = rest.filter(each => each.day == held.day).map(each => each.line())
+    @town.can_resurface([], left) and days.any(day => {
+      if busy_days.has(day) and not busy_days.has(held.day) { return false }
+      lines = rest.filter(each => each.day == day).map(each => each.line())
+      @town.starts(club, @town.weekday(day)).any(start => {
+        moved = Booking { day, start, end: start + held.end - held.start, club }
+        has = @town.kinds_in(moved)
+        prime = if @town.clubs[club].wants_prime() { has.prime - had.prime } else { 0 }
+        dawn = had.dawn - has.dawn
+        min(prime, dawn) >= 0 and prime + dawn > 0 and @town.has_room([], lines, moved.line())
+      })
+    })
+  })
+}
+
+// Rotating leaves no session at a worse hour while a better one is free, unless the week without
+// rotating leaves it just there.
+fn Audit.check_rotation(self) {
+  if @town.rotates_every == 0 { return }
+  plain = Town { ..@town, rotates_every: 0 }
+  for term in 0..@week.size / 7 {
+    for found in @misplaced(term) {
+      expect Audit(plain, plan_before_making_up(plain))
+        .misplaced(0)
+        .has(Booking { ..found, day: found.day % 7 })
+    }
+  }
+}
+
 fn audit_town(town: Town) {
   repeated = plan_before_making_up(town)
   first = Audit(town, repeated)
@@ -732,6 +771,7 @@ fn audit_town(town: Town) {
   before.check_shortfalls()
   audit = Audit(town, make_up.trade_for_better_hours(untraded.season.rink, untraded))
   audit.check_week()
+  audit.check_rotation()
   audit.check_dates()
   audit.check_hours()
   audit.check_shares()

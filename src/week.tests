@@ -320,6 +320,30 @@ test "no term leaves good ice empty, or adds dawn, to make the shares look even"
   }
 }
 
+test "nor does one waste any, where a group can't take its turn" (
+  more_teams: Few,
+  hours: Some,
+  evenings: Some,
+  length: Few,
+  is_early: Bool,
+) {
+  set_time_limit(120s)
+  teams = List.filled_by(2 + more_teams, number => adults("Team {number}", "{hours} hours a week"))
+  lines = teams + [
+    "open mon-{weekday_names[evenings - 1]} 19:00-23:30; open daily 05:00-07:00",
+    "open weekends 08:00-10:00",
+    adults(
+      "Other",
+      "2 hours a week",
+      "available {if is_early { "daily 05:00-07:00" } else { "weekends" }}",
+    ),
+  ]
+  usual = rotating(24, lines).season_tallies()
+  rotated = rotating([2, 3, 4, 5, 8, 12][length], lines).season_tallies()
+  expect rotated.sum(tally => tally.prime) >= usual.sum(tally => tally.prime)
+  expect rotated.sum(tally => tally.dawn) <= usual.sum(tally => tally.dawn)
+}
+
 test "if the usual week has all that each group wants, so does every term's" (seed: u32) {
   set_time_limit(120s)
   expect_full_terms(seed)
