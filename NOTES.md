@@ -20,6 +20,7 @@ None.
 14. In any season that's printed, each of the file's games is at its date and time, with the ice to itself.
 15. Games never change a term's week. Where neither the file nor a revised report has one, the rules for games change no answer.
 16. A session is lost to a game only if it can't be held beside that game, among the sessions that stay. Those beyond an entitlement don't count.
+17. No session is left at a worse hour, with a better one free, to make the shares look even.
 
 ## Other rules
 - Half the ice counts in full, for both groups.
@@ -29,7 +30,9 @@ None.
 - Fair means prime time, dawn and any shortfall in proportion to entitlement, as nearly as whole sessions and each group's hours allow. Without `rotate`, a group with one session a week keeps its good or bad hour all season.
 - With `rotate`, the season is cut into terms from its first date, and the last may be shorter. Together their weeks share prime time and dawn over the whole season, and a term's week differs from the one before only to make that fairer.
 - The terms start from the week that the file would give without `rotate`, and a single term keeps it. Terms that are alike come together, so a team may keep its hour for several terms in a row, however short they are.
-- Between terms, even shares come before preferred hours and saved resurfacing, but not before keeping a group's sessions on different days. No session is left at a worse hour, with a better one free, to make the shares look even. If the week has too few places, groups take turns to have one.
+- Between terms, even shares come before preferred hours and saved resurfacing, but not before keeping a group's sessions on different days. If the week has too few places, groups take turns to have one.
+- Where shares can't come out even, they stay uneven and the ice is used. A short session may still take its turn in a longer one's place.
+- A better hour has more prime time or less dawn, and neither worse. The free half of a partner's ice counts, so a group that shares can end up with more than its part of prime time.
 - A group's extra sessions count toward its part, as if on the best ice that the week leaves. Closures don't, so they can leave the season's shares a little uneven.
 - A `rotate` line needs its number, even for one week. Like any number in the file, it's refused above 2^56.
 - A new time in a new term isn't a cancellation. Entitlements cover the whole season, and a replacement may fall in another term.

@@ -131,33 +131,24 @@ pub fn Stake.worth(self, session: Tally) -> Worth {
   (-session.unwanted_dawn, if @wants_prime { session.prime } else { 0 }, session.preferred)
 }
 
-// Returns how far a season's prime time and dawn are from being in proportion to entitlement.
-// Unlike `group_score`, it doesn't favor a group for fitting more minutes into a good hour.
-pub fn imbalance(stakes: [Stake], tallies: [Tally]) -> F64 {
-  var prime = Spread {}, dawn = Spread {}
-  for stake in stakes {
-    tally = tallies[stake.id]
+// The parts of a group's entitlement that are in prime time, and at dawn that it doesn't prefer.
+pub data Share { prime: F64, dawn: F64 }
 
-    // Sessions beyond the entitlement will be left out evenly.
-    part = 1.0 / F64(max(tally.minutes, stake.entitled))
-    if stake.wants_prime { prime.add(F64(tally.prime) * part, F64(stake.entitled)) }
-    dawn.add(F64(tally.unwanted_dawn) * part, F64(stake.entitled))
+// `worst` adds up the worst session of each week, as any beyond the entitlement will be like those.
+pub fn Stake.share(self, season: Tally, worst: Tally) -> Share {
+  surplus = season.minutes - @entitled
+  left_out = if surplus > 0 { F64(surplus) / F64(worst.minutes) } else { 0.0 }
+  Share {
+    prime: (F64(season.prime) - left_out * F64(worst.prime)) / F64(@entitled),
+    dawn: (F64(season.unwanted_dawn) - left_out * F64(worst.unwanted_dawn)) / F64(@entitled),
   }
-
-  prime_weight * prime.squared_distances() + dawn_weight * dawn.squared_distances()
 }
 
-// Adds up values, each with a weight, to find how far they are from their mean.
-type Spread { weight: F64 = 0.0, sum: F64 = 0.0, squares: F64 = 0.0 }
-
-fn Spread.add(edit self, value: F64, weight: F64) {
-  @weight += weight
-  @sum += weight * value
-  @squares += weight * value * value
-}
-
-fn Spread.squared_distances(self) -> F64 {
-  if @weight == 0.0 { 0.0 } else { @squares - @sum * @sum / @weight }
+// Returns the points by which a share misses the goal. If that's the best share that anyone has,
+// the groups' total is least when their shares are equal, and wasting good ice never lowers it.
+pub fn Stake.distance(self, share: Share, goal: Share) -> F64 {
+  prime = if @wants_prime { (share.prime - goal.prime).powi(2) } else { 0.0 }
+  F64(@entitled) * (prime_weight * prime + dawn_weight * (share.dawn - goal.dawn).powi(2))
 }
 
 // Scores how a day is arranged, whatever its hours. It's never above zero.

@@ -24,14 +24,8 @@ pub fn best(
 
   session = request.session
   group = rink.groups[session.group]
-  if not has_room(rink, day, slots, session) { return none }
-  var starts = likely_starts(rink, day, slots, group)
-  starts.retain(
-    start => is_free(rink, slots, start, session) and may_skate(rink, day, group, start)
-  )
+  starts = free_starts(rink, day, slots, session)
   if starts.is_empty() { return none }
-  starts.sort()
-  starts.dedup()
 
   before = group_score(rink, group, request.tally, request.target) + day_score(rink, slots)
   placements = starts.filter_map(start => {
@@ -42,6 +36,19 @@ pub fn best(
   })
 
   placements.max_by(placement => placement.gain)
+}
+
+// Returns the starts that are worth trying, in order. Some may leave no time to resurface.
+pub fn free_starts(rink: Rink, day: Day, slots: [Slot], session: Session) -> List<Minute> {
+  if not has_room(rink, day, slots, session) { return [] }
+  group = rink.groups[session.group]
+  var starts = likely_starts(rink, day, slots, group)
+  starts.retain(
+    start => is_free(rink, slots, start, session) and may_skate(rink, day, group, start)
+  )
+  starts.sort()
+  starts.dedup()
+  starts
 }
 
 // A quick test that rules out a full day, which in a crowded rink is most of them.

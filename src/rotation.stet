@@ -12,26 +12,34 @@ const small_week = 30
 // A session of a term's week.
 type Spot { weekday: Weekday, start: Minute, group: GroupId }
 
+// What a group has in a term or a season. `worst` is its week's worst session, once for each day,
+// so that no weekday gains by coming once more. `ice` counts its weekly minutes in the same way.
+type Holding { total: Tally = Tally {}, worst: Tally = Tally {}, ice: Int = 0 }
+
+// What a change to a term would leave each group with, if that differs from what it has.
+type Outcome = List<(GroupId, Holding)>
+
 // `dates` has how many of each weekday there are in the term. `weekly` has each group's tally for
-// one week, and `total` for the whole term.
+// one week.
 type Term {
   days: Week,
   dates: List<Int>,
   weekly: List<Tally>,
-  total: List<Tally>,
-  misplaced: Int = 0,                     // It's counted only when the term is about to be kept.
+  holdings: List<Holding>,
   impossible: Set<(Spot, Spot)> = Set(),  // exchanges that needn't be tried again
 }
 
-// `search` is where changes are tried, and `tallies` are for the season. `ice` has each group's
-// weekly minutes times the days that it has them, so that no weekday gains by coming once more.
+// `search` is where changes are tried, and `holdings` are for the season. `excused` has the
+// sessions that the usual week keeps from a better hour, as it may to give a group one that it
+// prefers.
 type Rotation {
   rink: Rink,
   search: Search,
   terms: List<Term>,
-  tallies: List<Tally>,
-  ice: List<Int>,
+  holdings: List<Holding>,
   stakes: List<Stake>,
+  goal: Share = Share { prime: F64.infinity(), dawn: 0.0 },
+  excused: Set<Spot>,
 }
   claim @terms.size == @rink.term_count()
   claim is_legal_week(@rink, @search.days)
@@ -49,7 +57,7 @@ fn rotate(rink: Rink, take search: Search, effort: Size) -> Weeks {
   if rink.term_count() == 1 { return Weeks { rink, by_term: [search.days] } }
   usual = search.days
   var rotation = Rotation(rink, search)
-  rotation.exchange_all()
+  while rotation.lower_goal() { rotation.exchange_all() }
 
   // Exchanges do most of the work, so this needs fewer rounds than building the week did.
   rounds = round_count(effort, search.days.sum(slots => slots.size)) / 4
@@ -58,22 +66,43 @@ fn rotate(rink: Rink, take search: Search, effort: Size) -> Weeks {
   }
 
   rotation.exchange_all()
+  while rotation.lower_goal() { rotation.exchange_all() }
   rotation.put_like_terms_together(usual)
   while rotation.undo_needless_changes(usual) {}
   Weeks { rink, by_term: rotation.terms.map(term => term.days) }
 }
 
-fn Term.new(rink: Rink, take days: Week, dates: [Int]) -> Term {
+fn Term.new(rink: Rink, stakes: [Stake], take days: Week, dates: [Int]) -> Term {
   claim identical(result.days, old days)
 
-  var weekly = List.filled(rink.groups.size, Tally {}), total = copy weekly
+  var weekly = List.filled(rink.groups.size, Tally {}), total = copy weekly, worst = copy weekly
   for spot in spots_in(days) {
-    own = spot.tally(rink)
-    weekly[spot.group] = weekly[spot.group].plus(own, 1)
-    total[spot.group] = total[spot.group].plus(own, dates[spot.weekday])
+    (id, own) = (spot.group, spot.tally(rink))
+    weekly[id] = weekly[id].plus(own, 1)
+    total[id] = total[id].plus(own, dates[spot.weekday])
+    worst[id] = worse_of(stakes[id], worst[id], own)
   }
 
-  Term { days, dates, weekly, total }
+  holdings = List.filled_by(rink.groups.size, id => Holding {
+    total: total[id],
+    worst: Tally {}.plus(worst[id], dates.sum()),
+    ice: weekly[id].minutes * dates.sum(),
+  })
+
+  Term { days, dates, weekly, holdings }
+}
+
+// `so_far` is empty if there has been no session yet.
+fn worse_of(stake: Stake, so_far: Tally, session: Tally) -> Tally {
+  if so_far.minutes > 0 and stake.worth(so_far) <= stake.worth(session) { so_far } else { session }
+}
+
+fn Holding.plus(self, other: Holding, times: Int) -> Holding {
+  Holding {
+    total: @total.plus(other.total, times),
+    worst: @worst.plus(other.worst, times),
+    ice: @ice + times * other.ice,
+  }
 }
 
 fn spots_in(days: Week) -> List<Spot> {
@@ -97,23 +126,22 @@ fn Rotation.new(rink: Rink, take search: Search) -> Rotation {
   proved require is_legal_week(rink, search.days)
   claim identical(result.rink, rink)
 
-  misplaced = search.misplaced(rink)
+  stakes = List.filled_by(rink.groups.size, id => Stake(rink, id))
   terms = List.filled_by(rink.term_count(), term => {
     (first, last) = rink.dates_of(term)
     var dates = List.filled(7, 0)
     for date in first..=last { dates[Day.on(date).weekday] += 1 }
-    Term { ..Term(rink, copy search.days, dates), misplaced }
+    Term(rink, stakes, copy search.days, dates)
   })
 
   weekly = terms[0].weekly
-  var tallies = List.filled(rink.groups.size, Tally {}), stakes = List<Stake>()
+  var holdings = List.filled(rink.groups.size, Holding {})
   for id, group in rink.groups {
-    for term in terms { tallies[id] = tallies[id].plus(term.total[id], 1) }
+    for term in terms { holdings[id] = holdings[id].plus(term.holdings[id], 1) }
     if search.targets[id] == 0 { continue }
-    stakes.push(Stake(rink, id))
 
     // Time that the weeks don't cover will be in extra sessions, on the best ice that's left.
-    extras = max(group.entitlement - tallies[id].minutes, 0) / group.session
+    extras = max(group.entitlement - holdings[id].total.minutes, 0) / group.session
     request = Request {
       session: Session(rink, id, :extra),
       tally: weekly[id],
@@ -121,12 +149,13 @@ fn Rotation.new(rink: Rink, take search: Search) -> Rotation {
     }
 
     (weekday, found) = search.best_place(rink, copy search.weekdays, request, 0.0) else continue
-    tallies[id] =
-      tallies[id].plus(Spot { weekday, start: found.start, group: id }.tally(rink), extras)
+    extra = Spot { weekday, start: found.start, group: id }.tally(rink)
+    holdings[id].total = holdings[id].total.plus(extra, extras)
   }
 
-  ice = weekly.map(tally => tally.minutes * rink.day_count())
-  Rotation { rink, search, terms, tallies, ice, stakes }
+  excused = spots_in(search.days)
+    .filter(spot => search.better_spot(rink, spot, search.weekdays) is not none)
+  Rotation { rink, search, terms, holdings, stakes, excused: Set.of(excused) }
 }
 
 // Starts a change to this term's week. The last term may be too short to have every weekday.
@@ -141,78 +170,74 @@ fn Rotation.begin(edit self, at: Size) {
 fn Rotation.draft(self, at: Size) -> Term? {
   claim if result is some(drafted) { is_legal_week(@rink, drafted.days) }
 
-  next = Term(@rink, @search.days, @terms[at].dates)
+  next = Term(@rink, @stakes, @search.days, @terms[at].dates)
   if next.repeats() <= @terms[at].repeats() { next } else { none }
 }
 
-// Keeps the change that has just been drafted, if it gains `least` or more. Shares also get more
-// even when good ice is left empty, so no more sessions may be misplaced than were.
+// Keeps the change that has just been drafted, if it gains `least` or more.
 fn Rotation.keep(edit self, at: Size, take next: Term, least: F64) -> Bool {
   proved require is_legal_week(@rink, next.days)
 
-  if @gain(at, next) < least { return false }
-  misplaced = @search.misplaced(@rink)
-  if misplaced > @terms[at].misplaced { return false }
-  @adopt(at, Term { ..next, misplaced })
+  if @gain(at, @terms[at].outcome(next)) < least { return false }
+  @adopt(at, next)
   true
-}
-
-// Counts the sessions that could have more prime time or less dawn on free ice, and lose neither.
-fn Search.misplaced(self, rink: Rink) -> Int {
-  var count = 0
-  for id, spots in spots_in(@days).group_by(spot => spot.group) {
-    stake = Stake(rink, id)
-    request = Request { session: Session(rink, id, :weekly), tally: Tally {}, target: @targets[id] }
-    free = @weekdays.filter_map(weekday => {
-      found = try placement.best(rink, Day.weekly(weekday), @days[weekday], request, _ => 0.0)
-      Spot { weekday, start: found.start, group: id }
-    })
-
-    count += spots.count(spot => free.any(other => {
-      (has, could_have) = (spot.tally(rink), other.tally(rink))
-      stake.is_better(could_have, has)
-        and not stake.is_better(has, could_have)
-        and not spots.any(rest => rest != spot and rest.weekday == other.weekday)
-    }))
-  }
-
-  count
 }
 
 fn Rotation.adopt(edit self, at: Size, take next: Term) {
   proved require is_legal_week(@rink, next.days)
 
-  @tallies = @tallies_with(at, next)
-  for id in 0..@ice.size { @ice[id] = @ice_with(at, next, id) }
+  for id in 0..@holdings.size { @holdings[id] = @holding_with(at, id, next.holdings[id]) }
   @terms[at] = next
 }
 
-fn Rotation.tallies_with(self, at: Size, next: Term) -> List<Tally> {
-  List.filled_by(
-    @tallies.size,
-    id => @tallies[id].minus(@terms[at].total[id]).plus(next.total[id], 1),
-  )
+// Returns what a group would have in the season, with this in one term.
+fn Rotation.holding_with(self, at: Size, id: GroupId, next: Holding) -> Holding {
+  @holdings[id].plus(@terms[at].holdings[id], -1).plus(next, 1)
 }
 
-fn Rotation.ice_with(self, at: Size, next: Term, id: GroupId) -> Int {
-  @ice[id] + (next.weekly[id].minutes - @terms[at].weekly[id].minutes) * next.dates.sum()
+fn Rotation.distance(self, id: GroupId, holding: Holding) -> F64 {
+  @stakes[id].distance(@stakes[id].share(holding.total, holding.worst), @goal)
 }
 
 // Returns the points by which the season would be fairer with this in place of a term. Preferred
 // hours and resurfacing don't count, so they can't keep the shares from coming out even.
-fn Rotation.gain(self, at: Size, next: Term) -> F64 {
-  var gain = imbalance(@stakes, @tallies) - imbalance(@stakes, @tallies_with(at, next))
-  var is_ice_lost = false, is_ice_gained = false
-  for id, group in @rink.groups {
-    (before, after) = (@ice[id], @ice_with(at, next, id))
-    if before == after { continue }
-    target = max(7 * group.entitlement, @search.targets[id] * @rink.day_count())
-    if after < before { is_ice_lost = true } else { is_ice_gained = true }
-    gain += (ice_score(after, target) - ice_score(before, target)) / 7.0
+fn Rotation.gain(self, at: Size, outcome: Outcome) -> F64 {
+  var gain = 0.0, is_ice_lost = false, is_ice_gained = false
+  for (id, next) in outcome {
+    (before, after) = (@holdings[id], @holding_with(at, id, next))
+    gain += @distance(id, before) - @distance(id, after)
+    if before.ice == after.ice { continue }
+    target = max(7 * @rink.groups[id].entitlement, @search.targets[id] * @rink.day_count())
+    if after.ice < before.ice { is_ice_lost = true } else { is_ice_gained = true }
+    gain += (ice_score(after.ice, target) - ice_score(before.ice, target)) / 7.0
   }
 
   // No gain in prime time or dawn makes up for a session that goes to nobody.
   if is_ice_lost and not is_ice_gained { -F64.infinity() } else { gain }
+}
+
+// Brings the goal down to the best shares that any group has. A goal at the mean would reward
+// taking good ice from those above it and leaving it empty. One that stayed high would favor the
+// groups that fit most minutes into a good hour. Returns whether it changed.
+fn Rotation.lower_goal(edit self) -> Bool {
+  shares = @stakes
+    .filter(stake => @search.targets[stake.id] > 0)
+    .map(stake => (stake, stake.share(@holdings[stake.id].total, @holdings[stake.id].worst)))
+  most_prime =
+    shares.filter(((stake, _)) => stake.wants_prime).map(((_, share)) => share.prime).max() else 0.0
+  least_dawn = shares.map(((_, share)) => share.dawn).min() else 0.0
+  before = @goal
+  @goal = Share { prime: min(before.prime, most_prime), dawn: max(before.dawn, least_dawn) }
+  @goal != before
+}
+
+fn Term.outcome(self, next: Term) -> Outcome {
+  var outcome = Outcome()
+  for id, holding in next.holdings {
+    if holding != @holdings[id] { outcome.push((id, holding)) }
+  }
+
+  outcome
 }
 
 // Counts the sessions that aren't their group's first of the day.
@@ -251,9 +276,9 @@ fn Rotation.exchange_twice(edit self) -> Bool {
       if first.gain >= least_gain { continue }
       next = @exchanged(at, first) else continue
       (a, b) = (first.taker.group, first.giver.group)
-      change = next.total[a].minus(saved.total[a])
+      change = next.holdings[a].total.minus(saved.holdings[a].total)
       if not tried.add((a, b, change.prime, change.unwanted_dawn)) { continue }
-      needed = least_gain + max(-@gain(at, next), 0.0)
+      needed = least_gain + max(-@gain(at, @terms[at].outcome(next)), 0.0)
       if not @keep(at, next, -F64.infinity()) { continue }
       for other in 0..@terms.size {
         if @exchange_in(other, needed, id => id == a or id == b) { return true }
@@ -276,8 +301,17 @@ fn Rotation.exchanges(
   dates = @terms[at].dates
   spots = spots_in(@terms[at].days).filter(spot => dates[spot.weekday] > 0)
   held = spots.map(spot => spot.tally(@rink))
-  before = imbalance(@stakes, @tallies)
-  var exchanges = List<Exchange>(), tallies = copy @tallies
+  worst_other = spots.map(spot => {
+    var worst = Tally {}
+    for j, other in spots {
+      if other.group != spot.group or other == spot { continue }
+      worst = worse_of(@stakes[spot.group], worst, held[j])
+    }
+
+    worst
+  })
+
+  var exchanges = List<Exchange>()
   for i, taker in spots {
     for j, giver in spots {
       (a, b) = (taker.group, giver.group)
@@ -286,19 +320,33 @@ fn Rotation.exchanges(
       taken = Spot { ..giver, group: a }.tally(@rink)
       if taken.prime <= held[i].prime and taken.unwanted_dawn >= held[i].unwanted_dawn { continue }
       left = Spot { ..taker, group: b }.tally(@rink)
-      tallies[a] =
-        @tallies[a].plus(held[i], -dates[taker.weekday]).plus(taken, dates[giver.weekday])
-      tallies[b] = @tallies[b].plus(held[j], -dates[giver.weekday]).plus(left, dates[taker.weekday])
-      gain = before - imbalance(@stakes, tallies)
+      gain = @gain_from_move(at, taker, held[i], worst_other[i], giver.weekday, taken)
+        + @gain_from_move(at, giver, held[j], worst_other[j], taker.weekday, left)
       preferred = taken.preferred + left.preferred - held[i].preferred - held[j].preferred
       if gain >= least { exchanges.push(Exchange { taker, giver, gain, preferred }) }
-      tallies[a] = @tallies[a]
-      tallies[b] = @tallies[b]
     }
   }
 
   exchanges.sort_by(exchange => (-(exchange.gain / least_gain).round(), -exchange.preferred))
   exchanges
+}
+
+// Returns the points gained if the spot's group had `taken`, on this weekday, in place of `held`.
+// `worst_other` is the worst of its other sessions in the week.
+fn Rotation.gain_from_move(
+  self,
+  at: Size,
+  spot: Spot,
+  held: Tally,
+  worst_other: Tally,
+  weekday: Weekday,
+  taken: Tally,
+) -> F64 {
+  (id, dates) = (spot.group, @terms[at].dates)
+  var next = @terms[at].holdings[id]
+  next.total = next.total.plus(held, -dates[spot.weekday]).plus(taken, dates[weekday])
+  next.worst = Tally {}.plus(worse_of(@stakes[id], worst_other, taken), dates.sum())
+  @distance(id, @holdings[id]) - @distance(id, @holding_with(at, id, next))
 }
 
 // Makes the best exchange that's possible, and others about as good between other groups. Lesser
@@ -346,6 +394,7 @@ fn Rotation.exchanged(edit self, at: Size, exchange: Exchange) -> Term? {
     if not @search.place(@rink, weekdays, spot, @terms[at].weekly[spot.group]) { return none }
   }
 
+  _ = @settle(at)
   next = try @draft(at)
   if next.helps_anyone(@terms[at], @stakes) { next } else { none }
 }
@@ -360,7 +409,9 @@ fn Rotation.try_change(edit self, at: Size) {
   }
 
   @search.fill(@rink, copy @search.weekdays, lean: 0.0)
-  next = @draft(at) else return
+  var next = @draft(at) else return
+  if @gain(at, @terms[at].outcome(next)) < least_gain { return }
+  if @settle(at) { next = @draft(at) else return }
   if next.helps_anyone(@terms[at], @stakes) { _ = @keep(at, next, least_gain) }
 }
 
@@ -401,7 +452,12 @@ fn Rotation.undo_needless_changes(edit self, usual: Week) -> Bool {
 
 fn Rotation.keep_if_as_fair(edit self, at: Size) -> Bool {
   next = @draft(at) else return false
-  @keep(at, next, -least_gain)
+  if @gain(at, @terms[at].outcome(next)) < -least_gain or @misplaced(at) is not none {
+    return false
+  }
+
+  @adopt(at, next)
+  true
 }
 
 // Tries to give a group all of its previous times, or else any one of them.

@@ -1,10 +1,10 @@
 // Builds the repeating week. Each round of the search takes some sessions off two days and puts
 // them back where they do most good. Early rounds may keep a worse week, to get out of dead ends.
-part rotation
+part rotation, settling
 
 import random
 import ./day { Day, Session, Slot }
-import ./fairness { Stake, Tally, ice_score, imbalance, least_gain }
+import ./fairness { Share, Stake, Tally, ice_score, least_gain }
 import ./hours { Minute, Weekday }
 import ./ice_rules { keeps_rules }
 import ./layout

@@ -94,9 +94,9 @@ test "a season of less than a week has its whole entitlement, on just its own we
 }
 
 // Builds the weeks for a season of 24.
-fn rotating(every_weeks: Int, lines: [Text]) -> Weeks {
+fn rotating(every_weeks: Int, lines: [Text], effort: Size = 200) -> Weeks {
   file = file_with(lines).replace("2027-10-31", "2028-03-19")
-  build(rink_file.parse("rotate every {every_weeks} weeks\n{file}"), 200)
+  build(rink_file.parse("rotate every {every_weeks} weeks\n{file}"), effort)
 }
 
 fn Weeks.season_tallies(self) -> List<Tally> {
@@ -143,6 +143,15 @@ test "a group's extra sessions count toward its part" {
     adults("Less", "1 hour a week"),
   ])
   expect weeks.prime_and_dawn() == [(14, 20), (10, 14)]
+}
+
+test "the sessions that it will leave out don't" {
+  weeks = rotating(4, [
+    "open mon,thu 06:00-07:00; open tue,wed 18:00-19:00",
+    adults("Less", "1.5 hours a week"),
+    adults("More", "2 hours a week"),
+  ])
+  expect weeks.prime_and_dawn() == [(20, 16), (28, 20)]
 }
 
 test "a group that asks for dawn keeps it" {
@@ -338,8 +347,8 @@ test "nor does one waste any, where a group can't take its turn" (
       "available {if is_early { "daily 05:00-07:00" } else { "weekends" }}",
     ),
   ]
-  usual = rotating(24, lines).season_tallies()
-  rotated = rotating([2, 3, 4, 5, 8, 12][length], lines).season_tallies()
+  usual = rotating(24, lines, effort: 30).season_tallies()
+  rotated = rotating([2, 3, 4, 5, 8, 12][length], lines, effort: 30).season_tallies()
   expect rotated.sum(tally => tally.prime) >= usual.sum(tally => tally.prime)
   expect rotated.sum(tally => tally.dawn) <= usual.sum(tally => tally.dawn)
 }
