@@ -37,3 +37,8 @@ expect_quick 15 "50 60 90" "daily 05:30-08:00"
 
 # The other fourteen have about 37 hours of prime time each to share.
 tail -n 14 out | awk '$4 + 0 < 35 || $4 + 0 > 38 { print "unfair: " $0; bad = 1 } END { exit bad }'
+
+expect_quick 12 "45 75" "weekdays 20:30-22:30"
+expect_quick 14 "50 55 65 80 90" "weekends"
+expect_quick 20 "60 90 120" "daily 05:30-08:00"
+expect_quick 15 "50 60 90" "weekdays 17:00-20:30"
