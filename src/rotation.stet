@@ -9,6 +9,10 @@ const many_terms = 24
 // first is a loss.
 const small_week = 30
 
+// Where shares can't come out even, pairs of exchanges can go on gaining next to nothing for
+// minutes.
+const most_pair_work = 200_000
+
 // A session of a term's week.
 type Spot { weekday: Weekday, start: Minute, group: GroupId }
 
@@ -26,7 +30,7 @@ type Term {
   dates: List<Int>,
   weekly: List<Tally>,
   holdings: List<Holding>,
-  impossible: Set<(Spot, Spot)> = Set(),  // exchanges that needn't be tried again
+  outcomes: Map<(Spot, Spot), Outcome?> = Map(),  // of exchanges, and none if one is impossible
 }
 
 // `search` is where changes are tried, and `holdings` are for the season. `excused` has the
@@ -40,6 +44,7 @@ type Rotation {
   stakes: List<Stake>,
   goal: Share = Share { prime: F64.infinity(), dawn: 0.0 },
   excused: Set<Spot>,
+  pair_work: Int = 0,  // the sessions in each term that's been searched for a second exchange
 }
   claim @terms.size == @rink.term_count()
   claim is_legal_week(@rink, @search.days)
@@ -271,9 +276,11 @@ fn Rotation.exchange_twice(edit self) -> Bool {
   var tried = Set<(GroupId, GroupId, Int, Int)>()
   for at in 0..@terms.size {
     saved = @terms[at]
-    least = if spots_in(saved.days).size <= small_week { -F64.infinity() } else { -least_gain }
+    size = spots_in(saved.days).size
+    least = if size <= small_week { -F64.infinity() } else { -least_gain }
     for first in @exchanges(at, least, _ => true) {
       if first.gain >= least_gain { continue }
+      if @pair_work > most_pair_work { return false }
       next = @exchanged(at, first) else continue
       (a, b) = (first.taker.group, first.giver.group)
       change = next.holdings[a].total.minus(saved.holdings[a].total)
@@ -281,6 +288,7 @@ fn Rotation.exchange_twice(edit self) -> Bool {
       needed = least_gain + max(-@gain(at, @terms[at].outcome(next)), 0.0)
       if not @keep(at, next, -F64.infinity()) { continue }
       for other in 0..@terms.size {
+        @pair_work += size
         if @exchange_in(other, needed, id => id == a or id == b) { return true }
       }
 
@@ -301,6 +309,8 @@ fn Rotation.exchanges(
   dates = @terms[at].dates
   spots = spots_in(@terms[at].days).filter(spot => dates[spot.weekday] > 0)
   held = spots.map(spot => spot.tally(@rink))
+  room = spots.map(spot => spot.room(@rink, @terms[at].days))
+  can_move = List.filled_by(@rink.groups.size, id => has_free_ice(@rink, @terms[at].days, id))
   worst_other = spots.map(spot => {
     var worst = Tally {}
     for j, other in spots {
@@ -317,6 +327,11 @@ fn Rotation.exchanges(
       (a, b) = (taker.group, giver.group)
       is_better = held[j].prime > 0 or held[i].unwanted_dawn > 0
       if a == b or not is_better or not (is_chosen(a) or is_chosen(b)) { continue }
+
+      // These quick tests save most of the search in a full week.
+      may_fit = room[j] >= held[i].minutes
+        and (can_move[b] or max(room[i], room[j] - held[i].minutes) >= held[j].minutes)
+      if taker.weekday != giver.weekday and not may_fit { continue }
       taken = Spot { ..giver, group: a }.tally(@rink)
       if taken.prime <= held[i].prime and taken.unwanted_dawn >= held[i].unwanted_dawn { continue }
       left = Spot { ..taker, group: b }.tally(@rink)
@@ -329,6 +344,24 @@ fn Rotation.exchanges(
 
   exchanges.sort_by(exchange => (-(exchange.gain / least_gain).round(), -exchange.preferred))
   exchanges
+}
+
+// Returns the open minutes between the slots on either side of this one.
+fn Spot.room(self, rink: Rink, days: Week) -> Int {
+  from = days[@weekday].last_where(slot => slot.start < @start)?.end() else 0
+  to = days[@weekday].first_where(slot => slot.start > @start)?.start else hours.minutes_per_day
+  rink.open.overlap(@weekday, from, to)
+}
+
+fn has_free_ice(rink: Rink, days: Week, id: GroupId) -> Bool {
+  session = Session(rink, id, :weekly)
+  for weekday, slots in days {
+    if not placement.free_starts(rink, Day.weekly(weekday), slots, session).is_empty() {
+      return true
+    }
+  }
+
+  false
 }
 
 // Returns the points gained if the spot's group had `taken`, on this weekday, in place of `held`.
@@ -357,12 +390,13 @@ fn Rotation.exchange_in(edit self, at: Size, least: F64, is_chosen: fn(GroupId) 
     if exchange.gain < worthwhile { break }
     if moved.has(exchange.taker.group) or moved.has(exchange.giver.group) { continue }
     pair = (exchange.taker, exchange.giver)
-    if @terms[at].impossible.has(pair) { continue }
-    next = @exchanged(at, exchange) else {
-      @terms[at].impossible.add(pair)
-      continue
+    if @terms[at].outcomes.get(pair) is some(known) {
+      if @gain(at, known else continue) < least { continue }
     }
 
+    drafted = @exchanged(at, exchange)
+    @terms[at].outcomes[pair] = drafted.map(term => @terms[at].outcome(term))
+    next = drafted else continue
     if not @keep(at, next, least) { continue }
     moved.extend([exchange.taker.group, exchange.giver.group])
     worthwhile = max(worthwhile, exchange.gain / 2.0)
@@ -383,6 +417,12 @@ fn Rotation.exchanged(edit self, at: Size, exchange: Exchange) -> Term? {
     slot = try @terms[at].days[spot.weekday].first_where(each => each.start == spot.start)
     for session in slot.sessions { moving.push_unique(Spot { ..spot, group: session.group }) }
   }
+
+  // In a full week most takers don't fit, and this finds that out from one day.
+  rest = @terms[at].days[giver.weekday].filter(
+    slot => not moving.any(spot => spot.weekday == giver.weekday and spot.start == slot.start)
+  )
+  if taker.better_on(@rink, giver.weekday, rest).is_empty() { return none }
 
   @begin(at)
   for spot in moving {
