@@ -62,6 +62,8 @@ week alone. If its group's weekly session starts just then, that session is the 
 that overlaps it, or leaves no time to resurface, is canceled as `game for Mites` and made up as usual.
 
 **A game comes out of its group's entitlement.** To give it on top of the usual sessions, raise `entitled`.
+A group with too many sessions, from games or from rounding, leaves some out. In a new season they're
+spread over the weeks, and are its worst of each: dawn first, and prime time last.
 
 A game is a mistake in the file if it's outside the season, the open hours or its group's own hours, in
 a closure or on top of another game, if there's no time to resurface for it, or if its group's games add
@@ -89,6 +91,31 @@ It's also refused if the report isn't whole or disagrees with itself, if its sea
 file's, if it names a group that the file lacks, or if a group's remaining sessions before `--from`
 exceed its entitlement. A game is refused, with its line, if those sessions leave no entitlement for it,
 or if it's before `--from` and the report doesn't give its group the whole ice then.
+
+## What you could run into
+[REVIEWS.md](REVIEWS.md) has more on each of these.
+
+**Fairness**
+- When small groups need a weekly team's evening, one of two equal teams can give it up all season and
+  skate at dawn, even with `rotate`.
+- `rotate` can leave groups short that had all their ice without it. And turns come in blocks, so rotating
+  weekly in a full rink can leave a group with no ice for months.
+- A small group can miss a trade for better hours with a group that it shares with.
+- Nothing limits how long a child skates in a day, so make-up sessions can pile up on one.
+
+**Revisions**
+- A postponed game keeps its old ice too, and the groups that it displaced stay displaced.
+- A closure falls on whoever had that day, as nobody hands over ice.
+- If a partner joins a group's session, `changes` doesn't say that the group now has half the ice.
+- A new or changed weekly entitlement counts from the season's start. Late in the season that can cram
+  months of ice into two weeks, or leave a group none.
+- You can't remove a group, or narrow its hours past sessions that it has already skated.
+- A report can't be revised if a group's name reads like `~ closed for X`.
+
+**Other**
+- A `closed` line closes the whole rink, even under a group.
+- With two games on a date, a cancellation can name the wrong one.
+- A full rink with dozens of small groups on half-hour sessions can take minutes to plan.
 
 ## What's proved, and what's tested
 The proofs hold for any rink, and for a revised season as for a new one. They begin after the file and
@@ -130,18 +157,21 @@ is only its group, date and time, so one that goes from the whole ice to half co
   is only tested.
 - `changes` lists every session that was lost or gained, and nothing else.
 
-**Only tested.** [REVIEWS.md](REVIEWS.md) has cases where some of these fail: games can make shares unfair,
-take a session that isn't in their way, or be blamed for another game's cancellation.
+**Only tested,** and with the exceptions under "What you could run into":
 - reading the file or a published report, and printing the report with its dates, shares and totals
 - that a revision takes away only what it has to, keeps the old rows' reasons, leaves nobody short while
   there's free ice from `--from` on, and changes nothing if the file hasn't changed (NOTES.md has one
   exception). What's said below of moves, hand-overs, trades and fair shares is about a new season
 - that closures and games leave each term's week alone
 - that a game is refused only if it can't be held, and displaces only sessions that are in its way
+- that a group leaves out each week's worst sessions, and about as many in each week
 - that the terms together share prime time and dawn evenly, and that a week differs from the one before
   only to make them more even. The search can miss the most even shares, mostly where groups' hours
   differ or the last term is short
-- that the ice is resurfaced no more than a day's order requires
+- that `rotate` leaves no session at a worse hour while a better one is free in its term's week, unless
+  the week without `rotate` does too. The prime time given out can still fall a little, as when a short
+  session takes its turn in a long one's place, or two groups share fewer evenings
+ than a day's order requires
 - that nobody is short while free ice would do, that free ice is used before another group's session,
   and that a replacement is within a week of its date when one fits there (NOTES.md has two exceptions)
 - that no group is booked at a time that's listed as canceled for it, since the proof above counts only
@@ -160,7 +190,7 @@ tries reports that have been tampered with.
 **Checked as it runs:** if a game that the file was accepted with is turned down, or a replacement, a
 hand-over or a trade that the search has settled on, the command stops without printing a schedule.
 
-The example takes about a second, and a whole year for 60 groups under ten. Rotating every 4 weeks, that
-year takes 10 to 15 seconds, and rotating every week about 30. Revising it takes under a second, or a
-few seconds if most of the year's ice is given out anew. But a full rink with dozens of small groups on
-half-hour sessions can take minutes (REVIEWS.md).
+The example takes about a second, and fifteen teams that rotate weekly under ten. A whole year for 60
+groups takes 10 to 15 seconds. Rotating every 4 weeks, that year takes about 30, and rotating every week
+about a minute. Revising it takes under a second, or a few seconds if most of the year's ice is given out
+anew.

@@ -1,4 +1,6 @@
 # Reviews
+Bugs 1, 2, 6, 8 and 9 have since been fixed, and a closure's name can no longer hold dates or times. The
+other findings stand. The town that `rotate` leaves short now shows that with terms of 2 weeks, not 8.
 
 ## 2027-01-08, at ff4097d
 Tried: 8,000 random towns with games, closures, sharing, wear and rotation, each revised up to three
