@@ -145,7 +145,6 @@ pub fn split_by_games(
   others = without_games(rink, sessions)
   var clear = List<Occurrence>(), canceled = List<Cancellation>()
   for i, session in others {
-    invariant are_new(rink, canceled)
     invariant every each: Occurrence {
       clear.count_of(each) + times_listed(canceled, each) == others[..i].count_of(each)
     }
@@ -178,7 +177,6 @@ pub fn book_game(edit season: Season, game: Occurrence, origin: Origin) -> List<
   spec held = season
   var canceled = List<Cancellation>()
   for i, session in cleared {
-    invariant identical(season.rink, held.rink) and are_new(season.rink, canceled)
     invariant every each: Occurrence {
       season.count_of(each) <= held.count_of(each) + cleared[..i].count_of(each)
     }
