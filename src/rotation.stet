@@ -309,8 +309,6 @@ fn Rotation.exchanges(
   dates = @terms[at].dates
   spots = spots_in(@terms[at].days).filter(spot => dates[spot.weekday] > 0)
   held = spots.map(spot => spot.tally(@rink))
-  room = spots.map(spot => spot.room(@rink, @terms[at].days))
-  can_move = List.filled_by(@rink.groups.size, id => has_free_ice(@rink, @terms[at].days, id))
   worst_other = spots.map(spot => {
     var worst = Tally {}
     for j, other in spots {
@@ -327,11 +325,6 @@ fn Rotation.exchanges(
       (a, b) = (taker.group, giver.group)
       is_better = held[j].prime > 0 or held[i].unwanted_dawn > 0
       if a == b or not is_better or not (is_chosen(a) or is_chosen(b)) { continue }
-
-      // These quick tests save most of the search in a full week.
-      may_fit = room[j] >= held[i].minutes
-        and (can_move[b] or max(room[i], room[j] - held[i].minutes) >= held[j].minutes)
-      if taker.weekday != giver.weekday and not may_fit { continue }
       taken = Spot { ..giver, group: a }.tally(@rink)
       if taken.prime <= held[i].prime and taken.unwanted_dawn >= held[i].unwanted_dawn { continue }
       left = Spot { ..taker, group: b }.tally(@rink)
@@ -344,24 +337,6 @@ fn Rotation.exchanges(
 
   exchanges.sort_by(exchange => (-(exchange.gain / least_gain).round(), -exchange.preferred))
   exchanges
-}
-
-// Returns the open minutes between the slots on either side of this one.
-fn Spot.room(self, rink: Rink, days: Week) -> Int {
-  from = days[@weekday].last_where(slot => slot.start < @start)?.end() else 0
-  to = days[@weekday].first_where(slot => slot.start > @start)?.start else hours.minutes_per_day
-  rink.open.overlap(@weekday, from, to)
-}
-
-fn has_free_ice(rink: Rink, days: Week, id: GroupId) -> Bool {
-  session = Session(rink, id, :weekly)
-  for weekday, slots in days {
-    if not placement.free_starts(rink, Day.weekly(weekday), slots, session).is_empty() {
-      return true
-    }
-  }
-
-  false
 }
 
 // Returns the points gained if the spot's group had `taken`, on this weekday, in place of `held`.
