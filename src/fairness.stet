@@ -153,16 +153,16 @@ pub fn Stake.distance(self, share: Share, goal: Share) -> F64 {
 
 // Scores how a day is arranged, whatever its hours. It's never above zero.
 pub fn day_score(rink: Rink, slots: [Slot]) -> F64 {
-  var cost = 0.0, counts = Map<GroupId, Int>()
+  var cost = 0.0, counts = List.filled(rink.groups.size, 0)
   for slot in slots {
     if slot.is_resurfaced { cost += resurfacing_cost * F64(rink.resurfacing) }
     for session in slot.sessions {
       if slot.sessions.size > 1 { cost += half_ice_cost * F64(session.minutes) }
 
       // Each repeat costs more than the last, which spreads a group's sessions over the week.
-      earlier = F64(counts.get(session.group) else 0)
+      earlier = F64(counts[session.group])
       cost += same_day_cost * F64(session.minutes) * earlier / (earlier + 1.0)
-      counts.increment(session.group)
+      counts[session.group] += 1
     }
   }
 

@@ -40,45 +40,47 @@ pub fn best(
 
 // Returns the starts that are worth trying, in order. Some may leave no time to resurface.
 pub fn free_starts(rink: Rink, day: Day, slots: [Slot], session: Session) -> List<Minute> {
-  if not has_room(rink, day, slots, session) { return [] }
+  ranges = openings(rink, day, slots, session)
+  if ranges.is_empty() { return [] }  // In a crowded rink, most days are full.
   group = rink.groups[session.group]
-  var starts = likely_starts(rink, day, slots, group)
-  starts.retain(
-    start => is_free(rink, slots, start, session) and may_skate(rink, day, group, start)
-  )
+  var starts = likely_starts(rink, day, slots, group).filter_map(start => {
+    if not ranges.any(((first, last)) => first <= start <= last) { return none }
+    minute = try Minute.of(start)
+    if may_skate(rink, day, group, minute) { minute } else { none }
+  })
+
   starts.sort()
   starts.dedup()
   starts
 }
 
-// A quick test that rules out a full day, which in a crowded rink is most of them.
-fn has_room(rink: Rink, day: Day, slots: [Slot], session: Session) -> Bool {
-  var free_from = 0
-  for slot in slots {
-    is_long_gap = slot.start - free_from >= session.minutes
-      and rink.open.overlap(day.weekday, free_from, slot.start) >= session.minutes
-    if is_long_gap or may_join(rink, slot, session) { return true }
-    free_from = slot.end()
+// Returns the first start and the last in each gap that's long enough, and of each slot that the
+// session could join.
+fn openings(rink: Rink, day: Day, slots: [Slot], session: Session) -> List<(Int, Int)> {
+  var ranges = List<(Int, Int)>()
+  for at in 0..=slots.size {
+    from = if at == 0 { 0 } else { slots[at - 1].end() }
+    to = if at == slots.size { hours.minutes_per_day } else { slots[at].start }
+    if to - from >= session.minutes
+        and rink.open.overlap(day.weekday, from, to) >= session.minutes {
+      ranges.push((from, to - session.minutes))
+    }
+
+    if at < slots.size and may_join(rink, slots[at], session) { ranges.push((to, to)) }
   }
 
-  rink.open.overlap(day.weekday, free_from, hours.minutes_per_day) >= session.minutes
+  ranges
 }
 
 fn may_join(rink: Rink, slot: Slot, session: Session) -> Bool {
   slot.sessions is [partner] and may_share(rink, session.group, partner.group)
 }
 
-// A quick test that saves laying out the day for most starts. `slots` are in order.
-fn is_free(rink: Rink, slots: [Slot], start: Minute, session: Session) -> Bool {
-  next = slots.get(slots.partition_point(slot => slot.end() <= start)) else return true
-  if next.start != start { return start + session.minutes <= next.start }
-  may_join(rink, next, session)
-}
-
 // A session that fits can be slid until it touches something, so only those starts need trying.
-fn likely_starts(rink: Rink, day: Day, slots: [Slot], group: Group) -> List<Minute> {
+fn likely_starts(rink: Rink, day: Day, slots: [Slot], group: Group) -> List<Int> {
   (length, pause) = (group.session, rink.resurfacing)
   var starts: List<Int> = [pause]
+  starts.reserve(5 * slots.size + 32)
   add_edges(edit starts, rink.open, day, length)
   add_edges(edit starts, rink.prime, day, length)
   add_edges(edit starts, rink.dawn, day, length)
@@ -99,7 +101,7 @@ fn likely_starts(rink: Rink, day: Day, slots: [Slot], group: Group) -> List<Minu
     starts.extend([slot.end(), slot.end() + pause])
   }
 
-  starts.filter_map(start => Minute.of(start))
+  starts
 }
 
 fn add_edges(edit starts: List<Int>, of: Hours, day: Day, length: Int) {
