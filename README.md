@@ -170,7 +170,8 @@ is only its group, date and time, so one that goes from the whole ice to half co
   differ or the last term is short
 - that `rotate` leaves no session at a worse hour while a better one is free in its term's week, unless
   the week without `rotate` does too. The prime time given out can still fall a little, as when a short
-  session takes its turn in a long one's place, or two groups share fewer evenings
+  session takes its turn in a long one's place, or two groups share fewer evenings. And a group that can
+  join its partner's evenings may get more than its part
  than a day's order requires
 - that nobody is short while free ice would do, that free ice is used before another group's session,
   and that a replacement is within a week of its date when one fits there (NOTES.md has two exceptions)
@@ -191,6 +192,6 @@ tries reports that have been tampered with.
 hand-over or a trade that the search has settled on, the command stops without printing a schedule.
 
 The example takes about a second, and fifteen teams that rotate weekly under ten. A whole year for 60
-groups takes 10 to 15 seconds. Rotating every 4 weeks, that year takes about 30, and rotating every week
+groups takes about 10 seconds. Rotating every 4 weeks, that year takes about 25, and rotating every week
 about a minute. Revising it takes under a second, or a few seconds if most of the year's ice is given out
 anew.
