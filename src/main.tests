@@ -1,6 +1,7 @@
 // These tests run the real main on a simulated machine.
 import server/scenarios { CommandResult, run_command, start_command, write_file }
 import ./fixtures { adults, file_with }
+import ./hours
 
 // Each group can come at just one time, so there's only one right schedule.
 fn small_file() -> Text {
@@ -833,4 +834,124 @@ test "they aren't sent to dawn to make the shares look even" with scenarios {
     """
   rink = "rotate every 4 weeks; open mon,wed 16:00-20:00; open weekdays 06:00-07:00"
   expect_section(teams_and_weekenders(rink, ["A", "B", "C", "D"]), "shares", shares)
+}
+
+// The `week` section of a rink that's used only on Mondays.
+fn mondays_only(monday: [Str]) -> Text {
+  others = hours.weekday_names[1..].map(name => "\n{name}\n  no sessions")
+  "REPEATING WEEK\nMonday\n  " + monday.join("\n  ") + others.join("")
+}
+
+test "the ice is resurfaced only first, between incompatible groups and for wear" with scenarios {
+  file = evening_town(three_weeks, [
+    "open mon 16:00-22:00; wear 2 hours; compatible figure then public",
+    adults("Figure", "1 hour a week", "available mon 16:00-17:00", "figure"),
+    "group Public; entitled 1 hour a week; available mon 17:00-18:00; activity public; ages all",
+    adults("Bears", "1 hour a week", "available mon 18:15-19:15"),
+    adults("Owls", "1 hour a week", "available mon 19:15-20:15"),
+    adults("Foxes", "1 hour a week", "available mon 20:30-21:30"),
+  ])
+  expect_section(file, "week", mondays_only([
+    "15:45-16:00  ~ resurfacing",
+    "16:00-17:00  Figure",
+    "17:00-18:00  Public",
+    "18:00-18:15  ~ resurfacing",
+    "18:15-19:15  Bears",
+    "19:15-20:15  Owls",
+    "20:15-20:30  ~ resurfacing",
+    "20:30-21:30  Foxes",
+  ]))
+}
+
+test "groups that share the ice start together, and may end apart" with scenarios {
+  file = evening_town(three_weeks, [
+    "open mon 17:00-18:00",
+    "group Mites; activity hockey; ages 6-8; entitled 45 minutes a week; session 45 minutes",
+    "shares with Squirts",
+    "group Squirts; activity hockey; ages 9-10; entitled 1 hour a week; shares with Mites",
+  ])
+  expect_section(file, "week", mondays_only([
+    "16:45-17:00  ~ resurfacing",
+    "17:00-17:45  Mites (half ice)",
+    "17:00-18:00  Squirts (half ice)",
+  ]))
+}
+
+test "two groups take turns at the only hour, if just one agrees to share it" with scenarios {
+  file = evening_town("2027-10-04 to 2027-10-31", [
+    "open mon 18:00-19:00",
+    adults("Bears", "1 hour a week", "shares with Owls"),
+    adults("Owls", "1 hour a week"),
+  ])
+  accounts = """
+    HOURS
+    Group  Entitled  Allotted  Shortfall  Half ice
+    Bears      4:00      2:00       2:00      0:00
+    Owls       4:00      2:00       2:00      0:00
+    Bears: no more free ice fits its sessions and its hours.
+    Owls: no more free ice fits its sessions and its hours.
+    Resurfacing takes 1:00, and compatible groups save 0:00.
+    """
+  expect_section(file, "hours", accounts)
+}
+
+test "a part of a week counts by its days, and each shortfall has its reason" with scenarios {
+  file = evening_town("2027-10-04 to 2027-10-13", [
+    "open mon 20:00-22:00",
+    adults("Bears", "1 hour a week"),
+    "group Public; activity public; ages all; entitled 2 hours a season",
+  ])
+  accounts = """
+    HOURS
+    Group   Entitled  Allotted  Shortfall  Half ice
+    Bears       1:25      1:00       0:25      0:00
+    Public      2:00      0:00       2:00      0:00
+    Bears: the shortfall is less than one session.
+    Public: no open hours are long enough for its session, at a time when it may skate.
+    Resurfacing takes 0:15, and compatible groups save 0:00.
+    """
+  expect_section(file, "hours", accounts)
+}
+
+test "a closure that ends a minute too late to resurface cancels a session" with scenarios {
+  file = evening_town(three_weeks, [
+    "open mon 18:00-19:00",
+    "closed 2027-10-11 12:00-17:46 for Cup; closed 2027-10-18 12:00-17:45 for Gala",
+    adults("Bears", "1 hour a week"),
+  ])
+  row = "Mon 2027-10-11 18:00-19:00  Bears  no time to resurface  not replaced"
+  expect_section(file, "canceled", "CANCELED SESSIONS\n{row}")
+}
+
+test "a game that runs a minute past its children's hours is a mistake" with scenarios {
+  file = evening_town(three_weeks, ["open mon 17:00-21:00", "{mites}; game 2027-10-11 18:01"])
+  with_file(file, () => {
+    expect run_command("rink")
+      == refused(1, "line 11: this game is outside the hours allowed for the children in Mites")
+  })
+}
+
+// The Bears skate on Mondays, and Saturday's hour is free.
+fn bears(more: Str = "") -> Text {
+  evening_town(three_weeks, [
+    "open mon 18:00-19:00; open sat 10:00-11:00",
+    adults("Bears", "1 hour a week", more),
+  ])
+}
+
+test "a new game on free ice costs its group its last published session" with scenarios {
+  row = "Mon 2027-10-18 18:00-19:00  Bears  beyond its entitlement  not replaced"
+  with_file("", () => {
+    publish(bears())
+    edited = bears("game 2027-10-09 10:00")
+    expect_revised(edited, "2027-10-05", "canceled", "CANCELED SESSIONS\n{row}")
+  })
+}
+
+test "a --from after the season's last date is refused" with scenarios {
+  with_file("", () => {
+    publish(bears())
+    expect run_revision(bears(), "2027-10-25")
+      == refused(2, "--from 2027-10-25 isn't in the season")
+  })
 }
