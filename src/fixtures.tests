@@ -46,10 +46,24 @@ pub fn mixed_rink() -> Rink {
   ])
 }
 
-// Plans a season as the command does, but with little effort.
-pub fn quick_plan(rink: Rink) -> Plan {
-  repeated = plan.repeat_weeks(week.build(rink, 2))
-  make_up.trade_for_better_hours(rink, make_up.complete(rink, repeated))
+// Enough rounds for the search to find a small town's best week. The command tries far more.
+pub const ample_effort = 50
+
+// This is for tests that any week will do for.
+const low_effort = 2
+
+// These three take the command's steps in order, each going one further than the last. This one
+// builds the weeks and repeats them, around any closures and games.
+pub fn plan_before_making_up(rink: Rink, effort: Size = low_effort) -> Plan {
+  plan.repeat_weeks(week.build(rink, effort))
+}
+
+pub fn plan_before_trades(rink: Rink, effort: Size = low_effort) -> Plan {
+  make_up.complete(rink, plan_before_making_up(rink, effort))
+}
+
+pub fn plan_after_trades(rink: Rink) -> Plan {
+  make_up.trade_for_better_hours(rink, plan_before_trades(rink))
 }
 
 pub fn whole_report(made: Plan) -> Text { report.sections_text(made, report.usual_sections) }

@@ -1,10 +1,10 @@
-import ./fixtures { adults, quick_plan, rink_with, rows }
-import ./plan
-import ./week
+import ./fixtures {
+  adults, ample_effort, plan_after_trades, plan_before_making_up, rink_with, rows,
+}
 
 // The cancellations before any are made up, in a rink that's open on Mondays.
 fn rows_for(lines: [Text]) -> List<Text> {
-  made = plan.repeat_weeks(week.build(rink_with(["open mon"] + lines), 50))
+  made = plan_before_making_up(rink_with(["open mon"] + lines), ample_effort)
   rows(made).map(row => "{row.trim_suffix(" not replaced")}")
 }
 
@@ -115,7 +115,7 @@ test "without the short one, a half of the ice that the game can follow still st
 
 test "a game is neither handed over nor given in a trade" {
   dates = ["04", "11", "18", "25"].map(day => "game 2027-10-{day} 18:00").join(";")
-  made = quick_plan(rink_with([
+  made = plan_after_trades(rink_with([
     "open mon 18:00-19:00",
     each("", "open tue 06:00-07:00"),
     adults("A", "1 hour a week", dates),

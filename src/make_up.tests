@@ -1,20 +1,19 @@
-import ./fixtures { adults, file_with, rink_with }
+import ./fixtures {
+  adults, ample_effort, file_with, plan_after_trades, plan_before_making_up, plan_before_trades,
+  rink_with,
+}
 import ./hours { weekday_names }
 import ./rink_file
 import ./towns
-import ./week
 
-fn plan_for(lines: [Text]) -> Plan {
-  rink = rink_with(lines)
-  complete(rink, plan.repeat_weeks(week.build(rink, 50)))
-}
+fn month_before_trades(lines: [Text]) -> Plan { plan_before_trades(rink_with(lines), ample_effort) }
 
 fn Plan.shortfalls(self) -> List<Int> {
   List.filled_by(@season.rink.groups.size, id => @season.account(id).shortfall)
 }
 
 test "a canceled session is replaced on the nearest date that's as good" {
-  made = plan_for([
+  made = month_before_trades([
     "open mon 18:00-19:00; open wed,fri 10:00-11:00; closed 2027-10-11",
     adults("A", "1 hour a week"),
   ])
@@ -25,7 +24,7 @@ test "a canceled session is replaced on the nearest date that's as good" {
 }
 
 test "a replacement is found at the far end of the season" {
-  made = plan_for([
+  made = month_before_trades([
     "open mon 18:00-19:00; open sun 10:00-11:00",
     "closed 2027-10-04; closed 2027-10-04 to 2027-10-30 10:00-11:00",
     adults("A", "1 hour a week"),
@@ -34,7 +33,7 @@ test "a replacement is found at the far end of the season" {
 }
 
 test "young children go short, sooner than take a replacement outside their hours" {
-  made = plan_for([
+  made = month_before_trades([
     "open mon 18:00-19:00; open daily 05:00-07:00; open daily 20:00-23:00; closed 2027-10-11",
     "group Mites; activity hockey; ages 6-8; entitled 1 hour a week",
   ])
@@ -43,7 +42,7 @@ test "young children go short, sooner than take a replacement outside their hour
 }
 
 test "the only spare hour goes to the group that has lost most of its time" {
-  made = plan_for([
+  made = month_before_trades([
     "open mon-wed 18:00-19:00; open sun 10:00-11:00",
     "closed 2027-10-04 to 2027-10-05; closed 2027-10-11 to 2027-10-31 10:00-11:00",
     adults("Large", "2 hours a week"),
@@ -53,20 +52,27 @@ test "the only spare hour goes to the group that has lost most of its time" {
 }
 
 test "extra sessions make up a season's entitlement, to the last whole session" {
-  made = plan_for(["open daily", adults("A", "5.5 hours a season"), adults("B", "1 hour a season")])
+  made = month_before_trades([
+    "open daily",
+    adults("A", "5.5 hours a season"),
+    adults("B", "1 hour a season"),
+  ])
   expect made.cancellations.is_empty()
   expect made.shortfalls() == [30, 0]
 }
 
 test "two groups take turns at the only hour" {
-  made =
-    plan_for(["open mon 18:00-19:00", adults("A", "1 hour a week"), adults("B", "1 hour a week")])
+  made = month_before_trades([
+    "open mon 18:00-19:00",
+    adults("A", "1 hour a week"),
+    adults("B", "1 hour a week"),
+  ])
   expect made.shortfalls() == [120, 120]
   expect made.cancellations.count(canceled => canceled.cause is :given_to(_)) == 2
 }
 
 test "in a full rink, a tournament's cost is shared" {
-  made = plan_for([
+  made = month_before_trades([
     "open mon-tue 18:00-19:00; closed 2027-10-04; closed 2027-10-18",
     adults("A", "1 hour a week"),
     adults("B", "1 hour a week"),
@@ -75,7 +81,7 @@ test "in a full rink, a tournament's cost is shared" {
 }
 
 test "nobody gives up a session only to change places with the group that's short" {
-  made = plan_for([
+  made = month_before_trades([
     "open mon-tue 18:00-19:00; closed 2027-10-04",
     adults("A", "1 hour a week"),
     adults("B", "1 hour a week"),
@@ -84,7 +90,7 @@ test "nobody gives up a session only to change places with the group that's shor
 }
 
 test "a long session takes its turn in place of two short ones" {
-  made = plan_for([
+  made = month_before_trades([
     "open mon 18:00-20:00",
     adults("A", "1 hour a week"),
     adults("B", "1 hour a week"),
@@ -94,17 +100,17 @@ test "a long session takes its turn in place of two short ones" {
 }
 
 // Plans 24 weeks.
-fn long_season(lines: [Text]) -> Plan {
+fn winter_after_trades(lines: [Text]) -> Plan {
   rink = rink_file.parse(file_with(lines).replace("2027-10-31", "2028-03-19"))
-  trade_for_better_hours(rink, complete(rink, plan.repeat_weeks(week.build(rink, 2))))
+  plan_after_trades(rink)
 }
 
-fn tallies_in_long_season(lines: [Text]) -> List<Tally> {
-  fairness.season_tallies(long_season(lines).season)
+fn tallies_after_trades(lines: [Text]) -> List<Tally> {
+  fairness.season_tallies(winter_after_trades(lines).season)
 }
 
 test "a group that's given another's sessions takes its part of the dawn too" {
-  tallies = tallies_in_long_season([
+  tallies = tallies_after_trades([
     "open mon-thu 06:00-07:00; open mon-thu 18:00-19:00",
     adults("Large", "8 hours a week"),
     adults("Small", "10 hours a season"),
@@ -113,7 +119,7 @@ test "a group that's given another's sessions takes its part of the dawn too" {
 }
 
 test "a long session takes its turn even where others have extra sessions" {
-  tallies = tallies_in_long_season([
+  tallies = tallies_after_trades([
     "open mon 18:00-20:00",
     adults("Weekly", "1 hour a week"),
     adults("First", "11 hours a season"),
@@ -137,7 +143,7 @@ test "hand-overs share prime time and dawn in proportion, to within a session" (
   second: FewHours,
 ) {
   set_time_limit(120s)
-  tallies = tallies_in_long_season([
+  tallies = tallies_after_trades([
     "open mon-{weekday_names[prime_days - 1]} 18:00-19:00; prime weekends 18:00-19:00",
     "open mon-{weekday_names[dawn_days - 1]} 06:00-07:00",
     adults("Large", "{prime_days + dawn_days} hours a week"),
@@ -163,7 +169,7 @@ test "small groups get their parts of prime time and dawn, where only dawn is fr
   second: FewHours,
 ) {
   set_time_limit(120s)
-  tallies = tallies_in_long_season([
+  tallies = tallies_after_trades([
     "open mon-{weekday_names[prime_days - 1]} 18:00-19:00; prime weekends 18:00-19:00",
     "open mon-{weekday_names[late_days - 1]} 22:00-23:00; open daily 05:00-07:00",
     adults("Large", "{prime_days + late_days + 7} hours a week"),
@@ -188,7 +194,7 @@ fn Plan.prime_and_dawn(self, id: GroupId) -> (Int, Int) {
 }
 
 test "trades are spread over the season, and each giver is moved by a week at most" {
-  made = long_season([one_good_hour, adults("League", "2 hours a week"), sled()])
+  made = winter_after_trades([one_good_hour, adults("League", "2 hours a week"), sled()])
   expect made.cancellations.size == 4
   for canceled in made.cancellations {
     expect canceled.cause == :given_to(1)
@@ -205,42 +211,43 @@ fn givers(made: Plan) -> List<GroupId> {
 test "trades are spread over the groups that can best spare the hours" {
   open = "open mon-sat 06:00-07:00; open mon-tue 18:00-19:00"
   equals = [adults("A", "2 hours a week"), adults("B", "2 hours a week")]
-  expect givers(long_season([open, equals[0], equals[1], sled()])) is [0, 0, _, 1, 1]
+  expect givers(winter_after_trades([open, equals[0], equals[1], sled()])) is [0, 0, _, 1, 1]
 
   // All of Lucky's ice is in prime time, and a quarter of Large's.
   lucky = adults("Lucky", "1 hour a week")
-  expect givers(long_season([open, adults("Large", "4 hours a week"), lucky, sled()]))
+  expect givers(winter_after_trades([open, adults("Large", "4 hours a week"), lucky, sled()]))
     == [1, 1, 1, 1]
 }
 
 test "a small group's preferences count" {
   league = adults("League", "2 hours a week")
-  lark = long_season([one_good_hour, league, sled("prefers daily 06:00-07:00")])
+  lark = winter_after_trades([one_good_hour, league, sled("prefers daily 06:00-07:00")])
   expect lark.cancellations.is_empty()
 
   late = "open mon-wed 06:00-07:00; open mon 18:00-19:00; open tue 22:00-23:00"
-  expect long_season([late, league, sled("prefers daily 22:00-23:00")]).prime_and_dawn(1) == (0, 2)
+  expect winter_after_trades([late, league, sled("prefers daily 22:00-23:00")]).prime_and_dawn(1)
+    == (0, 2)
 
   two_evenings = "open mon-wed 06:00-07:00; open mon-tue 18:00-19:00"
   (day, name) = each((0, "mon"), (1, "tue"))
-  picky = long_season([two_evenings, league, sled("prefers {name} 18:00-19:00")])
+  picky = winter_after_trades([two_evenings, league, sled("prefers {name} 18:00-19:00")])
   expect picky.cancellations.count(canceled => canceled.session.at % 7 == day) >= 6
 }
 
 test "a small group passes its part of prime time only to leave dawn that others have less of" {
   late = "open mon-wed 06:00-07:00; open mon 18:00-19:00; open tue 22:00-23:00"
   league = adults("League", "2 hours a week")
-  expect long_season([late, league, sled()]).prime_and_dawn(1) == (4, 2)
-  expect long_season([late, league, sled("available daily 05:00-20:00")]).prime_and_dawn(1)
+  expect winter_after_trades([late, league, sled()]).prime_and_dawn(1) == (4, 2)
+  expect winter_after_trades([late, league, sled("available daily 05:00-20:00")]).prime_and_dawn(1)
     == (8, 2)
 
   // A group that can never come makes Sled's parts 2 hours of prime time and 3 of dawn.
   absent = adults("Absent", "58 hours a season", "available sun")
-  expect long_season([one_good_hour, league, sled(), absent]).prime_and_dawn(1) == (4, 6)
+  expect winter_after_trades([one_good_hour, league, sled(), absent]).prime_and_dawn(1) == (4, 6)
 }
 
 test "a giver may move to free ice that the small group can't use, far from that group's dates" {
-  made = long_season([
+  made = winter_after_trades([
     "open mon 18:00-19:00; open daily 10:00-11:00; open wed 22:00-23:00",
     "closed 2027-10-14 to 2028-03-19 10:00-11:00; closed 2027-10-04 to 2027-11-30 18:00-23:00",
     adults("League", "15 hours a season", "available daily 18:00-23:00"),
@@ -251,7 +258,7 @@ test "a giver may move to free ice that the small group can't use, far from that
 }
 
 test "a long session is traded for two short ones, which both move" {
-  made = long_season([
+  made = winter_after_trades([
     "open mon 18:00-20:00; open tue-thu 05:00-07:00",
     adults("A", "1 hour a week"),
     adults("B", "1 hour a week"),
@@ -262,7 +269,7 @@ test "a long session is traded for two short ones, which both move" {
 }
 
 test "a small group can trade away a session that it was handed" {
-  made = long_season([
+  made = winter_after_trades([
     "open mon 18:00-19:00; open tue 06:00-07:00; closed 2027-10-04 to 2027-11-30 18:00-19:00",
     adults("Owls", "1 hour a week"),
     adults("Larks", "1 hour a week", "available tue"),
@@ -275,7 +282,7 @@ test "a small group can trade away a session that it was handed" {
 }
 
 test "a giver can go back to a time that was beyond its entitlement" {
-  made = long_season([
+  made = winter_after_trades([
     "open mon 18:00-19:00; open tue 06:00-07:00",
     adults("League", "44 hours a season"),
     adults("Sled", "4 hours a season"),
@@ -287,7 +294,7 @@ test "a giver can go back to a time that was beyond its entitlement" {
 
 test "a session that isn't in the way isn't given up" {
   partner = each(0, 1)
-  made = plan_for([
+  made = month_before_trades([
     "open mon 18:00-20:00",
     adults("G0", "1 hour a week", "available mon 18:00-19:00; shares with G1; shares with Long"),
     adults("G1", "1 hour a week", "available mon 18:00-19:00; shares with G0; shares with Long"),
@@ -298,7 +305,7 @@ test "a session that isn't in the way isn't given up" {
 }
 
 test "a session isn't listed as canceled if its group skates then after all" {
-  made = plan_for([
+  made = month_before_trades([
     "open mon 18:00-19:30; closed 2027-10-11 19:00-19:30",
     adults("A", "3 hours a season", "available mon 18:00-19:00"),
     adults("Long", "90 minutes a season", "session 90 minutes"),
@@ -313,7 +320,7 @@ test "a session isn't listed as canceled if its group skates then after all" {
 
 // Late takes Monday from A on the first date, which leaves that date's first hour free.
 fn plan_with_freed_hour(lines: [Text]) -> Plan {
-  plan_for(
+  month_before_trades(
     [
       "open mon 16:45-20:00; open tue 18:00-19:00",
       adults("A", "3 hours a week", "session 3 hours"),
@@ -348,7 +355,7 @@ test "a distant replacement stays on the ice that was given up for it" {
     adults("B", "1 hour a week"),
     adults("C", "1 hour a season"),
   ])
-  var made = plan.repeat_weeks(week.build(rink, 50))
+  var made = plan_before_making_up(rink, ample_effort)
   expect made.hand_over(Occurrence { at: 21, start: 1080, group: 0 }, to: 1)
   expect made.add_replacement(0, at: 21, start: 1080)
   expect made.add_extra(Occurrence { at: 21, start: 1140, group: 2 })
@@ -356,16 +363,16 @@ test "a distant replacement stays on the ice that was given up for it" {
 }
 
 test "a session goes back to its own time, if a second hand-over makes room for it" {
-  rink = rink_file.parse(towns.busy_town(57531).file())
-  made = complete(rink, plan.repeat_weeks(week.build(rink, 2)))
+  rink = towns.busy_town(57531).rink()
+  made = plan_before_trades(rink)
   expect made.weeks.by_term[0][0].any(slot => slot.start == 1005 and slot.has(2))
   expect made.season.origin_of(Occurrence { at: 4, start: 1005, group: 2 }) == :weekly
 }
 
 test "the search's running tallies are those of its season" (seed: u32) {
   set_time_limit(120s)
-  rink = rink_file.parse(towns.busy_town(seed).file())
-  var search = Search(plan.repeat_weeks(week.build(rink, 2)))
+  rink = towns.busy_town(seed).rink()
+  var search = Search(plan_before_making_up(rink))
   for may_displace in [false, true] { _ = search.serve_neediest(rink, may_displace) }
   _ = search.withdraw_cancellations()
   _ = search.move_back(rink)

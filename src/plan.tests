@@ -1,9 +1,9 @@
-import ./fixtures { adults, rink_with }
+import ./fixtures { adults, ample_effort, plan_before_making_up, rink_with }
 
 // The group's only hour is on Mondays, from 10:00.
 fn cancellations_for(entitled: Str, closure: Str) -> List<(DayIndex, Cause)> {
   rink = rink_with(["open mon 10:00-11:00", closure, adults("A", entitled)])
-  plan = repeat_weeks(week.build(rink, 0))
+  plan = plan_before_making_up(rink, effort: 0)
   expect plan.season.account(0).allotted == 60 * (4 - plan.cancellations.size)
   plan.cancellations.map(canceled => (canceled.session.at, canceled.cause))
 }
@@ -53,7 +53,7 @@ test "dawn that a group prefers isn't its worst, and prime time that it doesn't 
     "open mon 06:00-07:00; open tue 18:00-19:00",
     adults("A", "1.5 hours a week", prefers),
   ])
-  expect repeat_weeks(week.build(rink, 0)).cancellations.map(canceled => canceled.session.at)
+  expect plan_before_making_up(rink, effort: 0).cancellations.map(canceled => canceled.session.at)
     == [expected, 14 + expected]
 }
 
@@ -64,7 +64,7 @@ test "a session is canceled when the short one that let it skip resurfacing is l
     adults("B", "30 minutes a season", "session 10 minutes; available mon 11:00-11:10", "b"),
     adults("C", "30 minutes a week", "session 30 minutes; available mon 11:10-11:40", "c"),
   ])
-  plan = repeat_weeks(week.build(rink, 50))
+  plan = plan_before_making_up(rink, ample_effort)
   expect plan.cancellations.map(canceled => (canceled.session, canceled.cause)) == [
     (Occurrence { at: 7, start: 660, group: 1 }, :beyond_entitlement),
     (Occurrence { at: 7, start: 670, group: 2 }, :no_time_to_resurface),

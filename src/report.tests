@@ -1,6 +1,7 @@
 // Audits the printed report for generated towns, as a club's secretary would. The audit reads only
 // the text and the generated values, and calls none of the program's rules.
 import random
+import ./fixtures { plan_after_trades, plan_before_making_up, plan_before_trades }
 import ./make_up
 import ./report_file
 import ./revision { AlreadyOver }
@@ -26,15 +27,6 @@ type Audit {
   canceled: List<Row>,
   hours: Text,
   shares: Text,
-}
-
-fn plan_before_making_up(town: Town) -> Plan {
-  plan.repeat_weeks(week.build(rink_file.parse(town.file()), 2))
-}
-
-fn plan_before_trades(town: Town) -> Plan {
-  repeated = plan_before_making_up(town)
-  make_up.complete(repeated.season.rink, repeated)
 }
 
 fn Audit.new(town: Town, made: Plan) -> Audit {
@@ -116,7 +108,7 @@ fn Audit.check_week(self) {
     == if terms.is_empty() { days } else { terms.join(" ") }
   for at, printed in @week { @town.audit_day(at % 7, [], printed) }
   expect @week_section
-    == section_text(plan_before_trades(Town { ..@town, events: [], games: [] }), :week)
+    == section_text(plan_before_trades(Town { ..@town, events: [], games: [] }.rink()), :week)
 }
 
 fn Audit.check_dates(self) {
@@ -754,7 +746,7 @@ fn Audit.check_rotation(self) {
   plain = Town { ..@town, rotates_every: 0 }
   for term in 0..@week.size / 7 {
     for found in @misplaced(term) {
-      expect Audit(plain, plan_before_making_up(plain))
+      expect Audit(plain, plan_before_making_up(plain.rink()))
         .misplaced(0)
         .has(Booking { ..found, day: found.day % 7 })
     }
@@ -762,7 +754,7 @@ fn Audit.check_rotation(self) {
 }
 
 fn audit_town(town: Town) {
-  repeated = plan_before_making_up(town)
+  repeated = plan_before_making_up(town.rink())
   first = Audit(town, repeated)
   first.check_left_out()
   first.check_lost_to_games()
@@ -809,7 +801,7 @@ fn town_with_games(seed: u32) -> Town { any_town(seed).with_drawn_games(seed) }
 
 fn Town.with_drawn_games(self, seed: u32) -> Town {
   var rng = random.new(seed)
-  @with_games(Audit(self, plan_before_trades(self)).draw_games(0, edit rng))
+  @with_games(Audit(self, plan_before_trades(@rink())).draw_games(0, edit rng))
 }
 
 test "so does the report for a town with games" (seed: u32) {
@@ -985,7 +977,7 @@ fn Audit.changes_since(self, sent: Audit) -> Text {
 
 // Returns the revised plan and its whole report.
 fn revise_report(town: Town, text: Str, from: Int) -> (Plan, Text) {
-  published = report_file.parse(rink_file.parse(town.file()), text)
+  published = report_file.parse(town.rink(), text)
   made = revision.revise(published, from)
   (made, sections_text(made, Section.all, changes.between(published.sessions, made.season)))
 }
@@ -1010,8 +1002,7 @@ fn expect_no_change(town: Town, text: Str, from: Int) {
 // A town that starts with games gets new ones too.
 fn audit_revisions(first: Town, seed: u32) {
   var town = copy first, rng = random.new(seed)
-  untraded = plan_before_trades(town)
-  original = make_up.trade_for_better_hours(untraded.season.rink, untraded)
+  original = plan_after_trades(town.rink())
   var sent = Audit(town, original), text = sections_text(original, usual_sections)
   expect_no_change(town, text, 0)
   for _ in 0..3 {
@@ -1106,7 +1097,7 @@ test "so does that of a town with games on worn ice" (seed: u32) {
 test "new games take only the published sessions that they have to" (seed: u32) {
   set_time_limit(120s)
   town = towns.town_with_worn_ice(seed)
-  original = plan_before_trades(town)
+  original = plan_before_trades(town.rink())
   (sent, text) = (Audit(town, original), sections_text(original, usual_sections))
   var rng = random.new(seed)
   for _ in 0..5 {
@@ -1137,7 +1128,7 @@ test "a report that has been tampered with is refused, or revised by the rules" 
 ) {
   set_time_limit(120s)
   town = if has_games { town_with_games(seed) } else { any_town(seed) }
-  sent = sections_text(plan_before_trades(town), usual_sections)
+  sent = sections_text(plan_before_trades(town.rink()), usual_sections)
   var rng = random.new(seed)
   for _ in 0..5 {
     (made, printed) = revise_report(

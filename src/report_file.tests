@@ -1,4 +1,4 @@
-import ./fixtures { adults, file_with, quick_plan, whole_report }
+import ./fixtures { adults, file_with, plan_after_trades, whole_report }
 import ./rink_file
 import ./towns
 
@@ -14,7 +14,7 @@ fn small_file() -> Text {
   ]).replace("2027-10-31", "2027-10-17")
 }
 
-fn report_for(file: Str) -> Text { whole_report(quick_plan(rink_file.parse(file))) }
+fn report_for(file: Str) -> Text { whole_report(plan_after_trades(rink_file.parse(file))) }
 
 fn refusal(file: Str, text: Str) -> Text {
   rink = rink_file.parse(file)
@@ -37,7 +37,7 @@ fn with_report_edit(from: Str, to: Str) -> Text {
 
 fn expect_read_back(file: Str, edited: fn(Str) -> Text) {
   rink = rink_file.parse(file)
-  made = quick_plan(rink)
+  made = plan_after_trades(rink)
   published = parse(rink, edited(whole_report(made)))
   for at, slots in made.season.days {
     expect Set.of(published.sessions.filter(session => session.at == at))

@@ -1,11 +1,11 @@
-import ./fixtures { adults, quick_plan, rink_with, rows, whole_report }
+import ./fixtures { adults, plan_after_trades, rink_with, rows, whole_report }
 
 // The season is four weeks from Monday 4 October, and `from` is a day of that month.
 fn revised(sent: Str, lines: [Text], from: Int) -> Plan {
   revise(report_file.parse(rink_with(lines), sent), from - 4)
 }
 
-fn sent_for(lines: [Text]) -> Text { whole_report(quick_plan(rink_with(lines))) }
+fn sent_for(lines: [Text]) -> Text { whole_report(plan_after_trades(rink_with(lines))) }
 
 // The group's weekly hour is on Mondays.
 fn mondays(entitled: Str, more: Str = "") -> List<Text> {

@@ -2,6 +2,8 @@
 // file allows without calling the program.
 import random
 import time
+import ./rink { Rink }
+import ./rink_file
 
 pub type Choice = Int where 0 <= it < 4
 pub type WideChoice = Int where 0 <= it < 7
@@ -255,6 +257,9 @@ pub fn Town.file(self) -> Text {
 
   text
 }
+
+// The file as the program reads it. That's for planning a season, and never for checking one.
+pub fn Town.rink(self) -> Rink { rink_file.parse(@file()) }
 
 // Generated values lean toward small numbers, and so toward idle rinks. This draws a town evenly,
 // so that its clubs usually compete for the ice.

@@ -359,7 +359,7 @@ test "if the usual week has all that each group wants, so does every term's" (se
 }
 
 fn expect_full_terms(seed: u32) {
-  rink = rink_file.parse(towns.busy_town(seed).rotating(seed).file())
+  rink = towns.busy_town(seed).rotating(seed).rink()
   targets = rink.groups.map(group => weekly_target(rink, group))
   if minutes_in(rink, build(Rink { ..rink, rotation: none }, 5).by_term[0]) != targets { return }
   for days in build(rink, 5).by_term { expect minutes_in(rink, days) == targets }
