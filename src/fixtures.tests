@@ -6,22 +6,27 @@ import ./rink { Rink }
 import ./rink_file
 import ./week
 
-// Four weeks, from a Monday.
-pub const settings = """
-  season 2027-10-04 to 2027-10-31
-  prime weekdays 17:00-21:00
-  dawn daily 00:00-07:00
-  under 9 daily 08:00-19:00
-  under 13 daily 07:00-21:00
-  resurfacing 15 minutes
-  wear 2 hours
+// Each of these seasons begins on the same Monday.
+pub const one_week = "2027-10-04 to 2027-10-10"
+pub const two_weeks = "2027-10-04 to 2027-10-17"
+pub const three_weeks = "2027-10-04 to 2027-10-24"
+pub const four_weeks = "2027-10-04 to 2027-10-31"
+pub const whole_winter = "2027-10-04 to 2028-03-19"  // 24 weeks
 
+pub const usual_rules = """
+  prime weekdays 17:00-21:00; dawn daily 00:00-07:00
+  under 9 daily 08:00-19:00; under 13 daily 07:00-21:00
+  resurfacing 15 minutes; wear 2 hours
   """
 
-// Returns the settings above and then these lines, with a line break for each semicolon.
-pub fn file_with(lines: [Text]) -> Text { settings + lines.join("\n").replace(";", "\n") }
+// Returns the season, the rules and then these lines, with a line break for each semicolon.
+pub fn file_with(season: Str, rules: Str, lines: [Text]) -> Text {
+  "season {season};{rules};{lines.join(";")}".replace(";", "\n")
+}
 
-pub fn rink_with(lines: [Text]) -> Rink { rink_file.parse(file_with(lines)) }
+pub fn rink_with(lines: [Text], season: Str = four_weeks) -> Rink {
+  rink_file.parse(file_with(season, usual_rules, lines))
+}
 
 pub fn adults(name: Str, entitled: Str, more: Str = "", activity: Str = "hockey") -> Text {
   "group {name}; activity {activity}; ages 18+; entitled {entitled}; {more}"

@@ -1,11 +1,13 @@
 // These tests run the real main on a simulated machine.
 import server/scenarios { CommandResult, run_command, start_command, write_file }
-import ./fixtures { adults, file_with }
+import ./fixtures {
+  adults, file_with, four_weeks, one_week, three_weeks, two_weeks, usual_rules, whole_winter,
+}
 import ./hours
 
 // Each group can come at just one time, so there's only one right schedule.
 fn small_file() -> Text {
-  file_with([
+  file_with(one_week, usual_rules, [
     "open daily; closed 2027-10-04 18:30-20:00 for Cup",
     "group Mites; activity hockey; ages 6-8; entitled 45 minutes a week; session 45 minutes",
     "available mon 17:00-17:45; shares with Squirts",
@@ -15,7 +17,7 @@ fn small_file() -> Text {
     adults("Figure", "1 hour a week", "available wed 06:30-07:30", "figure"),
     "group Tots; activity hockey; ages 4; entitled 1 hour a week; available daily 19:00-21:00",
     adults("Few", "20 minutes a season"),
-  ]).replace("2027-10-31", "2027-10-10")
+  ])
 }
 
 fn with_file(text: Str, scene: fn()) {
@@ -101,7 +103,7 @@ test "the whole report is printed, or one section" with scenarios {
 }
 
 test "replacements, extra sessions and saved resurfacing are shown" with scenarios {
-  text = file_with([
+  text = file_with(four_weeks, usual_rules, [
     "open mon 18:00-19:00; open tue 10:00-12:00; closed 2027-10-04",
     adults("A", "1 hour a week", "available mon; available tue 10:00-11:00"),
     adults("B", "1 hour a season", "available tue 11:00-12:00"),
@@ -115,20 +117,17 @@ test "replacements, extra sessions and saved resurfacing are shown" with scenari
   })
 }
 
-// The rest of the file follows these five lines.
-fn town_file(season: Str, lines: [Text]) -> Text {
-  start = """
-    season {season}
-    prime weekdays 17:00-20:30
-    dawn daily 05:30-07:00
-    under 9 daily 08:00-19:00
-    resurfacing 15 minutes
+// With the season's line, each of these sets of rules takes a file's first five.
+const weekday_prime = """
+  prime weekdays 17:00-20:30; dawn daily 05:30-07:00
+  under 9 daily 08:00-19:00; resurfacing 15 minutes
+  """
 
-    """
-  start + lines.join("\n").replace(";", "\n")
-}
+const daily_prime = """
+  prime daily 17:00-21:00; dawn daily 05:00-07:00
+  under 9 daily 08:00-19:00; resurfacing 15 minutes
+  """
 
-const long_season = "2027-10-04 to 2028-03-19"
 const three_mondays = "open mon 06:00-07:00; open mon 18:00-19:00; open mon 21:30-22:30"
 const mites = "group Mites; activity hockey; ages 6-8; entitled 1 hour a week"
 
@@ -140,7 +139,7 @@ fn expect_section(file: Str, section: Str, expected: Str) {
 
 fn sled_and(other: Str) -> Text {
   open = "open mon-wed 06:00-07:00; open mon 18:00-19:00"
-  town_file(long_season, [open, other, adults("Sled", "10 hours a season")])
+  file_with(whole_winter, weekday_prime, [open, other, adults("Sled", "10 hours a season")])
 }
 
 test "a group with no place in the week gets its part of prime time" with scenarios {
@@ -260,7 +259,7 @@ const two_terms = """
   """
 
 test "each term's week is printed, and a replacement may fall in another term" with scenarios {
-  file = town_file("2027-10-06 to 2027-10-26", [
+  file = file_with("2027-10-06 to 2027-10-26", weekday_prime, [
     "open mon 18:00-19:00; open thu 06:00-07:00; rotate every 2 weeks",
     "closed 2027-10-14 to 2027-10-18 for Cup",
     adults("Bears", "1 hour a week"),
@@ -286,7 +285,11 @@ test "twelve teams that rotate get eight hours each of prime time and dawn" with
     n => "group Team {n + 1}; activity hockey; ages 14+; entitled 1 hour a week; {wish}",
   )
   open = "open mon-thu 06:00-07:00; open mon-thu 18:00-19:00; open mon-thu 21:30-22:30"
-  file = town_file(long_season, [open, "rotate every {each(1, 4, 8)} weeks", teams.join(";")])
+  file = file_with(whole_winter, weekday_prime, [
+    open,
+    "rotate every {each(1, 4, 8)} weeks",
+    teams.join(";"),
+  ])
   rows = List.filled_by(
     12,
     n => "Team {n + 1}".pad_end(9) + "  24:00     8%   8:00     8%  8:00     8%       8:00",
@@ -296,7 +299,7 @@ test "twelve teams that rotate get eight hours each of prime time and dawn" with
 }
 
 test "young children keep to their hours while the others rotate" with scenarios {
-  file = town_file("2027-10-04 to 2027-11-28", [
+  file = file_with("2027-10-04 to 2027-11-28", weekday_prime, [
     "{three_mondays}; rotate every 2 weeks; {mites}",
     adults("Bears", "1 hour a week"),
     adults("Owls", "1 hour a week"),
@@ -312,7 +315,7 @@ test "young children keep to their hours while the others rotate" with scenarios
 }
 
 test "a new time in a new term isn't a cancellation" with scenarios {
-  file = town_file("2027-10-04 to 2027-10-24", [
+  file = file_with(three_weeks, weekday_prime, [
     "{three_mondays}; rotate every 1 week",
     adults("Bears", "1 hour a week"),
     adults("Owls", "1 hour a week"),
@@ -325,7 +328,11 @@ test "a wrong rotation is reported with its line" with scenarios {
   (rotation, line) =
     each(("rotate every 0 weeks", 9), ("rotate every 4 weeks; rotate every 8 weeks", 10))
   with_file(
-    town_file(long_season, [three_mondays, rotation, adults("Bears", "1 hour a week")]),
+    file_with(whole_winter, weekday_prime, [
+      three_mondays,
+      rotation,
+      adults("Bears", "1 hour a week"),
+    ]),
     () => {
       result = run_command("rink")
       expect result.exit_code == 1
@@ -358,12 +365,17 @@ test "a reader that goes away ends the tool with 141" with scenarios {
   })
 }
 
-// The Mites skate on Mondays and the League on Tuesdays. Thursday is too late for the Mites.
-fn two_clubs(more: Str = "") -> Text {
-  town_file("2027-10-04 to 2027-10-24", [
+// The Mites skate on Mondays and the League on Tuesdays. Thursday is too late for the Mites. The
+// lines for each club begin with its entitlement.
+fn two_clubs(
+  more: Str = "",
+  for_mites: Str = "1 hour a week",
+  for_league: Str = "3 hours a season",
+) -> Text {
+  file_with(three_weeks, weekday_prime, [
     "open mon,tue 18:00-19:00; open thu 21:00-22:00",
-    "{mites}; prefers mon",
-    adults("League", "3 hours a season", "prefers tue"),
+    "group Mites; activity hockey; ages 6-8; prefers mon; entitled {for_mites}",
+    "group League; activity hockey; ages 18+; prefers tue; entitled {for_league}",
     more,
   ])
 }
@@ -384,7 +396,7 @@ fn refused(exit_code: u8, message: Str) -> CommandResult {
 }
 
 test "a revision with an unchanged file changes nothing" with scenarios {
-  file = town_file("2027-10-04 to 2027-10-17", [
+  file = file_with(two_weeks, weekday_prime, [
     "open mon 18:00-19:00; open tue,thu 06:00-07:00; rotate every 1 week; closed 2027-10-12",
     adults("Team 1", "1 hour a week"),
     adults("Team 2", "1 hour a week"),
@@ -545,16 +557,6 @@ test "a group's changes are in order of date, whether lost or gained" with scena
   })
 }
 
-// The same two clubs, where each one's lines begin with its entitlement.
-fn clubs_with(for_mites: Str, for_league: Str = "3 hours a season", more: Str = "") -> Text {
-  town_file("2027-10-04 to 2027-10-24", [
-    "open mon,tue 18:00-19:00; open thu 21:00-22:00",
-    "group Mites; activity hockey; ages 6-8; prefers mon; entitled {for_mites}",
-    "group League; activity hockey; ages 18+; prefers tue; entitled {for_league}",
-    more,
-  ])
-}
-
 const mites_game = "4 hours a season; game 2027-10-12 18:00"
 const oldtimers = "group Oldtimers; activity hockey; ages 50+; entitled 1 hour a season"
 
@@ -630,9 +632,9 @@ const game_ending = """
   """
 
 test "a game leaves the week alone, and the session in its way is made up" with scenarios {
-  with_file(clubs_with("4 hours a season"), () => {
+  with_file(two_clubs(for_mites: "4 hours a season"), () => {
     usual = run_command("rink --only week").stdout
-    write_file("rink", clubs_with(mites_game))
+    write_file("rink", two_clubs(for_mites: mites_game))
     expect run_command("rink") == CommandResult { stdout: "{usual}\n{game_season}\n{game_ending}" }
   })
 }
@@ -664,7 +666,7 @@ test "a group's own weekly session can be its game" with scenarios {
 }
 
 test "a game takes its partner's half of the ice" with scenarios {
-  file = town_file("2027-10-04 to 2027-10-24", [
+  file = file_with(three_weeks, weekday_prime, [
     "open mon 18:00-19:00",
     "{mites}; prefers mon; shares with Squirts; game 2027-10-11 18:00",
     "group Squirts; activity hockey; ages 9-10; entitled 3 hours a season; shares with Mites",
@@ -678,7 +680,7 @@ test "a game that can't be held is a mistake in the file" with scenarios {
     ("closed 2027-10-14 for Repairs", "line 18: the rink is closed during this game"),
     ("{oldtimers}; game 2027-10-14 21:00", "line 23: this game overlaps the game at line 18"),
   )
-  with_file(clubs_with("3 hours a season", "4 hours a season; game 2027-10-14 21:00", more), () => {
+  with_file(two_clubs(more, for_league: "4 hours a season; game 2027-10-14 21:00"), () => {
     expect run_command("rink") == refused(1, message)
   })
 }
@@ -694,8 +696,13 @@ test "a new game displaces a published session" with scenarios {
     """
   with_file("", () => {
     publish(two_clubs())
-    expect_revised(clubs_with(mites_game), each("2027-10-08", "2027-10-12"), "changes", listed)
-    expect run_revision(clubs_with(mites_game), "2027-10-13") == refused(
+    expect_revised(
+      two_clubs(for_mites: mites_game),
+      each("2027-10-08", "2027-10-12"),
+      "changes",
+      listed,
+    )
+    expect run_revision(two_clubs(for_mites: mites_game), "2027-10-13") == refused(
       1,
       "line 13: this game is before --from, and the report doesn't give its group the whole ice then",
     )
@@ -704,23 +711,18 @@ test "a new game displaces a published session" with scenarios {
 
 test "a published game stays when its line is removed" with scenarios {
   with_file("", () => {
-    publish(clubs_with(mites_game))
-    expect run_revision(clubs_with("4 hours a season"), "2027-10-08", "--only season")
+    publish(two_clubs(for_mites: mites_game))
+    expect run_revision(two_clubs(for_mites: "4 hours a season"), "2027-10-08", "--only season")
       == CommandResult { stdout: game_season.replace("(game)", "(extra)") }
   })
 }
 
-const three_weeks = "2027-10-04 to 2027-10-24"
-
-// Here prime time is 17:00-21:00 on every day, and dawn begins at 05:00.
-fn evening_town(season: Str, lines: [Text]) -> Text {
-  town_file(season, lines)
-    .replace("prime weekdays 17:00-20:30", "prime daily 17:00-21:00")
-    .replace("dawn daily 05:30", "dawn daily 05:00")
-}
-
 fn weekends_with(closure: Str) -> Text {
-  evening_town(three_weeks, ["open fri-sun 18:00-19:00", closure, adults("A", "3 hours a week")])
+  file_with(three_weeks, daily_prime, [
+    "open fri-sun 18:00-19:00",
+    closure,
+    adults("A", "3 hours a week"),
+  ])
 }
 
 test "dates or times in a closure's name are a mistake" with scenarios {
@@ -747,7 +749,7 @@ test "a report that was published with that mistake can be revised" with scenari
 
 test "teams with a game every week leave out their dawns, and keep their evenings" with scenarios {
   dates = ["09", "16", "23"].map(day => "game 2027-10-{day} TIME").join(";")
-  file = evening_town(three_weeks, [
+  file = file_with(three_weeks, daily_prime, [
     "open mon,thu 06:00-07:00; open tue,wed 18:00-19:00; open sat 13:00-15:00",
     adults("A", "2 hours a week", "available mon,wed,sat; {dates.replace("TIME", "13:00")}"),
     adults("B", "2 hours a week", "available tue,thu,sat; {dates.replace("TIME", "14:00")}"),
@@ -764,7 +766,7 @@ test "teams with a game every week leave out their dawns, and keep their evening
 }
 
 test "so do teams with a session and a half a week" with scenarios {
-  file = evening_town(long_season, [
+  file = file_with(whole_winter, daily_prime, [
     "open mon,thu 06:00-07:00; open tue,wed 18:00-19:00",
     each("", "rotate every 4 weeks"),
     adults("A", "1.5 hours a week"),
@@ -781,7 +783,7 @@ test "so do teams with a session and a half a week" with scenarios {
 
 // On the last Monday, A skates at 17:00, and then B or C.
 fn worn_mondays(for_c: Str, for_a: Str) -> Text {
-  evening_town(three_weeks, [
+  file_with(three_weeks, daily_prime, [
     "open mon 17:00-20:00; wear 2 hours; closed 2027-10-04 to 2027-10-11 18:00-20:00",
     adults("C", for_c, "available mon 18:00-19:00"),
     adults("B", "1 hour a season", "available mon 18:00-19:00"),
@@ -807,7 +809,7 @@ test "a published session stays if it fits beside a game, once another has gone"
 fn teams_and_weekenders(rink: Str, teams: [Str]) -> Text {
   lines = teams.map(name => adults(name, "2 hours a week"))
   weekenders = adults("K", "4 hours a week", "available weekends")
-  evening_town(long_season, ["{rink}; open weekends 08:00-10:00"] + lines + [weekenders])
+  file_with(whole_winter, daily_prime, ["{rink}; open weekends 08:00-10:00"] + lines + [weekenders])
 }
 
 test "rotating teams share all of the prime time" with scenarios {
@@ -843,7 +845,7 @@ fn mondays_only(monday: [Str]) -> Text {
 }
 
 test "the ice is resurfaced only first, between incompatible groups and for wear" with scenarios {
-  file = evening_town(three_weeks, [
+  file = file_with(three_weeks, daily_prime, [
     "open mon 16:00-22:00; wear 2 hours; compatible figure then public",
     adults("Figure", "1 hour a week", "available mon 16:00-17:00", "figure"),
     "group Public; entitled 1 hour a week; available mon 17:00-18:00; activity public; ages all",
@@ -864,7 +866,7 @@ test "the ice is resurfaced only first, between incompatible groups and for wear
 }
 
 test "groups that share the ice start together, and may end apart" with scenarios {
-  file = evening_town(three_weeks, [
+  file = file_with(three_weeks, daily_prime, [
     "open mon 17:00-18:00",
     "group Mites; activity hockey; ages 6-8; entitled 45 minutes a week; session 45 minutes",
     "shares with Squirts",
@@ -878,7 +880,7 @@ test "groups that share the ice start together, and may end apart" with scenario
 }
 
 test "two groups take turns at the only hour, if just one agrees to share it" with scenarios {
-  file = evening_town("2027-10-04 to 2027-10-31", [
+  file = file_with(four_weeks, daily_prime, [
     "open mon 18:00-19:00",
     adults("Bears", "1 hour a week", "shares with Owls"),
     adults("Owls", "1 hour a week"),
@@ -896,7 +898,7 @@ test "two groups take turns at the only hour, if just one agrees to share it" wi
 }
 
 test "a part of a week counts by its days, and each shortfall has its reason" with scenarios {
-  file = evening_town("2027-10-04 to 2027-10-13", [
+  file = file_with("2027-10-04 to 2027-10-13", daily_prime, [
     "open mon 20:00-22:00",
     adults("Bears", "1 hour a week"),
     "group Public; activity public; ages all; entitled 2 hours a season",
@@ -914,7 +916,7 @@ test "a part of a week counts by its days, and each shortfall has its reason" wi
 }
 
 test "a closure that ends a minute too late to resurface cancels a session" with scenarios {
-  file = evening_town(three_weeks, [
+  file = file_with(three_weeks, daily_prime, [
     "open mon 18:00-19:00",
     "closed 2027-10-11 12:00-17:46 for Cup; closed 2027-10-18 12:00-17:45 for Gala",
     adults("Bears", "1 hour a week"),
@@ -924,7 +926,8 @@ test "a closure that ends a minute too late to resurface cancels a session" with
 }
 
 test "a game that runs a minute past its children's hours is a mistake" with scenarios {
-  file = evening_town(three_weeks, ["open mon 17:00-21:00", "{mites}; game 2027-10-11 18:01"])
+  file =
+    file_with(three_weeks, daily_prime, ["open mon 17:00-21:00", "{mites}; game 2027-10-11 18:01"])
   with_file(file, () => {
     expect run_command("rink")
       == refused(1, "line 11: this game is outside the hours allowed for the children in Mites")
@@ -933,7 +936,7 @@ test "a game that runs a minute past its children's hours is a mistake" with sce
 
 // The Bears skate on Mondays, and Saturday's hour is free.
 fn bears(more: Str = "") -> Text {
-  evening_town(three_weeks, [
+  file_with(three_weeks, daily_prime, [
     "open mon 18:00-19:00; open sat 10:00-11:00",
     adults("Bears", "1 hour a week", more),
   ])

@@ -1,9 +1,8 @@
 import ./fixtures {
   adults, ample_effort, file_with, plan_after_trades, plan_before_making_up, plan_before_trades,
-  rink_with,
+  rink_with, whole_winter,
 }
 import ./hours { weekday_names }
-import ./rink_file
 import ./towns
 
 fn month_before_trades(lines: [Text]) -> Plan { plan_before_trades(rink_with(lines), ample_effort) }
@@ -99,11 +98,7 @@ test "a long session takes its turn in place of two short ones" {
   expect made.shortfalls() == [120, 120, 240]
 }
 
-// Plans 24 weeks.
-fn winter_after_trades(lines: [Text]) -> Plan {
-  rink = rink_file.parse(file_with(lines).replace("2027-10-31", "2028-03-19"))
-  plan_after_trades(rink)
-}
+fn winter_after_trades(lines: [Text]) -> Plan { plan_after_trades(rink_with(lines, whole_winter)) }
 
 fn tallies_after_trades(lines: [Text]) -> List<Tally> {
   fairness.season_tallies(winter_after_trades(lines).season)

@@ -1,17 +1,19 @@
-import ./fixtures { adults, file_with, plan_after_trades, whole_report }
+import ./fixtures {
+  adults, file_with, four_weeks, plan_after_trades, two_weeks, usual_rules, whole_report,
+}
 import ./rink_file
 import ./towns
 
 // A and B share on Mondays, and C follows them. The closure moves C's first session to Tuesday.
 fn small_file() -> Text {
-  file_with([
+  file_with(two_weeks, usual_rules, [
     "open mon 18:00-20:15; open tue 10:00-11:00; open wed 10:00-11:00",
     "closed 2027-10-04 19:30-20:00 for Cup; closed 2027-10-05 09:00-09:45",
     adults("A", "1 hour a week", "available mon 18:00-19:00; shares with B"),
     adults("B", "1 hour a week", "available mon 18:00-19:00; shares with A"),
     adults("C", "1 hour a week", "available mon 19:15-20:15; available tue", "figure"),
     adults("Idle", "0 hours a week"),
-  ]).replace("2027-10-31", "2027-10-17")
+  ])
 }
 
 fn report_for(file: Str) -> Text { whole_report(plan_after_trades(rink_file.parse(file))) }
@@ -76,7 +78,7 @@ test "so does one whose names look like the report's own words" {
     "~ resurfacing",
     "Équipe: 2",
   )
-  file = file_with([
+  file = file_with(four_weeks, usual_rules, [
     "open mon 18:00-19:00; closed 2027-10-04 for moved to (extra)",
     adults(name, "1 hour a week", "shares with A"),
     each("", "game 2027-10-11 18:00"),

@@ -1,8 +1,7 @@
-import ./fixtures { adults, file_with, rink_with }
+import ./fixtures { adults, file_with, rink_with, whole_winter }
 import ./hours { weekday_names }
 import ./make_up
-import ./plan
-import ./rink_file
+import ./plan { Plan }
 import ./towns
 
 fn tallies_for(lines: [Text]) -> List<Tally> {
@@ -95,13 +94,12 @@ test "a season of less than a week has its whole entitlement, on just its own we
 
 // Builds the weeks for a season of 24.
 fn rotating(every_weeks: Int, lines: [Text], effort: Size = 200) -> Weeks {
-  file = file_with(lines).replace("2027-10-31", "2028-03-19")
-  build(rink_file.parse("rotate every {every_weeks} weeks\n{file}"), effort)
+  build(rink_with(["rotate every {every_weeks} weeks"] + lines, whole_winter), effort)
 }
 
-fn Weeks.season_tallies(self) -> List<Tally> {
-  fairness.season_tallies(make_up.complete(@rink, plan.repeat_weeks(self)).season)
-}
+fn Weeks.before_trades(self) -> Plan { make_up.complete(@rink, plan.repeat_weeks(self)) }
+
+fn Weeks.season_tallies(self) -> List<Tally> { fairness.season_tallies(@before_trades().season) }
 
 // Returns each group's hours of prime time and of dawn in the whole season.
 fn Weeks.prime_and_dawn(self) -> List<(Int, Int)> {
@@ -224,7 +222,7 @@ test "a long session takes its turn in prime time in place of two short ones" {
 test "groups take turns to have a place, when there are too few" {
   weeks = rotating(each(1, 4, 8), equal_teams(1, 1, 0) + [adults("Third", "1 hour a week")])
   expect weeks.prime_and_dawn() == [(8, 8), (8, 8), (8, 8)]
-  expect make_up.complete(weeks.rink, plan.repeat_weeks(weeks)).cancellations.is_empty()
+  expect weeks.before_trades().cancellations.is_empty()
 }
 
 test "a season that's fair already has the same week in every term as it has without rotating" {
