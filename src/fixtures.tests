@@ -51,6 +51,17 @@ pub fn mixed_rink() -> Rink {
   ])
 }
 
+// A skates on Mondays at 10:00, B at 11:00 and C at 11:10. C needs no resurfacing only while B's
+// ten minutes come between it and A, and there's no time for one. `entitled` is B's.
+pub fn bridged(entitled: Str) -> List<Text> {
+  [
+    "open mon; compatible a then b; compatible b then c",
+    adults("A", "1 hour a week", "available mon 10:00-11:00", "a"),
+    adults("B", entitled, "session 10 minutes; available mon 11:00-11:10", "b"),
+    adults("C", "30 minutes a week", "session 30 minutes; available mon 11:10-11:40", "c"),
+  ]
+}
+
 // Enough rounds for the search to find a small town's best week. The command tries far more.
 pub const ample_effort = 50
 

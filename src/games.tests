@@ -1,5 +1,5 @@
 import ./fixtures {
-  adults, ample_effort, plan_after_trades, plan_before_making_up, rink_with, rows,
+  adults, ample_effort, bridged, plan_after_trades, plan_before_making_up, rink_with, rows,
 }
 
 // The cancellations before any are made up, in a rink that's open on Mondays.
@@ -87,18 +87,8 @@ test "a session stays before a game for as long as a very short one comes betwee
     ("40", "none"),
     ("30", "Mon 11 10:00-11:00 A game for C, Mon 11 11:00-11:10 B beyond its entitlement"),
   )
-  expect rows_for([
-    "compatible a then b; compatible b then c",
-    weekly("A", 10, activity: "a"),
-    adults(
-      "B",
-      "{entitled} minutes a season",
-      "session 10 minutes; available mon 11:00-11:10",
-      "b",
-    ),
-    adults("C", "30 minutes a week", "session 30 minutes; available mon 11:10-11:40", "c"),
-    "game 2027-10-11 11:10",
-  ]).join(", ") == expected
+  expect rows_for(bridged("{entitled} minutes a season") + ["game 2027-10-11 11:10"]).join(", ")
+    == expected
 }
 
 test "without the short one, a half of the ice that the game can follow still stays" {

@@ -1,4 +1,4 @@
-import ./fixtures { adults, figure, league, mites, mixed_rink, public, rink_with, squirts }
+import ./fixtures { adults, bridged, figure, league, mites, mixed_rink, public, rink_with, squirts }
 
 const monday = Day { weekday: 0, date: none }
 
@@ -42,12 +42,7 @@ test "two groups share a slot, and one stays when the other leaves" {
 }
 
 test "a session can't leave if that needs resurfacing for which there's no time" {
-  rink = rink_with([
-    "open daily; compatible a then b; compatible b then c",
-    adults("A", "1 hour a week", activity: "a"),
-    adults("B", "1 hour a week", "session 10 minutes", "b"),
-    adults("C", "1 hour a week", "session 10 minutes", "c"),
-  ])
+  rink = rink_with(bridged("40 minutes a season"))
   slots = booked(rink, [(600, 0), (660, 1), (670, 2)]) else panic("each may follow the last")
   expect without_session(rink, monday, slots, 660, session_of(rink, 1)) is none
 }

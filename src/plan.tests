@@ -1,4 +1,4 @@
-import ./fixtures { adults, ample_effort, plan_before_making_up, rink_with }
+import ./fixtures { adults, ample_effort, bridged, plan_before_making_up, rink_with }
 
 // The group's only hour is on Mondays, from 10:00.
 fn cancellations_for(entitled: Str, closure: Str) -> List<(DayIndex, Cause)> {
@@ -58,12 +58,7 @@ test "dawn that a group prefers isn't its worst, and prime time that it doesn't 
 }
 
 test "a session is canceled when the short one that let it skip resurfacing is left out" {
-  rink = rink_with([
-    "open mon; compatible a then b; compatible b then c",
-    adults("A", "1 hour a week", "available mon 10:00-11:00", "a"),
-    adults("B", "30 minutes a season", "session 10 minutes; available mon 11:00-11:10", "b"),
-    adults("C", "30 minutes a week", "session 30 minutes; available mon 11:10-11:40", "c"),
-  ])
+  rink = rink_with(bridged("30 minutes a season"))
   plan = plan_before_making_up(rink, ample_effort)
   expect plan.cancellations.map(canceled => (canceled.session, canceled.cause)) == [
     (Occurrence { at: 7, start: 660, group: 1 }, :beyond_entitlement),

@@ -1,4 +1,4 @@
-import ./fixtures { adults, plan_after_trades, rink_with, rows, whole_report }
+import ./fixtures { adults, bridged, plan_after_trades, rink_with, rows, whole_report }
 
 // The season is four weeks from Monday 4 October, and `from` is a day of that month.
 fn revised(sent: Str, lines: [Text], from: Int) -> Plan {
@@ -38,16 +38,6 @@ test "its last session may be a replacement" {
   more = "open tue 10:00-11:00; closed 2027-10-25"
   expect rows(revised(sent_for(mondays("4", more)), mondays("3", more), 4))
     == ["Mon 25 18:00-19:00 A closed not replaced"]
-}
-
-// C needs no resurfacing only while B comes between it and A.
-fn bridged(entitled: Str) -> List<Text> {
-  [
-    "open mon; compatible a then b; compatible b then c",
-    adults("A", "1 hour a week", "available mon 10:00-11:00", "a"),
-    adults("B", entitled, "session 10 minutes; available mon 11:00-11:10", "b"),
-    adults("C", "30 minutes a week", "session 30 minutes; available mon 11:10-11:40", "c"),
-  ]
 }
 
 test "a session is canceled with the short one that let it skip resurfacing" {
