@@ -18,7 +18,7 @@ fn host(name: Str, start: Str) -> Text {
   adults(name, "1 hour a season", "game 2027-10-11 {start}")
 }
 
-test "a session is in the way if it leaves no time to resurface, before the game or after" {
+test "a session is in a game's way if it leaves no time to resurface, before the game or after" {
   figure = weekly("F", 12, activity: "figure")
   for start in ["10:46", "11:30", "12:00", "12:59", "13:14"] {
     expect rows_for([figure, host("H", start)]) == ["Mon 11 12:00-13:00 F game for H"]
@@ -28,7 +28,7 @@ test "a session is in the way if it leaves no time to resurface, before the game
   expect rows_for([weekly("A", 12), host("H", each("11:00", "13:00"))]) == ["none"]
 }
 
-test "so is one that would wear the ice out" {
+test "a session is in a game's way if the ice would be too worn" {
   pair = [weekly("A", 12), weekly("B", 13)].join(";")
   expect rows_for([pair, host("H", "14:00")]) == ["Mon 11 13:00-14:00 B game for H"]
   expect rows_for([pair, host("H", "11:00")]) == ["Mon 11 13:00-14:00 B game for H"]
@@ -43,7 +43,7 @@ test "of two that share the ice before a game, only one may be in its way" {
   expect displaced(rink, sessions).keys() == [Occurrence { at: 7, start: 720, group: 1 }]
 }
 
-test "a group's own session is in the way if it starts at another time" {
+test "a group's own session is in its game's way if it starts at another time" {
   expect rows_for([adults("A", "1 hour a week", "prefers mon 18:00-19:00; game 2027-10-25 18:30")])
     == ["Mon 25 18:00-19:00 A game for A"]
 }
@@ -64,7 +64,7 @@ test "games use up the entitlement first, and sessions in their way don't count 
     == ["Mon 25 12:00-13:00 A game for H"]
 }
 
-test "a session isn't in the way if it fits once those beyond an entitlement are left out" {
+test "a session isn't in a game's way if it fits once those beyond an entitlement are left out" {
   three = adults("A", "3 hours a season", "available mon 12:00-13:00")
   expect rows_for([three, weekly("B", 13), host("H", each("11:00", "14:00"))])
     == ["Mon 11 12:00-13:00 A beyond its entitlement"]
@@ -91,7 +91,7 @@ test "a session stays before a game for as long as a very short one comes betwee
     == expected
 }
 
-test "without the short one, a half of the ice that the game can follow still stays" {
+test "a half of the ice that a game can follow stays when the short session between them goes" {
   (first, second) = each(("a", "c"), ("c", "a"))
   expect rows_for([
     "compatible a then b; compatible c then b; compatible b then c",

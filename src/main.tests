@@ -152,7 +152,7 @@ test "a group with no place in the week gets its part of prime time" with scenar
   expect_section(sled_and(adults("League", "2 hours a week")), "shares", shares)
 }
 
-test "it gets none from children who couldn't skate at another time" with scenarios {
+test "a small group gets no prime time from children who have no other hour" with scenarios {
   shares = """
     SHARES
     Group  All ice  Share  Prime  Share   Dawn  Share  Preferred
@@ -269,7 +269,7 @@ test "each term's week is printed, and a replacement may fall in another term" w
   })
 }
 
-test "a single term has its line too" with scenarios {
+test "a season that rotates in a single term has a line for that term" with scenarios {
   heading = "WEEK\nTerm 1: Mon 2027-10-04 to Sun 2027-10-10\n"
   with_file(small_file() + "\nrotate every {each(1, 2, 72057594037927936)} weeks", () => {
     expect run_command("rink")
@@ -733,7 +733,7 @@ test "dates or times in a closure's name are a mistake" with scenarios {
   })
 }
 
-test "a report that was published with that mistake can be revised" with scenarios {
+test "a report that was published with a date in a closure's name can be revised" with scenarios {
   listed = """
     CHANGES
     A
@@ -765,7 +765,7 @@ test "teams with a game every week leave out their dawns, and keep their evening
   expect_section(file, "shares", shares)
 }
 
-test "so do teams with a session and a half a week" with scenarios {
+test "teams with a session and a half a week leave out dawns, and not evenings" with scenarios {
   file = file_with(whole_winter, daily_prime, [
     "open mon,thu 06:00-07:00; open tue,wed 18:00-19:00",
     each("", "rotate every 4 weeks"),
@@ -824,7 +824,7 @@ test "rotating teams share all of the prime time" with scenarios {
   expect_section(teams_and_weekenders(rink, ["A", "B"]), "shares", shares)
 }
 
-test "they aren't sent to dawn to make the shares look even" with scenarios {
+test "rotating teams aren't sent to dawn to make the shares look even" with scenarios {
   shares = """
     SHARES
     Group  All ice  Share  Prime  Share  Dawn  Share  Preferred

@@ -781,18 +781,18 @@ test "the printed report keeps every rule" (town: Town) {
   audit_town(town.with_games(town.games))
 }
 
-test "so does the report for a busy town" (seed: u32) {
+test "the report for a busy town keeps every rule" (seed: u32) {
   set_time_limit(120s)
   audit_town(towns.busy_town(seed))
 }
 
-test "so does the report for a town that rotates" (seed: u32, has_small_clubs: Bool) {
+test "the report for a town that rotates keeps every rule" (seed: u32, has_small_clubs: Bool) {
   set_time_limit(120s)
   town = if has_small_clubs { towns.town_with_small_clubs(seed) } else { towns.busy_town(seed) }
   audit_town(town.rotating(seed))
 }
 
-test "so does the report for a town with small clubs" (seed: u32) {
+test "the report for a town with small clubs keeps every rule" (seed: u32) {
   set_time_limit(120s)
   audit_town(towns.town_with_small_clubs(seed))
 }
@@ -804,23 +804,23 @@ fn Town.with_drawn_games(self, seed: u32) -> Town {
   @with_games(Audit(self, plan_before_trades(@rink())).draw_games(0, edit rng))
 }
 
-test "so does the report for a town with games" (seed: u32) {
+test "the report for a town with games keeps every rule" (seed: u32) {
   set_time_limit(120s)
   audit_town(town_with_games(seed))
 }
 
-test "so does the report for a town with games on worn ice" (seed: u32) {
+test "the report for a town with games on worn ice keeps every rule" (seed: u32) {
   set_time_limit(120s)
   audit_town(towns.town_with_worn_ice(seed).with_drawn_games(seed))
 }
 
-test "so does one where a session that fits after all is worse than one that was left out" {
+test "the report keeps every rule where a session that fits after all is worse than one left out" {
   audit_town(towns.town_with_worn_ice(158).with_drawn_games(158))
 }
 
 // In these, a part of just over half a session was rounded down, a trade left room for a session
 // that stayed given up, or a giver went back to a time and then gave that too.
-test "so do the reports for towns with small clubs that once failed" {
+test "the reports for towns whose trades once went wrong keep every rule" {
   audit_town(towns.town_with_small_clubs(each(6998, 40949, 31687)))
 }
 
@@ -828,7 +828,7 @@ test "so do the reports for towns with small clubs that once failed" {
 // distant replacement, fell on the date that such a replacement would leave, gave a club back its
 // own weekly time, made room for a session that had been moved, or had to clear a session that
 // couldn't leave by itself.
-test "so do the reports for towns that once failed" {
+test "the reports for towns whose hand-overs once went wrong keep every rule" {
   audit_town(towns.busy_town(each(614, 1121, 4344, 5046, 15590, 27221, 38429, 57531)))
 }
 
@@ -1079,17 +1079,17 @@ test "a revised report keeps every rule, and what was published" (town: Town, se
   audit_revisions(town.with_games(town.games), seed)
 }
 
-test "so does a busy town's" (seed: u32) {
+test "a busy town's revision keeps every rule, and what was published" (seed: u32) {
   set_time_limit(120s)
   audit_revisions(any_town(seed), seed)
 }
 
-test "so does that of a town whose games come and go" (seed: u32) {
+test "a revision in which games come and go keeps every rule, and what was published" (seed: u32) {
   set_time_limit(120s)
   audit_revisions(town_with_games(seed), seed)
 }
 
-test "so does that of a town with games on worn ice" (seed: u32) {
+test "a revision with games on worn ice keeps every rule, and what was published" (seed: u32) {
   set_time_limit(120s)
   audit_revisions(towns.town_with_worn_ice(seed).with_drawn_games(seed), seed)
 }

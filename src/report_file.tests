@@ -58,12 +58,12 @@ test "a report reads back as the plan that it was printed from" (seed: u32, rota
   expect_read_back(town.file(), text => text)
 }
 
-test "so does one that has been through a mail program" {
+test "a report reads back after it has been through a mail program" {
   expect_read_back(small_file(), text => "\u{feff}{text}\n\n".replace("\n", "\r\n"))
   expect_read_back(small_file(), text => text.trim_end())
 }
 
-test "so does one whose names look like the report's own words" {
+test "a report reads back when its groups' names look like its own words" {
   name = each(
     "A (extra)",
     "A (game)",
@@ -157,7 +157,7 @@ test "a report that's cut short anywhere is refused" {
     == "70: the report ends too soon, so it isn't whole"
 }
 
-test "so is one that lacks any line that can't be worked out from the file" {
+test "a report is refused if it lacks any line that can't be worked out from the file" {
   text = report_for(small_file())
   lines = text.lines()
   for at, line in lines {

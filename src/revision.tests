@@ -34,7 +34,7 @@ test "a group that's over its entitlement loses its last sessions, after any clo
   ]
 }
 
-test "its last session may be a replacement" {
+test "the last session that a group over its entitlement loses may be a replacement" {
   more = "open tue 10:00-11:00; closed 2027-10-25"
   expect rows(revised(sent_for(mondays("4", more)), mondays("3", more), 4))
     == ["Mon 25 18:00-19:00 A closed not replaced"]
@@ -63,7 +63,7 @@ test "a row that blames a closure names one that touches it now" {
   }
 }
 
-test "any other row keeps its reason" {
+test "a row that doesn't blame a closure keeps its reason" {
   sent = sent_for(mondays("4", "closed 2027-10-04 08:00-18:00"))
   expect rows(revised(sent, mondays("4", each("", "closed 2027-10-04")), 5))
     == ["Mon 04 18:00-19:00 A no time to resurface not replaced"]
@@ -87,7 +87,7 @@ test "a canceled session takes place after all, if it's owed and on or after --f
   ]
 }
 
-test "that comes before a needier group's claim to the ice" {
+test "a canceled session gets its own time back before a needier group can claim it" {
   sent = sent_for(mondays("4", "closed 2027-10-18"))
   made = revised(sent, [adults("New", "1 hour a week")] + mondays("4"), 4)
   expect days_of(made, 0) == [] and days_of(made, 1) == [4, 11, 18, 25]
@@ -149,7 +149,7 @@ test "a group that a new game puts over its entitlement loses its last other ses
     == ["Mon 18 18:00-19:00 A beyond its entitlement not replaced"]
 }
 
-test "the game is refused if that session is before --from" {
+test "a new game is refused if its group would have to lose a session before --from" {
   message = "this game takes A past its entitlement, with its sessions before --from"
   sent = sent_for(mondays("4"))
   (games, from) = each((["26 10:00", "04 18:00"], 26), (["19 10:00", "25 18:00"], 19))

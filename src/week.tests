@@ -23,7 +23,7 @@ test "prime time and dawn are shared in proportion to entitlement" {
   expect tallies.map(tally => (tally.prime, tally.dawn)) == [(60, 60), (120, 120)]
 }
 
-test "so is ice that's too scarce" {
+test "ice that's too scarce is shared in proportion to entitlement" {
   tallies = tallies_for([
     "open mon-sat 10:00-11:00",
     adults("Large", "8 hours a week"),
@@ -41,7 +41,7 @@ test "dawn goes to a group that asks for it" {
   expect tallies.map(tally => tally.dawn) == [0, 120]
 }
 
-test "it does so even if its sessions run on past the hours that it asks for" {
+test "dawn goes to a group that asks for it, even if its sessions run on past those hours" {
   tallies = tallies_for([
     "open mon-tue 06:00-07:30; open wed-thu 10:00-11:30",
     adults("Owls", "3 hours a week", "session 90 minutes"),
@@ -115,7 +115,7 @@ test "terms share prime time and dawn in proportion to entitlement" {
   expect weeks.prime_and_dawn() == [(18, 18), (6, 6)]
 }
 
-test "they do so for groups whose sessions differ in length" {
+test "terms share prime time in proportion between groups whose sessions differ in length" {
   weeks = rotating(1, [
     "open mon 18:00-19:30; open tue 10:00-11:30",
     adults("Long", "90 minutes a week", "session 90 minutes"),
@@ -143,7 +143,7 @@ test "a group's extra sessions count toward its part" {
   expect weeks.prime_and_dawn() == [(14, 20), (10, 14)]
 }
 
-test "the sessions that it will leave out don't" {
+test "the sessions that a group will leave out don't count toward its part" {
   weeks = rotating(4, [
     "open mon,thu 06:00-07:00; open tue,wed 18:00-19:00",
     adults("Less", "1.5 hours a week"),
@@ -204,7 +204,7 @@ test "equal teams get the same prime time and dawn, to within one term" (
   expect_even_shares([2, 3, 4, 6, 8, 12][length], equal_teams(prime, dawn, plain))
 }
 
-test "they do so where a third team has to carry the difference" {
+test "equal teams get even shares where a third team has to carry the difference" {
   (every_weeks, prime, dawn, plain) = each((2, 2, 3, 1), (2, 3, 3, 1), (3, 4, 4, 3))
   expect_even_shares(every_weeks, equal_teams(prime, dawn, plain))
 }
@@ -327,7 +327,7 @@ test "no term leaves good ice empty, or adds dawn, to make the shares look even"
   }
 }
 
-test "nor does one waste any, where a group can't take its turn" (
+test "rotating loses no prime time and adds no dawn, where a group can't take its turn" (
   more_teams: Few,
   hours: Some,
   evenings: Some,
