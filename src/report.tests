@@ -1,117 +1,27 @@
 // Audits the printed report for generated towns, as a club's secretary would. The audit reads only
 // the text and the generated values, and calls none of the program's rules.
 import random
-import ./fixtures { plan_after_trades, plan_before_making_up, plan_before_trades }
+import ./audit/reader { Booking, Line, PrintedDay, Report, Row, number_in, read_days }
+import ./fixtures { plan_after_trades, plan_before_making_up, plan_before_trades, whole_report }
 import ./make_up
 import ./report_file
 import ./revision { AlreadyOver }
 import ./rink_file { FileError }
 import ./towns { Event, Game, Town, Window, is_within, times }
 
-// A printed session, or a resurfacing if there's no club. `notes` is what follows the club's name.
-type Line { start: Int, end: Int, club: Int?, notes: Text }
-
-type PrintedDay { heading: Text, lines: List<Line> = [], closures: List<Text> = [] }
-
-// A club's time on a date, which is counted from the season's first.
-type Booking { day: Int, start: Int, end: Int, club: Int }
-
-// A row of the list of cancellations.
-type Row { session: Booking, cause: Text, moved_to: Booking? }
-
-type Audit {
-  town: Town,
-  week: List<PrintedDay>,  // seven days for each term
-  week_section: Text,
-  dates: List<PrintedDay>,
-  canceled: List<Row>,
-  hours: Text,
-  shares: Text,
-}
-
-fn Audit.new(town: Town, made: Plan) -> Audit {
-  dates = read_days(section_text(made, :season))
-  Audit {
-    town,
-    week: read_days(section_text(made, :week)).filter(day => not day.heading.starts_with("Term")),
-    week_section: section_text(made, :week),
-    canceled: read_rows(section_text(made, :canceled), dates),
-    dates,
-    hours: section_text(made, :hours),
-    shares: section_text(made, :shares),
-  }
-}
-
-fn number_in(text: Str) -> Int { text.to_int() else panic("not a number") }
-
-fn minutes_in(text: Str) -> Int {
-  number_in(text[..text.size - 3]) * 60 + number_in(text[text.size - 2..])
-}
-
 fn amount(minutes: Int) -> Text { "{minutes / 60}:{(minutes % 60).zero_pad(2)}" }
 
-fn read_days(section: Str) -> List<PrintedDay> {
-  var days = List<PrintedDay>()
-  for text in section.lines()[1..] {
-    if not text.starts_with(" ") {
-      days.push(PrintedDay { heading: text })
-    } else if text.contains("~ closed") {
-      days[days.size - 1].closures.push(text.trim())
-    } else if text != "  no sessions" {
-      club: Int? = if text.ends_with("resurfacing") { none } else { number_in(text[16..17]) }
-      (start, end) = (minutes_in(text[2..7]), minutes_in(text[8..13]))
-      days[days.size - 1].lines.push(Line { start, end, club, notes: text[17..] })
-    }
-  }
-
-  days
-}
-
-// Reads "Mon 2027-10-04 18:00-19:00".
-fn read_booking(text: Str, club: Int, dates: [PrintedDay]) -> Booking {
-  day = dates.find_where(printed => printed.heading == text[..14]) else panic("not in the season")
-  Booking { day, start: minutes_in(text[15..20]), end: minutes_in(text[21..]), club }
-}
-
-fn read_rows(section: Str, dates: [PrintedDay]) -> List<Row> {
-  if section.lines() is [_, "none"] { return [] }
-  section.lines()[1..].map(text => {
-    cells = text.split_text("  ").filter(cell => not cell.is_blank()).map(cell => cell.trim())
-    [when, name, cause, outcome] = cells else panic("a row has four cells")
-    club = number_in(name[1..])
-    moved_to: Booking? = if outcome == "not replaced" {
-      none
-    } else {
-      read_booking(outcome.trim_prefix("moved to "), club, dates)
-    }
-
-    Row { session: read_booking(when, club, dates), cause, moved_to }
-  })
-}
-
-fn Booking.line(self) -> Line { Line { start: @start, end: @end, club: @club, notes: "" } }
-
-fn Line.is_for(self, booking: Booking) -> Bool {
-  @club == booking.club and (@start, @end) == (booking.start, booking.end)
-}
-
-fn Line.is_half_ice(self) -> Bool { @notes.starts_with(" (half ice)") }
-fn Line.is_game(self) -> Bool { @notes.ends_with(" (game)") }
-fn Line.is_weekly(self) -> Bool { @club is not none and @notes is "" | " (half ice)" }
-
-fn PrintedDay.sessions(self) -> List<Line> { @lines.filter(line => line.club is not none) }
-
-fn Audit.check_week(self) {
+fn Report.check_week(self) {
   days = "Monday Tuesday Wednesday Thursday Friday Saturday Sunday"
   terms = @town.term_headings().map(heading => "{heading} {days}")
   expect read_days(@week_section).map(printed => printed.heading).join(" ")
     == if terms.is_empty() { days } else { terms.join(" ") }
   for at, printed in @week { @town.audit_day(at % 7, [], printed) }
   expect @week_section
-    == section_text(plan_before_trades(Town { ..@town, events: [], games: [] }.rink()), :week)
+    == sections_text(plan_before_trades(Town { ..@town, events: [], games: [] }.rink()), [:week])
 }
 
-fn Audit.check_dates(self) {
+fn Report.check_dates(self) {
   expect @dates.size == @town.day_count()
   for day, printed in @dates {
     expect printed.heading == @town.heading(day)
@@ -173,7 +83,7 @@ fn Town.with_games(self, games: [Game]) -> Town {
 }
 
 // Draws games that are on top of the season's sessions, or close to them.
-fn Audit.draw_games(self, from: Int, edit rng: random.Rng) -> List<Game> {
+fn Report.draw_games(self, from: Int, edit rng: random.Rng) -> List<Game> {
   sessions = @sessions().filter(session => session.day >= from)
   var games = List<Game>()
   for _ in 0..rng.below(12) {
@@ -227,21 +137,7 @@ fn Town.audit_day(self, weekday: Int, events: [Event], printed: PrintedDay) {
   }
 }
 
-// Counts the minutes that a club skates in these hours.
-fn Audit.skated(self, id: Int, windows: [Window]) -> Int {
-  var total = 0
-  for day, printed in @dates {
-    for line in printed.lines.filter(line => line.club == id) {
-      for minute in line.start..line.end {
-        if is_within(windows, @town.weekday(day), minute) { total += 1 }
-      }
-    }
-  }
-
-  total
-}
-
-fn Audit.check_hours(self) {
+fn Report.check_hours(self) {
   lines = @dates.flat_map(printed => printed.lines)
   var notes = List<Text>()
   for id in 0..4 {
@@ -276,7 +172,7 @@ fn Town.why_short(self, id: Int, shortfall: Int) -> Text {
   "no open hours are long enough for its session, at a time when it may skate"
 }
 
-fn Audit.check_shares(self) {
+fn Report.check_shares(self) {
   var rows = List.filled_by(4, id => "G{id}")
   for windows in [towns.any_time, towns.prime, towns.dawn] {
     skated = List.filled_by(4, id => @skated(id, windows))
@@ -292,19 +188,9 @@ fn Audit.check_shares(self) {
   }
 }
 
-// Returns the sessions that the repeating week puts on a date.
-fn Audit.usual(self, day: Int) -> List<Booking> {
-  @week[7 * @town.term(day) + @town.weekday(day)].lines.filter_map(line => Booking {
-    day,
-    start: line.start,
-    end: line.end,
-    club: try line.club,
-  })
-}
-
 // Each weekly session either takes place or is listed as canceled, and there are no others. A club
 // that stays home for those that are listed misses none of its ice.
-fn Audit.check_cancellations(self) {
+fn Report.check_cancellations(self) {
   for day, printed in @dates {
     held = printed.lines.filter(
       line => line.is_weekly() or (line.is_game() and @usual(day).any(each => line.is_for(each)))
@@ -323,7 +209,7 @@ fn Audit.check_cancellations(self) {
 }
 
 // The moves that are listed are just the replacements that the season shows.
-fn Audit.check_moves(self) {
+fn Report.check_moves(self) {
   for row in @canceled {
     moved = row.moved_to else continue
     note = "(replaces {@dates[row.session.day].heading})"
@@ -340,7 +226,7 @@ fn Town.is_lost_to_event(self, session: Booking) -> Bool {
   @events_on(session.day).any(event => event.overlaps(session.start - @pause(), session.end))
 }
 
-fn Audit.check_cause(self, row: Row) {
+fn Report.check_cause(self, row: Row) {
   Booking { day, start, end, club } = row.session
   events = @town.events_on(day).filter(event => event.overlaps(start, end))
   if not events.is_empty() {
@@ -385,13 +271,13 @@ fn Audit.check_cause(self, row: Row) {
   }
 }
 
-fn Audit.is_ruled_out(self, session: Booking) -> Bool {
+fn Report.is_ruled_out(self, session: Booking) -> Bool {
   @town.is_lost_to_event(session)
     or @canceled.any(row => row.session == session and row.cause.starts_with("game for"))
 }
 
 // The session doesn't fit with the date's games, or with those and the week's remaining sessions.
-fn Audit.check_displaced(self, session: Booking, host: Int) {
+fn Report.check_displaced(self, session: Booking, host: Int) {
   games = @town.game_bookings().filter(game => game.day == session.day)
   rest = @usual(session.day).filter(each => not @is_ruled_out(each) and not games.has(each))
   expect games.any(game => game.club == host)
@@ -403,11 +289,7 @@ fn Town.fits_among(self, others: [Booking], session: Booking) -> Bool {
   @has_room(@events_on(day), @lines_on(day, others), @lines_on(day, [session])[0])
 }
 
-fn Audit.given_on(self, day: Int) -> List<Row> {
-  @canceled.filter(row => row.session.day == day and row.cause.starts_with("given"))
-}
-
-fn Audit.check_given(self, row: Row, taker: Int) {
+fn Report.check_given(self, row: Row, taker: Int) {
   Booking { day, club, .. } = row.session
   sessions = @dates[day].sessions()
   taken = sessions.count(line => line.club == taker and not line.is_weekly() and not line.is_game())
@@ -461,7 +343,7 @@ fn Town.can_resurface(self, events: [Event], sessions: [Line]) -> Bool {
 }
 
 // Returns the days on which there's free ice for one more of the club's sessions.
-fn Audit.free_days(self, club: Int) -> List<Int> {
+fn Report.free_days(self, club: Int) -> List<Int> {
   starts = List.filled_by(7, weekday => @town.starts(club, weekday))
   var days = List<Int>()
   for day, printed in @dates {
@@ -479,7 +361,7 @@ fn Audit.free_days(self, club: Int) -> List<Int> {
 
 // Nobody goes short while there's free ice that would do, or is moved by more than a week while
 // there's some nearer.
-fn Audit.check_free_ice(self) {
+fn Report.check_free_ice(self) {
   for id, club in @town.clubs {
     free = @free_days(id)
     if @town.entitlement(id) - @skated(id, towns.any_time) >= club.minutes() { expect free == [] }
@@ -493,34 +375,30 @@ fn Audit.check_free_ice(self) {
 }
 
 // No session is moved while its own time is free.
-fn Audit.check_moves_are_needed(self) {
+fn Report.check_moves_are_needed(self) {
   for row in @canceled {
     moved = row.moved_to else continue
     expect @is_pinned(moved) or not @has_room_without(moved, row.session)
   }
 }
 
-fn Audit.has_room_without(self, leaving: Booking, added: Booking) -> Bool {
+fn Report.has_room_without(self, leaving: Booking, added: Booking) -> Bool {
   @town.has_room(@town.events_on(added.day), @sessions_without(added.day, leaving), added.line())
 }
 
-fn Audit.sessions_without(self, day: Int, leaving: Booking) -> List<Line> {
-  @dates[day].sessions().filter(line => day != leaving.day or not line.is_for(leaving))
-}
-
 // Returns whether the next session can't do without this one, or another was given up for its club.
-fn Audit.is_pinned(self, session: Booking) -> Bool {
+fn Report.is_pinned(self, session: Booking) -> Bool {
   not @town.can_resurface(@town.events_on(session.day), @sessions_without(session.day, session))
     or @given_on(session.day).any(row => row.cause == "given to G{session.club}")
 }
 
 // A distant replacement also stays if another session would have been given up for nothing.
-fn Audit.has_to_stay(self, session: Booking) -> Bool {
+fn Report.has_to_stay(self, session: Booking) -> Bool {
   @is_pinned(session) or @given_on(session.day).any(row => @has_room_without(session, row.session))
 }
 
 // Nobody goes short while others could make room for it, and still have more of their entitlements.
-fn Audit.check_shortfalls(self) {
+fn Report.check_shortfalls(self) {
   skated = List.filled_by(4, id => @skated(id, towns.any_time))
   for id, club in @town.clubs {
     if @town.entitlement(id) - skated[id] < club.minutes() { continue }
@@ -553,7 +431,7 @@ fn runs_of(sessions: [Line]) -> List<List<Line>> {
 }
 
 // A session that another was given up for isn't given up in its turn.
-fn Audit.can_spare(self, day: Int, line: Line, given: [Line], needy: Int, skated: [Int]) -> Bool {
+fn Report.can_spare(self, day: Int, line: Line, given: [Line], needy: Int, skated: [Int]) -> Bool {
   id = line.club else panic("it's a session")
   left = skated[id] - given.count(other => other.club == id) * (line.end - line.start)
   left * @town.entitlement(needy) > skated[needy] * @town.entitlement(id)
@@ -578,31 +456,11 @@ fn Town.kinds_in(self, session: Booking) -> Kinds {
 }
 
 // Returns a club's part of all that was skated in these hours, to the nearest session.
-fn Audit.part_of(self, id: Int, windows: [Window]) -> Int {
+fn Report.part_of(self, id: Int, windows: [Window]) -> Int {
   total = List.filled_by(4, each => @skated(each, windows)).sum()
   entitled = List.filled_by(4, each => @town.entitlement(each))
   minutes = @town.clubs[id].minutes()
   (2 * total * entitled[id] + entitled.sum() * minutes) / (2 * entitled.sum() * minutes) * minutes
-}
-
-fn Audit.bookings(self, is_listed: fn(Line) -> Bool) -> List<Booking> {
-  var bookings = List<Booking>()
-  for day, printed in @dates {
-    for line in printed.lines.filter(is_listed) {
-      bookings.push(Booking {
-        day,
-        start: line.start,
-        end: line.end,
-        club: line.club else continue,
-      })
-    }
-  }
-
-  bookings
-}
-
-fn Audit.has_weekly_place(self, id: Int) -> Bool {
-  @week.any(printed => printed.lines.any(line => line.club == id))
 }
 
 fn Town.in_place_of(self, held: Booking, club: Int) -> Booking {
@@ -611,7 +469,7 @@ fn Town.in_place_of(self, held: Booking, club: Int) -> Booking {
 
 // Returns whether a club could start when another's session does, if that one left. Any session
 // that was given up on that date has to be a third club's, which would still have no room.
-fn Audit.could_replace(self, held: Booking, club: Int) -> Bool {
+fn Report.could_replace(self, held: Booking, club: Int) -> Bool {
   added = @town.in_place_of(held, club)
   rest = @sessions_without(held.day, held)
   @town.starts(club, @town.weekday(held.day)).has(held.start)
@@ -629,7 +487,7 @@ fn Audit.could_replace(self, held: Booking, club: Int) -> Bool {
 
 // No club without a place in the week has too little prime time or too much dawn, while it could
 // mend that by changing places with a weekly session that's within a week of its own.
-fn Audit.check_parts(self) {
+fn Report.check_parts(self) {
   weekly = @bookings(line => line.is_weekly())
   for id, club in @town.clubs {
     own = @bookings(line => line.club == id)
@@ -656,20 +514,20 @@ fn Audit.check_parts(self) {
 }
 
 // Counts the club's canceled sessions that aren't replaced within a week.
-fn Audit.unsettled(self, id: Int) -> Int {
+fn Report.unsettled(self, id: Int) -> Int {
   @canceled.count(
     row => row.session.club == id
       and not (row.moved_to is some(moved) and (moved.day - row.session.day).abs() <= 7)
   )
 }
 
-fn Audit.is_canceled(self, session: Booking) -> Bool {
+fn Report.is_canceled(self, session: Booking) -> Bool {
   @canceled.any(row => row.session == session)
 }
 
 // Trades cost no club any of its time. Each session that's given in one moves by a week at most, or
 // its club gets back a time that it had lost.
-fn Audit.check_trades(self, before: Audit) {
+fn Report.check_trades(self, before: Report) {
   for id in 0..4 {
     expect @skated(id, towns.any_time) >= before.skated(id, towns.any_time)
     expect @unsettled(id) <= before.unsettled(id)
@@ -688,7 +546,7 @@ fn Audit.check_trades(self, before: Audit) {
 }
 
 // No club leaves out a session while it keeps a worse one in the same week.
-fn Audit.check_left_out(self) {
+fn Report.check_left_out(self) {
   weekly = @bookings(line => line.is_weekly())
   for row in @canceled.filter(row => row.cause == "beyond its entitlement") {
     Booking { day, club, .. } = row.session
@@ -707,7 +565,7 @@ fn Audit.check_left_out(self) {
 }
 
 // No session is lost to a game while it would fit among those that take place.
-fn Audit.check_lost_to_games(self) {
+fn Report.check_lost_to_games(self) {
   sessions = @sessions()
   for row in @canceled.filter(row => row.cause.starts_with("game for")) {
     expect not @town.fits_among(sessions, row.session)
@@ -716,7 +574,7 @@ fn Audit.check_lost_to_games(self) {
 
 // Returns the sessions of a term's week that could have more prime time or less dawn on free ice,
 // with neither worse, and without another session on a day that their club already skates.
-fn Audit.misplaced(self, term: Int) -> List<Booking> {
+fn Report.misplaced(self, term: Int) -> List<Booking> {
   dates = List.filled_by(@dates.size, day => day).filter(day => @town.term(day) == term)
   days = dates.first_items(7)
   sessions = days.flat_map(day => @usual(day))
@@ -741,12 +599,12 @@ fn Audit.misplaced(self, term: Int) -> List<Booking> {
 
 // Rotating leaves no session at a worse hour while a better one is free, unless the week without
 // rotating leaves it just there.
-fn Audit.check_rotation(self) {
+fn Report.check_rotation(self) {
   if @town.rotates_every == 0 { return }
   plain = Town { ..@town, rotates_every: 0 }
   for term in 0..@week.size / 7 {
     for found in @misplaced(term) {
-      expect Audit(plain, plan_before_making_up(plain.rink()))
+      expect Report(plain, plan_before_making_up(plain.rink()))
         .misplaced(0)
         .has(Booking { ..found, day: found.day % 7 })
     }
@@ -755,25 +613,25 @@ fn Audit.check_rotation(self) {
 
 fn audit_town(town: Town) {
   repeated = plan_before_making_up(town.rink())
-  first = Audit(town, repeated)
+  first = Report(town, repeated)
   first.check_left_out()
   first.check_lost_to_games()
   untraded = make_up.complete(repeated.season.rink, repeated)
-  before = Audit(town, untraded)
+  before = Report(town, untraded)
   before.check_shortfalls()
-  audit = Audit(town, make_up.trade_for_better_hours(untraded.season.rink, untraded))
-  audit.check_week()
-  audit.check_rotation()
-  audit.check_dates()
-  audit.check_hours()
-  audit.check_shares()
-  audit.check_cancellations()
-  audit.check_moves()
-  for row in audit.canceled { audit.check_cause(row) }
-  audit.check_free_ice()
-  audit.check_moves_are_needed()
-  audit.check_trades(before)
-  audit.check_parts()
+  report = Report(town, make_up.trade_for_better_hours(untraded.season.rink, untraded))
+  report.check_week()
+  report.check_rotation()
+  report.check_dates()
+  report.check_hours()
+  report.check_shares()
+  report.check_cancellations()
+  report.check_moves()
+  for row in report.canceled { report.check_cause(row) }
+  report.check_free_ice()
+  report.check_moves_are_needed()
+  report.check_trades(before)
+  report.check_parts()
 }
 
 test "the printed report keeps every rule" (town: Town) {
@@ -801,7 +659,7 @@ fn town_with_games(seed: u32) -> Town { any_town(seed).with_drawn_games(seed) }
 
 fn Town.with_drawn_games(self, seed: u32) -> Town {
   var rng = random.new(seed)
-  @with_games(Audit(self, plan_before_trades(@rink())).draw_games(0, edit rng))
+  @with_games(Report(self, plan_before_trades(@rink())).draw_games(0, edit rng))
 }
 
 test "the report for a town with games keeps every rule" (seed: u32) {
@@ -831,8 +689,6 @@ test "the reports for towns whose trades once went wrong keep every rule" {
 test "the reports for towns whose hand-overs once went wrong keep every rule" {
   audit_town(towns.busy_town(each(614, 1121, 4344, 5046, 15590, 27221, 38429, 57531)))
 }
-
-fn Audit.sessions(self) -> List<Booking> { @bookings(_ => true) }
 
 // Adds the games, and drops each session that an event touches, that's left with no time to
 // resurface, or that's in a game's way.
@@ -897,7 +753,7 @@ fn Town.already_over(self, published: [Booking], from: Int) -> Int? {
 }
 
 // What should stay does, and any other ice is on or after `from`.
-fn Audit.check_kept(self, kept: [Booking], from: Int) {
+fn Report.check_kept(self, kept: [Booking], from: Int) {
   sessions = @sessions()
   expect kept.all(session => sessions.has(session))
   expect sessions.all(session => session.day >= from or kept.has(session))
@@ -905,7 +761,7 @@ fn Audit.check_kept(self, kept: [Booking], from: Int) {
 
 // A published session that would fit among those that stay is lost only as one of the last of a
 // club that has its whole entitlement.
-fn Audit.check_lost(self, published: [Booking]) {
+fn Report.check_lost(self, published: [Booking]) {
   games = @town.game_bookings()
   stayed = @sessions().filter(session => published.has(session) or games.has(session))
   for lost in published.filter(each => not stayed.has(each) and @town.fits_among(stayed, each)) {
@@ -915,7 +771,7 @@ fn Audit.check_lost(self, published: [Booking]) {
   }
 }
 
-fn Audit.check_revised_row(self, row: Row, sent: Audit, kept: [Booking], beyond: [Booking]) {
+fn Report.check_revised_row(self, row: Row, sent: Report, kept: [Booking], beyond: [Booking]) {
   Booking { day, start, end, .. } = row.session
   closures = @town.events_on(day)
     .filter(event => event.overlaps(start, end))
@@ -960,7 +816,7 @@ fn Town.other_causes(
   if is_displaced { hosts.map(host => "game for G{host}") } else { ["no time to resurface"] }
 }
 
-fn Audit.changes_since(self, sent: Audit) -> Text {
+fn Report.changes_since(self, sent: Report) -> Text {
   (before, after) = (sent.sessions(), @sessions())
   var text = ""
   for id in 0..4 {
@@ -1003,7 +859,7 @@ fn expect_no_change(town: Town, text: Str, from: Int) {
 fn audit_revisions(first: Town, seed: u32) {
   var town = copy first, rng = random.new(seed)
   original = plan_after_trades(town.rink())
-  var sent = Audit(town, original), text = sections_text(original, usual_sections)
+  var sent = Report(town, original), text = whole_report(original)
   expect_no_change(town, text, 0)
   for _ in 0..3 {
     town = town.edited(edit rng)
@@ -1036,27 +892,27 @@ fn audit_revisions(first: Town, seed: u32) {
     }
 
     (made, printed) = revise_report(town, text, from)
-    audit = Audit(town, made)
-    expect audit.week_section == sent.week_section
-    audit.check_dates()
-    audit.check_hours()
-    audit.check_shares()
-    audit.check_cancellations()
-    audit.check_moves()
-    audit.check_kept(kept, from)
-    audit.check_lost(sent.sessions())
-    audit.check_made_up(kept, from)
-    for row in audit.canceled { audit.check_revised_row(row, sent, kept, beyond) }
-    expect printed.cut_text("\nCHANGES\n").1 == audit.changes_since(sent)
+    report = Report(town, made)
+    expect report.week_section == sent.week_section
+    report.check_dates()
+    report.check_hours()
+    report.check_shares()
+    report.check_cancellations()
+    report.check_moves()
+    report.check_kept(kept, from)
+    report.check_lost(sent.sessions())
+    report.check_made_up(kept, from)
+    for row in report.canceled { report.check_revised_row(row, sent, kept, beyond) }
+    expect printed.cut_text("\nCHANGES\n").1 == report.changes_since(sent)
     expect_no_change(town, printed, from)
-    sent = audit
+    sent = report
     text = printed
   }
 }
 
 // Nobody goes short while there's free ice on or after `from`, or is newly moved by more than a
 // week while there's some nearer.
-fn Audit.check_made_up(self, kept: [Booking], from: Int) {
+fn Report.check_made_up(self, kept: [Booking], from: Int) {
   for id, club in @town.clubs {
     free = @free_days(id).filter(day => day >= from)
     if @town.entitlement(id) - @skated(id, towns.any_time) >= club.minutes() { expect free == [] }
@@ -1098,12 +954,12 @@ test "new games take only the published sessions that they have to" (seed: u32) 
   set_time_limit(120s)
   town = towns.town_with_worn_ice(seed)
   original = plan_before_trades(town.rink())
-  (sent, text) = (Audit(town, original), sections_text(original, usual_sections))
+  (sent, text) = (Report(town, original), whole_report(original))
   var rng = random.new(seed)
   for _ in 0..5 {
     // The last week is where a club that's over its entitlement loses sessions too.
     edited = town.with_games(sent.draw_games(town.day_count() - 7, edit rng))
-    Audit(edited, revise_report(edited, text, 0).0).check_lost(sent.sessions())
+    Report(edited, revise_report(edited, text, 0).0).check_lost(sent.sessions())
   }
 }
 
@@ -1128,7 +984,7 @@ test "a report that has been tampered with is refused, or revised by the rules" 
 ) {
   set_time_limit(120s)
   town = if has_games { town_with_games(seed) } else { any_town(seed) }
-  sent = sections_text(plan_before_trades(town.rink()), usual_sections)
+  sent = whole_report(plan_before_trades(town.rink()))
   var rng = random.new(seed)
   for _ in 0..5 {
     (made, printed) = revise_report(
@@ -1139,12 +995,12 @@ test "a report that has been tampered with is refused, or revised by the rules" 
       continue
     }
 
-    audit = Audit(town, made)
-    for at, day in audit.week { town.audit_day(at % 7, [], day) }
-    audit.check_dates()
-    audit.check_hours()
-    audit.check_cancellations()
-    audit.check_moves()
+    report = Report(town, made)
+    for at, day in report.week { town.audit_day(at % 7, [], day) }
+    report.check_dates()
+    report.check_hours()
+    report.check_cancellations()
+    report.check_moves()
     expect_no_change(town, printed, 0)
   }
 }
