@@ -1,7 +1,11 @@
 // Audits the printed report for generated towns, as a club's secretary would. The audit reads only
 // the text and the generated values, and calls none of the program's rules.
 import random
+import ./audit/ice_model {
+  can_resurface, fits_among, game_bookings, has_room, has_room_without, is_lost_to_event, kinds_in,
+}
 import ./audit/reader { Booking, Line, PrintedDay, Report, Row, number_in, read_days }
+import ./audit/revision_model { already_over, other_causes, split_published }
 import ./fixtures { plan_after_trades, plan_before_making_up, plan_before_trades, whole_report }
 import ./make_up
 import ./report_file
@@ -28,33 +32,16 @@ fn Report.check_dates(self) {
     @town.audit_day(@town.weekday(day), @town.events_on(day), printed)
   }
 
-  expect Set.of(@bookings(line => line.is_game())) == Set.of(@town.game_bookings())
+  expect Set.of(@bookings(line => line.is_game())) == Set.of(game_bookings(@town))
   expect @bookings(line => line.is_game() and line.is_half_ice()) == []
 }
 
-fn Town.game_bookings(self) -> List<Booking> {
-  @games.map(game => Booking {
-    day: game.day,
-    start: game.start,
-    end: game.start + @clubs[game.club].minutes(),
-    club: game.club,
-  })
-}
-
-// Returns the lines of those that are on this date, with the games marked.
-fn Town.lines_on(self, day: Int, sessions: [Booking]) -> List<Line> {
-  games = @game_bookings()
-  sessions
-    .filter(each => each.day == day)
-    .map(each => Line { ..each.line(), notes: if games.has(each) { " (game)" } else { "" } })
-}
-
 fn Town.can_hold_games(self) -> Bool {
-  games = @game_bookings().sorted_by(game => game.start)
+  games = game_bookings(self).sorted_by(game => game.start)
   for i, game in games {
     can_hold = game.day < @day_count()
       and @starts(game.club, @weekday(game.day)).has(game.start)
-      and @fits_among(games[..i], game)
+      and fits_among(self, games[..i], game)
       and games.count(each => each.club == game.club) * (game.end - game.start)
         <= @entitlement(game.club)
     if not can_hold { return false }
@@ -221,21 +208,16 @@ fn Report.check_moves(self) {
     == @dates.sum(printed => printed.lines.count(line => line.notes.contains("(replaces ")))
 }
 
-// Returns whether an event takes a session's time, or the time to resurface for it.
-fn Town.is_lost_to_event(self, session: Booking) -> Bool {
-  @events_on(session.day).any(event => event.overlaps(session.start - @pause(), session.end))
-}
-
 fn Report.check_cause(self, row: Row) {
   Booking { day, start, end, club } = row.session
   events = @town.events_on(day).filter(event => event.overlaps(start, end))
   if not events.is_empty() {
     expect events.any(event => row.cause == "closed{event.reason()}")
-  } else if @town.is_lost_to_event(row.session) {
+  } else if is_lost_to_event(@town, row.session) {
     expect row.cause == "no time to resurface"
   } else if row.cause.strip_prefix("game for G") is some(host) {
     @check_displaced(row.session, number_in(host))
-  } else if @town.game_bookings()
+  } else if game_bookings(@town)
       .any(game => game.day == day and game.start < end and start < game.end) {
     expect row.cause.starts_with("game for")
   } else if row.cause == "no time to resurface" {
@@ -248,7 +230,7 @@ fn Report.check_cause(self, row: Row) {
     @check_given(row, number_in(taker))
   } else {
     expect row.cause == "beyond its entitlement" and row.moved_to is none
-    games = @town.game_bookings().filter(game => game.club == club)
+    games = game_bookings(@town).filter(game => game.club == club)
     possible = List
         .filled_by(@dates.size, each => @usual(each))
         .sum(
@@ -272,28 +254,23 @@ fn Report.check_cause(self, row: Row) {
 }
 
 fn Report.is_ruled_out(self, session: Booking) -> Bool {
-  @town.is_lost_to_event(session)
+  is_lost_to_event(@town, session)
     or @canceled.any(row => row.session == session and row.cause.starts_with("game for"))
 }
 
 // The session doesn't fit with the date's games, or with those and the week's remaining sessions.
 fn Report.check_displaced(self, session: Booking, host: Int) {
-  games = @town.game_bookings().filter(game => game.day == session.day)
+  games = game_bookings(@town).filter(game => game.day == session.day)
   rest = @usual(session.day).filter(each => not @is_ruled_out(each) and not games.has(each))
   expect games.any(game => game.club == host)
-  expect not (@town.fits_among(games, session) and @town.fits_among(games + rest, session))
-}
-
-fn Town.fits_among(self, others: [Booking], session: Booking) -> Bool {
-  day = session.day
-  @has_room(@events_on(day), @lines_on(day, others), @lines_on(day, [session])[0])
+  expect not (fits_among(@town, games, session) and fits_among(@town, games + rest, session))
 }
 
 fn Report.check_given(self, row: Row, taker: Int) {
   Booking { day, club, .. } = row.session
   sessions = @dates[day].sessions()
   taken = sessions.count(line => line.club == taker and not line.is_weekly() and not line.is_game())
-  is_in_the_way = not @town.has_room(@town.events_on(day), sessions, row.session.line())
+  is_in_the_way = not has_room(@town, @town.events_on(day), sessions, row.session.line())
 
   // If the taker was given its own weekly time, its session isn't marked.
   expect taker != club and sessions.any(line => line.club == taker)
@@ -301,45 +278,6 @@ fn Report.check_given(self, row: Row, taker: Int) {
 
   // The session is in the way, unless a second hand-over on that date has made room for it again.
   if taken == 1 and @given_on(day).all(other => other.cause == row.cause) { expect is_in_the_way }
-}
-
-// Returns whether a club could join the day's sessions.
-fn Town.has_room(self, events: [Event], sessions: [Line], added: Line) -> Bool {
-  if events.any(event => event.overlaps(added.start, added.end)) { return false }
-  if sessions.any(
-    line => line.start != added.start and line.start < added.end and added.start < line.end
-  ) {
-    return false
-  }
-
-  joined = sessions + [added]
-  together = joined.filter(line => line.start == added.start)
-  @may_share(together.filter_map(line => line.club))
-    and (together.size == 1 or not together.any(line => line.is_game()))
-    and @can_resurface(events, joined)
-}
-
-// Returns whether these sessions would all have fit ice, if it were resurfaced at every chance.
-fn Town.can_resurface(self, events: [Event], sessions: [Line]) -> Bool {
-  var free_from = 0, wear = 0, last_skaters = List<Int>()
-  for slot in sessions.sorted_by(line => line.start).chunks_by(line => line.start) {
-    (start, end) = (slot[0].start, max(slot[0].end, slot[slot.size - 1].end))
-    skaters = slot.filter_map(line => line.club)
-    if events.any(event => event.overlaps(start - @pause(), start)) { return false }
-    if start - @pause() >= free_from {
-      wear = 0
-    } else if last_skaters.is_empty()
-        or wear + end - start > 120
-        or not @can_all_follow(last_skaters, skaters) {
-      return false
-    }
-
-    wear += end - start
-    free_from = end
-    last_skaters = skaters
-  }
-
-  true
 }
 
 // Returns the days on which there's free ice for one more of the club's sessions.
@@ -350,7 +288,7 @@ fn Report.free_days(self, club: Int) -> List<Int> {
     (events, sessions) = (@town.events_on(day), printed.sessions())
     is_free = starts[@town.weekday(day)].any(start => {
       added = Line { start, end: start + @town.clubs[club].minutes(), club, notes: "" }
-      @town.has_room(events, sessions, added)
+      has_room(@town, events, sessions, added)
     })
 
     if is_free { days.push(day) }
@@ -378,23 +316,20 @@ fn Report.check_free_ice(self) {
 fn Report.check_moves_are_needed(self) {
   for row in @canceled {
     moved = row.moved_to else continue
-    expect @is_pinned(moved) or not @has_room_without(moved, row.session)
+    expect @is_pinned(moved) or not has_room_without(self, moved, row.session)
   }
-}
-
-fn Report.has_room_without(self, leaving: Booking, added: Booking) -> Bool {
-  @town.has_room(@town.events_on(added.day), @sessions_without(added.day, leaving), added.line())
 }
 
 // Returns whether the next session can't do without this one, or another was given up for its club.
 fn Report.is_pinned(self, session: Booking) -> Bool {
-  not @town.can_resurface(@town.events_on(session.day), @sessions_without(session.day, session))
+  not can_resurface(@town, @town.events_on(session.day), @sessions_without(session.day, session))
     or @given_on(session.day).any(row => row.cause == "given to G{session.club}")
 }
 
 // A distant replacement also stays if another session would have been given up for nothing.
 fn Report.has_to_stay(self, session: Booking) -> Bool {
-  @is_pinned(session) or @given_on(session.day).any(row => @has_room_without(session, row.session))
+  @is_pinned(session)
+    or @given_on(session.day).any(row => has_room_without(self, session, row.session))
 }
 
 // Nobody goes short while others could make room for it, and still have more of their entitlements.
@@ -408,10 +343,10 @@ fn Report.check_shortfalls(self) {
       for given in runs_of(sessions) {
         if not given.all(line => @can_spare(day, line, given, id, skated)) { continue }
         rest = sessions.filter(line => not given.has(line))
-        if not @town.can_resurface(events, rest) { continue }
+        if not can_resurface(@town, events, rest) { continue }
         for start in starts[@town.weekday(day)] {
           added = Line { start, end: start + club.minutes(), club: id, notes: "" }
-          expect not @town.has_room(events, rest, added)
+          expect not has_room(@town, events, rest, added)
         }
       }
     }
@@ -439,22 +374,6 @@ fn Report.can_spare(self, day: Int, line: Line, given: [Line], needy: Int, skate
     and (line.is_weekly() or not @given_on(day).any(row => row.cause == "given to G{id}"))
 }
 
-// A session's minutes of each kind. Dawn that its club prefers isn't counted as dawn.
-type Kinds { prime: Int = 0, dawn: Int = 0, preferred: Int = 0 }
-
-fn Town.kinds_in(self, session: Booking) -> Kinds {
-  weekday = @weekday(session.day)
-  var kinds = Kinds {}
-  for minute in session.start..session.end {
-    is_preferred = is_within(@clubs[session.club].preferred(), weekday, minute)
-    kinds.prime += Int(is_within(towns.prime, weekday, minute))
-    kinds.dawn += Int(is_within(towns.dawn, weekday, minute) and not is_preferred)
-    kinds.preferred += Int(is_preferred)
-  }
-
-  kinds
-}
-
 // Returns a club's part of all that was skated in these hours, to the nearest session.
 fn Report.part_of(self, id: Int, windows: [Window]) -> Int {
   total = List.filled_by(4, each => @skated(each, windows)).sum()
@@ -480,9 +399,9 @@ fn Report.could_replace(self, held: Booking, club: Int) -> Bool {
         and not @has_weekly_place(held.club)
         and not rest.any(line => line.club == held.club)
     )
-    and @town.can_resurface(@town.events_on(held.day), rest)
+    and can_resurface(@town, @town.events_on(held.day), rest)
     and not @canceled.any(row => row.session == added and row.cause != "beyond its entitlement")
-    and @has_room_without(held, added)
+    and has_room_without(self, held, added)
 }
 
 // No club without a place in the week has too little prime time or too much dawn, while it could
@@ -494,11 +413,11 @@ fn Report.check_parts(self) {
     if @has_weekly_place(id) or own.is_empty() { continue }
     prime_due = if club.wants_prime() { @part_of(id, towns.prime) } else { 0 }
     prime_lacked = prime_due - @skated(id, towns.prime)
-    has_too_much_dawn = own.sum(session => @town.kinds_in(session).dawn) > @part_of(id, towns.dawn)
-    for session in own.filter(each => not @town.game_bookings().has(each)) {
-      had = @town.kinds_in(session)
+    has_too_much_dawn = own.sum(session => kinds_in(@town, session).dawn) > @part_of(id, towns.dawn)
+    for session in own.filter(each => not game_bookings(@town).has(each)) {
+      had = kinds_in(@town, session)
       for other in weekly.filter(each => 1 <= (each.day - session.day).abs() <= 7) {
-        has = @town.kinds_in(@town.in_place_of(other, id))
+        has = kinds_in(@town, @town.in_place_of(other, id))
         is_better = if has.prime == had.prime {
           has_too_much_dawn and has.dawn < had.dawn
         } else {
@@ -550,9 +469,9 @@ fn Report.check_left_out(self) {
   weekly = @bookings(line => line.is_weekly())
   for row in @canceled.filter(row => row.cause == "beyond its entitlement") {
     Booking { day, club, .. } = row.session
-    lost = @town.kinds_in(row.session)
+    lost = kinds_in(@town, row.session)
     for other in weekly.filter(each => each.club == club and each.day / 7 == day / 7) {
-      kept = @town.kinds_in(other)
+      kept = kinds_in(@town, other)
       if kept.dawn != lost.dawn {
         expect kept.dawn < lost.dawn
       } else if kept.prime != lost.prime and @town.clubs[club].wants_prime() {
@@ -568,7 +487,7 @@ fn Report.check_left_out(self) {
 fn Report.check_lost_to_games(self) {
   sessions = @sessions()
   for row in @canceled.filter(row => row.cause.starts_with("game for")) {
-    expect not @town.fits_among(sessions, row.session)
+    expect not fits_among(@town, sessions, row.session)
   }
 }
 
@@ -579,19 +498,19 @@ fn Report.misplaced(self, term: Int) -> List<Booking> {
   days = dates.first_items(7)
   sessions = days.flat_map(day => @usual(day))
   sessions.filter(held => {
-    (club, had) = (held.club, @town.kinds_in(held))
+    (club, had) = (held.club, kinds_in(@town, held))
     rest = sessions.filter(each => each != held)
     busy_days = rest.filter(each => each.club == club).map(each => each.day)
     left = rest.filter(each => each.day == held.day).map(each => each.line())
-    @town.can_resurface([], left) and days.any(day => {
+    can_resurface(@town, [], left) and days.any(day => {
       if busy_days.has(day) and not busy_days.has(held.day) { return false }
       lines = rest.filter(each => each.day == day).map(each => each.line())
       @town.starts(club, @town.weekday(day)).any(start => {
         moved = Booking { day, start, end: start + held.end - held.start, club }
-        has = @town.kinds_in(moved)
+        has = kinds_in(@town, moved)
         prime = if @town.clubs[club].wants_prime() { has.prime - had.prime } else { 0 }
         dawn = had.dawn - has.dawn
-        min(prime, dawn) >= 0 and prime + dawn > 0 and @town.has_room([], lines, moved.line())
+        min(prime, dawn) >= 0 and prime + dawn > 0 and has_room(@town, [], lines, moved.line())
       })
     })
   })
@@ -690,68 +609,6 @@ test "the reports for towns whose hand-overs once went wrong keep every rule" {
   audit_town(towns.busy_town(each(614, 1121, 4344, 5046, 15590, 27221, 38429, 57531)))
 }
 
-// Adds the games, and drops each session that an event touches, that's left with no time to
-// resurface, or that's in a game's way.
-fn Town.still_possible(self, sessions: [Booking]) -> List<Booking> {
-  games = @game_bookings()
-  wanted =
-    (games + sessions.filter(each => not games.has(each))).sorted_by(each => (each.day, each.start))
-  var kept = List<Booking>()
-  for session in wanted {
-    while games.has(session) and not @fits_among(kept, session) {
-      last = kept.find_max_by(each => (not games.has(each), each.day, each.end))
-      _ = kept.remove(last else panic("the games fit by themselves"))
-    }
-
-    if @fits_among(kept, session) { kept.push(session) }
-  }
-
-  for session in wanted {
-    if not kept.has(session) and @fits_among(kept, session) { kept.push(session) }
-  }
-
-  wanted.filter(session => kept.has(session))
-}
-
-// Returns the published sessions that stay, with the games, and those that are beyond their clubs'
-// entitlements.
-fn Town.split_published(self, published: [Booking]) -> (List<Booking>, List<Booking>) {
-  games = @game_bookings()
-  var kept = @still_possible(published), beyond = List<Booking>(), at = 0
-  while at < kept.size {
-    id = kept[at].club
-    count = Set.of(kept[..at + 1] + games).count(each => each.club == id)
-    if count * @clubs[id].minutes() > @entitlement(id) {
-      beyond.push(kept.remove(at))
-      kept = @still_possible(kept)
-      at = 0
-    } else {
-      at += 1
-    }
-
-    // A session that was in a game's way stays after all, if it fits without those.
-    if at < kept.size { continue }
-    for session in published.filter(each => not kept.has(each) and not beyond.has(each)) {
-      if not @fits_among(kept, session) { continue }
-      kept = (kept + [session]).sorted_by(each => (each.day, each.start))
-      at = 0
-    }
-  }
-
-  (kept, beyond)
-}
-
-// Returns the first club whose sessions before `from` go past its entitlement.
-fn Town.already_over(self, published: [Booking], from: Int) -> Int? {
-  var minutes = [0; 4]
-  for session in @still_possible(published).filter(each => each.day < from) {
-    minutes[session.club] += session.end - session.start
-    if minutes[session.club] > @entitlement(session.club) { return session.club }
-  }
-
-  none
-}
-
 // What should stay does, and any other ice is on or after `from`.
 fn Report.check_kept(self, kept: [Booking], from: Int) {
   sessions = @sessions()
@@ -762,9 +619,9 @@ fn Report.check_kept(self, kept: [Booking], from: Int) {
 // A published session that would fit among those that stay is lost only as one of the last of a
 // club that has its whole entitlement.
 fn Report.check_lost(self, published: [Booking]) {
-  games = @town.game_bookings()
+  games = game_bookings(@town)
   stayed = @sessions().filter(session => published.has(session) or games.has(session))
-  for lost in published.filter(each => not stayed.has(each) and @town.fits_among(stayed, each)) {
+  for lost in published.filter(each => not stayed.has(each) and fits_among(@town, stayed, each)) {
     own = stayed.filter(each => each.club == lost.club)
     expect (own.size + 1) * (lost.end - lost.start) > @town.entitlement(lost.club)
     expect own.all(each => games.has(each) or (each.day, each.start) < (lost.day, lost.start))
@@ -778,7 +635,7 @@ fn Report.check_revised_row(self, row: Row, sent: Report, kept: [Booking], beyon
     .map(event => "closed{event.reason()}")
   earlier = sent.canceled.first_where(each => each.session == row.session) else {
     causes = if closures.is_empty() {
-      @town.other_causes(row.session, sent.sessions(), kept, beyond)
+      other_causes(@town, row.session, sent.sessions(), kept, beyond)
     } else {
       closures
     }
@@ -795,25 +652,8 @@ fn Report.check_revised_row(self, row: Row, sent: Report, kept: [Booking], beyon
 
   // A replacement that stays is still this row's, unless it has become a game.
   if earlier.moved_to is some(moved) and kept.has(moved) {
-    expect (row.moved_to == moved) != @town.game_bookings().has(moved)
+    expect (row.moved_to == moved) != game_bookings(@town).has(moved)
   }
-}
-
-// Returns the reasons that may be given for losing a published session that no event touches.
-fn Town.other_causes(
-  self,
-  session: Booking,
-  published: [Booking],
-  kept: [Booking],
-  beyond: [Booking],
-) -> List<Text> {
-  if beyond.has(session) { return ["beyond its entitlement"] }
-  hosts = @game_bookings().filter(game => game.day == session.day).map(game => game.club)
-  is_displaced = not hosts.is_empty()
-    and not @is_lost_to_event(session)
-    and (not @still_possible(published).has(session)
-      or @fits_among(kept.filter(each => each.start < session.start), session))
-  if is_displaced { hosts.map(host => "game for G{host}") } else { ["no time to resurface"] }
 }
 
 fn Report.changes_since(self, sent: Report) -> Text {
@@ -872,14 +712,14 @@ fn audit_revisions(first: Town, seed: u32) {
 
     town = town.with_games(town.games + new_games)
     alone = sent.bookings(line => not line.is_half_ice())
-    if town.game_bookings().any(game => game.day < from and not alone.has(game)) {
+    if game_bookings(town).any(game => game.day < from and not alone.has(game)) {
       expect refusal(town, text, from).starts_with("this game is before --from")
       continue
     }
 
-    (kept, beyond) = town.split_published(sent.sessions())
+    (kept, beyond) = split_published(town, sent.sessions())
     if beyond.first() is some(session) and session.day < from {
-      if town.already_over(sent.sessions(), from) is some(club) {
+      if already_over(town, sent.sessions(), from) is some(club) {
         expect refusal(town, text, from) == "G{club} is over"
       } else {
         message = refusal(town, text, from)
