@@ -1,6 +1,7 @@
 // Audits the printed report for generated towns, as a club's secretary would. The audit reads only
 // the text and the generated values, and calls none of the program's rules.
 import random
+import ./audit/drawn_games { draw_games, town_with_games, with_drawn_games, with_games }
 import ./audit/ice_model {
   can_resurface, fits_among, game_bookings, has_room, has_room_without, is_lost_to_event, kinds_in,
 }
@@ -34,55 +35,6 @@ fn Report.check_dates(self) {
 
   expect Set.of(@bookings(line => line.is_game())) == Set.of(game_bookings(@town))
   expect @bookings(line => line.is_game() and line.is_half_ice()) == []
-}
-
-fn Town.can_hold_games(self) -> Bool {
-  games = game_bookings(self).sorted_by(game => game.start)
-  for i, game in games {
-    can_hold = game.day < @day_count()
-      and @starts(game.club, @weekday(game.day)).has(game.start)
-      and fits_among(self, games[..i], game)
-      and games.count(each => each.club == game.club) * (game.end - game.start)
-        <= @entitlement(game.club)
-    if not can_hold { return false }
-  }
-
-  true
-}
-
-// Enters these games one at a time, as its only ones. Each that can't be held has to be refused
-// with a game's line, and is taken out again.
-fn Town.with_games(self, games: [Game]) -> Town {
-  var town = Town { ..self, games: [] }
-  for game in games {
-    town.games.push(game)
-    if town.can_hold_games() { continue }
-    file = town.file()
-    expect rink_file.parse(file) fails FileError { line: some(_), .. }
-    _ = rink_file.parse(file) catch e {
-      expect file.lines()[(e.line else 1) - 1].starts_with("game")
-    }
-
-    _ = town.games.pop()
-  }
-
-  town
-}
-
-// Draws games that are on top of the season's sessions, or close to them.
-fn Report.draw_games(self, from: Int, edit rng: random.Rng) -> List<Game> {
-  sessions = @sessions().filter(session => session.day >= from)
-  var games = List<Game>()
-  for _ in 0..rng.below(12) {
-    near = rng.choice(sessions) else break
-    club = if rng.chance(0.3) { near.club } else { rng.below(4) }
-    before = near.start - @town.clubs[club].minutes()
-    start = [near.start, near.start, near.end, before][rng.below(4)]
-      + if rng.chance(0.3) { rng.between(-25, 25) } else { 0 }
-    games.push(Game { day: u8(near.day), start: towns.Start.of(start) else continue, club })
-  }
-
-  games
 }
 
 // Watches the ice for a day, a minute at a time.
@@ -555,7 +507,7 @@ fn audit_town(town: Town) {
 
 test "the printed report keeps every rule" (town: Town) {
   set_time_limit(120s)
-  audit_town(town.with_games(town.games))
+  audit_town(with_games(town, town.games))
 }
 
 test "the report for a busy town keeps every rule" (seed: u32) {
@@ -574,13 +526,6 @@ test "the report for a town with small clubs keeps every rule" (seed: u32) {
   audit_town(towns.town_with_small_clubs(seed))
 }
 
-fn town_with_games(seed: u32) -> Town { any_town(seed).with_drawn_games(seed) }
-
-fn Town.with_drawn_games(self, seed: u32) -> Town {
-  var rng = random.new(seed)
-  @with_games(Report(self, plan_before_trades(@rink())).draw_games(0, edit rng))
-}
-
 test "the report for a town with games keeps every rule" (seed: u32) {
   set_time_limit(120s)
   audit_town(town_with_games(seed))
@@ -588,11 +533,11 @@ test "the report for a town with games keeps every rule" (seed: u32) {
 
 test "the report for a town with games on worn ice keeps every rule" (seed: u32) {
   set_time_limit(120s)
-  audit_town(towns.town_with_worn_ice(seed).with_drawn_games(seed))
+  audit_town(with_drawn_games(towns.town_with_worn_ice(seed), seed))
 }
 
 test "the report keeps every rule where a session that fits after all is worse than one left out" {
-  audit_town(towns.town_with_worn_ice(158).with_drawn_games(158))
+  audit_town(with_drawn_games(towns.town_with_worn_ice(158), 158))
 }
 
 // In these, a part of just over half a session was rounded down, a trade left room for a session
@@ -707,10 +652,10 @@ fn audit_revisions(first: Town, seed: u32) {
     new_games = if first.games.is_empty() {
       List<Game>()
     } else {
-      sent.draw_games(from - 1, edit rng)
+      draw_games(sent, from - 1, edit rng)
     }
 
-    town = town.with_games(town.games + new_games)
+    town = with_games(town, town.games + new_games)
     alone = sent.bookings(line => not line.is_half_ice())
     if game_bookings(town).any(game => game.day < from and not alone.has(game)) {
       expect refusal(town, text, from).starts_with("this game is before --from")
@@ -765,19 +710,14 @@ fn Report.check_made_up(self, kept: [Booking], from: Int) {
   }
 }
 
-fn any_town(seed: u32) -> Town {
-  town = if seed % 5 < 2 { towns.town_with_small_clubs(seed) } else { towns.busy_town(seed) }
-  if seed % 7 < 2 { town.rotating(seed) } else { town }
-}
-
 test "a revised report keeps every rule, and what was published" (town: Town, seed: u32) {
   set_time_limit(120s)
-  audit_revisions(town.with_games(town.games), seed)
+  audit_revisions(with_games(town, town.games), seed)
 }
 
 test "a busy town's revision keeps every rule, and what was published" (seed: u32) {
   set_time_limit(120s)
-  audit_revisions(any_town(seed), seed)
+  audit_revisions(towns.any_town(seed), seed)
 }
 
 test "a revision in which games come and go keeps every rule, and what was published" (seed: u32) {
@@ -787,7 +727,7 @@ test "a revision in which games come and go keeps every rule, and what was publi
 
 test "a revision with games on worn ice keeps every rule, and what was published" (seed: u32) {
   set_time_limit(120s)
-  audit_revisions(towns.town_with_worn_ice(seed).with_drawn_games(seed), seed)
+  audit_revisions(with_drawn_games(towns.town_with_worn_ice(seed), seed), seed)
 }
 
 test "new games take only the published sessions that they have to" (seed: u32) {
@@ -798,7 +738,7 @@ test "new games take only the published sessions that they have to" (seed: u32) 
   var rng = random.new(seed)
   for _ in 0..5 {
     // The last week is where a club that's over its entitlement loses sessions too.
-    edited = town.with_games(sent.draw_games(town.day_count() - 7, edit rng))
+    edited = with_games(town, draw_games(sent, town.day_count() - 7, edit rng))
     Report(edited, revise_report(edited, text, 0).0).check_lost(sent.sessions())
   }
 }
@@ -823,7 +763,7 @@ test "a report that has been tampered with is refused, or revised by the rules" 
   has_games: Bool,
 ) {
   set_time_limit(120s)
-  town = if has_games { town_with_games(seed) } else { any_town(seed) }
+  town = if has_games { town_with_games(seed) } else { towns.any_town(seed) }
   sent = whole_report(plan_before_trades(town.rink()))
   var rng = random.new(seed)
   for _ in 0..5 {

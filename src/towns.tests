@@ -316,6 +316,12 @@ pub fn Town.rotating(self, seed: u32) -> Town {
   Town { ..self, length: [0, 1, 5, 6][seed % 4], rotates_every: [1, 1, 2][seed % 3] }
 }
 
+// Two in five have small clubs, and two in seven rotate.
+pub fn any_town(seed: u32) -> Town {
+  town = if seed % 5 < 2 { town_with_small_clubs(seed) } else { busy_town(seed) }
+  if seed % 7 < 2 { town.rotating(seed) } else { town }
+}
+
 // Adds and lifts events, changes entitlements, opens more hours and drops games, as a manager
 // might.
 pub fn Town.edited(self, edit rng: random.Rng) -> Town {
