@@ -1,131 +1,20 @@
 // Audits the printed report for generated towns, as a club's secretary would. The audit reads only
 // the text and the generated values, and calls none of the program's rules.
 import random
+import ./audit/day_checks { check_dates, check_day, check_week }
 import ./audit/drawn_games { draw_games, town_with_games, with_drawn_games, with_games }
 import ./audit/ice_model {
   can_resurface, fits_among, game_bookings, has_room, has_room_without, is_lost_to_event, kinds_in,
 }
 import ./audit/reader { Booking, Line, PrintedDay, Report, Row, number_in, read_days }
 import ./audit/revision_model { already_over, other_causes, split_published }
+import ./audit/total_checks { check_hours, check_shares }
 import ./fixtures { plan_after_trades, plan_before_making_up, plan_before_trades, whole_report }
 import ./make_up
 import ./report_file
 import ./revision { AlreadyOver }
 import ./rink_file { FileError }
 import ./towns { Event, Game, Town, Window, is_within, times }
-
-fn amount(minutes: Int) -> Text { "{minutes / 60}:{(minutes % 60).zero_pad(2)}" }
-
-fn Report.check_week(self) {
-  days = "Monday Tuesday Wednesday Thursday Friday Saturday Sunday"
-  terms = @town.term_headings().map(heading => "{heading} {days}")
-  expect read_days(@week_section).map(printed => printed.heading).join(" ")
-    == if terms.is_empty() { days } else { terms.join(" ") }
-  for at, printed in @week { @town.audit_day(at % 7, [], printed) }
-  expect @week_section
-    == sections_text(plan_before_trades(Town { ..@town, events: [], games: [] }.rink()), [:week])
-}
-
-fn Report.check_dates(self) {
-  expect @dates.size == @town.day_count()
-  for day, printed in @dates {
-    expect printed.heading == @town.heading(day)
-    @town.audit_day(@town.weekday(day), @town.events_on(day), printed)
-  }
-
-  expect Set.of(@bookings(line => line.is_game())) == Set.of(game_bookings(@town))
-  expect @bookings(line => line.is_game() and line.is_half_ice()) == []
-}
-
-// Watches the ice for a day, a minute at a time.
-fn Town.audit_day(self, weekday: Int, events: [Event], printed: PrintedDay) {
-  expect printed.closures.sorted()
-    == events.map(event => "{times(event.start(), event.end())}  ~ closed{event.reason()}").sorted()
-
-  lines = printed.lines
-  if lines.is_empty() { return }
-  for line in lines {
-    expect line.end - line.start
-      == if line.club is some(id) { @clubs[id].minutes() } else { @pause() }
-    expect line.is_half_ice() == lines.any(other => other.start == line.start and other != line)
-  }
-
-  var is_spoiled = true, wear = 0, last_skaters = List<Int>()
-  for minute in 0..1440 {
-    on_ice = lines.filter(line => line.start <= minute < line.end)
-    skaters = on_ice.filter_map(line => line.club)
-    if events.any(event => event.start() <= minute < event.end()) {
-      expect on_ice.is_empty()
-      is_spoiled = true
-    } else if skaters.size < on_ice.size {
-      expect on_ice.size == 1
-      is_spoiled = false
-      wear = 0
-      last_skaters = []
-    } else if on_ice.first() is some(first) {
-      wear += 1
-      expect not is_spoiled
-      expect wear <= 120 or wear == minute - first.start + 1
-      expect skaters.all(id => @allows(id, weekday, minute))
-      expect @may_share(skaters)
-      if first.start == minute {
-        expect @can_all_follow(last_skaters, skaters)
-        last_skaters = skaters
-      }
-    }
-  }
-}
-
-fn Report.check_hours(self) {
-  lines = @dates.flat_map(printed => printed.lines)
-  var notes = List<Text>()
-  for id in 0..4 {
-    (entitled, allotted) = (@town.entitlement(id), @skated(id, towns.any_time))
-    shared = lines
-      .filter(line => line.club == id and line.is_half_ice())
-      .sum(line => line.end - line.start)
-    expect allotted <= entitled
-    expect @hours.lines()[id + 2].words().list().join(" ")
-      == "G{id} " + [entitled, allotted, entitled - allotted, shared].map(amount).join(" ")
-    if allotted < entitled {
-      notes.push("G{id}: {@town.why_short(id, entitled - allotted)}.")
-    }
-  }
-
-  // Two groups that share the ice would need only one resurfacing.
-  starts = @dates.sum(printed => Set.of(printed.sessions().map(line => line.start)).size)
-  spent = lines.count(line => line.club is none) * @town.pause()
-  saved = starts * @town.pause() - spent
-  notes.push("Resurfacing takes {amount(spent)}, and compatible groups save {amount(saved)}.")
-  expect @hours.lines()[6..].join("\n") == notes.join("\n")
-}
-
-fn Town.why_short(self, id: Int, shortfall: Int) -> Text {
-  if shortfall < @clubs[id].minutes() { return "the shortfall is less than one session" }
-  for weekday in 0..7 {
-    if not @starts(id, weekday).is_empty() {
-      return "no more free ice fits its sessions and its hours"
-    }
-  }
-
-  "no open hours are long enough for its session, at a time when it may skate"
-}
-
-fn Report.check_shares(self) {
-  var rows = List.filled_by(4, id => "G{id}")
-  for windows in [towns.any_time, towns.prime, towns.dawn] {
-    skated = List.filled_by(4, id => @skated(id, windows))
-    for id, own in skated {
-      percent = (F64(100 * own) / F64(skated.sum())).round()
-      rows[id] += if skated.sum() == 0 { " 0:00 -" } else { " {amount(own)} {percent}%" }
-    }
-  }
-
-  for id, club in @town.clubs {
-    expect @shares.lines()[id + 2].words().list().join(" ")
-      == "{rows[id]} {amount(@skated(id, club.preferred()))}"
-  }
-}
 
 // Each weekly session either takes place or is listed as canceled, and there are no others. A club
 // that stays home for those that are listed misses none of its ice.
@@ -491,11 +380,11 @@ fn audit_town(town: Town) {
   before = Report(town, untraded)
   before.check_shortfalls()
   report = Report(town, make_up.trade_for_better_hours(untraded.season.rink, untraded))
-  report.check_week()
+  check_week(report)
   report.check_rotation()
-  report.check_dates()
-  report.check_hours()
-  report.check_shares()
+  check_dates(report)
+  check_hours(report)
+  check_shares(report)
   report.check_cancellations()
   report.check_moves()
   for row in report.canceled { report.check_cause(row) }
@@ -679,9 +568,9 @@ fn audit_revisions(first: Town, seed: u32) {
     (made, printed) = revise_report(town, text, from)
     report = Report(town, made)
     expect report.week_section == sent.week_section
-    report.check_dates()
-    report.check_hours()
-    report.check_shares()
+    check_dates(report)
+    check_hours(report)
+    check_shares(report)
     report.check_cancellations()
     report.check_moves()
     report.check_kept(kept, from)
@@ -776,9 +665,9 @@ test "a report that has been tampered with is refused, or revised by the rules" 
     }
 
     report = Report(town, made)
-    for at, day in report.week { town.audit_day(at % 7, [], day) }
-    report.check_dates()
-    report.check_hours()
+    for at, day in report.week { check_day(town, at % 7, [], day) }
+    check_dates(report)
+    check_hours(report)
     report.check_cancellations()
     report.check_moves()
     expect_no_change(town, printed, 0)
