@@ -3,9 +3,11 @@
 import random
 import ./audit/day_checks { check_dates, check_day, check_week }
 import ./audit/drawn_games { draw_games, town_with_games, with_drawn_games, with_games }
+import ./audit/hand_over_checks { check_given, check_shortfalls }
 import ./audit/ice_model {
   can_resurface, fits_among, game_bookings, has_room, has_room_without, is_lost_to_event, kinds_in,
 }
+import ./audit/make_up_checks { check_free_ice, check_moves_are_needed, has_to_stay }
 import ./audit/reader { Booking, Line, PrintedDay, Report, Row, number_in, read_days }
 import ./audit/revision_model { already_over, other_causes, split_published }
 import ./audit/total_checks { check_hours, check_shares }
@@ -68,7 +70,7 @@ fn Report.check_cause(self, row: Row) {
         and not @town.can_follow(earlier.club, club)
     )
   } else if row.cause.strip_prefix("given to G") is some(taker) {
-    @check_given(row, number_in(taker))
+    check_given(self, row, number_in(taker))
   } else {
     expect row.cause == "beyond its entitlement" and row.moved_to is none
     games = game_bookings(@town).filter(game => game.club == club)
@@ -105,114 +107,6 @@ fn Report.check_displaced(self, session: Booking, host: Int) {
   rest = @usual(session.day).filter(each => not @is_ruled_out(each) and not games.has(each))
   expect games.any(game => game.club == host)
   expect not (fits_among(@town, games, session) and fits_among(@town, games + rest, session))
-}
-
-fn Report.check_given(self, row: Row, taker: Int) {
-  Booking { day, club, .. } = row.session
-  sessions = @dates[day].sessions()
-  taken = sessions.count(line => line.club == taker and not line.is_weekly() and not line.is_game())
-  is_in_the_way = not has_room(@town, @town.events_on(day), sessions, row.session.line())
-
-  // If the taker was given its own weekly time, its session isn't marked.
-  expect taker != club and sessions.any(line => line.club == taker)
-  expect taken > 0 or is_in_the_way
-
-  // The session is in the way, unless a second hand-over on that date has made room for it again.
-  if taken == 1 and @given_on(day).all(other => other.cause == row.cause) { expect is_in_the_way }
-}
-
-// Returns the days on which there's free ice for one more of the club's sessions.
-fn Report.free_days(self, club: Int) -> List<Int> {
-  starts = List.filled_by(7, weekday => @town.starts(club, weekday))
-  var days = List<Int>()
-  for day, printed in @dates {
-    (events, sessions) = (@town.events_on(day), printed.sessions())
-    is_free = starts[@town.weekday(day)].any(start => {
-      added = Line { start, end: start + @town.clubs[club].minutes(), club, notes: "" }
-      has_room(@town, events, sessions, added)
-    })
-
-    if is_free { days.push(day) }
-  }
-
-  days
-}
-
-// Nobody goes short while there's free ice that would do, or is moved by more than a week while
-// there's some nearer.
-fn Report.check_free_ice(self) {
-  for id, club in @town.clubs {
-    free = @free_days(id)
-    if @town.entitlement(id) - @skated(id, towns.any_time) >= club.minutes() { expect free == [] }
-    for row in @canceled.filter(row => row.session.club == id) {
-      moved = row.moved_to else continue
-      if (moved.day - row.session.day).abs() > 7 and not @has_to_stay(moved) {
-        expect free.all(day => (day - row.session.day).abs() > 7)
-      }
-    }
-  }
-}
-
-// No session is moved while its own time is free.
-fn Report.check_moves_are_needed(self) {
-  for row in @canceled {
-    moved = row.moved_to else continue
-    expect @is_pinned(moved) or not has_room_without(self, moved, row.session)
-  }
-}
-
-// Returns whether the next session can't do without this one, or another was given up for its club.
-fn Report.is_pinned(self, session: Booking) -> Bool {
-  not can_resurface(@town, @town.events_on(session.day), @sessions_without(session.day, session))
-    or @given_on(session.day).any(row => row.cause == "given to G{session.club}")
-}
-
-// A distant replacement also stays if another session would have been given up for nothing.
-fn Report.has_to_stay(self, session: Booking) -> Bool {
-  @is_pinned(session)
-    or @given_on(session.day).any(row => has_room_without(self, session, row.session))
-}
-
-// Nobody goes short while others could make room for it, and still have more of their entitlements.
-fn Report.check_shortfalls(self) {
-  skated = List.filled_by(4, id => @skated(id, towns.any_time))
-  for id, club in @town.clubs {
-    if @town.entitlement(id) - skated[id] < club.minutes() { continue }
-    starts = List.filled_by(7, weekday => @town.starts(id, weekday))
-    for day, printed in @dates {
-      (events, sessions) = (@town.events_on(day), printed.sessions())
-      for given in runs_of(sessions) {
-        if not given.all(line => @can_spare(day, line, given, id, skated)) { continue }
-        rest = sessions.filter(line => not given.has(line))
-        if not can_resurface(@town, events, rest) { continue }
-        for start in starts[@town.weekday(day)] {
-          added = Line { start, end: start + club.minutes(), club: id, notes: "" }
-          expect not has_room(@town, events, rest, added)
-        }
-      }
-    }
-  }
-}
-
-// Returns each session by itself, and all those from one start to another.
-fn runs_of(sessions: [Line]) -> List<List<Line>> {
-  var runs = sessions.map(line => List.filled(1, line))
-  for first in sessions {
-    for last in sessions.filter(line => line.start >= first.start) {
-      runs.push_unique(sessions.filter(line => first.start <= line.start <= last.start))
-    }
-  }
-
-  runs
-}
-
-// A session that another was given up for isn't given up in its turn.
-fn Report.can_spare(self, day: Int, line: Line, given: [Line], needy: Int, skated: [Int]) -> Bool {
-  id = line.club else panic("it's a session")
-  left = skated[id] - given.count(other => other.club == id) * (line.end - line.start)
-  left * @town.entitlement(needy) > skated[needy] * @town.entitlement(id)
-    and not line.is_game()
-    and (line.is_weekly() or not @given_on(day).any(row => row.cause == "given to G{id}"))
 }
 
 // Returns a club's part of all that was skated in these hours, to the nearest session.
@@ -378,7 +272,7 @@ fn audit_town(town: Town) {
   first.check_lost_to_games()
   untraded = make_up.complete(repeated.season.rink, repeated)
   before = Report(town, untraded)
-  before.check_shortfalls()
+  check_shortfalls(before)
   report = Report(town, make_up.trade_for_better_hours(untraded.season.rink, untraded))
   check_week(report)
   report.check_rotation()
@@ -388,8 +282,8 @@ fn audit_town(town: Town) {
   report.check_cancellations()
   report.check_moves()
   for row in report.canceled { report.check_cause(row) }
-  report.check_free_ice()
-  report.check_moves_are_needed()
+  check_free_ice(report, from: 0, may_stay: moved => has_to_stay(report, moved))
+  check_moves_are_needed(report)
   report.check_trades(before)
   report.check_parts()
 }
@@ -575,27 +469,12 @@ fn audit_revisions(first: Town, seed: u32) {
     report.check_moves()
     report.check_kept(kept, from)
     report.check_lost(sent.sessions())
-    report.check_made_up(kept, from)
+    check_free_ice(report, from, may_stay: moved => kept.has(moved))
     for row in report.canceled { report.check_revised_row(row, sent, kept, beyond) }
     expect printed.cut_text("\nCHANGES\n").1 == report.changes_since(sent)
     expect_no_change(town, printed, from)
     sent = report
     text = printed
-  }
-}
-
-// Nobody goes short while there's free ice on or after `from`, or is newly moved by more than a
-// week while there's some nearer.
-fn Report.check_made_up(self, kept: [Booking], from: Int) {
-  for id, club in @town.clubs {
-    free = @free_days(id).filter(day => day >= from)
-    if @town.entitlement(id) - @skated(id, towns.any_time) >= club.minutes() { expect free == [] }
-    for row in @canceled.filter(row => row.session.club == id) {
-      moved = row.moved_to else continue
-      if (moved.day - row.session.day).abs() > 7 and not kept.has(moved) {
-        expect free.all(day => (day - row.session.day).abs() > 7)
-      }
-    }
   }
 }
 
