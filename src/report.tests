@@ -10,7 +10,9 @@ import ./audit/ice_model {
 import ./audit/make_up_checks { check_free_ice, check_moves_are_needed, has_to_stay }
 import ./audit/reader { Booking, Line, PrintedDay, Report, Row, number_in, read_days }
 import ./audit/revision_model { already_over, other_causes, split_published }
+import ./audit/rotation_checks { check_rotation }
 import ./audit/total_checks { check_hours, check_shares }
+import ./audit/trade_checks { check_parts, check_trades }
 import ./fixtures { plan_after_trades, plan_before_making_up, plan_before_trades, whole_report }
 import ./make_up
 import ./report_file
@@ -109,96 +111,6 @@ fn Report.check_displaced(self, session: Booking, host: Int) {
   expect not (fits_among(@town, games, session) and fits_among(@town, games + rest, session))
 }
 
-// Returns a club's part of all that was skated in these hours, to the nearest session.
-fn Report.part_of(self, id: Int, windows: [Window]) -> Int {
-  total = List.filled_by(4, each => @skated(each, windows)).sum()
-  entitled = List.filled_by(4, each => @town.entitlement(each))
-  minutes = @town.clubs[id].minutes()
-  (2 * total * entitled[id] + entitled.sum() * minutes) / (2 * entitled.sum() * minutes) * minutes
-}
-
-fn Town.in_place_of(self, held: Booking, club: Int) -> Booking {
-  Booking { ..held, end: held.start + @clubs[club].minutes(), club }
-}
-
-// Returns whether a club could start when another's session does, if that one left. Any session
-// that was given up on that date has to be a third club's, which would still have no room.
-fn Report.could_replace(self, held: Booking, club: Int) -> Bool {
-  added = @town.in_place_of(held, club)
-  rest = @sessions_without(held.day, held)
-  @town.starts(club, @town.weekday(held.day)).has(held.start)
-    and @given_on(held.day).all(
-      row => row.session.club != club
-        and row.session.start == held.start
-        and not @town.may_share([row.session.club, club])
-        and not @has_weekly_place(held.club)
-        and not rest.any(line => line.club == held.club)
-    )
-    and can_resurface(@town, @town.events_on(held.day), rest)
-    and not @canceled.any(row => row.session == added and row.cause != "beyond its entitlement")
-    and has_room_without(self, held, added)
-}
-
-// No club without a place in the week has too little prime time or too much dawn, while it could
-// mend that by changing places with a weekly session that's within a week of its own.
-fn Report.check_parts(self) {
-  weekly = @bookings(line => line.is_weekly())
-  for id, club in @town.clubs {
-    own = @bookings(line => line.club == id)
-    if @has_weekly_place(id) or own.is_empty() { continue }
-    prime_due = if club.wants_prime() { @part_of(id, towns.prime) } else { 0 }
-    prime_lacked = prime_due - @skated(id, towns.prime)
-    has_too_much_dawn = own.sum(session => kinds_in(@town, session).dawn) > @part_of(id, towns.dawn)
-    for session in own.filter(each => not game_bookings(@town).has(each)) {
-      had = kinds_in(@town, session)
-      for other in weekly.filter(each => 1 <= (each.day - session.day).abs() <= 7) {
-        has = kinds_in(@town, @town.in_place_of(other, id))
-        is_better = if has.prime == had.prime {
-          has_too_much_dawn and has.dawn < had.dawn
-        } else {
-          0 < has.prime - had.prime <= prime_lacked and has.dawn <= had.dawn
-        }
-
-        if is_better and has.preferred >= had.preferred {
-          expect not (@could_replace(other, id) and @could_replace(session, other.club))
-        }
-      }
-    }
-  }
-}
-
-// Counts the club's canceled sessions that aren't replaced within a week.
-fn Report.unsettled(self, id: Int) -> Int {
-  @canceled.count(
-    row => row.session.club == id
-      and not (row.moved_to is some(moved) and (moved.day - row.session.day).abs() <= 7)
-  )
-}
-
-fn Report.is_canceled(self, session: Booking) -> Bool {
-  @canceled.any(row => row.session == session)
-}
-
-// Trades cost no club any of its time. Each session that's given in one moves by a week at most, or
-// its club gets back a time that it had lost.
-fn Report.check_trades(self, before: Report) {
-  for id in 0..4 {
-    expect @skated(id, towns.any_time) >= before.skated(id, towns.any_time)
-    expect @unsettled(id) <= before.unsettled(id)
-  }
-
-  for row in @canceled.filter(row => not before.is_canceled(row.session)) {
-    expect row.cause.starts_with("given to") or row.cause == "beyond its entitlement"
-    expect if row.moved_to is some(moved) {
-      (moved.day - row.session.day).abs() <= 7
-    } else {
-      before.canceled.any(lost => lost.session.club == row.session.club and not @canceled.has(lost))
-    }
-  }
-
-  if List.filled_by(4, id => id).all(id => @has_weekly_place(id)) { expect @dates == before.dates }
-}
-
 // No club leaves out a session while it keeps a worse one in the same week.
 fn Report.check_left_out(self) {
   weekly = @bookings(line => line.is_weekly())
@@ -226,45 +138,6 @@ fn Report.check_lost_to_games(self) {
   }
 }
 
-// Returns the sessions of a term's week that could have more prime time or less dawn on free ice,
-// with neither worse, and without another session on a day that their club already skates.
-fn Report.misplaced(self, term: Int) -> List<Booking> {
-  dates = List.filled_by(@dates.size, day => day).filter(day => @town.term(day) == term)
-  days = dates.first_items(7)
-  sessions = days.flat_map(day => @usual(day))
-  sessions.filter(held => {
-    (club, had) = (held.club, kinds_in(@town, held))
-    rest = sessions.filter(each => each != held)
-    busy_days = rest.filter(each => each.club == club).map(each => each.day)
-    left = rest.filter(each => each.day == held.day).map(each => each.line())
-    can_resurface(@town, [], left) and days.any(day => {
-      if busy_days.has(day) and not busy_days.has(held.day) { return false }
-      lines = rest.filter(each => each.day == day).map(each => each.line())
-      @town.starts(club, @town.weekday(day)).any(start => {
-        moved = Booking { day, start, end: start + held.end - held.start, club }
-        has = kinds_in(@town, moved)
-        prime = if @town.clubs[club].wants_prime() { has.prime - had.prime } else { 0 }
-        dawn = had.dawn - has.dawn
-        min(prime, dawn) >= 0 and prime + dawn > 0 and has_room(@town, [], lines, moved.line())
-      })
-    })
-  })
-}
-
-// Rotating leaves no session at a worse hour while a better one is free, unless the week without
-// rotating leaves it just there.
-fn Report.check_rotation(self) {
-  if @town.rotates_every == 0 { return }
-  plain = Town { ..@town, rotates_every: 0 }
-  for term in 0..@week.size / 7 {
-    for found in @misplaced(term) {
-      expect Report(plain, plan_before_making_up(plain.rink()))
-        .misplaced(0)
-        .has(Booking { ..found, day: found.day % 7 })
-    }
-  }
-}
-
 fn audit_town(town: Town) {
   repeated = plan_before_making_up(town.rink())
   first = Report(town, repeated)
@@ -275,7 +148,7 @@ fn audit_town(town: Town) {
   check_shortfalls(before)
   report = Report(town, make_up.trade_for_better_hours(untraded.season.rink, untraded))
   check_week(report)
-  report.check_rotation()
+  check_rotation(report)
   check_dates(report)
   check_hours(report)
   check_shares(report)
@@ -284,8 +157,8 @@ fn audit_town(town: Town) {
   for row in report.canceled { report.check_cause(row) }
   check_free_ice(report, from: 0, may_stay: moved => has_to_stay(report, moved))
   check_moves_are_needed(report)
-  report.check_trades(before)
-  report.check_parts()
+  check_trades(report, before)
+  check_parts(report)
 }
 
 test "the printed report keeps every rule" (town: Town) {
