@@ -1,8 +1,10 @@
 // Audits the printed report for generated towns, as a club's secretary would. The audit reads only
 // the text and the generated values, and calls none of the program's rules.
 import random
+import ./audit/cancellation_checks { check_cancellations, check_cause, check_left_out, check_moves }
 import ./audit/day_checks { check_dates, check_day, check_week }
 import ./audit/drawn_games { draw_games, town_with_games, with_drawn_games, with_games }
+import ./audit/game_checks { check_lost_to_games }
 import ./audit/hand_over_checks { check_given, check_shortfalls }
 import ./audit/ice_model {
   can_resurface, fits_among, game_bookings, has_room, has_room_without, is_lost_to_event, kinds_in,
@@ -20,129 +22,11 @@ import ./revision { AlreadyOver }
 import ./rink_file { FileError }
 import ./towns { Event, Game, Town, Window, is_within, times }
 
-// Each weekly session either takes place or is listed as canceled, and there are no others. A club
-// that stays home for those that are listed misses none of its ice.
-fn Report.check_cancellations(self) {
-  for day, printed in @dates {
-    held = printed.lines.filter(
-      line => line.is_weekly() or (line.is_game() and @usual(day).any(each => line.is_for(each)))
-    )
-    rows = @canceled.filter(row => row.session.day == day)
-    expect held.size + rows.size == @usual(day).size
-    for row in rows {
-      expect not printed.lines.any(line => line.is_for(row.session))
-    }
-
-    for session in @usual(day) {
-      expect held.count(line => line.is_for(session)) + rows.count(row => row.session == session)
-        == 1
-    }
-  }
-}
-
-// The moves that are listed are just the replacements that the season shows.
-fn Report.check_moves(self) {
-  for row in @canceled {
-    moved = row.moved_to else continue
-    note = "(replaces {@dates[row.session.day].heading})"
-    expect @dates[moved.day].lines.any(line => line.is_for(moved) and line.notes.ends_with(note))
-    expect @canceled.count(other => other.moved_to == moved) == 1
-  }
-
-  expect @canceled.count(row => row.moved_to is not none)
-    == @dates.sum(printed => printed.lines.count(line => line.notes.contains("(replaces ")))
-}
-
-fn Report.check_cause(self, row: Row) {
-  Booking { day, start, end, club } = row.session
-  events = @town.events_on(day).filter(event => event.overlaps(start, end))
-  if not events.is_empty() {
-    expect events.any(event => row.cause == "closed{event.reason()}")
-  } else if is_lost_to_event(@town, row.session) {
-    expect row.cause == "no time to resurface"
-  } else if row.cause.strip_prefix("game for G") is some(host) {
-    @check_displaced(row.session, number_in(host))
-  } else if game_bookings(@town)
-      .any(game => game.day == day and game.start < end and start < game.end) {
-    expect row.cause.starts_with("game for")
-  } else if row.cause == "no time to resurface" {
-    // A very short session has gone from between this one and one that it can't follow.
-    expect @usual(day).any(
-      earlier => start - @town.pause() < earlier.end <= start
-        and not @town.can_follow(earlier.club, club)
-    )
-  } else if row.cause.strip_prefix("given to G") is some(taker) {
-    check_given(self, row, number_in(taker))
-  } else {
-    expect row.cause == "beyond its entitlement" and row.moved_to is none
-    games = game_bookings(@town).filter(game => game.club == club)
-    possible = List
-        .filled_by(@dates.size, each => @usual(each))
-        .sum(
-          sessions => sessions.count(
-            session => session.club == club
-              and not @is_ruled_out(session)
-              and not games.has(session)
-          )
-        )
-      + games.size
-    left_out = @canceled.count(other => other.session.club == club and other.cause == row.cause)
-
-    // One more may be kept for each that the club has lost since.
-    lost = @canceled.count(
-      other => other.session.club == club
-        and other.cause != row.cause
-        and not @is_ruled_out(other.session)
-    )
-    expect 0 <= possible - left_out - @town.entitlement(club) / (end - start) <= lost
-  }
-}
-
-fn Report.is_ruled_out(self, session: Booking) -> Bool {
-  is_lost_to_event(@town, session)
-    or @canceled.any(row => row.session == session and row.cause.starts_with("game for"))
-}
-
-// The session doesn't fit with the date's games, or with those and the week's remaining sessions.
-fn Report.check_displaced(self, session: Booking, host: Int) {
-  games = game_bookings(@town).filter(game => game.day == session.day)
-  rest = @usual(session.day).filter(each => not @is_ruled_out(each) and not games.has(each))
-  expect games.any(game => game.club == host)
-  expect not (fits_among(@town, games, session) and fits_among(@town, games + rest, session))
-}
-
-// No club leaves out a session while it keeps a worse one in the same week.
-fn Report.check_left_out(self) {
-  weekly = @bookings(line => line.is_weekly())
-  for row in @canceled.filter(row => row.cause == "beyond its entitlement") {
-    Booking { day, club, .. } = row.session
-    lost = kinds_in(@town, row.session)
-    for other in weekly.filter(each => each.club == club and each.day / 7 == day / 7) {
-      kept = kinds_in(@town, other)
-      if kept.dawn != lost.dawn {
-        expect kept.dawn < lost.dawn
-      } else if kept.prime != lost.prime and @town.clubs[club].wants_prime() {
-        expect kept.prime > lost.prime
-      } else {
-        expect kept.preferred >= lost.preferred
-      }
-    }
-  }
-}
-
-// No session is lost to a game while it would fit among those that take place.
-fn Report.check_lost_to_games(self) {
-  sessions = @sessions()
-  for row in @canceled.filter(row => row.cause.starts_with("game for")) {
-    expect not fits_among(@town, sessions, row.session)
-  }
-}
-
 fn audit_town(town: Town) {
   repeated = plan_before_making_up(town.rink())
   first = Report(town, repeated)
-  first.check_left_out()
-  first.check_lost_to_games()
+  check_left_out(first)
+  check_lost_to_games(first)
   untraded = make_up.complete(repeated.season.rink, repeated)
   before = Report(town, untraded)
   check_shortfalls(before)
@@ -152,9 +36,9 @@ fn audit_town(town: Town) {
   check_dates(report)
   check_hours(report)
   check_shares(report)
-  report.check_cancellations()
-  report.check_moves()
-  for row in report.canceled { report.check_cause(row) }
+  check_cancellations(report)
+  check_moves(report)
+  for row in report.canceled { check_cause(report, row) }
   check_free_ice(report, from: 0, may_stay: moved => has_to_stay(report, moved))
   check_moves_are_needed(report)
   check_trades(report, before)
@@ -338,8 +222,8 @@ fn audit_revisions(first: Town, seed: u32) {
     check_dates(report)
     check_hours(report)
     check_shares(report)
-    report.check_cancellations()
-    report.check_moves()
+    check_cancellations(report)
+    check_moves(report)
     report.check_kept(kept, from)
     report.check_lost(sent.sessions())
     check_free_ice(report, from, may_stay: moved => kept.has(moved))
@@ -420,8 +304,8 @@ test "a report that has been tampered with is refused, or revised by the rules" 
     for at, day in report.week { check_day(town, at % 7, [], day) }
     check_dates(report)
     check_hours(report)
-    report.check_cancellations()
-    report.check_moves()
+    check_cancellations(report)
+    check_moves(report)
     expect_no_change(town, printed, 0)
   }
 }
