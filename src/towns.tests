@@ -1,4 +1,4 @@
-// Generated towns for the audit in report.tests. A town writes its own file, and says what that
+// Generated towns for the audit in audit/. A town writes its own file, and says what that
 // file allows without calling the program.
 import random
 import time
