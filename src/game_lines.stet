@@ -45,7 +45,7 @@ fn check_games_together(rink: Rink) {
   games = rink.games.keys().sorted_by(game => (game.at, game.start))
   var trial = Season(rink)
   for i, game in games {
-    if trial.book(game.at, game.start, game.group, :game) { continue }
+    if trial.book(game, :game) { continue }
     earlier = games[i - 1]  // Each game fits by itself, so this isn't its date's first.
     overlaps = game.start < earlier.start + rink.groups[earlier.group].session
     fail clash(rink.games[game], rink.games[earlier], overlaps)

@@ -37,7 +37,7 @@ pub fn displaced(rink: Rink, sessions: [Occurrence]) -> Map<Occurrence, GroupId>
     if rink.games.has(session) {
       for cleared in hold(edit trial, session, :extra) { hosts[cleared] = session.group }
       last_host = session.group
-    } else if not trial.book(session.at, session.start, session.group, :extra) {
+    } else if not trial.book(session, :extra) {
       hosts[session] = last_host else panic("the sessions fit together if there's no game")
     }
   }
@@ -104,7 +104,7 @@ pub fn hold(edit season: Season, game: Occurrence, origin: Origin) -> List<Occur
           - if kind == origin { cleared.count_of(each) } else { 0 }
     }
 
-    if not was_game and season.book(next.at, next.start, next.group, :game) {
+    if not was_game and season.book(next, :game) {
       _ = waiting.pop()
       continue
     }
@@ -113,7 +113,7 @@ pub fn hold(edit season: Season, game: Occurrence, origin: Origin) -> List<Occur
     // a session before it has gone.
     last = last_to_end(season, game.at) else panic("the file's games fit by themselves")
     was_game = season.rink.games.has(last)
-    if not season.release(last.at, last.start, last.group, if was_game { :game } else { origin }) {
+    if not season.release(last, if was_game { :game } else { origin }) {
       panic("a day's last session can leave")
     }
 

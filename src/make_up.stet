@@ -361,7 +361,7 @@ fn Search.book(edit self, session: Occurrence, purpose: Purpose) -> Bool {
       position = @plan.cancellations.find_last_where(canceled => canceled.session == session)
       @plan.reinstate(position else panic("it was handed over"))
     }
-    :replacing(lost) => @plan.add_replacement(lost, session.at, session.start)
+    :replacing(lost) => @plan.add_replacement(lost, session)
     :extra => @plan.add_extra(session)
   }
 }
@@ -381,9 +381,7 @@ fn Search.withdraw_cancellations(edit self) -> Bool {
     // If that time made up for another cancellation, this one's replacement does so instead.
     if @plan.find_replaced_by(session) is some(other) {
       insist(@plan.count_as_extra(other))
-      if replacement is some(spare) {
-        insist(@plan.count_as_replacement(other, spare.at, spare.start))
-      }
+      if replacement is some(spare) { insist(@plan.count_as_replacement(other, spare)) }
     }
 
     insist(@plan.count_as_weekly(position))
@@ -407,7 +405,7 @@ fn Search.move_back(edit self, rink: Rink) -> Bool {
       @tally_lost(rink, moved)
       @tally_gained(rink, session)
     } else {
-      insist(@plan.add_replacement(position, moved.at, moved.start))
+      insist(@plan.add_replacement(position, moved))
     }
   }
 
@@ -429,7 +427,7 @@ fn Search.bring_nearer(edit self, rink: Rink) -> Bool {
     offer = @best_offer(request, wanted, first_reach, may_displace: false) else continue
     if is_behind_a_hand_over(@plan, far, origin) { continue }
     if not @plan.remove_replacement(position) { continue }
-    insist(@plan.add_replacement(position, offer.session.at, offer.session.start))
+    insist(@plan.add_replacement(position, offer.session))
     @tally_lost(rink, far)
     @tally_gained(rink, offer.session)
     has_moved = true

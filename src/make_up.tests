@@ -352,7 +352,7 @@ test "a distant replacement stays on the ice that was given up for it" {
   ])
   var made = plan_before_making_up(rink, ample_effort)
   expect made.hand_over(Occurrence { at: 21, start: 1080, group: 0 }, to: 1)
-  expect made.add_replacement(0, at: 21, start: 1080)
+  expect made.add_replacement(0, Occurrence { at: 21, start: 1080, group: 1 })
   expect made.add_extra(Occurrence { at: 21, start: 1140, group: 2 })
   expect complete(rink, made).cancellations[0].replacement?.at == 21
 }

@@ -190,7 +190,7 @@ pub fn book_game(edit season: Season, game: Occurrence, origin: Origin) -> List<
         }
     }
 
-    if not season.book(session.at, session.start, session.group, origin) {
+    if not season.book(session, origin) {
       canceled.push(Cancellation { session, cause: :game_for(game.group) })
     }
   }
@@ -292,7 +292,7 @@ fn book_entitled(
 
     if left_out.has(session) {
       canceled.push(Cancellation { session, cause: :beyond_entitlement })
-    } else if not season.book(session.at, session.start, session.group, :weekly) {
+    } else if not season.book(session, :weekly) {
       // It fitted only after a session that has just been left out.
       canceled.push(Cancellation { session, cause: :no_time_to_resurface })
     }
@@ -336,7 +336,7 @@ pub fn around(weeks: Weeks, take season: Season, known: [Cancellation]) -> Plan 
   var plan = Plan { weeks, season, cancellations }
   for position, session in missing {
     moved = known[position_in(positions, session)].replacement else continue
-    _ = plan.count_as_replacement(position, moved.at, moved.start)
+    _ = plan.count_as_replacement(position, moved)
   }
 
   plan
@@ -405,21 +405,23 @@ fn current_cause(rink: Rink, session: Occurrence, cause: Cause) -> Cause {
 
 // This and the methods below return false if the season refuses the change. A `position` is one in
 // `cancellations`.
-pub fn Plan.add_extra(edit self, session: Occurrence) -> Bool {
-  @season.book(session.at, session.start, session.group, :extra)
-}
+pub fn Plan.add_extra(edit self, session: Occurrence) -> Bool { @season.book(session, :extra) }
 
 pub fn Plan.remove_extra(edit self, session: Occurrence) -> Bool {
-  @season.release(session.at, session.start, session.group, :extra)
+  @season.release(session, :extra)
 }
 
-pub fn Plan.add_replacement(edit self, position: Size, at: DayIndex, start: Minute) -> Bool {
-  require position < @cancellations.size, @cancellations[position].replacement is none
+// The origin of a session that makes up for this cancellation.
+fn Plan.replacing(self, position: Size) -> Origin {
+  :replacing(@season.rink.first_date + @cancellations[position].session.at)
+}
 
-  lost = @cancellations[position].session
-  origin = Origin.replacing(@season.rink.first_date + lost.at)
-  if not @season.book(at, start, lost.group, origin) { return false }
-  @cancellations[position].replacement = Occurrence { at, start, group: lost.group }
+pub fn Plan.add_replacement(edit self, position: Size, session: Occurrence) -> Bool {
+  require position < @cancellations.size, @cancellations[position].replacement is none
+  require @cancellations[position].session.group == session.group
+
+  if not @season.book(session, @replacing(position)) { return false }
+  @cancellations[position].replacement = session
   true
 }
 
@@ -427,15 +429,14 @@ pub fn Plan.remove_replacement(edit self, position: Size) -> Bool {
   require position < @cancellations.size
 
   moved = @cancellations[position].replacement else return false
-  origin = Origin.replacing(@season.rink.first_date + @cancellations[position].session.at)
-  if not @season.release(moved.at, moved.start, moved.group, origin) { return false }
+  if not @season.release(moved, @replacing(position)) { return false }
   @cancellations[position].replacement = none
   true
 }
 
 // The cancellation goes last in the list.
 pub fn Plan.hand_over(edit self, session: Occurrence, to: GroupId) -> Bool {
-  if not @season.release(session.at, session.start, session.group, :weekly) { return false }
+  if not @season.release(session, :weekly) { return false }
   @cancellations.push(Cancellation { session, cause: :given_to(to) })
   true
 }
@@ -451,7 +452,7 @@ pub fn Plan.reinstate(edit self, position: Size) -> Bool {
   require position < @cancellations.size, @cancellations[position].replacement is none
 
   session = @cancellations[position].session
-  if not @season.book(session.at, session.start, session.group, :weekly) { return false }
+  if not @season.book(session, :weekly) { return false }
   _ = @cancellations.remove(position)
   true
 }
@@ -462,20 +463,17 @@ pub fn Plan.count_as_extra(edit self, position: Size) -> Bool {
   require position < @cancellations.size
 
   moved = @cancellations[position].replacement else return false
-  origin = Origin.replacing(@season.rink.first_date + @cancellations[position].session.at)
-  if not @season.change_origin(moved, origin, :extra) { return false }
+  if not @season.change_origin(moved, @replacing(position), :extra) { return false }
   @cancellations[position].replacement = none
   true
 }
 
-pub fn Plan.count_as_replacement(edit self, position: Size, at: DayIndex, start: Minute) -> Bool {
+pub fn Plan.count_as_replacement(edit self, position: Size, session: Occurrence) -> Bool {
   require position < @cancellations.size, @cancellations[position].replacement is none
+  require @cancellations[position].session.group == session.group
 
-  lost = @cancellations[position].session
-  extra = Occurrence { at, start, group: lost.group }
-  origin = Origin.replacing(@season.rink.first_date + lost.at)
-  if not @season.change_origin(extra, :extra, origin) { return false }
-  @cancellations[position].replacement = extra
+  if not @season.change_origin(session, :extra, @replacing(position)) { return false }
+  @cancellations[position].replacement = session
   true
 }
 

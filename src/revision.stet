@@ -139,7 +139,7 @@ fn keep_sessions(
     // A session before `from` has been skated, so it can't be given up for a later game.
     reserved = if session.at < from { 0 } else { games_left[id] }
     is_owed = kept.account(id).shortfall / rink.groups[id].session > reserved
-    if is_owed and kept.book(session.at, session.start, id, :extra) { continue }
+    if is_owed and kept.book(session, :extra) { continue }
     cause = why_lost(kept, session)
     if cause is :beyond_entitlement and session.at < from { fail AlreadyOver { group: id } }
     lost.push(Cancellation { session, cause })

@@ -150,59 +150,57 @@ pub fn Season.is_owed_a_session(self, id: GroupId) -> Bool {
 }
 
 // Returns false if the session would break a rule, or take the group past its entitlement.
-pub fn Season.book(edit self, at: DayIndex, start: Minute, id: GroupId, origin: Origin) -> Bool {
-  require at < @days.size, id < @rink.groups.size
+pub fn Season.book(edit self, held: Occurrence, origin: Origin) -> Bool {
+  require held.at < @days.size, held.group < @rink.groups.size
   claim result or identical(self, old self)
   claim identical(@rink, old @rink)
   claim every other: Occurrence, kind: Origin {
     @times_booked(other, kind)
-      == (old self).times_booked(other, kind)
-        + Int(result and other == Occurrence { at, start, group: id } and kind == origin)
+      == (old self).times_booked(other, kind) + Int(result and other == held and kind == origin)
   }
 
   claim every other: Occurrence {
-    @count_of(other)
-      == (old self).count_of(other) + Int(result and other == Occurrence { at, start, group: id })
+    @count_of(other) == (old self).count_of(other) + Int(result and other == held)
   }
 
   claim every each: Int {
     @minutes_of(each)
-      == (old self).minutes_of(each) + if result { minutes_in(@rink, id, each) } else { 0 }
+      == (old self).minutes_of(each) + if result { minutes_in(@rink, held.group, each) } else { 0 }
   }
 
-  if not @is_owed_a_session(id) { return false }
-  session = Session(@rink, id, origin)
+  Occurrence { at, start, group } = held
+  if not @is_owed_a_session(group) { return false }
+  session = Session(@rink, group, origin)
   @days[at] =
     layout.with_session(@rink, day_at(@rink, at), @days[at], start, session) else return false
-  @allotted[id] += session.minutes
+  @allotted[group] += session.minutes
   true
 }
 
 // Returns false if there's no such session, or the day would break a rule without it.
-pub fn Season.release(edit self, at: DayIndex, start: Minute, id: GroupId, origin: Origin) -> Bool {
-  require at < @days.size, id < @rink.groups.size
+pub fn Season.release(edit self, held: Occurrence, origin: Origin) -> Bool {
+  require held.at < @days.size, held.group < @rink.groups.size
   claim result or identical(self, old self)
   claim identical(@rink, old @rink)
   claim every other: Occurrence, kind: Origin {
     @times_booked(other, kind)
-      == (old self).times_booked(other, kind)
-        - Int(result and other == Occurrence { at, start, group: id } and kind == origin)
+      == (old self).times_booked(other, kind) - Int(result and other == held and kind == origin)
   }
 
   claim every other: Occurrence {
-    @count_of(other)
-      == (old self).count_of(other) - Int(result and other == Occurrence { at, start, group: id })
+    @count_of(other) == (old self).count_of(other) - Int(result and other == held)
   }
 
   claim every each: Int {
     @minutes_of(each)
-      == (old self).minutes_of(each) - if result { minutes_in(@rink, id, each) } else { 0 }
+      == (old self).minutes_of(each) - if result { minutes_in(@rink, held.group, each) } else { 0 }
   }
 
-  session = Session(@rink, id, origin)
+  Occurrence { at, start, group } = held
+  session = Session(@rink, group, origin)
   @days[at] =
     layout.without_session(@rink, day_at(@rink, at), @days[at], start, session) else return false
-  @allotted[id] -= session.minutes
+  @allotted[group] -= session.minutes
   true
 }
 
