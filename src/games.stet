@@ -2,7 +2,6 @@
 // sessions, since a very short one may be all that lets a game follow the one before.
 import ./day { Origin, Session }
 import ./hours { minutes_per_day }
-import ./layout
 import ./rink { GroupId, Rink }
 import ./season { DayIndex, Occurrence, Season, day_at, sessions_in }
 
@@ -32,7 +31,7 @@ pub fn displaced(rink: Rink, sessions: [Occurrence]) -> Map<Occurrence, GroupId>
   var last_host: GroupId? = none
   for session in with_games(
     rink,
-    sessions.filter(each => dates.has(each.at) and fits_alone(rink, each)),
+    sessions.filter(each => dates.has(each.at) and each.fits_among(rink, [])),
   ) {
     if rink.games.has(session) {
       for cleared in hold(edit trial, session, :extra) { hosts[cleared] = session.group }
@@ -57,9 +56,7 @@ pub fn spare_what_fits(
   (rink, count) = (season.rink, hosts.size)
   var days = copy season.days
   for session in sessions.filter(each => hosts.has(each)) {
-    Occurrence { at, start, group } = session
-    added = Session(rink, group, :extra)
-    days[at] = layout.with_session(rink, day_at(rink, at), days[at], start, added) else continue
+    days[session.at] = session.added_to(rink, days[session.at]) else continue
     _ = hosts.swap_remove(session)
   }
 
@@ -70,11 +67,6 @@ fn with_ample_entitlements(take rink: Rink) -> Rink {
   whole_season = rink.day_count() * minutes_per_day
   for edit group in rink.groups { group.entitlement = whole_season }
   rink
-}
-
-fn fits_alone(rink: Rink, session: Occurrence) -> Bool {
-  added = Session(rink, session.group, :extra)
-  layout.with_session(rink, day_at(rink, session.at), [], session.start, added) is not none
 }
 
 // Books a game, after clearing its date's other sessions from the last until it fits. Returns the

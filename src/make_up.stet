@@ -5,7 +5,6 @@ part trades
 import ./day { Origin, Session, Slot }
 import ./fairness { Tally, group_score, tally_of }
 import ./games { without_games }
-import ./layout
 import ./placement { Placement, Request }
 import ./plan { Cancellation, Plan }
 import ./rink { Group, GroupId, Rink }
@@ -252,7 +251,6 @@ fn offer_in_place_of(season: Season, run: [Occurrence], request: Request, cost: 
   rink = season.rink
   first = run[0]
   too_late = out_of_reach(rink, first, request.session.group)
-  day = day_at(rink, first.at)
   var rest = copy season.days[first.at], displaced = List<Occurrence>()
   for last, held in run {
     if held.start >= too_late or not can_spare(season, run[..last + 1], request.session.group) {
@@ -262,8 +260,7 @@ fn offer_in_place_of(season: Season, run: [Occurrence], request: Request, cost: 
     // A very short session that keeps two others apart may be able to leave once the later one has.
     for leaving in reverse run[..last + 1] {
       if displaced.has(leaving) { continue }
-      session = Session(rink, leaving.group, season.origin_of(leaving) else panic("it's booked"))
-      rest = layout.without_session(rink, day, rest, leaving.start, session) else continue
+      rest = leaving.removed_from(season, rest) else continue
       displaced.push(leaving)
     }
 
@@ -425,7 +422,7 @@ fn Search.bring_nearer(edit self, rink: Rink) -> Bool {
     origin = Origin.replacing(rink.first_date + wanted)
     request = @request(rink, group, origin)
     offer = @best_offer(request, wanted, first_reach, may_displace: false) else continue
-    if is_behind_a_hand_over(@plan, far, origin) { continue }
+    if is_behind_a_hand_over(@plan, far) { continue }
     if not @plan.remove_replacement(position) { continue }
     insist(@plan.add_replacement(position, offer.session))
     @tally_lost(rink, far)
@@ -437,22 +434,14 @@ fn Search.bring_nearer(edit self, rink: Rink) -> Bool {
 }
 
 // Returns whether a session would have been given up for nothing, if this one left its date.
-fn is_behind_a_hand_over(plan: Plan, leaving: Occurrence, origin: Origin) -> Bool {
-  Occurrence { at, start, group } = leaving
-  rink = plan.season.rink
-  day = day_at(rink, at)
-  left = Session(rink, group, origin)
-  rest = layout.without_session(rink, day, plan.season.days[at], start, left) else return false
-  for canceled in plan.cancellations {
-    given = canceled.session
-    if given.at == at and canceled.cause is :given_to(taker) {
-      session = Session(rink, given.group, :weekly)
-      would_fit = layout.with_session(rink, day, rest, given.start, session) is not none
-      if taker == group or would_fit { return true }
-    }
-  }
-
-  false
+fn is_behind_a_hand_over(plan: Plan, leaving: Occurrence) -> Bool {
+  season = plan.season
+  rest = leaving.removed_from(season, season.days[leaving.at]) else return false
+  plan.cancellations.any(
+    canceled => canceled.session.at == leaving.at
+      and canceled.cause is :given_to(taker)
+      and (taker == leaving.group or canceled.session.fits_among(season.rink, rest))
+  )
 }
 
 fn Search.tally_gained(edit self, rink: Rink, session: Occurrence) {

@@ -1,7 +1,5 @@
 // Fits a published season to the file as it is now, and changes no more than it has to.
-import ./day { Session }
 import ./games
-import ./layout
 import ./make_up
 import ./plan { Cancellation, Cause, Plan }
 import ./report_file { Published }
@@ -155,10 +153,7 @@ spec fn is_kept_from(kept: Season, sessions: [Occurrence]) -> Bool {
 }
 
 fn why_lost(kept: Season, session: Occurrence) -> Cause {
-  Occurrence { at, start, group } = session
-  rink = kept.rink
-  if plan.closure_touching(rink, session) is some(closed) { return closed }
-  added = Session(rink, group, :extra)
-  fits = layout.with_session(rink, day_at(rink, at), kept.days[at], start, added) is not none
+  if plan.closure_touching(kept.rink, session) is some(closed) { return closed }
+  fits = session.fits_among(kept.rink, kept.days[session.at])
   if fits { :beyond_entitlement } else { :no_time_to_resurface }
 }

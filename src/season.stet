@@ -54,6 +54,24 @@ pub fn sessions_in(at: DayIndex, slots: [Slot]) -> List<Occurrence> {
   }))
 }
 
+// Returns its date's slots with this session among them as an extra one, or none if that would
+// break a rule of the ice. Its group's entitlement doesn't count here.
+pub fn Occurrence.added_to(self, rink: Rink, slots: [Slot]) -> List<Slot>? {
+  layout.with_session(rink, day_at(rink, @at), slots, @start, Session(rink, @group, :extra))
+}
+
+pub fn Occurrence.fits_among(self, rink: Rink, slots: [Slot]) -> Bool {
+  @added_to(rink, slots) is not none
+}
+
+// Returns its date's slots without this session, which the season has booked, or none if that would
+// break a rule of the ice.
+pub fn Occurrence.removed_from(self, season: Season, slots: [Slot]) -> List<Slot>? {
+  rink = season.rink
+  session = Session(rink, @group, season.origin_of(self) else panic("it's booked"))
+  layout.without_session(rink, day_at(rink, @at), slots, @start, session)
+}
+
 pub fn Season.new(rink: Rink) -> Season {
   Season {
     rink,

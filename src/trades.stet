@@ -247,7 +247,7 @@ fn Search.other_time(
     (day, slots) = (day_at(rink, at), trade.slots_on(@plan.season, at))
     found = if place is some(left) {
       if at != left.at { continue }
-      changed = try layout.with_session(rink, day, slots, left.start, request.session)
+      changed = try Occurrence { ..left, group: held.group }.added_to(rink, slots)
       Placement { start: left.start, slots: changed, gain: 0.0 }
     } else {
       cost = distance_cost * F64(request.session.minutes * (at - wanted).abs())
@@ -327,8 +327,7 @@ fn Trade.slots_on(self, season: Season, at: DayIndex) -> [Slot] {
 // Returns false for a date that the trade leaves alone.
 fn Trade.has_room_for(self, rink: Rink, added: Occurrence) -> Bool {
   slots = @days.get(added.at) else return false
-  session = Session(rink, added.group, :weekly)
-  layout.with_session(rink, day_at(rink, added.at), slots, added.start, session) is not none
+  added.fits_among(rink, slots)
 }
 
 fn Trade.request(self, rink: Rink, id: GroupId) -> Request {
@@ -341,13 +340,9 @@ fn Trade.request(self, rink: Rink, id: GroupId) -> Request {
 
 // Takes a session off its date. Returns false if the day would break a rule without it.
 fn Trade.lift(edit self, season: Season, held: Occurrence) -> Bool {
-  rink = season.rink
-  session = Session(rink, held.group, season.origin_of(held) else panic("it's booked"))
-  slots = @slots_on(season, held.at)
-  rest = layout.without_session(rink, day_at(rink, held.at), slots, held.start, session)
-    else return false
+  rest = held.removed_from(season, @slots_on(season, held.at)) else return false
   @days[held.at] = rest
-  @tallies[held.group] = @tallies[held.group].minus(tally_of(rink, held))
+  @tallies[held.group] = @tallies[held.group].minus(tally_of(season.rink, held))
   true
 }
 
