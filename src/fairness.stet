@@ -67,7 +67,15 @@ pub fn tally_of(rink: Rink, session: Occurrence) -> Tally {
   Tally {}.plus_session(rink, rink.groups[group], day_at(rink, at).weekday, start)
 }
 
-// Adds a day's sessions to `tallies`, which has one for each group.
+// Here and below, `tallies` has one for each group.
+pub fn add_session(edit tallies: [Tally], rink: Rink, session: Occurrence) {
+  tallies[session.group] = tallies[session.group].plus(tally_of(rink, session), 1)
+}
+
+pub fn subtract_session(edit tallies: [Tally], rink: Rink, session: Occurrence) {
+  tallies[session.group] = tallies[session.group].minus(tally_of(rink, session))
+}
+
 pub fn add_day(edit tallies: [Tally], rink: Rink, weekday: Weekday, slots: [Slot]) {
   for slot in slots {
     for session in slot.sessions {

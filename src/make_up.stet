@@ -3,7 +3,7 @@
 part trades
 
 import ./day { Origin, Session, Slot }
-import ./fairness { Tally, group_score, tally_of }
+import ./fairness { Tally, add_session, group_score, subtract_session, tally_of }
 import ./games { without_games }
 import ./placement { Placement, Request }
 import ./plan { Cancellation, Plan }
@@ -71,7 +71,7 @@ fn Search.reinstate_unreplaced(edit self, rink: Rink) -> Bool {
   while position < @plan.cancellations.size {
     Cancellation { session, replacement, .. } = @plan.cancellations[position]
     if replacement is none and session.at >= @from and @plan.reinstate(position) {
-      @tally_gained(rink, session)
+      add_session(edit @tallies, rink, session)
     } else {
       position += 1
     }
@@ -129,14 +129,10 @@ fn awaits_replacement(canceled: Cancellation, id: GroupId) -> Bool {
     and canceled.cause is not :beyond_entitlement
 }
 
-// Returns the date on which the group would like its next session, and what that session is for.
-fn Search.next_need(self, rink: Rink, id: GroupId) -> (DayIndex, Origin) {
-  if @first_unreplaced(id) is some(position) {
-    at = @plan.cancellations[position].session.at
-    return (at, :replacing(rink.first_date + at))
-  }
-
-  (@spread_date(rink, @tallies[id].minutes / rink.groups[id].session), :extra)
+// Returns the date on which the group would like its next session.
+fn Search.wanted_date(self, rink: Rink, id: GroupId) -> DayIndex {
+  if @first_unreplaced(id) is some(position) { return @plan.cancellations[position].session.at }
+  @spread_date(rink, @tallies[id].minutes / rink.groups[id].session)
 }
 
 // Multiples of the golden ratio stay evenly spread, however many turns there come to be.
@@ -144,16 +140,8 @@ fn Search.spread_date(self, rink: Rink, turn: Int) -> DayIndex {
   @from + turn * 618_034 % 1_000_000 * (rink.day_count() - @from) / 1_000_000
 }
 
-fn Search.request(self, rink: Rink, id: GroupId, origin: Origin) -> Request {
-  Request {
-    session: Session(rink, id, origin),
-    tally: @tallies[id],
-    target: rink.groups[id].entitlement,
-  }
-}
-
 fn Search.has_free_ice(self, rink: Rink, id: GroupId) -> Bool {
-  request = @request(rink, id, :extra)
+  request = Request.for_extra(rink, id, @tallies[id])
   for at, slots in @plan.season.days {
     if offer_among(rink, at, slots, request, cost: 0.0) is not none { return true }
   }
@@ -165,8 +153,8 @@ fn Search.nearest_offer(self, rink: Rink, id: GroupId, may_displace: Bool) -> Of
   claim if result is some(found) { may_displace or found.displaced.is_empty() }
   claim if result is some(found) { may_displace or found.session.at >= @from }
 
-  (wanted, origin) = @next_need(rink, id)
-  request = @request(rink, id, origin)
+  wanted = @wanted_date(rink, id)
+  request = Request.for_extra(rink, id, @tallies[id])
   var reach = first_reach
   loop {
     offer = @best_offer(request, wanted, reach, may_displace)
@@ -317,11 +305,11 @@ fn Search.accept(edit self, rink: Rink, offer: Offer) {
 
   need: Purpose = if @first_unreplaced(taker) is some(lost) { :replacing(lost) } else { :extra }
   insist(@book(offer.session, need))
-  @tally_gained(rink, offer.session)
+  add_session(edit @tallies, rink, offer.session)
 
   // An offer clears a whole run of sessions, and some of them may not have been in the way.
   for (held, purpose) in cleared.sorted_by(((each, _)) => each.start) {
-    if not @book(held, purpose) { @tally_lost(rink, held) }
+    if not @book(held, purpose) { subtract_session(edit @tallies, rink, held) }
   }
 }
 
@@ -399,8 +387,8 @@ fn Search.move_back(edit self, rink: Rink) -> Bool {
     if @plan.takers_on(moved.at).has(moved.group) { continue }
     if not @plan.remove_replacement(position) { continue }
     if @plan.reinstate(position) {
-      @tally_lost(rink, moved)
-      @tally_gained(rink, session)
+      subtract_session(edit @tallies, rink, moved)
+      add_session(edit @tallies, rink, session)
     } else {
       insist(@plan.add_replacement(position, moved))
     }
@@ -419,14 +407,13 @@ fn Search.bring_nearer(edit self, rink: Rink) -> Bool {
     Occurrence { at: wanted, group, .. } = @plan.cancellations[position].session
     far = @plan.cancellations[position].replacement else continue
     if (far.at - wanted).abs() <= first_reach { continue }
-    origin = Origin.replacing(rink.first_date + wanted)
-    request = @request(rink, group, origin)
+    request = Request.for_extra(rink, group, @tallies[group])
     offer = @best_offer(request, wanted, first_reach, may_displace: false) else continue
     if is_behind_a_hand_over(@plan, far) { continue }
     if not @plan.remove_replacement(position) { continue }
     insist(@plan.add_replacement(position, offer.session))
-    @tally_lost(rink, far)
-    @tally_gained(rink, offer.session)
+    subtract_session(edit @tallies, rink, far)
+    add_session(edit @tallies, rink, offer.session)
     has_moved = true
   }
 
@@ -442,14 +429,4 @@ fn is_behind_a_hand_over(plan: Plan, leaving: Occurrence) -> Bool {
       and canceled.cause is :given_to(taker)
       and (taker == leaving.group or canceled.session.fits_among(season.rink, rest))
   )
-}
-
-fn Search.tally_gained(edit self, rink: Rink, session: Occurrence) {
-  Occurrence { at, start, group } = session
-  @tallies[group] =
-    @tallies[group].plus_session(rink, rink.groups[group], day_at(rink, at).weekday, start)
-}
-
-fn Search.tally_lost(edit self, rink: Rink, session: Occurrence) {
-  @tallies[session.group] = @tallies[session.group].minus(tally_of(rink, session))
 }

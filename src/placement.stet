@@ -4,13 +4,19 @@ import ./fairness { Tally, day_score, group_score }
 import ./hours { Hours, Minute }
 import ./ice_rules { keeps_rules, may_share, may_skate }
 import ./layout
-import ./rink { Group, Rink }
+import ./rink { Group, GroupId, Rink }
 
 // `slots` is the day with the session in it, and `gain` is how many points that adds.
 pub data Placement { start: Minute, slots: List<Slot>, gain: F64 }
 
 // A session that a group wants, with what the group has so far and the minutes it's meant to have.
 pub data Request { session: Session, tally: Tally, target: Int }
+
+// A request for one more session toward the group's entitlement for the season. What the session is
+// for makes no difference to where it fits, so this serves for a replacement too.
+pub fn Request.for_extra(rink: Rink, id: GroupId, tally: Tally) -> Request {
+  Request { session: Session(rink, id, :extra), tally, target: rink.groups[id].entitlement }
+}
 
 // `bias` gives the caller's own points for a start.
 pub fn best(

@@ -147,12 +147,7 @@ fn Rotation.new(rink: Rink, take search: Search) -> Rotation {
 
     // Time that the weeks don't cover will be in extra sessions, on the best ice that's left.
     extras = max(group.entitlement - holdings[id].total.minutes, 0) / group.session
-    request = Request {
-      session: Session(rink, id, :extra),
-      tally: weekly[id],
-      target: group.entitlement,
-    }
-
+    request = Request.for_extra(rink, id, weekly[id])
     (weekday, found) = search.best_place(rink, copy search.weekdays, request, 0.0) else continue
     extra = Spot { weekday, start: found.start, group: id }.tally(rink)
     holdings[id].total = holdings[id].total.plus(extra, extras)

@@ -216,7 +216,7 @@ fn Search.better_time(
   at: DayIndex,
   due: Due,
 ) -> Placement? {
-  (day, request) = (day_at(rink, at), trade.request(rink, id))
+  (day, request) = (day_at(rink, at), Request.for_extra(rink, id, trade.tallies[id]))
   found = try placement.best(rink, day, trade.slots_on(@plan.season, at), request, start => {
     tally = request.tally.plus_session(rink, rink.groups[id], day.weekday, start)
     progress_value * F64(due.progress(@tallies[id], tally))
@@ -241,7 +241,7 @@ fn Search.other_time(
     held.at
   }
 
-  request = trade.request(rink, held.group)
+  request = Request.for_extra(rink, held.group, trade.tallies[held.group])
   var options = List<(DayIndex, Placement)>()
   for at in max(wanted - first_reach, 0)..min(wanted + first_reach + 1, rink.day_count()) {
     (day, slots) = (day_at(rink, at), trade.slots_on(@plan.season, at))
@@ -330,29 +330,20 @@ fn Trade.has_room_for(self, rink: Rink, added: Occurrence) -> Bool {
   added.fits_among(rink, slots)
 }
 
-fn Trade.request(self, rink: Rink, id: GroupId) -> Request {
-  Request {
-    session: Session(rink, id, :extra),
-    tally: @tallies[id],
-    target: rink.groups[id].entitlement,
-  }
-}
-
 // Takes a session off its date. Returns false if the day would break a rule without it.
 fn Trade.lift(edit self, season: Season, held: Occurrence) -> Bool {
   rest = held.removed_from(season, @slots_on(season, held.at)) else return false
   @days[held.at] = rest
-  @tallies[held.group] = @tallies[held.group].minus(tally_of(season.rink, held))
+  subtract_session(edit @tallies, season.rink, held)
   true
 }
 
 // Puts a session that has been lifted at its new time.
 fn Trade.land(edit self, rink: Rink, from: Occurrence, at: DayIndex, found: Placement) {
-  id = from.group
-  @moves.push(Move { from, to: Occurrence { at, start: found.start, group: id } })
+  to = Occurrence { at, start: found.start, group: from.group }
+  @moves.push(Move { from, to })
   @days[at] = found.slots
-  @tallies[id] =
-    @tallies[id].plus_session(rink, rink.groups[id], day_at(rink, at).weekday, found.start)
+  add_session(edit @tallies, rink, to)
 }
 
 spec fn minutes_moved(rink: Rink, moves: [Move], id: Int) -> Int {
@@ -379,7 +370,7 @@ fn Search.accept_trade(edit self, rink: Rink, moves: [Move]) {
     purpose = @purpose_of(move.from)
     insist(@clear(move.from, purpose, leaving.group))
     needs.push(if purpose is :weekly { :replacing(@plan.cancellations.size - 1) } else { purpose })
-    @tally_lost(rink, move.from)
+    subtract_session(edit @tallies, rink, move.from)
   }
 
   for i, move in moves {
@@ -391,7 +382,7 @@ fn Search.accept_trade(edit self, rink: Rink, moves: [Move]) {
     }
 
     insist(@book(move.to, needs[i]))
-    @tally_gained(rink, move.to)
+    add_session(edit @tallies, rink, move.to)
 
     // A giver that goes back to a date beyond its entitlement has only left out another instead.
     was_left_out =
