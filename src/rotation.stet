@@ -13,9 +13,6 @@ const small_week = 30
 // minutes.
 const most_pair_work = 200_000
 
-// A session of a term's week.
-type Spot { weekday: Weekday, start: Minute, group: GroupId }
-
 // What a group has in a term or a season. `worst` is its week's worst session, once for each day,
 // so that no weekday gains by coming once more. `ice` counts its weekly minutes in the same way.
 type Holding { total: Tally = Tally {}, worst: Tally = Tally {}, ice: Int = 0 }
@@ -38,7 +35,7 @@ type Term {
 // prefers.
 type Rotation {
   rink: Rink,
-  search: Search,
+  search: Draft,
   terms: List<Term>,
   holdings: List<Holding>,
   stakes: List<Stake>,
@@ -55,7 +52,7 @@ type Rotation {
 // so does `preferred`, the minutes of preferred hours that they gain.
 type Exchange { taker: Spot, giver: Spot, gain: F64, preferred: Int }
 
-fn rotate(rink: Rink, take search: Search, effort: Size) -> Weeks {
+fn rotate(rink: Rink, take search: Draft, effort: Size) -> Weeks {
   proved require is_legal_week(rink, search.days)
   claim identical(result.rink, rink)
 
@@ -110,24 +107,7 @@ fn Holding.plus(self, other: Holding, times: Int) -> Holding {
   }
 }
 
-fn spots_in(days: Week) -> List<Spot> {
-  var spots = List<Spot>()
-  for weekday, slots in days {
-    for slot in slots {
-      for session in slot.sessions {
-        spots.push(Spot { weekday, start: slot.start, group: session.group })
-      }
-    }
-  }
-
-  spots
-}
-
-fn Spot.tally(self, rink: Rink) -> Tally {
-  Tally {}.plus_session(rink, rink.groups[@group], @weekday, @start)
-}
-
-fn Rotation.new(rink: Rink, take search: Search) -> Rotation {
+fn Rotation.new(rink: Rink, take search: Draft) -> Rotation {
   proved require is_legal_week(rink, search.days)
   claim identical(result.rink, rink)
 
@@ -517,40 +497,4 @@ fn Rotation.try_returning(
   }
 
   @keep_if_as_fair(at)
-}
-
-fn Search.add(edit self, rink: Rink, spot: Spot) -> Bool {
-  claim if is_legal_week(rink, old @days) { is_legal_week(rink, @days) }
-
-  session = Session(rink, spot.group, :weekly)
-  day = Day.weekly(spot.weekday)
-  @days[spot.weekday] =
-    layout.with_session(rink, day, @days[spot.weekday], spot.start, session) else return false
-  true
-}
-
-// Returns false if the day would break a rule without the session.
-fn Search.remove(edit self, rink: Rink, spot: Spot) -> Bool {
-  claim if is_legal_week(rink, old @days) { is_legal_week(rink, @days) }
-
-  session = Session(rink, spot.group, :weekly)
-  day = Day.weekly(spot.weekday)
-  @days[spot.weekday] =
-    layout.without_session(rink, day, @days[spot.weekday], spot.start, session) else return false
-  true
-}
-
-// Finds a new time for a session that has been removed. `tally` is what its group had before that.
-fn Search.place(edit self, rink: Rink, weekdays: [Weekday], spot: Spot, tally: Tally) -> Bool {
-  claim if is_legal_week(rink, old @days) { is_legal_week(rink, @days) }
-
-  request = Request {
-    session: Session(rink, spot.group, :weekly),
-    tally: tally.minus(spot.tally(rink)),
-    target: @targets[spot.group],
-  }
-
-  (weekday, found) = @best_place(rink, weekdays, request, 0.0) else return false
-  @days[weekday] = found.slots
-  true
 }

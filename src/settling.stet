@@ -27,7 +27,7 @@ fn Rotation.misplaced(self, at: Size) -> (Spot, Spot)? {
 
 // Returns the best free time on these days with more prime time or less dawn, and neither worse. A
 // session that has a day to itself doesn't go to one when its group already skates.
-fn Search.better_spot(self, rink: Rink, spot: Spot, weekdays: [Weekday]) -> Spot? {
+fn Draft.better_spot(self, rink: Rink, spot: Spot, weekdays: [Weekday]) -> Spot? {
   (stake, held) = (Stake(rink, spot.group), spot.tally(rink))
   if not stake.is_better(Tally { prime: held.minutes }, held) { return none }
   session = Session(rink, spot.group, :weekly)

@@ -1,6 +1,6 @@
 // Builds the repeating week. Each round of the search takes some sessions off two days and puts
 // them back where they do most good. Early rounds may keep a worse week, to get out of dead ends.
-part rotation, settling
+part draft, rotation, settling
 
 import random
 import ./day { Day, Session, Slot }
@@ -51,18 +51,11 @@ pub fn Weeks.has_place_for(self, id: GroupId) -> Bool {
   @by_term.any(days => days.any(slots => slots.any(slot => slot.has(id))))
 }
 
-type Search {
-  days: Week,
-  weekdays: List<Weekday>,  // A very short season doesn't have all seven.
-  targets: List<Int>,       // each group's minutes in a full week
-  rng: random.Rng,
-}
-
 pub fn build(rink: Rink, effort: Size) -> Weeks {
   claim identical(result.rink, rink)
 
   weekdays = List.filled_by(min(rink.day_count(), 7), at => Day.on(rink.first_date + at).weekday)
-  var search = Search {
+  var search = Draft {
     days: List.filled(7, List<Slot>()),
     weekdays,
     targets: rink.groups.map(group => weekly_target(rink, group)),
@@ -90,13 +83,7 @@ fn weekly_target(rink: Rink, group: Group) -> Int {
   (2 * sessions * min(days, 7) + days) / (2 * days) * group.session
 }
 
-fn Search.tallies(self, rink: Rink) -> List<Tally> {
-  var tallies = List.filled(rink.groups.size, Tally {})
-  for weekday, slots in @days { fairness.add_day(edit tallies, rink, weekday, slots) }
-  tallies
-}
-
-fn Search.score(self, rink: Rink) -> F64 {
+fn Draft.score(self, rink: Rink) -> F64 {
   var total = @days.sum(slots => fairness.day_score(rink, slots))
   for id, tally in @tallies(rink) {
     total += fairness.group_score(rink, rink.groups[id], tally, @targets[id])
@@ -105,7 +92,7 @@ fn Search.score(self, rink: Rink) -> F64 {
   total
 }
 
-fn Search.try_change(edit self, rink: Rink, tolerance: F64) {
+fn Draft.try_change(edit self, rink: Rink, tolerance: F64) {
   claim if is_legal_week(rink, old @days) { is_legal_week(rink, @days) }
 
   chosen = @rng.sample(@weekdays, min(@weekdays.size, 2))
@@ -119,66 +106,4 @@ fn Search.try_change(edit self, rink: Rink, tolerance: F64) {
   if @score(rink) < before - tolerance * @rng.float() {
     for (weekday, slots) in take saved { @days[weekday] = slots }
   }
-}
-
-// Empties a run of slots, which is usually short.
-fn Search.remove_some(edit self, rink: Rink, weekday: Weekday) {
-  claim if is_legal_week(rink, old @days) { is_legal_week(rink, @days) }
-
-  day = Day.weekly(weekday)
-  edit slots = @days[weekday]
-  count = @rng.between(0, if @rng.chance(0.1) { slots.size } else { min(slots.size, 3) })
-  first = @rng.between(0, slots.size - count)
-  for slot in copy slots[first..first + count] {
-    for session in slot.sessions {
-      slots = layout.without_session(rink, day, slots, slot.start, session) else continue
-    }
-  }
-}
-
-// Gives a session to each group that wants one, in a random order, until no more fit on these days.
-// `lean` is the points for each minute that a session starts later.
-fn Search.fill(edit self, rink: Rink, weekdays: [Weekday], lean: F64) {
-  claim if is_legal_week(rink, old @days) { is_legal_week(rink, @days) }
-
-  var tallies = @tallies(rink)
-  var waiting: List<GroupId> = List.filled_by(rink.groups.size, id => id)
-  while not waiting.is_empty() {
-    @rng.shuffle(edit waiting)
-    for id in replace(edit waiting, []) {
-      if tallies[id].minutes >= @targets[id] { continue }
-      group = rink.groups[id]
-      session = Session { group: id, minutes: group.session, origin: :weekly }
-      request = Request { session, tally: tallies[id], target: @targets[id] }
-      (weekday, found) = @best_place(rink, weekdays, request, lean) else continue
-      tallies[id] = tallies[id].plus_session(rink, group, weekday, found.start)
-      @days[weekday] = found.slots
-      waiting.push(id)
-    }
-  }
-}
-
-fn Search.best_place(
-  edit self,
-  rink: Rink,
-  weekdays: [Weekday],
-  request: Request,
-  lean: F64,
-) -> (Weekday, Placement)? {
-  claim if result is some((weekday, found)) { keeps_rules(rink, Day.weekly(weekday), found.slots) }
-
-  var options = List<(Weekday, Placement)>()
-  for weekday in weekdays {
-    // The random point breaks ties.
-    found = placement.best(
-      rink,
-      Day.weekly(weekday),
-      @days[weekday],
-      request,
-      start => lean * F64(start) + @rng.float(),
-    )
-    options.push((weekday, found else continue))
-  }
-
-  options.max_by(((_, found)) => found.gain)
 }
