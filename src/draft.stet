@@ -5,7 +5,6 @@ type Draft {
   days: Week,
   weekdays: List<Weekday>,  // A very short season doesn't have all seven.
   targets: List<Int>,       // each group's minutes in a full week
-  rng: random.Rng,
 }
 
 // A session of a repeating week.
@@ -56,7 +55,14 @@ fn Draft.remove(edit self, rink: Rink, spot: Spot) -> Bool {
 }
 
 // Finds a new time for a session that has been removed. `tally` is what its group had before that.
-fn Draft.place(edit self, rink: Rink, weekdays: [Weekday], spot: Spot, tally: Tally) -> Bool {
+fn Draft.place(
+  edit self,
+  rink: Rink,
+  weekdays: [Weekday],
+  spot: Spot,
+  tally: Tally,
+  edit rng: random.Rng,
+) -> Bool {
   claim if is_legal_week(rink, old @days) { is_legal_week(rink, @days) }
 
   request = Request {
@@ -65,19 +71,19 @@ fn Draft.place(edit self, rink: Rink, weekdays: [Weekday], spot: Spot, tally: Ta
     target: @targets[spot.group],
   }
 
-  (weekday, found) = @best_place(rink, weekdays, request, 0.0) else return false
+  (weekday, found) = @best_place(rink, weekdays, request, 0.0, edit rng) else return false
   @days[weekday] = found.slots
   true
 }
 
 // Empties a run of slots, which is usually short.
-fn Draft.remove_some(edit self, rink: Rink, weekday: Weekday) {
+fn Draft.remove_some(edit self, rink: Rink, weekday: Weekday, edit rng: random.Rng) {
   claim if is_legal_week(rink, old @days) { is_legal_week(rink, @days) }
 
   day = Day.weekly(weekday)
   edit slots = @days[weekday]
-  count = @rng.between(0, if @rng.chance(0.1) { slots.size } else { min(slots.size, 3) })
-  first = @rng.between(0, slots.size - count)
+  count = rng.between(0, if rng.chance(0.1) { slots.size } else { min(slots.size, 3) })
+  first = rng.between(0, slots.size - count)
   for slot in copy slots[first..first + count] {
     for session in slot.sessions {
       slots = layout.without_session(rink, day, slots, slot.start, session) else continue
@@ -87,19 +93,19 @@ fn Draft.remove_some(edit self, rink: Rink, weekday: Weekday) {
 
 // Gives a session to each group that wants one, in a random order, until no more fit on these days.
 // `lean` is the points for each minute that a session starts later.
-fn Draft.fill(edit self, rink: Rink, weekdays: [Weekday], lean: F64) {
+fn Draft.fill(edit self, rink: Rink, weekdays: [Weekday], edit rng: random.Rng, lean: F64 = 0.0) {
   claim if is_legal_week(rink, old @days) { is_legal_week(rink, @days) }
 
   var tallies = @tallies(rink)
   var waiting: List<GroupId> = List.filled_by(rink.groups.size, id => id)
   while not waiting.is_empty() {
-    @rng.shuffle(edit waiting)
+    rng.shuffle(edit waiting)
     for id in replace(edit waiting, []) {
       if tallies[id].minutes >= @targets[id] { continue }
       group = rink.groups[id]
       session = Session { group: id, minutes: group.session, origin: :weekly }
       request = Request { session, tally: tallies[id], target: @targets[id] }
-      (weekday, found) = @best_place(rink, weekdays, request, lean) else continue
+      (weekday, found) = @best_place(rink, weekdays, request, lean, edit rng) else continue
       tallies[id] = tallies[id].plus_session(rink, group, weekday, found.start)
       @days[weekday] = found.slots
       waiting.push(id)
@@ -108,11 +114,12 @@ fn Draft.fill(edit self, rink: Rink, weekdays: [Weekday], lean: F64) {
 }
 
 fn Draft.best_place(
-  edit self,
+  self,
   rink: Rink,
   weekdays: [Weekday],
   request: Request,
   lean: F64,
+  edit rng: random.Rng,
 ) -> (Weekday, Placement)? {
   claim if result is some((weekday, found)) { keeps_rules(rink, Day.weekly(weekday), found.slots) }
 
@@ -124,7 +131,7 @@ fn Draft.best_place(
       Day.weekly(weekday),
       @days[weekday],
       request,
-      start => lean * F64(start) + @rng.float(),
+      start => lean * F64(start) + rng.float(),
     )
     options.push((weekday, found else continue))
   }

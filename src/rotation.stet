@@ -30,12 +30,12 @@ type Term {
   outcomes: Map<(Spot, Spot), Outcome?> = Map(),  // of exchanges, and none if one is impossible
 }
 
-// `search` is where changes are tried, and `holdings` are for the season. `excused` has the
-// sessions that the usual week keeps from a better hour, as it may to give a group one that it
-// prefers.
+// `holdings` are for the whole season. `excused` has the sessions that the usual week keeps from a
+// better hour, as it may to give a group one that it prefers.
 type Rotation {
   rink: Rink,
-  search: Draft,
+  targets: List<Int>,  // each group's minutes in a full week
+  rng: random.Rng,
   terms: List<Term>,
   holdings: List<Holding>,
   stakes: List<Stake>,
@@ -44,7 +44,6 @@ type Rotation {
   pair_work: Int = 0,  // the sessions in each term that's been searched for a second exchange
 }
   claim @terms.size == @rink.term_count()
-  claim is_legal_week(@rink, @search.days)
   claim every term in @terms { is_legal_week(@rink, term.days) }
   claim every method { identical(@rink, old @rink) }
 
@@ -52,25 +51,24 @@ type Rotation {
 // so does `preferred`, the minutes of preferred hours that they gain.
 type Exchange { taker: Spot, giver: Spot, gain: F64, preferred: Int }
 
-fn rotate(rink: Rink, take search: Draft, effort: Size) -> Weeks {
-  proved require is_legal_week(rink, search.days)
+fn rotate(rink: Rink, usual: Draft, effort: Size, take rng: random.Rng) -> Weeks {
+  proved require is_legal_week(rink, usual.days)
   claim identical(result.rink, rink)
 
-  if rink.term_count() == 1 { return Weeks { rink, by_term: [search.days] } }
-  usual = search.days
-  var rotation = Rotation(rink, search)
+  if rink.term_count() == 1 { return Weeks { rink, by_term: [usual.days] } }
+  var rotation = Rotation(rink, usual, rng)
   while rotation.lower_goal() { rotation.exchange_all() }
 
   // Exchanges do most of the work, so this needs fewer rounds than building the week did.
-  rounds = round_count(effort, search.days.sum(slots => slots.size)) / 4
+  rounds = round_count(effort, usual.days.sum(slots => slots.size)) / 4
   for round in 0..max(rounds, effort * min(rink.term_count(), many_terms)) {
     rotation.try_change(round % rink.term_count())
   }
 
   rotation.exchange_all()
   while rotation.lower_goal() { rotation.exchange_all() }
-  rotation.put_like_terms_together(usual)
-  while rotation.undo_needless_changes(usual) {}
+  rotation.put_like_terms_together(usual.days)
+  while rotation.undo_needless_changes(usual.days) {}
   Weeks { rink, by_term: rotation.terms.map(term => term.days) }
 }
 
@@ -107,8 +105,8 @@ fn Holding.plus(self, other: Holding, times: Int) -> Holding {
   }
 }
 
-fn Rotation.new(rink: Rink, take search: Draft) -> Rotation {
-  proved require is_legal_week(rink, search.days)
+fn Rotation.new(rink: Rink, usual: Draft, take rng: random.Rng) -> Rotation {
+  proved require is_legal_week(rink, usual.days)
   claim identical(result.rink, rink)
 
   stakes = List.filled_by(rink.groups.size, id => Stake(rink, id))
@@ -116,45 +114,49 @@ fn Rotation.new(rink: Rink, take search: Draft) -> Rotation {
     (first, last) = rink.dates_of(term)
     var dates = List.filled(7, 0)
     for date in first..=last { dates[Day.on(date).weekday] += 1 }
-    Term(rink, stakes, copy search.days, dates)
+    Term(rink, stakes, copy usual.days, dates)
   })
 
   weekly = terms[0].weekly
   var holdings = List.filled(rink.groups.size, Holding {})
   for id, group in rink.groups {
     for term in terms { holdings[id] = holdings[id].plus(term.holdings[id], 1) }
-    if search.targets[id] == 0 { continue }
+    if usual.targets[id] == 0 { continue }
 
     // Time that the weeks don't cover will be in extra sessions, on the best ice that's left.
     extras = max(group.entitlement - holdings[id].total.minutes, 0) / group.session
     request = Request.for_extra(rink, id, weekly[id])
-    (weekday, found) = search.best_place(rink, copy search.weekdays, request, 0.0) else continue
+    (weekday, found) = usual.best_place(rink, usual.weekdays, request, 0.0, edit rng) else continue
     extra = Spot { weekday, start: found.start, group: id }.tally(rink)
     holdings[id].total = holdings[id].total.plus(extra, extras)
   }
 
-  excused = spots_in(search.days)
-    .filter(spot => search.better_spot(rink, spot, search.weekdays) is not none)
-  Rotation { rink, search, terms, holdings, stakes, excused: Set.of(excused) }
+  excused =
+    spots_in(usual.days).filter(spot => usual.better_spot(rink, spot, usual.weekdays) is not none)
+  Rotation { rink, targets: usual.targets, rng, terms, holdings, stakes, excused: Set.of(excused) }
 }
 
-// Starts a change to this term's week. The last term may be too short to have every weekday.
-fn Rotation.begin(edit self, at: Size) {
-  @search.days = @terms[at].days
-  @search.weekdays = List.filled_by(7, weekday => weekday)
-  @search.weekdays.retain(weekday => @terms[at].dates[weekday] > 0)
+// Returns a copy of the term's week to try a change on. The last term may be too short to have
+// every weekday.
+fn Rotation.draft_of(self, at: Size) -> Draft {
+  claim is_legal_week(@rink, result.days)
+
+  var weekdays: List<Weekday> = List.filled_by(7, weekday => weekday)
+  weekdays.retain(weekday => @terms[at].dates[weekday] > 0)
+  Draft { days: @terms[at].days, weekdays, targets: @targets }
 }
 
-// Returns the term as the change would leave it, unless more sessions would fall on a day that
+// Returns the term with the draft as its week, unless more sessions would fall on a day that
 // their group already skates.
-fn Rotation.draft(self, at: Size) -> Term? {
+fn Rotation.term_with(self, at: Size, draft: Draft) -> Term? {
+  proved require is_legal_week(@rink, draft.days)
   claim if result is some(drafted) { is_legal_week(@rink, drafted.days) }
 
-  next = Term(@rink, @stakes, @search.days, @terms[at].dates)
+  next = Term(@rink, @stakes, draft.days, @terms[at].dates)
   if next.repeats() <= @terms[at].repeats() { next } else { none }
 }
 
-// Keeps the change that has just been drafted, if it gains `least` or more.
+// Puts `next` in the term's place, if that gains `least` or more.
 fn Rotation.keep(edit self, at: Size, take next: Term, least: F64) -> Bool {
   proved require is_legal_week(@rink, next.days)
 
@@ -187,7 +189,7 @@ fn Rotation.gain(self, at: Size, outcome: Outcome) -> F64 {
     (before, after) = (@holdings[id], @holding_with(at, id, next))
     gain += @distance(id, before) - @distance(id, after)
     if before.ice == after.ice { continue }
-    target = max(7 * @rink.groups[id].entitlement, @search.targets[id] * @rink.day_count())
+    target = max(7 * @rink.groups[id].entitlement, @targets[id] * @rink.day_count())
     if after.ice < before.ice { is_ice_lost = true } else { is_ice_gained = true }
     gain += (ice_score(after.ice, target) - ice_score(before.ice, target)) / 7.0
   }
@@ -201,7 +203,7 @@ fn Rotation.gain(self, at: Size, outcome: Outcome) -> F64 {
 // groups that fit most minutes into a good hour. Returns whether it changed.
 fn Rotation.lower_goal(edit self) -> Bool {
   shares = @stakes
-    .filter(stake => @search.targets[stake.id] > 0)
+    .filter(stake => @targets[stake.id] > 0)
     .map(stake => (stake, stake.share(@holdings[stake.id].total, @holdings[stake.id].worst)))
   most_prime =
     shares.filter(((stake, _)) => stake.wants_prime).map(((_, share)) => share.prime).max() else 0.0
@@ -374,34 +376,36 @@ fn Rotation.exchanged(edit self, at: Size, exchange: Exchange) -> Term? {
   )
   if taker.better_on(@rink, giver.weekday, rest).is_empty() { return none }
 
-  @begin(at)
+  var draft = @draft_of(at)
   for spot in moving {
-    if not @search.remove(@rink, spot) { return none }
+    if not draft.remove(@rink, spot) { return none }
   }
 
   for spot in moving {
-    weekdays: List<Weekday> = if spot == taker { [giver.weekday] } else { @search.weekdays }
-    if not @search.place(@rink, weekdays, spot, @terms[at].weekly[spot.group]) { return none }
+    weekdays: List<Weekday> = if spot == taker { [giver.weekday] } else { draft.weekdays }
+    if not draft.place(@rink, weekdays, spot, @terms[at].weekly[spot.group], edit @rng) {
+      return none
+    }
   }
 
-  _ = @settle(at)
-  next = try @draft(at)
+  _ = @settle(at, edit draft)
+  next = try @term_with(at, draft)
   if next.helps_anyone(@terms[at], @stakes) { next } else { none }
 }
 
 // Refills parts of a few days at random. That finds what no exchange does, such as a long session
 // in place of two short ones, or a turn for a group that had no place.
 fn Rotation.try_change(edit self, at: Size) {
-  @begin(at)
-  spots = spots_in(@search.days).filter(spot => @search.weekdays.has(spot.weekday))
-  for spot in @search.rng.sample(spots, min(spots.size, @search.rng.between(2, 4))) {
-    @search.remove_some(@rink, spot.weekday)
+  var draft = @draft_of(at)
+  spots = spots_in(draft.days).filter(spot => draft.weekdays.has(spot.weekday))
+  for spot in @rng.sample(spots, min(spots.size, @rng.between(2, 4))) {
+    draft.remove_some(@rink, spot.weekday, edit @rng)
   }
 
-  @search.fill(@rink, copy @search.weekdays, lean: 0.0)
-  var next = @draft(at) else return
+  draft.fill(@rink, copy draft.weekdays, edit @rng)
+  var next = @term_with(at, draft) else return
   if @gain(at, @terms[at].outcome(next)) < least_gain { return }
-  if @settle(at) { next = @draft(at) else return }
+  if @settle(at, edit draft) { next = @term_with(at, draft) else return }
   if next.helps_anyone(@terms[at], @stakes) { _ = @keep(at, next, least_gain) }
 }
 
@@ -429,9 +433,7 @@ fn Rotation.undo_needless_changes(edit self, usual: Week) -> Bool {
   for at in 0..@terms.size {
     previous = if at == 0 { usual } else { @terms[at - 1].days }
     if @terms[at].days == previous { continue }
-    @begin(at)
-    @search.days = previous
-    if @keep_if_as_fair(at) { has_changed = true }
+    if @keep_if_as_fair(at, Draft { ..@draft_of(at), days: previous }) { has_changed = true }
     for id in 0..@rink.groups.size {
       if @give_back(at, previous, id) { has_changed = true }
     }
@@ -440,9 +442,11 @@ fn Rotation.undo_needless_changes(edit self, usual: Week) -> Bool {
   has_changed
 }
 
-fn Rotation.keep_if_as_fair(edit self, at: Size) -> Bool {
-  next = @draft(at) else return false
-  if @gain(at, @terms[at].outcome(next)) < -least_gain or @misplaced(at) is not none {
+fn Rotation.keep_if_as_fair(edit self, at: Size, draft: Draft) -> Bool {
+  proved require is_legal_week(@rink, draft.days)
+
+  next = @term_with(at, draft) else return false
+  if @gain(at, @terms[at].outcome(next)) < -least_gain or @misplaced(at, draft) is not none {
     return false
   }
 
@@ -474,27 +478,27 @@ fn Rotation.try_returning(
   leaving: [Spot],
   returning: [Spot],
 ) -> Bool {
-  @begin(at)
+  var draft = @draft_of(at)
   for spot in leaving {
-    if not @search.remove(@rink, spot) { return false }
+    if not draft.remove(@rink, spot) { return false }
   }
 
   kept = spots_in(previous)
   var displaced = List<Spot>()
   for spot in returning {
-    while not @search.add(@rink, spot) {
-      nearest = spots_in(@search.days)
+    while not draft.add(@rink, spot) {
+      nearest = spots_in(draft.days)
           .filter(other => other.weekday == spot.weekday and not kept.has(other))
           .min_by(other => (other.start - spot.start).abs())
         else return false
-      if not @search.remove(@rink, nearest) { return false }
+      if not draft.remove(@rink, nearest) { return false }
       displaced.push(nearest)
     }
   }
 
   for spot in displaced {
-    _ = @search.place(@rink, copy @search.weekdays, spot, @terms[at].weekly[spot.group])
+    _ = draft.place(@rink, copy draft.weekdays, spot, @terms[at].weekly[spot.group], edit @rng)
   }
 
-  @keep_if_as_fair(at)
+  @keep_if_as_fair(at, draft)
 }

@@ -2,24 +2,26 @@
 part of week
 
 // Moves sessions to free ice until none has a better hour to go to. Returns whether it moved any.
-fn Rotation.settle(edit self, at: Size) -> Bool {
+fn Rotation.settle(self, at: Size, edit draft: Draft) -> Bool {
+  claim if is_legal_week(@rink, (old draft).days) { is_legal_week(@rink, draft.days) }
+
   var has_moved = false
-  while @misplaced(at) is some((from, to)) {
-    if not (@search.remove(@rink, from) and @search.add(@rink, to)) { panic("the move was tried") }
+  while @misplaced(at, draft) is some((from, to)) {
+    if not (draft.remove(@rink, from) and draft.add(@rink, to)) { panic("the move was tried") }
     has_moved = true
   }
 
   has_moved
 }
 
-// Returns a session that the change leaves with a better hour free, and that hour. The term had
+// Returns a session that the draft leaves with a better hour free, and that hour. The term had
 // none, so one of the two is on a day that has changed.
-fn Rotation.misplaced(self, at: Size) -> (Spot, Spot)? {
-  changed = @search.weekdays.filter(weekday => @search.days[weekday] != @terms[at].days[weekday])
-  for spot in spots_in(@search.days) {
-    if @excused.has(spot) or not @search.weekdays.has(spot.weekday) { continue }
-    weekdays = if changed.has(spot.weekday) { @search.weekdays[..] } else { changed[..] }
-    if @search.better_spot(@rink, spot, weekdays) is some(better) { return (spot, better) }
+fn Rotation.misplaced(self, at: Size, draft: Draft) -> (Spot, Spot)? {
+  changed = draft.weekdays.filter(weekday => draft.days[weekday] != @terms[at].days[weekday])
+  for spot in spots_in(draft.days) {
+    if @excused.has(spot) or not draft.weekdays.has(spot.weekday) { continue }
+    weekdays = if changed.has(spot.weekday) { draft.weekdays[..] } else { changed[..] }
+    if draft.better_spot(@rink, spot, weekdays) is some(better) { return (spot, better) }
   }
 
   none

@@ -55,21 +55,22 @@ pub fn build(rink: Rink, effort: Size) -> Weeks {
   claim identical(result.rink, rink)
 
   weekdays = List.filled_by(min(rink.day_count(), 7), at => Day.on(rink.first_date + at).weekday)
-  var search = Draft {
+  var rng = random.new(seed)
+  var draft = Draft {
     days: List.filled(7, List<Slot>()),
     weekdays,
     targets: rink.groups.map(group => weekly_target(rink, group)),
-    rng: random.new(seed),
   }
 
-  search.fill(rink, weekdays, lean: 0.0)
-  rounds = round_count(effort, search.days.sum(slots => slots.size))
+  draft.fill(rink, weekdays, edit rng)
+  rounds = round_count(effort, draft.days.sum(slots => slots.size))
   for round in 0..rounds {
-    search.try_change(rink, tolerance: first_tolerance * (1.0 - F64(round) / F64(rounds)).powi(2))
+    tolerance = first_tolerance * (1.0 - F64(round) / F64(rounds)).powi(2)
+    draft.try_change(rink, tolerance, edit rng)
   }
 
-  search.fill(rink, weekdays, lean: 0.0)
-  rotate(rink, search, effort)
+  draft.fill(rink, weekdays, edit rng)
+  rotate(rink, draft, effort, rng)
 }
 
 fn round_count(effort: Size, slots: Int) -> Int {
@@ -92,18 +93,18 @@ fn Draft.score(self, rink: Rink) -> F64 {
   total
 }
 
-fn Draft.try_change(edit self, rink: Rink, tolerance: F64) {
+fn Draft.try_change(edit self, rink: Rink, tolerance: F64, edit rng: random.Rng) {
   claim if is_legal_week(rink, old @days) { is_legal_week(rink, @days) }
 
-  chosen = @rng.sample(@weekdays, min(@weekdays.size, 2))
+  chosen = rng.sample(@weekdays, min(@weekdays.size, 2))
   saved = chosen.map(weekday => (weekday, @days[weekday]))
   before = @score(rink)
-  for weekday in chosen { @remove_some(rink, weekday) }
+  for weekday in chosen { @remove_some(rink, weekday, edit rng) }
 
   // Leaning toward one end of the day packs sessions tightly, which can make room for another.
-  lean = if @rng.chance(0.2) { 40.0 * (@rng.float() - 0.5) } else { 0.0 }
-  @fill(rink, chosen, lean)
-  if @score(rink) < before - tolerance * @rng.float() {
+  lean = if rng.chance(0.2) { 40.0 * (rng.float() - 0.5) } else { 0.0 }
+  @fill(rink, chosen, edit rng, lean)
+  if @score(rink) < before - tolerance * rng.float() {
     for (weekday, slots) in take saved { @days[weekday] = slots }
   }
 }
