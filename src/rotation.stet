@@ -5,14 +5,6 @@ part of week
 // More terms than this get no more rounds in all, since any of them can even out the season.
 const many_terms = 24
 
-// In a week of more sessions than this, there are too many pairs of exchanges to try those whose
-// first is a loss.
-const small_week = 30
-
-// Where shares can't come out even, pairs of exchanges can go on gaining next to nothing for
-// minutes.
-const most_pair_work = 200_000
-
 // `holdings` are for the whole season. `excused` has the sessions that the usual week keeps from a
 // better hour, as it may to give a group one that it prefers.
 type Rotation {
@@ -30,17 +22,13 @@ type Rotation {
   claim every term in @terms { is_legal_week(@rink, term.days) }
   claim every method { identical(@rink, old @rink) }
 
-// The taker's group would like the giver's time. `gain` supposes that they just change places, and
-// so does `preferred`, the minutes of preferred hours that they gain.
-type Exchange { taker: Spot, giver: Spot, gain: F64, preferred: Int }
-
 fn rotate(rink: Rink, usual: Draft, effort: Size, take rng: random.Rng) -> Weeks {
   proved require is_legal_week(rink, usual.days)
   claim identical(result.rink, rink)
 
   if rink.term_count() == 1 { return Weeks { rink, by_term: [usual.days] } }
   var rotation = Rotation(rink, usual, rng)
-  while rotation.lower_goal() { rotation.exchange_all() }
+  while rotation.lower_goal() { rotation.even_out_season() }
 
   // Exchanges do most of the work, so this needs fewer rounds than building the week did.
   rounds = round_count(effort, usual.days.sum(slots => slots.size)) / 4
@@ -48,8 +36,8 @@ fn rotate(rink: Rink, usual: Draft, effort: Size, take rng: random.Rng) -> Weeks
     rotation.try_change(round % rink.term_count())
   }
 
-  rotation.exchange_all()
-  while rotation.lower_goal() { rotation.exchange_all() }
+  rotation.even_out_season()
+  while rotation.lower_goal() { rotation.even_out_season() }
   rotation.put_like_terms_together(usual.days)
   while rotation.undo_needless_changes(usual.days) {}
   Weeks { rink, by_term: rotation.terms.map(term => term.days) }
@@ -120,148 +108,6 @@ fn Rotation.adopt(edit self, at: Size, take next: Term) {
 
   for id in 0..@holdings.size { @holdings[id] = @holding_with(at, id, next.holdings[id]) }
   @terms[at] = next
-}
-
-// Goes round the terms until no exchange is left that makes the season fairer.
-fn Rotation.exchange_all(edit self) {
-  var has_changed = true
-  while has_changed {
-    has_changed = false
-    for at in 0..@terms.size {
-      if @exchange_in(at, least_gain, _ => true) { has_changed = true }
-    }
-
-    has_changed = has_changed or @exchange_twice()
-  }
-}
-
-// Two exchanges can gain where neither does alone. A third group may have to carry a difference
-// from one that has too much to one that has too little, or a long term may be traded for a short
-// one. Returns whether it found such a pair.
-fn Rotation.exchange_twice(edit self) -> Bool {
-  var tried = Set<(GroupId, GroupId, Int, Int)>()
-  for at in 0..@terms.size {
-    saved = @terms[at]
-    size = spots_in(saved.days).size
-    least = if size <= small_week { -F64.infinity() } else { -least_gain }
-    for first in @exchanges(at, least, _ => true) {
-      if first.gain >= least_gain { continue }
-      if @pair_work > most_pair_work { return false }
-      next = @exchanged(at, first) else continue
-      (a, b) = (first.taker.group, first.giver.group)
-      change = next.holdings[a].total.minus(saved.holdings[a].total)
-      if not tried.add((a, b, change.prime, change.unwanted_dawn)) { continue }
-      needed = least_gain + max(-@gain(at, @terms[at].outcome(next)), 0.0)
-      if not @keep(at, next, -F64.infinity()) { continue }
-      for other in 0..@terms.size {
-        @pair_work += size
-        if @exchange_in(other, needed, id => id == a or id == b) { return true }
-      }
-
-      @adopt(at, saved)
-    }
-  }
-
-  false
-}
-
-// Returns the term's exchanges that involve a chosen group and gain `least` or more, best first.
-fn Rotation.exchanges(
-  self,
-  at: Size,
-  least: F64,
-  is_chosen: fn(GroupId) -> Bool,
-) -> List<Exchange> {
-  dates = @terms[at].dates
-  spots = spots_in(@terms[at].days).filter(spot => dates[spot.weekday] > 0)
-  held = spots.map(spot => spot.tally(@rink))
-  worst_other = spots.map(spot => {
-    var worst = Tally {}
-    for j, other in spots {
-      if other.group != spot.group or other == spot { continue }
-      worst = worse_of(@stakes[spot.group], worst, held[j])
-    }
-
-    worst
-  })
-
-  var exchanges = List<Exchange>()
-  for i, taker in spots {
-    for j, giver in spots {
-      (a, b) = (taker.group, giver.group)
-      is_better = held[j].prime > 0 or held[i].unwanted_dawn > 0
-      if a == b or not is_better or not (is_chosen(a) or is_chosen(b)) { continue }
-      taken = Spot { ..giver, group: a }.tally(@rink)
-      if taken.prime <= held[i].prime and taken.unwanted_dawn >= held[i].unwanted_dawn { continue }
-      left = Spot { ..taker, group: b }.tally(@rink)
-      gain = @gain_from_move(at, taker, held[i], worst_other[i], giver.weekday, taken)
-        + @gain_from_move(at, giver, held[j], worst_other[j], taker.weekday, left)
-      preferred = taken.preferred + left.preferred - held[i].preferred - held[j].preferred
-      if gain >= least { exchanges.push(Exchange { taker, giver, gain, preferred }) }
-    }
-  }
-
-  exchanges.sort_by(exchange => (-(exchange.gain / least_gain).round(), -exchange.preferred))
-  exchanges
-}
-
-// Makes the best exchange that's possible, and others about as good between other groups. Lesser
-// ones wait, as they would move groups that already have their part. Returns whether it made any.
-fn Rotation.exchange_in(edit self, at: Size, least: F64, is_chosen: fn(GroupId) -> Bool) -> Bool {
-  var moved = Set<GroupId>(), worthwhile = least
-  for exchange in @exchanges(at, least, is_chosen) {
-    if exchange.gain < worthwhile { break }
-    if moved.has(exchange.taker.group) or moved.has(exchange.giver.group) { continue }
-    pair = (exchange.taker, exchange.giver)
-    if @terms[at].outcomes.get(pair) is some(known) {
-      if @gain(at, known else continue) < least { continue }
-    }
-
-    drafted = @exchanged(at, exchange)
-    @terms[at].outcomes[pair] = drafted.map(term => @terms[at].outcome(term))
-    next = drafted else continue
-    if not @keep(at, next, least) { continue }
-    moved.extend([exchange.taker.group, exchange.giver.group])
-    worthwhile = max(worthwhile, exchange.gain / 2.0)
-  }
-
-  not moved.is_empty()
-}
-
-// The taker gets the best time on the giver's day, and then the giver the best that's left. Any
-// group that shares the ice with either has to find a time too.
-fn Rotation.exchanged(edit self, at: Size, exchange: Exchange) -> Term? {
-  claim if result is some(changed) { is_legal_week(@rink, changed.days) }
-
-  Exchange { taker, giver, .. } = exchange
-  var moving: List<Spot> = [taker, giver]
-  for spot in [taker, giver] {
-    // It may have moved with a partner since the exchanges were listed.
-    slot = try @terms[at].days[spot.weekday].first_where(each => each.start == spot.start)
-    for session in slot.sessions { moving.push_unique(Spot { ..spot, group: session.group }) }
-  }
-
-  // In a full week most takers don't fit, and this finds that out from one day.
-  rest = @terms[at].days[giver.weekday].filter(
-    slot => not moving.any(spot => spot.weekday == giver.weekday and spot.start == slot.start)
-  )
-  if taker.better_on(@rink, giver.weekday, rest).is_empty() { return none }
-
-  var draft = @draft_of(at)
-  for spot in moving {
-    if not draft.remove(@rink, spot) { return none }
-  }
-
-  for spot in moving {
-    weekdays: List<Weekday> = if spot == taker { [giver.weekday] } else { draft.weekdays }
-    if not draft.place(@rink, weekdays, spot, @terms[at].weekly[spot.group], edit @rng) {
-      return none
-    }
-  }
-
-  _ = @settle(at, edit draft)
-  next = try @term_with(at, draft)
-  if next.helps_anyone(@terms[at], @stakes) { next } else { none }
 }
 
 // Refills parts of a few days at random. That finds what no exchange does, such as a long session
