@@ -1,6 +1,6 @@
 // Builds the repeating week. Each round of the search takes some sessions off two days and puts
 // them back where they do most good. Early rounds may keep a worse week, to get out of dead ends.
-part draft, exchanges, rotation, settling, term_shares
+part draft, exchanges, rotation, settling, term_shares, undoing
 
 import random
 import ./day { Day, Session, Slot }
