@@ -144,8 +144,9 @@ fn Rotation.term_after(edit self, at: Size, exchange: Exchange) -> Term? {
     if not draft.remove(@rink, spot) { return none }
   }
 
+  (givers_day, any_day) = ([giver.weekday], copy draft.weekdays)
   for spot in moving {
-    weekdays: List<Weekday> = if spot == taker { [giver.weekday] } else { draft.weekdays }
+    weekdays = if spot == taker { givers_day[..] } else { any_day[..] }
     if not draft.place(@rink, weekdays, spot, @terms[at].weekly[spot.group], edit @rng) {
       return none
     }

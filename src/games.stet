@@ -1,9 +1,9 @@
 // Makes way for the file's games. A date is booked in order of time, with its games among the other
 // sessions, since a very short one may be all that lets a game follow the one before.
-import ./day { Origin, Session }
+import ./day { Origin }
 import ./hours { minutes_per_day }
 import ./rink { GroupId, Rink }
-import ./season { DayIndex, Occurrence, Season, day_at, sessions_in }
+import ./season { DayIndex, Occurrence, Season, sessions_in }
 
 // A session that starts when one of its group's games does is that game.
 pub fn without_games(rink: Rink, sessions: [Occurrence]) -> List<Occurrence> {

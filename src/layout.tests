@@ -1,4 +1,4 @@
-import ./fixtures { adults, bridged, figure, league, mites, mixed_rink, public, rink_with, squirts }
+import ./fixtures { bridged, figure, league, mites, mixed_rink, public, rink_with, squirts }
 
 const monday = Day { weekday: 0, date: none }
 

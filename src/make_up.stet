@@ -2,7 +2,7 @@
 // replacements for canceled sessions, and extra sessions for what the week doesn't cover.
 part trades
 
-import ./day { Origin, Session, Slot }
+import ./day { Session, Slot }
 import ./fairness { Tally, add_session, group_score, subtract_session, tally_of }
 import ./games { without_games }
 import ./placement { Placement, Request }

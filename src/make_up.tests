@@ -1,6 +1,6 @@
 import ./fixtures {
-  adults, ample_effort, file_with, plan_after_trades, plan_before_making_up, plan_before_trades,
-  rink_with, whole_winter,
+  adults, ample_effort, plan_after_trades, plan_before_making_up, plan_before_trades, rink_with,
+  whole_winter,
 }
 import ./hours { weekday_names }
 import ./towns

@@ -2,7 +2,7 @@
 import time
 import ./day { Origin, Slot }
 import ./games { with_games, without_games }
-import ./hours { Minute }
+import ./hours
 import ./layout
 import ./rink { Closure, GroupId, Rink }
 import ./season { DayIndex, Occurrence, Season, day_at, have_same_sessions, sessions_in }

@@ -5,7 +5,7 @@ import ./plan { Cancellation, Cause, Plan }
 import ./report_file { Published }
 import ./rink { GroupId, Rink }
 import ./rink_file { FileError }
-import ./season { DayIndex, Occurrence, Season, day_at }
+import ./season { DayIndex, Occurrence, Season }
 
 // The group's remaining sessions before the first date that may change exceed its entitlement.
 pub data AlreadyOver { group: GroupId }

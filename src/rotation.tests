@@ -1,5 +1,5 @@
 // audit/rotation_checks.tests also checks the terms of generated towns.
-import ./fixtures { adults, file_with, rink_with, whole_winter }
+import ./fixtures { adults, rink_with, whole_winter }
 import ./hours { weekday_names }
 import ./make_up
 import ./plan { Plan }

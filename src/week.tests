@@ -1,4 +1,4 @@
-import ./fixtures { adults, file_with, rink_with, whole_winter }
+import ./fixtures { adults, rink_with }
 
 fn tallies_for(lines: [Text]) -> List<Tally> {
   rink = rink_with(lines)
