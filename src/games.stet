@@ -1,5 +1,6 @@
 // Makes way for the file's games. A date is booked in order of time, with its games among the other
 // sessions, since a very short one may be all that lets a game follow the one before.
+import ./cancellation { Cancellation, are_new, times_listed }
 import ./day { Origin }
 import ./hours { minutes_per_day }
 import ./rink { GroupId, Rink }
@@ -15,7 +16,7 @@ pub fn without_games(rink: Rink, sessions: [Occurrence]) -> List<Occurrence> {
 }
 
 // Returns these sessions and every game, in order of time. A game goes first at its start.
-pub fn with_games(rink: Rink, sessions: [Occurrence]) -> List<Occurrence> {
+fn with_games(rink: Rink, sessions: [Occurrence]) -> List<Occurrence> {
   claim every each: Occurrence {
     result.count_of(each) == if rink.games.has(each) { 1 } else { sessions.count_of(each) }
   }
@@ -69,9 +70,84 @@ fn with_ample_entitlements(take rink: Rink) -> Rink {
   rink
 }
 
+pub spec fn has_each_game(rink: Rink, sessions: [Occurrence]) -> Bool {
+  every each: Occurrence {
+    if rink.games.has(each) { sessions.count_of(each) == 1 }
+  }
+}
+
+// Returns the games and the sessions that aren't in their way, in order, and cancels the rest.
+// `hosts` has those that are, each with the group whose game it is.
+pub fn split_by_games(
+  rink: Rink,
+  sessions: [Occurrence],
+  hosts: Map<Occurrence, GroupId>,
+) -> (List<Occurrence>, List<Cancellation>) {
+  claim are_new(rink, result.1) and has_each_game(rink, result.0)
+  claim every each: Occurrence {
+    result.0.count_of(each) + times_listed(result.1, each)
+      == if rink.games.has(each) { 1 } else { sessions.count_of(each) }
+  }
+
+  others = without_games(rink, sessions)
+  var clear = List<Occurrence>(), canceled = List<Cancellation>()
+  for i, session in others {
+    invariant every each: Occurrence {
+      clear.count_of(each) + times_listed(canceled, each) == others[..i].count_of(each)
+    }
+
+    if hosts.get(session) is some(host) {
+      canceled.push(Cancellation { session, cause: :game_for(host) })
+    } else {
+      clear.push(session)
+    }
+  }
+
+  (with_games(rink, clear), canceled)
+}
+
+// A session can still be in a game's way, if a very short one between them has been left out.
+pub fn book_game(edit season: Season, game: Occurrence, origin: Origin) -> List<Cancellation> {
+  claim identical(season.rink, (old season).rink) and are_new(season.rink, result)
+  claim every each: Occurrence {
+    season.count_of(each) <= (old season).count_of(each) + Int(each == game)
+  }
+
+  claim every each: Occurrence, kind: Origin {
+    season.times_booked(each, kind) - (old season).times_booked(each, kind)
+      == Int(kind is :game and each == game)
+        - if kind == origin { times_listed(result, each) } else { 0 }
+  }
+
+  // One half of the ice may have been cleared only to get at the other.
+  cleared = hold(edit season, game, origin).reversed()
+  spec held = season
+  var canceled = List<Cancellation>()
+  for i, session in cleared {
+    invariant every each: Occurrence {
+      season.count_of(each) <= held.count_of(each) + cleared[..i].count_of(each)
+    }
+
+    invariant every each: Occurrence, kind: Origin {
+      season.times_booked(each, kind) - held.times_booked(each, kind)
+        == if kind == origin {
+          cleared[..i].count_of(each) - times_listed(canceled, each)
+        } else {
+          0
+        }
+    }
+
+    if not season.book(session, origin) {
+      canceled.push(Cancellation { session, cause: :game_for(game.group) })
+    }
+  }
+
+  canceled
+}
+
 // Books a game, after clearing its date's other sessions from the last until it fits. Returns the
 // ones that were cleared, which had been booked with this origin.
-pub fn hold(edit season: Season, game: Occurrence, origin: Origin) -> List<Occurrence> {
+fn hold(edit season: Season, game: Occurrence, origin: Origin) -> List<Occurrence> {
   claim identical(season.rink, (old season).rink)
   claim every each: Occurrence {
     season.count_of(each) + result.count_of(each) <= (old season).count_of(each) + Int(each == game)

@@ -2,11 +2,12 @@
 // replacements for canceled sessions, and extra sessions for what the week doesn't cover.
 part trades
 
+import ./cancellation { Cancellation }
 import ./day { Session, Slot }
 import ./fairness { Tally, add_session, group_score, subtract_session, tally_of }
 import ./games { without_games }
 import ./placement { Placement, Request }
-import ./plan { Cancellation, Plan }
+import ./plan { Plan }
 import ./rink { Group, GroupId, Rink }
 import ./season {
   DayIndex, Occurrence, Season, day_at, keeps_minutes, minutes_in, only_adds_from, sessions_in,

@@ -1,28 +1,14 @@
 // Repeats each term's week over that term, and records each weekly session that doesn't take place.
 import time
+import ./cancellation { Cancellation, Cause, are_new, blames_a_real_closure, times_listed }
 import ./day { Origin, Slot }
-import ./games { with_games, without_games }
+import ./games { without_games }
 import ./hours
 import ./layout
 import ./rink { Closure, GroupId, Rink }
 import ./season { DayIndex, Occurrence, Season, day_at, have_same_sessions, sessions_in }
 import ./surplus
 import ./week { Weeks }
-
-pub type Cause =
-  | closed(reason: Text?)
-  | closure_lifted  // It was published as closed, and no closure touches it now.
-  | no_time_to_resurface
-  | given_to(GroupId)
-  | game_for(GroupId)
-  | beyond_entitlement  // Every week's session would add up to more than the group is entitled to.
-
-pub data Cancellation { session: Occurrence, cause: Cause, replacement: Occurrence? = none }
-
-// Returns whether it was given to this session's group, on this session's date.
-pub fn Cancellation.is_given_for(self, taken: Occurrence) -> Bool {
-  @session.at == taken.at and @cause == :given_to(taken.group)
-}
 
 // Only this module can change a plan, so its claims hold however replacements are found.
 pub type Plan {
@@ -64,30 +50,8 @@ spec fn times_in(slot: Slot, session: Occurrence) -> Int {
   slot.sessions.count(each => slot.start == session.start and each.group == session.group)
 }
 
-spec fn times_listed(cancellations: [Cancellation], session: Occurrence) -> Int {
-  cancellations.count(canceled => canceled.session == session)
-}
-
 spec fn times_moved(cancellations: [Cancellation], from: Int, to: Occurrence) -> Int {
   cancellations.count(canceled => canceled.session.at == from and canceled.replacement == to)
-}
-
-spec fn blames_a_real_closure(rink: Rink, canceled: Cancellation) -> Bool {
-  Occurrence { at, start, group } = canceled.session
-  :closed(reason) = canceled.cause else return true
-  group < rink.groups.size and any closure in rink.closures {
-    closure.reason == reason
-      and closure.first <= rink.first_date + at <= closure.last
-      and start < closure.span.end
-      and closure.span.start < start + rink.groups[group].session
-  }
-}
-
-// This is what's known of the cancellations while the week is being repeated.
-spec fn are_new(rink: Rink, cancellations: [Cancellation]) -> Bool {
-  every canceled in cancellations {
-    canceled.replacement is none and blames_a_real_closure(rink, canceled)
-  }
 }
 
 pub fn repeat_weeks(weeks: Weeks) -> Plan {
@@ -114,88 +78,13 @@ pub fn repeat_weeks(weeks: Weeks) -> Plan {
   // many. This ends because `hosts` only shrinks.
   var hosts = games.displaced(weeks.rink, possible), left_out = Set<Occurrence>()
   loop {
-    (clear, displaced) = split_by_games(weeks.rink, possible, hosts)
+    (clear, displaced) = games.split_by_games(weeks.rink, possible, hosts)
     surplus.leave_out(weeks.rink, clear, edit left_out)
     (season, unbooked) = book_entitled(weeks.rink, clear, left_out)
     if not games.spare_what_fits(edit hosts, season, possible) {
       return Plan { weeks, season, cancellations: cancellations + displaced + unbooked }
     }
   }
-}
-
-pub spec fn has_each_game(rink: Rink, sessions: [Occurrence]) -> Bool {
-  every each: Occurrence {
-    if rink.games.has(each) { sessions.count_of(each) == 1 }
-  }
-}
-
-// Returns the games and the sessions that aren't in their way, in order, and cancels the rest.
-// `hosts` has those that are, each with the group whose game it is.
-pub fn split_by_games(
-  rink: Rink,
-  sessions: [Occurrence],
-  hosts: Map<Occurrence, GroupId>,
-) -> (List<Occurrence>, List<Cancellation>) {
-  claim are_new(rink, result.1) and has_each_game(rink, result.0)
-  claim every each: Occurrence {
-    result.0.count_of(each) + times_listed(result.1, each)
-      == if rink.games.has(each) { 1 } else { sessions.count_of(each) }
-  }
-
-  others = without_games(rink, sessions)
-  var clear = List<Occurrence>(), canceled = List<Cancellation>()
-  for i, session in others {
-    invariant every each: Occurrence {
-      clear.count_of(each) + times_listed(canceled, each) == others[..i].count_of(each)
-    }
-
-    if hosts.get(session) is some(host) {
-      canceled.push(Cancellation { session, cause: :game_for(host) })
-    } else {
-      clear.push(session)
-    }
-  }
-
-  (with_games(rink, clear), canceled)
-}
-
-// A session can still be in a game's way, if a very short one between them has been left out.
-pub fn book_game(edit season: Season, game: Occurrence, origin: Origin) -> List<Cancellation> {
-  claim identical(season.rink, (old season).rink) and are_new(season.rink, result)
-  claim every each: Occurrence {
-    season.count_of(each) <= (old season).count_of(each) + Int(each == game)
-  }
-
-  claim every each: Occurrence, kind: Origin {
-    season.times_booked(each, kind) - (old season).times_booked(each, kind)
-      == Int(kind is :game and each == game)
-        - if kind == origin { times_listed(result, each) } else { 0 }
-  }
-
-  // One half of the ice may have been cleared only to get at the other.
-  cleared = games.hold(edit season, game, origin).reversed()
-  spec held = season
-  var canceled = List<Cancellation>()
-  for i, session in cleared {
-    invariant every each: Occurrence {
-      season.count_of(each) <= held.count_of(each) + cleared[..i].count_of(each)
-    }
-
-    invariant every each: Occurrence, kind: Origin {
-      season.times_booked(each, kind) - held.times_booked(each, kind)
-        == if kind == origin {
-          cleared[..i].count_of(each) - times_listed(canceled, each)
-        } else {
-          0
-        }
-    }
-
-    if not season.book(session, origin) {
-      canceled.push(Cancellation { session, cause: :game_for(game.group) })
-    }
-  }
-
-  canceled
 }
 
 // Returns the date's weekly sessions that can still take place, and those that can't.
@@ -286,7 +175,7 @@ fn book_entitled(
     invariant are_booked_or_listed(possible[..i], season, canceled)
 
     if rink.games.has(session) {
-      canceled.append(book_game(edit season, session, :weekly))
+      canceled.append(games.book_game(edit season, session, :weekly))
       continue
     }
 

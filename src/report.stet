@@ -1,12 +1,13 @@
 // The text that the command prints.
 import unicode
+import ./cancellation { Cancellation }
 import ./changes { Changes }
 import ./day { Day, Session, Slot }
 import ./fairness { Tally }
 import ./hours { minutes_per_day, weekday_names }
 import ./ice_rules { may_skate }
 import ./notation { amount_text, date_text, span_text }
-import ./plan { Cancellation, Plan }
+import ./plan { Plan }
 import ./rink { Group, GroupId, Rink }
 import ./season { Occurrence, Season, day_at }
 import ./week { Weeks }

@@ -3,12 +3,13 @@ part report_ending
 
 import time
 import unicode
+import ./cancellation { Cancellation, Cause }
 import ./day { Day, Origin, Session, Slot }
 import ./hours { Span, weekday_names }
 import ./ice_rules { is_closed, may_share, may_skate }
 import ./layout
 import ./notation { date_text, first_word }
-import ./plan { Cancellation, Cause }
+import ./plan
 import ./report { Section }
 import ./rink { GroupId, Rink }
 import ./season { DayIndex, Occurrence, day_at }

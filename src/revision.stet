@@ -1,7 +1,8 @@
 // Fits a published season to the file as it is now, and changes no more than it has to.
+import ./cancellation { Cancellation, Cause }
 import ./games
 import ./make_up
-import ./plan { Cancellation, Cause, Plan }
+import ./plan { Plan }
 import ./report_file { Published }
 import ./rink { GroupId, Rink }
 import ./rink_file { FileError }
@@ -86,7 +87,7 @@ fn keep_beside_games(
 
   var hosts = games.displaced(rink, published), rows = Map<Occurrence, Cancellation>()
   loop {
-    (clear, displaced) = plan.split_by_games(rink, published, hosts)
+    (clear, displaced) = games.split_by_games(rink, published, hosts)
     (kept, lost) = keep_sessions(rink, clear, from)
 
     // A session keeps its first reason, though another may since have been given its room.
@@ -104,7 +105,7 @@ fn keep_sessions(
   sessions: [Occurrence],
   from: DayIndex,
 ) -> (Season, List<Cancellation>) {
-  proved require plan.has_each_game(rink, sessions)
+  proved require games.has_each_game(rink, sessions)
   claim if succeeds {
     identical(result.0.rink, rink)
       and is_kept_from(result.0, sessions)
@@ -129,7 +130,7 @@ fn keep_sessions(
         fail NoTimeForGame { group: id }
       }
 
-      lost.append(plan.book_game(edit kept, session, :extra))
+      lost.append(games.book_game(edit kept, session, :extra))
       games_left[id] -= 1
       continue
     }
