@@ -1,10 +1,20 @@
-// Makes way for the file's games. A date is booked in order of time, with its games among the other
-// sessions, since a very short one may be all that lets a game follow the one before.
+// Makes way for the file's games. A new season and a revision take the same steps:
+// 1. `find_displaced` finds the sessions that are in a game's way.
+// 2. `cancel_displaced` cancels those, and puts the games among the rest.
+// 3. The caller books what its groups are entitled to, with `book_game` for each game.
+// 4. Leaving sessions out can make room beside a game. If `readmit_what_fits` finds that it has,
+//    the caller starts again from step 2.
+//
+// A date is booked in order of time, with its games among the other sessions, since a very short
+// one may be all that lets a game follow the one before.
 import ./cancellation { Cancellation, are_new, times_listed }
 import ./day { Origin }
 import ./hours { minutes_per_day }
 import ./rink { GroupId, Rink }
 import ./season { DayIndex, Occurrence, Season, sessions_in }
+
+// Each session that's in a game's way, with the group whose game it is.
+pub type Displaced = Map<Occurrence, GroupId>
 
 // A session that starts when one of its group's games does is that game.
 pub fn without_games(rink: Rink, sessions: [Occurrence]) -> List<Occurrence> {
@@ -24,46 +34,37 @@ fn with_games(rink: Rink, sessions: [Occurrence]) -> List<Occurrence> {
   (rink.games.keys() + without_games(rink, sessions)).sorted_by(each => (each.at, each.start))
 }
 
-// Returns each of these sessions that's in a game's way, with the group whose game it is. Those
-// that a closure rules out are left to it.
-pub fn displaced(rink: Rink, sessions: [Occurrence]) -> Map<Occurrence, GroupId> {
+// Books the games' dates in a trial season, to see which of these sessions are in a game's way.
+// Those that don't fit even on an empty day are left out of it, so that their closures get the
+// blame.
+pub fn find_displaced(rink: Rink, sessions: [Occurrence]) -> Displaced {
   dates = Set.of(rink.games.map((game, _) => game.at))
-  var trial = Season(with_ample_entitlements(rink)), hosts = Map<Occurrence, GroupId>()
+  var trial = Season(with_ample_entitlements(rink)), displaced = Displaced()
   var last_host: GroupId? = none
   for session in with_games(
     rink,
     sessions.filter(each => dates.has(each.at) and each.fits_among(rink, [])),
   ) {
     if rink.games.has(session) {
-      for cleared in hold(edit trial, session, :extra) { hosts[cleared] = session.group }
+      for cleared in clear_and_book(edit trial, session, :extra) {
+        displaced[cleared] = session.group
+      }
+
       last_host = session.group
     } else if not trial.book(session, :extra) {
-      hosts[session] = last_host else panic("the sessions fit together if there's no game")
+      // Only a game before it can have taken its room, and the latest is blamed.
+      displaced[session] = last_host else panic("the sessions fit together if there's no game")
     }
   }
 
   // One half of the ice may have been cleared only to get at the other.
-  _ = spare_what_fits(edit hosts, trial, sessions)
-  hosts
+  _ = readmit_what_fits(edit displaced, trial, sessions)
+  displaced
 }
 
-// Takes each session that the season has room for out of `hosts`, in the order of `sessions` and
-// whatever its group is owed. Returns whether there were any.
-pub fn spare_what_fits(
-  edit hosts: Map<Occurrence, GroupId>,
-  season: Season,
-  sessions: [Occurrence],
-) -> Bool {
-  (rink, count) = (season.rink, hosts.size)
-  var days = copy season.days
-  for session in sessions.filter(each => hosts.has(each)) {
-    days[session.at] = session.added_to(rink, days[session.at]) else continue
-    _ = hosts.swap_remove(session)
-  }
-
-  hosts.size < count
-}
-
+// A season turns down a session that's beyond its group's entitlement, and the trial would blame
+// that on a game. Those can't be left out first, since a displaced session uses no entitlement. So
+// in the trial, every group is entitled to all the time there is.
 fn with_ample_entitlements(take rink: Rink) -> Rink {
   whole_season = rink.day_count() * minutes_per_day
   for edit group in rink.groups { group.entitlement = whole_season }
@@ -77,11 +78,10 @@ pub spec fn has_each_game(rink: Rink, sessions: [Occurrence]) -> Bool {
 }
 
 // Returns the games and the sessions that aren't in their way, in order, and cancels the rest.
-// `hosts` has those that are, each with the group whose game it is.
-pub fn split_by_games(
+pub fn cancel_displaced(
   rink: Rink,
   sessions: [Occurrence],
-  hosts: Map<Occurrence, GroupId>,
+  displaced: Displaced,
 ) -> (List<Occurrence>, List<Cancellation>) {
   claim are_new(rink, result.1) and has_each_game(rink, result.0)
   claim every each: Occurrence {
@@ -96,7 +96,7 @@ pub fn split_by_games(
       clear.count_of(each) + times_listed(canceled, each) == others[..i].count_of(each)
     }
 
-    if hosts.get(session) is some(host) {
+    if displaced.get(session) is some(host) {
       canceled.push(Cancellation { session, cause: :game_for(host) })
     } else {
       clear.push(session)
@@ -106,7 +106,10 @@ pub fn split_by_games(
   (with_games(rink, clear), canceled)
 }
 
-// A session can still be in a game's way, if a very short one between them has been left out.
+// Books a game, and returns a cancellation for each session that had to make way for it. The date's
+// other sessions so far have to be games, or booked with this origin. Usually none has to go, as
+// the displaced ones aren't booked. But one does if a very short session between it and the game
+// has been left out.
 pub fn book_game(edit season: Season, game: Occurrence, origin: Origin) -> List<Cancellation> {
   claim identical(season.rink, (old season).rink) and are_new(season.rink, result)
   claim every each: Occurrence {
@@ -120,7 +123,7 @@ pub fn book_game(edit season: Season, game: Occurrence, origin: Origin) -> List<
   }
 
   // One half of the ice may have been cleared only to get at the other.
-  cleared = hold(edit season, game, origin).reversed()
+  cleared = clear_and_book(edit season, game, origin).reversed()
   spec held = season
   var canceled = List<Cancellation>()
   for i, session in cleared {
@@ -147,7 +150,7 @@ pub fn book_game(edit season: Season, game: Occurrence, origin: Origin) -> List<
 
 // Books a game, after clearing its date's other sessions from the last until it fits. Returns the
 // ones that were cleared, which had been booked with this origin.
-fn hold(edit season: Season, game: Occurrence, origin: Origin) -> List<Occurrence> {
+fn clear_and_book(edit season: Season, game: Occurrence, origin: Origin) -> List<Occurrence> {
   claim identical(season.rink, (old season).rink)
   claim every each: Occurrence {
     season.count_of(each) + result.count_of(each) <= (old season).count_of(each) + Int(each == game)
@@ -194,4 +197,22 @@ fn hold(edit season: Season, game: Occurrence, origin: Origin) -> List<Occurrenc
 fn last_to_end(season: Season, at: DayIndex) -> Occurrence? {
   sessions_in(at, season.days[at])
     .max_by(each => each.start + season.rink.groups[each.group].session)
+}
+
+// Lets each displaced session that the season has room for stay after all, by taking it out of
+// `displaced`. It goes in the order of `sessions`, whatever a group is owed, and books nothing.
+// Returns whether there were any.
+pub fn readmit_what_fits(
+  edit displaced: Displaced,
+  season: Season,
+  sessions: [Occurrence],
+) -> Bool {
+  (rink, count) = (season.rink, displaced.size)
+  var days = copy season.days
+  for session in sessions.filter(each => displaced.has(each)) {
+    days[session.at] = session.added_to(rink, days[session.at]) else continue
+    _ = displaced.swap_remove(session)
+  }
+
+  displaced.size < count
 }

@@ -1,3 +1,4 @@
+// audit/game_checks.tests also checks the games of generated towns.
 import ./fixtures {
   adults, ample_effort, bridged, plan_after_trades, plan_before_making_up, rink_with, rows,
 }
@@ -40,7 +41,7 @@ test "of two that share the ice before a game, only one may be in its way" {
   (a, f) = (weekly("A", 12, "shares with F"), weekly("F", 12, "shares with A", "figure"))
   rink = rink_with(["open mon", a, f, host("H", "13:00")])
   sessions = each([0, 1], [1, 0]).map(group => Occurrence { at: 7, start: 720, group })
-  expect displaced(rink, sessions).keys() == [Occurrence { at: 7, start: 720, group: 1 }]
+  expect find_displaced(rink, sessions).keys() == [Occurrence { at: 7, start: 720, group: 1 }]
 }
 
 test "a group's own session is in its game's way if it starts at another time" {

@@ -236,13 +236,13 @@ fn offers_on(
 
 // Clears a day's sessions from the start of `run` until there's room for the one that's requested.
 fn offer_in_place_of(season: Season, run: [Occurrence], request: Request, cost: F64) -> Offer? {
-  if not can_spare(season, run[..1], request.session.group) { return none }  // This saves a copy.
+  if not can_give_up(season, run[..1], request.session.group) { return none }  // This saves a copy.
   rink = season.rink
   first = run[0]
   too_late = out_of_reach(rink, first, request.session.group)
   var rest = copy season.days[first.at], displaced = List<Occurrence>()
   for last, held in run {
-    if held.start >= too_late or not can_spare(season, run[..last + 1], request.session.group) {
+    if held.start >= too_late or not can_give_up(season, run[..last + 1], request.session.group) {
       break
     }
 
@@ -277,7 +277,7 @@ fn offer_among(rink: Rink, at: DayIndex, slots: [Slot], request: Request, cost: 
 // Groups give up sessions only if they stay better served than the needy one is now. If they never
 // did, a group that missed the last place in the week would get nothing all season, and a
 // tournament would fall only on the groups that skate on its days.
-fn can_spare(season: Season, sessions: [Occurrence], needy: GroupId) -> Bool {
+fn can_give_up(season: Season, sessions: [Occurrence], needy: GroupId) -> Bool {
   sessions.all(held => {
     account = season.account(held.group)
     lost =

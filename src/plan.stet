@@ -75,14 +75,14 @@ pub fn repeat_weeks(weeks: Weeks) -> Plan {
   }
 
   // Leaving a session out can make room beside a game for another, whose group may then have too
-  // many. This ends because `hosts` only shrinks.
-  var hosts = games.displaced(weeks.rink, possible), left_out = Set<Occurrence>()
+  // many. This ends because `displaced` only shrinks.
+  var displaced = games.find_displaced(weeks.rink, possible), left_out = Set<Occurrence>()
   loop {
-    (clear, displaced) = games.split_by_games(weeks.rink, possible, hosts)
+    (clear, lost_to_games) = games.cancel_displaced(weeks.rink, possible, displaced)
     surplus.leave_out(weeks.rink, clear, edit left_out)
     (season, unbooked) = book_entitled(weeks.rink, clear, left_out)
-    if not games.spare_what_fits(edit hosts, season, possible) {
-      return Plan { weeks, season, cancellations: cancellations + displaced + unbooked }
+    if not games.readmit_what_fits(edit displaced, season, possible) {
+      return Plan { weeks, season, cancellations: cancellations + lost_to_games + unbooked }
     }
   }
 }

@@ -85,15 +85,15 @@ fn keep_beside_games(
       }
   }
 
-  var hosts = games.displaced(rink, published), rows = Map<Occurrence, Cancellation>()
+  var displaced = games.find_displaced(rink, published), rows = Map<Occurrence, Cancellation>()
   loop {
-    (clear, displaced) = games.split_by_games(rink, published, hosts)
+    (clear, lost_to_games) = games.cancel_displaced(rink, published, displaced)
     (kept, lost) = keep_sessions(rink, clear, from)
 
     // A session keeps its first reason, though another may since have been given its room.
     for row in lost { _ = rows.get_or_insert(row.session, row) }
-    if not games.spare_what_fits(edit hosts, kept, published) {
-      return (kept, displaced + rows.values())
+    if not games.readmit_what_fits(edit displaced, kept, published) {
+      return (kept, lost_to_games + rows.values())
     }
   }
 }

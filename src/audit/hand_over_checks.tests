@@ -29,7 +29,7 @@ pub fn check_shortfalls(report: Report) {
     for day, printed in report.dates {
       (events, sessions) = (report.town.events_on(day), printed.sessions())
       for given in runs_of(sessions) {
-        if not given.all(line => can_spare(report, day, line, given, id, skated)) { continue }
+        if not given.all(line => can_give_up(report, day, line, given, id, skated)) { continue }
         rest = sessions.filter(line => not given.has(line))
         if not can_resurface(report.town, events, rest) { continue }
         for start in starts[report.town.weekday(day)] {
@@ -54,7 +54,7 @@ fn runs_of(sessions: [Line]) -> List<List<Line>> {
 }
 
 // A session that another was given up for isn't given up in its turn.
-fn can_spare(
+fn can_give_up(
   report: Report,
   day: Int,
   line: Line,
