@@ -1,6 +1,6 @@
 // Finds single dates for the time that groups are still owed once the week has been repeated:
 // replacements for canceled sessions, and extra sessions for what the week doesn't cover.
-part trades
+part tidying, top_up, trades
 
 import ./cancellation { Cancellation }
 import ./day { Session, Slot }
@@ -19,7 +19,7 @@ const first_reach = 7
 // The points lost for each minute of a session, for each day that it's from the wanted date.
 const distance_cost = 0.25
 
-type Search {
+type Planner {
   plan: Plan,
   tallies: List<Tally>,
   from: DayIndex = 0,               // the first date that's offered
@@ -34,60 +34,21 @@ type Purpose = weekly | replacing(Size) | extra
 pub fn complete(rink: Rink, take plan: Plan) -> Plan {
   claim identical(result.weeks, (old plan).weeks)
 
-  var search = Search(plan)
+  var planner = Planner(plan)
 
   // Free ice goes first. Handing a session over or moving one can leave some more, so this repeats.
   // It ends because each session that's given leaves the worse off of its groups better off than
   // the worse off was. In between, there are only so many cancellations to withdraw, and distant
   // replacements to move.
   loop {
-    _ = search.serve_neediest(rink, may_displace: false)
-    has_changed = search.serve_neediest(rink, may_displace: true) or search.tidy(rink)
-    if not has_changed { return take search.plan }
+    _ = planner.serve_neediest(rink, may_displace: false)
+    has_changed = planner.serve_neediest(rink, may_displace: true) or planner.tidy(rink)
+    if not has_changed { return take planner.plan }
   }
 }
 
-// Gives short groups the ice that's free on or after `from`, and moves no session. Canceled ones
-// take place after all where they can, and then those in `urgent` are the first to be replaced.
-pub fn top_up(rink: Rink, take plan: Plan, from: DayIndex, take urgent: Set<Occurrence>) -> Plan {
-  claim identical(result.weeks, (old plan).weeks)
-  claim only_adds_from((old plan).season, result.season, from)
-
-  var search = Search { ..Search(plan), from, urgent }
-
-  // This repeats because a very short session can let the next one do without resurfacing.
-  while search.reinstate_unreplaced(rink)
-    or search.serve_neediest(rink, may_displace: false)
-    or search.withdraw_cancellations() {}
-
-  take search.plan
-}
-
-// Returns whether there were any whose own time was free, and whose group was owed a session.
-fn Search.reinstate_unreplaced(edit self, rink: Rink) -> Bool {
-  claim only_adds_from((old @plan).season, @plan.season, @from)
-
-  count = @plan.cancellations.size
-  var position = 0
-  while position < @plan.cancellations.size {
-    Cancellation { session, replacement, .. } = @plan.cancellations[position]
-    if replacement is none and session.at >= @from and @plan.reinstate(position) {
-      add_session(edit @tallies, rink, session)
-    } else {
-      position += 1
-    }
-  }
-
-  @plan.cancellations.size < count
-}
-
-fn Search.new(take plan: Plan) -> Search {
-  Search { tallies: fairness.season_tallies(plan.season), plan }
-}
-
-// Returns whether it changed anything.
-fn Search.tidy(edit self, rink: Rink) -> Bool {
-  @withdraw_cancellations() or @move_back(rink) or @bring_nearer(rink)
+fn Planner.new(take plan: Plan) -> Planner {
+  Planner { tallies: fairness.season_tallies(plan.season), plan }
 }
 
 // Returns the part of its entitlement that a group has.
@@ -98,7 +59,7 @@ fn served(season: Season, id: GroupId) -> F64 {
 
 // Gives one session at a time to whoever has the least of their entitlement. Returns whether it
 // gave any.
-fn Search.serve_neediest(edit self, rink: Rink, may_displace: Bool) -> Bool {
+fn Planner.serve_neediest(edit self, rink: Rink, may_displace: Bool) -> Bool {
   claim may_displace or keeps_minutes((old @plan).season, @plan.season)
   claim may_displace or only_adds_from((old @plan).season, @plan.season, @from)
 
@@ -118,7 +79,7 @@ fn Search.serve_neediest(edit self, rink: Rink, may_displace: Bool) -> Bool {
 }
 
 // Returns a position in the plan's cancellations.
-fn Search.first_unreplaced(self, id: GroupId) -> Size? {
+fn Planner.first_unreplaced(self, id: GroupId) -> Size? {
   rows = @plan.cancellations
   rows.find_where(canceled => awaits_replacement(canceled, id) and @urgent.has(canceled.session))
     else rows.find_where(canceled => awaits_replacement(canceled, id))
@@ -131,17 +92,17 @@ fn awaits_replacement(canceled: Cancellation, id: GroupId) -> Bool {
 }
 
 // Returns the date on which the group would like its next session.
-fn Search.wanted_date(self, rink: Rink, id: GroupId) -> DayIndex {
+fn Planner.wanted_date(self, rink: Rink, id: GroupId) -> DayIndex {
   if @first_unreplaced(id) is some(position) { return @plan.cancellations[position].session.at }
   @spread_date(rink, @tallies[id].minutes / rink.groups[id].session)
 }
 
 // Multiples of the golden ratio stay evenly spread, however many turns there come to be.
-fn Search.spread_date(self, rink: Rink, turn: Int) -> DayIndex {
+fn Planner.spread_date(self, rink: Rink, turn: Int) -> DayIndex {
   @from + turn * 618_034 % 1_000_000 * (rink.day_count() - @from) / 1_000_000
 }
 
-fn Search.has_free_ice(self, rink: Rink, id: GroupId) -> Bool {
+fn Planner.has_free_ice(self, rink: Rink, id: GroupId) -> Bool {
   request = Request.for_extra(rink, id, @tallies[id])
   for at, slots in @plan.season.days {
     if offer_among(rink, at, slots, request, cost: 0.0) is not none { return true }
@@ -150,7 +111,7 @@ fn Search.has_free_ice(self, rink: Rink, id: GroupId) -> Bool {
   false
 }
 
-fn Search.nearest_offer(self, rink: Rink, id: GroupId, may_displace: Bool) -> Offer? {
+fn Planner.nearest_offer(self, rink: Rink, id: GroupId, may_displace: Bool) -> Offer? {
   claim if result is some(found) { may_displace or found.displaced.is_empty() }
   claim if result is some(found) { may_displace or found.session.at >= @from }
 
@@ -165,7 +126,7 @@ fn Search.nearest_offer(self, rink: Rink, id: GroupId, may_displace: Bool) -> Of
 }
 
 // Looks at the dates up to `reach` days either side of the wanted one.
-fn Search.best_offer(
+fn Planner.best_offer(
   self,
   request: Request,
   wanted: DayIndex,
@@ -186,16 +147,16 @@ fn Search.best_offer(
 
 // The best offer displaces the fewest sessions, and then those of the groups that are best served.
 // Then it gains the most, less what those groups lose.
-fn Search.rank(self, offer: Offer) -> (Int, F64, F64) {
+fn Planner.rank(self, offer: Offer) -> (Int, F64, F64) {
   (
     -offer.displaced.size,
     offer.displaced.sum(held => served(@plan.season, held.group)),
-    offer.gain - offer.displaced.sum(held => @worth(held)),
+    offer.gain - offer.displaced.sum(held => @points_lost_with(held)),
   )
 }
 
 // Returns the points that a group would lose with this session.
-fn Search.worth(self, held: Occurrence) -> F64 {
+fn Planner.points_lost_with(self, held: Occurrence) -> F64 {
   rink = @plan.season.rink
   (group, tally) = (rink.groups[held.group], @tallies[held.group])
   group_score(rink, group, tally, group.entitlement)
@@ -290,7 +251,7 @@ fn insist(is_done: Bool) {
   if not is_done { panic("an offer keeps the rules") }
 }
 
-fn Search.accept(edit self, rink: Rink, offer: Offer) {
+fn Planner.accept(edit self, rink: Rink, offer: Offer) {
   claim if offer.displaced.is_empty() { keeps_minutes((old @plan).season, @plan.season) }
   claim if offer.displaced.is_empty() {
     only_adds_from((old @plan).season, @plan.season, offer.session.at)
@@ -314,12 +275,12 @@ fn Search.accept(edit self, rink: Rink, offer: Offer) {
   }
 }
 
-fn Search.purpose_of(self, held: Occurrence) -> Purpose {
+fn Planner.purpose_of(self, held: Occurrence) -> Purpose {
   if @plan.season.origin_of(held) is some(:weekly) { return :weekly }
   if @plan.find_replaced_by(held) is some(lost) { :replacing(lost) } else { :extra }
 }
 
-fn Search.clear(edit self, held: Occurrence, purpose: Purpose, taker: GroupId) -> Bool {
+fn Planner.clear(edit self, held: Occurrence, purpose: Purpose, taker: GroupId) -> Bool {
   match purpose {
     :weekly => @plan.hand_over(held, taker)
     :replacing(lost) => @plan.remove_replacement(lost)
@@ -327,7 +288,7 @@ fn Search.clear(edit self, held: Occurrence, purpose: Purpose, taker: GroupId) -
   }
 }
 
-fn Search.book(edit self, session: Occurrence, purpose: Purpose) -> Bool {
+fn Planner.book(edit self, session: Occurrence, purpose: Purpose) -> Bool {
   require if purpose is :replacing(lost) {
     @plan.cancellations[lost].session.group == session.group
   } else {
@@ -350,84 +311,4 @@ fn Search.book(edit self, session: Occurrence, purpose: Purpose) -> Bool {
     :replacing(lost) => @plan.add_replacement(lost, session)
     :extra => @plan.add_extra(session)
   }
-}
-
-// A group can be given the very time that it had lost, and then that session isn't canceled after
-// all. Returns whether there were any.
-fn Search.withdraw_cancellations(edit self) -> Bool {
-  claim keeps_minutes((old @plan).season, @plan.season)
-  claim only_adds_from((old @plan).season, @plan.season, @from)
-
-  count = @plan.cancellations.size
-  for position in reverse 0..count {
-    Cancellation { session, replacement, .. } = @plan.cancellations[position]
-    if @plan.season.origin_of(session) is none { continue }
-    if replacement is not none { insist(@plan.count_as_extra(position)) }
-
-    // If that time made up for another cancellation, this one's replacement does so instead.
-    if @plan.find_replaced_by(session) is some(other) {
-      insist(@plan.count_as_extra(other))
-      if replacement is some(spare) { insist(@plan.count_as_replacement(other, spare)) }
-    }
-
-    insist(@plan.count_as_weekly(position))
-  }
-
-  @plan.cancellations.size < count
-}
-
-// Lets moved sessions take place at their own times, where a later hand-over has made room. Returns
-// whether there were any.
-fn Search.move_back(edit self, rink: Rink) -> Bool {
-  claim keeps_minutes((old @plan).season, @plan.season)
-
-  count = @plan.cancellations.size
-  for position in reverse 0..count {
-    Cancellation { session, replacement, .. } = @plan.cancellations[position]
-    moved = replacement else continue
-    if @plan.takers_on(moved.at).has(moved.group) { continue }
-    if not @plan.remove_replacement(position) { continue }
-    if @plan.reinstate(position) {
-      subtract_session(edit @tallies, rink, moved)
-      add_session(edit @tallies, rink, session)
-    } else {
-      insist(@plan.add_replacement(position, moved))
-    }
-  }
-
-  @plan.cancellations.size < count
-}
-
-// Moves distant replacements to ice that has since come free near their dates. Returns whether it
-// moved any.
-fn Search.bring_nearer(edit self, rink: Rink) -> Bool {
-  claim keeps_minutes((old @plan).season, @plan.season)
-
-  var has_moved = false
-  for position in 0..@plan.cancellations.size {
-    Occurrence { at: wanted, group, .. } = @plan.cancellations[position].session
-    far = @plan.cancellations[position].replacement else continue
-    if (far.at - wanted).abs() <= first_reach { continue }
-    request = Request.for_extra(rink, group, @tallies[group])
-    offer = @best_offer(request, wanted, first_reach, may_displace: false) else continue
-    if is_behind_a_hand_over(@plan, far) { continue }
-    if not @plan.remove_replacement(position) { continue }
-    insist(@plan.add_replacement(position, offer.session))
-    subtract_session(edit @tallies, rink, far)
-    add_session(edit @tallies, rink, offer.session)
-    has_moved = true
-  }
-
-  has_moved
-}
-
-// Returns whether a session would have been given up for nothing, if this one left its date.
-fn is_behind_a_hand_over(plan: Plan, leaving: Occurrence) -> Bool {
-  season = plan.season
-  rest = leaving.removed_from(season, season.days[leaving.at]) else return false
-  plan.cancellations.any(
-    canceled => canceled.session.at == leaving.at
-      and canceled.cause is :given_to(taker)
-      and (taker == leaving.group or canceled.session.fits_among(season.rink, rest))
-  )
 }

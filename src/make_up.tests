@@ -364,13 +364,13 @@ test "a session goes back to its own time, if a second hand-over makes room for 
   expect made.season.origin_of(Occurrence { at: 4, start: 1005, group: 2 }) == :weekly
 }
 
-test "the search's running tallies are those of its season" (seed: u32) {
+test "the planner's running tallies are those of its season" (seed: u32) {
   set_time_limit(120s)
   rink = towns.busy_town(seed).rink()
-  var search = Search(plan_before_making_up(rink))
-  for may_displace in [false, true] { _ = search.serve_neediest(rink, may_displace) }
-  _ = search.withdraw_cancellations()
-  _ = search.move_back(rink)
-  _ = search.bring_nearer(rink)
-  expect search.tallies == fairness.season_tallies(search.plan.season)
+  var planner = Planner(plan_before_making_up(rink))
+  for may_displace in [false, true] { _ = planner.serve_neediest(rink, may_displace) }
+  _ = planner.withdraw_cancellations()
+  _ = planner.move_back(rink)
+  _ = planner.bring_nearer(rink)
+  expect planner.tallies == fairness.season_tallies(planner.plan.season)
 }

@@ -25,20 +25,20 @@ pub fn trade_for_better_hours(rink: Rink, take plan: Plan) -> Plan {
   // Trading costs no group any of its minutes.
   claim keeps_minutes((old plan).season, result.season)
 
-  var search = Search(plan)
+  var planner = Planner(plan)
 
   // A trade can leave free ice, which is used as any is. But no hand-over follows, since then the
   // trade would have cost its giver a session. This ends because each trade raises the small
   // groups' total score.
-  while search.serve_small_groups(rink) {
-    while search.serve_neediest(rink, may_displace: false) or search.tidy(rink) {}
+  while planner.serve_small_groups(rink) {
+    while planner.serve_neediest(rink, may_displace: false) or planner.tidy(rink) {}
   }
 
-  take search.plan
+  take planner.plan
 }
 
 // Makes one trade at a time for whoever is furthest from its due. Returns whether it made any.
-fn Search.serve_small_groups(edit self, rink: Rink) -> Bool {
+fn Planner.serve_small_groups(edit self, rink: Rink) -> Bool {
   claim keeps_minutes((old @plan).season, @plan.season)
 
   var has_traded = false
@@ -59,7 +59,7 @@ fn Search.serve_small_groups(edit self, rink: Rink) -> Bool {
 }
 
 // Returns the group's part of the prime time and dawn that are given out, to the nearest session.
-fn Search.due(self, rink: Rink, id: GroupId) -> Due {
+fn Planner.due(self, rink: Rink, id: GroupId) -> Due {
   group = rink.groups[id]
   prime = if fairness.wants_prime(rink, group) { @tallies.sum(tally => tally.prime) } else { 0 }
   most_prime = half_a_session_over_part(rink, group, prime)
@@ -90,14 +90,14 @@ fn Due.progress(self, before: Tally, after: Tally) -> Int {
   @missed_by(before) - @missed_by(after)
 }
 
-fn Search.find_trade(self, rink: Rink, id: GroupId) -> Trade? {
+fn Planner.find_trade(self, rink: Rink, id: GroupId) -> Trade? {
   due = @due(rink, id)
   if @nearest_trade(rink, id, due) is some(trade) { return trade }
   if @tallies[id].unwanted_dawn <= due.dawn { return none }
   @nearest_trade(rink, id, Due { ..due, may_exceed: true })
 }
 
-fn Search.nearest_trade(self, rink: Rink, id: GroupId, due: Due) -> Trade? {
+fn Planner.nearest_trade(self, rink: Rink, id: GroupId, due: Due) -> Trade? {
   var sessions = @sessions_to_leave(rink, id, due), reach = first_reach
   loop {
     for leaving in sessions {
@@ -115,7 +115,7 @@ fn Search.nearest_trade(self, rink: Rink, id: GroupId, due: Due) -> Trade? {
 
 // Returns the group's sessions that it would gain by leaving, with those that it should leave first
 // at the front. It keeps the dawn that's its part, and the hours that it prefers, if it can.
-fn Search.sessions_to_leave(self, rink: Rink, id: GroupId, due: Due) -> List<Occurrence> {
+fn Planner.sessions_to_leave(self, rink: Rink, id: GroupId, due: Due) -> List<Occurrence> {
   (group, tally) = (rink.groups[id], @tallies[id])
   taken = @plan.cancellations.count(canceled => canceled.cause == :given_to(id))
 
@@ -144,7 +144,7 @@ fn Search.sessions_to_leave(self, rink: Rink, id: GroupId, due: Due) -> List<Occ
 }
 
 // Looks at the dates up to `reach` days either side of the session that the group would leave.
-fn Search.best_trade(self, rink: Rink, leaving: Occurrence, reach: Int, due: Due) -> Trade? {
+fn Planner.best_trade(self, rink: Rink, leaving: Occurrence, reach: Int, due: Due) -> Trade? {
   var start = Trade { tallies: @tallies }
   if not start.lift(@plan.season, leaving) { return none }
   var trades = List<Trade>()
@@ -163,7 +163,7 @@ fn Search.best_trade(self, rink: Rink, leaving: Occurrence, reach: Int, due: Due
 
 // Clears a day's sessions from the start of `run` until there's a better time for the small group,
 // and finds other times for them. An empty run offers the day's free ice.
-fn Search.trade_in_place_of(
+fn Planner.trade_in_place_of(
   self,
   rink: Rink,
   start: Trade,
@@ -208,7 +208,7 @@ fn Search.trade_in_place_of(
 }
 
 // Returns the day's time that brings the small group nearest to its due, if any brings it nearer.
-fn Search.better_time(
+fn Planner.better_time(
   self,
   rink: Rink,
   trade: Trade,
@@ -228,7 +228,7 @@ fn Search.better_time(
 
 // Returns the best free time for a session that makes way, within a week of the date it's for. If
 // there's a `place`, no other time will do.
-fn Search.other_time(
+fn Planner.other_time(
   self,
   rink: Rink,
   trade: Trade,
@@ -263,7 +263,7 @@ fn Search.other_time(
 
 // A weekly session can go back to a time that its group had lost, and then takes that one's place
 // among the cancellations. Returns whether the list would still be true after the move.
-fn Search.can_be_listed(self, move: Move, leaving: Occurrence) -> Bool {
+fn Planner.can_be_listed(self, move: Move, leaving: Occurrence) -> Bool {
   @plan.cancellations.all(canceled => {
     is_for_leaving = canceled.is_given_for(leaving) and canceled.session.group == move.to.group
     if canceled.session != move.to { return not is_for_leaving }
@@ -277,7 +277,7 @@ fn Search.can_be_listed(self, move: Move, leaving: Occurrence) -> Bool {
 // The small groups have to gain as a whole, so one takes from another only if it needs the hours
 // more. And it goes past its part of prime time only if no giver ends up with more dawn than it
 // had.
-fn Search.is_fair(self, rink: Rink, trade: Trade, due: Due) -> Bool {
+fn Planner.is_fair(self, rink: Rink, trade: Trade, due: Due) -> Bool {
   id = trade.moves[0].from.group
   groups = trade.groups()
   gain = groups
@@ -290,7 +290,7 @@ fn Search.is_fair(self, rink: Rink, trade: Trade, due: Due) -> Bool {
 
 fn dawn_rate(tally: Tally) -> F64 { F64(tally.unwanted_dawn) / F64(tally.minutes) }
 
-fn Search.gain_from(self, rink: Rink, trade: Trade, id: GroupId) -> F64 {
+fn Planner.gain_from(self, rink: Rink, trade: Trade, id: GroupId) -> F64 {
   group = rink.groups[id]
   group_score(rink, group, trade.tallies[id], group.entitlement)
     - group_score(rink, group, @tallies[id], group.entitlement)
@@ -298,7 +298,7 @@ fn Search.gain_from(self, rink: Rink, trade: Trade, id: GroupId) -> F64 {
 
 // The best trade makes the most progress with the fewest moves, on a date when the small group has
 // no other session. Then it gains the most, less what the givers lose.
-fn Search.rank_trade(self, rink: Rink, trade: Trade, due: Due) -> (Int, Int, Int, F64, Int) {
+fn Planner.rank_trade(self, rink: Rink, trade: Trade, due: Due) -> (Int, Int, Int, F64, Int) {
   Occurrence { at, group, .. } = trade.moves[0].to
   (
     due.progress(@tallies[group], trade.tallies[group]),
@@ -312,7 +312,7 @@ fn Search.rank_trade(self, rink: Rink, trade: Trade, due: Due) -> (Int, Int, Int
 
 // This spreads the trades among groups that can spare the hours about as well. It levels off, so
 // that one with far more than its part still gives most.
-fn Search.cost_of_asking(self, rink: Rink, id: GroupId) -> F64 {
+fn Planner.cost_of_asking(self, rink: Rink, id: GroupId) -> F64 {
   given =
     F64(@plan.cancellations.count(each => each.session.group == id and each.cause is :given_to(_)))
   asking_again_cost * F64(rink.groups[id].session) * given / (given + 1.0)
@@ -350,7 +350,7 @@ spec fn minutes_moved(rink: Rink, moves: [Move], id: Int) -> Int {
   moves.sum(move => minutes_in(rink, move.from.group, id))
 }
 
-fn Search.accept_trade(edit self, rink: Rink, moves: [Move]) {
+fn Planner.accept_trade(edit self, rink: Rink, moves: [Move]) {
   claim keeps_minutes((old @plan).season, @plan.season)
 
   leaving = moves[0].from
