@@ -368,7 +368,8 @@ test "the planner's running tallies are those of its season" (seed: u32) {
   set_time_limit(120s)
   rink = towns.busy_town(seed).rink()
   var planner = Planner(plan_before_making_up(rink))
-  for may_displace in [false, true] { _ = planner.serve_neediest(rink, may_displace) }
+  _ = planner.share_out_free_ice(rink)
+  _ = planner.make_hand_overs(rink)
   _ = planner.withdraw_cancellations()
   _ = planner.move_back(rink)
   _ = planner.bring_nearer(rink)

@@ -63,8 +63,7 @@ fn Planner.bring_nearer(edit self, rink: Rink) -> Bool {
     Occurrence { at: wanted, group, .. } = @plan.cancellations[position].session
     far = @plan.cancellations[position].replacement else continue
     if (far.at - wanted).abs() <= first_reach { continue }
-    request = Request.for_extra(rink, group, @tallies[group])
-    offer = @best_offer(request, wanted, first_reach, may_displace: false) else continue
+    offer = @best_free_ice(rink, group, wanted, first_reach) else continue
     if is_behind_a_hand_over(@plan, far) { continue }
     if not @plan.remove_replacement(position) { continue }
     insist(@plan.add_replacement(position, offer.session))

@@ -12,7 +12,7 @@ pub fn top_up(rink: Rink, take plan: Plan, from: DayIndex, take urgent: Set<Occu
 
   // This repeats because a very short session can let the next one do without resurfacing.
   while planner.reinstate_unreplaced(rink)
-    or planner.serve_neediest(rink, may_displace: false)
+    or planner.share_out_free_ice(rink)
     or planner.withdraw_cancellations() {}
 
   take planner.plan

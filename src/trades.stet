@@ -31,7 +31,7 @@ pub fn trade_for_better_hours(rink: Rink, take plan: Plan) -> Plan {
   // trade would have cost its giver a session. This ends because each trade raises the small
   // groups' total score.
   while planner.serve_small_groups(rink) {
-    while planner.serve_neediest(rink, may_displace: false) or planner.tidy(rink) {}
+    while planner.share_out_free_ice(rink) or planner.tidy(rink) {}
   }
 
   take planner.plan
@@ -41,8 +41,7 @@ pub fn trade_for_better_hours(rink: Rink, take plan: Plan) -> Plan {
 fn Planner.serve_small_groups(edit self, rink: Rink) -> Bool {
   claim keeps_minutes((old @plan).season, @plan.season)
 
-  var has_traded = false
-  var waiting: List<GroupId> = List.filled_by(rink.groups.size, id => id)
+  var waiting = every_group(rink), has_traded = false
   waiting.retain(id => not @plan.weeks.has_place_for(id) and @tallies[id].minutes > 0)
   loop {
     neediest = waiting.find_max_by(
@@ -244,14 +243,13 @@ fn Planner.other_time(
   request = Request.for_extra(rink, held.group, trade.tallies[held.group])
   var options = List<(DayIndex, Placement)>()
   for at in max(wanted - first_reach, 0)..min(wanted + first_reach + 1, rink.day_count()) {
-    (day, slots) = (day_at(rink, at), trade.slots_on(@plan.season, at))
+    slots = trade.slots_on(@plan.season, at)
     found = if place is some(left) {
       if at != left.at { continue }
       changed = try Occurrence { ..left, group: held.group }.added_to(rink, slots)
       Placement { start: left.start, slots: changed, gain: 0.0 }
     } else {
-      cost = distance_cost * F64(request.session.minutes * (at - wanted).abs())
-      placement.best(rink, day, slots, request, _ => -cost) else continue
+      best_time_on(rink, at, slots, request, wanted) else continue
     }
 
     to = Occurrence { at, start: found.start, group: held.group }
