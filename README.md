@@ -1,16 +1,103 @@
 # icetime
 
-Divides a season of rink time among clubs. It builds a repeating week that shares prime time and dawn
-fairly, puts in resurfacing only where the order of groups requires it, and finds replacements for
-sessions that closures cancel. A group with too few hours for a place in the week trades single dates
-with the others, to get its part of the good hours. With `rotate`, each term has its own week, so that
-groups take turns at them. Home games go where the league has put them. With `--revise`, a published
-season is changed only where it has to be.
+icetime is a command for the manager of a town's only rink, where every club wants six in the evening.
+You list the rink's hours and its groups in a text file, and icetime prints a schedule for the season. It
+shares the good and bad hours fairly, resurfaces the ice only where that's needed, and finds replacements
+for sessions that a closure or a home game cancels. If things change after you've sent the schedule out,
+it can revise the season and leave the other sessions where they are.
 
-    stet build                            # writes tmp/main
-    tmp/main example.rink                 # prints the whole report
-    tmp/main example.rink --only shares   # prints one section
+## Planning a season
+Run `stet build`, which writes the program to tmp/main. Then save this as `town.rink`. It describes a
+season of three weeks, in which two groups are each entitled to an hour a week.
 
+```rink
+season 2027-10-04 to 2027-10-24
+open mon,tue 18:00-19:00
+open thu 06:00-07:00
+prime weekdays 17:00-20:30
+dawn daily 05:30-07:00
+under 9 daily 08:00-19:00
+resurfacing 15 minutes
+
+group Mites
+  activity hockey
+  ages 6-8
+  entitled 1 hour a week
+  prefers mon
+
+group Figure Club
+  activity figure
+  ages 13+
+  entitled 1 hour a week
+  prefers tue
+```
+
+Plan the season, and save the report that you'll send to the clubs. It begins with the week that repeats
+all season.
+
+```console
+$ tmp/main town.rink > sent.txt
+$ head -n 7 sent.txt
+REPEATING WEEK
+Monday
+  17:45-18:00  ~ resurfacing
+  18:00-19:00  Mites
+Tuesday
+  17:45-18:00  ~ resurfacing
+  18:00-19:00  Figure Club
+```
+
+The option `--only` prints one section of the report. This one shows that both groups have all their hours.
+
+```console
+$ tmp/main town.rink --only hours
+HOURS
+Group        Entitled  Allotted  Shortfall  Half ice
+Mites            3:00      3:00       0:00      0:00
+Figure Club      3:00      3:00       0:00      0:00
+Resurfacing takes 1:30, and compatible groups save 0:00.
+```
+
+## Revising a season
+Suppose that on October 8 you learn that the rink has to close for two days. Add the closure to the file,
+and revise the report that you sent. `--from` is the first date on which ice may still be given out, and
+it has to be in the season.
+
+```console
+$ echo "closed 2027-10-11 to 2027-10-12 for Repairs" >> town.rink
+$ tmp/main town.rink --revise sent.txt --from 2027-10-08 > revised.txt
+$ tail -n 6 revised.txt
+CHANGES
+Mites
+  lost    Mon 2027-10-11 18:00-19:00
+Figure Club
+  lost    Tue 2027-10-12 18:00-19:00
+  gained  Thu 2027-10-14 06:00-07:00
+```
+
+The Figure Club makes up its hour on Thursday morning. That's too early for children under 9, so the Mites
+are left an hour short. Keep the whole of revised.txt, since the next revision starts from it.
+
+## How the ice is divided
+A group's **entitlement** is the time that it should get, and its **shortfall** is what it doesn't get of
+that. You say which hours are good, called **prime time**, and which are bad, called **dawn**. A group's
+**part** of each goes by the size of its entitlement. A new season is planned in these steps.
+
+1. icetime builds a repeating week. If the file has a `rotate` line, the season is cut into **terms** of
+   that many weeks. Each term has its own repeating week, so that groups take turns at the good hours.
+   Without `rotate`, the whole season is one term.
+2. It repeats each week over its term, and cancels the sessions that closures and home games rule out.
+3. It gives free ice to the groups that are short. Such a session is a **replacement** if it makes up for
+   a canceled one, and otherwise it's an **extra** session.
+4. If no free ice fits a short group, a group that has more of its entitlement gives it a session on a
+   single date. That's a **hand-over**, and it can leave the giver short too.
+5. A **small group**, which has no place in any repeating week, has so far taken what was left. To get its
+   part of the good hours, it takes another group's time on a single date, and that group moves to free
+   ice within a week. That's a **trade**, and it costs nobody any minutes.
+
+The report lists a weekly session that's handed over or traded as canceled, and as `given to` its taker.
+
+## The report
 | Section | What it shows |
 |-|-|
 | `week` | the repeating week, or each term's week after a line with the term's dates |
@@ -25,8 +112,8 @@ for a wrong option or a file that can't be read, 3 if output was lost, and 141 i
 as `head` does.
 
 ## The file
-[example.rink](example.rink) is a whole one. A `#` begins a comment if it starts a line or stands
-between spaces. Lines marked * are required, and those marked + may be repeated.
+[example.rink](example.rink) describes a full-sized town. A `#` begins a comment if it starts a line or
+stands between spaces. Lines marked * are required, and those marked + may be repeated.
 
 | A line for the rink | | Meaning |
 |-|-|-|
@@ -69,19 +156,15 @@ A game is a mistake in the file if it's outside the season, the open hours or it
 a closure or on top of another game, if there's no time to resurface for it, or if its group's games add
 up to more than the entitlement.
 
-## Revising a published season
-Keep the whole report that you send out. After you add or lift closures, change entitlements, open more
-hours or add groups or games, revise it, and keep the revision for next time.
+## What a revision changes
+You can revise a season after you add or lift closures, change entitlements, open more hours, or add
+groups or games.
 
-    tmp/main example.rink > sent.txt
-    tmp/main example.rink --revise sent.txt --from 2028-01-17 > revised.txt
-
-`--from` is the first date on which ice may still be given out, and has to be in the season. Each term's
-week stays, and so does each dated session, unless a closure touches it, it's in a game's way, it's left
-with no time to resurface, or it's among the last of a group that's over its entitlement. Groups that are
-short get their canceled sessions back where they can, and then other free ice. Nobody hands over or
-trades a session, so in a full rink a group stays short. A published game whose line you've removed stays,
-as a weekly or extra session. NOTES.md has the details.
+Each term's week stays, and so does each dated session, unless a closure touches it, it's in a game's way,
+it's left with no time to resurface, or it's among the last of a group that's over its entitlement. Groups
+that are short get their canceled sessions back where they can, and then other free ice. Nobody hands over
+or trades a session, so in a full rink a group stays short. A published game whose line you've removed
+stays, as a weekly or extra session. [NOTES.md](NOTES.md#revisions) has the details.
 
 **A revision can't move a session that the file now forbids.** If you change hours, a session's length,
 sharing, resurfacing or anything else so that a published session isn't allowed, even a past one, the
@@ -93,13 +176,12 @@ exceed its entitlement. A game is refused, with its line, if those sessions leav
 or if it's before `--from` and the report doesn't give its group the whole ice then.
 
 ## What you could run into
-[REVIEWS.md](REVIEWS.md) has more on each of these.
-
 **Fairness**
 - When small groups need a weekly team's evening, one of two equal teams can give it up all season and
   skate at dawn, even with `rotate`.
 - `rotate` can leave groups short that had all their ice without it. And turns come in blocks, so rotating
   weekly in a full rink can leave a group with no ice for months.
+- A group that shares the ice can get more than its part of prime time, by joining its partner's evenings.
 - A small group can miss a trade for better hours with a group that it shares with.
 - Nothing limits how long a child skates in a day, so make-up sessions can pile up on one.
 
@@ -122,9 +204,10 @@ The proofs hold for any rink, and for a revised season as for a new one. They be
 any published report have been read, and end before the report is printed. They don't say that the
 schedule is fair or full.
 
-**Proved of each term's repeating week, and of every date of the season** (src/promises.stet). The
-search only proposes: each booking is checked as it's made, and one that would break a rule is turned
-down.
+### Proved
+These rules are proved of each term's repeating week and of every date of the season, in src/promises.stet.
+The search only proposes sessions. Each booking is checked as it's made, and one that would break a rule
+is turned down.
 - Every minute that a group skates is within the hours allowed for its youngest child, while the
   group is available, and while the rink is open and has no closure. Each date goes by its true
   weekday. A repeating week has no closures.
@@ -135,7 +218,7 @@ down.
   and before sessions in a row pass the limit on wear. Each resurfacing has its full time, clear of
   every session and closure.
 
-**Also proved** (src/hours.stet, src/season.stet, src/plan.stet and src/trades.stet):
+These are proved in src/hours.stet, src/season.stet, src/plan.stet and src/trades.stet.
 - A set of hours, such as a child's, holds just the minutes that were added to it, on just those
   weekdays. Getting them from the file's lines is only tested.
 - A group's allotted minutes are those of its own sessions, so they include no resurfacing. Those
@@ -150,48 +233,72 @@ down.
   tested.
 - After the trades for better hours, every group has at least the minutes that it had before them.
 
-**Proved of a revision** (src/revision.stet, src/make_up.stet and src/changes.stet). Here a session
+These are proved of a revision, in src/revision.stet, src/top_up.stet and src/changes.stet. Here a session
 is only its group, date and time, so one that goes from the whole ice to half counts as unchanged.
 - Each term's week is the published one, and every session before `--from` is a published one.
 - Making up for lost time takes no session away. Which published sessions are lost in the first place
   is only tested.
 - `changes` lists every session that was lost or gained, and nothing else.
 
-**Only tested,** and with the exceptions under "What you could run into":
-- reading the file or a published report, and printing the report with its dates, shares and totals
-- that a revision takes away only what it has to, keeps the old rows' reasons, leaves nobody short while
-  there's free ice from `--from` on, and changes nothing if the file hasn't changed (NOTES.md has one
-  exception). What's said below of moves, hand-overs, trades and fair shares is about a new season
-- that closures and games leave each term's week alone
-- that a game is refused only if it can't be held, and displaces only sessions that are in its way
-- that a group leaves out each week's worst sessions, and about as many in each week
-- that the terms together share prime time and dawn evenly, and that a week differs from the one before
-  only to make them more even. The search can miss the most even shares, mostly where groups' hours
-  differ or the last term is short
-- that `rotate` leaves no session at a worse hour while a better one is free in its term's week, unless
-  the week without `rotate` does too. The prime time given out can still fall a little, as when a short
-  session takes its turn in a long one's place, or two groups share fewer evenings. And a group that can
-  join its partner's evenings may get more than its part
- than a day's order requires
-- that nobody is short while free ice would do, that free ice is used before another group's session,
-  and that a replacement is within a week of its date when one fits there (NOTES.md has two exceptions)
-- that no group is booked at a time that's listed as canceled for it, since the proof above counts only
-  weekly sessions, and that no session is moved while its own time is free (NOTES.md has two exceptions)
-- that, before any trades, nobody is short while better served groups could make room, on the terms in
-  NOTES.md
-- that a group with no place in the week gets its part of prime time and dawn, and that a trade moves
-  its giver by a week at most (NOTES.md has a trade that's missed)
-- that the search ends, finds ice and shares it fairly. It may miss the fairest or fullest schedule.
+### Only tested
+The rest is tested but not proved, and has the exceptions under "What you could run into".
+- The file and a published report are read correctly, and the report is printed with the right dates,
+  shares and totals.
+- The ice is resurfaced no more than a day's order requires.
+- Closures and games leave each term's week alone.
+- A game is refused only if it can't be held, and displaces only sessions that are in its way.
+- No group is booked at a time that's listed as canceled for it. The proof above counts only weekly
+  sessions.
+- The search ends, finds ice and shares it fairly. It may miss the fairest or fullest schedule.
 
-src/report.tests audits the printed report for generated towns of four clubs, with seasons of up to six
-weeks. It follows the week and each date a minute at a time, works out every figure again, and checks
-each cancellation's reason. It does the same for revisions after random edits to the file, and also
-tries reports that have been tampered with.
+These are tested of a new season.
+- A group with too many sessions leaves out each week's worst, and about as many in each week.
+- The terms together share prime time and dawn evenly, and a week differs from the one before only to make
+  them more even. The search can miss the most even shares, mostly where groups' hours differ or the last
+  term is short.
+- `rotate` leaves no session at a worse hour while a better one is free in its term's week, unless the
+  week without `rotate` does too. The prime time given out can still fall a little, as when a short
+  session takes its turn in a long one's place, or two groups share fewer evenings.
+- Nobody is short while free ice would do, and free ice is used before another group's session.
+- A replacement is within a week of its date when one fits there, and no session is moved while its own
+  time is free. [NOTES.md](NOTES.md#replacements) has two exceptions to each.
+- Before any trades, nobody is short while better served groups could make room.
+  [NOTES.md](NOTES.md#hand-overs) says when they have to.
+- A small group gets its part of prime time and dawn, and a trade moves its giver by a week at most.
+  [NOTES.md](NOTES.md#trades) describes a trade that's missed.
 
-**Checked as it runs:** if a game that the file was accepted with is turned down, or a replacement, a
-hand-over or a trade that the search has settled on, the command stops without printing a schedule.
+These are tested of a revision.
+- It takes away only what it has to, and earlier cancellations keep their reasons.
+- It leaves nobody short while there's free ice from `--from` on.
+- It changes nothing if the file hasn't changed. [NOTES.md](NOTES.md#rules-that-must-always-hold) has one
+  exception, for an earlier `--from`.
 
-The example takes about a second, and fifteen teams that rotate weekly under ten. A whole year for 60
-groups takes about 10 seconds. Rotating every 4 weeks, that year takes about 25, and rotating every week
-about a minute. Revising it takes under a second, or a few seconds if most of the year's ice is given out
-anew.
+The tests in src/audit check the printed report for generated towns of four clubs, with seasons of up to
+six weeks. They follow the week and each date a minute at a time, work out every figure again, and check
+each cancellation's reason. They do the same for revisions after random edits to the file, and also try
+reports that have been tampered with. src/audit/new_season.tests names two towns that are known to fail.
+
+### Checked as it runs
+The command stops without printing a schedule if it can't book a game that it accepted in the file, or a
+replacement, a hand-over or a trade that the search has settled on.
+
+## How long it takes
+Planning example.rink takes about a second, and fifteen teams that rotate weekly take under ten. A whole
+year for 60 groups takes about 10 seconds. That year takes about 25 seconds if it rotates every 4 weeks,
+and about a minute if it rotates every week. Revising it takes under a second, or a few seconds if most of
+the year's ice is given out anew.
+
+## Working on the code
+`stet test` runs the tests, and `stet prove` proves the claims. `stet test --scripts` also tries the built
+program, on large rinks and on this page's example. src/main.stet calls the steps in order.
+
+| Subject | Where it is in src |
+|-|-|
+| Reading and printing | `rink_file` reads the file, `report` prints a report, and `report_file` reads one back. |
+| The rules | `ice_rules` says what a day may hold. `layout`, `season` and `plan` refuse a change that breaks a rule. |
+| The repeating week | `week` searches for it by editing a `draft`. `placement` finds times, and `fairness` scores them. |
+| Terms | `rotation` leads, with `term_shares`, `exchanges`, `settling` and `undoing`. |
+| Cancellations | `plan` repeats the weeks, `games` makes way for games, and `surplus` leaves sessions out. |
+| Making up time | `make_up` leads, with `free_ice`, `hand_overs`, `tidying` and `trades`. |
+| Revisions | `revision` keeps what was published, `top_up` makes up lost time, and `changes` lists the difference. |
+| Tests | Most are beside their modules, and share `fixtures` and `towns`. audit/ has a file of checks for each feature. |
