@@ -3,7 +3,7 @@
 //
 // For a new season, `complete` gives out the free ice, has better served groups hand over sessions
 // to those that are still short, and tidies up. `trade_for_better_hours` follows it. A revision
-// calls `top_up` in place of both, which only gives out free ice.
+// calls `top_up` instead, which only gives out free ice.
 part free_ice, hand_overs, tidying, top_up, trades
 
 import ./cancellation { Cancellation }

@@ -292,17 +292,17 @@ fn current_cause(rink: Rink, session: Occurrence, cause: Cause) -> Cause {
   }
 }
 
+// The origin of a session that makes up for this cancellation.
+fn Plan.replacing(self, position: Size) -> Origin {
+  :replacing(@season.rink.first_date + @cancellations[position].session.at)
+}
+
 // This and the methods below return false if the season refuses the change. A `position` is one in
 // `cancellations`.
 pub fn Plan.add_extra(edit self, session: Occurrence) -> Bool { @season.book(session, :extra) }
 
 pub fn Plan.remove_extra(edit self, session: Occurrence) -> Bool {
   @season.release(session, :extra)
-}
-
-// The origin of a session that makes up for this cancellation.
-fn Plan.replacing(self, position: Size) -> Origin {
-  :replacing(@season.rink.first_date + @cancellations[position].session.at)
 }
 
 pub fn Plan.add_replacement(edit self, position: Size, session: Occurrence) -> Bool {
